@@ -1,0 +1,86 @@
+// Shares out seats by highest quotient (D'Hondt's method). A party is known by its position in the
+// list of votes. Quotients are compared by cross-multiplying, so nothing is ever rounded.
+
+pub type Seats = Size where it >= 1
+
+// Says that `won` is a result that the rule allows, with ties broken in any way: every seat is
+// given out, and no party's next quotient beats one that won a seat.
+pub spec fn is_allocation(votes: [Size], seats: Int, won: [Size]) -> Bool {
+  won.size == votes.size and won.sum() == seats and every holder in 0..votes.size {
+    every rival in 0..votes.size {
+      votes[rival] * won[holder] <= votes[holder] * (won[rival] + 1)
+    }
+  }
+}
+
+// Returns the first of the parties that have the highest votes / (seats so far + 1).
+fn next_winner(votes: [Size], won: [Size]) -> Size {
+  require votes.size > 0, won.size == votes.size
+
+  claim result < votes.size
+  claim every rival in 0..votes.size {
+    votes[rival] * (won[result] + 1) <= votes[result] * (won[rival] + 1)
+  }
+
+  var best: Size = 0
+  for party in 1..votes.size {
+    invariant best < party
+    invariant every rival in 0..party {
+      votes[rival] * (won[best] + 1) <= votes[best] * (won[rival] + 1)
+    }
+
+    if i128(votes[party]) * (won[best] + 1) > i128(votes[best]) * (won[party] + 1) { best = party }
+  }
+
+  best
+}
+
+// This breaks ties by position, so it stays private, and `allocate` takes those seats back.
+fn deal(votes: [Size], seats: Seats) -> List<Size> {
+  require votes.size > 0
+
+  claim is_allocation(votes, seats, result)
+
+  var won = List.filled(votes.size, Size(0))
+  for given in 0..seats {
+    invariant is_allocation(votes, given, won)
+
+    winner = next_winner(votes, won)
+    won[winner] += 1
+  }
+
+  won
+}
+
+// Whether the rival's next quotient equals the one that won the holder's last seat.
+fn is_level(votes: [Size], won: [Size], holder: Size, rival: Size) -> Bool {
+  require won.size == votes.size, holder < votes.size, rival < votes.size
+
+  won[holder] > 0 and i128(votes[rival]) * won[holder] == i128(votes[holder]) * (won[rival] + 1)
+}
+
+// The seats that a party wins outright, and whether it's in a tie for one more.
+pub data Share { seats: Size, is_tied: Bool = false }
+
+fn share_of(votes: [Size], won: [Size], party: Size) -> Share {
+  require won.size == votes.size, party < votes.size
+
+  for other in 0..votes.size {
+    if is_level(votes, won, party, other) { return Share { seats: won[party] - 1, is_tied: true } }
+  }
+
+  for other in 0..votes.size {
+    if is_level(votes, won, other, party) { return Share { seats: won[party], is_tied: true } }
+  }
+
+  Share { seats: won[party] }
+}
+
+// Returns each party's share. Nobody has a seat until there's a vote.
+pub fn allocate(votes: [Size], seats: Seats) -> List<Share> {
+  claim result.size == votes.size
+
+  if votes.all(count => count == 0) { return List.filled(votes.size, Share { seats: 0 }) }
+  won = deal(votes, seats)
+  List.filled_by(votes.size, party => share_of(votes, won, party))
+}

@@ -1,0 +1,41 @@
+import ./model
+
+fn seats_of(votes: [Size], seats: Seats) -> List<Size> {
+  allocate(votes, seats).map(share => share.seats)
+}
+
+test "seats go to the highest quotients" {
+  expect seats_of([100_000, 80_000, 30_000, 20_000], 8) == [4, 3, 1, 0]
+  expect seats_of([0, 1], 5) == [0, 5]
+}
+
+test "nobody has a seat before there are votes" {
+  expect allocate([0, 0], 3) == [Share { seats: 0 }, Share { seats: 0 }]
+}
+
+test "a tied seat goes to nobody" {
+  expect allocate([200, 100, 99], 2)
+    == [Share { seats: 1, is_tied: true }, Share { seats: 0, is_tied: true }, Share { seats: 0 }]
+}
+
+test "equal quotients aren't a tie if there's a seat for each" {
+  expect allocate([200, 100], 3) == [Share { seats: 2 }, Share { seats: 1 }]
+}
+
+test "one vote decides, even where a float couldn't tell" {
+  expect allocate([1 << 54, (1 << 54) + 1], 1) == [Share { seats: 0 }, Share { seats: 1 }]
+}
+
+test "every small election agrees with the model" {
+  for code in 1..1000 {
+    votes: List<Size> = [code % 10, code / 10 % 10, code / 100]
+    for seats in 1..=6 {
+      outcomes = model.outcomes(votes, seats)
+      for party, share in allocate(votes, seats) {
+        possible = outcomes.map(won => won[party])
+        expect possible.min() == some(share.seats)
+        expect possible.max() == some(share.seats + if share.is_tied { 1 } else { 0 })
+      }
+    }
+  }
+}
