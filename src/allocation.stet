@@ -65,6 +65,11 @@ pub data Share { seats: Size, is_tied: Bool = false }
 fn share_of(votes: [Size], won: [Size], party: Size) -> Share {
   require won.size == votes.size, party < votes.size
 
+  spec could_lose = any other in 0..votes.size { is_level(votes, won, party, other) }
+  spec could_gain = any other in 0..votes.size { is_level(votes, won, other, party) }
+  claim result.seats == if could_lose { won[party] - 1 } else { won[party] }
+  claim result.is_tied == (could_lose or could_gain)
+
   for other in 0..votes.size {
     if is_level(votes, won, party, other) { return Share { seats: won[party] - 1, is_tied: true } }
   }
@@ -80,7 +85,67 @@ fn share_of(votes: [Size], won: [Size], party: Size) -> Share {
 pub fn allocate(votes: [Size], seats: Seats) -> List<Share> {
   claim result.size == votes.size
 
+  // However ties are broken, a party gets the seats that it's shown with.
+  claim every drawn: List<Size> {
+    if is_allocation(votes, seats, drawn) {
+      every party, share in result { drawn[party] >= share.seats }
+    }
+  }
+
+  // It gets no more than those, unless it's shown as tied.
+  claim every drawn: List<Size> {
+    if is_allocation(votes, seats, drawn) and votes.any(count => count > 0) {
+      every party, share in result { share.is_tied or drawn[party] == share.seats }
+    }
+  }
+
   if votes.all(count => count == 0) { return List.filled(votes.size, Share { seats: 0 }) }
   won = deal(votes, seats)
-  List.filled_by(votes.size, party => share_of(votes, won, party))
+  shares = List.filled_by(votes.size, party => share_of(votes, won, party))
+  prove every drawn: List<Size> {
+    every party, share in shares {
+      if is_allocation(votes, seats, drawn) {
+        drawn[party] >= share.seats and (share.is_tied or drawn[party] == share.seats)
+      }
+    }
+  } by {
+    only_ties_differ(votes, seats, won, drawn, party)
+    prove share == share_of(votes, won, party)
+  }
+
+  shares
+}
+
+// If two allocations differ for a party, another party makes up the difference, and they're level.
+proof fn only_ties_differ(votes: [Size], seats: Int, won: [Size], drawn: [Size], party: Size) {
+  require is_allocation(votes, seats, won), is_allocation(votes, seats, drawn), party < votes.size
+  require votes.any(count => count > 0)
+
+  claim drawn[party] >= won[party] - 1
+  claim drawn[party] >= won[party]
+    or any other in 0..votes.size { is_level(votes, won, party, other) }
+  claim drawn[party] <= won[party]
+    or any other in 0..votes.size { is_level(votes, won, other, party) }
+
+  if drawn[party] < won[party] {
+    other = gainer(won, drawn, party)
+    prove is_level(votes, won, party, other)
+    prove votes[party] > 0
+    prove votes[other] > 0
+  }
+
+  if drawn[party] > won[party] {
+    other = gainer(drawn, won, party)
+    prove is_level(votes, won, other, party)
+  }
+}
+
+// A party that gains seats when `loser` loses some.
+spec fn gainer(before: [Size], after: [Size], loser: Size) -> Int {
+  require before.size == after.size, before.sum() == after.sum()
+  require loser < before.size, after[loser] < before[loser]
+
+  claim 0 <= result < before.size and after[result] > before[result]
+
+  range_list(0, before.size).find_where(party => after[party] > before[party]) else loser
 }
