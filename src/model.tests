@@ -23,3 +23,24 @@ pub fn outcomes(votes: [Size], seats: Int) -> List<List<Int>> {
 pub fn fewest_seats(votes: [Size], seats: Int, party: Size) -> Int {
   outcomes(votes, seats).map(won => won[party]).min() else panic("there's always an outcome")
 }
+
+// Tries every way for the outstanding voters to vote or to stay at home. The parties before `from`
+// have already had their extra votes.
+pub fn worst_case(
+  votes: [Size],
+  seats: Int,
+  outstanding: Size,
+  party: Size,
+  from: Size = 0,
+) -> Int {
+  if from == votes.size { return fewest_seats(votes, seats, party) }
+
+  var worst = seats
+  for extra in 0..=outstanding {
+    var more = copy votes
+    more[from] += extra
+    worst = min(worst, worst_case(more, seats, outstanding - extra, party, from + 1))
+  }
+
+  worst
+}
