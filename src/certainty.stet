@@ -2,7 +2,15 @@
 //
 // It isn't enough to hand all of those votes to one rival, since two rivals that are each just
 // short of a seat can do more harm by sharing them. So this looks for the worst split.
-import ./allocation { Seats }
+import ./allocation { Seats, is_allocation }
+
+// Says that the count could end with these totals. The outstanding voters may vote for anyone, or
+// stay at home.
+pub spec fn is_ending(votes: [Size], outstanding: Int, ending: [Size]) -> Bool {
+  ending.size == votes.size
+    and ending.sum() <= votes.sum() + outstanding
+    and every party in 0..votes.size { ending[party] >= votes[party] }
+}
 
 // The quotient votes / seat, with which a party would win its seat of that number.
 data Quotient { votes: Size, seat: Seats } where votes > 0
@@ -14,12 +22,53 @@ fn Quotient.matched_by(self, rival: Size) -> i128 { i128(rival) * @seat / @votes
 fn Quotient.votes_to_match(self, count: Int) -> i128 {
   require count >= 0
 
+  claim (result - 1) * @seat < count * @votes <= result * @seat
+
   (i128(count) * @votes + @seat - 1) / @seat
+}
+
+// Says that the rivals' totals grow to `ending`, with which each has at least `won` quotients that
+// match the target.
+spec fn is_attack(target: Quotient, rivals: [Size], ending: [Size], won: [Size]) -> Bool {
+  ending.size == rivals.size and won.size == rivals.size and every at in 0..rivals.size {
+    ending[at] >= rivals[at] and won[at] * target.votes <= ending[at] * target.seat
+  }
+}
+
+// Says that no attack with the outstanding votes crowds the target out of the seats.
+spec fn survives(target: Quotient, rivals: [Size], seats: Int, outstanding: Int) -> Bool {
+  every ending: List<Size> {
+    every won: List<Size> {
+      if is_attack(target, rivals, ending, won) and ending.sum() <= rivals.sum() + outstanding {
+        won.sum() <= seats - target.seat
+      }
+    }
+  }
+}
+
+// Says that the first `end` rivals can't gain `count` matching quotients for less than `price`.
+spec fn costs_at_least(target: Quotient, rivals: [Size], end: Int, count: Int, price: Int) -> Bool {
+  require 0 <= end <= rivals.size
+
+  every ending: List<Size> {
+    every won: List<Size> {
+      if is_attack(target, rivals, ending, won)
+          and (count == 0
+            or won[..end].sum() >= rivals[..end].sum(rival => target.matched_by(rival)) + count) {
+        price <= ending[..end].sum() - rivals[..end].sum()
+      }
+    }
+  }
 }
 
 // For each number from 0 to `missing`, the extra votes that give this rival so many more quotients
 // that match the target.
 fn prices(target: Quotient, rival: Size, missing: Size) -> List<i128> {
+  claim result.size == missing + 1 and result[0] == 0
+  claim every more in 1..missing + 1 {
+    (result[more] + rival - 1) * target.seat < (target.matched_by(rival) + more) * target.votes
+  }
+
   matched = Int(target.matched_by(rival))
   List.filled_by(missing + 1, more => {
     if more == 0 { i128(0) } else { target.votes_to_match(matched + more) - rival }
@@ -30,9 +79,44 @@ fn prices(target: Quotient, rival: Size, missing: Size) -> List<i128> {
 fn cheapest_split(first: [i128], second: [i128], count: Size) -> i128 {
   require count < first.size, count < second.size
 
+  claim every share in 0..count + 1 { result <= first[count - share] + second[share] }
+
   var lowest = first[count] + second[0]
   for share in 1..count + 1 { lowest = min(lowest, first[count - share] + second[share]) }
   lowest
+}
+
+// Takes the lowest prices for the rivals before `at`, and returns them with that rival included.
+fn with_rival(target: Quotient, rivals: [Size], at: Size, lowest: [i128]) -> List<i128> {
+  require at < rivals.size, lowest.size > 0
+  proved require every count, price in lowest { costs_at_least(target, rivals, at, count, price) }
+
+  claim result.size == lowest.size
+  claim every count, price in result { costs_at_least(target, rivals, at + 1, count, price) }
+
+  own = prices(target, rivals[at], lowest.size - 1)
+  joined = List.filled_by(lowest.size, count => cheapest_split(lowest, own, count))
+  prove every count, price in joined { costs_at_least(target, rivals, at + 1, count, price) } by {
+    prove price == cheapest_split(lowest, own, count)
+    prove every ending: List<Size> {
+      every won: List<Size> {
+        if is_attack(target, rivals, ending, won)
+            and (count == 0
+              or won[..at + 1].sum()
+                >= rivals[..at + 1].sum(rival => target.matched_by(rival)) + count) {
+          price <= ending[..at + 1].sum() - rivals[..at + 1].sum()
+        }
+      }
+    } by {
+      share = min(max(won[at] - target.matched_by(rivals[at]), 0), count)
+      prove price <= lowest[count - share] + own[share]
+      prove own[share] <= ending[at] - rivals[at]
+      prove costs_at_least(target, rivals, at, count - share, lowest[count - share])
+      prove lowest[count - share] <= ending[..at].sum() - rivals[..at].sum()
+    }
+  }
+
+  joined
 }
 
 // The fewest extra votes that give the rivals `missing` more matching quotients between them. Votes
@@ -40,10 +124,16 @@ fn cheapest_split(first: [i128], second: [i128], count: Size) -> i128 {
 fn cheapest_attack(target: Quotient, rivals: [Size], missing: Size) -> i128 {
   require rivals.size > 0
 
+  claim costs_at_least(target, rivals, rivals.size, missing, result)
+
   var lowest = prices(target, rivals[0], missing)
   for at in 1..rivals.size {
-    next = prices(target, rivals[at], missing)
-    lowest = List.filled_by(missing + 1, count => cheapest_split(lowest, next, count))
+    invariant lowest.size == missing + 1
+    invariant every count in 0..missing + 1 {
+      costs_at_least(target, rivals, at, count, lowest[count])
+    }
+
+    lowest = with_rival(target, rivals, at, lowest)
   }
 
   lowest[missing]
@@ -53,6 +143,8 @@ fn cheapest_attack(target: Quotient, rivals: [Size], missing: Size) -> i128 {
 fn is_safe(target: Quotient, rivals: [Size], seats: Seats, outstanding: Size) -> Bool {
   require rivals.size > 0, target.seat <= seats
 
+  claim if result { survives(target, rivals, seats, outstanding) }
+
   // The seat is lost if the rivals have this many quotients that match it.
   needed = seats - target.seat + 1
   matched = rivals.sum(rival => target.matched_by(rival))
@@ -60,6 +152,16 @@ fn is_safe(target: Quotient, rivals: [Size], seats: Seats, outstanding: Size) ->
 
   // The rivals can't do better than they would as one party.
   pooled_price = target.votes_to_match(needed) - rivals.sum()
+  prove every ending: List<Size> {
+    every won: List<Size> {
+      if is_attack(target, rivals, ending, won) {
+        won.sum() * target.votes <= ending.sum() * target.seat
+      }
+    }
+  } by {
+    pooling_never_hurts(target, ending, won)
+  }
+
   if outstanding < pooled_price { return true }
 
   // If each of them can gain a quotient, rounding costs each less than a vote more than that. So
@@ -73,12 +175,24 @@ fn is_safe(target: Quotient, rivals: [Size], seats: Seats, outstanding: Size) ->
 pub fn certain_seats(votes: [Size], seats: Seats, outstanding: Size, party: Size) -> Size {
   require votes.size >= 2, party < votes.size
 
+  // However the count ends, and however ties are broken, the party has at least this many seats.
+  claim every ending: List<Size> {
+    every won: List<Size> {
+      if is_ending(votes, outstanding, ending) and is_allocation(ending, seats, won) {
+        won[party] >= result
+      }
+    }
+  }
+
   if votes[party] == 0 { return 0 }
   var rivals = copy votes
   _ = rivals.remove(party)
 
   var safe: Size = 0, at_most: Size = seats
   while safe < at_most {
+    invariant safe == 0
+      or survives(Quotient { votes: votes[party], seat: safe }, rivals, seats, outstanding)
+
     seat = (safe + at_most + 1) / 2
     if is_safe(Quotient { votes: votes[party], seat }, rivals, seats, outstanding) {
       safe = seat
@@ -87,5 +201,61 @@ pub fn certain_seats(votes: [Size], seats: Seats, outstanding: Size, party: Size
     }
   }
 
+  prove every ending: List<Size> {
+    every won: List<Size> {
+      if safe > 0 and is_ending(votes, outstanding, ending) and is_allocation(ending, seats, won) {
+        won[party] >= safe
+      }
+    }
+  } by {
+    survivor_is_seated(
+      Quotient { votes: votes[party], seat: safe },
+      votes,
+      seats,
+      outstanding,
+      party,
+      ending,
+      won,
+    )
+  }
+
   safe
+}
+
+proof fn pooling_never_hurts(target: Quotient, ending: [Size], won: [Size]) {
+  require won.size == ending.size
+  require every at in 0..won.size { won[at] * target.votes <= ending[at] * target.seat }
+
+  claim won.sum() * target.votes <= ending.sum() * target.seat
+
+  if won.size > 0 {
+    pooling_never_hurts(target, ending[..won.size - 1], won[..won.size - 1])
+  }
+}
+
+// If the party ended without the target's seat, the other parties' seats would be an attack on it.
+proof fn survivor_is_seated(
+  target: Quotient,
+  votes: [Size],
+  seats: Int,
+  outstanding: Int,
+  party: Size,
+  ending: List<Size>,
+  won: List<Size>,
+) {
+  require party < votes.size <= 1 << 48, target.votes == votes[party]
+  require survives(target, votes.without(party), seats, outstanding)
+  require is_ending(votes, outstanding, ending), is_allocation(ending, seats, won)
+
+  claim won[party] >= target.seat
+
+  if won[party] < target.seat {
+    prove every at in 0..votes.size { won[at] * target.votes <= ending[at] * target.seat } by {
+      prove ending[party] * won[at] <= ending[at] * (won[party] + 1)
+    }
+
+    prove is_attack(target, votes.without(party), ending.without(party), won.without(party))
+    prove ending.without(party).sum() <= votes.without(party).sum() + outstanding
+    prove won.without(party).sum() <= seats - target.seat
+  }
 }
