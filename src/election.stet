@@ -1,0 +1,192 @@
+// The contest, its precincts and the reports that have been filed for them.
+import unicode
+import ./allocation { Seats }
+
+pub data Contest { title: Text, seats: Seats, parties: List<Text> }
+
+// A precinct's totals so far, one for each party. It's verified if the desk has called back and
+// confirmed them.
+pub data Report { votes: List<Size>, is_final: Bool, is_verified: Bool = false }
+
+// Only the last of the reports counts. The earlier ones are kept to check it against.
+pub data Precinct { name: Text, registered: Size, reports: List<Report> = [] }
+
+pub fn Precinct.votes_for(self, party: Size) -> Size {
+  if @reports.last() is some(report) { report.votes[party] } else { 0 }
+}
+
+// The voters who could still add to this precinct's count.
+pub fn Precinct.outstanding(self) -> Size {
+  report = @reports.last() else return @registered
+  if report.is_final { 0 } else { @registered - report.votes.sum() }
+}
+
+fn Precinct.is_possible(self) -> Bool {
+  report = @reports.last() else return true
+  report.votes.sum(count => i128(count)) <= @registered
+}
+
+pub type Election { pub readonly contest: Contest, pub readonly precincts: List<Precinct> }
+  claim @contest.parties.size >= 2, "needs at least two parties"
+  claim every precinct in @precincts {
+    every report in precinct.reports { report.votes.size == @contest.parties.size }
+  },
+    "has a report without exactly one total for each party"
+  claim every precinct in @precincts { precinct.is_possible() },
+    "has a precinct with more votes than registered voters"
+
+// Why a change wasn't made.
+pub type Refusal =
+  | blank_name
+  | repeated_name(Text)
+  | too_few_parties
+  | columns_in_use
+  | too_many_voters
+  | over_registered(votes: i128, registered: Size)
+
+pub Refusal is Shown {
+  fn text(self) -> Text {
+    match self {
+      :blank_name => "A name can't be blank."
+      :repeated_name(name) => "The name {name} is used twice."
+      :too_few_parties => "There have to be at least two parties."
+      :columns_in_use => "Once a report is filed, parties can only be renamed."
+      :too_many_voters => "That's more registered voters than can be added up."
+      :over_registered(votes, registered) =>
+        "That makes {votes} votes from only {registered} registered voters."
+    }
+  }
+}
+
+fn check_names(names: [Text]) {
+  var seen = Set<Text>()
+  for name in names {
+    key = unicode.name_key(name)
+    if key.is_empty() { fail Refusal.blank_name }
+    if not seen.add(key) { fail Refusal.repeated_name(name) }
+  }
+}
+
+// Every total of votes is at most the sum of the registered voters, so they all fit if that does.
+fn check_roll(precincts: [Precinct]) {
+  check_names(precincts.map(precinct => precinct.name))
+  if precincts.sum(precinct => i128(precinct.registered)) >= Size.largest() {
+    fail Refusal.too_many_voters
+  }
+}
+
+pub fn check_turnout(votes: [Size], registered: Size) {
+  claim fails == (votes.sum() > registered)
+
+  total = votes.sum(count => i128(count))
+  if total > registered { fail Refusal.over_registered(total, registered) }
+}
+
+pub fn Election.new(take contest: Contest) -> Election {
+  if contest.parties.size < 2 { fail Refusal.too_few_parties }
+  check_names([contest.title])
+  check_names(contest.parties)
+  Election { contest, precincts: [] }
+}
+
+pub fn Election.set_contest(edit self, take contest: Contest) {
+  checked = Election.new(contest).contest
+
+  // Reports know a party only by its column, so moving a name would give it another party's votes.
+  if @precincts.any(precinct => not precinct.reports.is_empty()) {
+    if checked.parties.size != @contest.parties.size { fail Refusal.columns_in_use }
+    keys = @contest.parties.map(name => unicode.name_key(name))
+    for column, name in checked.parties {
+      if keys.find(unicode.name_key(name)) is some(was) and was != column {
+        fail Refusal.columns_in_use
+      }
+    }
+  }
+
+  @contest = checked
+}
+
+pub fn Election.add_precinct(edit self, name: Str, registered: Size) {
+  var precincts = copy @precincts
+  precincts.push(Precinct { name, registered })
+  check_roll(precincts)
+  @precincts = precincts
+}
+
+pub fn Election.change_precinct(edit self, row: Size, name: Str, registered: Size) {
+  require row < @precincts.size
+
+  if @precincts[row].reports.last() is some(report) { check_turnout(report.votes, registered) }
+  var precincts = copy @precincts
+  precincts[row] = Precinct { name, registered, reports: @precincts[row].reports }
+  check_roll(precincts)
+  @precincts = precincts
+}
+
+pub fn Election.remove_precinct(edit self, row: Size) {
+  require row < @precincts.size, @precincts[row].reports.is_empty()
+
+  _ = @precincts.remove(row)
+}
+
+spec fn last_reported(precinct: Precinct, party: Size) -> Int {
+  report = precinct.reports.last() else return 0
+  report.votes.get(party) else 0
+}
+
+spec fn Election.counted(self, party: Size) -> Int {
+  @precincts.sum(precinct => last_reported(precinct, party))
+}
+
+fn Election.total(self, party: Size) -> Size {
+  require party < @contest.parties.size
+
+  claim result == @counted(party)
+
+  @precincts.sum(precinct => precinct.votes_for(party))
+}
+
+pub fn Election.totals(self) -> List<Size> {
+  claim result.size == @contest.parties.size
+  claim every party, total in result { total == @counted(party) }
+
+  List.filled_by(@contest.parties.size, party => @total(party))
+}
+
+pub fn Election.outstanding(self) -> Size { @precincts.sum(precinct => precinct.outstanding()) }
+
+pub fn Election.file(edit self, row: Size, report: Report) {
+  require row < @precincts.size, report.votes.size == @contest.parties.size
+
+  claim fails == (report.votes.sum() > (old @precincts)[row].registered)
+  claim if fails { identical(self, old self) }
+
+  // The report's votes take the place of the precinct's earlier ones.
+  claim if succeeds {
+    every party, count in report.votes {
+      @counted(party)
+        == (old self).counted(party) - last_reported((old @precincts)[row], party) + count
+    }
+  }
+
+  check_turnout(report.votes, @precincts[row].registered)
+  @precincts[row].reports.push(report)
+}
+
+// Takes back a precinct's last report, so that the one before it counts again.
+pub fn Election.withdraw(edit self, row: Size) {
+  require row < @precincts.size, not @precincts[row].reports.is_empty()
+
+  var precinct = copy @precincts[row]
+  _ = precinct.reports.pop()
+  if precinct.reports.last() is some(earlier) { check_turnout(earlier.votes, precinct.registered) }
+  @precincts[row] = precinct
+}
+
+pub fn Election.toggle_verified(edit self, row: Size) {
+  require row < @precincts.size, not @precincts[row].reports.is_empty()
+
+  edit reports = @precincts[row].reports
+  edit report = reports[reports.size - 1]
+  report.is_verified = not report.is_verified
+}

@@ -1,0 +1,18 @@
+// Elections for the tests to start from.
+import ./election { Contest, Election, Report }
+
+pub fn council() -> Contest {
+  Contest { title: "Council", seats: 5, parties: ["Red", "Blue", "Green"] }
+}
+
+pub fn final(take votes: List<Size>) -> Report { Report { votes, is_final: true } }
+pub fn partial(take votes: List<Size>) -> Report { Report { votes, is_final: false } }
+
+// Four precincts with 3,200 voters in all. The first ones have filed these reports.
+pub fn town(reports: [Report] = []) -> Election {
+  var town = Election.new(council())
+  for name in ["North", "South", "East"] { town.add_precinct(name, 1000) }
+  town.add_precinct("West", 200)
+  for row, report in reports { town.file(row, report) }
+  town
+}
