@@ -1,0 +1,157 @@
+// Looks for reports that are possible but unlikely. These are rules of thumb, so they only flag a
+// report, and never change what's counted.
+import ./election { Election, Report }
+
+pub type Doubt =
+  | swapped(Size, Size)  // These two parties' columns look swapped.
+  | fell(party: Size, from: Size, to: Size)
+  | changes_final
+  | same_as(row: Size)
+  | nearly_everyone(percent: Int)
+  | odd_turnout(percent: Int, elsewhere: Int)
+
+// Fewer votes than this are too few to show a pattern.
+const min_sample = 50
+const min_swapped_gap = 20
+const max_likely_turnout = 95
+
+// What the precincts have reported as a whole. It's gathered once, to check them all against.
+type Pattern {
+  totals: List<Size>,
+  final_votes: Size = 0,
+  final_registered: Size = 0,
+  rows_by_votes: Map<List<Size>, List<Size>> = Map(),
+}
+
+fn Pattern.new(election: Election) -> Pattern {
+  var pattern = Pattern { totals: election.totals() }
+  for row, precinct in election.precincts {
+    report = precinct.reports.last() else continue
+    pattern.rows_by_votes.get_or_insert(report.votes, []).push(row)
+    if report.is_final {
+      pattern.final_votes += report.votes.sum()
+      pattern.final_registered += precinct.registered
+    }
+  }
+
+  pattern
+}
+
+// Returns the doubts about each precinct's last report. They're all worked out again after each
+// change, since the first report of the night can only look odd once others are in.
+pub fn find_all(election: Election) -> List<List<Doubt>> {
+  pattern = Pattern.new(election)
+  List.filled_by(election.precincts.size, row => doubts_about(election, row, pattern))
+}
+
+fn doubts_about(election: Election, row: Size, pattern: Pattern) -> List<Doubt> {
+  precinct = election.precincts[row]
+  report = precinct.reports.last() else return []
+  if report.is_verified { return [] }
+
+  var doubts = List<Doubt>()
+  elsewhere =
+    List.filled_by(report.votes.size, party => Size(pattern.totals[party] - report.votes[party]))
+  if swap_against(elsewhere, report.votes) is some(doubt) { doubts.push(doubt) }
+
+  if precinct.reports.get(precinct.reports.size - 2) is some(earlier) {
+    // A correction that undoes a likely swap shouldn't be told to swap them back.
+    if swap_since(earlier.votes, report.votes) is some(doubt)
+        and swap_against(elsewhere, earlier.votes) != some(doubt) {
+      _ = doubts.push_unique(doubt)
+    }
+
+    doubts.append(changes_since(earlier, report))
+  }
+
+  if report.votes.sum() >= min_sample {
+    twins = pattern.rows_by_votes.get(report.votes) else panic("every last report is indexed")
+    if twins.first_where(twin => twin != row) is some(twin) { doubts.push(:same_as(twin)) }
+  }
+
+  if turnout_doubt(report, precinct.registered, pattern) is some(doubt) { doubts.push(doubt) }
+  doubts
+}
+
+fn thousandths(part: Size, whole: Size) -> Int { Int(i128(part) * 1000 / whole) }
+
+fn is_well_ahead(leader: Size, other: Size) -> Bool {
+  leader * 2 >= other * 3 and leader - other >= min_swapped_gap
+}
+
+// Looks for two parties whose order is clearly the reverse of the usual one, and whose shares would
+// be at least twice as close to the usual ones if they were swapped. It returns the best such pair.
+fn swap_against(usual: [Size], votes: [Size]) -> Doubt? {
+  usual_total = usual.sum()
+  total = votes.sum()
+  if usual_total < min_sample or total < min_sample { return none }
+
+  expected = usual.map(count => thousandths(count, usual_total))
+  shares = votes.map(count => thousandths(count, total))
+  var best: Doubt? = none, best_gain = 0
+  for a in 0..votes.size {
+    for b in 0..votes.size {
+      if not (is_well_ahead(usual[a], usual[b]) and is_well_ahead(votes[b], votes[a])) { continue }
+      as_typed = (shares[a] - expected[a]).abs() + (shares[b] - expected[b]).abs()
+      if_swapped = (shares[b] - expected[a]).abs() + (shares[a] - expected[b]).abs()
+      if if_swapped * 2 <= as_typed and as_typed - if_swapped > best_gain {
+        best = :swapped(min(a, b), max(a, b))
+        best_gain = as_typed - if_swapped
+      }
+    }
+  }
+
+  best
+}
+
+// Looks for a total that fell, where none would have if two columns were swapped.
+fn swap_since(earlier: [Size], votes: [Size]) -> Doubt? {
+  parties = List.filled_by(votes.size, party => Size(party))
+  [fallen] = parties.filter(party => votes[party] < earlier[party]) else return none
+  partners =
+    parties.filter(party => votes[party] >= earlier[fallen] and votes[fallen] >= earlier[party])
+  partner = try partners.max_by(party => earlier[party])
+  :swapped(min(fallen, partner), max(fallen, partner))
+}
+
+// A partial count should only grow, and a final one shouldn't change at all.
+fn changes_since(earlier: Report, report: Report) -> List<Doubt> {
+  if earlier.is_final and earlier.votes != report.votes { return [:changes_final] }
+
+  var doubts = List<Doubt>()
+  for party, count in report.votes {
+    if count < earlier.votes[party] { doubts.push(:fell(party, earlier.votes[party], count)) }
+  }
+
+  doubts
+}
+
+// A digit that's dropped or doubled shows in the turnout.
+fn turnout_doubt(report: Report, registered: Size, pattern: Pattern) -> Doubt? {
+  if registered < min_sample { return none }
+  percent = thousandths(report.votes.sum(), registered) / 10
+  if percent > max_likely_turnout { return :nearly_everyone(percent) }
+  if not report.is_final { return none }
+
+  other_votes = pattern.final_votes - report.votes.sum()
+  if other_votes < min_sample { return none }
+  elsewhere = thousandths(other_votes, pattern.final_registered - registered) / 10
+  if percent * 2 < elsewhere or percent * 2 > elsewhere * 3 {
+    return :odd_turnout(percent, elsewhere)
+  }
+
+  none
+}
+
+pub fn Doubt.describe(self, election: Election) -> Text {
+  parties = election.contest.parties
+  match self {
+    :swapped(a, b) => "{parties[a]} and {parties[b]} look swapped."
+    :fell(party, from, to) =>
+      "{parties[party]} fell from {from.with_commas()} to {to.with_commas()}."
+    :changes_final => "This changes a report that was final."
+    :same_as(row) => "These are the same numbers as {election.precincts[row].name}'s."
+    :nearly_everyone(percent) => "Turnout is {percent}%."
+    :odd_turnout(percent, elsewhere) => "Turnout is {percent}%, against {elsewhere}% elsewhere."
+  }
+}
