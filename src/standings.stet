@@ -1,0 +1,106 @@
+// Everything that's worked out from the reports, and the sentences that the screen and the bulletin
+// both use for it.
+import ./allocation { Share, is_allocation }
+import ./certainty { is_ending }
+import ./doubts { Doubt }
+import ./election { Election }
+import ./margin { LastSeat }
+
+// `votes`, `shares` and `certain` have an item for each party, and `doubts` one for each precinct.
+pub type Standings {
+  pub readonly election: Election,
+  pub readonly votes: List<Size>,
+  pub readonly outstanding: Size,
+  pub readonly shares: List<Share>,
+  pub readonly certain: List<Size>,
+  pub readonly last_seat: LastSeat,
+  pub readonly doubts: List<List<Doubt>>,
+}
+
+pub fn Standings.new(election: Election) -> Standings {
+  claim result.votes == election.totals() and result.outstanding == election.outstanding()
+  claim result.shares == allocation.allocate(result.votes, election.contest.seats)
+  claim result.certain.size == result.votes.size
+
+  // A seat that's called certain is never lost.
+  claim every ending: List<Size> {
+    every won: List<Size> {
+      if is_ending(result.votes, result.outstanding, ending)
+          and is_allocation(ending, election.contest.seats, won) {
+        every party, count in result.certain { won[party] >= count }
+      }
+    }
+  }
+
+  seats = election.contest.seats
+  votes = election.totals()
+  outstanding = election.outstanding()
+  shares = allocation.allocate(votes, seats)
+  certain =
+    List.filled_by(votes.size, party => certainty.certain_seats(votes, seats, outstanding, party))
+  last_seat = margin.last_seat(votes, seats, shares)
+  Standings {
+    election,
+    votes,
+    outstanding,
+    shares,
+    certain,
+    last_seat,
+    doubts: doubts.find_all(election),
+  }
+}
+
+// The parties, from the most votes to the fewest.
+pub fn Standings.ranking(self) -> List<Size> {
+  List.filled_by(@votes.size, party => Size(party)).sorted_by(party => -@votes[party])
+}
+
+pub const headings: List<Text> = ["Party", "Votes", "Seats now", "Certain"]
+
+// A party's cells below `headings`.
+pub fn Standings.cells(self, party: Size) -> List<Text> {
+  share = @shares[party]
+  now = if share.is_tied { "{share.seats} + tie" } else { "{share.seats}" }
+  [@election.contest.parties[party], @votes[party].with_commas(), now, "{@certain[party]}"]
+}
+
+pub fn Standings.headline(self) -> Text {
+  seats = @election.contest.seats
+  open = seats - @certain.sum()
+  state = if @outstanding == 0 and @last_seat is :tied(_) { "tied" } else { "still in play" }
+  "{@certain.sum()} of {seats.with_noun("seat", "seats")} certain, {open} {state}"
+}
+
+pub fn Standings.progress(self) -> Text {
+  reports = @election.precincts.filter_map(precinct => precinct.reports.last()?.is_final)
+  final = reports.count(is_final => is_final)
+  precincts = @election.precincts.size.with_noun("precinct", "precincts")
+  voters = @outstanding.with_noun("voter", "voters")
+  "{final.with_commas()} of {precincts} final, {(reports.size - final).with_commas()} partial, {voters} outstanding"
+}
+
+// Writes a list such as "Red, Blue and Green".
+fn Standings.names(self, parties: [Size], conjunction: Str) -> Text {
+  require parties.size > 0
+
+  names = parties.map(party => @election.contest.parties[party])
+  if names.size == 1 { return names[0] }
+  "{names[..names.size - 1].join(", ")} {conjunction} {names[names.size - 1]}"
+}
+
+pub fn Standings.last_seat_text(self) -> Text {
+  match @last_seat {
+    :no_votes => "No votes have been counted."
+    :tied(tie) => {
+      seats = if tie.seats == 1 { "seat" } else { "{tie.seats} seats" }
+      "Last {seats}: a tie between {@names(tie.parties, "and")}."
+    }
+    :held(lead) => {
+      level = if lead.holders.size > 1 { ", level with one each" } else { "" }
+      prize = if lead.holders.size > 1 { "one" } else { "it" }
+      votes = lead.votes.with_noun("more vote", "more votes")
+      "Last seat: {@names(lead.holders, "and")}{level}. "
+        + "{@names(lead.challengers, "or")} would take {prize} with {votes}."
+    }
+  }
+}
