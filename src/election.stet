@@ -1,4 +1,5 @@
 // The contest, its precincts and the reports that have been filed for them.
+import json { Json }
 import unicode
 import ./allocation { Seats }
 
@@ -34,6 +35,8 @@ pub type Election { pub readonly contest: Contest, pub readonly precincts: List<
     "has a report without exactly one total for each party"
   claim every precinct in @precincts { precinct.is_possible() },
     "has a precinct with more votes than registered voters"
+
+pub Election is Json { is_saved = true }
 
 // Why a change wasn't made.
 pub type Refusal =
@@ -82,28 +85,40 @@ pub fn check_turnout(votes: [Size], registered: Size) {
   if total > registered { fail Refusal.over_registered(total, registered) }
 }
 
-pub fn Election.new(take contest: Contest) -> Election {
+fn check_contest(contest: Contest) {
   if contest.parties.size < 2 { fail Refusal.too_few_parties }
   check_names([contest.title])
   check_names(contest.parties)
+}
+
+pub fn Election.new(take contest: Contest) -> Election {
+  check_contest(contest)
   Election { contest, precincts: [] }
 }
 
+// The file may have been written by hand, so its names and numbers are checked as typed ones are.
+pub fn Election.from_saved(saved: [u8]) -> Election {
+  found = json.decode_saved<Election>(saved)
+  check_contest(found.contest)
+  check_roll(found.precincts)
+  found
+}
+
 pub fn Election.set_contest(edit self, take contest: Contest) {
-  checked = Election.new(contest).contest
+  check_contest(contest)
 
   // Reports know a party only by its column, so moving a name would give it another party's votes.
   if @precincts.any(precinct => not precinct.reports.is_empty()) {
-    if checked.parties.size != @contest.parties.size { fail Refusal.columns_in_use }
+    if contest.parties.size != @contest.parties.size { fail Refusal.columns_in_use }
     keys = @contest.parties.map(name => unicode.name_key(name))
-    for column, name in checked.parties {
+    for column, name in contest.parties {
       if keys.find(unicode.name_key(name)) is some(was) and was != column {
         fail Refusal.columns_in_use
       }
     }
   }
 
-  @contest = checked
+  @contest = contest
 }
 
 pub fn Election.add_precinct(edit self, name: Str, registered: Size) {

@@ -1,0 +1,27 @@
+import system { FakeDisk }
+import ./election { Refusal }
+import ./samples { final, partial, town }
+
+with Fs, Disk, FileInfo, FileControl = FakeDisk.new()
+
+test "an election is read back as it was saved" {
+  expect load(".") is none
+  var saved = town([partial([3, 2, 1])])
+  saved.file(0, final([30, 20, 10]))
+  saved.toggle_verified(0)
+  save(".", saved)
+  expect load(".") == some(saved)
+}
+
+fn edited(from: Str, to: Str) -> Election {
+  Election.from_saved(json.encode(town([final([3, 2, 1])])).replace(from, to))
+}
+
+test "a file that was edited by hand is held to the same rules" {
+  expect edited("[3,2,1]", "[4,2,1]").totals() == [4, 2, 1]
+  expect edited("[3,2,1]", each("[3,2]", "[-3,2,1]", "[998,2,1]")) fails json.Error { .. }
+  expect edited(`"seats":5`, `"seats":0`) fails json.Error { .. }
+  expect edited(`"reports"`, `"repotrs"`) fails json.Error { .. }
+  expect edited("South", "north") fails Refusal.repeated_name("north")
+  expect edited("1000", "{Size.largest()}") fails Refusal.too_many_voters
+}
