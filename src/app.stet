@@ -1,21 +1,115 @@
 // The state of the desk, and what the reporter can do to it. It knows nothing about the screen.
-import ./election { Precinct }
+import ./doubts { Doubt }
+import ./election { Election, Precinct, Report }
+import ./entry { Entry }
 import ./standings { Standings }
+import ./storage
+
+// A report that's read back before it's filed, and the doubts that there would be about it.
+pub data Review { votes: List<Size>, if_final: List<Doubt>, if_partial: List<Doubt> }
+
+pub type Mode = browsing | typing(Entry) | reviewing(Review)
+
+// A message that's shown until the next key.
+pub data Notice { text: Text, is_warning: Bool = false }
 
 pub data App {
+  folder: Path,
   // This is frozen because the whole App is copied for each key.
   standings: Frozen<Standings>,
   row: Size = 0,
   column: Size = 0,
+  mode: Mode = :browsing,
+  notice: Notice? = none,
 }
 
-pub fn App.new(take current: Standings) -> App { App { standings: Frozen.of(current) } }
+pub fn App.new(folder: Path, take current: Standings) -> App {
+  App { folder, standings: Frozen.of(current) }
+}
 
 // The selected precinct, or none if the table is empty.
 pub fn App.precinct(self) -> Precinct? { @standings.election.precincts.get(@row) }
+
+pub fn App.report(self) -> Report? { (try @precinct()).reports.last() }
+
+pub fn App.warn(edit self, text: Str) { @notice = Notice { text, is_warning: true } }
 
 // Moves the selection, which stops at the table's edges.
 pub fn App.move(edit self, rows: Int, columns: Int) {
   @row = (@row + rows).clamp(0, max(@standings.election.precincts.size - 1, 0))
   @column = (@column + columns).clamp(0, @standings.votes.size - 1)
+  if edit @mode is :typing(typed) { typed.leave_cell() }
+}
+
+// Every change goes through here, and reaches the screen only once it's on the disk.
+fn App.commit(edit self, changed: Election, message: Str) {
+  claim if succeeds { storage.save(_, changed) returned _ }
+  claim if succeeds { @standings.election == changed }
+  claim if fails {
+    @standings.election == old @standings.election and @mode == old @mode
+  }
+
+  after = Standings.new(changed)
+  storage.save(@folder, changed)
+
+  @notice = Notice { text: message }
+  if after.retractions_since(@standings) is some(warning) { @warn("{message} {warning}") }
+  @standings = Frozen.of(after)
+  @mode = :browsing
+}
+
+// A correction starts from the precinct's last report.
+pub fn App.start_typing(edit self) {
+  @mode = :typing(
+    if @report() is some(report) {
+      Entry.from_votes(report.votes)
+    } else {
+      Entry.blank(@standings.votes.size)
+    }
+  )
+}
+
+pub fn App.type_digit(edit self, digit: Size) {
+  if @mode is :browsing { @start_typing() }
+  if edit @mode is :typing(typed) {
+    if not typed.type_digit(@column, digit) { @warn("That number is too large.") }
+  }
+}
+
+pub fn App.erase_digit(edit self) {
+  if edit @mode is :typing(typed) { typed.erase_digit(@column) }
+}
+
+// Goes on to the next party, or to the review after the last one.
+pub fn App.next_cell(edit self, typed: Entry) {
+  if @column + 1 < typed.cells.size { return @move(0, 1) }
+  if typed.cells.find(none) is some(blank) {
+    @move(0, blank - @column)
+    return @warn("{@standings.election.contest.parties[blank]} needs a total, even if it's 0.")
+  }
+
+  @review(typed.cells.filter_map(cell => cell))
+}
+
+fn App.with_report(self, votes: [Size], is_final: Bool) -> Election {
+  var changed = copy @standings.election
+  changed.file(@row, Report { votes, is_final })
+  changed
+}
+
+fn App.review(edit self, votes: [Size]) {
+  if_final = doubts.find_all(@with_report(votes, true))[@row]
+  if_partial = doubts.find_all(@with_report(votes, false))[@row]
+  @mode = :reviewing(Review { votes, if_final, if_partial })
+}
+
+pub fn App.swap_columns(edit self, take votes: List<Size>, a: Size, b: Size) {
+  votes.swap(a, b)
+  @review(votes)
+}
+
+pub fn App.file(edit self, votes: [Size], is_final: Bool) {
+  changed = @with_report(votes, is_final)
+  @commit(changed, "Filed {changed.precincts[@row].name}.")
+  @column = 0
 }

@@ -26,9 +26,18 @@ const screen_options = ui.Options { uses_mouse: false, uses_alt: false }
 type Failure { message: Text }
 
 fn run(folder: Path) -> ui.Ending {
+  // Two desks on one folder would overwrite each other's reports.
+  _lock = io.lock("{folder}/", 0s) catch e {
+    if e.reason is :busy {
+      fail Failure { message: "another desk has that folder open" }
+    }
+
+    fail Failure { message: "can't open the folder: {e}" }
+  }
+
   saved = storage.load(folder) catch e { fail Failure { message: "can't read the returns: {e}" } }
   var state =
-    App.new(Standings.new(saved else fail Failure { message: "there's no election there" }))
+    App.new(folder, Standings.new(saved else fail Failure { message: "there's no election there" }))
   (ending, received) = terminal.full_screen(time_to_stop, screen => with ScreenIo = screen.io() {
     ui.run(edit state, screen_options, (edit draft, edit provider) => with ui.View = edit provider {
       view.show(edit draft)

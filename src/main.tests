@@ -4,6 +4,7 @@ import extra/tui
 import server/scenarios {
   HostProcess, becomes_true, read_file, run_command, start_command, write_file,
 }
+import ./election { Election }
 import ./samples { town }
 
 // The folder "night" starts with an election that has no reports.
@@ -30,6 +31,10 @@ fn open_desk() -> HostProcess {
   desk
 }
 
+fn saved_totals() -> List<Size> {
+  Election.from_saved(read_file("night/returns.json") else panic("the file is gone")).totals()
+}
+
 test "q quits, and Ctrl-C interrupts" with scenarios {
   with_town(() => {
     for (key, code) in [("q", 0), ("\x03", 130)] {
@@ -53,5 +58,25 @@ test "it says so if there's no terminal" with scenarios {
   with_town(() => {
     ended = run_command("night")
     expect ended.exit_code == 1 and ended.stderr.contains("can't use the terminal")
+  })
+}
+
+test "a second desk on the same folder is turned away" with scenarios {
+  with_town(() => {
+    first = open_desk()
+    second = start_command("night", has_terminal: true)
+    second.type_text("9\r9\r9\rfq")
+    press(first, "3\r2\r1\rf", "Filed North.")
+    expect second.wait_for_exit(1s) == 1
+    expect saved_totals() == [3, 2, 1]
+  })
+}
+
+test "a filed report survives a power cut" with scenarios {
+  with_town(() => {
+    press(open_desk(), "3\r2\r1\rf", "Filed North.")
+    scenarios.power_loss()
+    press(open_desk(), "", "1 of 4 precincts final")
+    expect saved_totals() == [3, 2, 1]
   })
 }

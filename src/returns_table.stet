@@ -82,6 +82,12 @@ fn precinct_line(state: App, row: Size) -> Line {
     line.style = if is_flagged { styles.unsettled } else { styles.plain }
   }
 
+  if row == state.row and state.mode is :typing(typed) {
+    line.status = "typing"
+    line.cells =
+      typed.cells.map(cell => if cell is some(count) { count.with_commas() } else { "_" })
+  }
+
   if row == state.row { line.style = Style { ..line.style, bold: true, dim: false } }
   line
 }

@@ -18,6 +18,7 @@ pub type Standings {
 }
 
 pub fn Standings.new(election: Election) -> Standings {
+  claim result.election == election
   claim result.votes == election.totals() and result.outstanding == election.outstanding()
   claim result.shares == allocation.allocate(result.votes, election.contest.seats)
   claim result.certain.size == result.votes.size
@@ -103,4 +104,13 @@ pub fn Standings.last_seat_text(self) -> Text {
         + "{@names(lead.challengers, "or")} would take {prize} with {votes}."
     }
   }
+}
+
+// A seat that was called can only be taken back by a correction, and the desk has to hear of it.
+pub fn Standings.retractions_since(self, before: Standings) -> Text? {
+  // A party that had a certain seat had votes, so it still has its column.
+  parties = before.ranking()
+    .filter(party => before.certain[party] > 0 and @certain[party] < before.certain[party])
+  if parties.is_empty() { return none }
+  "A seat that was certain for {@names(parties, "and")} no longer is."
 }

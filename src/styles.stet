@@ -7,3 +7,4 @@ pub const muted = Style { dim: true }
 pub const selected = Style { reverse: true }
 pub const settled = Style { color: :green }
 pub const unsettled = Style { color: :yellow }
+pub const warning = Style { color: :red, bold: true }

@@ -1,6 +1,8 @@
 // What the desk's screen shows, and what each key does.
 import extra/term_ui as ui
 import ./app { App }
+import ./dialogs
+import ./entry { Entry }
 import ./returns_table
 import ./seats_panel
 import ./styles
@@ -9,6 +11,11 @@ const page_rows = 10
 
 // This runs again after every key, so the state only changes inside a handler.
 pub fn show(edit state: App) {
+  ui.intercept_keys(_ => {
+    state.notice = none
+    false
+  })
+
   ui.with_size((columns, rows) => {
     ui.label(" {state.standings.election.contest.title}", style: styles.strong)
     ui.panel(state.standings.progress(), height: :fill, padding: (1, 0), () => {
@@ -19,8 +26,13 @@ pub fn show(edit state: App) {
     seats_panel.show(state.standings, columns, max_parties: rows * 3 / 10)
   })
 
-  browse_keys(edit state)
-  ui.key_help()
+  match copy state.mode {
+    :browsing => browse_keys(edit state)
+    :typing(typed) => typing_keys(edit state, typed) catch e { state.warn("{e}") }
+    :reviewing(pending) => return dialogs.review(edit state, pending)
+  }
+
+  if state.notice is none { ui.key_help() } else { dialogs.show_notice(state.notice) }
 }
 
 // What there is to say about the selected precinct.
@@ -48,5 +60,27 @@ fn browse_keys(edit state: App) {
   if ui.is_pressed(:page_down) { state.move(page_rows, 0) }
   if ui.is_pressed(:home) { state.move(-rows, 0) }
   if ui.is_pressed(:end) { state.move(rows, 0) }
+  if rows > 0 {
+    digit_keys(edit state)
+    if ui.is_pressed(:enter, help: "type totals") { state.start_typing() }
+  }
+
   if ui.is_pressed(:char('q'), help: "quit") { ui.quit() }
+}
+
+fn digit_keys(edit state: App) {
+  for digit, char in "0123456789".char_list() {
+    if ui.is_pressed(:char(char)) { state.type_digit(digit) }
+  }
+}
+
+// No key leaves the row, so that a slip can't lose a report or move it to another precinct.
+fn typing_keys(edit state: App, typed: Entry) {
+  digit_keys(edit state)
+  if ui.is_pressed(:enter, help: "next party") or ui.is_pressed(:tab) { state.next_cell(typed) }
+
+  if ui.is_pressed(:left) { state.move(0, -1) }
+  if ui.is_pressed(:right) { state.move(0, 1) }
+  if ui.is_pressed(:backspace, help: "erase") { state.erase_digit() }
+  if ui.is_pressed(:escape, help: "discard") { state.mode = :browsing }
 }

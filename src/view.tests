@@ -1,17 +1,22 @@
 // A Session runs the view with no terminal.
+import system { FakeDisk }
 import extra/tui { Frame }
 import ./election { Contest, Election }
 import ./samples { final, partial, town }
 import ./standings { Standings }
+import ./storage
+
+with Fs, Disk, FileInfo, FileControl = FakeDisk.new()
 
 const down = "\x1b[B"
 const right = "\x1b[C"
+const escape = "\x1b"
 const end = "\x1b[F"
 
 type Desk { state: App, session: ui.Session }
 
 fn Desk.new(start: Election) -> Desk {
-  Desk { state: App.new(Standings.new(start)), session: ui.Session.new((80, 24)) }
+  Desk { state: App.new(".", Standings.new(start)), session: ui.Session.new((80, 24)) }
 }
 
 fn Desk.frame(edit self) -> Frame {
@@ -60,6 +65,51 @@ test "the table scrolls to the selection" {
   screen = desk.press(end + right.repeat(30))
   expect screen.contains("Ward 99") and screen.contains("‹") and screen.contains("and 14 more")
   expect ui.highlighted_text(desk.frame()).trim() == "19"
+}
+
+test "a report is typed, read back, and counted only once it's filed" {
+  var desk = Desk.new(town())
+  expect desk.press("350\r1709\x7f").contains("North 1,000 typing 350 170 _")
+  expect desk.press("\r80\r").contains("Total 600 of 1,000 registered")
+  expect desk.state.standings.votes == [0, 0, 0]
+  expect desk.press("p").contains("North 1,000 partial 350 170 80")
+  expect storage.load(".") == some(town([partial([350, 170, 80])]))
+}
+
+test "a blank isn't taken for 0, and too many votes are refused" {
+  var desk = Desk.new(town())
+  expect desk.press("350\r\r80\r").contains("Blue needs a total")
+  expect desk.press("571\r\r").contains("1001 votes from only 1000 registered voters")
+  expect desk.press("f" + escape).contains("North 1,000 waiting")
+}
+
+test "a correction starts from the earlier numbers, and replaces them" {
+  var desk = Desk.new(two_in())
+  screen = desk.press(right + "175\r\r")
+  expect screen.contains("Blue 175 replaces 170") and screen.contains("report that was final")
+  expect desk.press("f").contains("Total 680 365 170")
+}
+
+test "a likely swap is pointed out before filing, and one key mends it" {
+  var desk = Desk.new(two_in())
+  expect desk.press(down + down + "180\r340\r70\r").contains("? Red and Blue look swapped.")
+  expect not desk.press("s").contains("look swapped")
+  expect desk.press("f").contains("East 1,000 final 340 180 70")
+}
+
+test "the desk is told when a correction takes back a call" {
+  var desk = Desk.new(two_in())
+  expect desk.press("3\r\r\rp").contains("A seat that was certain for Red no longer is.")
+}
+
+test "a report that can't be saved isn't counted, and can be filed again" {
+  var desk = Desk.new(town())
+  room = Fs.free_bytes
+  Fs.free_bytes = 0
+  expect desk.press("3\r2\r1\rf").contains("Not filed.")
+  expect desk.state.standings.votes == [0, 0, 0]
+  Fs.free_bytes = room
+  expect desk.press("f").contains("Total 3 2 1")
 }
 
 test "a screen of any size can be drawn" (columns: u8, rows: u8) {

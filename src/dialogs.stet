@@ -1,0 +1,63 @@
+// The questions that the desk asks before it changes a precinct's reports.
+import unicode
+import extra/term_ui as ui
+import ./app { App, Notice, Review }
+import ./election { Precinct }
+import ./entry { Entry }
+import ./styles
+
+pub const width: ui.Length = :fixed(64)
+
+pub fn show_notice(notice: Notice?) {
+  shown = notice else return
+  ui.text(shown.text, style: if shown.is_warning { styles.warning } else { styles.settled })
+}
+
+// Reads a report back, so that the reporter can check it with the caller.
+pub fn review(edit state: App, pending: Review) {
+  precinct = state.precinct() else panic("a report is typed into a precinct's row")
+  ui.dialog("review", "Read back: {precinct.name}", width: width, () => {
+    // The numbers come last, so that a long list of parties can't push a warning out of sight.
+    for doubt in pending.if_final {
+      condition = if pending.if_partial.has(doubt) { "" } else { "If it's final: " }
+      ui.text("? {condition}{doubt.describe(state.standings.election)}", style: styles.unsettled)
+    }
+
+    review_keys(edit state, pending) catch e { state.warn("Not filed. {e}") }
+    show_notice(state.notice)
+    ui.key_help()
+    ui.separator()
+    ui.text(read_back(state.standings.election.contest.parties, precinct, pending.votes))
+  })
+}
+
+fn read_back(parties: [Text], precinct: Precinct, votes: [Size]) -> Text {
+  var rows = List<List<Text>>()
+  for party, count in votes {
+    var row: List<Text> = [parties[party], count.with_commas()]
+    if precinct.reports.last() is some(earlier) {
+      row.push("replaces {earlier.votes[party].with_commas()}")
+    }
+
+    rows.push(row)
+  }
+
+  rows.push([
+    "Total",
+    votes.sum().with_commas(),
+    "of {precinct.registered.with_commas()} registered",
+  ])
+  unicode.format_table(rows, [:left, :right]).trim_end()
+}
+
+fn review_keys(edit state: App, pending: Review) {
+  if ui.is_pressed(:char('f'), help: "file as final") { state.file(pending.votes, is_final: true) }
+  if ui.is_pressed(:char('p'), help: "as partial") { state.file(pending.votes, is_final: false) }
+  if pending.if_final.first_where(doubt => doubt is :swapped(_, _)) is some(:swapped(a, b)) {
+    if ui.is_pressed(:char('s'), help: "swap them") { state.swap_columns(pending.votes, a, b) }
+  }
+
+  if ui.is_pressed(:escape, help: "go back") {
+    state.mode = :typing(Entry.from_votes(pending.votes))
+  }
+}
