@@ -8,7 +8,7 @@ import ./storage
 // A report that's read back before it's filed, and the doubts that there would be about it.
 pub data Review { votes: List<Size>, if_final: List<Doubt>, if_partial: List<Doubt> }
 
-pub type Mode = browsing | typing(Entry) | reviewing(Review)
+pub type Mode = browsing | typing(Entry) | reviewing(Review) | removing
 
 // A message that's shown until the next key.
 pub data Notice { text: Text, is_warning: Bool = false }
@@ -112,4 +112,26 @@ pub fn App.file(edit self, votes: [Size], is_final: Bool) {
   changed = @with_report(votes, is_final)
   @commit(changed, "Filed {changed.precincts[@row].name}.")
   @column = 0
+}
+
+pub fn App.toggle_verified(edit self, report: Report) {
+  var changed = copy @standings.election
+  changed.toggle_verified(@row)
+  @commit(
+    changed,
+    if report.is_verified { "No longer marked as verified." } else { "Marked as verified." },
+  )
+}
+
+// Withdraws the precinct's last report, or removes the precinct if it has none.
+pub fn App.remove(edit self, precinct: Precinct) {
+  var changed = copy @standings.election
+  if precinct.reports.is_empty() {
+    changed.remove_precinct(@row)
+    @commit(changed, "Removed {precinct.name}.")
+    @move(0, 0)
+  } else {
+    changed.withdraw(@row)
+    @commit(changed, "Withdrew the last report for {precinct.name}.")
+  }
 }

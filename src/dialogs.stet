@@ -61,3 +61,23 @@ fn review_keys(edit state: App, pending: Review) {
     state.mode = :typing(Entry.from_votes(pending.votes))
   }
 }
+
+pub fn confirm_removal(edit state: App) {
+  precinct = state.precinct() else panic("a precinct is selected")
+  question = match precinct.reports.size {
+    0 => "Remove this precinct? Its voters will no longer be outstanding."
+    1 => "Withdraw its report? Its voters will be outstanding again."
+    else => "Withdraw its last report? The one before will count again."
+  }
+
+  ui.dialog("remove", precinct.name, width: width, () => {
+    ui.text(question)
+    if ui.is_pressed(:char('y'), help: "yes") {
+      state.remove(precinct) catch e { state.warn("Not changed. {e}") }
+    }
+
+    if ui.is_pressed(:escape, help: "no") or ui.is_pressed(:char('n')) { state.mode = :browsing }
+    show_notice(state.notice)
+    ui.key_help()
+  })
+}

@@ -30,6 +30,7 @@ pub fn show(edit state: App) {
     :browsing => browse_keys(edit state)
     :typing(typed) => typing_keys(edit state, typed) catch e { state.warn("{e}") }
     :reviewing(pending) => return dialogs.review(edit state, pending)
+    :removing => return dialogs.confirm_removal(edit state)
   }
 
   if state.notice is none { ui.key_help() } else { dialogs.show_notice(state.notice) }
@@ -62,7 +63,13 @@ fn browse_keys(edit state: App) {
   if ui.is_pressed(:end) { state.move(rows, 0) }
   if rows > 0 {
     digit_keys(edit state)
-    if ui.is_pressed(:enter, help: "type totals") { state.start_typing() }
+    if ui.is_pressed(:enter, help: "report") { state.start_typing() }
+    if state.report() is some(report) and ui.is_pressed(:char('v'), help: "verify") {
+      state.toggle_verified(report) catch e { state.warn("Not changed. {e}") }
+    }
+
+    removal = if state.report() is none { "remove" } else { "withdraw" }
+    if ui.is_pressed(:char('x'), help: removal) { state.mode = :removing }
   }
 
   if ui.is_pressed(:char('q'), help: "quit") { ui.quit() }

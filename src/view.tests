@@ -112,6 +112,21 @@ test "a report that can't be saved isn't counted, and can be filed again" {
   expect desk.press("f").contains("Total 3 2 1")
 }
 
+test "v clears a flag, but not for a later report" {
+  var desk = Desk.new(town([final([560, 280, 130])]))
+  expect desk.press("").contains("final ?")
+  expect desk.press("v").contains("final ✓")
+  expect desk.press("561\r\r\rf").contains("final ?")
+}
+
+test "x withdraws a report, and then its precinct, but only after y" {
+  var desk = Desk.new(two_in())
+  expect desk.press("xn").contains("Total 680 360 170")
+  expect desk.press("xy").contains("Total 330 190 90")
+  expect desk.press("xy").contains("1 of 3 precincts final")
+  expect desk.press(end + "xyxyxyxy").contains("There are no precincts yet.")
+}
+
 test "a screen of any size can be drawn" (columns: u8, rows: u8) {
   var desk = Desk.new(two_in())
   desk.session.resize((Int(columns), Int(rows)))
