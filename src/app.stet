@@ -1,14 +1,22 @@
 // The state of the desk, and what the reporter can do to it. It knows nothing about the screen.
+import unicode
 import ./doubts { Doubt }
 import ./election { Election, Precinct, Report }
 import ./entry { Entry }
+import ./forms { ContestForm, PrecinctForm }
 import ./standings { Standings }
 import ./storage
 
 // A report that's read back before it's filed, and the doubts that there would be about it.
 pub data Review { votes: List<Size>, if_final: List<Doubt>, if_partial: List<Doubt> }
 
-pub type Mode = browsing | typing(Entry) | reviewing(Review) | removing
+pub type Mode =
+  | browsing
+  | typing(Entry)
+  | reviewing(Review)
+  | removing
+  | contest_form(ContestForm)
+  | precinct_form(PrecinctForm)
 
 // A message that's shown until the next key.
 pub data Notice { text: Text, is_warning: Bool = false }
@@ -133,5 +141,26 @@ pub fn App.remove(edit self, precinct: Precinct) {
   } else {
     changed.withdraw(@row)
     @commit(changed, "Withdrew the last report for {precinct.name}.")
+  }
+}
+
+pub fn App.submit_contest(edit self, form: ContestForm) {
+  var changed = copy @standings.election
+  changed.set_contest(form.contest())
+  @commit(changed, "Changed the contest.")
+}
+
+// After a new precinct, the form stays open for the next one.
+pub fn App.submit_precinct(edit self, form: PrecinctForm) {
+  name = unicode.trim(form.name)
+  var changed = copy @standings.election
+  if form.row is some(row) {
+    changed.change_precinct(row, name, form.registered())
+    @commit(changed, "Changed {name}.")
+  } else {
+    changed.add_precinct(name, form.registered())
+    @commit(changed, "Added {name}.")
+    @row = changed.precincts.size - 1
+    @mode = :precinct_form(PrecinctForm {})
   }
 }

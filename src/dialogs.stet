@@ -1,9 +1,10 @@
-// The questions that the desk asks before it changes a precinct's reports.
+// The dialogs that open over the desk.
 import unicode
 import extra/term_ui as ui
 import ./app { App, Notice, Review }
 import ./election { Precinct }
 import ./entry { Entry }
+import ./forms { ContestForm, PrecinctForm }
 import ./styles
 
 pub const width: ui.Length = :fixed(64)
@@ -80,4 +81,35 @@ pub fn confirm_removal(edit state: App) {
     show_notice(state.notice)
     ui.key_help()
   })
+}
+
+pub fn contest_form(edit state: App, take form: ContestForm) {
+  ui.dialog("contest", "The contest", width: width, () => {
+    is_submitted = form.show()
+    state.mode = :contest_form(form)
+    if is_submitted {
+      state.submit_contest(form) catch e { state.warn("Not changed. {e}") }
+    }
+
+    footer(edit state)
+  })
+}
+
+pub fn precinct_form(edit state: App, take form: PrecinctForm) {
+  title = if form.row is none { "Add precincts" } else { "Edit this precinct" }
+  ui.dialog("precinct {state.standings.election.precincts.size}", title, width: width, () => {
+    is_submitted = form.show()
+    state.mode = :precinct_form(form)
+    if is_submitted {
+      state.submit_precinct(form) catch e { state.warn("Not saved. {e}") }
+    }
+
+    footer(edit state)
+  })
+}
+
+fn footer(edit state: App) {
+  if ui.is_pressed(:escape) { state.mode = :browsing }
+  show_notice(state.notice)
+  forms.help("closes this")
 }

@@ -7,10 +7,7 @@ import screen_io { ScreenIo }
 import system
 import terminal
 import extra/term_ui as ui
-import ./app { App }
-import ./standings { Standings }
-import ./storage
-import ./view
+import ./start
 
 // Tracks an election's returns and seats, and keeps them in FOLDER.
 data Options { folder: cli.File }
@@ -26,6 +23,8 @@ const screen_options = ui.Options { uses_mouse: false, uses_alt: false }
 type Failure { message: Text }
 
 fn run(folder: Path) -> ui.Ending {
+  io.make_folders(folder) catch e { fail Failure { message: "can't make the folder: {e}" } }
+
   // Two desks on one folder would overwrite each other's reports.
   _lock = io.lock("{folder}/", 0s) catch e {
     if e.reason is :busy {
@@ -35,12 +34,10 @@ fn run(folder: Path) -> ui.Ending {
     fail Failure { message: "can't open the folder: {e}" }
   }
 
-  saved = storage.load(folder) catch e { fail Failure { message: "can't read the returns: {e}" } }
-  var state =
-    App.new(folder, Standings.new(saved else fail Failure { message: "there's no election there" }))
+  var state = start.open(folder) catch e { fail Failure { message: "can't read the returns: {e}" } }
   (ending, received) = terminal.full_screen(time_to_stop, screen => with ScreenIo = screen.io() {
     ui.run(edit state, screen_options, (edit draft, edit provider) => with ui.View = edit provider {
-      view.show(edit draft)
+      start.show(edit draft)
     })
   }) catch e {
     fail Failure { message: "can't use the terminal: {e}" }

@@ -80,3 +80,15 @@ test "a filed report survives a power cut" with scenarios {
     expect saved_totals() == [3, 2, 1]
   })
 }
+
+test "an election is set up from the keyboard, in a new folder" with scenarios {
+  scenarios.run(main, autostart: false, () => {
+    desk = start_command("night", has_terminal: true)
+    press(desk, "Board\r3\rRed\r", "at least two parties")
+    press(desk, "; Blue\r", "Add precincts")
+    press(desk, "North\r500\rSouth\r100\r", "Added South.")
+    press(desk, "\x1b", "enter report")
+    press(desk, "\x1b[A300\r150\rf", "3 of 3 seats certain")
+    expect saved_totals() == [300, 150]
+  })
+}

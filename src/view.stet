@@ -3,6 +3,7 @@ import extra/term_ui as ui
 import ./app { App }
 import ./dialogs
 import ./entry { Entry }
+import ./forms { ContestForm, PrecinctForm }
 import ./returns_table
 import ./seats_panel
 import ./styles
@@ -31,6 +32,8 @@ pub fn show(edit state: App) {
     :typing(typed) => typing_keys(edit state, typed) catch e { state.warn("{e}") }
     :reviewing(pending) => return dialogs.review(edit state, pending)
     :removing => return dialogs.confirm_removal(edit state)
+    :contest_form(form) => return dialogs.contest_form(edit state, form)
+    :precinct_form(form) => return dialogs.precinct_form(edit state, form)
   }
 
   if state.notice is none { ui.key_help() } else { dialogs.show_notice(state.notice) }
@@ -61,7 +64,8 @@ fn browse_keys(edit state: App) {
   if ui.is_pressed(:page_down) { state.move(page_rows, 0) }
   if ui.is_pressed(:home) { state.move(-rows, 0) }
   if ui.is_pressed(:end) { state.move(rows, 0) }
-  if rows > 0 {
+
+  if state.precinct() is some(precinct) {
     digit_keys(edit state)
     if ui.is_pressed(:enter, help: "report") { state.start_typing() }
     if state.report() is some(report) and ui.is_pressed(:char('v'), help: "verify") {
@@ -70,6 +74,14 @@ fn browse_keys(edit state: App) {
 
     removal = if state.report() is none { "remove" } else { "withdraw" }
     if ui.is_pressed(:char('x'), help: removal) { state.mode = :removing }
+    if ui.is_pressed(:char('e'), help: "edit") {
+      state.mode = :precinct_form(PrecinctForm.from_precinct(state.row, precinct))
+    }
+  }
+
+  if ui.is_pressed(:char('a'), help: "add") { state.mode = :precinct_form(PrecinctForm {}) }
+  if ui.is_pressed(:char('c'), help: "contest") {
+    state.mode = :contest_form(ContestForm.from_contest(state.standings.election.contest))
   }
 
   if ui.is_pressed(:char('q'), help: "quit") { ui.quit() }

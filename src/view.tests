@@ -127,6 +127,18 @@ test "x withdraws a report, and then its precinct, but only after y" {
   expect desk.press(end + "xyxyxyxy").contains("There are no precincts yet.")
 }
 
+test "a precinct and the contest can be changed during the count" {
+  var desk = Desk.new(two_in())
+  expect desk.press("e End\r\x7f\r").contains("600 votes from only 100 registered")
+  expect desk.press("9\r").contains("North End 1,009 final")
+  expect desk.press("c\r0\r\r").contains("of 50 seats certain")
+}
+
+test "a precinct that was forgotten puts seats back in play" {
+  var desk = Desk.new(two_in())
+  expect desk.press("aPostal\r9,000\r").contains("certain for Red no longer is.")
+}
+
 test "a screen of any size can be drawn" (columns: u8, rows: u8) {
   var desk = Desk.new(two_in())
   desk.session.resize((Int(columns), Int(rows)))

@@ -1,0 +1,85 @@
+// The forms for the contest and for a precinct: what's been typed, its fields, and what it means.
+import unicode
+import extra/term_ui as ui
+import ./allocation { Seats }
+import ./election { Contest, Precinct }
+import ./styles
+
+pub type BadNumber = seats | voters
+
+pub BadNumber is Shown {
+  fn text(self) -> Text {
+    match self {
+      :seats => "The seats have to be a whole number, from 1 up."
+      :voters => "The voters have to be a whole number, from 0 up."
+    }
+  }
+}
+
+// Commas are allowed only between thousands, so that "12,5" isn't taken for 125.
+fn parse_count(typed: Str) -> Size? {
+  text = typed.trim()
+  count = try Size.of(try text.replace(",", "").parse_digits(10))
+  if text.contains(",") and text != count.with_commas() { none } else { count }
+}
+
+expect parse_count(each("1250", " 1,250 ")) == 1250
+expect parse_count(each("", "-1", "12,5", "1.5", "99999999999999999999")) is none
+
+// Returns true at Enter.
+fn field(name: Str, edit value: Text, hint: Str) -> Bool {
+  var is_entered = false
+  ui.row(() => {
+    ui.label(name, width: :fixed(9))
+    is_entered = ui.text_input(name, edit value, placeholder: hint)
+  })
+
+  is_entered
+}
+
+// The fields take Enter themselves, so `ui.key_help` wouldn't list it.
+pub fn help(escape_action: Str) {
+  ui.label("Enter goes on, and Escape {escape_action}.", style: styles.muted)
+}
+
+pub data ContestForm { title: Text = "", seats: Text = "", parties: Text = "" }
+
+pub fn ContestForm.from_contest(contest: Contest) -> ContestForm {
+  ContestForm {
+    title: contest.title,
+    seats: "{contest.seats}",
+    parties: contest.parties.join("; "),
+  }
+}
+
+// Returns true when Enter is pressed in the last field.
+pub fn ContestForm.show(edit self) -> Bool {
+  if field("Title", edit @title, "Riverton council") { ui.focus("Seats") }
+  if field("Seats", edit @seats, "how many are being filled") { ui.focus("Parties") }
+  field("Parties", edit @parties, "in ballot order, as in Red; Blue; Green")
+}
+
+pub fn ContestForm.contest(self) -> Contest {
+  count = parse_count(@seats) else fail BadNumber.seats
+  seats = Seats.of(count) else fail BadNumber.seats
+  Contest {
+    title: unicode.trim(@title),
+    seats,
+    parties: @parties.split(';').map(name => copy unicode.trim(name)),
+  }
+}
+
+// `row` is the precinct that's being changed, or none for a new one.
+pub data PrecinctForm { row: Size? = none, name: Text = "", voters: Text = "" }
+
+pub fn PrecinctForm.from_precinct(row: Size, precinct: Precinct) -> PrecinctForm {
+  PrecinctForm { row, name: precinct.name, voters: "{precinct.registered}" }
+}
+
+// Returns true when Enter is pressed in the last field.
+pub fn PrecinctForm.show(edit self) -> Bool {
+  if field("Name", edit @name, "the precinct's name") { ui.focus("Voters") }
+  field("Voters", edit @voters, "how many are registered there")
+}
+
+pub fn PrecinctForm.registered(self) -> Size { parse_count(@voters) else fail BadNumber.voters }

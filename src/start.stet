@@ -1,0 +1,50 @@
+// The first screen. A folder that has no election yet asks for the contest before the desk opens.
+import extra/term_ui as ui
+import ./app { App }
+import ./dialogs
+import ./election { Election }
+import ./forms { ContestForm, PrecinctForm }
+import ./standings { Standings }
+import ./storage
+import ./styles
+import ./view
+
+pub data Setup { folder: Path, form: ContestForm = ContestForm {}, problem: Text = "" }
+pub type Screen = setup(Setup) | desk(App)
+
+pub fn open(folder: Path) -> Screen {
+  saved = storage.load(folder) else return :setup(Setup { folder })
+  :desk(App.new(folder, Standings.new(saved)))
+}
+
+pub fn show(edit screen: Screen) {
+  match edit screen {
+    :desk(state) => view.show(edit state)
+    :setup(setup) => if setup.show() is some(state) { screen = :desk(state) }
+  }
+}
+
+// Returns the desk once the contest has been saved.
+fn Setup.show(edit self) -> App? {
+  var opened: App? = none
+  ui.dialog("setup", "A new election", width: dialogs.width, () => {
+    if @form.show() {
+      opened = some(@finish()) catch e {
+        @problem = "{e}"
+        none
+      }
+    }
+
+    if not @problem.is_empty() { ui.text(@problem, style: styles.warning) }
+    if ui.is_pressed(:escape) { ui.quit() }
+    forms.help("quits")
+  })
+
+  opened
+}
+
+fn Setup.finish(self) -> App {
+  created = Election.new(@form.contest())
+  storage.save(@folder, created)
+  App { ..App.new(@folder, Standings.new(created)), mode: :precinct_form(PrecinctForm {}) }
+}
