@@ -1,5 +1,7 @@
 // The state of the desk, and what the reporter can do to it. It knows nothing about the screen.
+import system
 import unicode
+import zone
 import ./doubts { Doubt }
 import ./election { Election, Precinct, Report }
 import ./entry { Entry }
@@ -15,6 +17,7 @@ pub type Mode =
   | typing(Entry)
   | reviewing(Review)
   | removing
+  | previewing
   | contest_form(ContestForm)
   | precinct_form(PrecinctForm)
 
@@ -163,4 +166,12 @@ pub fn App.submit_precinct(edit self, form: PrecinctForm) {
     @row = changed.precincts.size - 1
     @mode = :precinct_form(PrecinctForm {})
   }
+}
+
+pub fn App.save_bulletin(edit self) {
+  // A bulletin names its time zone, so its date is still right in UTC.
+  local = zone.local(system.time_zone()) catch zone.UnknownZone(_) { zone.Zone.new_utc() }
+  name = storage.save_bulletin(@folder, @standings, local, Clock.now())
+  @notice = Notice { text: "Saved {name}." }
+  @mode = :browsing
 }

@@ -2,6 +2,7 @@
 import unicode
 import extra/term_ui as ui
 import ./app { App, Notice, Review }
+import ./bulletin
 import ./election { Precinct }
 import ./entry { Entry }
 import ./forms { ContestForm, PrecinctForm }
@@ -78,6 +79,19 @@ pub fn confirm_removal(edit state: App) {
     }
 
     if ui.is_pressed(:escape, help: "no") or ui.is_pressed(:char('n')) { state.mode = :browsing }
+    show_notice(state.notice)
+    ui.key_help()
+  })
+}
+
+pub fn preview(edit state: App) {
+  ui.dialog("bulletin", "Bulletin", width: :fill, height: :fill, () => {
+    ui.scroll("text", () => ui.text(bulletin.text(state.standings, "It's dated when it's saved.")))
+    if ui.is_pressed(:enter, help: "save") {
+      state.save_bulletin() catch e { state.warn("Not saved. {e}") }
+    }
+
+    if ui.is_pressed(:escape, help: "close") { state.mode = :browsing }
     show_notice(state.notice)
     ui.key_help()
   })

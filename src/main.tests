@@ -92,3 +92,14 @@ test "an election is set up from the keyboard, in a new folder" with scenarios {
     expect saved_totals() == [300, 150]
   })
 }
+
+test "b shows a bulletin, and Enter saves it" with scenarios {
+  with_town(() => {
+    desk = open_desk()
+    press(desk, "b", "It's dated when it's saved.")
+    press(desk, "\r", "Saved bulletin-")
+    shown = screen(desk)
+    name = shown.words().last() else panic("the screen isn't blank")
+    expect read_file("night/{name.trim_suffix(".")}") is some(text) and text.contains("Bulletin of")
+  })
+}

@@ -9,9 +9,7 @@ import ./styles
 pub fn show(current: Standings, columns: Size, max_parties: Size) {
   ranking = current.ranking()
   shown = ranking.first_items(max_parties)
-  var rows = shown.map(party => current.cells(party))
-  rows.insert(0, standings.headings)
-  table = unicode.format_table(rows, [:left, :right, :right, :right])
+  table = current.party_table()
   lines = table.lines()
 
   // The marks are left out unless there's room for one for each seat, inside the border.
@@ -31,7 +29,10 @@ pub fn show(current: Standings, columns: Size, max_parties: Size) {
     }
 
     if shown.size < ranking.size {
-      ui.label("and {ranking.size - shown.size} more", style: styles.muted)
+      ui.label(
+        "and {ranking.size - shown.size} more, which the bulletin lists",
+        style: styles.muted,
+      )
     }
 
     ui.text(current.last_seat_text())

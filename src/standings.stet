@@ -1,5 +1,6 @@
 // Everything that's worked out from the reports, and the sentences that the screen and the bulletin
 // both use for it.
+import unicode
 import ./allocation { Share, is_allocation }
 import ./certainty { is_ending }
 import ./doubts { Doubt }
@@ -56,10 +57,14 @@ pub fn Standings.ranking(self) -> List<Size> {
   List.filled_by(@votes.size, party => Size(party)).sorted_by(party => -@votes[party])
 }
 
-pub const headings: List<Text> = ["Party", "Votes", "Seats now", "Certain"]
+// A line of headings, and then a line for each party in the order of `ranking`.
+pub fn Standings.party_table(self) -> Text {
+  var rows = @ranking().map(party => @cells(party))
+  rows.insert(0, ["Party", "Votes", "Seats now", "Certain"])
+  unicode.format_table(rows, [:left, :right, :right, :right])
+}
 
-// A party's cells below `headings`.
-pub fn Standings.cells(self, party: Size) -> List<Text> {
+fn Standings.cells(self, party: Size) -> List<Text> {
   share = @shares[party]
   now = if share.is_tied { "{share.seats} + tie" } else { "{share.seats}" }
   [@election.contest.parties[party], @votes[party].with_commas(), now, "{@certain[party]}"]

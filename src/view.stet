@@ -32,6 +32,7 @@ pub fn show(edit state: App) {
     :typing(typed) => typing_keys(edit state, typed) catch e { state.warn("{e}") }
     :reviewing(pending) => return dialogs.review(edit state, pending)
     :removing => return dialogs.confirm_removal(edit state)
+    :previewing => return dialogs.preview(edit state)
     :contest_form(form) => return dialogs.contest_form(edit state, form)
     :precinct_form(form) => return dialogs.precinct_form(edit state, form)
   }
@@ -84,6 +85,7 @@ fn browse_keys(edit state: App) {
     state.mode = :contest_form(ContestForm.from_contest(state.standings.election.contest))
   }
 
+  if ui.is_pressed(:char('b'), help: "bulletin") { state.mode = :previewing }
   if ui.is_pressed(:char('q'), help: "quit") { ui.quit() }
 }
 
