@@ -17,6 +17,7 @@ pub type Mode =
   | typing(Entry)
   | reviewing(Review)
   | removing
+  | finding(Text)
   | previewing
   | contest_form(ContestForm)
   | precinct_form(PrecinctForm)
@@ -50,6 +51,17 @@ pub fn App.move(edit self, rows: Int, columns: Int) {
   @row = (@row + rows).clamp(0, max(@standings.election.precincts.size - 1, 0))
   @column = (@column + columns).clamp(0, @standings.votes.size - 1)
   if edit @mode is :typing(typed) { typed.leave_cell() }
+}
+
+// Selects the precinct with this name, or else the first that has it as part of its name. Returns
+// false if there's none.
+pub fn App.find(edit self, query: Str) -> Bool {
+  wanted = unicode.name_key(query)
+  names = @standings.election.precincts.map(precinct => unicode.name_key(precinct.name))
+  found = names.find(wanted) else names.find_where(name => name.contains(wanted))
+  @row = found else return false
+  @column = 0
+  true
 }
 
 // Every change goes through here, and reaches the screen only once it's on the disk.

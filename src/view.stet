@@ -30,6 +30,7 @@ pub fn show(edit state: App) {
   match copy state.mode {
     :browsing => browse_keys(edit state)
     :typing(typed) => typing_keys(edit state, typed) catch e { state.warn("{e}") }
+    :finding(query) => find_line(edit state, query)
     :reviewing(pending) => return dialogs.review(edit state, pending)
     :removing => return dialogs.confirm_removal(edit state)
     :previewing => return dialogs.preview(edit state)
@@ -69,6 +70,7 @@ fn browse_keys(edit state: App) {
   if state.precinct() is some(precinct) {
     digit_keys(edit state)
     if ui.is_pressed(:enter, help: "report") { state.start_typing() }
+    if ui.is_pressed(:char('/'), help: "find") { state.mode = :finding("") }
     if state.report() is some(report) and ui.is_pressed(:char('v'), help: "verify") {
       state.toggle_verified(report) catch e { state.warn("Not changed. {e}") }
     }
@@ -104,4 +106,19 @@ fn typing_keys(edit state: App, typed: Entry) {
   if ui.is_pressed(:right) { state.move(0, 1) }
   if ui.is_pressed(:backspace, help: "erase") { state.erase_digit() }
   if ui.is_pressed(:escape, help: "discard") { state.mode = :browsing }
+}
+
+// Enter is refused while nothing matches, or the next report would go into the wrong row.
+fn find_line(edit state: App, take query: Text) {
+  is_entered = ui.text_input("find", edit query, placeholder: "part of a precinct's name")
+  state.mode = :finding(query)
+  if ui.has_changed("query", query) or is_entered {
+    if not state.find(query) {
+      state.warn("No precinct has that in its name.")
+    } else if is_entered {
+      state.mode = :browsing
+    }
+  }
+
+  if ui.is_pressed(:escape, help: "close") { state.mode = :browsing }
 }

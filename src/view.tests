@@ -139,6 +139,15 @@ test "a precinct that was forgotten puts seats back in play" {
   expect desk.press("aPostal\r9,000\r").contains("certain for Red no longer is.")
 }
 
+test "/ goes to a precinct by its name" {
+  var start = two_in()
+  start.add_precinct("Out", 5)
+  var desk = Desk.new(start)
+  expect desk.press("/eas\r12").contains("East 1,000 typing 12")
+  expect desk.press(escape + "/out\r").contains("Out has 5 voters")
+  expect desk.press("/westx\r12").contains("No precinct has that")
+}
+
 test "a screen of any size can be drawn" (columns: u8, rows: u8) {
   var desk = Desk.new(two_in())
   desk.session.resize((Int(columns), Int(rows)))
