@@ -1,7 +1,11 @@
 // Shares out seats by highest quotient (D'Hondt's method). A party is known by its position in the
 // list of votes. Quotients are compared by cross-multiplying, so nothing is ever rounded.
 
-pub type Seats = Size where it >= 1
+// Finding the certain seats can take time in the square of their number, so a count of voters that
+// was typed in as the seats would freeze the desk for hours.
+pub const max_seats = 1000
+
+pub type Seats = Size where 1 <= it <= max_seats
 
 // Says that `won` is a result that the rule allows, with ties broken in any way: every seat is
 // given out, and no party's next quotient beats one that won a seat.

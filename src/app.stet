@@ -163,6 +163,7 @@ pub fn App.submit_contest(edit self, form: ContestForm) {
   var changed = copy @standings.election
   changed.set_contest(form.contest())
   @commit(changed, "Changed the contest.")
+  @column = 0  // The selected party may be gone.
 }
 
 // After a new precinct, the form stays open for the next one.

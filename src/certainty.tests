@@ -14,8 +14,8 @@ test "two rivals can take a seat that neither could take alone" {
 }
 
 test "huge totals are compared exactly" {
-  expect certain_seats([1 << 54, 1 << 53], 1001, 0, 0) == 667
-  expect certain_seats([(1 << 54) + 1, 1 << 53], 1001, 0, 0) == 668
+  expect certain_seats([1 << 54, 1 << 53], 998, 0, 0) == 665
+  expect certain_seats([(1 << 54) + 1, 1 << 53], 998, 0, 0) == 666
 }
 
 test "every small election agrees with trying every ending" {

@@ -1,7 +1,7 @@
 // The forms for the contest and for a precinct: what's been typed, its fields, and what it means.
 import unicode
 import extra/term_ui as ui
-import ./allocation { Seats }
+import ./allocation { Seats, max_seats }
 import ./election { Contest, Precinct }
 import ./styles
 
@@ -10,7 +10,7 @@ pub type BadNumber = seats | voters
 pub BadNumber is Shown {
   fn text(self) -> Text {
     match self {
-      :seats => "The seats have to be a whole number, from 1 up."
+      :seats => "The seats have to be a number from 1 to {max_seats.with_commas()}."
       :voters => "The voters have to be a whole number, from 0 up."
     }
   }

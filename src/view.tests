@@ -1,12 +1,12 @@
 // A Session runs the view with no terminal.
-import system { FakeDisk }
+import system { FakeDisk, FakeEnv }
 import extra/tui { Frame }
 import ./election { Contest, Election }
 import ./samples { final, partial, town }
 import ./standings { Standings }
 import ./storage
 
-with Fs, Disk, FileInfo, FileControl = FakeDisk.new()
+with Env = FakeEnv.new(), Fs, Disk, FileInfo, FileControl = FakeDisk.new()
 
 const down = "\x1b[B"
 const right = "\x1b[C"
@@ -152,4 +152,63 @@ test "a screen of any size can be drawn" (columns: u8, rows: u8) {
   var desk = Desk.new(two_in())
   desk.session.resize((Int(columns), Int(rows)))
   _ = desk.frame()
+}
+
+test "dropping the selected party leaves the selection in the table" {
+  var desk = Desk.new(town())
+  _ = desk.press(right + right + "c\r\r\x15Red; Blue\r")
+  expect desk.press("7").contains("North 1,000 typing 7 _")
+}
+
+test "a huge number of seats is refused, and doesn't freeze the desk" {
+  var desk = Desk.new(two_in())
+  expect desk.press("c\r120300\r\r").contains("from 1 to 1,000.")
+}
+
+type Choices = List<u8> where it.size <= 200
+
+const slips: List<Text> = [
+  "7",
+  "0",
+  "120",
+  "99999999999999999",
+  "\r",
+  "\r\r\r",
+  "40\r300\r9\r",
+  "300\r150\r60\rf",
+  "\t",
+  "\x7f",
+  "\x15",
+  escape,
+  down,
+  right,
+  end,
+  "f",
+  "p",
+  "s",
+  "v",
+  "x",
+  "xy",
+  "e",
+  "a",
+  "b",
+  "c",
+  "/",
+  "aPostal\r0\r",
+  "c\r\r\x15A;B\r",
+  "c\r\r;D\r",
+]
+
+test "whatever is typed, the screen's election is the one on the disk" (
+  choices: Choices,
+  has_reports: Bool,
+) {
+  start = if has_reports { two_in() } else { town() }
+  storage.save(".", start)
+  var desk = Desk.new(start)
+  for choice in choices {
+    _ = desk.press(slips[choice % slips.size])
+    expect storage.load(".") == some(desk.state.standings.election)
+    expect desk.state.column < desk.state.standings.votes.size
+  }
 }
