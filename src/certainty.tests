@@ -46,3 +46,20 @@ test "four parties agree with trying every ending" (
   expect certain_seats(votes, seats, outstanding, party)
     == model.worst_case(votes, seats, outstanding, party)
 }
+
+type Hundreds = Size where 1 <= it <= 500
+type Dozens = Seats where it <= 40
+
+test "the shortcuts agree with trying every split" (
+  counts: [Hundreds; 3],
+  seats: Dozens,
+  outstanding: u8,
+) {
+  var worst: Size = seats
+  for extra in 0..=Size(outstanding) {
+    ending: List<Size> = [counts[0], counts[1] + extra, counts[2] + outstanding - extra]
+    worst = min(worst, allocation.allocate(ending, seats)[0].seats)
+  }
+
+  expect certain_seats(counts.map(count => Size(count)), seats, Size(outstanding), 0) == worst
+}

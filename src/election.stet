@@ -168,13 +168,29 @@ pub fn Election.totals(self) -> List<Size> {
   List.filled_by(@contest.parties.size, party => @total(party))
 }
 
-pub fn Election.outstanding(self) -> Size { @precincts.sum(precinct => precinct.outstanding()) }
+// The voters who have been counted, or whom a final report shows to have stayed at home.
+spec fn accounted_for(precinct: Precinct) -> Int {
+  match precinct.reports.last() {
+    none => 0
+    some(report) => if report.is_final { precinct.registered } else { report.votes.sum() }
+  }
+}
+
+pub fn Election.outstanding(self) -> Size {
+  claim result == @precincts.sum(precinct => precinct.registered - accounted_for(precinct))
+
+  @precincts.sum(precinct => precinct.outstanding())
+}
 
 pub fn Election.file(edit self, row: Size, report: Report) {
   require row < @precincts.size, report.votes.size == @contest.parties.size
 
   claim fails == (report.votes.sum() > (old @precincts)[row].registered)
   claim if fails { identical(self, old self) }
+
+  claim if succeeds {
+    @precincts[row].reports == (old @precincts)[row].reports + [report]
+  }
 
   // The report's votes take the place of the precinct's earlier ones.
   claim if succeeds {
