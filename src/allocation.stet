@@ -28,11 +28,6 @@ fn next_winner(votes: [Size], won: [Size]) -> Size {
 
   var best: Size = 0
   for party in 1..votes.size {
-    invariant best < party
-    invariant every rival in 0..party {
-      votes[rival] * (won[best] + 1) <= votes[best] * (won[rival] + 1)
-    }
-
     if i128(votes[party]) * (won[best] + 1) > i128(votes[best]) * (won[party] + 1) { best = party }
   }
 
@@ -114,7 +109,6 @@ pub fn allocate(votes: [Size], seats: Seats) -> List<Share> {
     }
   } by {
     only_ties_differ(votes, seats, won, drawn, party)
-    prove share == share_of(votes, won, party)
   }
 
   shares

@@ -97,7 +97,6 @@ fn with_rival(target: Quotient, rivals: [Size], at: Size, lowest: [i128]) -> Lis
   own = prices(target, rivals[at], lowest.size - 1)
   joined = List.filled_by(lowest.size, count => cheapest_split(lowest, own, count))
   prove every count, price in joined { costs_at_least(target, rivals, at + 1, count, price) } by {
-    prove price == cheapest_split(lowest, own, count)
     prove every ending: List<Size> {
       every won: List<Size> {
         if is_attack(target, rivals, ending, won)
@@ -108,11 +107,10 @@ fn with_rival(target: Quotient, rivals: [Size], at: Size, lowest: [i128]) -> Lis
         }
       }
     } by {
+      // An attack is this rival's share of the quotients, and an attack by the earlier rivals.
       share = min(max(won[at] - target.matched_by(rivals[at]), 0), count)
-      prove price <= lowest[count - share] + own[share]
       prove own[share] <= ending[at] - rivals[at]
       prove costs_at_least(target, rivals, at, count - share, lowest[count - share])
-      prove lowest[count - share] <= ending[..at].sum() - rivals[..at].sum()
     }
   }
 
@@ -129,6 +127,8 @@ fn cheapest_attack(target: Quotient, rivals: [Size], missing: Size) -> i128 {
   var lowest = prices(target, rivals[0], missing)
   for at in 1..rivals.size {
     invariant lowest.size == missing + 1
+
+    // No split among the rivals so far is cheaper than these prices.
     invariant every count in 0..missing + 1 {
       costs_at_least(target, rivals, at, count, lowest[count])
     }
@@ -250,12 +250,6 @@ proof fn survivor_is_seated(
   claim won[party] >= target.seat
 
   if won[party] < target.seat {
-    prove every at in 0..votes.size { won[at] * target.votes <= ending[at] * target.seat } by {
-      prove ending[party] * won[at] <= ending[at] * (won[party] + 1)
-    }
-
     prove is_attack(target, votes.without(party), ending.without(party), won.without(party))
-    prove ending.without(party).sum() <= votes.without(party).sum() + outstanding
-    prove won.without(party).sum() <= seats - target.seat
   }
 }
