@@ -1,6 +1,5 @@
-// Types into the built program, PROGRAM, on a terminal of its own, and checks what it draws.
-//
-// Keep this to starting, a key or two and quitting. Test whole screens with a ui.Session.
+// Types into the built program, PROGRAM, on a terminal of its own, and checks what it draws and
+// saves.
 import exec
 import io
 import net
@@ -16,7 +15,8 @@ fn wait_for(terminal: net.Conn, edit screen: tui.Pane, text: Str) {
   }
 }
 
-fn main() {
+// Opens ./night, types each step's keys and waits for its text, and then quits.
+fn play(steps: [(Str, Str)]) {
   program = settings.program("PROGRAM") else panic("PROGRAM isn't set")
   options = exec.Start {
     input: :terminal,
@@ -26,18 +26,56 @@ fn main() {
     input_permit: exec.any_input(),
   }
 
-  io.make_folders("night")
-  io.save(
-    "night/returns.json",
-    `{"contest":{"title":"Council","seats":3,"parties":["Red","Blue"]},"precincts":[]}`,
-  )
   :started(child) = exec.start("{program} night", options) else panic("it didn't start")
   terminal = Exec.stream(child, :input) else panic("it has no terminal")
   var screen = tui.Pane.new(80, 24, 0)
-  wait_for(terminal, edit screen, "0 of 3 seats certain")
+  for (keys, expected) in steps {
+    terminal.add(keys.bytes)
+    wait_for(terminal, edit screen, expected)
+  }
+
   terminal.add("q".bytes)
 
   // Read to the end, since it can't end while the terminal's buffer is full.
   while tasks.limit_waits(10s, () => terminal.next()) is not none {}
   if not exec.wait_for_end(child) is :exited(0) { panic("it didn't end cleanly") }
+}
+
+fn small_election() {
+  play([
+    ("", "A new election"),
+    ("Board\r3\rRed; Blue\rNorth\r500\rSouth\r200\r", "Added South."),
+    ("\x1b", "enter report"),
+    ("/nor\r300\r150\rf", "1 of 3 seats certain"),
+  ])
+  play([("", "1 of 3 seats certain"), ("b\r", "Saved bulletin-")])
+
+  names = io.list_names("night")
+  name = names.first_where(each_name => each_name.starts_with("bulletin-"))
+    else panic("there's no bulletin")
+  if not io.read_text("night/{name}").contains("1 of 3 seats certain") {
+    panic("the bulletin is wrong")
+  }
+}
+
+// 100,000 precincts, 40 parties and the most seats that are allowed. Every tenth precinct is
+// waiting.
+fn national_election() {
+  parties = List.filled_by(40, party => "\"List {party}\"").join(",")
+  precincts = List.filled_by(100_000, row => {
+    votes = List.filled_by(40, party => "{200 / (party + 1) + row % (party + 7)}").join(",")
+    report = if row % 10 == 0 { "" } else { "\{\"votes\":[{votes}],\"is_final\":true}" }
+    "\{\"name\":\"Ward {row}\",\"registered\":2500,\"reports\":[{report}]}"
+  })
+
+  contest = "\{\"title\":\"Nation\",\"seats\":1000,\"parties\":[{parties}]}"
+  io.save("night/returns.json", "\{\"contest\":{contest},\"precincts\":[{precincts.join(",")}]}")
+
+  report_keys = "20\r".repeat(40) + "f"
+  play([("", "90,000 of 100,000"), (report_keys, "90,001 of 100,000"), ("b\r", "Saved bulletin-")])
+}
+
+fn main() {
+  small_election()
+  national_election()
 }
