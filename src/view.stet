@@ -18,7 +18,7 @@ pub fn show(edit state: App) {
   })
 
   ui.with_size((columns, rows) => {
-    ui.label(" {state.standings.election.contest.title}", style: styles.strong)
+    title_line(state)
     ui.panel(state.standings.progress(), height: :fill, padding: (1, 0), () => {
       ui.canvas((edit frame) => returns_table.draw(edit frame, state))
       remarks(state)
@@ -39,6 +39,14 @@ pub fn show(edit state: App) {
   }
 
   if state.notice is none { ui.key_help() } else { dialogs.show_notice(state.notice) }
+}
+
+// Two of the keys are listed here, so that the rest fit on one line of 80 columns.
+fn title_line(state: App) {
+  ui.row(padding: (1, 0), () => {
+    ui.label(state.standings.election.contest.title, style: styles.strong, width: :fill)
+    if state.mode is :browsing { ui.label("c contest  q quit", style: styles.muted) }
+  })
 }
 
 // What there is to say about the selected precinct.
@@ -83,12 +91,12 @@ fn browse_keys(edit state: App) {
   }
 
   if ui.is_pressed(:char('a'), help: "add") { state.mode = :precinct_form(PrecinctForm {}) }
-  if ui.is_pressed(:char('c'), help: "contest") {
+  if ui.is_pressed(:char('c')) {
     state.mode = :contest_form(ContestForm.from_contest(state.standings.election.contest))
   }
 
   if ui.is_pressed(:char('b'), help: "bulletin") { state.mode = :previewing }
-  if ui.is_pressed(:char('q'), help: "quit") { ui.quit() }
+  if ui.is_pressed(:char('q')) { ui.quit() }
 }
 
 fn digit_keys(edit state: App) {
