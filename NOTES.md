@@ -13,3 +13,21 @@
 4. A corrected report replaces the earlier one. No vote is counted twice.
 5. No precinct counts more votes than it has registered voters.
 6. A report that the screen shows as filed is on the disk, and a saved bulletin is never overwritten.
+
+## Other rules
+- A contest has at least two parties. Nobody has a seat until a vote is counted.
+- A seat that could end in a tie isn't certain. Equal quotients aren't a tie if there's a seat for each.
+- A report needs a total for every party, since a blank isn't 0. One with more votes than registered voters is refused, so edit the precinct first if its roll has grown.
+- Two columns are flagged as swapped if:
+  - one party leads the other by half again and by 20 votes, the other precincts together have the reverse, and swapping would at least halve the distance from their shares; or
+  - one total fell since the precinct's earlier report, and none would have with the two swapped. A correction that undoes a likely swap is let off.
+- A report is also flagged if it lowers a partial total, changes a final one, or has the same numbers as another precinct.
+- So is a turnout over 95%, or a final one below half or above one and a half times that of the other final precincts.
+- The checks of shares, repeats and turnout skip samples of under 50 votes or voters.
+- Flags are worked out again after each change, so an early report can be flagged later. Verifying covers only that report, and not the precinct's next.
+- The desk is warned when a change takes back a certain seat.
+- A report can't be withdrawn if the one before it has more votes than the precinct now has voters.
+- Names can't be blank, or repeated in any case. Once a report is filed, parties can be renamed, but not added, dropped or moved.
+- A change that can't be saved isn't made, and what was typed stays on the screen. A report that's half typed is lost at Ctrl-C.
+- Only one desk can have a folder open at a time.
+- A bulletin is dated in local time, or in UTC if the time zone is unknown, and says which.
