@@ -50,7 +50,7 @@ Name a new folder to set up an election of your own. Add every precinct before y
 
 For every election:
 - A party keeps the seats that are called certain, however the outstanding voters split and however ties are broken. That supposes that the filed reports are right.
-- On the votes so far, a party gets the seats that it's given however ties are broken, and no more unless it's marked as tied.
+- On the votes so far, if there are any, a party gets the seats that it's given however ties are broken, and no more unless it's marked as tied.
 - The totals and the outstanding voters come from each precinct's last report alone, so a correction is never counted twice.
 - No precinct counts more votes than it has registered voters.
 - The one function through which the desk changes an election succeeds only after saving it, and leaves the desk's election as it was if it fails. A bulletin is only written by a call that refuses to replace a file.
