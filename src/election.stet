@@ -92,6 +92,10 @@ fn check_contest(contest: Contest) {
 }
 
 pub fn Election.new(take contest: Contest) -> Election {
+  claim if succeeds {
+    result.contest == old contest and result.precincts.is_empty()
+  }
+
   check_contest(contest)
   Election { contest, precincts: [] }
 }
@@ -104,7 +108,23 @@ pub fn Election.from_saved(saved: [u8]) -> Election {
   found
 }
 
+// Says that there are as many columns as before, and that each has its old name or a new one.
+spec fn keeps_columns(before: [Text], after: [Text]) -> Bool {
+  after.size == before.size and every column, name in after {
+    unicode.name_key(name) == unicode.name_key(before[column])
+      or every earlier in before { unicode.name_key(name) != unicode.name_key(earlier) }
+  }
+}
+
 pub fn Election.set_contest(edit self, take contest: Contest) {
+  claim @precincts == old @precincts
+  claim @contest == if succeeds { old contest } else { old @contest }
+
+  // Once a report is filed, no party's name ends up over another party's votes.
+  claim if @precincts.any(precinct => not precinct.reports.is_empty()) and succeeds {
+    keeps_columns(old @contest.parties, @contest.parties)
+  }
+
   check_contest(contest)
 
   // Reports know a party only by its column, so moving a name would give it another party's votes.
@@ -122,14 +142,32 @@ pub fn Election.set_contest(edit self, take contest: Contest) {
 }
 
 pub fn Election.add_precinct(edit self, name: Str, registered: Size) {
+  claim if fails { identical(self, old self) }
+  claim @contest == old @contest
+  claim if succeeds {
+    @precincts == old @precincts + [Precinct { name, registered }]
+  }
+
   var precincts = copy @precincts
   precincts.push(Precinct { name, registered })
   check_roll(precincts)
   @precincts = precincts
 }
 
+// Says that the contest and all the other precincts, with their reports, are as they were.
+spec fn Election.differs_only_at(self, before: Election, row: Size) -> Bool {
+  @contest == before.contest
+    and @precincts.size == before.precincts.size
+    and every other, precinct in @precincts { other == row or precinct == before.precincts[other] }
+}
+
 pub fn Election.change_precinct(edit self, row: Size, name: Str, registered: Size) {
   require row < @precincts.size
+
+  spec was = (old @precincts)[row]
+  claim if fails { identical(self, old self) }
+  claim @differs_only_at(old self, row)
+  claim if succeeds { @precincts[row] == Precinct { ..was, name, registered } }
 
   if @precincts[row].reports.last() is some(report) { check_turnout(report.votes, registered) }
   var precincts = copy @precincts
@@ -140,6 +178,12 @@ pub fn Election.change_precinct(edit self, row: Size, name: Str, registered: Siz
 
 pub fn Election.remove_precinct(edit self, row: Size) {
   require row < @precincts.size, @precincts[row].reports.is_empty()
+
+  claim @contest == old @contest
+  claim @precincts == (old @precincts).without(row)
+
+  // No vote goes with it.
+  claim every party in 0..@contest.parties.size { @counted(party) == (old self).counted(party) }
 
   _ = @precincts.remove(row)
 }
@@ -182,21 +226,24 @@ pub fn Election.outstanding(self) -> Size {
   @precincts.sum(precinct => precinct.outstanding())
 }
 
+// Says that this is the same precinct as `before`, but with these reports.
+spec fn Precinct.is_with_reports(self, before: Precinct, reports: [Report]) -> Bool {
+  @name == before.name and @registered == before.registered and @reports == reports
+}
+
 pub fn Election.file(edit self, row: Size, report: Report) {
   require row < @precincts.size, report.votes.size == @contest.parties.size
 
-  claim fails == (report.votes.sum() > (old @precincts)[row].registered)
+  spec was = (old @precincts)[row]
+  claim fails == (report.votes.sum() > was.registered)
   claim if fails { identical(self, old self) }
-
-  claim if succeeds {
-    @precincts[row].reports == (old @precincts)[row].reports + [report]
-  }
+  claim @differs_only_at(old self, row)
+  claim if succeeds { @precincts[row].is_with_reports(was, was.reports + [report]) }
 
   // The report's votes take the place of the precinct's earlier ones.
   claim if succeeds {
     every party, count in report.votes {
-      @counted(party)
-        == (old self).counted(party) - last_reported((old @precincts)[row], party) + count
+      @counted(party) == (old self).counted(party) - last_reported(was, party) + count
     }
   }
 
@@ -208,6 +255,13 @@ pub fn Election.file(edit self, row: Size, report: Report) {
 pub fn Election.withdraw(edit self, row: Size) {
   require row < @precincts.size, not @precincts[row].reports.is_empty()
 
+  spec was = (old @precincts)[row]
+  spec kept = was.reports[..was.reports.size - 1]
+  claim fails == (kept.last() is some(report) and report.votes.sum() > was.registered)
+  claim if fails { identical(self, old self) }
+  claim @differs_only_at(old self, row)
+  claim if succeeds { @precincts[row].is_with_reports(was, kept) }
+
   var precinct = copy @precincts[row]
   _ = precinct.reports.pop()
   if precinct.reports.last() is some(earlier) { check_turnout(earlier.votes, precinct.registered) }
@@ -216,6 +270,12 @@ pub fn Election.withdraw(edit self, row: Size) {
 
 pub fn Election.toggle_verified(edit self, row: Size) {
   require row < @precincts.size, not @precincts[row].reports.is_empty()
+
+  spec was = (old @precincts)[row]
+  spec last = was.reports.size - 1
+  spec toggled = Report { ..was.reports[last], is_verified: not was.reports[last].is_verified }
+  claim @differs_only_at(old self, row)
+  claim @precincts[row].is_with_reports(was, was.reports.with_item_at(last, toggled))
 
   edit reports = @precincts[row].reports
   edit report = reports[reports.size - 1]
