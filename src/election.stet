@@ -61,9 +61,33 @@ pub Refusal is Shown {
   }
 }
 
+// Says that no name is blank, and that none is repeated, even in another case.
+spec fn are_good_names(names: [Text]) -> Bool {
+  every at, name in names {
+    not unicode.name_key(name).is_empty()
+      and every earlier in 0..at { unicode.name_key(names[earlier]) != unicode.name_key(name) }
+  }
+}
+
+spec fn is_good_roll(precincts: [Precinct]) -> Bool {
+  are_good_names(precincts.map(precinct => precinct.name))
+    and precincts.sum(precinct => precinct.registered) < Size.largest()
+}
+
+spec fn is_good_contest(contest: Contest) -> Bool {
+  contest.parties.size >= 2 and are_good_names([contest.title]) and are_good_names(contest.parties)
+}
+
 fn check_names(names: [Text]) {
+  claim succeeds == are_good_names(names)
+
   var seen = Set<Text>()
-  for name in names {
+  for at, name in names {
+    invariant are_good_names(names[..at])
+    invariant every known: Text {
+      seen.has(known) == any earlier in 0..at { unicode.name_key(names[earlier]) == known }
+    }
+
     key = unicode.name_key(name)
     if key.is_empty() { fail Refusal.blank_name }
     if not seen.add(key) { fail Refusal.repeated_name(name) }
@@ -72,6 +96,8 @@ fn check_names(names: [Text]) {
 
 // Every total of votes is at most the sum of the registered voters, so they all fit if that does.
 fn check_roll(precincts: [Precinct]) {
+  claim succeeds == is_good_roll(precincts)
+
   check_names(precincts.map(precinct => precinct.name))
   if precincts.sum(precinct => i128(precinct.registered)) >= Size.largest() {
     fail Refusal.too_many_voters
@@ -86,12 +112,15 @@ pub fn check_turnout(votes: [Size], registered: Size) {
 }
 
 fn check_contest(contest: Contest) {
+  claim succeeds == is_good_contest(contest)
+
   if contest.parties.size < 2 { fail Refusal.too_few_parties }
   check_names([contest.title])
   check_names(contest.parties)
 }
 
 pub fn Election.new(take contest: Contest) -> Election {
+  claim succeeds == is_good_contest(old contest)
   claim if succeeds {
     result.contest == old contest and result.precincts.is_empty()
   }
@@ -102,6 +131,10 @@ pub fn Election.new(take contest: Contest) -> Election {
 
 // The file may have been written by hand, so its names and numbers are checked as typed ones are.
 pub fn Election.from_saved(saved: [u8]) -> Election {
+  claim if succeeds {
+    is_good_contest(result.contest) and is_good_roll(result.precincts)
+  }
+
   found = json.decode_saved<Election>(saved)
   check_contest(found.contest)
   check_roll(found.precincts)
@@ -116,13 +149,23 @@ spec fn keeps_columns(before: [Text], after: [Text]) -> Bool {
   }
 }
 
+spec fn Election.has_reports(self) -> Bool {
+  @precincts.any(precinct => not precinct.reports.is_empty())
+}
+
 pub fn Election.set_contest(edit self, take contest: Contest) {
   claim @precincts == old @precincts
   claim @contest == if succeeds { old contest } else { old @contest }
+  claim if succeeds { is_good_contest(@contest) }
 
   // Once a report is filed, no party's name ends up over another party's votes.
-  claim if @precincts.any(precinct => not precinct.reports.is_empty()) and succeeds {
-    keeps_columns(old @contest.parties, @contest.parties)
+  spec is_in_place =
+    not (old self).has_reports() or keeps_columns(old @contest.parties, (old contest).parties)
+  claim if succeeds { is_in_place }
+
+  // Nothing else is refused.
+  claim if is_good_contest(old @contest) and is_good_contest(old contest) and is_in_place {
+    succeeds
   }
 
   check_contest(contest)
@@ -142,11 +185,10 @@ pub fn Election.set_contest(edit self, take contest: Contest) {
 }
 
 pub fn Election.add_precinct(edit self, name: Str, registered: Size) {
-  claim if fails { identical(self, old self) }
+  spec wanted = old @precincts + [Precinct { name, registered }]
+  claim succeeds == is_good_roll(wanted)
+  claim @precincts == if succeeds { wanted } else { old @precincts }
   claim @contest == old @contest
-  claim if succeeds {
-    @precincts == old @precincts + [Precinct { name, registered }]
-  }
 
   var precincts = copy @precincts
   precincts.push(Precinct { name, registered })
@@ -164,10 +206,12 @@ spec fn Election.differs_only_at(self, before: Election, row: Size) -> Bool {
 pub fn Election.change_precinct(edit self, row: Size, name: Str, registered: Size) {
   require row < @precincts.size
 
-  spec was = (old @precincts)[row]
+  spec wanted = Precinct { ..(old @precincts)[row], name, registered }
+  claim succeeds
+    == (wanted.is_possible() and is_good_roll((old @precincts).with_item_at(row, wanted)))
   claim if fails { identical(self, old self) }
   claim @differs_only_at(old self, row)
-  claim if succeeds { @precincts[row] == Precinct { ..was, name, registered } }
+  claim if succeeds { @precincts[row] == wanted }
 
   if @precincts[row].reports.last() is some(report) { check_turnout(report.votes, registered) }
   var precincts = copy @precincts
