@@ -25,14 +25,14 @@ pub type Mode =
 // A message that's shown until the next key.
 pub data Notice { text: Text, is_warning: Bool = false }
 
-pub data App {
-  folder: Path,
+pub type App {
+  pub readonly folder: Path,
   // This is frozen because the whole App is copied for each key.
-  standings: Frozen<Standings>,
-  row: Size = 0,
-  column: Size = 0,
-  mode: Mode = :browsing,
-  notice: Notice? = none,
+  pub readonly standings: Frozen<Standings>,
+  pub row: Size = 0,
+  pub column: Size = 0,
+  pub mode: Mode = :browsing,
+  pub notice: Notice? = none,
 }
 
 pub fn App.new(folder: Path, take current: Standings) -> App {
@@ -66,7 +66,7 @@ pub fn App.find(edit self, query: Str) -> Bool {
 
 // Every change goes through here, and reaches the screen only once it's on the disk.
 fn App.commit(edit self, changed: Election, message: Str) {
-  claim if succeeds { storage.save(_, changed) returned _ }
+  claim if succeeds { storage.save(@folder, changed) returned _ }
   claim if succeeds { @standings.election == changed }
   claim if fails {
     @standings.election == old @standings.election and @mode == old @mode
@@ -132,6 +132,13 @@ pub fn App.swap_columns(edit self, take votes: List<Size>, a: Size, b: Size) {
 }
 
 pub fn App.file(edit self, votes: [Size], is_final: Bool) {
+  // These votes become the selected precinct's last report, which nobody has verified yet.
+  claim if succeeds {
+    @row == old @row and @report() == some(Report { votes, is_final, is_verified: false })
+  }
+
+  claim if succeeds { storage.save(@folder, @standings.election) returned _ }
+
   changed = @with_report(votes, is_final)
   @commit(changed, "Filed {changed.precincts[@row].name}.")
   @column = 0

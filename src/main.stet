@@ -8,6 +8,18 @@ import system
 import terminal
 import extra/term_ui as ui
 import ./start
+import ./storage
+
+// Only these two functions write a file, and only after the folder has been locked.
+claim never uses files except [
+  files.read,
+  io.make_folders,
+  io.lock,
+  storage.save,
+  storage.save_bulletin,
+]
+
+claim before storage.save(_, _) { io.lock returned _ }
 
 // Tracks an election's returns and seats, and keeps them in FOLDER.
 data Options { folder: cli.File }

@@ -44,7 +44,13 @@ fn Setup.show(edit self) -> App? {
 }
 
 fn Setup.finish(self) -> App {
+  claim if succeeds {
+    storage.save(result.folder, result.standings.election) returned _
+  }
+
   created = Election.new(@form.contest())
   storage.save(@folder, created)
-  App { ..App.new(@folder, Standings.new(created)), mode: :precinct_form(PrecinctForm {}) }
+  var desk = App.new(@folder, Standings.new(created))
+  desk.mode = :precinct_form(PrecinctForm {})
+  desk
 }

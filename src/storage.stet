@@ -6,22 +6,43 @@ import ./bulletin
 import ./election { Election }
 import ./standings { Standings }
 
+fn returns_file(folder: Path) -> Path { "{folder}/returns.json" }
+
 // Returns none if no election has been set up there.
 pub fn load(folder: Path) -> Election? {
-  saved = io.read("{folder}/returns.json") catch io.Error { reason: :missing, .. } { return none }
+  claim if succeeds and result is some(found) {
+    any io.read(file, _) returned saved {
+      file == returns_file(folder) and json.means_as_saved(json.unmarked(saved), found)
+    }
+  }
+
+  // A file that can't be read isn't taken for a new election, which would be saved over it.
+  claim if succeeds and result is none { io.read failed io.Error { reason: :missing, .. } }
+
+  saved = io.read(returns_file(folder)) catch io.Error { reason: :missing, .. } { return none }
   Election.from_saved(saved)
 }
 
 pub fn save(folder: Path, current: Election) {
-  claim if succeeds { io.save returned _ }
+  // This election is written durably, to the file that `load` reads, and nothing else is written.
+  claim succeeds == (io.save returned _)
+  claim before io.save(file, _, durable) { file == returns_file(folder) and durable }
+  claim before io.save(_, saved, _) { json.means_as_saved(saved, current) }
+  claim never uses files except [io.save]
 
-  io.save("{folder}/returns.json", json.pretty(json.encode(current)) + "\n")
+  io.save(returns_file(folder), json.pretty(json.encode(current)) + "\n")
 }
 
 // Saves a bulletin under its date and time, and returns the file's name.
 pub fn save_bulletin(folder: Path, current: Standings, local: Zone, now: Moment) -> Text {
   // No file is ever replaced.
   claim never uses files except [io.save_new]
+
+  // It's the bulletin for these standings.
+  claim if succeeds { io.save_new returned _ }
+  claim before io.save_new(_, saved, _) {
+    any bulletin.text(about, _) returned page { identical(about, current) and saved == page.bytes }
+  }
 
   text = bulletin.text(current, local.format("Bulletin of %-d %B %Y, %H:%M:%S %Z", now))
   stem = local.format("bulletin-%Y-%m-%d-%H%M%S", now)
