@@ -28,6 +28,6 @@
 - The desk is warned when a change takes back a certain seat.
 - A report can't be withdrawn if the one before it has more votes than the precinct now has voters.
 - Names can't be blank, or repeated in any case. Once a report is filed, parties can be renamed, but not added, dropped or moved.
-- A change that can't be saved isn't made, and what was typed stays on the screen. A report that's half typed is lost at Ctrl-C.
+- A change that can't be saved isn't made, and what was typed stays on the screen. If the disk fails so that the file may have the change and it can't be put back, the desk is told to try again. A report that's half typed is lost at Ctrl-C.
 - Only one desk can have a folder open at a time.
 - A bulletin is dated in local time, or in UTC if the time zone is unknown, and says which.

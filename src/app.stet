@@ -73,7 +73,7 @@ fn App.commit(edit self, changed: Election, message: Str) {
   }
 
   after = Standings.new(changed)
-  storage.save(@folder, changed)
+  storage.save_change(@folder, @standings.election, changed)
 
   @notice = Notice { text: message }
   if after.retractions_since(@standings) is some(warning) { @warn("{message} {warning}") }

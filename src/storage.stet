@@ -33,6 +33,31 @@ pub fn save(folder: Path, current: Election) {
   io.save(returns_file(folder), json.pretty(json.encode(current)) + "\n")
 }
 
+// A save failed, but the file may have its change anyway.
+pub type InDoubt {}
+
+pub InDoubt is Shown {
+  fn text(self) -> Text {
+    "The disk is failing, and may have kept this change. Try it again."
+  }
+}
+
+// A save can fail after it has replaced the file. The earlier election is then put back, or a
+// change that the desk was refused would count after a restart.
+pub fn save_change(folder: Path, earlier: Election, changed: Election) {
+  claim if succeeds { last save(folder, changed) returned _ }
+
+  save(folder, changed) catch failure {
+    {
+      if load(folder) != some(earlier) { save(folder, earlier) }
+    } catch _ {
+      fail InDoubt {}
+    }
+
+    fail failure
+  }
+}
+
 // Saves a bulletin under its date and time, and returns the file's name.
 pub fn save_bulletin(folder: Path, current: Standings, local: Zone, now: Moment) -> Text {
   // No file is ever replaced.

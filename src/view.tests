@@ -112,6 +112,48 @@ test "a report that can't be saved isn't counted, and can be filed again" {
   expect desk.press("f").contains("Total 3 2 1")
 }
 
+const changes: List<Text> = ["3\r2\r1\rf", "xy", "v", "e\r0\r"]
+
+fn saved_desk() -> Desk {
+  storage.save(".", two_in())
+  Desk.new(two_in())
+}
+
+test "a save that fails after it has replaced the file is undone" {
+  var desk = saved_desk()
+  keys = each(changes)
+  faults = "lost_request(Disk.sync_yielding, 2), errors(Disk.sync, 1, failed(full))"
+  screen = simulate(replay: faults, () => desk.press(keys))
+  expect screen.contains("Not ") and not screen.contains("may have kept")
+  expect desk.state.standings.election == two_in() and storage.load(".") == some(two_in())
+}
+
+test "the desk is told if a failed save can't be undone" {
+  var desk = saved_desk()
+  faults = "errors(Disk.sync_yielding, 2, failed(full))"
+  screen = simulate(replay: faults, () => desk.press("xy"))
+  expect screen.contains("Not changed. The disk is failing, and may have kept")
+  expect desk.state.standings.election == two_in()
+}
+
+test "however the disk fails, the screen has what's saved or says that it may not" {
+  keys = each(changes)
+  var healthy = saved_desk()
+  _ = healthy.press(keys)
+  changed = healthy.state.standings.election
+
+  var desk = saved_desk()
+  screen = simulate(() => desk.press(keys))
+  expect desk.state.standings.election == if screen.contains("Not ") { two_in() } else { changed }
+  if screen.contains("may have kept") {
+    // Trying it again settles it.
+    _ = desk.press(keys.last_bytes(1))
+    expect desk.state.standings.election == changed
+  }
+
+  expect storage.load(".") == some(desk.state.standings.election)
+}
+
 test "v clears a flag, but not for a later report" {
   var desk = Desk.new(town([final([560, 280, 130])]))
   expect desk.press("").contains("final ?")
