@@ -18,6 +18,12 @@ pub spec fn is_allocation(votes: [Size], seats: Int, won: [Size]) -> Bool {
   }
 }
 
+// Says that some way of breaking the ties gives the party exactly `count` seats.
+pub spec fn can_get(votes: [Size], seats: Int, party: Int, count: Int) -> Bool {
+  0 <= party < votes.size
+    and any drawn: List<Size> { is_allocation(votes, seats, drawn) and drawn[party] == count }
+}
+
 // Returns the first of the parties that have the highest votes / (seats so far + 1).
 fn next_winner(votes: [Size], won: [Size]) -> Size {
   require votes.size > 0, won.size == votes.size
@@ -81,6 +87,13 @@ fn share_of(votes: [Size], won: [Size], party: Size) -> Share {
   Share { seats: won[party] }
 }
 
+// Says that the seats which nobody wins outright are left for a tie, with more parties than seats.
+pub spec fn accounts_for(shares: [Share], seats: Int) -> Bool {
+  left = seats - shares.sum(share => share.seats)
+  tied = shares.count(share => share.is_tied)
+  if tied == 0 { left == 0 } else { 0 < left < tied }
+}
+
 // Returns each party's share. Nobody has a seat until there's a vote.
 pub fn allocate(votes: [Size], seats: Seats) -> List<Share> {
   claim result.size == votes.size
@@ -99,18 +112,44 @@ pub fn allocate(votes: [Size], seats: Seats) -> List<Share> {
     }
   }
 
+  // A tie is for one seat, and is real: it can be broken for the party, and against it.
+  claim if votes.any(count => count > 0) {
+    every party, share in result {
+      every count: Size {
+        can_get(votes, seats, party, count)
+          == (count == share.seats or (share.is_tied and count == share.seats + 1))
+      }
+    }
+  }
+
+  // Every seat is either won outright, or one of too few for the parties that are tied.
+  claim if votes.any(count => count > 0) {
+    accounts_for(result, seats)
+  } else {
+    every share in result { share.seats == 0 and not share.is_tied }
+  }
+
   if votes.all(count => count == 0) { return List.filled(votes.size, Share { seats: 0 }) }
   won = deal(votes, seats)
   shares = List.filled_by(votes.size, party => share_of(votes, won, party))
   prove every drawn: List<Size> {
     every party, share in shares {
       if is_allocation(votes, seats, drawn) {
-        drawn[party] >= share.seats and (share.is_tied or drawn[party] == share.seats)
+        drawn[party] == share.seats or (share.is_tied and drawn[party] == share.seats + 1)
       }
     }
   } by {
     only_ties_differ(votes, seats, won, drawn, party)
   }
+
+  prove every party, share in shares {
+    can_get(votes, seats, party, share.seats)
+      and (not share.is_tied or can_get(votes, seats, party, share.seats + 1))
+  } by {
+    ties_go_either_way(votes, seats, won, party)
+  }
+
+  proof ties_take_the_rest(votes, seats, won, shares)
 
   shares
 }

@@ -6,7 +6,7 @@ proof fn only_ties_differ(votes: [Size], seats: Int, won: [Size], drawn: [Size],
   require is_allocation(votes, seats, won), is_allocation(votes, seats, drawn), party < votes.size
   require votes.any(count => count > 0)
 
-  claim drawn[party] >= won[party] - 1
+  claim won[party] - 1 <= drawn[party] <= won[party] + 1
   claim drawn[party] >= won[party]
     or any other in 0..votes.size { is_level(votes, won, party, other) }
   claim drawn[party] <= won[party]
@@ -22,6 +22,8 @@ proof fn only_ties_differ(votes: [Size], seats: Int, won: [Size], drawn: [Size],
   if drawn[party] > won[party] {
     other = gainer(drawn, won, party)
     prove is_level(votes, won, other, party)
+    prove votes[other] > 0
+    prove votes[party] > 0
   }
 }
 
@@ -33,4 +35,96 @@ spec fn gainer(before: [Size], after: [Size], loser: Size) -> Int {
   claim 0 <= result < before.size and after[result] > before[result]
 
   range_list(0, before.size).find_where(party => after[party] > before[party]) else loser
+}
+
+// A seat can go to a rival whose next quotient is level with it.
+pub spec fn handed_over(
+  votes: [Size],
+  seats: Seats,
+  won: [Size],
+  holder: Size,
+  rival: Size,
+) -> [Size] {
+  require is_allocation(votes, seats, won), holder < votes.size, rival < votes.size, holder != rival
+  require won[holder] > 0, votes[rival] * won[holder] == votes[holder] * (won[rival] + 1)
+
+  claim is_allocation(votes, seats, result)
+  claim result[holder] == won[holder] - 1 and result[rival] == won[rival] + 1
+
+  prove every other in 0..votes.size {
+    votes[other] * (won[rival] + 1) <= votes[rival] * (won[other] + 1)
+  }
+
+  prove every other in 0..votes.size { votes[holder] * won[other] <= votes[other] * won[holder] }
+
+  won.with_item_at(holder, won[holder] - 1).with_item_at(rival, won[rival] + 1)
+}
+
+proof fn ties_go_either_way(votes: [Size], seats: Seats, won: List<Size>, party: Size) {
+  require is_allocation(votes, seats, won), party < votes.size <= 1 << 48
+  require votes.any(count => count > 0)
+
+  claim can_get(votes, seats, party, won[party])
+  claim every other in 0..votes.size {
+    if is_level(votes, won, party, other) { can_get(votes, seats, party, won[party] - 1) }
+  } by {
+    prove is_allocation(votes, seats, handed_over(votes, seats, won, party, other))
+  }
+
+  claim every other in 0..votes.size {
+    if is_level(votes, won, other, party) { can_get(votes, seats, party, won[party] + 1) }
+  } by {
+    prove is_allocation(votes, seats, handed_over(votes, seats, won, other, party))
+  }
+}
+
+// Says that each party has its share, and perhaps the seat that it's tied for.
+spec fn is_within(shares: [Share], won: [Size]) -> Bool {
+  won.size == shares.size and every party, share in shares {
+    won[party] == share.seats or (share.is_tied and won[party] == share.seats + 1)
+  }
+}
+
+proof fn adds_up(shares: [Share], won: [Size]) {
+  require is_within(shares, won)
+
+  spec left = won.sum() - shares.sum(share => share.seats)
+  spec tied = shares.count(share => share.is_tied)
+  claim 0 <= left <= tied
+  claim every party, share in shares {
+    if share.is_tied {
+      if won[party] == share.seats { left < tied } else { left > 0 }
+    }
+  }
+
+  if won.size > 0 { adds_up(shares[..won.size - 1], won[..won.size - 1]) }
+}
+
+// A tied party can win, so a seat is left. It can also lose, so there isn't one for each.
+proof fn ties_take_the_rest(votes: [Size], seats: Seats, won: [Size], shares: [Share]) {
+  require won.sum() == seats, is_within(shares, won)
+  require every drawn: List<Size> {
+    if is_allocation(votes, seats, drawn) { is_within(shares, drawn) }
+  }
+
+  require every party, share in shares {
+    if share.is_tied {
+      can_get(votes, seats, party, share.seats) and can_get(votes, seats, party, share.seats + 1)
+    }
+  }
+
+  claim accounts_for(shares, seats)
+
+  adds_up(shares, won)
+  if shares.find_where(share => share.is_tied) is some(party) {
+    left = seats - shares.sum(share => share.seats)
+    tied = shares.count(share => share.is_tied)
+    prove every drawn: List<Size> {
+      if is_allocation(votes, seats, drawn) {
+        if drawn[party] == shares[party].seats { left < tied } else { left > 0 }
+      }
+    } by {
+      adds_up(shares, drawn)
+    }
+  }
 }
