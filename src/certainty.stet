@@ -14,6 +14,28 @@ pub spec fn is_ending(votes: [Size], outstanding: Int, ending: [Size]) -> Bool {
     and every party in 0..votes.size { ending[party] >= votes[party] }
 }
 
+// Says that some ending, with some way of breaking ties, leaves the party at most `count` seats.
+pub spec fn can_fall_to(
+  votes: [Size],
+  seats: Int,
+  outstanding: Int,
+  party: Int,
+  count: Int,
+) -> Bool {
+  0 <= party < votes.size and any ending: List<Size> {
+    any won: List<Size> {
+      is_ending(votes, outstanding, ending)
+        and is_allocation(ending, seats, won)
+        and won[party] <= count
+    }
+  }
+}
+
+// Says that each total would still be a Size with all of the outstanding votes.
+pub spec fn has_room(votes: [Size], outstanding: Int) -> Bool {
+  every count in votes { count + outstanding <= Size.largest() }
+}
+
 // The quotient votes / seat, with which a party would win its seat of that number.
 data Quotient { votes: Size, seat: Seats } where votes > 0
 
@@ -63,6 +85,38 @@ spec fn costs_at_least(target: Quotient, rivals: [Size], end: Int, count: Int, p
   }
 }
 
+// Says that the first `end` rivals can gain `count` matching quotients for `price`.
+spec fn costs_at_most(target: Quotient, rivals: [Size], end: Int, count: Int, price: Int) -> Bool {
+  require 0 <= end <= rivals.size
+  decreases end
+
+  claim if result { price >= 0 }
+
+  if end == 0 { return count <= 0 and price >= 0 }
+  any extra in 0..price + 1 {
+    costs_at_most(
+      target,
+      rivals,
+      end - 1,
+      count - gained(target, rivals[end - 1], extra),
+      price - extra,
+    )
+  }
+}
+
+spec fn matching(target: Quotient, total: Int) -> Int { total * target.seat / target.votes }
+
+// How many more quotients that match the target a rival gets from `extra` votes.
+spec fn gained(target: Quotient, rival: Size, extra: Int) -> Int {
+  matching(target, rival + extra) - matching(target, rival)
+}
+
+// Says that the rivals can crowd the target out of the seats with the outstanding votes.
+spec fn can_fall(target: Quotient, rivals: [Size], seats: Int, outstanding: Int) -> Bool {
+  missing = seats - target.seat + 1 - rivals.sum(rival => target.matched_by(rival))
+  costs_at_most(target, rivals, rivals.size, missing, outstanding)
+}
+
 // For each number from 0 to `missing`, the extra votes that give this rival so many more quotients
 // that match the target.
 fn prices(target: Quotient, rival: Size, missing: Size) -> List<i128> {
@@ -70,6 +124,8 @@ fn prices(target: Quotient, rival: Size, missing: Size) -> List<i128> {
   claim every more in 1..missing + 1 {
     (result[more] + rival - 1) * target.seat < (target.matched_by(rival) + more) * target.votes
   }
+
+  claim every more, price in result { price >= 0 and gained(target, rival, price) >= more }
 
   matched = Int(target.matched_by(rival))
   List.filled_by(missing + 1, more => {
@@ -82,6 +138,7 @@ fn cheapest_split(first: [i128], second: [i128], count: Size) -> i128 {
   require count < first.size, count < second.size
 
   claim every share in 0..count + 1 { result <= first[count - share] + second[share] }
+  claim any share in 0..count + 1 { result == first[count - share] + second[share] }
 
   var lowest = first[count] + second[0]
   for share in 1..count + 1 { lowest = min(lowest, first[count - share] + second[share]) }
@@ -92,9 +149,11 @@ fn cheapest_split(first: [i128], second: [i128], count: Size) -> i128 {
 fn with_rival(target: Quotient, rivals: [Size], at: Size, lowest: [i128]) -> List<i128> {
   require at < rivals.size, lowest.size > 0
   proved require every count, price in lowest { costs_at_least(target, rivals, at, count, price) }
+  proved require every count, price in lowest { costs_at_most(target, rivals, at, count, price) }
 
   claim result.size == lowest.size
   claim every count, price in result { costs_at_least(target, rivals, at + 1, count, price) }
+  claim every count, price in result { costs_at_most(target, rivals, at + 1, count, price) }
 
   own = prices(target, rivals[at], lowest.size - 1)
   joined = List.filled_by(lowest.size, count => cheapest_split(lowest, own, count))
@@ -116,6 +175,16 @@ fn with_rival(target: Quotient, rivals: [Size], at: Size, lowest: [i128]) -> Lis
     }
   }
 
+  prove every count, price in joined { costs_at_most(target, rivals, at + 1, count, price) } by {
+    prove every share in 0..count + 1 {
+      if price == lowest[count - share] + own[share] {
+        costs_at_most(target, rivals, at + 1, count, price)
+      }
+    } by {
+      rival_joins(target, rivals, at, count, price, share, own[share])
+    }
+  }
+
   joined
 }
 
@@ -125,14 +194,20 @@ fn cheapest_attack(target: Quotient, rivals: [Size], missing: Size) -> i128 {
   require rivals.size > 0
 
   claim costs_at_least(target, rivals, rivals.size, missing, result)
+  claim costs_at_most(target, rivals, rivals.size, missing, result)
 
   var lowest = prices(target, rivals[0], missing)
+  prove every count, price in lowest { costs_at_most(target, rivals, 1, count, price) } by {
+    rival_joins(target, rivals, 0, count, price, count, price)
+  }
+
   for at in 1..rivals.size {
     invariant lowest.size == missing + 1
 
-    // No split among the rivals so far is cheaper than these prices.
+    // These are the prices of the cheapest splits among the rivals so far.
     invariant every count in 0..missing + 1 {
       costs_at_least(target, rivals, at, count, lowest[count])
+        and costs_at_most(target, rivals, at, count, lowest[count])
     }
 
     lowest = with_rival(target, rivals, at, lowest)
@@ -146,10 +221,12 @@ fn is_safe(target: Quotient, rivals: [Size], seats: Seats, outstanding: Size) ->
   require rivals.size > 0, target.seat <= seats
 
   claim if result { survives(target, rivals, seats, outstanding) }
+  claim if not result { can_fall(target, rivals, seats, outstanding) }
 
   // The seat is lost if the rivals have this many quotients that match it.
   needed = seats - target.seat + 1
   matched = rivals.sum(rival => target.matched_by(rival))
+  proof no_gain_is_free(target, rivals, rivals.size, needed - matched, outstanding)
   if matched >= needed { return false }
 
   // The rivals can't do better than they would as one party.
@@ -169,9 +246,12 @@ fn is_safe(target: Quotient, rivals: [Size], seats: Seats, outstanding: Size) ->
   // If each of them can gain a quotient, rounding costs each less than a vote more than that. So
   // the search is only long when the answer turns on a few votes.
   missing = Size(needed - matched)
+  proof rounding_costs_little(target, rivals, rivals.size, missing, outstanding)
   if missing >= rivals.size and outstanding >= pooled_price + rivals.size - 1 { return false }
 
-  outstanding < cheapest_attack(target, rivals, missing)
+  price = cheapest_attack(target, rivals, missing)
+  proof easier_is_possible(target, rivals, rivals.size, missing, price, missing, outstanding)
+  outstanding < price
 }
 
 pub fn certain_seats(votes: [Size], seats: Seats, outstanding: Size, party: Size) -> Size {
@@ -186,6 +266,10 @@ pub fn certain_seats(votes: [Size], seats: Seats, outstanding: Size, party: Size
     }
   }
 
+  // No more could be called, since the count can end with the party on just this many.
+  claim if has_room(votes, outstanding) { can_fall_to(votes, seats, outstanding, party, result) }
+
+  proof sure_of_no_more(votes, seats, outstanding, party)
   if votes[party] == 0 { return 0 }
   var rivals = copy votes
   _ = rivals.remove(party)
@@ -194,11 +278,22 @@ pub fn certain_seats(votes: [Size], seats: Seats, outstanding: Size, party: Size
   while safe < at_most {
     invariant safe == 0
       or survives(Quotient { votes: votes[party], seat: safe }, rivals, seats, outstanding)
+    invariant safe <= at_most <= seats
+    invariant if has_room(votes, outstanding) {
+      can_fall_to(votes, seats, outstanding, party, at_most)
+    }
 
     seat = (safe + at_most + 1) / 2
     if is_safe(Quotient { votes: votes[party], seat }, rivals, seats, outstanding) {
       safe = seat
     } else {
+      proof fallen_is_unseated(
+        Quotient { votes: votes[party], seat },
+        votes,
+        seats,
+        outstanding,
+        party,
+      )
       at_most = seat - 1
     }
   }

@@ -128,3 +128,11 @@ proof fn ties_take_the_rest(votes: [Size], seats: Seats, won: [Size], shares: [S
     }
   }
 }
+
+pub spec fn some_allocation(votes: [Size], seats: Seats) -> List<Size> {
+  require 0 < votes.size <= 1 << 48
+
+  claim is_allocation(votes, seats, result)
+
+  deal(votes, seats)
+}

@@ -32,3 +32,217 @@ proof fn survivor_is_seated(
     prove is_attack(target, votes.without(party), ending.without(party), won.without(party))
   }
 }
+
+proof fn no_gain_is_free(target: Quotient, rivals: [Size], end: Int, count: Int, price: Int) {
+  require 0 <= end <= rivals.size
+
+  claim if count <= 0 and price >= 0 { costs_at_most(target, rivals, end, count, price) }
+
+  if end > 0 {
+    no_gain_is_free(target, rivals, end - 1, count - gained(target, rivals[end - 1], 0), price - 0)
+  }
+}
+
+proof fn easier_is_possible(
+  target: Quotient,
+  rivals: [Size],
+  end: Int,
+  count: Int,
+  price: Int,
+  fewer: Int,
+  budget: Int,
+) {
+  require 0 <= end <= rivals.size
+  decreases end
+
+  claim if costs_at_most(target, rivals, end, count, price) and fewer <= count and budget >= price {
+    costs_at_most(target, rivals, end, fewer, budget)
+  }
+
+  if end > 0 and costs_at_most(target, rivals, end, count, price) {
+    extra = last_extra(target, rivals, end, count, price)
+    own = gained(target, rivals[end - 1], extra)
+    easier_is_possible(
+      target,
+      rivals,
+      end - 1,
+      count - own,
+      price - extra,
+      fewer - own,
+      budget - extra,
+    )
+  }
+}
+
+// The part of the price that goes to the last of the first `end` rivals.
+spec fn last_extra(target: Quotient, rivals: [Size], end: Int, count: Int, price: Int) -> Int {
+  require 0 < end <= rivals.size, costs_at_most(target, rivals, end, count, price)
+
+  claim 0 <= result <= price
+  claim costs_at_most(
+    target,
+    rivals,
+    end - 1,
+    count - gained(target, rivals[end - 1], result),
+    price - result,
+  )
+
+  range_list(0, price + 1).find_where(extra => {
+    costs_at_most(
+      target,
+      rivals,
+      end - 1,
+      count - gained(target, rivals[end - 1], extra),
+      price - extra,
+    )
+  }) else 0
+}
+
+// This rival gains `share` of the quotients with `extra` votes, and the earlier ones gain the rest.
+proof fn rival_joins(
+  target: Quotient,
+  rivals: [Size],
+  at: Int,
+  count: Int,
+  price: Int,
+  share: Int,
+  extra: Int,
+) {
+  require 0 <= at < rivals.size, extra >= 0, gained(target, rivals[at], extra) >= share
+  require costs_at_most(target, rivals, at, count - share, price - extra)
+
+  claim costs_at_most(target, rivals, at + 1, count, price)
+
+  rest = count - gained(target, rivals[at], extra)
+  easier_is_possible(target, rivals, at, count - share, price - extra, rest, price - extra)
+}
+
+// Each rival gains one quotient, apart from the first, which gains all the rest.
+proof fn rounding_costs_little(target: Quotient, rivals: [Size], end: Int, count: Int, price: Int) {
+  require 0 < end <= rivals.size
+  decreases end
+
+  spec needed = rivals[..end].sum(rival => target.matched_by(rival)) + count
+  spec is_enough = count >= end
+    and needed * target.votes <= (rivals[..end].sum() + price - (end - 1)) * target.seat
+  claim if is_enough { costs_at_most(target, rivals, end, count, price) }
+
+  if is_enough and end == 1 { rival_joins(target, rivals, 0, count, price, count, price) }
+  if is_enough and end > 1 {
+    last = rivals[end - 1]
+    extra = ((matching(target, last) + 1) * target.votes + target.seat - 1) / target.seat - last
+    rounding_costs_little(target, rivals, end - 1, count - 1, price - extra)
+    rival_joins(target, rivals, end - 1, count, price, 1, extra)
+  }
+}
+
+// The totals of the first `end` rivals once they've gained `count` quotients.
+spec fn grown(target: Quotient, rivals: [Size], end: Int, count: Int, price: Int) -> [Size] {
+  require 0 <= end <= rivals.size, costs_at_most(target, rivals, end, count, price)
+  require has_room(rivals, price)
+  decreases end
+
+  claim result.size == end and every at in 0..end { result[at] >= rivals[at] }
+  claim result.sum() <= rivals[..end].sum() + price
+  claim result.sum(rival => target.matched_by(rival))
+    >= rivals[..end].sum(rival => target.matched_by(rival)) + count
+
+  if end == 0 { return [] }
+  last = rivals[end - 1]
+  extra = last_extra(target, rivals, end, count, price)
+  grown(target, rivals, end - 1, count - gained(target, last, extra), price - extra)
+    + [Size(last + extra)]
+}
+
+// The ending and its allocation show what the party can fall to.
+proof fn falls_in(
+  votes: [Size],
+  seats: Int,
+  outstanding: Int,
+  party: Size,
+  count: Int,
+  ending: [Size],
+  won: [Size],
+) {
+  require party < votes.size <= 1 << 48
+  require is_ending(votes, outstanding, ending),
+    is_allocation(ending, seats, won),
+    won[party] <= count
+
+  claim can_fall_to(votes, seats, outstanding, party, count)
+}
+
+// No party is sure of more seats than there are, and one with no votes is sure of none.
+proof fn sure_of_no_more(votes: [Size], seats: Seats, outstanding: Size, party: Size) {
+  require party < votes.size, 2 <= votes.size <= 1 << 48
+
+  claim can_fall_to(votes, seats, outstanding, party, if votes[party] == 0 { 0 } else { seats })
+
+  if votes.any(count => count > 0) {
+    won = allocation.some_allocation(votes, seats)
+    falls_in(
+      votes,
+      seats,
+      outstanding,
+      party,
+      if votes[party] == 0 { 0 } else { seats },
+      votes,
+      won,
+    )
+  } else {
+    won = votes.with_item_at(if party == 0 { 1 } else { 0 }, seats)
+    falls_in(votes, seats, outstanding, party, 0, votes, won)
+  }
+}
+
+// A rival that has more matching quotients than seats.
+spec fn passed_over(target: Quotient, totals: [Size], won: [Size]) -> Int {
+  require won.size == totals.size, won.sum() < totals.sum(rival => target.matched_by(rival))
+
+  claim 0 <= result < won.size and (won[result] + 1) * target.votes <= totals[result] * target.seat
+
+  last = won.size - 1
+  if won[last] < target.matched_by(totals[last]) {
+    last
+  } else {
+    passed_over(target, totals[..last], won[..last])
+  }
+}
+
+// If the party still has the target's seat once the rivals have grown, one of them is level with
+// it.
+proof fn fallen_is_unseated(
+  target: Quotient,
+  votes: [Size],
+  seats: Seats,
+  outstanding: Size,
+  party: Size,
+) {
+  require party < votes.size <= 1 << 48, target.votes == votes[party]
+  require can_fall(target, votes.without(party), seats, outstanding)
+
+  claim if has_room(votes, outstanding) {
+    can_fall_to(votes, seats, outstanding, party, target.seat - 1)
+  }
+
+  if has_room(votes, outstanding) {
+    rivals = votes.without(party)
+    missing = seats - target.seat + 1 - rivals.sum(rival => target.matched_by(rival))
+    totals = grown(target, rivals, rivals.size, missing, outstanding)
+    ending = totals[..party] + [votes[party]] + totals[party..]
+    prove is_ending(votes, outstanding, ending)
+    won = allocation.some_allocation(ending, seats)
+    if won[party] < target.seat {
+      falls_in(votes, seats, outstanding, party, target.seat - 1, ending, won)
+    } else {
+      at = passed_over(target, totals, won.without(party))
+      rival = if at < party { at } else { at + 1 }
+      prove ending[party] == target.votes
+      prove (won[rival] + 1) * target.votes <= ending[rival] * target.seat
+      prove ending[rival] * won[party] <= ending[party] * (won[rival] + 1)
+      prove won[party] == target.seat
+      lost = allocation.handed_over(ending, seats, won, party, rival)
+      falls_in(votes, seats, outstanding, party, target.seat - 1, ending, lost)
+    }
+  }
+}
