@@ -269,6 +269,8 @@ pub fn certain_seats(votes: [Size], seats: Seats, outstanding: Size, party: Size
   // No more could be called, since the count can end with the party on just this many.
   claim if has_room(votes, outstanding) { can_fall_to(votes, seats, outstanding, party, result) }
 
+  claim if votes[party] == 0 { result == 0 }
+
   proof sure_of_no_more(votes, seats, outstanding, party)
   if votes[party] == 0 { return 0 }
   var rivals = copy votes

@@ -267,6 +267,11 @@ spec fn accounted_for(precinct: Precinct) -> Int {
 pub fn Election.outstanding(self) -> Size {
   claim result == @precincts.sum(precinct => precinct.registered - accounted_for(precinct))
 
+  // No voter is both counted for a party and outstanding.
+  claim every party in 0..@contest.parties.size {
+    @counted(party) + result <= @precincts.sum(precinct => precinct.registered)
+  }
+
   @precincts.sum(precinct => precinct.outstanding())
 }
 

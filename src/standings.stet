@@ -2,7 +2,7 @@
 // both use for it.
 import unicode
 import ./allocation { Share, is_allocation }
-import ./certainty { is_ending }
+import ./certainty { can_fall_to, is_ending }
 import ./doubts { Doubt }
 import ./election { Election }
 import ./margin { LastSeat }
@@ -34,12 +34,34 @@ pub fn Standings.new(election: Election) -> Standings {
     }
   }
 
+  // Any other seat could be. A larger roll than this is refused when it's typed or opened.
+  claim if election.precincts.sum(precinct => precinct.registered) < Size.largest() {
+    every party, count in result.certain {
+      can_fall_to(result.votes, election.contest.seats, result.outstanding, party, count)
+    }
+  }
+
+  // A party's certain seats are among those that it has now, and are all of them once the count
+  // ends.
+  claim every party, count in result.certain { count <= result.shares[party].seats }
+  claim if result.outstanding == 0 {
+    every party, count in result.certain { count == result.shares[party].seats }
+  }
+
+  // The desk never calls more seats than there are.
+  claim result.certain.sum() <= election.contest.seats
+
   seats = election.contest.seats
   votes = election.totals()
   outstanding = election.outstanding()
   shares = allocation.allocate(votes, seats)
   certain =
     List.filled_by(votes.size, party => certainty.certain_seats(votes, seats, outstanding, party))
+  proof certainty.may_end_now(votes, outstanding)
+  prove every party, share in shares {
+    if votes.any(count => count > 0) { allocation.can_get(votes, seats, party, share.seats) }
+  }
+
   last_seat = margin.last_seat(votes, seats, shares)
   Standings {
     election,

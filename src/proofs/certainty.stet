@@ -246,3 +246,11 @@ proof fn fallen_is_unseated(
     }
   }
 }
+
+// The count may end as it stands, and with nobody outstanding it has to.
+pub proof fn may_end_now(votes: [Size], outstanding: Size) {
+  claim is_ending(votes, outstanding, votes)
+  claim every ending: List<Size> {
+    if outstanding == 0 and is_ending(votes, outstanding, ending) { ending == votes }
+  }
+}
