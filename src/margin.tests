@@ -17,26 +17,44 @@ test "parties that are level are all named" {
 
 test "there's no margin without votes" { expect last_of([0, 0], 2) == :no_votes }
 
-test "the margin is the fewest votes that win another seat in the model" {
-  for code in 1..512 {
-    votes: List<Size> = [code % 8, code / 8 % 8, code / 64]
-    for seats in 1..=5 {
-      :held(margin) = last_of(votes, seats) else {
-        expect model.outcomes(votes, seats).size > 1
-        continue
-      }
+fn check_against_model(votes: [Size], seats: Seats) {
+  :held(margin) = last_of(votes, seats) else {
+    expect model.outcomes(votes, seats).size > 1
+    return
+  }
 
-      for party in 0..3 {
-        now = model.fewest_seats(votes, seats, party)
-        expect margin.holders.has(party) == (model.fewest_seats(votes, seats - 1, party) < now)
-        if margin.holders == [party] { continue }
+  now = List.filled_by(votes.size, party => model.fewest_seats(votes, seats, party))
+  for party in 0..votes.size {
+    expect margin.holders.has(party) == (model.fewest_seats(votes, seats - 1, party) < now[party])
+    if margin.holders == [party] { continue }
 
-        var more = copy votes
-        more[party] += margin.votes - 1
-        expect model.fewest_seats(more, seats, party) == now
-        more[party] += 1
-        expect margin.challengers.has(party) == (model.fewest_seats(more, seats, party) > now)
-      }
+    var more = copy votes
+    more[party] += margin.votes - 1
+    expect model.fewest_seats(more, seats, party) == now[party]
+    more[party] += 1
+    expect margin.challengers.has(party) == (model.fewest_seats(more, seats, party) > now[party])
+    if margin.challengers.has(party) {
+      expect model.outcomes(more, seats)
+        .all(won => margin.holders.any(holder => won[holder] < now[holder]))
     }
   }
+}
+
+test "the margin is the fewest votes that win another seat in the model" {
+  for code in 1..512 {
+    for seats in 1..=5 {
+      check_against_model([code % 8, code / 8 % 8, code / 64], seats)
+    }
+  }
+}
+
+type FewSeats = Seats where it <= 15
+
+test "so it is with six parties and larger counts" (counts: [u16; 6], seats: FewSeats) {
+  check_against_model(counts.map(count => Size(count) + 1), seats)
+}
+
+test "a margin between huge totals is exact" {
+  expect last_of([(1 << 54) + 1, 1 << 54], 1)
+    == :held(Margin { holders: [0], challengers: [1], votes: 2 })
 }

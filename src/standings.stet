@@ -23,6 +23,8 @@ pub fn Standings.new(election: Election) -> Standings {
   claim result.votes == election.totals() and result.outstanding == election.outstanding()
   claim result.shares == allocation.allocate(result.votes, election.contest.seats)
   claim result.certain.size == result.votes.size
+  claim result.last_seat == margin.last_seat(result.votes, election.contest.seats, result.shares)
+  claim result.doubts == doubts.find_all(election)
 
   // A seat that's called certain is never lost.
   claim every ending: List<Size> {

@@ -28,7 +28,7 @@ proof fn only_ties_differ(votes: [Size], seats: Int, won: [Size], drawn: [Size],
 }
 
 // A party that gains seats when `loser` loses some.
-spec fn gainer(before: [Size], after: [Size], loser: Size) -> Int {
+pub spec fn gainer(before: [Size], after: [Size], loser: Size) -> Int {
   require before.size == after.size, before.sum() == after.sum()
   require loser < before.size, after[loser] < before[loser]
 
@@ -135,4 +135,24 @@ pub spec fn some_allocation(votes: [Size], seats: Seats) -> List<Size> {
   claim is_allocation(votes, seats, result)
 
   deal(votes, seats)
+}
+
+// The party with the lowest winning quotient among the first `end`, if any of them has a seat.
+pub spec fn lowest_seated(votes: [Size], won: [Size], end: Int) -> Int? {
+  require won.size == votes.size, 0 <= end <= votes.size
+
+  claim if result is some(party) {
+    0 <= party < end
+      and won[party] > 0
+      and every other in 0..end { votes[party] * won[other] <= votes[other] * won[party] }
+  } else {
+    every other in 0..end { won[other] == 0 }
+  }
+
+  if end == 0 { return none }
+  last = end - 1
+  earlier = lowest_seated(votes, won, last)
+  if won[last] == 0 { return earlier }
+  party = earlier else return last
+  if votes[party] * won[last] <= votes[last] * won[party] { party } else { last }
 }
