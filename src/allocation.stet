@@ -18,6 +18,59 @@ pub spec fn is_allocation(votes: [Size], seats: Int, won: [Size]) -> Bool {
   }
 }
 
+// The rule in the spec's own words: seats go one at a time, each to a party with the highest votes
+// divided by one more than its seats so far.
+pub spec fn is_dealt(votes: [Size], seats: Size, won: [Size]) -> Bool {
+  if won.size != votes.size { return false }
+  if seats == 0 {
+    return every count in won { count == 0 }
+  }
+
+  any party in 0..won.size {
+    won[party] > 0
+      and is_dealt(votes, seats - 1, one_fewer(won, party))
+      and is_next(votes, one_fewer(won, party), party)
+  }
+}
+
+spec fn one_fewer(won: [Size], party: Int) -> [Size] {
+  require 0 <= party < won.size, won[party] > 0
+
+  won.with_item_at(party, won[party] - 1)
+}
+
+spec fn is_next(votes: [Size], won: [Size], party: Int) -> Bool {
+  require won.size == votes.size, 0 <= party < votes.size
+
+  every rival in 0..votes.size {
+    votes[rival] * (won[party] + 1) <= votes[party] * (won[rival] + 1)
+  }
+}
+
+// Every claim about seats rests on `is_allocation`, so it has to allow just what the spec does.
+pub proof fn allocations_are_dealt(votes: [Size], seats: Size, won: [Size]) {
+  decreases seats
+
+  claim is_allocation(votes, seats, won) == is_dealt(votes, seats, won)
+
+  if seats > 0 and won.size == votes.size {
+    prove every party in 0..won.size {
+      if won[party] > 0 {
+        is_allocation(votes, seats - 1, one_fewer(won, party))
+          == is_dealt(votes, seats - 1, one_fewer(won, party))
+      }
+    } by {
+      allocations_are_dealt(votes, seats - 1, one_fewer(won, party))
+    }
+
+    // The seat that was won with the lowest quotient can be the last one dealt.
+    if is_allocation(votes, seats, won) and lowest_seated(votes, won, won.size) is some(party) {
+      prove is_allocation(votes, seats - 1, one_fewer(won, party))
+      prove is_next(votes, one_fewer(won, party), party)
+    }
+  }
+}
+
 // Says that some way of breaking the ties gives the party exactly `count` seats.
 pub spec fn can_get(votes: [Size], seats: Int, party: Int, count: Int) -> Bool {
   0 <= party < votes.size

@@ -26,16 +26,31 @@ test "one vote decides, even where a float couldn't tell" {
   expect allocate([1 << 54, (1 << 54) + 1], 1) == [Share { seats: 0 }, Share { seats: 1 }]
 }
 
+fn check_against_model(votes: [Size], seats: Seats) {
+  outcomes = model.outcomes(votes, seats)
+  for party, share in allocate(votes, seats) {
+    possible = outcomes.map(won => won[party])
+    expect possible.min() == some(share.seats)
+    expect possible.max() == some(share.seats + if share.is_tied { 1 } else { 0 })
+  }
+}
+
 test "every small election agrees with the model" {
   for code in 1..1000 {
-    votes: List<Size> = [code % 10, code / 10 % 10, code / 100]
     for seats in 1..=6 {
-      outcomes = model.outcomes(votes, seats)
-      for party, share in allocate(votes, seats) {
-        possible = outcomes.map(won => won[party])
-        expect possible.min() == some(share.seats)
-        expect possible.max() == some(share.seats + if share.is_tied { 1 } else { 0 })
-      }
+      check_against_model([code % 10, code / 10 % 10, code / 100], seats)
     }
   }
+}
+
+type Multiple = Size where 1 <= it <= 12
+type FewSeats = Seats where it <= 15
+
+// Multiples of one number often tie.
+test "six parties with large counts agree with the model" (
+  multiples: [Multiple; 6],
+  unit: u32,
+  seats: FewSeats,
+) {
+  check_against_model(multiples.map(multiple => Size(multiple * (Int(unit) + 1))), seats)
 }
