@@ -126,18 +126,28 @@ fn changes_since(earlier: Report, report: Report) -> List<Doubt> {
   doubts
 }
 
+// This rounds down, so it's only for showing a turnout, and not for comparing one.
+fn percent(part: Size, whole: Size) -> Int { Int(i128(part) * 100 / whole) }
+
 // A digit that's dropped or doubled shows in the turnout.
 fn turnout_doubt(report: Report, registered: Size, pattern: Pattern) -> Doubt? {
   if registered < min_sample { return none }
-  percent = thousandths(report.votes.sum(), registered) / 10
-  if percent > max_likely_turnout { return :nearly_everyone(percent) }
+  votes: Size = report.votes.sum()
+  if i128(votes) * 100 > i128(registered) * max_likely_turnout {
+    return :nearly_everyone(percent(votes, registered))
+  }
+
   if not report.is_final { return none }
 
-  other_votes = pattern.final_votes - report.votes.sum()
+  other_votes: Size = pattern.final_votes - votes
+  other_registered: Size = pattern.final_registered - registered
   if other_votes < min_sample { return none }
-  elsewhere = thousandths(other_votes, pattern.final_registered - registered) / 10
-  if percent * 2 < elsewhere or percent * 2 > elsewhere * 3 {
-    return :odd_turnout(percent, elsewhere)
+
+  // These are the two turnouts over a common denominator.
+  here = i128(votes) * other_registered
+  elsewhere = i128(other_votes) * registered
+  if here * 2 < elsewhere or here * 2 > elsewhere * 3 {
+    return :odd_turnout(percent(votes, registered), percent(other_votes, other_registered))
   }
 
   none

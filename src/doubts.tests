@@ -57,3 +57,48 @@ test "any reports can be checked" (counts: List<([u8; 3], Bool)>) {
     is_final,
   }))
 }
+
+// The doubts about the first of these precincts, each of which has its voters and one report.
+fn doubts_among(precincts: [(Size, Report)]) -> List<Doubt> {
+  var election = Election.new(samples.council())
+  for row, (registered, report) in precincts {
+    election.add_precinct("Ward {row}", registered)
+    election.file(row, report)
+  }
+
+  find_all(election)[0]
+}
+
+fn turned_out(votes: Size, registered: Size) -> (Size, Report) {
+  (registered, final([votes, 0, 0]))
+}
+
+test "a turnout is flagged from one vote over 95%" {
+  is_final = each(true, false)
+  expect doubts_among([(1000, Report { votes: [950, 0, 0], is_final })]).is_empty()
+  expect doubts_among([(1000, Report { votes: [950, 0, 1], is_final })]) == [:nearly_everyone(95)]
+  expect doubts_among([turned_out(950_001, 1_000_000)]) == [:nearly_everyone(95)]
+}
+
+test "a turnout is flagged from one vote under half, or over half again, of that elsewhere" {
+  // Together these have 61%. The partial count is no part of that.
+  others = [turned_out(2000, 3000), turned_out(440, 1000), (5000, partial([70, 0, 0]))]
+  expect doubts_among([turned_out(304, 1000)] + others) == [:odd_turnout(30, 61)]
+  expect doubts_among([turned_out(305, 1000)] + others).is_empty()
+  expect doubts_among([turned_out(915, 1000)] + others).is_empty()
+  expect doubts_among([turned_out(916, 1000)] + others) == [:odd_turnout(91, 61)]
+}
+
+test "a turnout is checked from 50 voters, and against 50 votes elsewhere" {
+  expect doubts_among([turned_out(49, 49)]).is_empty()
+  expect doubts_among([turned_out(49, 50)]) == [:nearly_everyone(98)]
+  expect doubts_among([turned_out(1, 49), turned_out(50, 100)]).is_empty()
+  expect doubts_among([turned_out(1, 50), turned_out(49, 100)]).is_empty()
+  expect doubts_among([turned_out(1, 50), turned_out(50, 100)]) == [:odd_turnout(2, 50)]
+}
+
+test "the largest rolls are compared exactly" {
+  other = turned_out(1 << 53, 1 << 54)
+  expect doubts_among([turned_out(1 << 52, 1 << 54), other]).is_empty()
+  expect doubts_among([turned_out((1 << 52) - 1, 1 << 54), other]) == [:odd_turnout(24, 50)]
+}
