@@ -73,8 +73,6 @@ fn doubts_about(election: Election, row: Size, pattern: Pattern) -> List<Doubt> 
   doubts
 }
 
-fn thousandths(part: Size, whole: Size) -> Int { Int(i128(part) * 1000 / whole) }
-
 fn is_well_ahead(leader: Size, other: Size) -> Bool {
   leader * 2 >= other * 3 and leader - other >= min_swapped_gap
 }
@@ -86,9 +84,10 @@ fn swap_against(usual: [Size], votes: [Size]) -> Doubt? {
   total = votes.sum()
   if usual_total < min_sample or total < min_sample { return none }
 
-  expected = usual.map(count => thousandths(count, usual_total))
-  shares = votes.map(count => thousandths(count, total))
-  var best: Doubt? = none, best_gain = 0
+  // These are shares over a common denominator, so nothing is rounded.
+  expected = usual.map(count => i128(count) * total)
+  shares = votes.map(count => i128(count) * usual_total)
+  var best: Doubt? = none, best_gain: i128 = 0
   for a in 0..votes.size {
     for b in 0..votes.size {
       if not (is_well_ahead(usual[a], usual[b]) and is_well_ahead(votes[b], votes[a])) { continue }

@@ -102,3 +102,68 @@ test "the largest rolls are compared exactly" {
   expect doubts_among([turned_out(1 << 52, 1 << 54), other]).is_empty()
   expect doubts_among([turned_out((1 << 52) - 1, 1 << 54), other]) == [:odd_turnout(24, 50)]
 }
+
+// Whether these two totals look swapped, if the rest of the count is `usual`.
+fn looks_swapped(votes: [Size], usual: [Size]) -> Bool {
+  found = doubts_among([(1 << 54, partial(votes + [0])), (1 << 54, partial(usual + [0]))])
+  found.has(:swapped(0, 1))
+}
+
+test looks_swapped {
+  // Each side needs 50 votes.
+  [10, 40], [40, 10]                       => true
+  [9, 40], [40, 10]                        => false
+  [10, 40], [40, 9]                        => false
+  // Each needs a lead of 20 votes.
+  [15, 35], [35, 15]                       => true
+  [16, 35], [35, 15]                       => false
+  [15, 35], [35, 16]                       => false
+  // Each needs a lead of half again, in either column.
+  [200, 300], [300, 200]                   => true
+  [300, 200], [200, 300]                   => true
+  [201, 301], [300, 200]                   => false
+  [200, 300], [301, 201]                   => false
+  [300, 200], [600, 400]                   => false
+  // Swapping has to halve the distance from the usual shares.
+  [1100, 1900], [900, 100]                 => true
+  [1101, 1899], [900, 100]                 => false
+  [1_100_001, 1_899_999], [900, 100]       => false
+  [11 << 48, 19 << 48], [9 << 50, 1 << 50] => true
+}
+
+test "of two likely swaps, the one that mends more is named" {
+  expect swap_against([500, 100, 150], [100, 500, 400]) == some(:swapped(0, 1))
+  expect swap_against([500, 150, 100], [100, 400, 500]) == some(:swapped(0, 2))
+}
+
+test "a fall is a swap only if no total would have fallen with the two swapped" {
+  earlier: List<Size> = [250, 220, 60]
+  expect swap_since(earlier, [220, 250, 60]) == some(:swapped(0, 1))
+  expect swap_since(earlier, [220, 250, 250]) == some(:swapped(0, 1))
+  expect swap_since(earlier, [219, 250, 60]) is none
+  expect swap_since(earlier, [220, 249, 60]) is none
+  expect swap_since(earlier, [220, 250, 59]) is none
+  expect swap_since(earlier, earlier) is none
+}
+
+test "one vote off a partial total, or on or off a final one, is flagged" {
+  expect doubts_after([partial([300, 200, 70]), final([300, 200, 71])]).is_empty()
+  expect doubts_after([partial([300, 200, 70]), final([299, 200, 69])])
+    == ["Red fell from 300 to 299.", "Green fell from 70 to 69."]
+  expect doubts_after([final([300, 200, 70]), final([300, 200, 70])]).is_empty()
+  expect doubts_after([final([300, 200, 70]), final([300, 200, each(69, 71)])])
+    == ["This changes a report that was final."]
+}
+
+test "a repeat is flagged from 50 votes, and only if every total is the same" {
+  expect doubts_among([(99, final([30, 19, 0])), (99, partial([30, 19, 0]))]).is_empty()
+  expect doubts_among([(99, final([30, 19, 1])), (99, partial([30, 19, 1]))]) == [:same_as(1)]
+  expect doubts_among([(99, final([30, 19, 1])), (99, partial([30, 19, 2]))]).is_empty()
+}
+
+test "a report that has been corrected no longer casts doubt on others" {
+  var election = town([final([330, 190, 90]), final([330, 190, 90])])
+  expect find_all(election) == [[:same_as(1)], [:same_as(0)], [], []]
+  election.file(1, final([340, 180, 90]))
+  expect find_all(election) == [[], [:changes_final], [], []]
+}
