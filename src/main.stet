@@ -10,7 +10,7 @@ import extra/term_ui as ui
 import ./start
 import ./storage
 
-// Only these two functions write a file, and only after the folder has been locked.
+// Only storage's two saves write a file, and only after the folder has been locked.
 claim never uses files except [
   files.read,
   io.make_folders,
@@ -20,6 +20,7 @@ claim never uses files except [
 ]
 
 claim before storage.save(_, _) { io.lock returned _ }
+claim before storage.save_bulletin(_, _, _, _) { io.lock returned _ }
 
 // Tracks an election's returns and seats, and keeps them in FOLDER.
 data Options { folder: cli.File }

@@ -81,6 +81,22 @@ test "a filed report survives a power cut" with scenarios {
   })
 }
 
+test "a crash while filing keeps the earlier reports, and this one if it was shown" with scenarios {
+  with_town(() => {
+    desk = open_desk()
+    press(desk, "3\r2\r1\rf", "Filed North.")
+    press(desk, "\x1b[B30\r20\r10\r", "Read back: South")
+    simulate(() => {
+      desk.type_text("f")
+      scenarios.wait(1s)
+    })
+
+    was_shown = screen(desk).contains("Filed South.")
+    scenarios.power_loss()
+    expect saved_totals() == [33, 22, 11] or (not was_shown and saved_totals() == [3, 2, 1])
+  })
+}
+
 test "an election is set up from the keyboard, in a new folder" with scenarios {
   scenarios.run(main, autostart: false, () => {
     desk = start_command("night", has_terminal: true)
