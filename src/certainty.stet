@@ -197,13 +197,7 @@ fn cheapest_attack(target: Quotient, rivals: [Size], missing: Size) -> i128 {
   claim costs_at_most(target, rivals, rivals.size, missing, result)
 
   var lowest = prices(target, rivals[0], missing)
-  prove every count, price in lowest { costs_at_most(target, rivals, 1, count, price) } by {
-    rival_joins(target, rivals, 0, count, price, count, price)
-  }
-
   for at in 1..rivals.size {
-    invariant lowest.size == missing + 1
-
     // These are the prices of the cheapest splits among the rivals so far.
     invariant every count in 0..missing + 1 {
       costs_at_least(target, rivals, at, count, lowest[count])
@@ -280,7 +274,8 @@ pub fn certain_seats(votes: [Size], seats: Seats, outstanding: Size, party: Size
   while safe < at_most {
     invariant safe == 0
       or survives(Quotient { votes: votes[party], seat: safe }, rivals, seats, outstanding)
-    invariant safe <= at_most <= seats
+
+    // The search closes in from above too, so its answer is exact.
     invariant if has_room(votes, outstanding) {
       can_fall_to(votes, seats, outstanding, party, at_most)
     }

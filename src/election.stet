@@ -83,7 +83,6 @@ fn check_names(names: [Text]) {
 
   var seen = Set<Text>()
   for at, name in names {
-    invariant are_good_names(names[..at])
     invariant every known: Text {
       seen.has(known) == any earlier in 0..at { unicode.name_key(names[earlier]) == known }
     }

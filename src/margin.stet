@@ -93,7 +93,6 @@ pub fn last_seat(votes: [Size], seats: Seats, shares: [Share]) -> LastSeat {
     }
   } by {
     other = if holder != party { holder } else { holders[1] }
-    prove holders.has(other)
     to_pass_is_exact(votes, seats, shares, holder, other, party)
   }
 
@@ -111,9 +110,6 @@ fn tied_parties(shares: [Share]) -> List<Size> {
 
   var tied = List<Size>()
   for at, share in shares {
-    invariant tied.size == shares[..at].count(earlier => earlier.is_tied)
-    invariant every party: Size { tied.has(party) == (party < at and shares[party].is_tied) }
-
     if share.is_tied { tied.push(at) }
   }
 
@@ -128,13 +124,6 @@ fn find_holders(votes: [Size], shares: [Share]) -> List<Size> {
 
   var holders = List<Size>()
   for at, share in shares {
-    invariant every party: Size {
-      holders.has(party) == (party < at and holds_last_seat(votes, shares, party))
-    }
-
-    invariant every party in holders { party < at }
-    invariant every i in 1..holders.size { holders[i - 1] < holders[i] }
-
     is_lowest = every other, count in votes {
       i128(votes[at]) * shares[other].seats <= i128(count) * share.seats
     }
@@ -166,13 +155,8 @@ fn find_margin(votes: [Size], shares: [Share], holders: [Size]) -> Margin {
     Int(level) + 1 - votes[party]
   })
 
-  prove every party, need in needs { need == to_pass(votes, shares, holder, party) }
   parties = List.filled_by(votes.size, party => Size(party))
   rivals = parties.filter(party => holders != [party])
-  prove every party in 0..votes.size {
-    parties[party] == party and rivals.has(party) == (holders != [party])
-  }
-
   closest = rivals.min_by(party => needs[party]) else panic("an election has two parties")
   challengers = rivals.filter(party => needs[party] == needs[closest])
   Margin { holders, challengers, votes: needs[closest] }

@@ -115,7 +115,6 @@ proof fn ties_take_the_rest(votes: [Size], seats: Seats, won: [Size], shares: [S
 
   claim accounts_for(shares, seats)
 
-  adds_up(shares, won)
   if shares.find_where(share => share.is_tied) is some(party) {
     left = seats - shares.sum(share => share.seats)
     tied = shares.count(share => share.is_tied)

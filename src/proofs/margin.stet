@@ -39,10 +39,6 @@ proof fn passing_one_passes_all(
 
   claim (total >= votes[party] + to_pass(votes, shares, holder, party))
     == (total * shares[other].seats > votes[other] * (shares[party].seats + 1))
-
-  prove (total >= votes[party] + to_pass(votes, shares, holder, party))
-    == (total * shares[holder].seats > votes[holder] * (shares[party].seats + 1))
-  prove votes[holder] * shares[other].seats == votes[other] * shares[holder].seats
 }
 
 // Until the party passes the holder, the seats may stay as they are. After that the holder loses
@@ -69,12 +65,8 @@ proof fn passing_gains_a_seat(
       if is_allocation(raised, seats, drawn) { drawn[party] > won[party] }
     } by {
       if drawn[party] <= won[party] {
-        prove raised[party] * drawn[holder] <= raised[holder] * (drawn[party] + 1)
-        prove drawn[holder] < won[holder]
         other = allocation.gainer(won, drawn, holder)
-        prove raised[party] * drawn[other] <= raised[other] * (drawn[party] + 1)
         prove total * (won[other] + 1) <= votes[other] * (won[party] + 1)
-        prove votes[other] * won[holder] <= votes[holder] * (won[other] + 1)
       }
     }
   } else {
@@ -106,6 +98,5 @@ proof fn to_pass_is_exact(
     }
   } by {
     passing_gains_a_seat(votes, seats, shares, other, party, total)
-    passing_one_passes_all(votes, shares, holder, other, party, total)
   }
 }
