@@ -48,17 +48,21 @@ Name a new folder to set up an election of your own. Add every precinct before y
 
 ## What's proved
 
-For every election:
-- A party keeps the seats that are called certain, however the outstanding voters split and however ties are broken. That supposes that the filed reports are right.
-- On the votes so far, if there are any, a party gets the seats that it's given however ties are broken, and no more unless it's marked as tied.
-- The totals and the outstanding voters come from each precinct's last report alone, so a correction is never counted twice.
-- No precinct counts more votes than it has registered voters.
-- The one function through which the desk changes an election succeeds only after saving it, and leaves the desk's election as it was if it fails. A bulletin is only written by a call that refuses to replace a file.
+These hold for every election that the desk accepts. The seat claims are about the spec's own rule, one seat at a time to the highest quotient, with ties broken in any way.
+
+- **Certain seats.** A party keeps the seats that are called certain, however the outstanding voters split and however ties are broken, and some ending leaves it no more than those. They're never more than its seats now, and equal them once nobody is outstanding. All of that supposes that the filed reports and the list of precincts are right.
+- **Seats now.** Once there's a vote, a party gets the seats that it's given however ties are broken. It's marked as tied just when a tie-break could give it one more, or deny it that one. Every seat is either won outright or left to a tie that has more parties than seats.
+- **The last seat.** Its holders are the parties with the lowest quotient that won a seat. With the margin's extra votes, each challenger, and no other rival, would gain a seat however ties are broken. No rival is sure to with fewer. A tie names just the tied parties, and the seats that are left for them.
+- **Counting.** The totals and the outstanding voters come from each precinct's last report alone, so a correction is never counted twice. No precinct counts more votes than it has registered voters.
+- **Changes.** Filing, withdrawing or verifying a report, adding, editing or removing a precinct, and editing the contest each change that one thing, and leave every other report as it was. The election refuses one only for a bad name, too few parties, too many votes or voters, or a change of columns after a report, and then nothing changes.
+- **Saving.** The one function through which the desk changes an election succeeds only after a durable save of that very election, to the file that's read when its folder is opened. If it fails, the desk's election stays as it was. A file that can't be read isn't taken for a missing one. A bulletin has the text for the standings that it's given, and is only written by a call that refuses to replace a file. Nothing else is saved, and neither is saved before a lock is taken.
 
 ## What's only tested
 
-- That every seat that could be called certain is, that every tie shown is a real one, and the margin for the last seat. These are compared with a slow model that tries every ending and every tie-break of small elections.
-- The flags, which are rules of thumb that NOTES.md lists.
-- The keys, what the screen and the bulletin say, and that a filed report survives a power cut. With 100,000 precincts, 40 parties and 1,000 seats, filing a report takes about half a second.
+- That the seat which a challenger gains comes from a holder. This, the seats and the certain seats are also compared with a slow model that tries every ending and every tie-break of small elections.
+- The flags, which are rules of thumb that NOTES.md lists. Each limit there is tested from both sides. It's only proved that they're worked out from the current reports.
+- The keys, including which change each one makes, and what the screen and the bulletin say.
+- That a filed report survives a crash or a power cut, that the lock keeps a second desk out, and that a save which fails partway is undone on the disk, or else the desk is told that it may not be.
+- Speed. With 100,000 precincts, 40 parties and 1,000 seats, filing a report takes about half a second.
 
-Indexes and overflow are checked at run time where they aren't proved, and a saved file is checked when it's opened.
+The proofs don't rule out a panic. Indexes and overflow are checked at run time where they aren't proved, and a saved file is checked when it's opened.
