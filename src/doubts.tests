@@ -30,6 +30,17 @@ test "mending a swap isn't called a swap" {
     == ["This changes a report that was final."]
 }
 
+test "nor is mending one that only the earlier report showed" {
+  expect doubts_after([partial([250, 220, 60]), final([230, 260, 70]), final([260, 230, 70])])
+    == ["This changes a report that was final."]
+}
+
+test "a verified report isn't a likely swap, so reversing it is one" {
+  verified = Report { ..partial([100, 200, 40]), is_verified: true }
+  expect doubts_after([verified, partial([220, 110, 45])])
+    == ["Red and Blue look swapped.", "Blue fell from 200 to 110."]
+}
+
 test "a report that was typed into two rows is flagged" {
   expect doubts_after([final([330, 190, 90])]) == ["These are the same numbers as South's."]
 }
