@@ -41,6 +41,48 @@ test "a verified report isn't a likely swap, so reversing it is one" {
     == ["Red and Blue look swapped.", "Blue fell from 200 to 110."]
 }
 
+type Party = Size where it < 3
+type Batch = Size where it <= 60
+
+// Each call adds votes to the count, and may have two parties' totals the wrong way round.
+type Calls = List<([Batch; 3], Party, Party)> where it.size <= 5
+
+fn with_swap(take votes: List<Size>, a: Party, b: Party) -> List<Size> {
+  votes.swap(a, b)
+  votes
+}
+
+fn suggests_swap(election: Election) -> Bool {
+  find_all(election)[0].any(doubt => doubt is :swapped(_, _))
+}
+
+test "a true count never looks swapped, whatever swaps were flagged before it" (calls: Calls) {
+  var election = town(), votes: List<Size> = [0, 0, 0]
+  for (batch, a, b) in calls {
+    for party, more in batch { votes[party] += more }
+    election.file(0, partial(with_swap(votes, a, b)))
+    if not suggests_swap(election) { election.withdraw(0) }
+
+    election.file(0, partial(votes))
+    expect not suggests_swap(election)
+  }
+}
+
+test "any swap of a verified report is flagged, whatever came before or elsewhere" (
+  counts: [[u8; 3]; 3],
+  a: Party,
+  b: Party,
+) {
+  reports = counts.map(votes => partial(votes.map(count => Size(count))))
+  var election = town(reports[..2])
+  election.file(0, reports[2])
+  election.toggle_verified(0)
+
+  votes = reports[2].votes
+  election.file(0, partial(with_swap(votes, a, b)))
+  expect suggests_swap(election) or votes[a] == votes[b]
+}
+
 test "a report that was typed into two rows is flagged" {
   expect doubts_after([final([330, 190, 90])]) == ["These are the same numbers as South's."]
 }
