@@ -20,7 +20,7 @@
 - A report needs a total for every party, since a blank isn't 0. One with more votes than registered voters is refused, so edit the precinct first if its roll has grown.
 - Two columns are flagged as swapped if:
   - one party leads the other by half again and by 20 votes, the other precincts together have the reverse, and swapping would at least halve the distance from their shares; or
-  - one total fell since the precinct's earlier report, and none would have with the two swapped. A correction that undoes a likely swap is let off.
+  - one total fell since the precinct's earlier report, and none would have with the two swapped. An earlier report that was flagged in this way is passed over, and a correction that undoes a likely swap is let off, unless that report was verified.
 - A report is also flagged if it lowers a partial total, changes a final one, or has the same numbers as another precinct.
 - So is a turnout over 95%, or a final one below half or above one and a half times that of the other final precincts together. Turnouts are compared exactly, and shown rounded down to a whole percent.
 - The checks of shares, repeats and turnout skip samples of under 50 votes or voters.

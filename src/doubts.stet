@@ -53,14 +53,9 @@ fn doubts_about(election: Election, row: Size, pattern: Pattern) -> List<Doubt> 
   elsewhere =
     List.filled_by(report.votes.size, party => Size(pattern.totals[party] - report.votes[party]))
   if swap_against(elsewhere, report.votes) is some(doubt) { doubts.push(doubt) }
+  if swap_in_last(precinct.reports, elsewhere) is some(doubt) { _ = doubts.push_unique(doubt) }
 
   if precinct.reports.get(precinct.reports.size - 2) is some(earlier) {
-    // A correction that undoes a likely swap shouldn't be told to swap them back.
-    if swap_since(earlier.votes, report.votes) is some(doubt)
-        and swap_against(elsewhere, earlier.votes) != some(doubt) {
-      _ = doubts.push_unique(doubt)
-    }
-
     doubts.append(changes_since(earlier, report))
   }
 
@@ -81,7 +76,7 @@ fn is_well_ahead(leader: Size, other: Size) -> Bool {
 // be at least twice as close to the usual ones if they were swapped. It returns the best such pair.
 fn swap_against(usual: [Size], votes: [Size]) -> Doubt? {
   usual_total = usual.sum()
-  total = votes.sum()
+  total = votes.sum(count => i128(count))  // The roll doesn't limit a report that was replaced.
   if usual_total < min_sample or total < min_sample { return none }
 
   // These are shares over a common denominator, so nothing is rounded.
@@ -111,6 +106,25 @@ fn swap_since(earlier: [Size], votes: [Size]) -> Doubt? {
     parties.filter(party => votes[party] >= earlier[fallen] and votes[fallen] >= earlier[party])
   partner = try partners.max_by(party => earlier[party])
   :swapped(min(fallen, partner), max(fallen, partner))
+}
+
+// Checks the last of a precinct's reports against the latest that didn't look swapped itself, so
+// that a correction isn't told to put the mistake back.
+fn swap_in_last(reports: [Report], elsewhere: [Size]) -> Doubt? {
+  var trusted = 0, found: Doubt? = none
+  for at in 1..reports.size {
+    earlier = reports[trusted]
+    found = swap_since(earlier.votes, reports[at].votes)
+    if found is not none
+        and not earlier.is_verified
+        and swap_against(elsewhere, earlier.votes) == found {
+      found = none
+    }
+
+    if found is none or reports[at].is_verified { trusted = at }
+  }
+
+  found
 }
 
 // A partial count should only grow, and a final one shouldn't change at all.
