@@ -208,6 +208,14 @@ test "one vote off a partial total, or on or off a final one, is flagged" {
     == ["This changes a report that was final."]
 }
 
+test "a slip is still flagged when the next call repeats it" {
+  slip = [partial([300, 100, 70]), partial([300, 100, 7])]
+  expect doubts_after(slip[..] + [final([300, 100, 7])]) == ["Green fell from 70 to 7."]
+  expect doubts_after(slip[..] + [final([320, 110, 7])]) == ["Green fell from 70 to 7."]
+  expect doubts_after([final([300, 100, 70]), final([300, 100, 7]), final([300, 100, 7])])
+    == ["This changes a report that was final."]
+}
+
 test "a repeat is flagged from 50 votes, and only if every total is the same" {
   expect doubts_among([(99, final([30, 19, 0])), (99, partial([30, 19, 0]))]).is_empty()
   expect doubts_among([(99, final([30, 19, 1])), (99, partial([30, 19, 1]))]) == [:same_as(1)]
