@@ -216,6 +216,32 @@ test "a slip is still flagged when the next call repeats it" {
     == ["This changes a report that was final."]
 }
 
+test "a verified report answers for those before it, and a final one can be reopened" {
+  verified = Report { ..partial([300, 100, 7]), is_verified: true }
+  expect doubts_after([final([300, 100, 70]), verified, final([320, 110, 9])]).is_empty()
+  expect doubts_after([final([300, 100, 70]), partial([300, 100, 70]), final([320, 110, 75])])
+    .is_empty()
+}
+
+type Handful = Size where it <= 2
+type History = List<([Handful; 2], Bool, Bool)> where it.size <= 5
+
+test "a total that's below any earlier one is flagged until a report is verified" (
+  history: History,
+) {
+  var election = town(), highest: List<Size> = [0, 0, 0], has_been_final = false
+  for (counts, is_final, is_verified) in history {
+    votes: List<Size> = [counts[0], counts[1], 0]
+    election.file(0, Report { votes, is_final, is_verified })
+    if is_verified { (highest, has_been_final) = (copy votes, false) }
+    for party, count in votes { highest[party] = max(highest[party], count) }
+
+    is_flagged = not find_all(election)[0].is_empty()
+    expect if highest != votes { is_flagged } else { has_been_final or not is_flagged }
+    has_been_final = has_been_final or is_final
+  }
+}
+
 test "a repeat is flagged from 50 votes, and only if every total is the same" {
   expect doubts_among([(99, final([30, 19, 0])), (99, partial([30, 19, 0]))]).is_empty()
   expect doubts_among([(99, final([30, 19, 1])), (99, partial([30, 19, 1]))]) == [:same_as(1)]
