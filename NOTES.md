@@ -21,7 +21,7 @@
 - Two columns are flagged as swapped if:
   - one party leads the other by half again and by 20 votes, the other precincts together have the reverse, and swapping would at least halve the distance from their shares; or
   - one total fell since the precinct's earlier report, and none would have with the two swapped. An earlier report that was flagged in this way is passed over, and a correction that undoes a likely swap is let off, unless that report was verified.
-- A report is also flagged if it lowers a partial total, changes a final one, or has the same numbers as another precinct.
+- A report is also flagged if it lowers a partial total, changes a final one, or has the same numbers as another precinct. The first two look at all of the precinct's earlier reports, back to the last one that was verified. A final report is reopened, with no flag, by filing the same numbers as partial.
 - So is a turnout over 95%, or a final one below half or above one and a half times that of the other final precincts together. Turnouts are compared exactly, and shown rounded down to a whole percent.
 - The checks of shares, repeats and turnout skip samples of under 50 votes or voters.
 - Flags are worked out again after each change, so an early report can be flagged later. Verifying covers only that report, and not the precinct's next.

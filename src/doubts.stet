@@ -54,10 +54,7 @@ fn doubts_about(election: Election, row: Size, pattern: Pattern) -> List<Doubt> 
     List.filled_by(report.votes.size, party => Size(pattern.totals[party] - report.votes[party]))
   if swap_against(elsewhere, report.votes) is some(doubt) { doubts.push(doubt) }
   if swap_in_last(precinct.reports, elsewhere) is some(doubt) { _ = doubts.push_unique(doubt) }
-
-  if precinct.reports.get(precinct.reports.size - 2) is some(earlier) {
-    doubts.append(changes_since(earlier, report))
-  }
+  doubts.append(changes_in_last(precinct.reports))
 
   if report.votes.sum() >= min_sample {
     twins = pattern.rows_by_votes.get(report.votes) else panic("every last report is indexed")
@@ -127,13 +124,27 @@ fn swap_in_last(reports: [Report], elsewhere: [Size]) -> Doubt? {
   found
 }
 
-// A partial count should only grow, and a final one shouldn't change at all.
-fn changes_since(earlier: Report, report: Report) -> List<Doubt> {
-  if earlier.is_final and earlier.votes != report.votes { return [:changes_final] }
+// A partial count should only grow, and a final one shouldn't change at all. A verified report
+// answers for those before it.
+fn changes_in_last(reports: [Report]) -> List<Doubt> {
+  require reports.size > 0
+
+  last = reports.size - 1
+  first = reports.find_last_where(report => report.is_verified) else 0
+  votes = reports[last].votes
+  for at in first..last {
+    // A final report is reopened by filing the same numbers as partial.
+    is_repeated = reports[at].votes == reports[at + 1].votes
+    if reports[at].is_final and not is_repeated and reports[at].votes != votes {
+      return [:changes_final]
+    }
+  }
 
   var doubts = List<Doubt>()
-  for party, count in report.votes {
-    if count < earlier.votes[party] { doubts.push(:fell(party, earlier.votes[party], count)) }
+  for party, count in votes {
+    var highest = count
+    for earlier in reports[first..last] { highest = max(highest, earlier.votes[party]) }
+    if count < highest { doubts.push(:fell(party, highest, count)) }
   }
 
   doubts
