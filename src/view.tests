@@ -176,6 +176,15 @@ test "a precinct and the contest can be changed during the count" {
   expect desk.press("c\r0\r\r").contains("of 50 seats certain")
 }
 
+test "changing the seats leaves a party with a semicolon in its name alone" {
+  var start = each(town(), two_in())
+  contest = Contest { ..start.contest, parties: ["Peace; Bread", "Blue", "Green"] }
+  start.set_contest(contest)
+  var desk = Desk.new(start)
+  _ = desk.press("c\r0\r\r")
+  expect desk.state.standings.election.contest == Contest { ..contest, seats: 50 }
+}
+
 test "a precinct that was forgotten puts seats back in play" {
   var desk = Desk.new(two_in())
   expect desk.press("aPostal\r9,000\r").contains("certain for Red no longer is.")
