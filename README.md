@@ -42,7 +42,7 @@ Name a new folder to set up an election of your own. Add every precinct before y
 | A digit, or Enter | Start a report or a correction. Enter goes to the next party, and after the last one reads the report back. Then `f` files it as final, `p` files it as partial, and `s` mends a likely swap |
 | `v` | Mark a report as verified, which clears its flags |
 | `x` | Withdraw the last report, or remove a precinct that has none |
-| `a`, `e`, `c` | Add precincts, edit one, or edit the contest |
+| `a`, `e`, `c` | Add precincts, edit one, or edit the contest. Parties have `;` between them, and `\;` is a semicolon in a name |
 | `b` | Preview a bulletin, which Enter saves with the date and time |
 | Escape, `q` | Go back, quit |
 

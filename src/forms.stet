@@ -26,6 +26,28 @@ fn parse_count(typed: Str) -> Size? {
 expect parse_count(each("1250", " 1,250 ")) == 1250
 expect parse_count(each("", "-1", "12,5", "1.5", "99999999999999999999")) is none
 
+// Names are typed with semicolons between them, and `\;` stands for a semicolon inside one.
+fn split_names(typed: Str) -> List<Text> {
+  var names = List<Text>()
+  for piece in typed.split(';') {
+    if edit names.last() is some(name) and name.ends_with(`\`) {
+      _ = name.pop()
+      name.add(";{piece}")
+    } else {
+      names.push(piece)
+    }
+  }
+
+  names.map(name => copy unicode.trim(name))
+}
+
+fn join_names(names: [Text]) -> Text {
+  escaped = names.map(name => name.replace(";", `\;`))
+  escaped.map(name => if name.ends_with(`\`) { "{name} " } else { name }).join("; ")
+}
+
+expect split_names(`Red;Peace\; Bread ; Blue`) == ["Red", "Peace; Bread", "Blue"]
+
 // Returns true at Enter.
 fn field(name: Str, edit value: Text, hint: Str) -> Bool {
   var is_entered = false
@@ -48,7 +70,7 @@ pub fn ContestForm.from_contest(contest: Contest) -> ContestForm {
   ContestForm {
     title: contest.title,
     seats: "{contest.seats}",
-    parties: contest.parties.join("; "),
+    parties: join_names(contest.parties),
   }
 }
 
@@ -62,11 +84,7 @@ pub fn ContestForm.show(edit self) -> Bool {
 pub fn ContestForm.contest(self) -> Contest {
   count = parse_count(@seats) else fail BadNumber.seats
   seats = Seats.of(count) else fail BadNumber.seats
-  Contest {
-    title: unicode.trim(@title),
-    seats,
-    parties: @parties.split(';').map(name => copy unicode.trim(name)),
-  }
+  Contest { title: unicode.trim(@title), seats, parties: split_names(@parties) }
 }
 
 // `row` is the precinct that's being changed, or none for a new one.
