@@ -1,3 +1,4 @@
+import ./election { Contest }
 import ./samples { final, partial, town }
 
 test "a bulletin has the seats, the margin and what's still doubted" {
@@ -23,4 +24,18 @@ test "a bulletin has the seats, the margin and what's still doubted" {
     - East: Red and Blue look swapped.
 
     """
+}
+
+// A bulletin whose title, leading party and flagged precinct all have this inside their names.
+fn with_names(inner: Str) -> Text {
+  name = "A{inner}B"
+  var election = town([final([970, 0, 0])])
+  election.set_contest(Contest { title: name, seats: 5, parties: [name, "Blue", "Green"] })
+  election.change_precinct(0, name, 1000)
+  text(Standings.new(election), "Tonight")
+}
+
+test "a name's line breaks and escape codes don't reach the bulletin" {
+  page = with_names("\n\x1b[2J")
+  expect page.starts_with("A��[2JB\nTonight\n") and page.count("A��[2JB") == 4
 }
