@@ -39,3 +39,17 @@ test "a name's line breaks and escape codes don't reach the bulletin" {
   page = with_names("\n\x1b[2J")
   expect page.starts_with("A��[2JB\nTonight\n") and page.count("A��[2JB") == 4
 }
+
+test "no name can add a line to a bulletin, or anything that's unsafe to print" {
+  lines = with_names("").lines().size
+  for first in 0..0x3000 by 0x100 {
+    var inner = ""
+    for code in first..first + 0x100 {
+      inner.push_char(Char.of(u32(code)) else panic("these are all characters"))
+    }
+
+    page = with_names(inner)
+    expect page.lines().size == lines
+    expect page.char_list().filter(char => char != '\n' and char.is_unsafe_to_print()) == []
+  }
+}
