@@ -1,17 +1,21 @@
 // The text of a bulletin. It says what the numbers rest on, since it's read away from the desk.
+import unicode
 import ./standings { Standings }
+
+// A name may hold control characters. This hides them just as the table of parties does.
+fn one_line(line: Str) -> Text { unicode.format_table([[line]], []).trim_end() }
 
 pub fn text(current: Standings, dateline: Str) -> Text {
   election = current.election
   var page = """
-    {election.contest.title}
+    {one_line(election.contest.title)}
     {dateline}
 
     {current.headline()}.
     {current.progress()}.
 
     {current.party_table()}
-    {current.last_seat_text()}
+    {one_line(current.last_seat_text())}
 
     A certain seat would survive every outstanding voter going against its
     party, if the reports filed so far are right.
@@ -24,7 +28,7 @@ pub fn text(current: Standings, dateline: Str) -> Text {
 
   for row, doubts in current.doubts {
     for doubt in doubts {
-      page.add("- {election.precincts[row].name}: {doubt.describe(election)}\n")
+      page.add(one_line("- {election.precincts[row].name}: {doubt.describe(election)}") + "\n")
     }
   }
 
