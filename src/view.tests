@@ -10,6 +10,7 @@ with Env = FakeEnv.new(), Fs, Disk, FileInfo, FileControl = FakeDisk.new()
 
 const down = "\x1b[B"
 const right = "\x1b[C"
+const page_down = "\x1b[6~"
 const escape = "\x1b"
 const end = "\x1b[F"
 
@@ -214,6 +215,36 @@ test "dropping the selected party leaves the selection in the table" {
 test "a huge number of seats is refused, and doesn't freeze the desk" {
   var desk = Desk.new(two_in())
   expect desk.press("c\r120300\r\r").contains("from 1 to 1,000.")
+}
+
+// North has reported these votes, and then those. Each party's name is the stem and its number.
+fn crowded(stem: Str, earlier: [Size], later: [Size]) -> Election {
+  parties = List.filled_by(later.size, party => "{stem} {party}")
+  var large = Election.new(Contest { title: "Large", seats: 9, parties })
+  large.add_precinct("North", 100_000)
+  large.file(0, partial(earlier))
+  large.file(0, partial(later))
+  large
+}
+
+fn level(parties: Size, votes: Size) -> List<Size> { List.filled(parties, votes) }
+
+test "a report's flags leave room to type its correction" {
+  var desk = Desk.new(crowded("List", level(20, 200), level(20, 100)))
+  expect desk.press("55").contains("typing 55")
+}
+
+test "a crowd of challengers leaves room for the margin and the table" {
+  var desk = Desk.new(crowded("People of District", level(40, 0), level(1, 4) + level(39, 0)))
+  screen = desk.press("")
+  expect screen.contains("1 more vote.") and screen.contains("North 100,000 partial 4")
+}
+
+test "a failed save is seen at the end of a long read-back" {
+  var desk = Desk.new(crowded("List", level(40, 1), level(40, 1)))
+  expect desk.press("\r".repeat(41) + page_down.repeat(3)).contains("Total 40 of 100,000")
+  Fs.free_bytes = 0
+  expect desk.press("p").contains("Not filed.")
 }
 
 type Choices = List<u8> where it.size <= 200
