@@ -247,6 +247,34 @@ test "a failed save is seen at the end of a long read-back" {
   expect desk.press("p").contains("Not filed.")
 }
 
+type Crowd = Size where 2 <= it <= 80
+type Stem = Size where 1 <= it <= 20
+
+test "with any parties, the screen has the seats, the margin, what's typed and a failed save" (
+  parties: Crowd,
+  stem: Stem,
+  earlier: u8,
+  later: u8,
+  lead: u8,
+  pages: Bool,
+) {
+  votes = level(1, Size(later) + lead) + level(parties - 1, later)
+  var desk = Desk.new(crowded("N".repeat(stem), level(parties, earlier), votes))
+  current = desk.state.standings
+  screen = desk.press("55").replace("│ ", "")
+  expect screen.contains("typing 55")
+
+  now = "{current.shares[0].seats}{if current.shares[0].is_tied { " + tie" } else { "" }}"
+  expect screen.contains(" {votes[0]} {now} {current.certain[0]} ")
+  if current.last_seat is :held(margin) {
+    expect screen.contains("with {margin.votes.with_commas()} more vote")
+  }
+
+  _ = desk.press("\r".repeat(parties) + page_down.repeat(if pages { 9 } else { 0 }))
+  Fs.free_bytes = 0
+  expect desk.press("p").contains("Not filed.")
+}
+
 type Choices = List<u8> where it.size <= 200
 
 const slips: List<Text> = [
