@@ -32,3 +32,4 @@
 - Only one desk can have a folder open at a time.
 - A bulletin is dated in local time, or in UTC if the time zone is unknown, and says which.
 - A control character in a name is saved in a bulletin as �, and a direction mark is left out.
+- On the screen, a long list of flags is cut short, and a long list of parties for the last seat becomes one name and a count. The bulletin has them in full.

@@ -19,17 +19,21 @@ pub fn show_notice(notice: Notice?) {
 pub fn review(edit state: App, pending: Review) {
   precinct = state.precinct() else panic("a report is typed into a precinct's row")
   ui.dialog("review", "Read back: {precinct.name}", width: width, () => {
-    // The numbers come last, so that a long list of parties can't push a warning out of sight.
-    for doubt in pending.if_final {
-      condition = if pending.if_partial.has(doubt) { "" } else { "If it's final: " }
-      ui.text("? {condition}{doubt.describe(state.standings.election)}", style: styles.unsettled)
-    }
-
     review_keys(edit state, pending) catch e { state.warn("Not filed. {e}") }
     show_notice(state.notice)
     ui.key_help()
     ui.separator()
-    ui.text(read_back(state.standings.election.contest.parties, precinct, pending.votes))
+
+    // Only this part scrolls, and the numbers come last, so that a long list of parties can't push
+    // a warning out of sight.
+    ui.scroll("report {pending.votes}", height: :fit, () => {
+      for doubt in pending.if_final {
+        condition = if pending.if_partial.has(doubt) { "" } else { "If it's final: " }
+        ui.text("? {condition}{doubt.describe(state.standings.election)}", style: styles.unsettled)
+      }
+
+      ui.text(read_back(state.standings.election.contest.parties, precinct, pending.votes))
+    })
   })
 }
 

@@ -35,7 +35,9 @@ pub fn show(current: Standings, columns: Size, max_parties: Size) {
       )
     }
 
-    ui.text(current.last_seat_text())
+    // A long list of names would take the table's room.
+    is_brief = unicode.display_width(current.last_seat_text()) > 2 * columns
+    ui.text(current.last_seat_text(is_brief))
   })
 }
 

@@ -109,28 +109,32 @@ pub fn Standings.progress(self) -> Text {
   "{final.with_commas()} of {precincts} final, {(reports.size - final).with_commas()} partial, {voters} outstanding"
 }
 
-// Writes a list such as "Red, Blue and Green".
-fn Standings.names(self, parties: [Size], conjunction: Str) -> Text {
+// Writes a list such as "Red, Blue and Green", or briefly "Red and 2 others".
+fn Standings.names(self, parties: [Size], conjunction: Str, is_brief: Bool = false) -> Text {
   require parties.size > 0
 
   names = parties.map(party => @election.contest.parties[party])
   if names.size == 1 { return names[0] }
+  if is_brief {
+    return "{names[0]} {conjunction} {(names.size - 1).with_noun("other", "others")}"
+  }
+
   "{names[..names.size - 1].join(", ")} {conjunction} {names[names.size - 1]}"
 }
 
-pub fn Standings.last_seat_text(self) -> Text {
+pub fn Standings.last_seat_text(self, is_brief: Bool = false) -> Text {
   match @last_seat {
     :no_votes => "No votes have been counted."
     :tied(tie) => {
       seats = if tie.seats == 1 { "seat" } else { "{tie.seats} seats" }
-      "Last {seats}: a tie between {@names(tie.parties, "and")}."
+      "Last {seats}: a tie between {@names(tie.parties, "and", is_brief)}."
     }
     :held(lead) => {
       level = if lead.holders.size > 1 { ", level with one each" } else { "" }
       prize = if lead.holders.size > 1 { "one" } else { "it" }
       votes = lead.votes.with_noun("more vote", "more votes")
-      "Last seat: {@names(lead.holders, "and")}{level}. "
-        + "{@names(lead.challengers, "or")} would take {prize} with {votes}."
+      "Last seat: {@names(lead.holders, "and", is_brief)}{level}. "
+        + "{@names(lead.challengers, "or", is_brief)} would take {prize} with {votes}."
     }
   }
 }

@@ -21,7 +21,7 @@ pub fn show(edit state: App) {
     title_line(state)
     ui.panel(state.standings.progress(), height: :fill, padding: (1, 0), () => {
       ui.canvas((edit frame) => returns_table.draw(edit frame, state))
-      remarks(state)
+      ui.column(height: :at_most(max(rows / 7, 1)), () => remarks(state))
     })
 
     seats_panel.show(state.standings, columns, max_parties: rows * 3 / 10)
