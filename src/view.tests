@@ -247,6 +247,27 @@ test "a failed save is seen at the end of a long read-back" {
   expect desk.press("p").contains("Not filed.")
 }
 
+test "one long name doesn't hide every party's seats" {
+  var start = two_in()
+  long = "Partei für Arbeit, Rechtsstaat, Tierschutz und Elitenförderung"
+  start.set_contest(Contest { ..start.contest, parties: ["Red", "Blue", long] })
+  var desk = Desk.new(start)
+  expect desk.press("").contains("Red 680 3 1")
+}
+
+test "names that the table cuts short can be told apart before typing or verifying" {
+  var start = town([final([560, 280, 130])])
+  parties: List<Text> = ["Democratic Party", "Democratic Alliance", "Green"]
+  start.set_contest(Contest { ..start.contest, parties })
+  for row in 0..2 {
+    start.change_precinct(row, "Riverton Precinct {row + 1}", 1000)
+  }
+
+  var desk = Desk.new(start)
+  expect desk.press("").contains("? Riverton Precinct 1: Turnout is 97%.")
+  expect desk.press(down + "7\r").contains("Riverton Precinct 2: Democratic Alliance")
+}
+
 type Crowd = Size where 2 <= it <= 80
 type Stem = Size where 1 <= it <= 20
 
