@@ -269,7 +269,7 @@ test "names that the table cuts short can be told apart before typing or verifyi
 }
 
 type Crowd = Size where 2 <= it <= 80
-type Stem = Size where 1 <= it <= 20
+type Stem = Size where 1 <= it <= 65
 
 test "with any parties, the screen has the seats, the margin, what's typed and a failed save" (
   parties: Crowd,
@@ -283,7 +283,7 @@ test "with any parties, the screen has the seats, the margin, what's typed and a
   var desk = Desk.new(crowded("N".repeat(stem), level(parties, earlier), votes))
   current = desk.state.standings
   screen = desk.press("55").replace("│ ", "")
-  expect screen.contains("typing 55")
+  expect screen.contains("typing 55") and screen.contains("North: {"N".repeat(stem)} 0")
 
   now = "{current.shares[0].seats}{if current.shares[0].is_tied { " + tie" } else { "" }}"
   expect screen.contains(" {votes[0]} {now} {current.certain[0]} ")
