@@ -14,7 +14,7 @@ An election desk's table of returns, for the terminal. You type in each precinct
 │ Station            700  waiting           ·        ·        ·        ·       │
 │ Island             250  waiting           ·        ·        ·        ·       │
 │ Total                                 2,387    1,730      998      356       │
-│ ? Labor and Civic look swapped.                                              │
+│ ? Mill Lane: Labor and Civic look swapped.                                   │
 ╰──────────────────────────────────────────────────────────────────────────────╯
 ╭ 6 of 9 seats certain, 3 still in play ───────────────────────────────────────╮
 │ Party    Votes  Seats now  Certain  ■ certain  □ in play  ◇ tied             │

@@ -9,7 +9,7 @@ import ./styles
 pub fn show(current: Standings, columns: Size, max_parties: Size) {
   ranking = current.ranking()
   shown = ranking.first_items(max_parties)
-  table = current.party_table()
+  table = current.party_table(max_width: columns - 4)
   lines = table.lines()
 
   // The marks are left out unless there's room for one for each seat, inside the border.

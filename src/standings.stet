@@ -81,10 +81,17 @@ pub fn Standings.ranking(self) -> List<Size> {
   List.filled_by(@votes.size, party => Size(party)).sorted_by(party => -@votes[party])
 }
 
-// A line of headings, and then a line for each party in the order of `ranking`.
-pub fn Standings.party_table(self) -> Text {
+// A line of headings, and then a line for each party in the order of `ranking`. Names are cut short
+// if the numbers wouldn't otherwise fit in `max_width`.
+pub fn Standings.party_table(self, max_width: Int? = none) -> Text {
   var rows = @ranking().map(party => @cells(party))
   rows.insert(0, ["Party", "Votes", "Seats now", "Certain"])
+  if max_width is some(width) {
+    numbers = unicode.format_table(rows.map(row => copy row[1..]), [:right, :right, :right])
+    room = width - unicode.display_width("  {numbers.lines()[0]}")
+    for edit row in rows { row[0] = unicode.truncate(row[0], max(room, "Party".size)) }
+  }
+
   unicode.format_table(rows, [:left, :right, :right, :right])
 }
 

@@ -43,8 +43,17 @@ pub fn show(edit state: App) {
 
 // Two of the keys are listed here, so that the rest fit on one line of 80 columns.
 fn title_line(state: App) {
+  election = state.standings.election
+
+  // The table may cut two names to the same letters, so the cell that's being typed is named here.
+  title = if state.mode is :typing(_) {
+    "{election.precincts[state.row].name}: {election.contest.parties[state.column]}"
+  } else {
+    election.contest.title
+  }
+
   ui.row(padding: (1, 0), () => {
-    ui.label(state.standings.election.contest.title, style: styles.strong, width: :fill)
+    ui.label(title, style: styles.strong, width: :fill)
     if state.mode is :browsing { ui.label("c contest  q quit", style: styles.muted) }
   })
 }
@@ -54,7 +63,7 @@ fn remarks(state: App) {
   precinct = state.precinct() else return ui.label("There are no precincts yet.")
   doubts = state.standings.doubts[state.row].map(doubt => doubt.describe(state.standings.election))
   if not doubts.is_empty() {
-    ui.text("? {doubts.join(" ")}", style: styles.unsettled)
+    ui.text("? {precinct.name}: {doubts.join(" ")}", style: styles.unsettled)
   } else if precinct.reports.get(precinct.reports.size - 2) is some(earlier) {
     numbers = earlier.votes.map(count => count.with_commas()).join(" / ")
     ui.label("{precinct.name} earlier reported {numbers}.", style: styles.muted)

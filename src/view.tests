@@ -54,7 +54,7 @@ test "a flagged report is marked, and explained when it's selected" {
   start.file(2, final([180, 340, 70]))
   var desk = Desk.new(start)
   expect desk.press("").contains("East 1,000 final ?")
-  expect desk.press(down + down).contains("? Red and Blue look swapped.")
+  expect desk.press(down + down).contains("? East: Red and Blue look swapped.")
 }
 
 test "the table scrolls to the selection" {
