@@ -67,6 +67,7 @@ pub fn App.find(edit self, query: Str) -> Bool {
 // Every change goes through here, and reaches the screen only once it's on the disk.
 fn App.commit(edit self, changed: Election, message: Str) {
   claim if succeeds { storage.save(@folder, changed) returned _ }
+  claim if succeeds { storage.save.calls.size == 1 }  // Nothing is then saved over it.
   claim if succeeds { @standings.election == changed }
   claim if fails {
     @standings.election == old @standings.election and @mode == old @mode

@@ -13,6 +13,14 @@ pub data Setup { folder: Path, form: ContestForm = ContestForm {}, problem: Text
 pub type Screen = setup(Setup) | desk(App)
 
 pub fn open(folder: Path) -> Screen {
+  // Setting up saves a new election, so it's only offered where there's no file.
+  claim if succeeds and result is :setup(_) { storage.load(folder) returned none }
+  claim if succeeds and result is :desk(desk) {
+    desk.folder == folder and any storage.load(from) returned found {
+      from == folder and found == some(desk.standings.election)
+    }
+  }
+
   saved = storage.load(folder) else return :setup(Setup { folder })
   :desk(App.new(folder, Standings.new(saved)))
 }

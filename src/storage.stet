@@ -46,6 +46,7 @@ pub InDoubt is Shown {
 // change that the desk was refused would count after a restart.
 pub fn save_change(folder: Path, earlier: Election, changed: Election) {
   claim if succeeds { last save(folder, changed) returned _ }
+  claim if succeeds { save.calls.size == 1 }
 
   save(folder, changed) catch failure {
     {
