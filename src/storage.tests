@@ -1,5 +1,5 @@
 import system { FakeDisk }
-import ./election { Refusal }
+import ./election { Refusal, Report }
 import ./samples { final, partial, town }
 
 with Fs, Disk, FileInfo, FileControl = FakeDisk.new()
@@ -9,6 +9,25 @@ test "an election is read back as it was saved" {
   var saved = town([partial([3, 2, 1])])
   saved.file(0, final([30, 20, 10]))
   saved.toggle_verified(0)
+  save(".", saved)
+  expect load(".") == some(saved)
+}
+
+type Change = file([u8; 3], Bool) | set_roll(u8) | rename(Text)
+
+test "any election that the desk can make opens again" (changes: List<Change>) {
+  var saved = town([final([500, 400, 0]), partial([0, 0, 0])])
+  for change in changes {
+    {
+      match change {
+        :file(counts, is_final) =>
+          saved.file(0, Report { votes: counts.map(count => Size(count)), is_final })
+        :set_roll(voters) => saved.change_precinct(0, "North", voters)
+        :rename(name) => saved.change_precinct(1, name, 1000)
+      }
+    } catch Refusal(_) {}
+  }
+
   save(".", saved)
   expect load(".") == some(saved)
 }
