@@ -1,0 +1,15 @@
+import system { FakeDisk }
+
+with Fs, Disk, FileInfo, FileControl = FakeDisk.new()
+
+// Submits a new election, and returns what the desk is told if that fails.
+fn set_up() -> Text? {
+  form = ContestForm { title: "Board", seats: "3", parties: "Red; Blue" }
+  _ = Setup { folder: ".", form }.finish() catch e { return "{e}" }
+  none
+}
+
+test "the desk is told if a failed setup has left its file" {
+  faults = "lost_request(Disk.sync_yielding, 2), errors(Disk.sync, 1, failed(full))"
+  expect simulate(replay: faults, set_up) is some(problem) and problem.contains("may have kept")
+}
