@@ -57,7 +57,7 @@ fn Setup.finish(self) -> App {
   }
 
   created = Election.new(@form.contest())
-  storage.save(@folder, created)
+  storage.save_first(@folder, created)
   var desk = App.new(@folder, Standings.new(created))
   desk.mode = :precinct_form(PrecinctForm {})
   desk

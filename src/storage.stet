@@ -42,6 +42,17 @@ pub InDoubt is Shown {
   }
 }
 
+// There's no earlier election to put back if this fails after it has made the file.
+pub fn save_first(folder: Path, created: Election) {
+  claim if succeeds { save(folder, created) returned _ and save.calls.size == 1 }
+
+  save(folder, created) catch failure {
+    is_missing = (load(folder) is none) catch _ { false }
+    if not is_missing { fail InDoubt {} }
+    fail failure
+  }
+}
+
 // A save can fail after it has replaced the file. The earlier election is then put back, or a
 // change that the desk was refused would count after a restart.
 pub fn save_change(folder: Path, earlier: Election, changed: Election) {
