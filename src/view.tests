@@ -1,4 +1,5 @@
 // A Session runs the view with no terminal.
+import io
 import system { FakeDisk, FakeEnv }
 import extra/tui { Frame }
 import ./election { Contest, Election }
@@ -153,6 +154,16 @@ test "however the disk fails, the screen has what's saved or says that it may no
   }
 
   expect storage.load(".") == some(desk.state.standings.election)
+}
+
+test "however the disk fails, a bulletin is saved, or the desk is told that it may not be" {
+  var desk = Desk.new(two_in())
+  screen = simulate(() => desk.press("b\r"))
+  if screen.contains("Saved bulletin-") {
+    expect io.list_names(".").count(name => name.starts_with("bulletin-")) == 1
+  } else {
+    expect screen.contains("It may not be saved")
+  }
 }
 
 test "v clears a flag, but not for a later report" {
