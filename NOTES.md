@@ -30,6 +30,6 @@
 - Names can't be blank, or repeated in any case. Once a report is filed, parties can be renamed, but not added, dropped or moved.
 - A change that can't be saved isn't made, and what was typed stays on the screen. If the disk fails so that the file may have the change and it can't be put back, the desk is told to try again. A report that's half typed is lost at Ctrl-C.
 - Only one desk can have a folder open at a time.
-- A bulletin is dated in local time, or in UTC if the time zone is unknown, and says which.
+- A bulletin is dated in local time, or in UTC if the time zone is unknown, and says which. If saving it fails, it may be in the folder anyway, and the desk is told to try again.
 - A control character in a name is saved in a bulletin as �, and a direction mark is left out.
 - On the screen, a long list of flags is cut short, and a long list of parties for the last seat becomes one name and a count. The bulletin has them in full.

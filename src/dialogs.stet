@@ -92,7 +92,7 @@ pub fn preview(edit state: App) {
   ui.dialog("bulletin", "Bulletin", width: :fill, height: :fill, () => {
     ui.scroll("text", () => ui.text(bulletin.text(state.standings, "It's dated when it's saved.")))
     if ui.is_pressed(:enter, help: "save") {
-      state.save_bulletin() catch e { state.warn("Not saved. {e}") }
+      state.save_bulletin() catch e { state.warn("It may not be saved, so try again. {e}") }
     }
 
     if ui.is_pressed(:escape, help: "close") { state.mode = :browsing }
