@@ -4,7 +4,10 @@
 - **Can a phoned-in total be a partial count?** The spec doesn't say, and treating one as complete would call seats too early. So each report is filed as final or partial. The outstanding voters are all those registered in a precinct with no report, and those not yet counted in one with a partial report.
 - **Should a flagged report count?** It does once the reporter files it, toward certain seats too. So "certain" supposes that the filed reports and the list of precincts are right.
 - **What is the margin for the last seat?** Here it's the fewest extra votes with which another party would take that seat outright, if no other total changed.
-- **Are 1,000 seats enough?** The spec gives no limit, but more are refused, since a count of voters typed in as the seats would freeze the desk.
+- **Are 1,000 seats enough?** The spec gives no limit, but more are refused, since a count of voters typed in as the seats would freeze the desk. Parties have no limit, and with 400 of them and 1,000 seats, working out the seats takes about 3 seconds.
+- **Should the desk notice that returns.json was changed while it's open?** It doesn't, so its next save overwrites the edit, and so does finishing a new election's form. It could read the file before each save and refuse, which would slow filing.
+- **Should the warning that a certain seat was taken back stay until it's dismissed?** Like any message, it goes at the next key, so a reporter who types ahead can miss it.
+- **Should editing a precinct's voters undo "verified"?** It doesn't, so a mistyped roll raises no turnout flag there. If the report is partial, too small a roll calls seats early.
 
 ## Rules that must always hold
 1. A seat that we call certain is never lost, however the outstanding voters vote and however a tie is broken.
@@ -18,6 +21,8 @@
 - A contest has at least two parties. Nobody has a seat until a vote is counted.
 - A seat that could end in a tie isn't certain. Equal quotients aren't a tie if there's a seat for each.
 - A report needs a total for every party, since a blank isn't 0. One with more votes than registered voters is refused, so edit the precinct first if its roll has grown.
+- In a total, a paste, a comma, a point, a sign or a space is ignored, so 1.250 is 1250.
+- Find goes to the precinct with that very name, or else the first whose name contains it.
 - Two columns are flagged as swapped if:
   - one party leads the other by half again and by 20 votes, the other precincts together have the reverse, and swapping would at least halve the distance from their shares; or
   - one total fell since the precinct's earlier report, and none would have with the two swapped. An earlier report that was flagged in this way is passed over, and a correction that undoes a likely swap is let off, unless that report was verified.

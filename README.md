@@ -39,7 +39,7 @@ Name a new folder to set up an election of your own. Add every precinct before y
 |-|-|
 | Arrows, Page Up, Page Down, Home, End | Move around the table |
 | `/` | Find a precinct by its name |
-| A digit, or Enter | Start a report or a correction. Enter goes to the next party, and after the last one reads the report back. Then `f` files it as final, `p` files it as partial, and `s` mends a likely swap |
+| A digit, or Enter | Start a report or a correction. Enter goes to the next party, and after the last one reads the report back, which the arrows scroll. Then `f` files it as final, `p` files it as partial, and `s` mends a likely swap |
 | `v` | Mark a report as verified, which clears its flags |
 | `x` | Withdraw the last report, or remove a precinct that has none |
 | `a`, `e`, `c` | Add precincts, edit one, or edit the contest. Parties have `;` between them, and `\;` is a semicolon in a name |
@@ -55,13 +55,14 @@ These hold for every election that the desk accepts. The seat claims are about t
 - **The last seat.** Its holders are the parties with the lowest quotient that won a seat. With the margin's extra votes, each challenger, and no other rival, would gain a seat however ties are broken. No rival is sure to with fewer. A tie names just the tied parties, and the seats that are left for them.
 - **Counting.** The totals and the outstanding voters come from each precinct's last report alone, so a correction is never counted twice. No precinct counts more votes than it has registered voters.
 - **Changes.** Filing, withdrawing or verifying a report, adding, editing or removing a precinct, and editing the contest each change that one thing, and leave every other report as it was. The election refuses one only for a bad name, too few parties, too many votes or voters, or a change of columns after a report, and then nothing changes.
-- **Saving.** The one function through which the desk changes an election succeeds only after a durable save of that very election, to the file that's read when its folder is opened. If it fails, the desk's election stays as it was. A file that can't be read isn't taken for a missing one. A bulletin has the text for the standings that it's given, and is only written by a call that refuses to replace a file. Nothing else is saved, and neither is saved before a lock is taken.
+- **Saving.** The one function through which the desk changes an election succeeds only after a durable save of that very election, to the file that's read when its folder is opened, and saves nothing over it. If it fails, the desk's election stays as it was. The desk opens with the election that was loaded, and offers a new one only if the file is missing, never if it can't be read. A bulletin has the text for the standings that it's given, and is only written by a call that refuses to replace a file. Nothing else is saved, and neither is saved before a lock is taken.
 
 ## What's only tested
 
 - That the seat which a challenger gains comes from a holder. This, the seats and the certain seats are also compared with a slow model that tries every ending and every tie-break of small elections.
 - The flags, which are rules of thumb that NOTES.md lists. Each limit there is tested from both sides. It's only proved that they're worked out from the current reports.
-- The keys, including which change each one makes, and what the screen and the bulletin say.
+- The keys, including which change each one makes, and what the screen and the bulletin say, including the warning that a certain seat was taken back.
+- That a saved election isn't refused when it's opened again, and that a bulletin gets its date and its name.
 - That a filed report survives a crash or a power cut, that the lock keeps a second desk out, and that a save which fails partway is undone on the disk, or else the desk is told that it may not be.
 - Speed. With 100,000 precincts, 40 parties and 1,000 seats, filing a report takes about half a second.
 
