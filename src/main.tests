@@ -2,16 +2,18 @@
 import json
 import extra/tui
 import server/scenarios {
-  HostProcess, becomes_true, read_file, run_command, start_command, write_file,
+  HostProcess, becomes_true, read_file, remove_file, run_command, start_command, write_file,
 }
 import ./election { Election }
-import ./samples { town }
+import ./samples { town, village }
 
-// The folder "night" starts with an election that has no reports.
-fn with_town(scene: fn()) {
-  saved = json.encode(town())
+// The folder "night" starts with this election, written on one line.
+fn with_election(first: Election, scene: fn()) {
+  saved = json.encode(first)
   scenarios.run(main, autostart: false, files: [("night/returns.json", saved)], scene)
 }
+
+fn with_town(scene: fn()) { with_election(town(), scene) }
 
 fn screen(desk: HostProcess) -> Text {
   var pane = tui.Pane.new(80, 24, 0)
@@ -31,9 +33,11 @@ fn open_desk() -> HostProcess {
   desk
 }
 
-fn saved_totals() -> List<Size> {
-  Election.from_saved(read_file("night/returns.json") else panic("the file is gone")).totals()
+fn saved_text() -> Text {
+  read_file("night/returns.json") else panic("the file is gone")
 }
+
+fn saved_totals() -> List<Size> { Election.from_saved(saved_text()).totals() }
 
 test "q quits, and Ctrl-C interrupts" with scenarios {
   with_town(() => {
@@ -117,5 +121,57 @@ test "b shows a bulletin, and Enter saves it" with scenarios {
     shown = screen(desk)
     name = shown.words().last() else panic("the screen isn't blank")
     expect read_file("night/{name.trim_suffix(".")}") is some(text) and text.contains("Bulletin of")
+  })
+}
+
+const changed_outside = "returns.json was changed outside this desk."
+
+test "a precinct that's added to the file while the desk is open isn't erased" with scenarios {
+  var edited = village(100)
+  edited.add_precinct("Postal", 5000)
+  with_election(village(100), () => {
+    desk = open_desk()
+    write_file("night/returns.json", json.encode(edited))
+    press(desk, "500\r200\rf", changed_outside)
+    expect screen(desk).contains("700  of 1,000 registered")
+    expect saved_text() == json.encode(edited)
+
+    desk.type_text("\x1b\x1bq")
+    expect desk.wait_for_exit(1s) == 0
+    reopened = open_desk()
+    press(reopened, "500\r200\rf", "5,100 voters outstanding")
+    expect screen(reopened).contains("0 of 3 seats certain")
+  })
+}
+
+const example: [u8] = embed "../example/returns.json"
+
+test "a new election doesn't erase returns that were copied in meanwhile" with scenarios {
+  scenarios.run(main, autostart: false, () => {
+    desk = start_command("night", has_terminal: true)
+    press(desk, "", "A new election")
+    write_file("night/returns.json", example)
+    press(desk, "Board\r3\rRed; Blue\r", changed_outside)
+    expect screen(desk).contains("Board")
+    expect saved_text().bytes == example
+  })
+}
+
+test "a file with a new date, or none, is saved, but not one that's cut off" with scenarios {
+  with_election(village(100), () => {
+    desk = open_desk()
+    scenarios.wait(1m)
+    write_file("night/returns.json", saved_text())
+    press(desk, "500\r200\rf", "Filed North.")
+
+    remove_file("night/returns.json")
+    press(desk, "\x1b[B40\r30\rf", "Filed South.")
+    expect saved_totals() == [540, 230]
+
+    whole = saved_text()
+    half = whole.first_bytes(whole.size / 2)
+    write_file("night/returns.json", half)
+    press(desk, "v", "{changed_outside} Quit and open it again.")
+    expect saved_text() == half
   })
 }

@@ -16,3 +16,12 @@ pub fn town(reports: [Report] = []) -> Election {
   for row, report in reports { town.file(row, report) }
   town
 }
+
+// Red and Blue contest 3 seats. North has 1,000 voters, and South has this many.
+pub fn village(south: Size, reports: [Report] = []) -> Election {
+  var village = Election.new(Contest { title: "Council", seats: 3, parties: ["Red", "Blue"] })
+  village.add_precinct("North", 1000)
+  village.add_precinct("South", south)
+  for row, report in reports { village.file(row, report) }
+  village
+}
