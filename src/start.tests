@@ -1,4 +1,8 @@
+import io
+import json
 import system { FakeDisk }
+import tasks
+import ./samples { final, village }
 
 with Fs, Disk, FileInfo, FileControl = FakeDisk.new()
 
@@ -19,4 +23,114 @@ test "however the disk fails, a setup is saved, or isn't, or says that it may be
   is_in_doubt = problem is some(text) and text.contains("may have kept")
   if is_in_doubt { expect set_up() is none }
   expect (open(".") is :desk(_)) == (problem is none or is_in_doubt)
+}
+
+type Desk { screen: Screen, session: ui.Session }
+
+// Opens a file that has one report, or else an empty folder, where it fills in the form.
+fn Desk.new(has_file: Bool) -> Desk {
+  if has_file {
+    io.save("returns.json", json.encode(village(100, [final([5, 2])])))
+  }
+
+  var desk = Desk { screen: open("."), session: ui.Session.new((80, 24)) }
+  if not has_file { _ = desk.press("Board\r3\rRed; Blue") }
+  desk
+}
+
+fn Desk.press(edit self, keys: Str) -> Text {
+  @session.send_keys(keys, uses_alt: false)
+  @session.render((edit provider) => with ui.View = edit provider { show(edit @screen) }).text()
+}
+
+// Tries one of the changes that can be made now, and returns the screen.
+fn Desk.change(edit self, choice: Size) -> Text {
+  :desk(state) = @screen else return @press("\r")
+  names = state.standings.election.precincts.map(precinct => precinct.name)
+  var changes: List<Text> = ["a{names.last() else "Ward"}+\r9\r", "c!\r\r\r"]
+  if state.precinct() is not none { changes.append(["1\r2\rf", "e!\r\r", "xy"]) }
+  if state.report() is not none { changes.push("v") }
+  @press("\x1b\x1b{changes[choice % changes.size]}")
+}
+
+fn Desk.is_saved(self) -> Bool {
+  @screen is :desk(state)
+    and on_disk() is some(saved)
+    and Election.from_saved(saved) == state.standings.election
+}
+
+fn on_disk() -> List<u8>? { Fs.files.get("returns.json") }
+
+const changed_outside = "was changed outside this desk."
+
+// Each number is how many of the disk's changes work before the next one fails.
+type Gap = Int where 0 <= it <= 7
+type Faults = List<Gap> where it.size <= 2
+
+type Step =
+  | change(u8)
+  | change_on_bad_disk(u8, Faults)
+  | swap_bytes(u8, u8)
+  | cut_off(u8)
+  | append(u8)
+  | touch
+  | delete
+
+test "a change is refused just when someone else has changed the file, which is then kept" (
+  has_file: Bool,
+  steps: List<Step>,
+) {
+  var desk = Desk.new(has_file), left_by_desk = on_disk()
+  for step in steps + [:change(0)] {
+    before = on_disk()
+    var edited = copy before else []
+    match step {
+      :change(choice) | :change_on_bad_disk(choice, _) => {
+        if step is :change_on_bad_disk(_, faults) {
+          Fs.failing_changes = faults.map(gap => Int(gap))
+        }
+
+        screen = desk.change(choice)
+        Fs.failing_changes = []
+        if before is not none and before != left_by_desk {
+          expect on_disk() == before and screen.contains(changed_outside)
+        } else {
+          expect not screen.contains(changed_outside)
+          if step is :change(_) { expect on_disk() != before and desk.is_saved() }
+          left_by_desk = on_disk()
+        }
+      }
+      :swap_bytes(a, b) => {
+        if not edited.is_empty() { edited.swap(a % edited.size, b % edited.size) }
+        Fs.write_file("returns.json", edited)
+      }
+      :cut_off(size) => Fs.write_file("returns.json", edited.first_items(size))
+      :append(byte) => Fs.write_file("returns.json", edited + [byte])
+      :touch => if before is not none {
+        _ = tasks.sleep(1m)
+        io.save("returns.json", edited)
+      }
+      :delete => io.remove("returns.json")
+    }
+  }
+}
+
+test "saves that fail, and can't be undone, aren't taken for someone else's" {
+  var desk = Desk.new(each(true, false))
+  faults: List<Int> = [each(0..8), each(0..8)]
+  for choice in 0..3 {
+    Fs.failing_changes = faults
+    expect not desk.change(choice).contains(changed_outside)
+  }
+
+  Fs.failing_changes = []
+  expect not desk.change(1).contains("Not ") and desk.is_saved()
+}
+
+test "however the disk fails, someone else's file is kept" {
+  var desk = Desk.new(each(true, false))
+  theirs = each("", json.encode(village(200))).into_bytes()
+  io.save("returns.json", theirs)
+  screen = simulate(() => desk.change(0))
+  expect on_disk() == some(theirs) and not screen.contains("may have kept")
 }
