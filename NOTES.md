@@ -5,7 +5,6 @@
 - **Should a flagged report count?** It does once the reporter files it, toward certain seats too. So "certain" supposes that the filed reports and the list of precincts are right.
 - **What is the margin for the last seat?** Here it's the fewest extra votes with which another party would take that seat outright, if no other total changed.
 - **Are 1,000 seats enough?** The spec gives no limit, but more are refused, since a count of voters typed in as the seats would freeze the desk. Parties have no limit, and with 400 of them and 1,000 seats, working out the seats takes about 3 seconds.
-- **Should the desk notice that returns.json was changed while it's open?** It doesn't, so its next save overwrites the edit, and so does finishing a new election's form. It could read the file before each save and refuse, which would slow filing.
 - **Should the warning that a certain seat was taken back stay until it's dismissed?** Like any message, it goes at the next key, so a reporter who types ahead can miss it.
 - **Should editing a precinct's voters undo "verified"?** It doesn't, so a mistyped roll raises no turnout flag there. If the report is partial, too small a roll calls seats early.
 
@@ -16,6 +15,7 @@
 4. A corrected report replaces the earlier one. No vote is counted twice.
 5. No precinct counts more votes than it has registered voters.
 6. A report that the screen shows as filed is on the disk, and a saved bulletin is never overwritten.
+7. The desk never saves over a change that was already made to its file from outside.
 
 ## Other rules
 - A contest has at least two parties. Nobody has a seat until a vote is counted.
@@ -34,6 +34,9 @@
 - A report can't be withdrawn if the one before it has more votes than the precinct now has voters.
 - Names can't be blank, or repeated in any case. Once a report is filed, parties can be renamed, but not added, dropped or moved.
 - A change that can't be saved isn't made, and what was typed stays on the screen. If the disk fails so that the file may have the change and it can't be put back, the desk is told to try again. A report that's half typed is lost at Ctrl-C.
+- While returns.json has bytes other than those that the desk last read or saved, every change is refused, and so is a new election: "returns.json was changed outside this desk. Quit and open it again." New spacing counts. A new date doesn't, and nor does a failed save of the desk's own.
+- If the file is deleted, or put back as it was, the desk saves as usual. A file that can't be read isn't saved over.
+- A bulletin isn't a change, so it can still be saved after an edit from outside. It has the screen's numbers, without that edit.
 - Only one desk can have a folder open at a time.
 - A bulletin is dated in local time, or in UTC if the time zone is unknown, and says which. If saving it fails, it may be in the folder anyway, and the desk is told to try again.
 - A control character in a name is saved in a bulletin as �, and a direction mark is left out.

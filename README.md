@@ -35,6 +35,8 @@ enter report  / find  v verify  x withdraw  e edit  a add  b bulletin
 
 Name a new folder to set up an election of your own. Add every precinct before you trust a call, since only the voters in the table count as outstanding. Each change is saved at once to returns.json in that folder, and bulletins go beside it. For a long list of precincts, write that file like the one in example/, while the desk is closed.
 
+If returns.json is changed while the desk is open, the desk leaves it alone, and refuses every change until you quit and open it again. It looks just before each save, so an edit made in the very instant of a save, while the new file is being written, can still be lost.
+
 | Key | What it does |
 |-|-|
 | Arrows, Page Up, Page Down, Home, End | Move around the table |
@@ -56,6 +58,7 @@ These hold for every election that the desk accepts. The seat claims are about t
 - **Counting.** The totals and the outstanding voters come from each precinct's last report alone, so a correction is never counted twice. No precinct counts more votes than it has registered voters.
 - **Changes.** Filing, withdrawing or verifying a report, adding, editing or removing a precinct, and editing the contest each change that one thing, and leave every other report as it was. The election refuses one only for a bad name, too few parties, too many votes or voters, or a change of columns after a report, and then nothing changes.
 - **Saving.** The one function through which the desk changes an election succeeds only after a durable save of that very election, to the file that's read when its folder is opened, and saves nothing over it. If it fails, the desk's election stays as it was. The desk opens with the election that was loaded, and offers a new one only if the file is missing, never if it can't be read. A bulletin has the text for the standings that it's given, and is only written by a call that refuses to replace a file. Nothing else is saved, and neither is saved before a lock is taken.
+- **Edits from outside.** Each save first reads returns.json, and only replaces it if it's missing or has bytes that the desk knows. Those come only from the one time that it's loaded, and from the desk's own saves, failed ones included.
 
 ## What's only tested
 
@@ -64,6 +67,7 @@ These hold for every election that the desk accepts. The seat claims are about t
 - The keys, including which change each one makes, and what the screen and the bulletin say, including the warning that a certain seat was taken back.
 - That a saved election isn't refused when it's opened again, and that a bulletin gets its date and its name.
 - That a filed report survives a crash or a power cut, that the lock keeps a second desk out, and that a save which fails partway is undone on the disk, or else the desk is told that it may not be.
+- That a change isn't refused after the file is given a new date or deleted, or after a disk fault.
 - Speed. With 100,000 precincts, 40 parties and 1,000 seats, filing a report takes about half a second.
 
 The proofs don't rule out a panic. Indexes and overflow are checked at run time where they aren't proved, and a saved file is checked when it's opened.

@@ -27,6 +27,7 @@ pub data Notice { text: Text, is_warning: Bool = false }
 
 pub type App {
   pub readonly folder: Path,
+  known: storage.Known,
   // This is frozen because the whole App is copied for each key.
   pub readonly standings: Frozen<Standings>,
   pub row: Size = 0,
@@ -35,8 +36,8 @@ pub type App {
   pub notice: Notice? = none,
 }
 
-pub fn App.new(folder: Path, take current: Standings) -> App {
-  App { folder, standings: Frozen.of(current) }
+pub fn App.new(folder: Path, take known: storage.Known, take current: Standings) -> App {
+  App { folder, known, standings: Frozen.of(current) }
 }
 
 // The selected precinct, or none if the table is empty.
@@ -74,7 +75,7 @@ fn App.commit(edit self, changed: Election, message: Str) {
   }
 
   after = Standings.new(changed)
-  storage.save_change(@folder, @standings.election, changed)
+  storage.save_change(@folder, @standings.election, changed, edit @known)
 
   @notice = Notice { text: message }
   if after.retractions_since(@standings) is some(warning) { @warn("{message} {warning}") }

@@ -1,5 +1,6 @@
 // These tests run the real main on a simulated machine.
 import json
+import sim
 import extra/tui
 import server/scenarios {
   HostProcess, becomes_true, read_file, remove_file, run_command, start_command, write_file,
@@ -173,5 +174,32 @@ test "a file with a new date, or none, is saved, but not one that's cut off" wit
     write_file("night/returns.json", half)
     press(desk, "v", "{changed_outside} Quit and open it again.")
     expect saved_text() == half
+  })
+}
+
+test "an edit that lands during a save, and outlasts it, isn't taken for the desk's"
+    with scenarios {
+  with_election(village(100), () => {
+    desk = open_desk()
+    operation = each(1..=30)
+    (_, edited) = sim.pause_at_file_operation(
+      operation,
+      1m,
+      () => {
+        desk.type_text("500\r200\rf")
+        scenarios.wait(1s)
+      },
+      _ => write_file("night/returns.json", "theirs"),
+    )
+
+    if operation == 1 { expect saved_text() == "theirs" }
+    if operation == 30 { expect edited is none }  // So no operation was left out.
+    if saved_text() == "theirs" {
+      press(desk, "\x1b\x1b", "enter report")
+      press(desk, "aPostal\r9\r", changed_outside)
+      expect saved_text() == "theirs"
+    } else {
+      expect screen(desk).contains("Filed North.") and saved_totals() == [500, 200]
+    }
   })
 }

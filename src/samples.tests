@@ -1,5 +1,6 @@
 // Elections for the tests to start from.
 import ./election { Contest, Election, Report }
+import ./storage
 
 pub fn council() -> Contest {
   Contest { title: "Council", seats: 5, parties: ["Red", "Blue", "Green"] }
@@ -24,4 +25,10 @@ pub fn village(south: Size, reports: [Report] = []) -> Election {
   village.add_precinct("South", south)
   for row, report in reports { village.file(row, report) }
   village
+}
+
+// The election that a desk would find if it opened the working folder now.
+pub fn reopened() -> Election? {
+  var known = storage.Known.new()
+  storage.load(".", edit known)
 }

@@ -9,7 +9,13 @@ import ./storage
 import ./styles
 import ./view
 
-pub data Setup { folder: Path, form: ContestForm = ContestForm {}, problem: Text = "" }
+pub data Setup {
+  folder: Path,
+  known: storage.Known = storage.Known.new(),
+  form: ContestForm = ContestForm {},
+  problem: Text = "",
+}
+
 pub type Screen = setup(Setup) | desk(App)
 
 pub fn open(folder: Path) -> Screen {
@@ -21,8 +27,9 @@ pub fn open(folder: Path) -> Screen {
     }
   }
 
-  saved = storage.load(folder) else return :setup(Setup { folder })
-  :desk(App.new(folder, Standings.new(saved)))
+  var known = storage.Known.new()
+  saved = storage.load(folder, edit known) else return :setup(Setup { folder })
+  :desk(App.new(folder, known, Standings.new(saved)))
 }
 
 pub fn show(edit screen: Screen) {
@@ -51,14 +58,14 @@ fn Setup.show(edit self) -> App? {
   opened
 }
 
-fn Setup.finish(self) -> App {
+fn Setup.finish(edit self) -> App {
   claim if succeeds {
     storage.save(result.folder, result.standings.election) returned _
   }
 
   created = Election.new(@form.contest())
-  storage.save_first(@folder, created)
-  var desk = App.new(@folder, Standings.new(created))
+  storage.save_first(@folder, created, edit @known)
+  var desk = App.new(@folder, @known, Standings.new(created))
   desk.mode = :precinct_form(PrecinctForm {})
   desk
 }

@@ -6,22 +6,28 @@ import ./samples { final, village }
 
 with Fs, Disk, FileInfo, FileControl = FakeDisk.new()
 
+fn filled_in() -> Setup {
+  Setup { folder: ".", form: ContestForm { title: "Board", seats: "3", parties: "Red; Blue" } }
+}
+
 // Submits a new election, and returns what the desk is told if that fails.
-fn set_up() -> Text? {
-  form = ContestForm { title: "Board", seats: "3", parties: "Red; Blue" }
-  _ = Setup { folder: ".", form }.finish() catch e { return "{e}" }
+fn Setup.submit(edit self) -> Text? {
+  _ = @finish() catch e { return "{e}" }
   none
 }
 
 test "the desk is told if a failed setup has left its file" {
   faults = "lost_request(Disk.sync_yielding, 2), errors(Disk.sync, 1, failed(full))"
-  expect simulate(replay: faults, set_up) is some(problem) and problem.contains("may have kept")
+  var setup = filled_in()
+  problem = simulate(replay: faults, () => setup.submit())
+  expect problem is some(text) and text.contains("may have kept")
 }
 
 test "however the disk fails, a setup is saved, or isn't, or says that it may be" {
-  problem = simulate(set_up)
+  var setup = filled_in()
+  problem = simulate(() => setup.submit())
   is_in_doubt = problem is some(text) and text.contains("may have kept")
-  if is_in_doubt { expect set_up() is none }
+  if is_in_doubt { expect setup.submit() is none }
   expect (open(".") is :desk(_)) == (problem is none or is_in_doubt)
 }
 
@@ -48,7 +54,7 @@ fn Desk.change(edit self, choice: Size) -> Text {
   :desk(state) = @screen else return @press("\r")
   names = state.standings.election.precincts.map(precinct => precinct.name)
   var changes: List<Text> = ["a{names.last() else "Ward"}+\r9\r", "c!\r\r\r"]
-  if state.precinct() is not none { changes.append(["1\r2\rf", "e!\r\r", "xy"]) }
+  if state.precinct() is not none { changes.append(["\x1b[D1\r2\rf", "e!\r\r", "xy"]) }
   if state.report() is not none { changes.push("v") }
   @press("\x1b\x1b{changes[choice % changes.size]}")
 }
@@ -133,4 +139,16 @@ test "however the disk fails, someone else's file is kept" {
   io.save("returns.json", theirs)
   screen = simulate(() => desk.change(0))
   expect on_disk() == some(theirs) and not screen.contains("may have kept")
+}
+
+test "a folder in the file's place is a change, and a file that can't be read isn't saved over" {
+  var desk = Desk.new(each(true, false))
+  before = on_disk()
+  Fs.denied = ["returns.json"]
+  expect desk.change(0).contains("denied") and on_disk() == before
+
+  Fs.denied = []
+  io.remove("returns.json")
+  io.make_folders("returns.json")
+  expect desk.change(0).contains(changed_outside)
 }

@@ -8,8 +8,29 @@ import ./standings { Standings }
 
 fn returns_file(folder: Path) -> Path { "{folder}/returns.json" }
 
+// What the desk knows of the returns file. Any other bytes there came from outside. They're frozen
+// because the screen's whole state is copied for each key.
+pub type Known {
+  // What the file had when it was last read or saved, or none if it was missing.
+  seen: Frozen<List<u8>>?,
+  // The saves that have failed since then. Any of them may have reached the file.
+  in_doubt: List<Frozen<List<u8>>> = [],
+}
+
+pub fn Known.new() -> Known { Known { seen: none } }
+
+fn Known.has(self, found: [u8]) -> Bool {
+  (@seen is some(seen) and seen.value == found) or @in_doubt.any(tried => tried.value == found)
+}
+
+fn Known.election(self) -> Election? { Election.from_saved((try @seen).value) }
+
+fn read_returns(folder: Path) -> Frozen<List<u8>>? {
+  Frozen.of(io.read(returns_file(folder)) catch io.Error { reason: :missing, .. } { return none })
+}
+
 // Returns none if no election has been set up there.
-pub fn load(folder: Path) -> Election? {
+pub fn load(folder: Path, edit known: Known) -> Election? {
   claim if succeeds and result is some(found) {
     any io.read(file, _) returned saved {
       file == returns_file(folder) and json.means_as_saved(json.unmarked(saved), found)
@@ -19,18 +40,67 @@ pub fn load(folder: Path) -> Election? {
   // A file that can't be read isn't taken for a new election, which would be saved over it.
   claim if succeeds and result is none { io.read failed io.Error { reason: :missing, .. } }
 
-  saved = io.read(returns_file(folder)) catch io.Error { reason: :missing, .. } { return none }
-  Election.from_saved(saved)
+  // The desk then knows just the bytes that were read.
+  claim every bytes: List<u8> {
+    if succeeds {
+      known.has(bytes) == any io.read returned found { found == bytes }
+    }
+  }
+
+  known = Known { seen: read_returns(folder) }
+  known.election()
 }
 
-pub fn save(folder: Path, current: Election) {
+pub type ChangedOutside {}
+
+pub ChangedOutside is Shown {
+  fn text(self) -> Text {
+    "returns.json was changed outside this desk. Quit and open it again."
+  }
+}
+
+// Reads the file again, which also settles whether a failed save has reached it.
+fn check_unchanged(folder: Path, edit known: Known) {
+  claim every bytes: List<u8> {
+    if known.has(bytes) { (old known).has(bytes) }
+  }
+
+  seen = read_returns(folder) catch io.Error { reason: :changed | :is_folder | :not_file, .. } {
+    fail ChangedOutside {}
+  }
+
+  if seen is some(found) and not known.has(found.value) { fail ChangedOutside {} }
+  known = Known { seen }
+}
+
+pub fn save(folder: Path, current: Election, edit known: Known) {
   // This election is written durably, to the file that `load` reads, and nothing else is written.
   claim succeeds == (io.save returned _)
   claim before io.save(file, _, durable) { file == returns_file(folder) and durable }
   claim before io.save(_, saved, _) { json.means_as_saved(saved, current) }
-  claim never uses files except [io.save]
+  claim never uses files except [io.read, io.save]
 
-  io.save(returns_file(folder), json.pretty(json.encode(current)) + "\n")
+  // The file is read first, and is only replaced if it's missing or has bytes that the desk knew.
+  claim before io.save(file, _, _) {
+    io.read(file) failed io.Error { reason: :missing, .. }
+      or (last io.read(file) returned found and (old known).has(found))
+  }
+
+  // Only bytes that the desk itself tried to save become known, and those always do.
+  claim every bytes: List<u8> {
+    if io.save(_, bytes) called {
+      known.has(bytes)
+    } else {
+      (old known).has(bytes) or not known.has(bytes)
+    }
+  }
+
+  // Encoding is slow, so it comes first, or an edit made meanwhile would be lost.
+  saved = Frozen.of((json.pretty(json.encode(current)) + "\n").into_bytes())
+  check_unchanged(folder, edit known)
+  known.in_doubt.push(saved)
+  io.save(returns_file(folder), saved.value)
+  known = Known { seen: saved }
 }
 
 // A save failed, but the file may have its change anyway.
@@ -43,26 +113,30 @@ pub InDoubt is Shown {
 }
 
 // There's no earlier election to put back if this fails after it has made the file.
-pub fn save_first(folder: Path, created: Election) {
+pub fn save_first(folder: Path, created: Election, edit known: Known) {
   claim if succeeds { save(folder, created) returned _ and save.calls.size == 1 }
 
-  save(folder, created) catch failure {
-    is_missing = (load(folder) is none) catch _ { false }
-    if not is_missing { fail InDoubt {} }
+  save(folder, created, edit known) catch io.Error(failure) {
+    if known.in_doubt.is_empty() { fail failure }
+    check_unchanged(folder, edit known) catch io.Error(_) { fail InDoubt {} }
+    if known.seen is not none { fail InDoubt {} }
     fail failure
   }
 }
 
 // A save can fail after it has replaced the file. The earlier election is then put back, or a
 // change that the desk was refused would count after a restart.
-pub fn save_change(folder: Path, earlier: Election, changed: Election) {
+pub fn save_change(folder: Path, earlier: Election, changed: Election, edit known: Known) {
   claim if succeeds { last save(folder, changed) returned _ }
   claim if succeeds { save.calls.size == 1 }
 
-  save(folder, changed) catch failure {
+  save(folder, changed, edit known) catch io.Error(failure) {
+    if known.in_doubt.is_empty() { fail failure }
     {
-      if load(folder) != some(earlier) { save(folder, earlier) }
-    } catch _ {
+      check_unchanged(folder, edit known)
+      if known.election() != some(earlier) { save(folder, earlier, edit known) }
+    } catch e {
+      if e is ChangedOutside(_) { fail ChangedOutside {} }
       fail InDoubt {}
     }
 

@@ -1,16 +1,17 @@
 import system { FakeDisk }
 import ./election { Refusal, Report }
-import ./samples { final, partial, town }
+import ./samples { final, partial, reopened, town }
 
 with Fs, Disk, FileInfo, FileControl = FakeDisk.new()
 
 test "an election is read back as it was saved" {
-  expect load(".") is none
+  expect reopened() is none
   var saved = town([partial([3, 2, 1])])
   saved.file(0, final([30, 20, 10]))
   saved.toggle_verified(0)
-  save(".", saved)
-  expect load(".") == some(saved)
+  var known = Known.new()
+  save(".", saved, edit known)
+  expect reopened() == some(saved)
 }
 
 type Change = file([u8; 3], Bool) | set_roll(u8) | rename(Text)
@@ -28,8 +29,9 @@ test "any election that the desk can make opens again" (changes: List<Change>) {
     } catch Refusal(_) {}
   }
 
-  save(".", saved)
-  expect load(".") == some(saved)
+  var known = Known.new()
+  save(".", saved, edit known)
+  expect reopened() == some(saved)
 }
 
 fn edited(from: Str, to: Str) -> Election {

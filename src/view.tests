@@ -3,7 +3,7 @@ import io
 import system { FakeDisk, FakeEnv }
 import extra/tui { Frame }
 import ./election { Contest, Election }
-import ./samples { final, partial, town }
+import ./samples { final, partial, reopened, town }
 import ./standings { Standings }
 import ./storage
 
@@ -17,8 +17,8 @@ const end = "\x1b[F"
 
 type Desk { state: App, session: ui.Session }
 
-fn Desk.new(start: Election) -> Desk {
-  Desk { state: App.new(".", Standings.new(start)), session: ui.Session.new((80, 24)) }
+fn Desk.new(start: Election, known: storage.Known = storage.Known.new()) -> Desk {
+  Desk { state: App.new(".", known, Standings.new(start)), session: ui.Session.new((80, 24)) }
 }
 
 fn Desk.frame(edit self) -> Frame {
@@ -75,7 +75,7 @@ test "a report is typed, read back, and counted only once it's filed" {
   expect desk.press("\r80\r").contains("Total 600 of 1,000 registered")
   expect desk.state.standings.votes == [0, 0, 0]
   expect desk.press("p").contains("North 1,000 partial 350 170 80")
-  expect storage.load(".") == some(town([partial([350, 170, 80])]))
+  expect reopened() == some(town([partial([350, 170, 80])]))
 }
 
 test "a blank isn't taken for 0, and too many votes are refused" {
@@ -116,9 +116,11 @@ test "a report that can't be saved isn't counted, and can be filed again" {
 
 const changes: List<Text> = ["3\r2\r1\rf", "xy", "v", "e\r0\r"]
 
-fn saved_desk() -> Desk {
-  storage.save(".", two_in())
-  Desk.new(two_in())
+fn saved_desk(start: Election = two_in()) -> Desk {
+  io.remove("returns.json")
+  var known = storage.Known.new()
+  storage.save(".", start, edit known)
+  Desk.new(start, known)
 }
 
 test "a save that fails after it has replaced the file is undone" {
@@ -127,7 +129,7 @@ test "a save that fails after it has replaced the file is undone" {
   faults = "lost_request(Disk.sync_yielding, 2), errors(Disk.sync, 1, failed(full))"
   screen = simulate(replay: faults, () => desk.press(keys))
   expect screen.contains("Not ") and not screen.contains("may have kept")
-  expect desk.state.standings.election == two_in() and storage.load(".") == some(two_in())
+  expect desk.state.standings.election == two_in() and reopened() == some(two_in())
 }
 
 test "the desk is told if a failed save can't be undone" {
@@ -153,7 +155,7 @@ test "however the disk fails, the screen has what's saved or says that it may no
     expect desk.state.standings.election == changed
   }
 
-  expect storage.load(".") == some(desk.state.standings.election)
+  expect reopened() == some(desk.state.standings.election)
 }
 
 test "however the disk fails, a bulletin is saved, or the desk is told that it may not be" {
@@ -346,11 +348,10 @@ test "whatever is typed, the screen's election is the one on the disk" (
   has_reports: Bool,
 ) {
   start = if has_reports { two_in() } else { town() }
-  storage.save(".", start)
-  var desk = Desk.new(start)
+  var desk = saved_desk(start)
   for choice in choices {
     _ = desk.press(slips[choice % slips.size])
-    expect storage.load(".") == some(desk.state.standings.election)
+    expect reopened() == some(desk.state.standings.election)
     expect desk.state.column < desk.state.standings.votes.size
   }
 }
