@@ -3,7 +3,7 @@ import io
 import system { FakeDisk, FakeEnv }
 import extra/tui { Frame }
 import ./election { Contest, Election }
-import ./samples { final, partial, reopened, town }
+import ./samples { final, partial, reopened, town, village }
 import ./standings { Standings }
 import ./storage
 
@@ -102,6 +102,46 @@ test "a likely swap is pointed out before filing, and one key mends it" {
 test "the desk is told when a correction takes back a call" {
   var desk = Desk.new(two_in())
   expect desk.press("3\r\r\rp").contains("A seat that was certain for Red no longer is.")
+}
+
+fn retraction(names: Str) -> Text { "A seat that was certain for {names} no longer is." }
+
+// Red had 2 certain seats and Blue 1, and a correction has just reversed that.
+fn corrected_desk() -> Desk {
+  var desk = Desk.new(village(50, [final([500, 200])]))
+  expect desk.state.standings.certain == [2, 1]
+  expect desk.press("200\r500\rf").contains(retraction("Red"))
+  desk
+}
+
+test "a retraction stays until d is pressed in the table" {
+  var desk = corrected_desk()
+  for keys in [down, "/d", escape, "7d", escape, "ad" + escape, "xdn", "bd" + escape] {
+    expect desk.press(keys).contains("{retraction("Red")} Press d to dismiss.")
+  }
+
+  saved = desk.press("b\r")
+  expect saved.contains("Saved bulletin-") and saved.contains(retraction("Red"))
+  expect not desk.press("d").contains("no longer is")
+  filed = desk.press("20\r20\rf")
+  expect filed.contains("Filed South.") and not filed.contains("no longer is")
+}
+
+test "a party that regains its seats drops out of the retraction" {
+  var desk = corrected_desk()
+  expect desk.press("xy").contains(retraction("Blue"))
+  expect desk.press(down).contains(retraction("Blue"))
+}
+
+test "a retraction follows a renamed party, and ends if parties are added, dropped or moved" {
+  var desk = corrected_desk()
+  expect desk.press("c\r\r\x15Rose; Blue\r").contains(retraction("Rose"))
+  expect desk.press("xyxy").contains(retraction("Rose and Blue"))
+  expect desk.press("c\r\r\x15ROSE; Navy\r").contains(retraction("ROSE and Navy"))
+
+  parties = each("Rose; Navy; Green", "Navy; Rose", "Navy; Green")
+  screen = desk.press("c\r\r\x15{parties}\r")
+  expect screen.contains("Changed the contest.") and not screen.contains("no longer is")
 }
 
 test "a report that can't be saved isn't counted, and can be filed again" {
