@@ -395,3 +395,108 @@ test "whatever is typed, the screen's election is the one on the disk" (
     expect desk.state.column < desk.state.standings.votes.size
   }
 }
+
+type Row = Size where it < 4
+type Share = Size where it <= 3
+
+type Event =
+  | report(Row, [Share; 3], Bool)
+  | withdraw(Row)
+  | withdraw_all
+  | rename_party
+  | reverse_parties
+  | add_or_drop_party
+  | dismiss
+  | other(u8)
+
+const other_keys: List<Text> = [
+  down,
+  "/d",
+  "7d",
+  "ad",
+  "bd\r",
+  "v",
+  "e\r\x159000\r",
+  "c\r\x152\r\r",
+]
+
+fn to_row(row: Size) -> Text { "\x1b[H\x1b[D\x1b[D{down.repeat(row)}" }
+
+fn with_parties(names: [Text]) -> Text { "c\r\r\x15{names.join(";")}\r" }
+
+// `fresh` is a name that no party has had.
+fn Event.keys(self, current: Election, fresh: Str) -> Text {
+  parties = current.contest.parties
+  counts = current.precincts.map(precinct => precinct.reports.size)
+  match self {
+    :report(row, shares, is_final) => {
+      unit = current.precincts[row].registered / 10
+      totals = shares.first_items(parties.size).map(share => "{share * unit}\r").join("")
+      "{to_row(row)}{totals}{if is_final { "f" } else { "p" }}"
+    }
+    :withdraw(row) => to_row(row) + "xy".repeat(min(counts[row], 1))
+    :withdraw_all => List.filled_by(4, row => to_row(row) + "xy".repeat(counts[row])).join("")
+    :rename_party => with_parties([copy fresh] + parties[1..])
+    :reverse_parties => with_parties(parties.reversed())
+    :add_or_drop_party =>
+      with_parties(if parties.size == 2 { parties + [copy fresh] } else { copy parties[..2] })
+    :dismiss => "d"
+    :other(choice) => other_keys[choice % other_keys.size]
+  }
+}
+
+type Events = List<(Event, u8)> where it.size <= 30
+
+test "the screen names just the parties that have had more certain seats since a dismissal" (
+  events: Events,
+) {
+  var desk = Desk.new(town(List.filled(3, final([400, 300, 200]))))
+  var history: List<List<Size>> = [desk.state.standings.certain]
+
+  // The last event takes back every seat, so even a short run has to announce some.
+  for at, (event, luck) in events + [(:withdraw_all, 0)] {
+    before = copy desk.state.standings.election
+    Fs.free_bytes = if luck % 8 == 7 { 0 } else { 1_000_000 }
+    screen = desk.press(event.keys(before, "P{at}x") + escape + escape)
+
+    now = desk.state.standings
+    parties = now.election.contest.parties
+    is_rearranged = event is not :rename_party and parties != before.contest.parties
+    if event is :dismiss or is_rearranged { history.clear() }
+    history.push(now.certain)
+
+    warning = screen.cut_text("was certain for").1.map(rest => rest.cut_text("no longer").0)
+    fallen =
+      List.filled_by(parties.size, party => history.any(had => had[party] > now.certain[party]))
+    expect (warning is not none) == fallen.has(true)
+    for party, name in parties { expect (warning else "").contains(name) == fallen[party] }
+  }
+}
+
+test "with any parties, a retraction hides neither the margin, what's typed nor a failed save" (
+  parties: Crowd,
+  stem: Stem,
+  later: u8,
+  lead: u8,
+) {
+  var start = crowded("N".repeat(stem), level(parties, 600), level(parties, 600))
+  start.set_contest(Contest { ..start.contest, seats: parties + 2 })
+  start.file(0, final(level(parties, 600)))
+  var desk = Desk.new(start)
+  desk.state.file(level(2, Size(later) + lead) + level(parties - 2, later), is_final: false)
+
+  Fs.write_file("returns.json", "theirs")
+  for (keys, expected) in [("v", "Quit and open it again."), ("55", "typing 55")] {
+    screen = desk.press(keys).replace("│ ", "")
+    expect screen.contains(expected)
+    expect screen.contains("was certain for N")
+    expect screen.contains("no longer is. Press d to dismiss.")
+    expect screen.contains("N {parties - 1} no longer")
+      or screen.contains("and {(parties - 1).with_noun("other", "others")} no longer")
+    match desk.state.standings.last_seat {
+      :held(margin) => expect screen.contains("with {margin.votes.with_commas()} more vote")
+      :tied(_) => expect screen.contains("a tie between")
+      :no_votes => expect screen.contains("No votes")
+    }
+  }
+}
