@@ -5,7 +5,6 @@
 - **Should a flagged report count?** It does once the reporter files it, toward certain seats too. So "certain" supposes that the filed reports and the list of precincts are right.
 - **What is the margin for the last seat?** Here it's the fewest extra votes with which another party would take that seat outright, if no other total changed.
 - **Are 1,000 seats enough?** The spec gives no limit, but more are refused, since a count of voters typed in as the seats would freeze the desk. Parties have no limit, and with 400 of them and 1,000 seats, working out the seats takes about 3 seconds.
-- **Should the warning that a certain seat was taken back stay until it's dismissed?** Like any message, it goes at the next key, so a reporter who types ahead can miss it.
 - **Should editing a precinct's voters undo "verified"?** It doesn't, so a mistyped roll raises no turnout flag there. If the report is partial, too small a roll calls seats early.
 
 ## Rules that must always hold
@@ -16,6 +15,7 @@
 5. No precinct counts more votes than it has registered voters.
 6. A report that the screen shows as filed is on the disk, and a saved bulletin is never overwritten.
 7. The desk never saves over a change that was already made to its file from outside.
+8. A certain seat that's taken back stays announced until it's dismissed, it's certain again, or the desk closes.
 
 ## Other rules
 - A contest has at least two parties. Nobody has a seat until a vote is counted.
@@ -30,7 +30,9 @@
 - So is a turnout over 95%, or a final one below half or above one and a half times that of the other final precincts together. Turnouts are compared exactly, and shown rounded down to a whole percent.
 - The checks of shares, repeats and turnout skip samples of under 50 votes or voters.
 - Flags are worked out again after each change, so an early report can be flagged later. Verifying covers only that report, and not the precinct's next.
-- The desk is warned when a change takes back a certain seat.
+- A warning under the title names each party that has fewer certain seats than the most that it has had since the last dismissal, or else since the desk was opened. Only `d`, while browsing the table, dismisses it. Other messages don't replace it, though a dialog may cover it.
+- A renamed party is warned of by its new name. Adding, dropping or moving parties counts as a dismissal. A name that no party had, typed in another's place, is a renaming.
+- At 80 by 24, the warning hides neither the row being typed, the margin, nor a failed save. If it needs more than two rows, it becomes one name, cut to fit, and a count. The panel of seats lists fewer parties to make room.
 - A report can't be withdrawn if the one before it has more votes than the precinct now has voters.
 - Names can't be blank, or repeated in any case. Once a report is filed, parties can be renamed, but not added, dropped or moved.
 - A change that can't be saved isn't made, and what was typed stays on the screen. If the disk fails so that the file may have the change and it can't be put back, the desk is told to try again. A report that's half typed is lost at Ctrl-C.

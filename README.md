@@ -45,6 +45,7 @@ If returns.json is changed while the desk is open, the desk leaves it alone, and
 | `v` | Mark a report as verified, which clears its flags |
 | `x` | Withdraw the last report, or remove a precinct that has none |
 | `a`, `e`, `c` | Add precincts, edit one, or edit the contest. Parties have `;` between them, and `\;` is a semicolon in a name |
+| `d` | Dismiss the warning that a certain seat was taken back, which otherwise stays until the seat is certain again |
 | `b` | Preview a bulletin, which Enter saves with the date and time |
 | Escape, `q` | Go back, quit |
 
@@ -59,12 +60,13 @@ These hold for every election that the desk accepts. The seat claims are about t
 - **Changes.** Filing, withdrawing or verifying a report, adding, editing or removing a precinct, and editing the contest each change that one thing, and leave every other report as it was. The election refuses one only for a bad name, too few parties, too many votes or voters, or a change of columns after a report, and then nothing changes.
 - **Saving.** The one function through which the desk changes an election succeeds only after a durable save of that very election, to the file that's read when its folder is opened, and saves nothing over it. If it fails, the desk's election stays as it was. The desk opens with the election that was loaded, and offers a new one only if the file is missing, never if it can't be read. A bulletin has the text for the standings that it's given, and is only written by a call that refuses to replace a file. Nothing else is saved, and neither is saved before a lock is taken.
 - **Edits from outside.** Each save first reads returns.json, and only replaces it if it's missing or has bytes that the desk knows. Those come only from the one time that it's loaded, and from the desk's own saves, failed ones included.
+- **Retractions.** The desk remembers every seat that it has called certain, and forgets one only at a dismissal, or when parties are added, dropped or moved. The parties that it finds for the warning are just those with fewer certain seats than it remembers.
 
 ## What's only tested
 
 - That the seat which a challenger gains comes from a holder. This, the seats and the certain seats are also compared with a slow model that tries every ending and every tie-break of small elections.
 - The flags, which are rules of thumb that NOTES.md lists. Each limit there is tested from both sides. It's only proved that they're worked out from the current reports.
-- The keys, including which change each one makes, and what the screen and the bulletin say, including the warning that a certain seat was taken back.
+- The keys, including which change each one makes, and what the screen and the bulletin say, including that the warning of a retraction is drawn, leaves the table and the margin in sight, and names no party that never had the seat.
 - That a saved election isn't refused when it's opened again, and that a bulletin gets its date and its name.
 - That a filed report survives a crash or a power cut, that the lock keeps a second desk out, and that a save which fails partway is undone on the disk, or else the desk is told that it may not be.
 - That a change isn't refused after the file is given a new date or deleted, or after a disk fault.

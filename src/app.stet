@@ -30,14 +30,27 @@ pub type App {
   known: storage.Known,
   // This is frozen because the whole App is copied for each key.
   pub readonly standings: Frozen<Standings>,
+  // The most certain seats that each party has had since the last dismissal. A party that has fewer
+  // now is announced.
+  pub readonly called: List<Size>,
   pub row: Size = 0,
   pub column: Size = 0,
   pub mode: Mode = :browsing,
   pub notice: Notice? = none,
 }
+  // Every certain seat has been called, and only a dismissal or a change of columns forgets a call.
+  claim covers(@called, @standings.certain)
+  claim every method except [dismiss] {
+    covers(@called, old @called)
+      or not @standings.election.contest.has_columns_of(old @standings.election.contest)
+  }
+
+spec fn covers(called: [Size], seats: [Size]) -> Bool {
+  called.size == seats.size and every party, count in seats { count <= called[party] }
+}
 
 pub fn App.new(folder: Path, take known: storage.Known, take current: Standings) -> App {
-  App { folder, known, standings: Frozen.of(current) }
+  App { folder, known, called: current.certain, standings: Frozen.of(current) }
 }
 
 // The selected precinct, or none if the table is empty.
@@ -46,6 +59,12 @@ pub fn App.precinct(self) -> Precinct? { @standings.election.precincts.get(@row)
 pub fn App.report(self) -> Report? { (try @precinct()).reports.last() }
 
 pub fn App.warn(edit self, text: Str) { @notice = Notice { text, is_warning: true } }
+
+pub fn App.dismiss(edit self) {
+  claim @called == @standings.certain
+
+  @called = @standings.certain
+}
 
 // Moves the selection, which stops at the table's edges.
 pub fn App.move(edit self, rows: Int, columns: Int) {
@@ -78,7 +97,12 @@ fn App.commit(edit self, changed: Election, message: Str) {
   storage.save_change(@folder, @standings.election, changed, edit @known)
 
   @notice = Notice { text: message }
-  if after.retractions_since(@standings) is some(warning) { @warn("{message} {warning}") }
+  @called = if changed.contest.has_columns_of(@standings.election.contest) {
+    List.filled_by(after.certain.size, party => max(@called[party], after.certain[party]))
+  } else {
+    after.certain
+  }
+
   @standings = Frozen.of(after)
   @mode = :browsing
 }

@@ -3,7 +3,7 @@ import unicode
 import ./standings { Standings }
 
 // A name may hold control characters. This hides them just as the table of parties does.
-fn one_line(line: Str) -> Text { unicode.format_table([[line]], []).trim_end() }
+pub fn one_line(line: Str) -> Text { unicode.format_table([[line]], []).trim_end() }
 
 pub fn text(current: Standings, dateline: Str) -> Text {
   election = current.election

@@ -148,6 +148,20 @@ spec fn keeps_columns(before: [Text], after: [Text]) -> Bool {
   }
 }
 
+// Returns false if a party has been added, dropped or moved. One that's renamed keeps its column.
+pub fn Contest.has_columns_of(self, before: Contest) -> Bool {
+  claim if result { keeps_columns(before.parties, @parties) }
+  claim if are_good_names(before.parties) and keeps_columns(before.parties, @parties) { result }
+
+  if @parties.size != before.parties.size { return false }
+  keys = before.parties.map(name => unicode.name_key(name))
+  for column, name in @parties {
+    if keys.find(unicode.name_key(name)) is some(was) and was != column { return false }
+  }
+
+  true
+}
+
 spec fn Election.has_reports(self) -> Bool {
   @precincts.any(precinct => not precinct.reports.is_empty())
 }
@@ -171,13 +185,7 @@ pub fn Election.set_contest(edit self, take contest: Contest) {
 
   // Reports know a party only by its column, so moving a name would give it another party's votes.
   if @precincts.any(precinct => not precinct.reports.is_empty()) {
-    if contest.parties.size != @contest.parties.size { fail Refusal.columns_in_use }
-    keys = @contest.parties.map(name => unicode.name_key(name))
-    for column, name in contest.parties {
-      if keys.find(unicode.name_key(name)) is some(was) and was != column {
-        fail Refusal.columns_in_use
-      }
-    }
+    if not contest.has_columns_of(@contest) { fail Refusal.columns_in_use }
   }
 
   @contest = contest

@@ -17,6 +17,7 @@ pub type Standings {
   pub readonly last_seat: LastSeat,
   pub readonly doubts: List<List<Doubt>>,
 }
+  claim @certain.size == @election.contest.parties.size
 
 pub fn Standings.new(election: Election) -> Standings {
   claim result.election == election
@@ -117,10 +118,17 @@ pub fn Standings.progress(self) -> Text {
 }
 
 // Writes a list such as "Red, Blue and Green", or briefly "Red and 2 others".
-fn Standings.names(self, parties: [Size], conjunction: Str, is_brief: Bool = false) -> Text {
+fn Standings.names(
+  self,
+  parties: [Size],
+  conjunction: Str,
+  is_brief: Bool = false,
+  max_name_width: Int? = none,
+) -> Text {
   require parties.size > 0
 
-  names = parties.map(party => @election.contest.parties[party])
+  var names = parties.map(party => @election.contest.parties[party])
+  if max_name_width is some(width) { names = names.map(name => unicode.truncate(name, width)) }
   if names.size == 1 { return names[0] }
   if is_brief {
     return "{names[0]} {conjunction} {(names.size - 1).with_noun("other", "others")}"
@@ -146,11 +154,20 @@ pub fn Standings.last_seat_text(self, is_brief: Bool = false) -> Text {
   }
 }
 
-// A seat that was called can only be taken back by a correction, and the desk has to hear of it.
-pub fn Standings.retractions_since(self, before: Standings) -> Text? {
-  // A party that had a certain seat had votes, so it still has its column.
-  parties = before.ranking()
-    .filter(party => before.certain[party] > 0 and @certain[party] < before.certain[party])
+// The parties that have fewer certain seats than were `called` for them, in the order of `ranking`.
+pub fn Standings.retracted(self, called: [Size]) -> List<Size> {
+  require called.size == @certain.size
+
+  claim every party in 0..@votes.size { result.has(party) == (@certain[party] < called[party]) }
+
+  @ranking().filter(party => @certain[party] < called[party])
+}
+
+// With `brief_width`, it has one name and a count, and that name ends within so many columns.
+pub fn Standings.retraction_text(self, called: [Size], brief_width: Int? = none) -> Text? {
+  parties = @retracted(called)
   if parties.is_empty() { return none }
-  "A seat that was certain for {@names(parties, "and")} no longer is."
+  opening = "A seat that was certain for "
+  room = brief_width.map(width => max(width - opening.size, "Party".size))
+  "{opening}{@names(parties, "and", room is not none, room)} no longer is."
 }

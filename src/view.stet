@@ -1,6 +1,8 @@
 // What the desk's screen shows, and what each key does.
 import extra/term_ui as ui
+import extra/tui { Run }
 import ./app { App }
+import ./bulletin
 import ./dialogs
 import ./entry { Entry }
 import ./forms { ContestForm, PrecinctForm }
@@ -19,12 +21,20 @@ pub fn show(edit state: App) {
 
   ui.with_size((columns, rows) => {
     title_line(state)
+    var max_parties = rows * 3 / 10
+    if retraction_warning(state, columns) is some(warning) {
+      ui.text(warning, style: styles.warning)
+
+      // A long list of parties gives up these rows, so that the table keeps its own.
+      max_parties = max(max_parties - rows_for(warning, columns), 0)
+    }
+
     ui.panel(state.standings.progress(), height: :fill, padding: (1, 0), () => {
       ui.canvas((edit frame) => returns_table.draw(edit frame, state))
       ui.column(height: :at_most(max(rows / 7, 1)), () => remarks(state))
     })
 
-    seats_panel.show(state.standings, columns, max_parties: rows * 3 / 10)
+    seats_panel.show(state.standings, columns, max_parties)
   })
 
   match copy state.mode {
@@ -57,6 +67,17 @@ fn title_line(state: App) {
     if state.mode is :browsing { ui.label("c contest  q quit", style: styles.muted) }
   })
 }
+
+// The warning that a certain seat was taken back. It's abridged if it needs more than two rows.
+fn retraction_warning(state: App, columns: Size) -> Text? {
+  full = with_key(try state.standings.retraction_text(state.called))
+  if rows_for(full, columns) <= 2 { return full }
+  with_key(try state.standings.retraction_text(state.called, brief_width: columns))
+}
+
+fn with_key(warning: Str) -> Text { "{bulletin.one_line(warning)} Press d to dismiss." }
+
+fn rows_for(text: Str, columns: Size) -> Size { tui.wrap([Run { text }], columns).size }
 
 // What there is to say about the selected precinct.
 fn remarks(state: App) {
@@ -105,6 +126,7 @@ fn browse_keys(edit state: App) {
   }
 
   if ui.is_pressed(:char('b'), help: "bulletin") { state.mode = :previewing }
+  if ui.is_pressed(:char('d')) { state.dismiss() }
   if ui.is_pressed(:char('q')) { ui.quit() }
 }
 

@@ -144,6 +144,14 @@ test "a retraction follows a renamed party, and ends if parties are added, dropp
   expect screen.contains("Changed the contest.") and not screen.contains("no longer is")
 }
 
+test "a name's line breaks don't stretch the retraction over the table" {
+  var start = village(50, [final([500, 200])])
+  start.set_contest(Contest { ..start.contest, parties: ["R{"\n".repeat(20)}ed", "Blue"] })
+  var desk = Desk.new(start)
+  screen = desk.press("xy7")
+  expect screen.contains("ed and Blue no longer is.") and screen.contains("typing 7")
+}
+
 test "a report that can't be saved isn't counted, and can be filed again" {
   var desk = Desk.new(town())
   room = Fs.free_bytes
@@ -253,8 +261,8 @@ test "/ goes to a precinct by its name" {
   expect desk.press("/westx\r12").contains("No precinct has that")
 }
 
-test "a screen of any size can be drawn" (columns: u8, rows: u8) {
-  var desk = Desk.new(two_in())
+test "a screen of any size can be drawn" (columns: u8, rows: u8, has_retraction: Bool) {
+  var desk = if has_retraction { corrected_desk() } else { Desk.new(two_in()) }
   desk.session.resize((Int(columns), Int(rows)))
   _ = desk.frame()
 }
@@ -377,6 +385,7 @@ const slips: List<Text> = [
   "a",
   "b",
   "c",
+  "d",
   "/",
   "aPostal\r0\r",
   "c\r\r\x15A;B\r",
@@ -424,24 +433,25 @@ fn to_row(row: Size) -> Text { "\x1b[H\x1b[D\x1b[D{down.repeat(row)}" }
 
 fn with_parties(names: [Text]) -> Text { "c\r\r\x15{names.join(";")}\r" }
 
-// `fresh` is a name that no party has had.
-fn Event.keys(self, current: Election, fresh: Str) -> Text {
+// The keys for each change that the event makes. `fresh` is a name that no party has had.
+fn Event.keys(self, current: Election, fresh: Str) -> List<Text> {
   parties = current.contest.parties
-  counts = current.precincts.map(precinct => precinct.reports.size)
+  withdrawals = List.filled_by(4, row => current.precincts[row].reports.map(_ => "{to_row(row)}xy"))
   match self {
     :report(row, shares, is_final) => {
       unit = current.precincts[row].registered / 10
       totals = shares.first_items(parties.size).map(share => "{share * unit}\r").join("")
-      "{to_row(row)}{totals}{if is_final { "f" } else { "p" }}"
+      ["{to_row(row)}{totals}{if is_final { "f" } else { "p" }}"]
     }
-    :withdraw(row) => to_row(row) + "xy".repeat(min(counts[row], 1))
-    :withdraw_all => List.filled_by(4, row => to_row(row) + "xy".repeat(counts[row])).join("")
-    :rename_party => with_parties([copy fresh] + parties[1..])
-    :reverse_parties => with_parties(parties.reversed())
-    :add_or_drop_party =>
-      with_parties(if parties.size == 2 { parties + [copy fresh] } else { copy parties[..2] })
-    :dismiss => "d"
-    :other(choice) => other_keys[choice % other_keys.size]
+    :withdraw(row) => withdrawals[row].first_items(1)
+    :withdraw_all => withdrawals.join([])
+    :rename_party => [with_parties([copy fresh] + parties[1..])]
+    :reverse_parties => [with_parties(parties.reversed())]
+    :add_or_drop_party => [
+      with_parties(if parties.size == 2 { parties + [copy fresh] } else { copy parties[..2] }),
+    ]
+    :dismiss => ["d"]
+    :other(choice) => [other_keys[choice % other_keys.size]]
   }
 }
 
@@ -457,14 +467,17 @@ test "the screen names just the parties that have had more certain seats since a
   for at, (event, luck) in events + [(:withdraw_all, 0)] {
     before = copy desk.state.standings.election
     Fs.free_bytes = if luck % 8 == 7 { 0 } else { 1_000_000 }
-    screen = desk.press(event.keys(before, "P{at}x") + escape + escape)
+    for keys in event.keys(before, "P{at}x") {
+      _ = desk.press(keys)
+      history.push(desk.state.standings.certain)
+    }
 
     now = desk.state.standings
     parties = now.election.contest.parties
     is_rearranged = event is not :rename_party and parties != before.contest.parties
-    if event is :dismiss or is_rearranged { history.clear() }
-    history.push(now.certain)
+    if event is :dismiss or is_rearranged { history = [now.certain] }
 
+    screen = desk.press(escape + escape)
     warning = screen.cut_text("was certain for").1.map(rest => rest.cut_text("no longer").0)
     fallen =
       List.filled_by(parties.size, party => history.any(had => had[party] > now.certain[party]))
