@@ -6,7 +6,7 @@ import server/scenarios {
   HostProcess, becomes_true, read_file, remove_file, run_command, start_command, write_file,
 }
 import ./election { Election }
-import ./samples { town, village }
+import ./samples { town, verified_village, village }
 
 // The folder "night" starts with this election, written on one line.
 fn with_election(first: Election, scene: fn()) {
@@ -114,14 +114,19 @@ test "an election is set up from the keyboard, in a new folder" with scenarios {
   })
 }
 
+// Saves the bulletin that's being previewed, and returns its file's text.
+fn save_bulletin(desk: HostProcess) -> Text {
+  press(desk, "\r", "Saved bulletin-")
+  shown = screen(desk)
+  name = shown.words().last() else panic("the screen isn't blank")
+  read_file("night/{name.trim_suffix(".")}") else panic("there's no such bulletin")
+}
+
 test "b shows a bulletin, and Enter saves it" with scenarios {
   with_town(() => {
     desk = open_desk()
     press(desk, "b", "It's dated when it's saved.")
-    press(desk, "\r", "Saved bulletin-")
-    shown = screen(desk)
-    name = shown.words().last() else panic("the screen isn't blank")
-    expect read_file("night/{name.trim_suffix(".")}") is some(text) and text.contains("Bulletin of")
+    expect save_bulletin(desk).contains("Bulletin of")
   })
 }
 
@@ -201,5 +206,22 @@ test "an edit that lands during a save, and outlasts it, isn't taken for the des
     } else {
       expect screen(desk).contains("Filed North.") and saved_totals() == [500, 200]
     }
+  })
+}
+
+test "a verified report is flagged again once its precinct's voters are changed" with scenarios {
+  with_election(verified_village(), () => {
+    desk = open_desk()
+    press(desk, "\x1b[Beside\r\r", "Changed Southside.")
+    expect screen(desk).contains("partial ✓") and not screen(desk).contains("no longer verified")
+
+    flag = "Southside: Turnout is 97%."
+    press(desk, "e\r\x7f\r", flag)
+    expect screen(desk).contains("Changed Southside. Its report is no longer verified.")
+    press(desk, "b", "Bulletin")
+    expect save_bulletin(desk).contains(flag)
+
+    scenarios.power_loss()
+    press(open_desk(), "\x1b[B", flag)
   })
 }

@@ -32,3 +32,10 @@ pub fn reopened() -> Election? {
   var known = storage.Known.new()
   storage.load(".", edit known)
 }
+
+// South's partial report has been verified against a roll of 2,000 voters.
+pub fn verified_village() -> Election {
+  var verified = village(2000, [final([300, 280]), partial([150, 45])])
+  verified.toggle_verified(1)
+  verified
+}

@@ -3,7 +3,7 @@ import io
 import system { FakeDisk, FakeEnv }
 import extra/tui { Frame }
 import ./election { Contest, Election }
-import ./samples { final, partial, reopened, town, village }
+import ./samples { final, partial, reopened, town, verified_village, village }
 import ./standings { Standings }
 import ./storage
 
@@ -221,6 +221,16 @@ test "v clears a flag, but not for a later report" {
   expect desk.press("").contains("final ?")
   expect desk.press("v").contains("final ✓")
   expect desk.press("561\r\r\rf").contains("final ?")
+}
+
+test "changing a precinct's voters unverifies its earlier reports too" {
+  var start = verified_village()
+  start.file(1, partial([151, 45]))
+  var desk = Desk.new(start)
+  changed = desk.press(down + "e\r\x7f\r")
+  expect changed.contains("Changed South.") and not changed.contains("no longer verified")
+  screen = desk.press("xy")
+  expect screen.contains("South 200 partial ? 150 45") and screen.contains("Turnout is 97%.")
 }
 
 test "x withdraws a report, and then its precinct, but only after y" {
