@@ -36,6 +36,14 @@ pub type Election { pub readonly contest: Contest, pub readonly precincts: List<
   claim every precinct in @precincts { precinct.is_possible() },
     "has a precinct with more votes than registered voters"
 
+  // No change leaves a report verified against a number of voters that its precinct no longer has.
+  claim every method {
+    @precincts.size != old @precincts.size or every row, precinct in @precincts {
+      precinct.registered == (old @precincts)[row].registered
+        or every report in precinct.reports { not report.is_verified }
+    }
+  }
+
 pub Election is Json { is_saved = true }
 
 // Why a change wasn't made.
