@@ -1,11 +1,7 @@
 # Notes
 
 ## Open questions
-- **Can a phoned-in total be a partial count?** The spec doesn't say, and treating one as complete would call seats too early. So each report is filed as final or partial. The outstanding voters are all those registered in a precinct with no report, and those not yet counted in one with a partial report.
-- **Should a flagged report count?** It does once the reporter files it, toward certain seats too. So "certain" supposes that the filed reports and the list of precincts are right.
-- **What is the margin for the last seat?** Here it's the fewest extra votes with which another party would take that seat outright, if no other total changed.
-- **Are 1,000 seats enough?** The spec gives no limit, but more are refused, since a count of voters typed in as the seats would freeze the desk. Parties have no limit, and with 400 of them and 1,000 seats, working out the seats takes about 3 seconds.
-- **Should editing a precinct's voters undo "verified"?** It doesn't, so a mistyped roll raises no turnout flag there. If the report is partial, too small a roll calls seats early.
+None.
 
 ## Rules that must always hold
 1. A seat that we call certain is never lost, however the outstanding voters vote and however a tie is broken.
@@ -16,9 +12,14 @@
 6. A report that the screen shows as filed is on the disk, and a saved bulletin is never overwritten.
 7. The desk never saves over a change that was already made to its file from outside.
 8. A certain seat that's taken back stays announced until it's dismissed, it's certain again, or the desk closes.
+9. Editing a precinct's voters leaves no report there verified against the old number.
 
 ## Other rules
 - A contest has at least two parties. Nobody has a seat until a vote is counted.
+- More than 1,000 seats are refused. Parties have no limit.
+- Each report is filed as final or partial. The outstanding voters are all those registered in a precinct with no report, and those not yet counted in one with a partial report.
+- A flagged report counts once it's filed, toward certain seats too.
+- The margin for the last seat is the fewest extra votes with which another party would take that seat outright, if no other total changed.
 - A seat that could end in a tie isn't certain. Equal quotients aren't a tie if there's a seat for each.
 - A report needs a total for every party, since a blank isn't 0. One with more votes than registered voters is refused, so edit the precinct first if its roll has grown.
 - In a total, a paste, a comma, a point, a sign or a space is ignored, so 1.250 is 1250.
@@ -30,6 +31,7 @@
 - So is a turnout over 95%, or a final one below half or above one and a half times that of the other final precincts together. Turnouts are compared exactly, and shown rounded down to a whole percent.
 - The checks of shares, repeats and turnout skip samples of under 50 votes or voters.
 - Flags are worked out again after each change, so an early report can be flagged later. Verifying covers only that report, and not the precinct's next.
+- Changing a precinct's number of voters takes "verified" off all of its reports, in the same save. If the last one was verified, the message says that it no longer is. A new name alone, or the same number again, changes no mark. A file that's edited by hand keeps the marks that are written in it.
 - A warning under the title names each party that has fewer certain seats than the most that it has had since the last dismissal, or else since the desk was opened. Only `d`, while browsing the table, dismisses it. Other messages don't replace it, though a dialog may cover it.
 - A renamed party is warned of by its new name. Adding, dropping or moving parties counts as a dismissal. A name that no party had, typed in another's place, is a renaming.
 - At 80 by 24, the warning hides neither the row being typed, the margin, nor a failed save. If it needs more than two rows, it becomes one name, cut to fit, and a count. The panel of seats lists fewer parties to make room.

@@ -42,7 +42,7 @@ If returns.json is changed while the desk is open, the desk leaves it alone, and
 | Arrows, Page Up, Page Down, Home, End | Move around the table |
 | `/` | Find a precinct by its name |
 | A digit, or Enter | Start a report or a correction. Enter goes to the next party, and after the last one reads the report back, which the arrows scroll. Then `f` files it as final, `p` files it as partial, and `s` mends a likely swap |
-| `v` | Mark a report as verified, which clears its flags |
+| `v` | Mark a report as verified, which clears its flags. Changing its precinct's voters undoes that |
 | `x` | Withdraw the last report, or remove a precinct that has none |
 | `a`, `e`, `c` | Add precincts, edit one, or edit the contest. Parties have `;` between them, and `\;` is a semicolon in a name |
 | `d` | Dismiss the warning that a certain seat was taken back, which otherwise stays until the seat is certain again |
@@ -57,7 +57,7 @@ These hold for every election that the desk accepts. The seat claims are about t
 - **Seats now.** Once there's a vote, a party gets the seats that it's given however ties are broken. It's marked as tied just when a tie-break could give it one more, or deny it that one. Every seat is either won outright or left to a tie that has more parties than seats.
 - **The last seat.** Its holders are the parties with the lowest quotient that won a seat. With the margin's extra votes, each challenger, and no other rival, would gain a seat however ties are broken. No rival is sure to with fewer. A tie names just the tied parties, and the seats that are left for them.
 - **Counting.** The totals and the outstanding voters come from each precinct's last report alone, so a correction is never counted twice. No precinct counts more votes than it has registered voters.
-- **Changes.** Filing, withdrawing or verifying a report, adding, editing or removing a precinct, and editing the contest each change that one thing, and leave every other report as it was. The election refuses one only for a bad name, too few parties, too many votes or voters, or a change of columns after a report, and then nothing changes.
+- **Changes.** Filing, withdrawing or verifying a report, adding, editing or removing a precinct, and editing the contest each change that one thing, and leave every other report as it was. The exception is that changing a precinct's number of voters takes "verified" off every report there. The election refuses one only for a bad name, too few parties, too many votes or voters, or a change of columns after a report, and then nothing changes.
 - **Saving.** The one function through which the desk changes an election succeeds only after a durable save of that very election, to the file that's read when its folder is opened, and saves nothing over it. If it fails, the desk's election stays as it was. The desk opens with the election that was loaded, and offers a new one only if the file is missing, never if it can't be read. A bulletin has the text for the standings that it's given, and is only written by a call that refuses to replace a file. Nothing else is saved, and neither is saved before a lock is taken.
 - **Edits from outside.** Each save first reads returns.json, and only replaces it if it's missing or has bytes that the desk knows. Those come only from the one time that it's loaded, and from the desk's own saves, failed ones included.
 - **Retractions.** The desk remembers every seat that it has called certain, and forgets one only at a dismissal, or when parties are added, dropped or moved. The parties that it finds for the warning are just those with fewer certain seats than it remembers.

@@ -205,7 +205,10 @@ pub fn App.submit_precinct(edit self, form: PrecinctForm) {
   var changed = copy @standings.election
   if form.row is some(row) {
     changed.change_precinct(row, name, form.registered())
-    @commit(changed, "Changed {name}.")
+    is_unverified =
+      @standings.election.precincts[row].is_verified() and not changed.precincts[row].is_verified()
+    remark = if is_unverified { " Its report is no longer verified." } else { "" }
+    @commit(changed, "Changed {name}.{remark}")
   } else {
     changed.add_precinct(name, form.registered())
     @commit(changed, "Added {name}.")

@@ -22,6 +22,8 @@ pub fn Precinct.outstanding(self) -> Size {
   if report.is_final { 0 } else { @registered - report.votes.sum() }
 }
 
+pub fn Precinct.is_verified(self) -> Bool { @reports.last() is some(report) and report.is_verified }
+
 fn Precinct.is_possible(self) -> Bool {
   report = @reports.last() else return true
   report.votes.sum(count => i128(count)) <= @registered
@@ -221,7 +223,15 @@ spec fn Election.differs_only_at(self, before: Election, row: Size) -> Bool {
 pub fn Election.change_precinct(edit self, row: Size, name: Str, registered: Size) {
   require row < @precincts.size
 
-  spec wanted = Precinct { ..(old @precincts)[row], name, registered }
+  // A new number of voters takes "verified" off every report there, and changes nothing else in
+  // them.
+  spec was = (old @precincts)[row]
+  spec reports = was.reports.map(report => Report {
+    ..report,
+    is_verified: report.is_verified and registered == was.registered,
+  })
+
+  spec wanted = Precinct { name, registered, reports }
   claim succeeds
     == (wanted.is_possible() and is_good_roll((old @precincts).with_item_at(row, wanted)))
   claim if fails { identical(self, old self) }
@@ -231,6 +241,11 @@ pub fn Election.change_precinct(edit self, row: Size, name: Str, registered: Siz
   if @precincts[row].reports.last() is some(report) { check_turnout(report.votes, registered) }
   var precincts = copy @precincts
   precincts[row] = Precinct { name, registered, reports: @precincts[row].reports }
+  if registered != @precincts[row].registered {
+    precincts[row].reports =
+      @precincts[row].reports.map(report => Report { ..report, is_verified: false })
+  }
+
   check_roll(precincts)
   @precincts = precincts
 }

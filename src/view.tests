@@ -233,6 +233,22 @@ test "changing a precinct's voters unverifies its earlier reports too" {
   expect screen.contains("South 200 partial ? 150 45") and screen.contains("Turnout is 97%.")
 }
 
+test "only a new number of voters that's saved unverifies a report, and only in that precinct" {
+  var desk = Desk.new(verified_village())
+  same = desk.press("v{down}e\r\x152,000\r")
+  expect same.contains("partial ✓") and same.ends_with("Changed South.")
+
+  room = Fs.free_bytes
+  Fs.free_bytes = 0
+  expect desk.press("e\r0\r").contains("Not saved.")
+  expect desk.state.standings.election.precincts[1].is_verified()
+
+  Fs.free_bytes = room
+  screen = desk.press("\r")
+  expect screen.contains("North 1,000 final ✓") and screen.contains("South 20,000 partial 150")
+  expect screen.contains("no longer verified") and reopened() == some(desk.state.standings.election)
+}
+
 test "x withdraws a report, and then its precinct, but only after y" {
   var desk = Desk.new(two_in())
   expect desk.press("xn").contains("Total 680 360 170")
