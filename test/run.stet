@@ -72,7 +72,14 @@ fn national_election() {
   io.save("night/returns.json", "\{\"contest\":{contest},\"precincts\":[{precincts.join(",")}]}")
 
   report_keys = "20\r".repeat(40) + "f"
-  play([("", "90,000 of 100,000"), (report_keys, "90,001 of 100,000"), ("b\r", "Saved bulletin-")])
+  play([
+    ("", "90,000 of 100,000"),
+    (report_keys, "90,001 of 100,000"),
+    ("ve\r0\r", "no longer verified"),
+    ("aPostal\r90000000\r", "others no longer is."),
+    ("\x1b", "enter report"),
+    ("db\r", "Saved bulletin-"),
+  ])
 }
 
 fn main() {
