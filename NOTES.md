@@ -1,7 +1,7 @@
 # Notes
 
 ## Open questions
-None.
+- **Should a bulletin be refused too, once returns.json has been changed from outside?** It isn't a change to the election, so it's still saved. It has the screen's numbers, so it can call a seat that the edit has put back in play.
 
 ## Rules that must always hold
 1. A seat that we call certain is never lost, however the outstanding voters vote and however a tie is broken.
@@ -40,7 +40,6 @@ None.
 - A change that can't be saved isn't made, and what was typed stays on the screen. If the disk fails so that the file may have the change and it can't be put back, the desk is told to try again. A report that's half typed is lost at Ctrl-C.
 - While returns.json has bytes other than those that the desk last read or saved, every change is refused, and so is a new election: "returns.json was changed outside this desk. Quit and open it again." New spacing counts. A new date doesn't, and nor does a failed save of the desk's own.
 - If the file is deleted, or put back as it was, the desk saves as usual. A file that can't be read isn't saved over.
-- A bulletin isn't a change, so it can still be saved after an edit from outside. It has the screen's numbers, without that edit.
 - Only one desk can have a folder open at a time.
 - A bulletin is dated in local time, or in UTC if the time zone is unknown, and says which. If saving it fails, it may be in the folder anyway, and the desk is told to try again.
 - A control character in a name is saved in a bulletin as �, and a direction mark is left out.

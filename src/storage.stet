@@ -117,7 +117,7 @@ pub fn save_first(folder: Path, created: Election, edit known: Known) {
   claim if succeeds { save(folder, created) returned _ and save.calls.size == 1 }
 
   save(folder, created, edit known) catch io.Error(failure) {
-    if known.in_doubt.is_empty() { fail failure }
+    if known.in_doubt.is_empty() { fail failure }  // It failed before anything was written.
     check_unchanged(folder, edit known) catch io.Error(_) { fail InDoubt {} }
     if known.seen is not none { fail InDoubt {} }
     fail failure
@@ -131,7 +131,7 @@ pub fn save_change(folder: Path, earlier: Election, changed: Election, edit know
   claim if succeeds { save.calls.size == 1 }
 
   save(folder, changed, edit known) catch io.Error(failure) {
-    if known.in_doubt.is_empty() { fail failure }
+    if known.in_doubt.is_empty() { fail failure }  // It failed before anything was written.
     {
       check_unchanged(folder, edit known)
       if known.election() != some(earlier) { save(folder, earlier, edit known) }
