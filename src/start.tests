@@ -2,7 +2,7 @@ import io
 import json
 import system { FakeDisk }
 import tasks
-import ./samples { final, village }
+import ./samples { final, reopened, village }
 
 with Fs, Disk, FileInfo, FileControl = FakeDisk.new()
 
@@ -59,11 +59,11 @@ fn Desk.change(edit self, choice: Size) -> Text {
   @press("\x1b\x1b{changes[choice % changes.size]}")
 }
 
-fn Desk.is_saved(self) -> Bool {
-  @screen is :desk(state)
-    and on_disk() is some(saved)
-    and Election.from_saved(saved) == state.standings.election
+fn Desk.election(self) -> Election? {
+  if @screen is :desk(state) { state.standings.election } else { none }
 }
+
+fn Desk.is_saved(self) -> Bool { @election() is not none and @election() == reopened() }
 
 fn on_disk() -> List<u8>? { Fs.files.get("returns.json") }
 
@@ -96,13 +96,14 @@ test "a change is refused just when someone else has changed the file, which is 
           Fs.failing_changes = faults.map(gap => Int(gap))
         }
 
+        earlier = desk.election()
         screen = desk.change(choice)
         Fs.failing_changes = []
         if before is not none and before != left_by_desk {
           expect on_disk() == before and screen.contains(changed_outside)
         } else {
           expect not screen.contains(changed_outside)
-          if step is :change(_) { expect on_disk() != before and desk.is_saved() }
+          if step is :change(_) { expect desk.election() != earlier and desk.is_saved() }
           left_by_desk = on_disk()
         }
       }
