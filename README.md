@@ -59,7 +59,7 @@ These hold for every election that the desk accepts. The seat claims are about t
 - **Counting.** The totals and the outstanding voters come from each precinct's last report alone, so a correction is never counted twice. No precinct counts more votes than it has registered voters.
 - **Changes.** Filing, withdrawing or verifying a report, adding, editing or removing a precinct, and editing the contest each change that one thing, and leave every other report as it was. The exception is that changing a precinct's number of voters takes "verified" off every report there. The election refuses one only for a bad name, too few parties, too many votes or voters, or a change of columns after a report, and then nothing changes.
 - **Saving.** The one function through which the desk changes an election succeeds only after a durable save of that very election, to the file that's read when its folder is opened, and saves nothing over it. If it fails, the desk's election stays as it was. The desk opens with the election that was loaded, and offers a new one only if the file is missing, never if it can't be read. A bulletin has the text for the standings that it's given, and is only written by a call that refuses to replace a file. Nothing else is saved, and neither is saved before a lock is taken.
-- **Edits from outside.** Each save first reads returns.json, and only replaces it if it's missing or has bytes that the desk knows. Those come only from the one time that it's loaded, and from the desk's own saves, failed ones included.
+- **Edits from outside.** Each save first reads returns.json, and only replaces it if it's missing or has bytes that the desk knows. The file is loaded only once, which makes just its bytes known. A save makes no others known but the ones that it writes, or tries to.
 - **Retractions.** The desk remembers every seat that it has called certain, and forgets one only at a dismissal, or when parties are added, dropped or moved. The parties that it finds for the warning are just those with fewer certain seats than it remembers.
 
 ## What's only tested
