@@ -1,11 +1,11 @@
 # Notes
 
 ## Open questions
-- **Should a bulletin be refused too, once returns.json has been changed from outside?** It isn't a change to the election, so it's still saved. It has the screen's numbers, so it can call a seat that the edit has put back in play.
+None.
 
 ## Rules that must always hold
-1. A seat that we call certain is never lost, however the outstanding voters vote and however a tie is broken.
-2. Seats go to the highest quotients, compared exactly, and every seat is accounted for.
+1. With any threshold or none, a seat that we call certain is never lost, however the outstanding voters vote and however a tie is broken.
+2. Seats go to the highest quotients of the parties that reach the threshold, compared exactly. If any party reaches it, every seat is accounted for.
 3. A tie is shown as a tie. The order of the columns never decides a seat.
 4. A corrected report replaces the earlier one. No vote is counted twice.
 5. No precinct counts more votes than it has registered voters.
@@ -13,13 +13,20 @@
 7. The desk never saves over a change that was already made to its file from outside.
 8. A certain seat that's taken back stays announced until it's dismissed, it's certain again, or the desk closes.
 9. Editing a precinct's voters leaves no report there verified against the old number.
+10. A party below the threshold has no seat and no share in a tie.
+11. A party marked "in" never ends below the threshold, and one marked "out" never reaches it, however the outstanding voters vote.
 
 ## Other rules
 - A contest has at least two parties. Nobody has a seat until a vote is counted.
 - More than 1,000 seats are refused. Parties have no limit.
 - Each report is filed as final or partial. The outstanding voters are all those registered in a precinct with no report, and those not yet counted in one with a partial report.
 - A flagged report counts once it's filed, toward certain seats too.
-- The margin for the last seat is the fewest extra votes with which another party would take that seat outright, if no other total changed.
+- The margin for the last seat is the fewest extra votes with which a party, other than a sole holder of that seat, would gain a seat outright if no other total changed. Those votes count toward a threshold's total too, so the seat may come from someone else, and with a threshold the sentence says "would gain a seat with".
+- A threshold is a percentage from 0 to 50, with at most two decimals after a point or a comma, and an optional %. Blank or 0 means none. ".5" and "5 %" are taken, and "5.", "+5" and "%" are refused. It can be changed after reports are filed, and a bad one in the file is refused on opening.
+- A party reaches the threshold if it has votes, and at least that share of all parties' votes, compared exactly. For certain seats and marks, it applies to the final totals.
+- If there are votes and no party reaches the threshold, no seat is given, and the last seat's line says so. Once nobody is outstanding, the headline calls those seats "unfilled".
+- With a threshold and a vote, the seats panel and the bulletin give each party's share, rounded down to two decimals, and its mark: in, over, under or out. The threshold's line has its share of the votes counted, rounded up, and names the parties that are over or under, most votes first. Before any vote it has just the percentage.
+- At 80 by 24, the threshold's line always shows, and hides neither the row being typed, the margin, a retraction nor a failed save. If it needs more than two rows, its list becomes one name, cut to fit, and a count. The panel lists fewer parties to make room. The bulletin has the whole list.
 - A seat that could end in a tie isn't certain. Equal quotients aren't a tie if there's a seat for each.
 - A report needs a total for every party, since a blank isn't 0. One with more votes than registered voters is refused, so edit the precinct first if its roll has grown.
 - In a total, a paste, a comma, a point, a sign or a space is ignored, so 1.250 is 1250.
@@ -38,8 +45,8 @@
 - A report can't be withdrawn if the one before it has more votes than the precinct now has voters.
 - Names can't be blank, or repeated in any case. Once a report is filed, parties can be renamed, but not added, dropped or moved.
 - A change that can't be saved isn't made, and what was typed stays on the screen. If the disk fails so that the file may have the change and it can't be put back, the desk is told to try again. A report that's half typed is lost at Ctrl-C.
-- While returns.json has bytes other than those that the desk last read or saved, every change is refused, and so is a new election: "returns.json was changed outside this desk. Quit and open it again." New spacing counts. A new date doesn't, and nor does a failed save of the desk's own.
-- If the file is deleted, or put back as it was, the desk saves as usual. A file that can't be read isn't saved over.
+- While returns.json has bytes other than those that the desk last read or saved, every change is refused, and so are a new election and a bulletin: "returns.json was changed outside this desk. Quit and open it again." New spacing counts. A new date doesn't, and nor does a failed save of the desk's own.
+- If the file is deleted, or put back as it was, the desk saves as usual. A file that can't be read isn't saved over, and no bulletin is saved beside it.
 - Only one desk can have a folder open at a time.
 - A bulletin is dated in local time, or in UTC if the time zone is unknown, and says which. If saving it fails, it may be in the folder anyway, and the desk is told to try again.
 - A control character in a name is saved in a bulletin as �, and a direction mark is left out.
