@@ -35,7 +35,7 @@ enter report  / find  v verify  x withdraw  e edit  a add  b bulletin
 
 Name a new folder to set up an election of your own. Add every precinct before you trust a call, since only the voters in the table count as outstanding. Each change is saved at once to returns.json in that folder, and bulletins go beside it. For a long list of precincts, write that file like the one in example/, while the desk is closed.
 
-If returns.json is changed while the desk is open, the desk leaves it alone, and refuses every change until you quit and open it again. It looks just before each save, so an edit made in the very instant of a save, while the new file is being written, can still be lost.
+If returns.json is changed while the desk is open, the desk leaves it alone, and refuses every change and every bulletin until you quit and open it again. It looks just before each save, so an edit made in the very instant of a save, while the new file is being written, can still be lost.
 
 | Key | What it does |
 |-|-|

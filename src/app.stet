@@ -220,7 +220,7 @@ pub fn App.submit_precinct(edit self, form: PrecinctForm) {
 pub fn App.save_bulletin(edit self) {
   // A bulletin names its time zone, so its date is still right in UTC.
   local = zone.local(system.time_zone()) catch zone.UnknownZone(_) { zone.Zone.new_utc() }
-  name = storage.save_bulletin(@folder, @standings, local, Clock.now())
+  name = storage.save_bulletin(@folder, @known, @standings, local, Clock.now())
   @notice = Notice { text: "Saved {name}." }
   @mode = :browsing
 }

@@ -6,6 +6,7 @@ import ./bulletin
 import ./election { Precinct }
 import ./entry { Entry }
 import ./forms { ContestForm, PrecinctForm }
+import ./storage
 import ./styles
 
 pub const width: ui.Length = :fixed(64)
@@ -92,7 +93,12 @@ pub fn preview(edit state: App) {
   ui.dialog("bulletin", "Bulletin", width: :fill, height: :fill, () => {
     ui.scroll("text", () => ui.text(bulletin.text(state.standings, "It's dated when it's saved.")))
     if ui.is_pressed(:enter, help: "save") {
-      state.save_bulletin() catch e { state.warn("It may not be saved, so try again. {e}") }
+      state.save_bulletin() catch e {
+        is_refused = e is storage.ChangedOutside(_)
+        state.warn(
+          if is_refused { "Not saved. {e}" } else { "It may not be saved, so try again. {e}" }
+        )
+      }
     }
 
     if ui.is_pressed(:escape, help: "close") { state.mode = :browsing }

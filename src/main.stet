@@ -20,11 +20,11 @@ claim never uses files except [
 ]
 
 claim before storage.save(_, _, _) { io.lock returned _ }
-claim before storage.save_bulletin(_, _, _, _) { io.lock returned _ }
+claim before storage.save_bulletin(_, _, _, _, _) { io.lock returned _ }
 
 // Loading the file a second time would pass an edit from outside as known.
 claim before storage.load(_, _) { storage.load never called }
-claim never uses storage.read_returns except [storage.load, storage.check_unchanged]
+claim never uses storage.read_returns except [storage.load, storage.read_unchanged]
 
 // Tracks an election's returns and seats, and keeps them in FOLDER.
 data Options { folder: cli.File }

@@ -6,7 +6,7 @@ import server/scenarios {
   HostProcess, becomes_true, read_file, remove_file, run_command, start_command, write_file,
 }
 import ./election { Election }
-import ./samples { town, verified_village, village }
+import ./samples { final, town, verified_village, village }
 
 // The folder "night" starts with this election, written on one line.
 fn with_election(first: Election, scene: fn()) {
@@ -147,6 +147,28 @@ test "a precinct that's added to the file while the desk is open isn't erased" w
     reopened = open_desk()
     press(reopened, "500\r200\rf", "5,100 voters outstanding")
     expect screen(reopened).contains("0 of 3 seats certain")
+  })
+}
+
+test "a bulletin is refused after an edit from outside, until the desk is opened again"
+    with scenarios {
+  var first = village(0, [final([500, 200])])
+  first.remove_precinct(1)
+  var edited = copy first
+  edited.add_precinct("Postal", 5000)
+  with_election(first, () => {
+    desk = open_desk()
+    write_file("night/returns.json", json.encode(edited))
+    press(desk, "b\r", "Not saved. {changed_outside}")
+    scenarios.main_host().edit_disk(disk => {
+      expect not disk.files.keys().any(name => name.contains("bulletin"))
+    })
+
+    desk.type_text("\x1bq")
+    expect desk.wait_for_exit(1s) == 0
+    reopened = open_desk()
+    press(reopened, "b", "Bulletin")
+    expect save_bulletin(reopened).contains("0 of 3 seats certain")
   })
 }
 

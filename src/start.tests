@@ -76,6 +76,7 @@ type Faults = List<Gap> where it.size <= 2
 type Step =
   | change(u8)
   | change_on_bad_disk(u8, Faults)
+  | bulletin
   | swap_bytes(u8, u8)
   | cut_off(u8)
   | append(u8)
@@ -87,7 +88,7 @@ test "a change is refused just when someone else has changed the file, which is 
   steps: List<Step>,
 ) {
   var desk = Desk.new(has_file), left_by_desk = on_disk()
-  for step in steps + [:change(0)] {
+  for step in steps + [:bulletin, :change(0)] {
     before = on_disk()
     var edited = copy before else []
     match step {
@@ -105,6 +106,15 @@ test "a change is refused just when someone else has changed the file, which is 
           expect not screen.contains(changed_outside)
           if step is :change(_) { expect desk.election() != earlier and desk.is_saved() }
           left_by_desk = on_disk()
+        }
+      }
+      :bulletin => if desk.election() is not none {
+        files = copy Fs.files
+        screen = desk.press("\x1b\x1bb\r")
+        if before is not none and before != left_by_desk {
+          expect Fs.files == files and screen.contains(changed_outside)
+        } else {
+          expect Fs.files.size == files.size + 1 and screen.contains("Saved bulletin-")
         }
       }
       :swap_bytes(a, b) => {
@@ -152,4 +162,18 @@ test "a folder in the file's place is a change, and a file that can't be read is
   io.remove("returns.json")
   io.make_folders("returns.json")
   expect desk.change(0).contains(changed_outside)
+}
+
+test "a bulletin isn't saved beside a file that can't be read" {
+  var desk = Desk.new(true)
+  Fs.denied = ["returns.json"]
+  expect desk.press("b\r").contains("denied") and Fs.files.size == 1
+}
+
+test "a file that's missing for a bulletin, and is then put back, is still the desk's own" {
+  var desk = Desk.new(true)
+  io.rename("returns.json", "aside.json")
+  expect desk.press("b\r").contains("Saved bulletin-")
+  io.rename("aside.json", "returns.json")
+  expect desk.change(0).contains("Added") and desk.is_saved()
 }

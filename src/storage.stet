@@ -59,18 +59,23 @@ pub ChangedOutside is Shown {
   }
 }
 
-// Reads the file again, which also settles whether a failed save has reached it.
-fn check_unchanged(folder: Path, edit known: Known) {
-  claim every bytes: List<u8> {
-    if known.has(bytes) { (old known).has(bytes) }
-  }
-
+// Reads the file again, and fails if it was changed from outside.
+fn read_unchanged(folder: Path, known: Known) -> Frozen<List<u8>>? {
   seen = read_returns(folder) catch io.Error { reason: :changed | :is_folder | :not_file, .. } {
     fail ChangedOutside {}
   }
 
   if seen is some(found) and not known.has(found.value) { fail ChangedOutside {} }
-  known = Known { seen }
+  seen
+}
+
+// This also settles whether a failed save has reached the file.
+fn check_unchanged(folder: Path, edit known: Known) {
+  claim every bytes: List<u8> {
+    if known.has(bytes) { (old known).has(bytes) }
+  }
+
+  known = Known { seen: read_unchanged(folder, known) }
 }
 
 pub fn save(folder: Path, current: Election, edit known: Known) {
@@ -145,9 +150,21 @@ pub fn save_change(folder: Path, earlier: Election, changed: Election, edit know
 }
 
 // Saves a bulletin under its date and time, and returns the file's name.
-pub fn save_bulletin(folder: Path, current: Standings, local: Zone, now: Moment) -> Text {
+pub fn save_bulletin(
+  folder: Path,
+  known: Known,
+  current: Standings,
+  local: Zone,
+  now: Moment,
+) -> Text {
   // No file is ever replaced.
-  claim never uses files except [io.save_new]
+  claim never uses files except [io.read, io.save_new]
+
+  // Nothing is written unless the returns file is missing or has bytes that the desk knows.
+  claim before io.save_new(_, _, _) {
+    io.read(returns_file(folder)) failed io.Error { reason: :missing, .. }
+      or (last io.read(returns_file(folder)) returned found and known.has(found))
+  }
 
   // It's the bulletin for these standings.
   claim if succeeds { io.save_new returned _ }
@@ -155,6 +172,7 @@ pub fn save_bulletin(folder: Path, current: Standings, local: Zone, now: Moment)
     any bulletin.text(about, _) returned page { identical(about, current) and saved == page.bytes }
   }
 
+  _ = read_unchanged(folder, known)
   text = bulletin.text(current, local.format("Bulletin of %-d %B %Y, %H:%M:%S %Z", now))
   stem = local.format("bulletin-%Y-%m-%d-%H%M%S", now)
   var number = 1

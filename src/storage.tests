@@ -50,8 +50,8 @@ test "a file that was edited by hand is held to the same rules" {
 test "a bulletin is dated in local time, and another in the same second doesn't replace it" {
   local = zone.parse_posix("CET-1") else panic("that's a zone")
   now = Moment.epoch() + 23h + 30m
-  first = save_bulletin(".", Standings.new(town()), local, now)
-  second = save_bulletin(".", Standings.new(town([final([3, 2, 1])])), local, now)
+  first = save_bulletin(".", Known.new(), Standings.new(town()), local, now)
+  second = save_bulletin(".", Known.new(), Standings.new(town([final([3, 2, 1])])), local, now)
   expect first == "bulletin-1970-01-02-003000.txt" and second == "bulletin-1970-01-02-003000-2.txt"
   expect io.read_text("./{first}").contains("Bulletin of 2 January 1970, 00:30:00 CET")
   expect io.read_text("./{first}").contains("0 of 4 precincts")
