@@ -2,9 +2,11 @@
 //
 // It isn't enough to hand all of those votes to one rival, since two rivals that are each just
 // short of a seat can do more harm by sharing them. So this looks for the worst split.
+// With a threshold, those votes can also lift a rival over it, or raise it past the party.
 part proofs/certainty
 
 import ./allocation { Seats, is_allocation }
+import ./threshold { Threshold, qualifying, reaches }
 
 // Says that the count could end with these totals. The outstanding voters may vote for anyone, or
 // stay at home.
@@ -21,11 +23,12 @@ pub spec fn can_fall_to(
   outstanding: Int,
   party: Int,
   count: Int,
+  threshold: Threshold,
 ) -> Bool {
   0 <= party < votes.size and any ending: List<Size> {
     any won: List<Size> {
       is_ending(votes, outstanding, ending)
-        and is_allocation(ending, seats, won)
+        and is_allocation(qualifying(threshold, ending), seats, won)
         and won[party] <= count
     }
   }
@@ -248,69 +251,109 @@ fn is_safe(target: Quotient, rivals: [Size], seats: Seats, outstanding: Size) ->
   outstanding < price
 }
 
-pub fn certain_seats(votes: [Size], seats: Seats, outstanding: Size, party: Size) -> Size {
+// How many matching quotients there are among the totals that reach the bar.
+spec fn strength(target: Quotient, bar: Int, totals: [Size]) -> Int {
+  totals.sum(total => if total >= bar { matching(target, total) } else { 0 })
+}
+
+// Says that with `extra` votes between them, the rivals that end at or over the bar can crowd the
+// target out of the seats.
+spec fn can_crowd_out(target: Quotient, rivals: [Size], seats: Int, extra: Int, bar: Int) -> Bool {
+  any ending: List<Size> {
+    is_ending(rivals, extra, ending) and strength(target, bar, ending) > seats - target.seat
+  }
+}
+
+// The same as `is_safe`, if a rival only counts once it has `bar` votes. Any rival that's lifted to
+// the bar is as good as another, so it's enough to try lifting the nearest one, then two, and so
+// on.
+fn is_safe_at_bar(
+  target: Quotient,
+  take rivals: List<Size>,
+  seats: Seats,
+  take extra: Size,
+  bar: Size,
+) -> Bool {
+  require target.seat <= seats
+
+  spec is_lost = can_crowd_out(target, old rivals, seats, old extra, bar)
+  claim if result { not is_lost } else { is_lost or not has_room(old rivals, old extra) }
+
+  loop {
+    over = rivals.filter(rival => rival >= bar)
+    if not over.is_empty() and not is_safe(target, over, seats, extra) { return false }
+
+    nearest = nearest_below(rivals, bar) else return true
+    extra = Size.of(extra - (bar - rivals[nearest])) else return true
+    rivals[nearest] = bar
+  }
+}
+
+// The rival with the most votes among those that are below the bar.
+fn nearest_below(rivals: [Size], bar: Size) -> Size? {
+  rivals.find(try rivals.filter(rival => rival < bar).max())
+}
+
+// Whether the target wins a seat however the count ends, given that its party stays over the
+// threshold.
+//
+// The bar moves with the turnout, but only two turnouts need trying. Those who raise it by a vote
+// are enough to give a vote to each rival that's over it, so a higher bar never helps the party.
+// The exception is the last rise, which may come too near the end of the voters.
+fn is_safe_at_any_turnout(
+  target: Quotient,
+  rivals: [Size],
+  seats: Seats,
+  outstanding: Size,
+  threshold: Threshold,
+) -> Bool {
+  require target.seat <= seats
+
+  counted = target.votes + rivals.sum()
+  bar = Size(threshold.bar(counted + outstanding))
+  if not is_safe_at_bar(target, rivals, seats, outstanding, bar) { return false }
+  if threshold.bar(counted) == bar { return true }
+  is_safe_at_bar(target, rivals, seats, threshold.largest_total(bar - 1) - counted, bar - 1)
+}
+
+pub fn certain_seats(
+  votes: [Size],
+  seats: Seats,
+  outstanding: Size,
+  party: Size,
+  threshold: Threshold = 0,
+) -> Size {
   require votes.size >= 2, party < votes.size
 
   // However the count ends, and however ties are broken, the party has at least this many seats.
   claim every ending: List<Size> {
     every won: List<Size> {
-      if is_ending(votes, outstanding, ending) and is_allocation(ending, seats, won) {
+      if is_ending(votes, outstanding, ending)
+          and is_allocation(qualifying(threshold, ending), seats, won) {
         won[party] >= result
       }
     }
   }
 
   // No more could be called, since the count can end with the party on just this many.
-  claim if has_room(votes, outstanding) { can_fall_to(votes, seats, outstanding, party, result) }
+  claim if has_room(votes, outstanding) {
+    can_fall_to(votes, seats, outstanding, party, result, threshold)
+  }
 
-  claim if votes[party] == 0 { result == 0 }
+  claim if not reaches(threshold, votes[party], votes.sum() + outstanding) { result == 0 }
 
-  proof sure_of_no_more(votes, seats, outstanding, party)
-  if votes[party] == 0 { return 0 }
+  if not threshold.is_reached(votes[party], votes.sum() + outstanding) { return 0 }
   var rivals = copy votes
   _ = rivals.remove(party)
 
   var safe: Size = 0, at_most: Size = seats
   while safe < at_most {
-    invariant safe == 0
-      or survives(Quotient { votes: votes[party], seat: safe }, rivals, seats, outstanding)
-
-    // The search closes in from above too, so its answer is exact.
-    invariant if has_room(votes, outstanding) {
-      can_fall_to(votes, seats, outstanding, party, at_most)
-    }
-
-    seat = (safe + at_most + 1) / 2
-    if is_safe(Quotient { votes: votes[party], seat }, rivals, seats, outstanding) {
-      safe = seat
+    target = Quotient { votes: votes[party], seat: (safe + at_most + 1) / 2 }
+    if is_safe_at_any_turnout(target, rivals, seats, outstanding, threshold) {
+      safe = target.seat
     } else {
-      proof fallen_is_unseated(
-        Quotient { votes: votes[party], seat },
-        votes,
-        seats,
-        outstanding,
-        party,
-      )
-      at_most = seat - 1
+      at_most = target.seat - 1
     }
-  }
-
-  prove every ending: List<Size> {
-    every won: List<Size> {
-      if safe > 0 and is_ending(votes, outstanding, ending) and is_allocation(ending, seats, won) {
-        won[party] >= safe
-      }
-    }
-  } by {
-    survivor_is_seated(
-      Quotient { votes: votes[party], seat: safe },
-      votes,
-      seats,
-      outstanding,
-      party,
-      ending,
-      won,
-    )
   }
 
   safe

@@ -40,7 +40,7 @@ pub fn Standings.new(election: Election) -> Standings {
   // Any other seat could be. A larger roll than this is refused when it's typed or opened.
   claim if election.precincts.sum(precinct => precinct.registered) < Size.largest() {
     every party, count in result.certain {
-      can_fall_to(result.votes, election.contest.seats, result.outstanding, party, count)
+      can_fall_to(result.votes, election.contest.seats, result.outstanding, party, count, 0)
     }
   }
 

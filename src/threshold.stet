@@ -30,6 +30,15 @@ pub fn Threshold.bar(self, total: Int) -> Int {
   Int((i128(total) * @units + whole - 1) / whole)
 }
 
+// The most votes that there can be in all without the bar rising above this one.
+pub fn Threshold.largest_total(self, bar: Int) -> Int {
+  require self > 0, bar >= 0
+
+  claim @units * result <= bar * 10_000 < @units * (result + 1)
+
+  Int(i128(bar) * whole / @units)
+}
+
 pub fn Threshold.is_reached(self, count: Int, total: Int) -> Bool {
   claim result == reaches(self, count, total)
 

@@ -169,14 +169,14 @@ proof fn falls_in(
     is_allocation(ending, seats, won),
     won[party] <= count
 
-  claim can_fall_to(votes, seats, outstanding, party, count)
+  claim can_fall_to(votes, seats, outstanding, party, count, 0)
 }
 
 // No party is sure of more seats than there are, and one with no votes is sure of none.
 proof fn sure_of_no_more(votes: [Size], seats: Seats, outstanding: Size, party: Size) {
   require party < votes.size, 2 <= votes.size <= 1 << 48
 
-  claim can_fall_to(votes, seats, outstanding, party, if votes[party] == 0 { 0 } else { seats })
+  claim can_fall_to(votes, seats, outstanding, party, if votes[party] == 0 { 0 } else { seats }, 0)
 
   if votes.any(count => count > 0) {
     won = allocation.some_allocation(votes, seats)
@@ -222,7 +222,7 @@ proof fn fallen_is_unseated(
   require can_fall(target, votes.without(party), seats, outstanding)
 
   claim if has_room(votes, outstanding) {
-    can_fall_to(votes, seats, outstanding, party, target.seat - 1)
+    can_fall_to(votes, seats, outstanding, party, target.seat - 1, 0)
   }
 
   if has_room(votes, outstanding) {
