@@ -2,13 +2,15 @@
 part proofs/margin
 
 import ./allocation { Seats, Share, is_allocation }
+import ./certainty
+import ./threshold { Threshold, qualifying }
 
-pub type LastSeat = no_votes | tied(Tie) | held(Margin)
+pub type LastSeat = no_votes | all_below_threshold | tied(Tie) | held(Margin)
 
 // These parties have equal quotients, and there are too few seats for them all.
 pub data Tie { seats: Size, parties: List<Size> }
 
-// The holders have the lowest quotient that won a seat. Any of the challengers would take that seat
+// The holders have the lowest quotient that won a seat. Any of the challengers would gain a seat
 // outright with `votes` more votes, and nobody would with fewer.
 pub data Margin { holders: List<Size>, challengers: List<Size>, votes: Int }
 
@@ -21,22 +23,37 @@ spec fn holds_last_seat(votes: [Size], shares: [Share], party: Int) -> Bool {
   }
 }
 
-// Says that with this total, the party would gain a seat however ties were broken.
-spec fn gains_with(votes: [Size], seats: Int, shares: [Share], party: Size, total: Size) -> Bool {
+// Says that with this total, the party would gain a seat however ties were broken. The threshold is
+// applied afresh, so the party's votes can raise it past another.
+spec fn gains_with(
+  votes: [Size],
+  seats: Int,
+  shares: [Share],
+  party: Size,
+  total: Size,
+  threshold: Threshold,
+) -> Bool {
   require shares.size == votes.size, party < votes.size
 
   every drawn: List<Size> {
-    if is_allocation(votes.with_item_at(party, total), seats, drawn) {
+    if is_allocation(qualifying(threshold, votes.with_item_at(party, total)), seats, drawn) {
       drawn[party] > shares[party].seats
     }
   }
 }
 
-pub fn last_seat(votes: [Size], seats: Seats, shares: [Share]) -> LastSeat {
+pub fn last_seat(
+  votes: [Size],
+  seats: Seats,
+  shares: [Share],
+  threshold: Threshold = 0,
+) -> LastSeat {
   require shares.size == votes.size
-  proved require shares == allocation.allocate(votes, seats)
+  proved require shares == allocation.allocate(threshold.apply(votes), seats)
 
   claim (result is :no_votes) == votes.all(count => count == 0)
+  claim (result is :no_votes | :all_below_threshold)
+    == qualifying(threshold, votes).all(count => count == 0)
   claim (result is :tied(_)) == shares.any(share => share.is_tied)
 
   // A tie names just the parties that are in it, and has all the seats that nobody won outright.
@@ -66,7 +83,7 @@ pub fn last_seat(votes: [Size], seats: Seats, shares: [Share]) -> LastSeat {
     every party, count in votes {
       every total: Size {
         if lead.holders != [party] and count <= total <= count + lead.votes {
-          gains_with(votes, seats, shares, party, total)
+          gains_with(votes, seats, shares, party, total, threshold)
             == (total == count + lead.votes and lead.challengers.has(party))
         }
       }
@@ -78,28 +95,21 @@ pub fn last_seat(votes: [Size], seats: Seats, shares: [Share]) -> LastSeat {
     return :tied(Tie { seats: seats - shares.sum(share => share.seats), parties: tied })
   }
 
-  proof without_ties(votes, seats, shares)
+  if votes.all(count => count == 0) { return :no_votes }
   holders = find_holders(votes, shares)
-  holder = holders.first() else return :no_votes
-  lead = find_margin(votes, shares, holders)
-  prove every party, count in votes {
-    if holders != [party] {
-      to_pass(votes, shares, holder, party) > 0 and every total: Size {
-        if count <= total {
-          gains_with(votes, seats, shares, party, total)
-            == (total >= count + to_pass(votes, shares, holder, party))
-        }
+  if holders.is_empty() { return :all_below_threshold }
+  needs = List.filled_by(votes.size, party => {
+    holder = try holders.first_where(other => other != party)
+    some(
+      if threshold.is_set() {
+        votes_to_gain(votes, seats, shares, party, threshold)
+      } else {
+        votes_to_pass(votes, shares, holder, party)
       }
-    }
-  } by {
-    other = if holder != party { holder } else { holders[1] }
-    to_pass_is_exact(votes, seats, shares, holder, other, party)
-  }
+    )
+  })
 
-  // The margin is what this challenger needs.
-  prove lead.challengers.has(lead.challengers[0])
-    and lead.votes == to_pass(votes, shares, holder, lead.challengers[0])
-  :held(lead)
+  :held(find_margin(holders, needs))
 }
 
 fn tied_parties(shares: [Share]) -> List<Size> {
@@ -134,30 +144,41 @@ fn find_holders(votes: [Size], shares: [Share]) -> List<Size> {
   holders
 }
 
-// The highest losing quotient isn't always the closest, since a larger party's votes are divided by
-// more.
-fn find_margin(votes: [Size], shares: [Share], holders: [Size]) -> Margin {
-  require shares.size == votes.size, holders.size > 0
-  proved require holds_last_seat(votes, shares, holders[0])
+// The extra votes that lift the party's next quotient above the holder's last one. With no
+// threshold, that's the only way to gain a seat.
+fn votes_to_pass(votes: [Size], shares: [Share], holder: Size, party: Size) -> Int {
+  level = i128(votes[holder]) * (shares[party].seats + 1) / shares[holder].seats
+  Int(level) + 1 - votes[party]
+}
 
-  claim result.holders == holders and not result.challengers.is_empty()
-  claim every party in result.challengers { party < votes.size and holders != [party] }
-  claim every party in 0..votes.size {
-    if holders != [party] {
-      need = to_pass(votes, shares, holders[0], party)
-      result.votes <= need and result.challengers.has(party) == (result.votes == need)
+// With a threshold, the party may first have to reach it, or may gain sooner by raising it past
+// others. More votes never cost it a seat, so this searches for the fewest.
+fn votes_to_gain(
+  votes: [Size],
+  seats: Seats,
+  shares: [Share],
+  party: Size,
+  threshold: Threshold,
+) -> Int {
+  var too_few = votes[party], enough = Size(votes.sum() + 1)
+  while too_few + 1 < enough {
+    var raised = copy votes
+    raised[party] = (too_few + enough) / 2
+    if certainty.certain_seats(raised, seats, 0, party, threshold) > shares[party].seats {
+      enough = raised[party]
+    } else {
+      too_few = raised[party]
     }
   }
 
-  holder = holders[0]
-  needs = List.filled_by(votes.size, party => {
-    level = i128(votes[holder]) * (shares[party].seats + 1) / shares[holder].seats
-    Int(level) + 1 - votes[party]
-  })
+  enough - votes[party]
+}
 
-  parties = List.filled_by(votes.size, party => Size(party))
-  rivals = parties.filter(party => holders != [party])
-  closest = rivals.min_by(party => needs[party]) else panic("an election has two parties")
-  challengers = rivals.filter(party => needs[party] == needs[closest])
-  Margin { holders, challengers, votes: needs[closest] }
+// `needs` has the extra votes that would gain each party a seat, or none for a sole holder. The
+// highest losing quotient isn't always the closest, since a larger party's votes are divided by
+// more.
+fn find_margin(holders: [Size], needs: [Int?]) -> Margin {
+  votes = needs.filter_map(need => need).min() else panic("an election has two parties")
+  parties = List.filled_by(needs.size, party => Size(party))
+  Margin { holders, challengers: parties.filter(party => needs[party] == some(votes)), votes }
 }

@@ -1,7 +1,8 @@
+import random
 import ./model
 
-fn last_of(votes: [Size], seats: Seats) -> LastSeat {
-  last_seat(votes, seats, allocation.allocate(votes, seats))
+fn last_of(votes: [Size], seats: Seats, threshold: Threshold = 0) -> LastSeat {
+  last_seat(votes, seats, allocation.allocate(threshold.apply(votes), seats), threshold)
 }
 
 test "the closest challenger needn't have the next quotient" {
@@ -57,4 +58,63 @@ test "so it is with six parties and larger counts" (counts: [u16; 6], seats: Few
 test "a margin between huge totals is exact" {
   expect last_of([(1 << 54) + 1, 1 << 54], 1)
     == :held(Margin { holders: [0], challengers: [1], votes: 2 })
+}
+
+test "a challenger's own votes raise the bar that it has to reach" {
+  expect last_of([480, 330, 145, 45], 21, 5)
+    == :held(Margin { holders: [0], challengers: [3], votes: 6 })
+}
+
+test "a challenger can gain a seat by raising the bar past a third party" {
+  expect last_of([560, 340, 100], 10, 10)
+    == :held(Margin { holders: [0], challengers: [1], votes: 1 })
+}
+
+test "there's no margin if nobody reaches the threshold" {
+  expect last_of([340, 330, 330], 10, 40) == :all_below_threshold
+  expect last_of([0, 0, 0], 10, 40) == :no_votes
+}
+
+test "a margin under a threshold is exact for the largest roll" {
+  most = Size.largest() - 1
+  expect last_of([most, 0], 1000, 50)
+    == :held(Margin { holders: [0], challengers: [1], votes: most })
+  expect last_of([most, 0], 1, 0.01)
+    == :held(Margin { holders: [0], challengers: [1], votes: most + 1 })
+}
+
+// This tries every smaller number of votes, so it doesn't suppose that more of them never hurt.
+fn check_with_threshold(votes: [Size], seats: Seats, units: Int) {
+  outcomes = model.outcomes(votes, seats, units)
+  :held(margin) = last_of(votes, seats, Threshold.units(units)) else {
+    expect outcomes.size > 1 or outcomes[0].sum() == 0
+    return
+  }
+
+  for party, now in outcomes[0] {
+    expect margin.holders.has(party) == (model.fewest_seats(votes, seats - 1, party, units) < now)
+    if margin.holders == [party] { continue }
+
+    var more = copy votes
+    for extra in 1..=margin.votes {
+      more[party] += 1
+      expect (model.fewest_seats(more, seats, party, units) > now)
+        == (extra == margin.votes and margin.challengers.has(party))
+    }
+  }
+}
+
+test "with a threshold, the margin is the fewest votes that gain a seat in the model" {
+  units = each(1000, 2500, 3333, 5000)
+  for code in 1..512 {
+    for seats in [1, 2, 5] {
+      check_with_threshold([code % 8, code / 8 % 8, code / 64], seats, units)
+    }
+  }
+}
+
+test "so it is with five parties around a threshold" (seed: u64) {
+  var rng = random.new(seed)
+  votes = List.filled_by(5, _ => Size(rng.below(100)))
+  check_with_threshold(votes, 1 + rng.below(15), 1 + rng.below(3000))
 }

@@ -140,6 +140,7 @@ fn Standings.names(
 pub fn Standings.last_seat_text(self, is_brief: Bool = false) -> Text {
   match @last_seat {
     :no_votes => "No votes have been counted."
+    :all_below_threshold => "No party has reached the threshold."
     :tied(tie) => {
       seats = if tie.seats == 1 { "seat" } else { "{tie.seats} seats" }
       "Last {seats}: a tie between {@names(tie.parties, "and", is_brief)}."

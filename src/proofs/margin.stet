@@ -56,7 +56,7 @@ proof fn passing_gains_a_seat(
   require holds_last_seat(votes, shares, holder), holder != party
 
   spec passes = total * shares[holder].seats > votes[holder] * (shares[party].seats + 1)
-  claim gains_with(votes, seats, shares, party, total) == passes
+  claim gains_with(votes, seats, shares, party, total, 0) == passes
 
   won = outright(shares)
   raised = votes.with_item_at(party, total)
@@ -94,7 +94,7 @@ proof fn to_pass_is_exact(
 
   claim every total: Size {
     if total >= votes[party] {
-      gains_with(votes, seats, shares, party, total) == (total >= votes[party] + need)
+      gains_with(votes, seats, shares, party, total, 0) == (total >= votes[party] + need)
     }
   } by {
     passing_gains_a_seat(votes, seats, shares, other, party, total)
