@@ -2,8 +2,9 @@
 import json { Json }
 import unicode
 import ./allocation { Seats }
+import ./threshold { Threshold }
 
-pub data Contest { title: Text, seats: Seats, parties: List<Text> }
+pub data Contest { title: Text, seats: Seats, parties: List<Text>, threshold: Threshold = 0 }
 
 // A precinct's totals so far, one for each party. It's verified if the desk has called back and
 // confirmed them.

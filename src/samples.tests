@@ -1,6 +1,8 @@
 // Elections for the tests to start from.
+import ./allocation { Seats }
 import ./election { Contest, Election, Report }
 import ./storage
+import ./threshold { Threshold }
 
 pub fn council() -> Contest {
   Contest { title: "Council", seats: 5, parties: ["Red", "Blue", "Green"] }
@@ -38,4 +40,20 @@ pub fn verified_village() -> Election {
   var verified = village(2000, [final([300, 280]), partial([150, 45])])
   verified.toggle_verified(1)
   verified
+}
+
+// North is final with these votes, and the outstanding voters are South's.
+pub fn county(
+  seats: Seats,
+  threshold: Threshold,
+  votes: [Size],
+  outstanding: Size = 0,
+) -> Election {
+  parties: List<Text> = ["Red", "Blue", "Green", "Gold"]
+  var county =
+    Election.new(Contest { title: "Council", seats, parties: parties[..votes.size], threshold })
+  county.add_precinct("North", 30_000)
+  county.add_precinct("South", outstanding)
+  county.file(0, final(votes))
+  county
 }

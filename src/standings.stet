@@ -3,17 +3,21 @@
 import unicode
 import ./allocation { Share, is_allocation }
 import ./certainty { can_fall_to, is_ending }
+import ./chances { Mark }
 import ./doubts { Doubt }
 import ./election { Election }
 import ./margin { LastSeat }
+import ./threshold { Threshold, qualifying, reaches }
 
-// `votes`, `shares` and `certain` have an item for each party, and `doubts` one for each precinct.
+// `votes`, `shares`, `certain` and `marks` have an item for each party, and `doubts` one for each
+// precinct.
 pub type Standings {
   pub readonly election: Election,
   pub readonly votes: List<Size>,
   pub readonly outstanding: Size,
   pub readonly shares: List<Share>,
   pub readonly certain: List<Size>,
+  pub readonly marks: List<Mark>,
   pub readonly last_seat: LastSeat,
   pub readonly doubts: List<List<Doubt>>,
 }
@@ -22,16 +26,23 @@ pub type Standings {
 pub fn Standings.new(election: Election) -> Standings {
   claim result.election == election
   claim result.votes == election.totals() and result.outstanding == election.outstanding()
-  claim result.shares == allocation.allocate(result.votes, election.contest.seats)
-  claim result.certain.size == result.votes.size
-  claim result.last_seat == margin.last_seat(result.votes, election.contest.seats, result.shares)
+  claim result.shares
+    == allocation.allocate(election.contest.threshold.apply(result.votes), election.contest.seats)
+  claim result.certain.size == result.votes.size and result.marks.size == result.votes.size
+  claim result.last_seat == margin.last_seat(
+    result.votes, election.contest.seats, result.shares, election.contest.threshold,
+  )
   claim result.doubts == doubts.find_all(election)
 
   // A seat that's called certain is never lost.
   claim every ending: List<Size> {
     every won: List<Size> {
       if is_ending(result.votes, result.outstanding, ending)
-          and is_allocation(ending, election.contest.seats, won) {
+          and is_allocation(
+            qualifying(election.contest.threshold, ending),
+            election.contest.seats,
+            won,
+          ) {
         every party, count in result.certain { won[party] >= count }
       }
     }
@@ -40,7 +51,34 @@ pub fn Standings.new(election: Election) -> Standings {
   // Any other seat could be. A larger roll than this is refused when it's typed or opened.
   claim if election.precincts.sum(precinct => precinct.registered) < Size.largest() {
     every party, count in result.certain {
-      can_fall_to(result.votes, election.contest.seats, result.outstanding, party, count, 0)
+      can_fall_to(
+        result.votes, election.contest.seats, result.outstanding, party, count,
+        election.contest.threshold,
+      )
+    }
+  }
+
+  // A party below the threshold has no seat, and no share in a tie.
+  claim every party, share in result.shares {
+    reaches(election.contest.threshold, result.votes[party], result.votes.sum())
+      or (share.seats == 0 and not share.is_tied)
+  }
+
+  // A party that's in never ends below the threshold, and one that's out never reaches it.
+  claim every ending: List<Size> {
+    every party, mark in result.marks {
+      if is_ending(result.votes, result.outstanding, ending) and mark is :surely_in | :surely_out {
+        reaches(election.contest.threshold, ending[party], ending.sum()) == (mark is :surely_in)
+      }
+    }
+  }
+
+  // One that's over or under could really end either way.
+  claim if election.precincts.sum(precinct => precinct.registered) < Size.largest() {
+    every party, mark in result.marks {
+      chances.is_true_mark(
+        election.contest.threshold, result.votes, result.outstanding, party, mark,
+      )
     }
   }
 
@@ -55,27 +93,35 @@ pub fn Standings.new(election: Election) -> Standings {
   claim result.certain.sum() <= election.contest.seats
 
   seats = election.contest.seats
+  threshold = election.contest.threshold
   votes = election.totals()
   outstanding = election.outstanding()
-  shares = allocation.allocate(votes, seats)
-  certain =
-    List.filled_by(votes.size, party => certainty.certain_seats(votes, seats, outstanding, party))
+  shares = allocation.allocate(threshold.apply(votes), seats)
+  certain = List.filled_by(
+    votes.size,
+    party => certainty.certain_seats(votes, seats, outstanding, party, threshold),
+  )
   proof certainty.may_end_now(votes, outstanding)
   prove every party, share in shares {
-    if votes.any(count => count > 0) { allocation.can_get(votes, seats, party, share.seats) }
+    if qualifying(threshold, votes).any(count => count > 0) {
+      allocation.can_get(qualifying(threshold, votes), seats, party, share.seats)
+    }
   }
 
-  last_seat = margin.last_seat(votes, seats, shares)
+  last_seat = margin.last_seat(votes, seats, shares, threshold)
   Standings {
     election,
     votes,
     outstanding,
     shares,
     certain,
+    marks: List.filled_by(votes.size, party => chances.mark(threshold, votes, outstanding, party)),
     last_seat,
     doubts: doubts.find_all(election),
   }
 }
+
+pub fn Standings.threshold(self) -> Threshold { @election.contest.threshold }
 
 // The parties, from the most votes to the fewest.
 pub fn Standings.ranking(self) -> List<Size> {
@@ -105,7 +151,12 @@ fn Standings.cells(self, party: Size) -> List<Text> {
 pub fn Standings.headline(self) -> Text {
   seats = @election.contest.seats
   open = seats - @certain.sum()
-  state = if @outstanding == 0 and @last_seat is :tied(_) { "tied" } else { "still in play" }
+  state = match @last_seat {
+    :tied(_) if @outstanding == 0 => "tied"
+    :all_below_threshold if @outstanding == 0 => "unfilled"
+    else => "still in play"
+  }
+
   "{@certain.sum()} of {seats.with_noun("seat", "seats")} certain, {open} {state}"
 }
 
@@ -148,9 +199,10 @@ pub fn Standings.last_seat_text(self, is_brief: Bool = false) -> Text {
     :held(lead) => {
       level = if lead.holders.size > 1 { ", level with one each" } else { "" }
       prize = if lead.holders.size > 1 { "one" } else { "it" }
+      gain = if @threshold().is_set() { "gain a seat" } else { "take {prize}" }
       votes = lead.votes.with_noun("more vote", "more votes")
       "Last seat: {@names(lead.holders, "and", is_brief)}{level}. "
-        + "{@names(lead.challengers, "or", is_brief)} would take {prize} with {votes}."
+        + "{@names(lead.challengers, "or", is_brief)} would {gain} with {votes}."
     }
   }
 }

@@ -1,4 +1,5 @@
-import ./samples { final, partial, town }
+import ./election { Contest }
+import ./samples { county, final, partial, town }
 
 test "nothing is called before the first report" {
   standings = Standings.new(town())
@@ -36,8 +37,13 @@ test "two parties can hold the last seats level" {
 type Count = Size where it <= 66
 type Row = Size where it < 4
 
-test "as the night goes on, no certain seat is taken back" (calls: List<(Row, [Count; 3], Bool)>) {
-  var election = town(), before = Standings.new(election)
+test "as the night goes on, no certain seat is taken back" (
+  calls: List<(Row, [Count; 3], Bool)>,
+  drawn: Threshold,
+) {
+  var election = town()
+  election.set_contest(Contest { ..election.contest, threshold: each(Threshold(0), drawn) })
+  var before = Standings.new(election)
   for (row, counts, is_final) in calls {
     precinct = election.precincts[row]
     votes = List.filled_by(3, party => Size(precinct.votes_for(party) + counts[party] * 3))
@@ -47,6 +53,9 @@ test "as the night goes on, no certain seat is taken back" (calls: List<(Row, [C
     after = Standings.new(election)
     for party in 0..3 {
       expect before.certain[party] <= after.certain[party] <= after.shares[party].seats
+      if before.marks[party] is :surely_in | :surely_out {
+        expect after.marks[party] == before.marks[party]
+      }
     }
 
     before = after
@@ -68,4 +77,53 @@ test "a warning names just the parties that have fewer certain seats than they h
   for party, name in before.election.contest.parties {
     expect warning.contains(name) == (after.certain[party] < before.certain[party])
   }
+}
+
+fn Standings.seats_now(self) -> List<Size> { @shares.map(share => share.seats) }
+
+test "a party's seat is only certain once it's in" {
+  safe = Standings.new(county(10, 10, [550, 348, 102], 20))
+  expect safe.seats_now() == [6, 3, 1] and safe.certain == [5, 3, 1] and safe.marks[2] == :surely_in
+
+  unsure = Standings.new(county(10, 10, [550, 348, 102], 21))
+  expect unsure.seats_now() == [6, 3, 1]
+    and unsure.certain == [5, 3, 0]
+    and unsure.marks[2] == :over
+}
+
+test "a party that could still get in keeps another's seat in play" {
+  closed = Standings.new(county(10, 10, [560, 345, 95], 5))
+  expect closed.certain == [6, 4, 0] and closed.marks[2] == :surely_out
+
+  open = Standings.new(county(10, 10, [560, 345, 95], 6))
+  expect open.certain == [6, 3, 0] and open.marks[2] == :under
+  for standings in [closed, open] {
+    expect standings.seats_now() == [6, 4, 0]
+    expect standings.last_seat_text()
+      == "Last seat: Blue. Green would gain a seat with 6 more votes."
+  }
+}
+
+test "parties that are exactly at the threshold have seats, but no certain ones" {
+  standings = Standings.new(county(10, 10, [800, 100, 100], 1))
+  expect standings.seats_now() == [8, 1, 1] and standings.certain == [8, 0, 0]
+  expect standings.marks == [:surely_in, :over, :over]
+  expect standings.last_seat_text()
+    == "Last seat: Red, Blue and Green, level with one each. Red would gain a seat with 1 more vote."
+}
+
+test "a party below the threshold has no share in a tie" {
+  standings = Standings.new(county(9, 15, [600, 300, 100]))
+  expect standings.shares == [Share { seats: 6 }, Share { seats: 3 }, Share { seats: 0 }]
+  expect standings.certain == [6, 3, 0]
+}
+
+test "no seat is given if no party reaches the threshold" {
+  standings = Standings.new(county(10, 40, [340, 330, 330], 100))
+  expect standings.shares == List.filled(3, Share { seats: 0 }) and standings.certain == [0, 0, 0]
+  expect standings.marks == [:under, :surely_out, :surely_out]
+  expect standings.last_seat_text() == "No party has reached the threshold."
+  expect standings.headline() == "0 of 10 seats certain, 10 still in play"
+  expect Standings.new(county(10, 40, [340, 330, 330])).headline()
+    == "0 of 10 seats certain, 10 unfilled"
 }

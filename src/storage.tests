@@ -1,6 +1,7 @@
 import system { FakeDisk }
 import ./election { Refusal, Report }
-import ./samples { final, partial, reopened, town }
+import ./samples { county, final, partial, reopened, town }
+import ./threshold { Threshold }
 
 with Fs, Disk, FileInfo, FileControl = FakeDisk.new()
 
@@ -45,6 +46,25 @@ test "a file that was edited by hand is held to the same rules" {
   expect edited(`"reports"`, `"repotrs"`) fails json.Error { .. }
   expect edited("South", "north") fails Refusal.repeated_name("north")
   expect edited("1000", "{Size.largest()}") fails Refusal.too_many_voters
+}
+
+test "every threshold is saved exactly" {
+  for units in 0..=5000 {
+    saved = county(5, Threshold.units(units), [3, 2])
+    expect Election.from_saved(json.pretty(json.encode(saved))) == saved
+  }
+}
+
+fn threshold_in(field: Str) -> Threshold {
+  contest = `"title": "Board", "seats": 3, "parties": ["Red", "Blue"]`
+  Election.from_saved("\{\"contest\": \{{contest}{field}}, \"precincts\": []}").contest.threshold
+}
+
+test "a threshold can be written by hand or left out, and a bad one is refused" {
+  expect threshold_in("") == 0
+  expect threshold_in(`, "threshold": 5`) == 5 and threshold_in(`, "threshold": 4.5`) == 4.5
+  bad = each("50.01", "5.125", "-1", "1e30", "5.0000000000000000001", `"five"`, "true")
+  expect threshold_in(", \"threshold\": {bad}") fails json.Error { .. }
 }
 
 test "a bulletin is dated in local time, and another in the same second doesn't replace it" {
