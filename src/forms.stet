@@ -4,13 +4,15 @@ import extra/term_ui as ui
 import ./allocation { Seats, max_seats }
 import ./election { Contest, Precinct }
 import ./styles
+import ./threshold { Percent, Threshold }
 
-pub type BadNumber = seats | voters
+pub type BadNumber = seats | threshold | voters
 
 pub BadNumber is Shown {
   fn text(self) -> Text {
     match self {
       :seats => "The seats have to be a number from 1 to {max_seats.with_commas()}."
+      :threshold => "The threshold has to be a percentage from 0 to 50, with at most two decimals."
       :voters => "The voters have to be a whole number, from 0 up."
     }
   }
@@ -25,6 +27,15 @@ fn parse_count(typed: Str) -> Size? {
 
 expect parse_count(each("1250", " 1,250 ")) == 1250
 expect parse_count(each("", "-1", "12,5", "1.5", "99999999999999999999")) is none
+
+// A blank means none. A third decimal is refused even if it's 0, so that "5,000" isn't taken for 5.
+fn parse_threshold(typed: Str) -> Threshold? {
+  if typed.is_blank() { return 0 }
+  number = typed.trim().trim_suffix("%").trim_end().replace(",", ".")
+  if not number.bytes.all(byte => byte.is_digit() or byte == '.') { return none }
+  if number.cut('.').1 is some(decimals) and not 1 <= decimals.size <= 2 { return none }
+  Threshold.of(try Percent.read(number))
+}
 
 // Names are typed with semicolons between them, and `\;` stands for a semicolon inside one.
 fn split_names(typed: Str) -> List<Text> {
@@ -52,7 +63,7 @@ expect split_names(`Red;Peace\; Bread ; Blue`) == ["Red", "Peace; Bread", "Blue"
 fn field(name: Str, edit value: Text, hint: Str) -> Bool {
   var is_entered = false
   ui.row(() => {
-    ui.label(name, width: :fixed(9))
+    ui.label(name, width: :fixed(10))
     is_entered = ui.text_input(name, edit value, placeholder: hint)
   })
 
@@ -64,13 +75,19 @@ pub fn help(escape_action: Str) {
   ui.label("Enter goes on, and Escape {escape_action}.", style: styles.muted)
 }
 
-pub data ContestForm { title: Text = "", seats: Text = "", parties: Text = "" }
+pub data ContestForm {
+  title: Text = "",
+  seats: Text = "",
+  parties: Text = "",
+  threshold: Text = "",
+}
 
 pub fn ContestForm.from_contest(contest: Contest) -> ContestForm {
   ContestForm {
     title: contest.title,
     seats: "{contest.seats}",
     parties: join_names(contest.parties),
+    threshold: if contest.threshold.is_set() { contest.threshold.percentage() } else { "" },
   }
 }
 
@@ -78,13 +95,18 @@ pub fn ContestForm.from_contest(contest: Contest) -> ContestForm {
 pub fn ContestForm.show(edit self) -> Bool {
   if field("Title", edit @title, "Riverton council") { ui.focus("Seats") }
   if field("Seats", edit @seats, "how many are being filled") { ui.focus("Parties") }
-  field("Parties", edit @parties, "in ballot order, as in Red; Blue; Green")
+  if field("Parties", edit @parties, "in ballot order, as in Red; Blue; Green") {
+    ui.focus("Threshold")
+  }
+
+  field("Threshold", edit @threshold, "as in 5%, or blank for none")
 }
 
 pub fn ContestForm.contest(self) -> Contest {
   count = parse_count(@seats) else fail BadNumber.seats
   seats = Seats.of(count) else fail BadNumber.seats
-  Contest { title: unicode.trim(@title), seats, parties: split_names(@parties) }
+  threshold = parse_threshold(@threshold) else fail BadNumber.threshold
+  Contest { title: unicode.trim(@title), seats, parties: split_names(@parties), threshold }
 }
 
 // `row` is the precinct that's being changed, or none for a new one.

@@ -105,8 +105,8 @@ test "a crash while filing keeps the earlier reports, and this one if it was sho
 test "an election is set up from the keyboard, in a new folder" with scenarios {
   scenarios.run(main, autostart: false, () => {
     desk = start_command("night", has_terminal: true)
-    press(desk, "Board\r3\rRed\r", "at least two parties")
-    press(desk, "; Blue\r", "Add precincts")
+    press(desk, "Board\r3\rRed\r\r", "at least two parties")
+    press(desk, "\x1b[A; Blue\r\r", "Add precincts")
     press(desk, "North\r500\rSouth\r100\r", "Added South.")
     press(desk, "\x1b", "enter report")
     press(desk, "\x1b[A300\r150\rf", "3 of 3 seats certain")
@@ -179,7 +179,7 @@ test "a new election doesn't erase returns that were copied in meanwhile" with s
     desk = start_command("night", has_terminal: true)
     press(desk, "", "A new election")
     write_file("night/returns.json", example)
-    press(desk, "Board\r3\rRed; Blue\r", changed_outside)
+    press(desk, "Board\r3\rRed; Blue\r\r", changed_outside)
     expect screen(desk).contains("Board")
     expect saved_text().bytes == example
   })

@@ -40,7 +40,7 @@ fn Desk.new(has_file: Bool) -> Desk {
   }
 
   var desk = Desk { screen: open("."), session: ui.Session.new((80, 24)) }
-  if not has_file { _ = desk.press("Board\r3\rRed; Blue") }
+  if not has_file { _ = desk.press("Board\r3\rRed; Blue\r") }
   desk
 }
 
@@ -53,7 +53,7 @@ fn Desk.press(edit self, keys: Str) -> Text {
 fn Desk.change(edit self, choice: Size) -> Text {
   :desk(state) = @screen else return @press("\r")
   names = state.standings.election.precincts.map(precinct => precinct.name)
-  var changes: List<Text> = ["a{names.last() else "Ward"}+\r9\r", "c!\r\r\r"]
+  var changes: List<Text> = ["a{names.last() else "Ward"}+\r9\r", "c!\r\r\r\r"]
   if state.precinct() is not none { changes.append(["\x1b[D1\r2\rf", "e!\r\r", "xy"]) }
   if state.report() is not none { changes.push("v") }
   @press("\x1b\x1b{changes[choice % changes.size]}")

@@ -1,7 +1,9 @@
 // The share of the votes that a party needs to get any seat.
 
-// A percentage. 0 means that there's no threshold.
-pub type Threshold = Decimal(2) where 0 <= it <= 50
+pub type Percent = Decimal(2)
+
+// 0 means that there's no threshold.
+pub type Threshold = Percent where 0 <= it <= 50
 
 // 100%, in a Threshold's units.
 const whole = 10_000

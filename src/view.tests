@@ -3,7 +3,7 @@ import io
 import system { FakeDisk, FakeEnv }
 import extra/tui { Frame }
 import ./election { Contest, Election }
-import ./samples { final, partial, reopened, town, verified_village, village }
+import ./samples { county, final, partial, reopened, town, verified_village, village }
 import ./standings { Standings }
 import ./storage
 
@@ -135,12 +135,12 @@ test "a party that regains its seats drops out of the retraction" {
 
 test "a retraction follows a renamed party, and ends if parties are added, dropped or moved" {
   var desk = corrected_desk()
-  expect desk.press("c\r\r\x15Rose; Blue\r").contains(retraction("Rose"))
+  expect desk.press("c\r\r\x15Rose; Blue\r\r").contains(retraction("Rose"))
   expect desk.press("xyxy").contains(retraction("Rose and Blue"))
-  expect desk.press("c\r\r\x15ROSE; Navy\r").contains(retraction("ROSE and Navy"))
+  expect desk.press("c\r\r\x15ROSE; Navy\r\r").contains(retraction("ROSE and Navy"))
 
   parties = each("Rose; Navy; Green", "Navy; Rose", "Navy; Green")
-  screen = desk.press("c\r\r\x15{parties}\r")
+  screen = desk.press("c\r\r\x15{parties}\r\r")
   expect screen.contains("Changed the contest.") and not screen.contains("no longer is")
 }
 
@@ -261,7 +261,7 @@ test "a precinct and the contest can be changed during the count" {
   var desk = Desk.new(two_in())
   expect desk.press("e End\r\x7f\r").contains("600 votes from only 100 registered")
   expect desk.press("9\r").contains("North End 1,009 final")
-  expect desk.press("c\r0\r\r").contains("of 50 seats certain")
+  expect desk.press("c\r0\r\r\r").contains("of 50 seats certain")
 }
 
 test "changing the seats leaves a party with a semicolon in its name alone" {
@@ -269,7 +269,7 @@ test "changing the seats leaves a party with a semicolon in its name alone" {
   contest = Contest { ..start.contest, parties: ["Peace; Bread", "Blue", "Green"] }
   start.set_contest(contest)
   var desk = Desk.new(start)
-  _ = desk.press("c\r0\r\r")
+  _ = desk.press("c\r0\r\r\r")
   expect desk.state.standings.election.contest == Contest { ..contest, seats: 50 }
 }
 
@@ -295,13 +295,13 @@ test "a screen of any size can be drawn" (columns: u8, rows: u8, has_retraction:
 
 test "dropping the selected party leaves the selection in the table" {
   var desk = Desk.new(town())
-  _ = desk.press(right + right + "c\r\r\x15Red; Blue\r")
+  _ = desk.press(right + right + "c\r\r\x15Red; Blue\r\r")
   expect desk.press("7").contains("North 1,000 typing 7 _")
 }
 
 test "a huge number of seats is refused, and doesn't freeze the desk" {
   var desk = Desk.new(two_in())
-  expect desk.press("c\r120300\r\r").contains("from 1 to 1,000.")
+  expect desk.press("c\r120300\r\r\r").contains("from 1 to 1,000.")
 }
 
 // North has reported these votes, and then those. Each party's name is the stem and its number.
@@ -414,8 +414,8 @@ const slips: List<Text> = [
   "d",
   "/",
   "aPostal\r0\r",
-  "c\r\r\x15A;B\r",
-  "c\r\r;D\r",
+  "c\r\r\x15A;B\r\r",
+  "c\r\r;D\r\r",
 ]
 
 test "whatever is typed, the screen's election is the one on the disk" (
@@ -452,12 +452,12 @@ const other_keys: List<Text> = [
   "bd\r",
   "v",
   "e\r\x159000\r",
-  "c\r\x152\r\r",
+  "c\r\x152\r\r\r",
 ]
 
 fn to_row(row: Size) -> Text { "\x1b[H\x1b[D\x1b[D{down.repeat(row)}" }
 
-fn with_parties(names: [Text]) -> Text { "c\r\r\x15{names.join(";")}\r" }
+fn with_parties(names: [Text]) -> Text { "c\r\r\x15{names.join(";")}\r\r" }
 
 // The keys for each change that the event makes. `fresh` is a name that no party has had.
 fn Event.keys(self, current: Election, fresh: Str) -> List<Text> {
@@ -539,4 +539,26 @@ test "with any parties, a retraction hides neither the margin, what's typed nor 
       :all_below_threshold => expect screen.contains("No party has reached")
     }
   }
+}
+
+fn with_threshold(typed: Str) -> Text { "c\r\r\r\x15{typed}\r" }
+
+test "a threshold is set, kept if a bad one is typed, and blanked" {
+  var desk = Desk.new(county(9, 0, [600, 300, 100]))
+  plain = desk.press(with_threshold("0"))
+  expect plain.contains("Last 2 seats: a tie between Red, Blue and Green.")
+  expect not desk.press(with_threshold("15")).contains(" tie ")
+  expect desk.state.standings.certain == [6, 3, 0]
+
+  for typed in ["50.01", "5.125", "-1", "five"] {
+    screen = desk.press(with_threshold(typed))
+    expect screen.contains("Not changed. The threshold has to be")
+    expect screen.contains("Threshold {typed} ")
+    expect reopened() == some(county(9, 15, [600, 300, 100]))
+    expect desk.press(escape).contains("9 of 9 seats certain")
+  }
+
+  expect desk.press(with_threshold("")).contains(retraction("Red and Blue"))
+  expect desk.press("d" + with_threshold("")) == plain
+  expect not plain.contains("%") and not plain.contains("Threshold")
 }

@@ -44,7 +44,7 @@ fn play(steps: [(Str, Str)]) {
 fn small_election() {
   play([
     ("", "A new election"),
-    ("Board\r3\rRed; Blue\rNorth\r500\rSouth\r200\r", "Added South."),
+    ("Board\r3\rRed; Blue\r\rNorth\r500\rSouth\r200\r", "Added South."),
     ("\x1b", "enter report"),
     ("/nor\r300\r150\rf", "1 of 3 seats certain"),
   ])
