@@ -7,6 +7,7 @@ pub fn one_line(line: Str) -> Text { unicode.format_table([[line]], []).trim_end
 
 pub fn text(current: Standings, dateline: Str) -> Text {
   election = current.election
+  threshold_line = current.threshold_text().map(line => one_line(line) + "\n") else ""
   var page = """
     {one_line(election.contest.title)}
     {dateline}
@@ -15,7 +16,7 @@ pub fn text(current: Standings, dateline: Str) -> Text {
     {current.progress()}.
 
     {current.party_table()}
-    {one_line(current.last_seat_text())}
+    {threshold_line}{one_line(current.last_seat_text())}
 
     A certain seat would survive every outstanding voter going against its
     party, if the reports filed so far are right.

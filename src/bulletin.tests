@@ -1,5 +1,5 @@
 import ./election { Contest }
-import ./samples { final, partial, town }
+import ./samples { county, final, partial, town }
 
 test "a bulletin has the seats, the margin and what's still doubted" {
   election = town([final([350, 170, 80]), final([330, 190, 90]), partial([90, 170, 35])])
@@ -52,4 +52,30 @@ test "no name can add a line to a bulletin, or anything that's unsafe to print" 
     expect page.lines().size == lines
     expect page.char_list().filter(char => char != '\n' and char.is_unsafe_to_print()) == []
   }
+}
+
+test "with a threshold, a bulletin has each party's share and mark" {
+  expect text(Standings.new(county(10, 10, [12_000, 6_001, 1_999])), "Tonight").contains("""
+    Party   Votes   Share  Mark  Seats now  Certain
+    Red    12,000  60.00%    in          7        7
+    Blue    6,001  30.00%    in          3        3
+    Green   1,999   9.99%   out          0        0
+
+    Threshold 10%: 2,000 votes so far.
+    Last seat: Red. Green would gain a seat with 2 more votes.
+
+    """)
+}
+
+test "before any vote, a bulletin has the threshold alone" {
+  page = text(Standings.new(county(10, 5, [0, 0, 0], 100)), "Tonight")
+  expect page.contains("\nThreshold 5%.\nNo votes have been counted.\n")
+  expect page.count("%") == 1 and not page.contains("under")
+}
+
+test "a bulletin names every party in doubt, with the most votes first, on one line" {
+  var election = county(10, 5, [4_800, 200, 180, 290], 900)
+  election.set_contest(Contest { ..election.contest, parties: ["Red", "Blue", "Green", "Go\nld"] })
+  expect text(Standings.new(election), "Tonight")
+    .contains("\nThreshold 5%: 274 votes so far. In doubt: Go�ld, Blue and Green.\n")
 }

@@ -7,7 +7,7 @@ import ./chances { Mark }
 import ./doubts { Doubt }
 import ./election { Election }
 import ./margin { LastSeat }
-import ./threshold { Threshold, qualifying, reaches }
+import ./threshold { Percent, Threshold, qualifying, reaches }
 
 // `votes`, `shares`, `certain` and `marks` have an item for each party, and `doubts` one for each
 // precinct.
@@ -132,21 +132,37 @@ pub fn Standings.ranking(self) -> List<Size> {
 // if the numbers wouldn't otherwise fit in `max_width`.
 pub fn Standings.party_table(self, max_width: Int? = none) -> Text {
   var rows = @ranking().map(party => @cells(party))
-  rows.insert(0, ["Party", "Votes", "Seats now", "Certain"])
+  rows.insert(
+    0,
+    if @shows_chances() {
+      ["Party", "Votes", "Share", "Mark", "Seats now", "Certain"]
+    } else {
+      ["Party", "Votes", "Seats now", "Certain"]
+    },
+  )
+  right = List.filled(rows[0].size - 1, unicode.Align.right)
   if max_width is some(width) {
-    numbers = unicode.format_table(rows.map(row => copy row[1..]), [:right, :right, :right])
+    numbers = unicode.format_table(rows.map(row => copy row[1..]), right)
     room = width - unicode.display_width("  {numbers.lines()[0]}")
     for edit row in rows { row[0] = unicode.truncate(row[0], max(room, "Party".size)) }
   }
 
-  unicode.format_table(rows, [:left, :right, :right, :right])
+  unicode.format_table(rows, [unicode.Align.left] + right)
 }
 
 fn Standings.cells(self, party: Size) -> List<Text> {
   share = @shares[party]
   now = if share.is_tied { "{share.seats} + tie" } else { "{share.seats}" }
-  [@election.contest.parties[party], @votes[party].with_commas(), now, "{@certain[party]}"]
+  var cells: List<Text> = [@election.contest.parties[party], @votes[party].with_commas()]
+  if @shows_chances() {
+    percent = Percent(100).mul_div(@votes[party], @votes.sum(), :down) else panic("there's a vote")
+    cells.append(["{percent}%", @marks[party].word])
+  }
+
+  cells + [now, "{@certain[party]}"]
 }
+
+fn Standings.shows_chances(self) -> Bool { @threshold().is_set() and @last_seat is not :no_votes }
 
 pub fn Standings.headline(self) -> Text {
   seats = @election.contest.seats
@@ -186,6 +202,18 @@ fn Standings.names(
   }
 
   "{names[..names.size - 1].join(", ")} {conjunction} {names[names.size - 1]}"
+}
+
+// The line that says who gets in, or none if there's no threshold.
+pub fn Standings.threshold_text(self) -> Text? {
+  if not @threshold().is_set() { return none }
+  label = "Threshold {@threshold().percentage()}%"
+  if not @shows_chances() { return "{label}." }
+
+  opening = "{label}: {@threshold().bar(@votes.sum()).with_noun("vote", "votes")} so far."
+  in_doubt = @ranking().filter(party => @marks[party] is :over | :under)
+  if in_doubt.is_empty() { return opening }
+  "{opening} In doubt: {@names(in_doubt, "and")}."
 }
 
 pub fn Standings.last_seat_text(self, is_brief: Bool = false) -> Text {

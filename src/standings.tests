@@ -89,6 +89,7 @@ test "a party's seat is only certain once it's in" {
   expect unsure.seats_now() == [6, 3, 1]
     and unsure.certain == [5, 3, 0]
     and unsure.marks[2] == :over
+  expect unsure.threshold_text() == some("Threshold 10%: 100 votes so far. In doubt: Green.")
 }
 
 test "a party that could still get in keeps another's seat in play" {
@@ -122,6 +123,7 @@ test "no seat is given if no party reaches the threshold" {
   standings = Standings.new(county(10, 40, [340, 330, 330], 100))
   expect standings.shares == List.filled(3, Share { seats: 0 }) and standings.certain == [0, 0, 0]
   expect standings.marks == [:under, :surely_out, :surely_out]
+  expect standings.threshold_text() == some("Threshold 40%: 400 votes so far. In doubt: Red.")
   expect standings.last_seat_text() == "No party has reached the threshold."
   expect standings.headline() == "0 of 10 seats certain, 10 still in play"
   expect Standings.new(county(10, 40, [340, 330, 330])).headline()
