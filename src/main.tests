@@ -6,7 +6,7 @@ import server/scenarios {
   HostProcess, becomes_true, read_file, remove_file, run_command, start_command, write_file,
 }
 import ./election { Election }
-import ./samples { final, town, verified_village, village }
+import ./samples { county, final, town, verified_village, village }
 
 // The folder "night" starts with this election, written on one line.
 fn with_election(first: Election, scene: fn()) {
@@ -245,5 +245,50 @@ test "a verified report is flagged again once its precinct's voters are changed"
 
     scenarios.power_loss()
     press(open_desk(), "\x1b[B", flag)
+  })
+}
+
+// Checks that the screen has each of these, with each run of spaces as one.
+fn check_shown(desk: HostProcess, lines: [Str]) {
+  shown = screen(desk).words().list().join(" ")
+  for line in lines { expect shown.contains(line) }
+}
+
+test "a threshold is changed after the count, takes back seats, and outlasts a restart"
+    with scenarios {
+  with_election(county(21, 0, [480, 330, 145, 45]), () => {
+    desk = open_desk()
+    check_shown(desk, ["Red 480 10 10", "Blue 330 7 7", "Green 145 3 3", "Gold 45 1 1"])
+
+    press(desk, "c\r\r\r5\r", "A seat that was certain for Gold no longer is.")
+    check_shown(desk, [
+      "Red 480 48.00% in 11 11",
+      "Blue 330 33.00% in 7 7",
+      "Green 145 14.50% in 3 3",
+      "Gold 45 4.50% out 0 0",
+      "Threshold 5%: 50 votes so far. │",
+      "Last seat: Red. Gold would gain a seat with 6 more votes.",
+    ])
+
+    press(desk, "c\r\r\r\x154,5%\r", "A seat that was certain for Red no longer is.")
+    lines: List<Str> = [
+      "Red 480 48.00% in 10 10",
+      "Gold 45 4.50% in 1 1",
+      "Threshold 4.5%: 45 votes so far. │",
+      "Last seat: Gold. Red would gain a seat with 1 more vote.",
+    ]
+    check_shown(desk, lines)
+    scenarios.power_loss()
+    check_shown(open_desk(), lines)
+  })
+}
+
+test "a new election can have a threshold" with scenarios {
+  scenarios.run(main, autostart: false, () => {
+    desk = start_command("night", has_terminal: true)
+    press(desk, "Board\r3\rRed; Blue\r55\r", "The threshold has to be")
+    press(desk, "\x7f\r", "Add precincts")
+    press(desk, "\x1b", "Threshold 5%.")
+    expect Election.from_saved(saved_text()).contest.threshold == 5
   })
 }

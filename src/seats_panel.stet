@@ -1,15 +1,31 @@
-// Draws each party's seats, and the margin for the last one.
+// Draws each party's seats, who gets in, and the margin for the last seat.
 import unicode
 import extra/term_ui as ui
 import extra/tui { Run }
+import ./bulletin
 import ./standings { Standings }
 import ./styles
 
+// The screen has room for this many rows of sentences below a full list of parties.
+const footer_rows = 3
+
+pub fn rows_for(text: Str, columns: Size) -> Size { tui.wrap([Run { text }], columns).size }
+
 // The parties with the most votes come first, and there's a row for at most `max_parties`.
 pub fn show(current: Standings, columns: Size, max_parties: Size) {
+  width = max(columns - 4, 0)
+  footer = footer_text(current, columns, width)
+
+  // A long list of parties gives up rows to the threshold's line, so that the table keeps its own.
+  overflow = if current.threshold().is_set() {
+    max(rows_for(footer, width) - footer_rows, 0)
+  } else {
+    0
+  }
+
   ranking = current.ranking()
-  shown = ranking.first_items(max_parties)
-  table = current.party_table(max_width: columns - 4)
+  shown = ranking.first_items(max(max_parties - overflow, 0))
+  table = current.party_table(max_width: width)
   lines = table.lines()
 
   // The marks are left out unless there's room for one for each seat, inside the border.
@@ -35,10 +51,23 @@ pub fn show(current: Standings, columns: Size, max_parties: Size) {
       )
     }
 
-    // A long list of names would take the table's room.
-    is_brief = unicode.display_width(current.last_seat_text()) > 2 * columns
-    ui.text(current.last_seat_text(is_brief))
+    ui.text(footer)
   })
+}
+
+// The threshold's line, if there is one, and the last seat's. A long list of names would take the
+// table's room, so it's abridged. `width` is the room inside the panel's border.
+fn footer_text(current: Standings, columns: Size, width: Size) -> Text {
+  is_brief = unicode.display_width(current.last_seat_text()) > 2 * columns
+  who_gets_in = threshold_line(current, width) else return current.last_seat_text(is_brief)
+  last_seat = current.last_seat_text(is_brief, if is_brief { width / 2 } else { none })
+  "{who_gets_in}\n{bulletin.one_line(last_seat)}"
+}
+
+fn threshold_line(current: Standings, width: Size) -> Text? {
+  full = bulletin.one_line(try current.threshold_text())
+  if rows_for(full, width) <= 2 { return full }
+  bulletin.one_line(try current.threshold_text(brief_width: width))
 }
 
 fn marks(current: Standings, party: Size) -> List<Run> {

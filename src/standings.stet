@@ -204,8 +204,9 @@ fn Standings.names(
   "{names[..names.size - 1].join(", ")} {conjunction} {names[names.size - 1]}"
 }
 
-// The line that says who gets in, or none if there's no threshold.
-pub fn Standings.threshold_text(self) -> Text? {
+// The line that says who gets in, or none if there's no threshold. With `brief_width`, its list is
+// one name and a count, which together fit in so many columns.
+pub fn Standings.threshold_text(self, brief_width: Int? = none) -> Text? {
   if not @threshold().is_set() { return none }
   label = "Threshold {@threshold().percentage()}%"
   if not @shows_chances() { return "{label}." }
@@ -213,24 +214,27 @@ pub fn Standings.threshold_text(self) -> Text? {
   opening = "{label}: {@threshold().bar(@votes.sum()).with_noun("vote", "votes")} so far."
   in_doubt = @ranking().filter(party => @marks[party] is :over | :under)
   if in_doubt.is_empty() { return opening }
-  "{opening} In doubt: {@names(in_doubt, "and")}."
+  room = brief_width.map(
+    width => max(width - " and {in_doubt.size.with_commas()} others.".size, "Party".size)
+  )
+  "{opening} In doubt: {@names(in_doubt, "and", room is not none, room)}."
 }
 
-pub fn Standings.last_seat_text(self, is_brief: Bool = false) -> Text {
+pub fn Standings.last_seat_text(self, is_brief: Bool = false, max_name_width: Int? = none) -> Text {
   match @last_seat {
     :no_votes => "No votes have been counted."
     :all_below_threshold => "No party has reached the threshold."
     :tied(tie) => {
       seats = if tie.seats == 1 { "seat" } else { "{tie.seats} seats" }
-      "Last {seats}: a tie between {@names(tie.parties, "and", is_brief)}."
+      "Last {seats}: a tie between {@names(tie.parties, "and", is_brief, max_name_width)}."
     }
     :held(lead) => {
       level = if lead.holders.size > 1 { ", level with one each" } else { "" }
       prize = if lead.holders.size > 1 { "one" } else { "it" }
       gain = if @threshold().is_set() { "gain a seat" } else { "take {prize}" }
       votes = lead.votes.with_noun("more vote", "more votes")
-      "Last seat: {@names(lead.holders, "and", is_brief)}{level}. "
-        + "{@names(lead.challengers, "or", is_brief)} would {gain} with {votes}."
+      "Last seat: {@names(lead.holders, "and", is_brief, max_name_width)}{level}. "
+        + "{@names(lead.challengers, "or", is_brief, max_name_width)} would {gain} with {votes}."
     }
   }
 }

@@ -1,13 +1,12 @@
 // What the desk's screen shows, and what each key does.
 import extra/term_ui as ui
-import extra/tui { Run }
 import ./app { App }
 import ./bulletin
 import ./dialogs
 import ./entry { Entry }
 import ./forms { ContestForm, PrecinctForm }
 import ./returns_table
-import ./seats_panel
+import ./seats_panel { rows_for }
 import ./styles
 
 const page_rows = 10
@@ -76,8 +75,6 @@ fn retraction_warning(state: App, columns: Size) -> Text? {
 }
 
 fn with_key(warning: Str) -> Text { "{bulletin.one_line(warning)} Press d to dismiss." }
-
-fn rows_for(text: Str, columns: Size) -> Size { tui.wrap([Run { text }], columns).size }
 
 // What there is to say about the selected precinct.
 fn remarks(state: App) {

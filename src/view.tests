@@ -287,8 +287,14 @@ test "/ goes to a precinct by its name" {
   expect desk.press("/westx\r12").contains("No precinct has that")
 }
 
-test "a screen of any size can be drawn" (columns: u8, rows: u8, has_retraction: Bool) {
+test "a screen of any size can be drawn" (
+  columns: u8,
+  rows: u8,
+  has_retraction: Bool,
+  has_threshold: Bool,
+) {
   var desk = if has_retraction { corrected_desk() } else { Desk.new(two_in()) }
+  if has_threshold { _ = desk.press(with_threshold("28")) }
   desk.session.resize((Int(columns), Int(rows)))
   _ = desk.frame()
 }
@@ -561,4 +567,41 @@ test "a threshold is set, kept if a bad one is typed, and blanked" {
   expect desk.press(with_threshold("")).contains(retraction("Red and Blue"))
   expect desk.press("d" + with_threshold("")) == plain
   expect not plain.contains("%") and not plain.contains("Threshold")
+}
+
+test "the threshold's line names a party that the panel leaves out" {
+  votes = level(6, 15_000) + [4_600, 4_700, 10]
+  var desk = Desk.new(crowded("List", votes, votes))
+  screen = desk.press(with_threshold("5"))
+  expect screen.contains("and 3 more, which the bulletin lists")
+  expect screen.contains("Threshold 5%: 4,966 votes so far. In doubt: List 7 and List 6.")
+}
+
+test "the threshold's line hides neither what's typed, the margin, a retraction nor a failed save" {
+  parties = each(2, 4, 7, 40)
+  stem = each("N", "N".repeat(16), "N".repeat(45), "N\n".repeat(9), "N界 ".repeat(60))
+  var start = crowded(stem, level(parties, 1200), level(parties, 1200))
+  start.set_contest(Contest { ..start.contest, seats: parties + 2, threshold: 1.25 })
+  start.change_precinct(0, "North", 1200 * parties)
+  var desk = Desk.new(start)
+
+  // Every total falls, so the flags take up all of their rows too.
+  desk.state.file(level(2, each(10, 13)) + level(parties - 2, 10), is_final: false)
+
+  Fs.write_file("returns.json", "theirs")
+  for (keys, expected) in [("v", "Quit and open it again."), ("55", "typing 55")] {
+    screen = desk.press(keys).replace("│ ", "")
+    expect screen.contains(expected)
+    expect screen.contains("no longer is. Press d to dismiss.")
+    expect screen.contains("Threshold 1.25%: ")
+
+    in_doubt = (screen.cut_text("so far. In doubt: N").1 else "").cut_text(" Last ").0
+    expect in_doubt.ends_with(" {parties - 1}.")
+      or in_doubt.ends_with("and {(parties - 1).with_noun("other", "others")}.")
+    if desk.state.standings.last_seat is :held(margin) {
+      expect screen.contains("would gain a seat with {margin.votes} more vote")
+    } else {
+      expect screen.contains("a tie between")
+    }
+  }
 }
