@@ -80,6 +80,15 @@ fn national_election() {
     ("\x1b", "enter report"),
     ("db\r", "Saved bulletin-"),
   ])
+
+  // Most of the parties are near this threshold.
+  play([
+    ("", "90,001 of 100,001"),
+    ("\x1b[Fxy", "Removed Postal."),
+    ("c\r\r\r1,6\r", "Threshold 1.6%:"),
+    ("/Ward 10\r{report_keys}", "90,002 of 100,000"),
+    ("b\r", "Saved bulletin-"),
+  ])
 }
 
 fn main() {
