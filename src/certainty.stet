@@ -3,10 +3,10 @@
 // It isn't enough to hand all of those votes to one rival, since two rivals that are each just
 // short of a seat can do more harm by sharing them. So this looks for the worst split.
 // With a threshold, those votes can also lift a rival over it, or raise it past the party.
-part proofs/certainty
+part proofs/certainty, proofs/lifting
 
 import ./allocation { Seats, is_allocation }
-import ./threshold { Threshold, qualifying, reaches }
+import ./threshold { Threshold, bar_at, qualifying, reaches }
 
 // Says that the count could end with these totals. The outstanding voters may vote for anyone, or
 // stay at home.
@@ -280,18 +280,53 @@ fn is_safe_at_bar(
   claim if result { not is_lost } else { is_lost or not has_room(old rivals, old extra) }
 
   loop {
-    over = rivals.filter(rival => rival >= bar)
-    if not over.is_empty() and not is_safe(target, over, seats, extra) { return false }
+    invariant can_crowd_out(target, rivals, seats, extra, bar) == is_lost
+    invariant has_room(rivals, extra) or not has_room(old rivals, old extra)
 
-    nearest = nearest_below(rivals, bar) else return true
+    over = rivals.filter(rival => rival >= bar)
+    if not over.is_empty() and not is_safe(target, over, seats, extra) {
+      proof fallen_is_crowded_out(target, rivals, seats, extra, bar)
+      return false
+    }
+
+    next = nearest_below(rivals, bar)
+    proof lifting_loses_nothing(target, rivals, seats, extra, bar, next)
+    nearest = next else return true
     extra = Size.of(extra - (bar - rivals[nearest])) else return true
     rivals[nearest] = bar
   }
 }
 
-// The rival with the most votes among those that are below the bar.
+// Says that this rival has the most votes of those below the bar, or that there are none.
+spec fn is_nearest(rivals: [Size], bar: Int, nearest: Size?) -> Bool {
+  at = nearest else return every rival in rivals { rival >= bar }
+  at < rivals.size
+    and rivals[at] < bar
+    and every rival in rivals { rival >= bar or rival <= rivals[at] }
+}
+
 fn nearest_below(rivals: [Size], bar: Size) -> Size? {
+  claim is_nearest(rivals, bar, result)
+
   rivals.find(try rivals.filter(rival => rival < bar).max())
+}
+
+// Says that if the rivals end with these totals, those that reach the threshold crowd the target
+// out.
+spec fn is_defeat(target: Quotient, seats: Int, threshold: Threshold, ending: [Size]) -> Bool {
+  strength(target, bar_at(threshold, target.votes + ending.sum()), ending) > seats - target.seat
+}
+
+spec fn can_defeat(
+  target: Quotient,
+  rivals: [Size],
+  seats: Int,
+  outstanding: Int,
+  threshold: Threshold,
+) -> Bool {
+  any ending: List<Size> {
+    is_ending(rivals, outstanding, ending) and is_defeat(target, seats, threshold, ending)
+  }
 }
 
 // Whether the target wins a seat however the count ends, given that its party stays over the
@@ -309,11 +344,21 @@ fn is_safe_at_any_turnout(
 ) -> Bool {
   require target.seat <= seats
 
+  spec is_lost = can_defeat(target, rivals, seats, outstanding, threshold)
+  claim if result { not is_lost } else { is_lost or not has_room(rivals, outstanding) }
+
   counted = target.votes + rivals.sum()
   bar = Size(threshold.bar(counted + outstanding))
+  fewer: Int? = if threshold.bar(counted) < bar {
+    threshold.largest_total(bar - 1) - counted
+  } else {
+    none
+  }
+
+  proof two_turnouts_are_enough(target, rivals, seats, outstanding, threshold, bar, fewer)
   if not is_safe_at_bar(target, rivals, seats, outstanding, bar) { return false }
-  if threshold.bar(counted) == bar { return true }
-  is_safe_at_bar(target, rivals, seats, threshold.largest_total(bar - 1) - counted, bar - 1)
+  extra = fewer else return true
+  is_safe_at_bar(target, rivals, seats, extra, bar - 1)
 }
 
 pub fn certain_seats(
@@ -342,16 +387,33 @@ pub fn certain_seats(
 
   claim if not reaches(threshold, votes[party], votes.sum() + outstanding) { result == 0 }
 
+  proof sure_of_no_more(votes, seats, outstanding, party, threshold)
   if not threshold.is_reached(votes[party], votes.sum() + outstanding) { return 0 }
   var rivals = copy votes
   _ = rivals.remove(party)
 
   var safe: Size = 0, at_most: Size = seats
   while safe < at_most {
+    invariant every ending: List<Size> {
+      every won: List<Size> {
+        if is_ending(votes, outstanding, ending)
+            and is_allocation(qualifying(threshold, ending), seats, won) {
+          won[party] >= safe
+        }
+      }
+    }
+
+    // The search closes in from above too, so its answer is exact.
+    invariant if has_room(votes, outstanding) {
+      can_fall_to(votes, seats, outstanding, party, at_most, threshold)
+    }
+
     target = Quotient { votes: votes[party], seat: (safe + at_most + 1) / 2 }
     if is_safe_at_any_turnout(target, rivals, seats, outstanding, threshold) {
+      proof survivor_is_seated(target, votes, seats, outstanding, party, threshold)
       safe = target.seat
     } else {
+      proof fallen_is_unseated(target, votes, seats, outstanding, party, threshold)
       at_most = target.seat - 1
     }
   }

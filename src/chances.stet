@@ -1,4 +1,6 @@
 // Who gets in: whether each party will reach the threshold, won't, or is still in doubt.
+part proofs/chances
+
 import ./certainty { has_room, is_ending }
 import ./threshold { Threshold, reaches }
 
@@ -51,6 +53,7 @@ pub fn mark(threshold: Threshold, votes: [Size], outstanding: Size, party: Size)
     is_true_mark(threshold, votes, outstanding, party, result)
   }
 
+  proof extremes_decide(threshold, votes, outstanding, party)
   (count, total) = (votes[party], votes.sum())
   if threshold.is_reached(count, total + outstanding) { return :surely_in }
   if threshold.is_reached(count, total) { return :over }

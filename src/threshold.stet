@@ -24,10 +24,16 @@ pub spec fn qualifying(threshold: Threshold, votes: [Size]) -> [Size] {
 }
 
 // The threshold's share of so many votes, rounded up.
+pub spec fn bar_at(threshold: Threshold, total: Int) -> Int {
+  claim (result - 1) * 10_000 < threshold.units * total <= result * 10_000
+
+  (threshold.units * total).ceil_div(10_000)
+}
+
 pub fn Threshold.bar(self, total: Int) -> Int {
   require total >= 0
 
-  claim (result - 1) * 10_000 < @units * total <= result * 10_000
+  claim result == bar_at(self, total)
 
   Int((i128(total) * @units + whole - 1) / whole)
 }

@@ -12,24 +12,72 @@ proof fn pooling_never_hurts(target: Quotient, ending: [Size], won: [Size]) {
   }
 }
 
-// If the party ended without the target's seat, the other parties' seats would be an attack on it.
+proof fn seats_are_strength(target: Quotient, bar: Int, totals: [Size], won: [Size]) {
+  require won.size == totals.size
+  require every at in 0..won.size {
+    won[at] == 0 or (totals[at] >= bar and won[at] * target.votes <= totals[at] * target.seat)
+  }
+
+  claim won.sum() <= strength(target, bar, totals)
+
+  if won.size > 0 {
+    seats_are_strength(target, bar, totals[..won.size - 1], won[..won.size - 1])
+  }
+}
+
+// If the party ended without the target's seat, the other parties' seats would defeat it.
+proof fn unseated_is_defeated(
+  target: Quotient,
+  seats: Int,
+  party: Size,
+  threshold: Threshold,
+  ending: [Size],
+  won: [Size],
+) {
+  require party < ending.size,
+    target.votes <= ending[party],
+    reaches(threshold, ending[party], ending.sum())
+  require is_allocation(qualifying(threshold, ending), seats, won), won[party] < target.seat
+
+  claim is_defeat(target, seats, threshold, ending.without(party))
+
+  counted = qualifying(threshold, ending)
+  bar = bar_at(threshold, target.votes + ending.without(party).sum())
+  prove bar <= bar_at(threshold, ending.sum())
+  prove every at in 0..won.size {
+    won[at] == 0 or (ending[at] >= bar and won[at] * target.votes <= ending[at] * target.seat)
+  } by {
+    prove counted[party] * won[at] <= counted[at] * (won[party] + 1)
+    prove won[at] * target.votes <= counted[at] * target.seat
+  }
+
+  seats_are_strength(target, bar, ending.without(party), won.without(party))
+}
+
 proof fn survivor_is_seated(
   target: Quotient,
   votes: [Size],
   seats: Int,
   outstanding: Int,
   party: Size,
-  ending: List<Size>,
-  won: List<Size>,
+  threshold: Threshold,
 ) {
   require party < votes.size <= 1 << 48, target.votes == votes[party]
-  require survives(target, votes.without(party), seats, outstanding)
-  require is_ending(votes, outstanding, ending), is_allocation(ending, seats, won)
+  require reaches(threshold, votes[party], votes.sum() + outstanding)
+  require not can_defeat(target, votes.without(party), seats, outstanding, threshold)
 
-  claim won[party] >= target.seat
-
-  if won[party] < target.seat {
-    prove is_attack(target, votes.without(party), ending.without(party), won.without(party))
+  claim every ending: List<Size> {
+    every won: List<Size> {
+      if is_ending(votes, outstanding, ending)
+          and is_allocation(qualifying(threshold, ending), seats, won) {
+        won[party] >= target.seat
+      }
+    }
+  } by {
+    if won[party] < target.seat {
+      prove is_ending(votes.without(party), outstanding, ending.without(party))
+      unseated_is_defeated(target, seats, party, threshold, ending, won)
+    }
   }
 }
 
@@ -161,89 +209,133 @@ proof fn falls_in(
   outstanding: Int,
   party: Size,
   count: Int,
+  threshold: Threshold,
   ending: [Size],
   won: [Size],
 ) {
   require party < votes.size <= 1 << 48
   require is_ending(votes, outstanding, ending),
-    is_allocation(ending, seats, won),
+    is_allocation(qualifying(threshold, ending), seats, won),
     won[party] <= count
 
-  claim can_fall_to(votes, seats, outstanding, party, count, 0)
+  claim can_fall_to(votes, seats, outstanding, party, count, threshold)
 }
 
-// No party is sure of more seats than there are, and one with no votes is sure of none.
-proof fn sure_of_no_more(votes: [Size], seats: Seats, outstanding: Size, party: Size) {
+// No party is sure of more seats than there are, and one that can miss the threshold is sure of
+// none.
+proof fn sure_of_no_more(
+  votes: [Size],
+  seats: Seats,
+  outstanding: Size,
+  party: Size,
+  threshold: Threshold,
+) {
   require party < votes.size, 2 <= votes.size <= 1 << 48
 
-  claim can_fall_to(votes, seats, outstanding, party, if votes[party] == 0 { 0 } else { seats }, 0)
+  spec most = if reaches(threshold, votes[party], votes.sum() + outstanding) { seats } else { 0 }
+  claim if has_room(votes, outstanding) {
+    can_fall_to(votes, seats, outstanding, party, most, threshold)
+  }
 
-  if votes.any(count => count > 0) {
-    won = allocation.some_allocation(votes, seats)
-    falls_in(
-      votes,
-      seats,
-      outstanding,
-      party,
-      if votes[party] == 0 { 0 } else { seats },
-      votes,
-      won,
-    )
-  } else {
-    won = votes.with_item_at(if party == 0 { 1 } else { 0 }, seats)
-    falls_in(votes, seats, outstanding, party, 0, votes, won)
+  if has_room(votes, outstanding) {
+    rival = if party == 0 { 1 } else { 0 }
+    ending = all_vote_for(votes, outstanding, rival)
+    counted = qualifying(threshold, ending)
+    if counted.any(count => count > 0) {
+      won = allocation.some_allocation(counted, seats)
+      falls_in(votes, seats, outstanding, party, most, threshold, ending, won)
+    } else {
+      won = counted.with_item_at(rival, seats)
+      falls_in(votes, seats, outstanding, party, most, threshold, ending, won)
+    }
   }
 }
 
-// A rival that has more matching quotients than seats.
-spec fn passed_over(target: Quotient, totals: [Size], won: [Size]) -> Int {
-  require won.size == totals.size, won.sum() < totals.sum(rival => target.matched_by(rival))
+pub spec fn all_vote_for(votes: [Size], outstanding: Size, party: Size) -> List<Size> {
+  require party < votes.size <= 1 << 48, has_room(votes, outstanding)
 
-  claim 0 <= result < won.size and (won[result] + 1) * target.votes <= totals[result] * target.seat
+  claim is_ending(votes, outstanding, result) and result.sum() == votes.sum() + outstanding
+
+  votes.with_item_at(party, votes[party] + outstanding)
+}
+
+// A rival over the bar that has more matching quotients than seats.
+spec fn passed_over(target: Quotient, bar: Int, totals: [Size], won: [Size]) -> Int {
+  require won.size == totals.size, won.sum() < strength(target, bar, totals)
+
+  claim 0 <= result < won.size
+    and totals[result] >= bar
+    and (won[result] + 1) * target.votes <= totals[result] * target.seat
 
   last = won.size - 1
-  if won[last] < target.matched_by(totals[last]) {
+  if totals[last] >= bar and won[last] < matching(target, totals[last]) {
     last
   } else {
-    passed_over(target, totals[..last], won[..last])
+    passed_over(target, bar, totals[..last], won[..last])
   }
 }
 
-// If the party still has the target's seat once the rivals have grown, one of them is level with
-// it.
+// An allocation that leaves the party without the target's seat. If the first one that's tried has
+// it, a rival is level with it.
+spec fn unseating(
+  target: Quotient,
+  seats: Seats,
+  party: Size,
+  threshold: Threshold,
+  ending: [Size],
+) -> [Size] {
+  require party < ending.size <= 1 << 48, target.votes == ending[party]
+  require reaches(threshold, ending[party], ending.sum())
+  require is_defeat(target, seats, threshold, ending.without(party))
+
+  claim is_allocation(qualifying(threshold, ending), seats, result) and result[party] < target.seat
+
+  counted = qualifying(threshold, ending)
+  won = allocation.some_allocation(counted, seats)
+  if won[party] < target.seat { return won }
+
+  prove target.votes + ending.without(party).sum() == ending.sum()
+  at = passed_over(
+    target,
+    bar_at(threshold, ending.sum()),
+    ending.without(party),
+    won.without(party),
+  )
+  rival = if at < party { at } else { at + 1 }
+  prove counted[party] == target.votes
+  prove (won[rival] + 1) * target.votes <= ending[rival] * target.seat
+  prove counted[rival] == ending[rival]
+  prove counted[rival] * won[party] <= counted[party] * (won[rival] + 1)
+  prove won[party] == target.seat
+  allocation.handed_over(counted, seats, won, party, rival)
+}
+
 proof fn fallen_is_unseated(
   target: Quotient,
   votes: [Size],
   seats: Seats,
   outstanding: Size,
   party: Size,
+  threshold: Threshold,
 ) {
   require party < votes.size <= 1 << 48, target.votes == votes[party]
-  require can_fall(target, votes.without(party), seats, outstanding)
+  require reaches(threshold, votes[party], votes.sum() + outstanding)
 
-  claim if has_room(votes, outstanding) {
-    can_fall_to(votes, seats, outstanding, party, target.seat - 1, 0)
+  claim if can_defeat(target, votes.without(party), seats, outstanding, threshold) {
+    can_fall_to(votes, seats, outstanding, party, target.seat - 1, threshold)
   }
 
-  if has_room(votes, outstanding) {
-    rivals = votes.without(party)
-    missing = seats - target.seat + 1 - rivals.sum(rival => target.matched_by(rival))
-    totals = grown(target, rivals, rivals.size, missing, outstanding)
-    ending = totals[..party] + [votes[party]] + totals[party..]
-    prove is_ending(votes, outstanding, ending)
-    won = allocation.some_allocation(ending, seats)
-    if won[party] < target.seat {
-      falls_in(votes, seats, outstanding, party, target.seat - 1, ending, won)
-    } else {
-      at = passed_over(target, totals, won.without(party))
-      rival = if at < party { at } else { at + 1 }
-      prove ending[party] == target.votes
-      prove (won[rival] + 1) * target.votes <= ending[rival] * target.seat
-      prove ending[rival] * won[party] <= ending[party] * (won[rival] + 1)
-      prove won[party] == target.seat
-      lost = allocation.handed_over(ending, seats, won, party, rival)
-      falls_in(votes, seats, outstanding, party, target.seat - 1, ending, lost)
+  prove every totals: List<Size> {
+    if is_ending(votes.without(party), outstanding, totals)
+        and is_defeat(target, seats, threshold, totals) {
+      can_fall_to(votes, seats, outstanding, party, target.seat - 1, threshold)
     }
+  } by {
+    ending = totals[..party] + [votes[party]] + totals[party..]
+    prove ending.without(party) == totals
+    prove is_ending(votes, outstanding, ending)
+    won = unseating(target, seats, party, threshold, ending)
+    falls_in(votes, seats, outstanding, party, target.seat - 1, threshold, ending, won)
   }
 }
 
