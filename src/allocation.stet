@@ -182,6 +182,11 @@ pub fn allocate(votes: [Size], seats: Seats) -> List<Share> {
     every share in result { share.seats == 0 and not share.is_tied }
   }
 
+  // A party with no votes has no seat, and no share in a tie.
+  claim every party, share in result {
+    votes[party] > 0 or (share.seats == 0 and not share.is_tied)
+  }
+
   if votes.all(count => count == 0) { return List.filled(votes.size, Share { seats: 0 }) }
   won = deal(votes, seats)
   shares = List.filled_by(votes.size, party => share_of(votes, won, party))

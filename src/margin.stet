@@ -42,6 +42,24 @@ spec fn gains_with(
   }
 }
 
+// Says that the party gains a seat with `need` more votes or over, and not with fewer.
+spec fn is_need(
+  votes: [Size],
+  seats: Int,
+  shares: [Share],
+  party: Size,
+  threshold: Threshold,
+  need: Int,
+) -> Bool {
+  require shares.size == votes.size, party < votes.size
+
+  need > 0 and every total: Size {
+    if total >= votes[party] {
+      gains_with(votes, seats, shares, party, total, threshold) == (total >= votes[party] + need)
+    }
+  }
+}
+
 pub fn last_seat(
   votes: [Size],
   seats: Seats,
@@ -49,7 +67,7 @@ pub fn last_seat(
   threshold: Threshold = 0,
 ) -> LastSeat {
   require shares.size == votes.size
-  proved require shares == allocation.allocate(threshold.apply(votes), seats)
+  proved require shares == allocation.allocate(qualifying(threshold, votes), seats)
 
   claim (result is :no_votes) == votes.all(count => count == 0)
   claim (result is :no_votes | :all_below_threshold)
@@ -96,20 +114,36 @@ pub fn last_seat(
   }
 
   if votes.all(count => count == 0) { return :no_votes }
+  proof without_ties(votes, seats, shares, threshold)
   holders = find_holders(votes, shares)
   if holders.is_empty() { return :all_below_threshold }
   needs = List.filled_by(votes.size, party => {
-    holder = try holders.first_where(other => other != party)
-    some(
-      if threshold.is_set() {
-        votes_to_gain(votes, seats, shares, party, threshold)
-      } else {
-        votes_to_pass(votes, shares, holder, party)
-      }
-    )
+    holder = try other_holder(holders, party)
+    some(votes_to_gain(votes, seats, shares, holder, party, threshold))
   })
 
-  :held(find_margin(holders, needs))
+  lead = find_margin(holders, needs)
+  prove every party in 0..votes.size {
+    if holders != [party] {
+      needs[party] is some(need)
+        and is_need(votes, seats, shares, party, threshold, need)
+        and lead.votes <= need
+        and lead.challengers.has(party) == (lead.votes == need)
+    }
+  }
+
+  // The margin is what this challenger needs.
+  prove lead.challengers.has(lead.challengers[0]) and needs[lead.challengers[0]] == some(lead.votes)
+  :held(lead)
+}
+
+fn other_holder(holders: [Size], party: Size) -> Size? {
+  proved require holders.size > 0 and every at in 1..holders.size { holders[at - 1] < holders[at] }
+
+  claim (result is none) == (holders == [party])
+  claim if result is some(holder) { holder != party and holders.has(holder) }
+
+  holders.get(if holders[0] == party { 1 } else { 0 })
 }
 
 fn tied_parties(shares: [Share]) -> List<Size> {
@@ -144,40 +178,88 @@ fn find_holders(votes: [Size], shares: [Share]) -> List<Size> {
   holders
 }
 
-// The extra votes that lift the party's next quotient above the holder's last one. With no
-// threshold, that's the only way to gain a seat.
-fn votes_to_pass(votes: [Size], shares: [Share], holder: Size, party: Size) -> Int {
-  level = i128(votes[holder]) * (shares[party].seats + 1) / shares[holder].seats
-  Int(level) + 1 - votes[party]
-}
-
-// With a threshold, the party may first have to reach it, or may gain sooner by raising it past
-// others. More votes never cost it a seat, so this searches for the fewest.
+// The fewest extra votes that gain the party a seat, given another party that holds the last one.
 fn votes_to_gain(
   votes: [Size],
   seats: Seats,
   shares: [Share],
+  holder: Size,
   party: Size,
   threshold: Threshold,
 ) -> Int {
+  require shares.size == votes.size, party < votes.size
+  proved require is_settled(votes, seats, shares, threshold)
+  proved require holds_last_seat(votes, shares, holder) and holder != party
+
+  claim is_need(votes, seats, shares, party, threshold, result)
+
+  // The party's next quotient has to pass the holder's last one.
+  if not threshold.is_set() {
+    proof to_pass_is_exact(votes, seats, shares, holder, party)
+    level = i128(votes[holder]) * (shares[party].seats + 1) / shares[holder].seats
+    return Int(level) + 1 - votes[party]
+  }
+
+  // With a threshold, the party may first have to reach it, or may gain sooner by raising it past
+  // others. More votes never cost it a seat, so this searches for the fewest.
   var too_few = votes[party], enough = Size(votes.sum() + 1)
+  proof gain_is_between(votes, seats, shares, holder, party, threshold, enough)
   while too_few + 1 < enough {
-    var raised = copy votes
-    raised[party] = (too_few + enough) / 2
-    if certainty.certain_seats(raised, seats, 0, party, threshold) > shares[party].seats {
-      enough = raised[party]
+    invariant votes[party] <= too_few < enough
+    invariant not gains_with(votes, seats, shares, party, too_few, threshold)
+    invariant gains_with(votes, seats, shares, party, enough, threshold)
+
+    total = (too_few + enough) / 2
+    if would_gain(votes, seats, shares, party, total, threshold) {
+      enough = total
     } else {
-      too_few = raised[party]
+      too_few = total
     }
   }
 
+  prove every total: Size {
+    gains_with(votes, seats, shares, party, total, threshold) == (total >= enough)
+  } by {
+    more_votes_keep_a_gain(votes, seats, shares, party, threshold, enough, total)
+    more_votes_keep_a_gain(votes, seats, shares, party, threshold, total, too_few)
+  }
+
   enough - votes[party]
+}
+
+// With nobody outstanding, the certain seats are those won outright, and are quicker to find than
+// a whole allocation.
+fn would_gain(
+  votes: [Size],
+  seats: Seats,
+  shares: [Share],
+  party: Size,
+  total: Size,
+  threshold: Threshold,
+) -> Bool {
+  require shares.size == votes.size, party < votes.size
+
+  claim result == gains_with(votes, seats, shares, party, total, threshold)
+
+  var raised = copy votes
+  raised[party] = total
+  proof certainty.may_end_now(raised, 0)
+  certainty.certain_seats(raised, seats, 0, party, threshold) > shares[party].seats
 }
 
 // `needs` has the extra votes that would gain each party a seat, or none for a sole holder. The
 // highest losing quotient isn't always the closest, since a larger party's votes are divided by
 // more.
 fn find_margin(holders: [Size], needs: [Int?]) -> Margin {
+  claim result.holders == holders and not result.challengers.is_empty()
+  claim every party: Size {
+    result.challengers.has(party) == (party < needs.size and needs[party] == some(result.votes))
+  }
+
+  claim every need in needs {
+    if need is some(count) { result.votes <= count }
+  }
+
   votes = needs.filter_map(need => need).min() else panic("an election has two parties")
   parties = List.filled_by(needs.size, party => Size(party))
   Margin { holders, challengers: parties.filter(party => needs[party] == some(votes)), votes }

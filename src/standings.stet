@@ -26,8 +26,10 @@ pub type Standings {
 pub fn Standings.new(election: Election) -> Standings {
   claim result.election == election
   claim result.votes == election.totals() and result.outstanding == election.outstanding()
-  claim result.shares
-    == allocation.allocate(election.contest.threshold.apply(result.votes), election.contest.seats)
+  claim result.shares == allocation.allocate(
+    qualifying(election.contest.threshold, result.votes),
+    election.contest.seats,
+  )
   claim result.certain.size == result.votes.size and result.marks.size == result.votes.size
   claim result.last_seat == margin.last_seat(
     result.votes, election.contest.seats, result.shares, election.contest.threshold,

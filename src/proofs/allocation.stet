@@ -136,6 +136,16 @@ pub spec fn some_allocation(votes: [Size], seats: Seats) -> List<Size> {
   deal(votes, seats)
 }
 
+// An allocation in which the party has no seat unless it has votes, even if nobody has any.
+pub spec fn earned_allocation(votes: [Size], seats: Seats, party: Size) -> List<Size> {
+  require party < votes.size, 2 <= votes.size <= 1 << 48
+
+  claim is_allocation(votes, seats, result) and (votes[party] > 0 or result[party] == 0)
+
+  if votes.any(count => count > 0) { return some_allocation(votes, seats) }
+  votes.with_item_at(if party == 0 { 1 } else { 0 }, seats)
+}
+
 // The party with the lowest winning quotient among the first `end`, if any of them has a seat.
 pub spec fn lowest_seated(votes: [Size], won: [Size], end: Int) -> Int? {
   require won.size == votes.size, 0 <= end <= votes.size

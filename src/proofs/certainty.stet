@@ -238,16 +238,9 @@ proof fn sure_of_no_more(
   }
 
   if has_room(votes, outstanding) {
-    rival = if party == 0 { 1 } else { 0 }
-    ending = all_vote_for(votes, outstanding, rival)
-    counted = qualifying(threshold, ending)
-    if counted.any(count => count > 0) {
-      won = allocation.some_allocation(counted, seats)
-      falls_in(votes, seats, outstanding, party, most, threshold, ending, won)
-    } else {
-      won = counted.with_item_at(rival, seats)
-      falls_in(votes, seats, outstanding, party, most, threshold, ending, won)
-    }
+    ending = all_vote_for(votes, outstanding, if party == 0 { 1 } else { 0 })
+    won = allocation.earned_allocation(qualifying(threshold, ending), seats, party)
+    falls_in(votes, seats, outstanding, party, most, threshold, ending, won)
   }
 }
 

@@ -10,35 +10,29 @@ spec fn to_pass(votes: [Size], shares: [Share], holder: Size, party: Size) -> In
   votes[holder] * (shares[party].seats + 1) / shares[holder].seats + 1 - votes[party]
 }
 
-proof fn without_ties(votes: [Size], seats: Seats, shares: [Share]) {
-  require votes.size <= 1 << 48, shares == allocation.allocate(votes, seats)
+// Says that some party reaches the threshold, and that every seat is won outright by one that does.
+spec fn is_settled(votes: [Size], seats: Int, shares: [Share], threshold: Threshold) -> Bool {
+  counted = qualifying(threshold, votes)
+  shares.size == votes.size
+    and is_allocation(counted, seats, outright(shares))
+    and every party, share in shares { share.seats == 0 or counted[party] > 0 }
+}
+
+proof fn without_ties(votes: [Size], seats: Seats, shares: [Share], threshold: Threshold) {
+  require votes.size <= 1 << 48, shares == allocation.allocate(qualifying(threshold, votes), seats)
   require every share in shares { not share.is_tied }
 
-  claim if votes.any(count => count > 0) {
-    is_allocation(votes, seats, outright(shares))
+  spec counted = qualifying(threshold, votes)
+  claim if counted.any(count => count > 0) {
+    is_settled(votes, seats, shares, threshold)
       and any party in 0..votes.size { holds_last_seat(votes, shares, party) }
   }
 
-  if votes.any(count => count > 0) {
-    prove allocation.some_allocation(votes, seats) == outright(shares)
+  if counted.any(count => count > 0) {
+    prove allocation.some_allocation(counted, seats) == outright(shares)
     prove allocation.lowest_seated(votes, outright(shares), votes.size) is some(party)
       and holds_last_seat(votes, shares, party)
   }
-}
-
-proof fn passing_one_passes_all(
-  votes: [Size],
-  shares: [Share],
-  holder: Size,
-  other: Size,
-  party: Size,
-  total: Size,
-) {
-  require shares.size == votes.size, party < votes.size
-  require holds_last_seat(votes, shares, holder), holds_last_seat(votes, shares, other)
-
-  claim (total >= votes[party] + to_pass(votes, shares, holder, party))
-    == (total * shares[other].seats > votes[other] * (shares[party].seats + 1))
 }
 
 // Until the party passes the holder, the seats may stay as they are. After that the holder loses
@@ -60,6 +54,7 @@ proof fn passing_gains_a_seat(
 
   won = outright(shares)
   raised = votes.with_item_at(party, total)
+  prove qualifying(0, raised) == raised
   if passes {
     prove every drawn: List<Size> {
       if is_allocation(raised, seats, drawn) { drawn[party] > won[party] }
@@ -74,29 +69,117 @@ proof fn passing_gains_a_seat(
   }
 }
 
-// `other` is a holder that isn't the party, and may be the same as `holder`.
-proof fn to_pass_is_exact(
-  votes: [Size],
-  seats: Seats,
-  shares: [Share],
-  holder: Size,
-  other: Size,
-  party: Size,
-) {
-  require shares.size == votes.size, party < votes.size <= 1 << 48, other != party
-  require is_allocation(votes, seats, outright(shares))
-  require holds_last_seat(votes, shares, holder), holds_last_seat(votes, shares, other)
+proof fn to_pass_is_exact(votes: [Size], seats: Seats, shares: [Share], holder: Size, party: Size) {
+  require shares.size == votes.size, party < votes.size <= 1 << 48, holder != party
+  require is_settled(votes, seats, shares, 0), holds_last_seat(votes, shares, holder)
 
   spec need = to_pass(votes, shares, holder, party)
-  claim need > 0 by {
-    passing_one_passes_all(votes, shares, holder, holder, party, votes[party])
-  }
+  claim is_need(votes, seats, shares, party, 0, need)
 
-  claim every total: Size {
+  prove qualifying(0, votes) == votes
+  prove need > 0
+  prove every total: Size {
     if total >= votes[party] {
       gains_with(votes, seats, shares, party, total, 0) == (total >= votes[party] + need)
     }
   } by {
-    passing_gains_a_seat(votes, seats, shares, other, party, total)
+    passing_gains_a_seat(votes, seats, shares, holder, party, total)
+  }
+}
+
+// A party gains nothing with the votes that it has, and does gain with more than all that are
+// counted.
+proof fn gain_is_between(
+  votes: [Size],
+  seats: Seats,
+  shares: [Share],
+  holder: Size,
+  party: Size,
+  threshold: Threshold,
+  total: Size,
+) {
+  require shares.size == votes.size, party < votes.size <= 1 << 48, total > votes.sum()
+  require is_settled(votes, seats, shares, threshold)
+  require holds_last_seat(votes, shares, holder), holder != party
+
+  claim not gains_with(votes, seats, shares, party, votes[party], threshold)
+  claim total > votes[party] and gains_with(votes, seats, shares, party, total, threshold)
+
+  prove votes.with_item_at(party, votes[party]) == votes
+
+  won = outright(shares)
+  before = qualifying(threshold, votes)
+  after = qualifying(threshold, votes.with_item_at(party, total))
+  rivals_only_drop_out(votes, party, threshold, votes[party], total)
+  prove after[party] == total
+  prove every drawn: List<Size> {
+    if is_allocation(after, seats, drawn) { drawn[party] > won[party] }
+  } by {
+    if drawn[party] <= won[party] {
+      other = if drawn[holder] < won[holder] {
+        allocation.gainer(won, drawn, holder)
+      } else {
+        holder
+      }
+
+      prove other != party and drawn[other] >= max(won[other], 1)
+      prove votes.with_item_at(party, 0)[other] <= votes.with_item_at(party, 0).sum()
+      prove total > before[party] + before[other]
+      prove total * drawn[other] <= after[other] * (drawn[party] + 1)
+      prove total * drawn[other] <= before[other] * (won[party] + 1)
+      prove before[other] * won[party] <= before[party] * drawn[other]
+    }
+  }
+}
+
+// As a party's total rises, so does its share, and every other party's falls.
+proof fn rivals_only_drop_out(
+  votes: [Size],
+  party: Size,
+  threshold: Threshold,
+  low: Size,
+  high: Size,
+) {
+  require party < votes.size, low <= high
+
+  spec before = qualifying(threshold, votes.with_item_at(party, low))
+  spec after = qualifying(threshold, votes.with_item_at(party, high))
+  claim before[party] == 0 or after[party] == high
+  claim every other in 0..votes.size { other == party or after[other] <= before[other] }
+
+  prove votes.with_item_at(party, high).sum() == votes.with_item_at(party, low).sum() + high - low
+}
+
+proof fn more_votes_keep_a_gain(
+  votes: [Size],
+  seats: Seats,
+  shares: [Share],
+  party: Size,
+  threshold: Threshold,
+  low: Size,
+  high: Size,
+) {
+  require shares.size == votes.size, party < votes.size, 2 <= votes.size <= 1 << 48
+
+  spec has_gained = low < high and gains_with(votes, seats, shares, party, low, threshold)
+  claim if has_gained { gains_with(votes, seats, shares, party, high, threshold) }
+
+  if has_gained {
+    before = qualifying(threshold, votes.with_item_at(party, low))
+    after = qualifying(threshold, votes.with_item_at(party, high))
+    rivals_only_drop_out(votes, party, threshold, low, high)
+    won = allocation.earned_allocation(before, seats, party)
+    prove won[party] > shares[party].seats
+    prove before[party] == low and after[party] == high
+    prove every drawn: List<Size> {
+      if is_allocation(after, seats, drawn) { drawn[party] >= won[party] }
+    } by {
+      if drawn[party] < won[party] {
+        other = allocation.gainer(won, drawn, party)
+        prove high * drawn[other] <= after[other] * (drawn[party] + 1)
+        prove high * drawn[other] <= before[other] * won[party]
+        prove before[other] * won[party] <= low * drawn[other]
+      }
+    }
   }
 }
