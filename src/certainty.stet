@@ -280,6 +280,7 @@ fn is_safe_at_bar(
   claim if result { not is_lost } else { is_lost or not has_room(old rivals, old extra) }
 
   loop {
+    // The lifts so far haven't changed the answer.
     invariant can_crowd_out(target, rivals, seats, extra, bar) == is_lost
     invariant has_room(rivals, extra) or not has_room(old rivals, old extra)
 
@@ -394,6 +395,7 @@ pub fn certain_seats(
 
   var safe: Size = 0, at_most: Size = seats
   while safe < at_most {
+    // The party has at least `safe` seats in every ending.
     invariant every ending: List<Size> {
       every won: List<Size> {
         if is_ending(votes, outstanding, ending)

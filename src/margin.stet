@@ -205,8 +205,10 @@ fn votes_to_gain(
   var too_few = votes[party], enough = Size(votes.sum() + 1)
   proof gain_is_between(votes, seats, shares, holder, party, threshold, enough)
   while too_few + 1 < enough {
-    invariant votes[party] <= too_few < enough
+    // The fewest that gain a seat are more than `too_few`.
     invariant not gains_with(votes, seats, shares, party, too_few, threshold)
+
+    // They're no more than `enough`.
     invariant gains_with(votes, seats, shares, party, enough, threshold)
 
     total = (too_few + enough) / 2

@@ -43,12 +43,10 @@ proof fn unseated_is_defeated(
 
   counted = qualifying(threshold, ending)
   bar = bar_at(threshold, target.votes + ending.without(party).sum())
-  prove bar <= bar_at(threshold, ending.sum())
   prove every at in 0..won.size {
     won[at] == 0 or (ending[at] >= bar and won[at] * target.votes <= ending[at] * target.seat)
   } by {
     prove counted[party] * won[at] <= counted[at] * (won[party] + 1)
-    prove won[at] * target.votes <= counted[at] * target.seat
   }
 
   seats_are_strength(target, bar, ending.without(party), won.without(party))
@@ -75,7 +73,6 @@ proof fn survivor_is_seated(
     }
   } by {
     if won[party] < target.seat {
-      prove is_ending(votes.without(party), outstanding, ending.without(party))
       unseated_is_defeated(target, seats, party, threshold, ending, won)
     }
   }

@@ -94,9 +94,7 @@ proof fn nearest_goes_first(
   claim left >= 0 and can_crowd_out(target, rivals.with_item_at(nearest, bar), seats, left, bar)
 
   lifted = rivals.with_item_at(nearest, bar)
-  if ending[nearest] >= bar {
-    crowds_out_in(target, lifted, seats, left, bar, ending)
-  } else {
+  if ending[nearest] < bar {
     swapped = ending.with_item_at(nearest, ending[other]).with_item_at(other, ending[nearest])
     crowds_out_in(target, lifted, seats, left, bar, swapped)
   }
@@ -135,14 +133,6 @@ proof fn lifting_loses_nothing(
       nearest_goes_first(target, rivals, seats, extra, bar, first, ending, other)
     } else {
       survivor_needs_a_lift(target, rivals, seats, extra, bar, ending)
-    }
-  }
-
-  if next is some(first) {
-    prove every ending: List<Size> {
-      if is_ending(rivals.with_item_at(first, bar), extra - (bar - rivals[first]), ending) {
-        is_ending(rivals, extra, ending)
-      }
     }
   }
 }
@@ -227,11 +217,11 @@ proof fn higher_bar_pays_for_itself(
   raised = kept_over(target, ending, low, bar)
   after = target.votes + raised.sum()
   prove low > 0
+
+  // The total grows by no greater a ratio than the bar, so its share stays within the new bar.
   prove after * low <= before * bar
   prove threshold.units * after * low <= threshold.units * before * bar
   prove threshold.units * before * bar <= 10_000 * low * bar
-  prove threshold.units * after <= 10_000 * bar
-  crowds_out_in(target, rivals, seats, extra, bar, raised)
 }
 
 // An attack that gets over the bar for its greatest turnout also gets over the real one.
@@ -296,11 +286,8 @@ proof fn two_turnouts_are_enough(
   } by {
     own = bar_at(threshold, target.votes + ending.sum())
     prove ending.sum() >= rivals.sum()
-    prove bar_at(threshold, target.votes + rivals.sum()) <= own <= bar
     if own < bar and fewer is some(extra) {
       higher_bar_pays_for_itself(target, rivals, seats, threshold, ending, bar - 1, extra)
-    } else {
-      crowds_out_in(target, rivals, seats, outstanding, bar, ending)
     }
   }
 }

@@ -54,7 +54,6 @@ proof fn passing_gains_a_seat(
 
   won = outright(shares)
   raised = votes.with_item_at(party, total)
-  prove qualifying(0, raised) == raised
   if passes {
     prove every drawn: List<Size> {
       if is_allocation(raised, seats, drawn) { drawn[party] > won[party] }
@@ -76,8 +75,6 @@ proof fn to_pass_is_exact(votes: [Size], seats: Seats, shares: [Share], holder: 
   spec need = to_pass(votes, shares, holder, party)
   claim is_need(votes, seats, shares, party, 0, need)
 
-  prove qualifying(0, votes) == votes
-  prove need > 0
   prove every total: Size {
     if total >= votes[party] {
       gains_with(votes, seats, shares, party, total, 0) == (total >= votes[party] + need)
@@ -104,8 +101,6 @@ proof fn gain_is_between(
 
   claim not gains_with(votes, seats, shares, party, votes[party], threshold)
   claim total > votes[party] and gains_with(votes, seats, shares, party, total, threshold)
-
-  prove votes.with_item_at(party, votes[party]) == votes
 
   won = outright(shares)
   before = qualifying(threshold, votes)
@@ -146,8 +141,6 @@ proof fn rivals_only_drop_out(
   spec after = qualifying(threshold, votes.with_item_at(party, high))
   claim before[party] == 0 or after[party] == high
   claim every other in 0..votes.size { other == party or after[other] <= before[other] }
-
-  prove votes.with_item_at(party, high).sum() == votes.with_item_at(party, low).sum() + high - low
 }
 
 proof fn more_votes_keep_a_gain(
@@ -169,7 +162,6 @@ proof fn more_votes_keep_a_gain(
     after = qualifying(threshold, votes.with_item_at(party, high))
     rivals_only_drop_out(votes, party, threshold, low, high)
     won = allocation.earned_allocation(before, seats, party)
-    prove won[party] > shares[party].seats
     prove before[party] == low and after[party] == high
     prove every drawn: List<Size> {
       if is_allocation(after, seats, drawn) { drawn[party] >= won[party] }
@@ -178,7 +170,6 @@ proof fn more_votes_keep_a_gain(
         other = allocation.gainer(won, drawn, party)
         prove high * drawn[other] <= after[other] * (drawn[party] + 1)
         prove high * drawn[other] <= before[other] * won[party]
-        prove before[other] * won[party] <= low * drawn[other]
       }
     }
   }
