@@ -1,6 +1,6 @@
 # Seats Still in Play
 
-An election desk's table of returns, for the terminal. You type in each precinct's totals as they're phoned in. It flags the unlikely ones, allocates the seats by highest quotient (D'Hondt), and separates the seats that are certain from those still in play.
+An election desk's table of returns, for the terminal. You type in each precinct's totals as they're phoned in. It flags the unlikely ones, allocates the seats by highest quotient (D'Hondt), with a legal threshold if there is one, and separates the seats that are certain from those still in play.
 
 ```
  Riverton council                                             c contest  q quit
@@ -49,27 +49,46 @@ If returns.json is changed while the desk is open, the desk leaves it alone, and
 | `b` | Preview a bulletin, which Enter saves with the date and time |
 | Escape, `q` | Go back, quit |
 
+## A legal threshold
+
+The contest's form ends with Threshold: a percentage from 0 to 50 with at most two decimals, such as `5`, `4.5` or `4,5%`. Blank or 0 means none. You can change it during the count. By hand, write it in returns.json as a plain number, with a point and no %. A bad one is refused when the folder is opened.
+
+    "contest": {"title": "Council", "seats": 21, "parties": ["Red", "Blue"], "threshold": 4.5}
+
+Only a party that has votes, and at least that share of all parties' votes, gets seats. Once there's a vote, the seats panel and the bulletin give each party's share, rounded down, and a mark:
+
+| Mark | The party |
+|-|-|
+| in | reaches the threshold however the count ends |
+| over | reaches it now, but might not |
+| under | doesn't now, but still could |
+| out | can't |
+
+Below them is a line such as "Threshold 5%: 274 votes so far. In doubt: Green and Gold." A challenger's extra votes raise that bar too, so the seat that it would gain may not come from the holder of the last one.
+
 ## What's proved
 
-These hold for every election that the desk accepts. The seat claims are about the spec's own rule, one seat at a time to the highest quotient, with ties broken in any way.
+These hold for every election that the desk accepts, with any threshold or none. The seat claims are about the spec's own rule, one seat at a time to the highest quotient among the parties that reach the threshold, with ties broken in any way.
 
-- **Certain seats.** A party keeps the seats that are called certain, however the outstanding voters split and however ties are broken, and some ending leaves it no more than those. They're never more than its seats now, and equal them once nobody is outstanding. All of that supposes that the filed reports and the list of precincts are right.
-- **Seats now.** Once there's a vote, a party gets the seats that it's given however ties are broken. It's marked as tied just when a tie-break could give it one more, or deny it that one. Every seat is either won outright or left to a tie that has more parties than seats.
+- **Certain seats.** A party keeps the seats that are called certain, however the outstanding voters split or stay home and however ties are broken, and some ending leaves it no more than those. The threshold applies to each ending's own totals. They're never more than its seats now, and equal them once nobody is outstanding. All of that supposes that the filed reports and the list of precincts are right.
+- **Seats now.** A party below the threshold has no seat and no share in a tie. Once any party reaches it, each gets the seats that it's given however ties are broken. It's marked as tied just when a tie-break could give it one more, or deny it that one. Every seat is either won outright or left to a tie that has more parties than seats.
+- **Who gets in.** A party that's in never ends below the threshold, and one that's out never reaches it. One that's over reaches it now and misses it in some ending, and one that's under is the reverse.
 - **The last seat.** Its holders are the parties with the lowest quotient that won a seat. With the margin's extra votes, each challenger, and no other rival, would gain a seat however ties are broken. No rival is sure to with fewer. A tie names just the tied parties, and the seats that are left for them.
 - **Counting.** The totals and the outstanding voters come from each precinct's last report alone, so a correction is never counted twice. No precinct counts more votes than it has registered voters.
 - **Changes.** Filing, withdrawing or verifying a report, adding, editing or removing a precinct, and editing the contest each change that one thing, and leave every other report as it was. The exception is that changing a precinct's number of voters takes "verified" off every report there. The election refuses one only for a bad name, too few parties, too many votes or voters, or a change of columns after a report, and then nothing changes.
 - **Saving.** The one function through which the desk changes an election succeeds only after a durable save of that very election, to the file that's read when its folder is opened, and saves nothing over it. If it fails, the desk's election stays as it was. The desk opens with the election that was loaded, and offers a new one only if the file is missing, never if it can't be read. A bulletin has the text for the standings that it's given, and is only written by a call that refuses to replace a file. Nothing else is saved, and neither is saved before a lock is taken.
-- **Edits from outside.** Each save first reads returns.json, and only replaces it if it's missing or has bytes that the desk knows. The file is loaded only once, which makes just its bytes known. A save makes no others known but the ones that it writes, or tries to.
+- **Edits from outside.** Each save first reads returns.json, and only replaces it if it's missing or has bytes that the desk knows. A bulletin is only written after the same check. The file is loaded only once, which makes just its bytes known. A save makes no others known but the ones that it writes, or tries to.
 - **Retractions.** The desk remembers every seat that it has called certain, and forgets one only at a dismissal, or when parties are added, dropped or moved. The parties that it finds for the warning are just those with fewer certain seats than it remembers.
 
 ## What's only tested
 
-- That the seat which a challenger gains comes from a holder. This, the seats and the certain seats are also compared with a slow model that tries every ending and every tie-break of small elections.
+- That with no threshold, the seat which a challenger gains comes from a holder. This, the seats, the certain seats, the margin and the marks are also compared with a slow model that tries every ending and every tie-break of small elections.
 - The flags, which are rules of thumb that NOTES.md lists. Each limit there is tested from both sides. It's only proved that they're worked out from the current reports.
 - The keys, including which change each one makes, and what the screen and the bulletin say, including that the warning of a retraction is drawn, leaves the table and the margin in sight, and names no party that never had the seat.
+- How a threshold is read from the form or the file, the shares, and the threshold's line, including that it stays in sight at 80 by 24 and hides nothing that matters.
 - That a saved election isn't refused when it's opened again, and that a bulletin gets its date and its name.
 - That a filed report survives a crash or a power cut, that the lock keeps a second desk out, and that a save which fails partway is undone on the disk, or else the desk is told that it may not be.
 - That a change isn't refused after the file is given a new date or deleted, or after a disk fault.
-- Speed. With 100,000 precincts, 40 parties and 1,000 seats, filing a report takes under a second, and the desk uses about 500 MB of memory. With 400 parties, working out the seats takes about 3 seconds.
+- Speed. With 100,000 precincts, 40 parties and 1,000 seats, filing a report takes under a second, with a threshold or without, and the desk uses about 500 MB of memory. With 400 parties, working out the seats takes about 3 seconds.
 
 The proofs don't rule out a panic. Indexes and overflow are checked at run time where they aren't proved, and a saved file is checked when it's opened.
