@@ -89,6 +89,6 @@ These hold for every election that the desk accepts, with any threshold or none.
 - That a saved election isn't refused when it's opened again, and that a bulletin gets its date and its name.
 - That a filed report survives a crash or a power cut, that the lock keeps a second desk out, and that a save which fails partway is undone on the disk, or else the desk is told that it may not be.
 - That a change isn't refused after the file is given a new date or deleted, or after a disk fault.
-- Speed. With 100,000 precincts, 40 parties and 1,000 seats, filing a report takes under a second, with a threshold or without, and the desk uses about 500 MB of memory. With 400 parties, working out the seats takes about 3 seconds.
+- Speed. With 100,000 precincts, 40 parties and 1,000 seats, filing a report takes under a second, with a threshold or without, and the desk uses about 500 MB of memory. With 400 parties, working out the seats takes about 4 seconds, or about 20 if hundreds of them are near a threshold.
 
 The proofs don't rule out a panic. Indexes and overflow are checked at run time where they aren't proved, and a saved file is checked when it's opened.

@@ -226,6 +226,12 @@ fn is_safe(target: Quotient, rivals: [Size], seats: Seats, outstanding: Size) ->
   proof no_gain_is_free(target, rivals, rivals.size, needed - matched, outstanding)
   if matched >= needed { return false }
 
+  // There's nothing to split. The search for a margin asks this many times.
+  if outstanding == 0 {
+    proof matches_are_final(target, rivals, seats)
+    return true
+  }
+
   // The rivals can't do better than they would as one party.
   pooled_price = target.votes_to_match(needed) - rivals.sum()
   prove every ending: List<Size> {

@@ -78,6 +78,24 @@ proof fn survivor_is_seated(
   }
 }
 
+proof fn matches_are_final(target: Quotient, rivals: [Size], seats: Int) {
+  require rivals.sum(rival => target.matched_by(rival)) <= seats - target.seat
+
+  claim survives(target, rivals, seats, 0)
+
+  may_end_now(rivals, 0)
+  prove every ending: List<Size> {
+    every won: List<Size> {
+      if is_attack(target, rivals, ending, won) and ending.sum() <= rivals.sum() {
+        won.sum() <= seats - target.seat
+      }
+    }
+  } by {
+    prove is_ending(rivals, 0, ending)
+    seats_are_strength(target, 0, rivals, won)
+  }
+}
+
 proof fn no_gain_is_free(target: Quotient, rivals: [Size], end: Int, count: Int, price: Int) {
   require 0 <= end <= rivals.size
 
