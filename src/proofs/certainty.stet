@@ -91,7 +91,6 @@ proof fn matches_are_final(target: Quotient, rivals: [Size], seats: Int) {
       }
     }
   } by {
-    prove is_ending(rivals, 0, ending)
     seats_are_strength(target, 0, rivals, won)
   }
 }

@@ -285,7 +285,6 @@ proof fn two_turnouts_are_enough(
     }
   } by {
     own = bar_at(threshold, target.votes + ending.sum())
-    prove ending.sum() >= rivals.sum()
     if own < bar and fewer is some(extra) {
       higher_bar_pays_for_itself(target, rivals, seats, threshold, ending, bar - 1, extra)
     }
