@@ -542,7 +542,7 @@ test "with any parties, a retraction hides neither the margin, what's typed nor 
       :held(margin) => expect screen.contains("with {margin.votes.with_commas()} more vote")
       :tied(_) => expect screen.contains("a tie between")
       :no_votes => expect screen.contains("No votes")
-      :all_below_threshold => expect screen.contains("No party has reached")
+      :all_below_threshold => panic("this election has no threshold")
     }
   }
 }
