@@ -1,7 +1,7 @@
 # Notes
 
 ## Open questions
-None.
+- Should a reload clear the warning that a certain seat was taken back? It was asked to leave the desk as quitting and opening it would, which forgets every call. But the desk hasn't closed, so rule 8 holds: the warning stays, and a seat that the reloaded file takes back is announced too. `d` after `r` gives just what opening would.
 
 ## Rules that must always hold
 1. With any threshold or none, a seat that we call certain is never lost, however the outstanding voters vote and however a tie is broken.
@@ -15,6 +15,9 @@ None.
 9. Editing a precinct's voters leaves no report there verified against the old number.
 10. A party below the threshold has no seat and no share in a tie.
 11. A party marked "in" never ends below the threshold, and one marked "out" never reaches it, however the outstanding voters vote.
+12. A reload writes nothing.
+13. After a reload, the table and the seats come from the saved election alone.
+14. A reload that's refused changes nothing at the desk, and what it refused still isn't saved over.
 
 ## Other rules
 - A contest has at least two parties. Nobody has a seat until a vote is counted.
@@ -39,14 +42,18 @@ None.
 - The checks of shares, repeats and turnout skip samples of under 50 votes or voters.
 - Flags are worked out again after each change, so an early report can be flagged later. Verifying covers only that report, and not the precinct's next.
 - Changing a precinct's number of voters takes "verified" off all of its reports, in the same save. If the last one was verified, the message says that it no longer is. A new name alone, or the same number again, changes no mark. A file that's edited by hand keeps the marks that are written in it.
-- A warning under the title names each party that has fewer certain seats than the most that it has had since the last dismissal, or else since the desk was opened. Only `d`, while browsing the table, dismisses it. Other messages don't replace it, though a dialog may cover it.
-- A renamed party is warned of by its new name. Adding, dropping or moving parties counts as a dismissal. A name that no party had, typed in another's place, is a renaming.
+- A warning under the title names each party that has fewer certain seats than the most that it has had since the last dismissal, or else since the desk was opened. Only `d`, while browsing the table, dismisses it. A reload doesn't, and other messages don't replace it, though a dialog may cover it.
+- A renamed party is warned of by its new name. Adding, dropping or moving parties counts as a dismissal, in the form or in a file that's reloaded. A name that no party had, typed in another's place, is a renaming.
 - At 80 by 24, the warning hides neither the row being typed, the margin, nor a failed save. If it needs more than two rows, it becomes one name, cut to fit, and a count. The panel of seats lists fewer parties to make room.
 - A report can't be withdrawn if the one before it has more votes than the precinct now has voters.
 - Names can't be blank, or repeated in any case. Once a report is filed, parties can be renamed, but not added, dropped or moved.
 - A change that can't be saved isn't made, and what was typed stays on the screen. If the disk fails so that the file may have the change and it can't be put back, the desk is told to try again. A report that's half typed is lost at Ctrl-C.
-- While returns.json has bytes other than those that the desk last read or saved, every change is refused, and so are a new election and a bulletin: "returns.json was changed outside this desk. Quit and open it again." New spacing counts. A new date doesn't, and nor does a failed save of the desk's own.
+- While returns.json has bytes other than those that the desk last opened, reloaded or saved, every change and every bulletin is refused: "returns.json was changed outside this desk. In the table, r reloads it." So is a new election, whose message ends "Quit and open it again." New spacing counts. A new date doesn't, and nor does a failed save of the desk's own.
 - If the file is deleted, or put back as it was, the desk saves as usual. A file that can't be read isn't saved over, and no bulletin is saved beside it.
+- While browsing the table, `r` reads returns.json again without asking, changed or not, and says "Reloaded the election." The title line lists it. In a form or in Find it's a letter, and anywhere else it does nothing.
+- A reload selects the first column of the precinct with the name that was selected, in any case, or else of the first precinct. Part of a name doesn't count.
+- A file that would be refused on opening gets "Not reloaded." and the same reason. A missing one gets "Not reloaded. The saved election is missing."
+- A reload takes no longer than opening the same election.
 - Only one desk can have a folder open at a time.
 - A bulletin is dated in local time, or in UTC if the time zone is unknown, and says which. If saving it fails, it may be in the folder anyway, and the desk is told to try again.
 - A control character in a name is saved in a bulletin as �, and a direction mark is left out.
