@@ -97,14 +97,38 @@ fn App.commit(edit self, changed: Election, message: Str) {
   storage.save_change(@folder, @standings.election, changed, edit @known)
 
   @notice = Notice { text: message }
-  @called = if changed.contest.has_columns_of(@standings.election.contest) {
+  @set_standings(after)
+  @mode = :browsing
+}
+
+// The seats that were called are remembered, so that any which `after` takes back are announced.
+fn App.set_standings(edit self, take after: Standings) {
+  @called = if after.election.contest.has_columns_of(@standings.election.contest) {
     List.filled_by(after.certain.size, party => max(@called[party], after.certain[party]))
   } else {
     after.certain
   }
 
   @standings = Frozen.of(after)
-  @mode = :browsing
+}
+
+pub type Missing {}
+
+pub Missing is Shown {
+  fn text(self) -> Text { "The saved election is missing." }
+}
+
+// Takes the saved election in place of the desk's own. The desk stays open, so unlike opening it
+// again, this doesn't forget the seats that it has called.
+pub fn App.reload(edit self) {
+  // The file's bytes mustn't become known unless they're taken, or they could be saved over.
+  var known = storage.Known.new()
+  saved = storage.load(@folder, edit known) else fail Missing {}
+  @row = if @precinct() is some(selected) { saved.find_precinct(selected.name) else 0 } else { 0 }
+  @column = 0
+  @set_standings(Standings.new(saved))
+  @known = known
+  @notice = Notice { text: "Reloaded the election." }
 }
 
 // A correction starts from the precinct's last report.

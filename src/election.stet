@@ -202,6 +202,12 @@ pub fn Election.set_contest(edit self, take contest: Contest) {
   @contest = contest
 }
 
+// The row of the precinct that has this whole name, in any case.
+pub fn Election.find_precinct(self, name: Str) -> Size? {
+  wanted = unicode.name_key(name)
+  @precincts.find_where(precinct => unicode.name_key(precinct.name) == wanted)
+}
+
 pub fn Election.add_precinct(edit self, name: Str, registered: Size) {
   spec wanted = old @precincts + [Precinct { name, registered }]
   claim succeeds == is_good_roll(wanted)

@@ -7,6 +7,7 @@ import screen_io { ScreenIo }
 import system
 import terminal
 import extra/term_ui as ui
+import ./app
 import ./start
 import ./storage
 
@@ -22,8 +23,9 @@ claim never uses files except [
 claim before storage.save(_, _, _) { io.lock returned _ }
 claim before storage.save_bulletin(_, _, _, _, _) { io.lock returned _ }
 
-// Loading the file a second time would pass an edit from outside as known.
-claim before storage.load(_, _) { storage.load never called }
+// Loading the file makes its bytes known, so only opening the desk, once, and a reload may do it.
+claim before start.open(_) { start.open never called }
+claim never uses storage.load except [start.open, app.App.reload]
 claim never uses storage.read_returns except [storage.load, storage.read_unchanged]
 
 // Tracks an election's returns and seats, and keeps them in FOLDER.

@@ -6,7 +6,7 @@ import server/scenarios {
   HostProcess, becomes_true, read_file, remove_file, run_command, start_command, write_file,
 }
 import ./election { Election }
-import ./samples { county, final, town, verified_village, village }
+import ./samples { county, final, open_race, town, verified_village, village }
 
 // The folder "night" starts with this election, written on one line.
 fn with_election(first: Election, scene: fn()) {
@@ -290,5 +290,44 @@ test "a new election can have a threshold" with scenarios {
     press(desk, "\x7f\r", "Add precincts")
     press(desk, "\x1b", "Threshold 5%.")
     expect Election.from_saved(saved_text()).contest.threshold == 5
+  })
+}
+
+test "a file that wouldn't open isn't reloaded, or saved over, until it's mended" with scenarios {
+  with_election(open_race(), () => {
+    good = saved_text()
+    bad = good.replace("500", "900")
+    reason = "has a precinct with more votes than registered voters"
+    write_file("night/returns.json", bad)
+    expect run_command("night", has_terminal: true).stderr.contains(reason)
+
+    write_file("night/returns.json", good)
+    desk = open_desk()
+    write_file("night/returns.json", bad)
+    press(desk, "r", "Not reloaded.")
+    check_shown(desk, [reason, "North 1,000 final 500 200"])
+    press(desk, "v", "Not changed. {changed_outside}")
+    press(desk, "b\r", "Not saved. {changed_outside}")
+    expect saved_text() == bad
+
+    write_file("night/returns.json", good.replace("500", "600"))
+    press(desk, "\x1br", "Reloaded the election.")
+    check_shown(desk, ["North 1,000 final 600 200"])
+    press(desk, "v", "Marked as verified.")
+  })
+}
+
+test "a missing file isn't reloaded, and the next change saves all that the desk had"
+    with scenarios {
+  with_election(open_race(), () => {
+    desk = open_desk()
+    remove_file("night/returns.json")
+    press(desk, "r", "Not reloaded. The saved election is missing.")
+    check_shown(desk, ["North 1,000 final 500 200", "South 2,000 waiting"])
+    expect read_file("night/returns.json") is none
+
+    press(desk, "\x1b[B900\r700\rf", "Filed South.")
+    expect Election.from_saved(saved_text())
+      == village(2000, [final([500, 200]), final([900, 700])])
   })
 }

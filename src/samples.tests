@@ -42,6 +42,14 @@ pub fn verified_village() -> Election {
   verified
 }
 
+// North is final, but South's 2,000 voters leave no seat certain.
+pub fn open_race() -> Election { village(2000, [final([500, 200])]) }
+
+pub fn with_postal(take election: Election) -> Election {
+  election.add_precinct("Postal", 5000)
+  election
+}
+
 // North is final with these votes, and the outstanding voters are South's.
 pub fn county(
   seats: Seats,

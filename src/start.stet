@@ -19,6 +19,8 @@ pub data Setup {
 pub type Screen = setup(Setup) | desk(App)
 
 pub fn open(folder: Path) -> Screen {
+  claim storage.load.calls.size == 1
+
   // Setting up saves a new election, so it's only offered where there's no file.
   claim if succeeds and result is :setup(_) { storage.load(folder) returned none }
   claim if succeeds and result is :desk(desk) {

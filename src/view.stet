@@ -50,7 +50,7 @@ pub fn show(edit state: App) {
   if state.notice is none { ui.key_help() } else { dialogs.show_notice(state.notice) }
 }
 
-// Two of the keys are listed here, so that the rest fit on one line of 80 columns.
+// Three of the keys are listed here, so that the rest fit on one line of 80 columns.
 fn title_line(state: App) {
   election = state.standings.election
 
@@ -63,7 +63,7 @@ fn title_line(state: App) {
 
   ui.row(padding: (1, 0), () => {
     ui.label(title, style: styles.strong, width: :fill)
-    if state.mode is :browsing { ui.label("c contest  q quit", style: styles.muted) }
+    if state.mode is :browsing { ui.label("r reload  c contest  q quit", style: styles.muted) }
   })
 }
 
@@ -124,6 +124,10 @@ fn browse_keys(edit state: App) {
 
   if ui.is_pressed(:char('b'), help: "bulletin") { state.mode = :previewing }
   if ui.is_pressed(:char('d')) { state.dismiss() }
+  if ui.is_pressed(:char('r')) {
+    state.reload() catch e { state.warn(bulletin.one_line("Not reloaded. {e}")) }
+  }
+
   if ui.is_pressed(:char('q')) { ui.quit() }
 }
 

@@ -1,9 +1,12 @@
 // A Session runs the view with no terminal.
 import io
+import json
 import system { FakeDisk, FakeEnv }
 import extra/tui { Frame }
 import ./election { Contest, Election }
-import ./samples { county, final, partial, reopened, town, verified_village, village }
+import ./samples {
+  county, final, open_race, partial, reopened, town, verified_village, village, with_postal,
+}
 import ./standings { Standings }
 import ./storage
 
@@ -604,4 +607,112 @@ test "the threshold's line hides neither what's typed, the margin, a retraction 
       expect screen.contains("a tie between")
     }
   }
+}
+
+fn edit_outside(edited: Election) { Fs.write_file("returns.json", json.encode(edited)) }
+
+const reloaded = "Reloaded the election."
+
+test "r shows a report that was added to the file, and a second r counts it no more" {
+  var desk = saved_desk(open_race())
+  edit_outside(village(2000, [final([500, 200]), final([1200, 790])]))
+  screen = desk.press(down + "r")
+  expect screen.contains(reloaded) and screen.contains("Total 1,700 990")
+  expect screen.contains("3 of 3 seats certain")
+  expect screen.contains("Red 1,700 2 2") and screen.contains("Blue 990 1 1")
+  expect screen.contains("? South: Turnout is 99%.")
+  expect screen.contains("Last seat: Red. Blue would take it with 711 more votes.")
+  expect desk.press("r") == screen
+}
+
+test "r takes a new contest, whose reports have another column" {
+  var desk = saved_desk(open_race())
+  var edited = county(4, 5, [500, 200, 30], outstanding: 2000)
+  edited.change_precinct(0, "North", 1000)
+  edit_outside(edited)
+  screen = desk.press("r")
+  expect screen.contains("North 1,000 final 500 200 30") and screen.contains("0 of 4 seats certain")
+  expect desk.state.standings.shares.map(share => share.seats) == [3, 1, 0]
+  expect screen.contains("Threshold 5%: 37 votes so far. In doubt: Green.")
+  expect desk.press(down + "900\r700\r").contains("South 2,000 typing 900 700 _")
+  expect desk.press("50\rf").contains("Total 1,400 900 80")
+}
+
+// The village's contest, in waiting precincts with these names.
+fn with_precincts(names: [Str]) -> Election {
+  var election = Election.new(open_race().contest)
+  for name in names { election.add_precinct(name, 400) }
+  election
+}
+
+fn Desk.selection(self) -> (Text, Size)? { ((try @state.precinct()).name, @state.column) }
+
+test "r selects the first column of the precinct with the same name, or else of the first" {
+  var desk = saved_desk(open_race())
+  _ = desk.press(down + right)
+  expect desk.selection() == some(("South", 1))
+
+  steps: List<(List<Str>, Text)> = [
+    (["East", "North", "South"], "South"),
+    (["East", "SOUTH", "North"], "SOUTH"),
+    (["East", "North", "Southside"], "East"),
+  ]
+  for (names, selected) in steps {
+    edit_outside(with_precincts(names))
+    expect desk.press(right + "r").contains(reloaded)
+    expect desk.selection() == some((selected, 0))
+  }
+
+  edit_outside(with_precincts([]))
+  expect desk.press(end + "r").contains("There are no precincts yet.")
+  edit_outside(open_race())
+  expect desk.press("r").contains(reloaded) and desk.selection() == some(("North", 0))
+}
+
+test "r reloads only while browsing the table, where the title line lists it" {
+  var desk = saved_desk(open_race())
+  edit_outside(with_postal(open_race()))
+  expect desk.press(down).contains("Council r reload c contest q quit")
+
+  for (keys, expected) in [
+    ("9r", "South 2,000 typing 9 _"),
+    ("9\r7\rr", "Read back: South"),
+    ("xr", "Remove this precinct?"),
+    ("br", "It's dated when it's saved."),
+    ("cr", "Title Councilr"),
+    ("er", "Name Southr"),
+    ("ar", "Name r"),
+    ("/or", "North has 0 voters outstanding."),
+  ] {
+    screen = desk.press(escape + escape + keys)
+    expect screen.contains(expected) and not screen.contains("r reload")
+    expect desk.state.standings.election == open_race()
+  }
+}
+
+test "a retraction outlasts a reload" {
+  var desk = corrected_desk()
+  screen = desk.press("r")
+  expect screen.contains(reloaded) and screen.contains(retraction("Red"))
+  expect not desk.press("dr").contains("no longer is")
+}
+
+test "a certain seat that a reload takes back is announced until it's certain again" {
+  called = village(50, [final([500, 200])])
+  var desk = saved_desk(called)
+  edit_outside(with_postal(called))
+  expect desk.press("r").contains(retraction("Red and Blue"))
+  edit_outside(called)
+  expect not desk.press("r").contains("no longer is")
+}
+
+test "a name's line breaks don't stretch a refused reload's reason over the table" {
+  var desk = saved_desk(open_race())
+  name = `N` + `\n`.repeat(20)
+  Fs.write_file(
+    "returns.json",
+    json.encode(open_race()).replace("North", name).replace("South", name),
+  )
+  screen = desk.press("r")
+  expect screen.contains("Not reloaded. The name N") and screen.contains("North 1,000 final 500")
 }
