@@ -6,7 +6,7 @@ import server/scenarios {
   HostProcess, becomes_true, read_file, remove_file, run_command, start_command, write_file,
 }
 import ./election { Election }
-import ./samples { county, final, open_race, town, verified_village, village }
+import ./samples { county, final, open_race, town, verified_village, village, with_postal }
 
 // The folder "night" starts with this election, written on one line.
 fn with_election(first: Election, scene: fn()) {
@@ -21,6 +21,9 @@ fn screen(desk: HostProcess) -> Text {
   _ = pane.push(desk.terminal_output().bytes)
   pane.frame(0).text()
 }
+
+// The screen's words without the borders, so that a message reads on where it has wrapped.
+fn unwrapped(desk: HostProcess) -> Text { screen(desk).replace("│", "").words().list().join(" ") }
 
 // Types the keys, and waits for the screen to show the text.
 fn press(desk: HostProcess, keys: Str, expected: Str) {
@@ -181,6 +184,7 @@ test "a new election doesn't erase returns that were copied in meanwhile" with s
     write_file("night/returns.json", example)
     press(desk, "Board\r3\rRed; Blue\r\r", changed_outside)
     expect screen(desk).contains("Board")
+    expect unwrapped(desk).contains("{changed_outside} Quit and open it again.")
     expect saved_text().bytes == example
   })
 }
@@ -199,7 +203,8 @@ test "a file with a new date, or none, is saved, but not one that's cut off" wit
     whole = saved_text()
     half = whole.first_bytes(whole.size / 2)
     write_file("night/returns.json", half)
-    press(desk, "v", "{changed_outside} Quit and open it again.")
+    press(desk, "v", changed_outside)
+    expect unwrapped(desk).contains("{changed_outside} In the table, r reloads it.")
     expect saved_text() == half
   })
 }
@@ -329,5 +334,27 @@ test "a missing file isn't reloaded, and the next change saves all that the desk
     press(desk, "\x1b[B900\r700\rf", "Filed South.")
     expect Election.from_saved(saved_text())
       == village(2000, [final([500, 200]), final([900, 700])])
+  })
+}
+
+test "after an edit from outside, r has changes and bulletins taken again" with scenarios {
+  edited = json.encode(with_postal(open_race()))
+  with_election(open_race(), () => {
+    desk = open_desk()
+    write_file("night/returns.json", edited)
+    press(desk, "\x1b[B900\r700\rf", changed_outside)
+    expect unwrapped(desk).contains("{changed_outside} In the table, r reloads it.")
+
+    press(desk, "\x1b\x1br", "Reloaded the election.")
+    check_shown(desk, ["1 of 3 precincts final", "7,000 voters outstanding", "South has 2,000"])
+    expect saved_text() == edited
+
+    press(desk, "900\r700\rf", "Filed South.")
+    check_shown(desk, ["Total 1,400 900", "5,000 voters outstanding"])
+    press(desk, "b", "Bulletin")
+    expect save_bulletin(desk).contains("5,000 voters outstanding")
+
+    scenarios.power_loss()
+    check_shown(open_desk(), ["Postal 5,000 waiting", "Total 1,400 900"])
   })
 }

@@ -47,7 +47,12 @@ fn Setup.show(edit self) -> App? {
   ui.dialog("setup", "A new election", width: dialogs.width, () => {
     if @form.show() {
       opened = some(@finish()) catch e {
-        @problem = "{e}"
+        // There's no table to reload in yet.
+        @problem = match e {
+          storage.ChangedOutside(refusal) => refusal.with_advice("Quit and open it again.")
+          else => "{e}"
+        }
+
         none
       }
     }

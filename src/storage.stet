@@ -53,10 +53,12 @@ pub fn load(folder: Path, edit known: Known) -> Election? {
 
 pub type ChangedOutside {}
 
+pub fn ChangedOutside.with_advice(self, advice: Str) -> Text {
+  "returns.json was changed outside this desk. {advice}"
+}
+
 pub ChangedOutside is Shown {
-  fn text(self) -> Text {
-    "returns.json was changed outside this desk. Quit and open it again."
-  }
+  fn text(self) -> Text { @with_advice("In the table, r reloads it.") }
 }
 
 // Reads the file again, and fails if it was changed from outside.

@@ -534,7 +534,7 @@ test "with any parties, a retraction hides neither the margin, what's typed nor 
   desk.state.file(level(2, Size(later) + lead) + level(parties - 2, later), is_final: false)
 
   Fs.write_file("returns.json", "theirs")
-  for (keys, expected) in [("v", "Quit and open it again."), ("55", "typing 55")] {
+  for (keys, expected) in [("v", "In the table, r reloads it."), ("55", "typing 55")] {
     screen = desk.press(keys).replace("│ ", "")
     expect screen.contains(expected)
     expect screen.contains("was certain for N")
@@ -592,7 +592,7 @@ test "the threshold's line hides neither what's typed, the margin, a retraction 
   desk.state.file(level(2, each(10, 13)) + level(parties - 2, 10), is_final: false)
 
   Fs.write_file("returns.json", "theirs")
-  for (keys, expected) in [("v", "Quit and open it again."), ("55", "typing 55")] {
+  for (keys, expected) in [("v", "In the table, r reloads it."), ("55", "typing 55")] {
     screen = desk.press(keys).replace("│ ", "")
     expect screen.contains(expected)
     expect screen.contains("no longer is. Press d to dismiss.")
