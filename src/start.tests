@@ -2,7 +2,7 @@ import io
 import json
 import system { FakeDisk }
 import tasks
-import ./samples { final, reopened, village }
+import ./samples { final, open_race, reopened, village, with_postal }
 
 with Fs, Disk, FileInfo, FileControl = FakeDisk.new()
 
@@ -176,4 +176,101 @@ test "a file that's missing for a bulletin, and is then put back, is still the d
   expect desk.press("b\r").contains("Saved bulletin-")
   io.rename("aside.json", "returns.json")
   expect desk.change(0).contains("Added") and desk.is_saved()
+}
+
+fn Desk.app(self) -> App {
+  :desk(state) = @screen else panic("there's an election")
+  state
+}
+
+// Presses r, checks the outcome against opening the folder again, and returns true if it's taken.
+fn Desk.reload(edit self) -> Bool {
+  shown = @press("\x1b\x1b")
+  before = @app()
+  files = copy Fs.files
+  screen = @press("r")
+  expect Fs.files == files
+
+  refusal: Text = {
+    if open(".") is :desk(opened) {
+      expect screen.contains("Reloaded the election.")
+      expect @app().standings == opened.standings
+      return true
+    }
+
+    "The saved election is missing."
+  } catch e {
+    "{e}"
+  }
+
+  expect @app().notice?.text == some("Not reloaded. {refusal}")
+  expect @press("\x1b") == shown and @app().standings == before.standings
+  false
+}
+
+type Turn = change(u8, Faults) | reload | replace(u8) | cut_off(u8) | put_back | delete
+
+fn other_files() -> List<Text> {
+  [
+    json.encode(open_race()),
+    json.encode(with_postal(open_race())),
+    json.encode(Election.new(open_race().contest)),
+    json.encode(open_race()).replace("500", "900"),
+    json.encode(open_race()).replace("South", "north"),
+  ]
+}
+
+test "a reload gives what opening would or changes nothing, and only what it takes is saved over" (
+  turns: List<Turn>,
+) {
+  var desk = Desk.new(true), known = on_disk()
+  for turn in turns + [:reload, :change(0, [])] {
+    before = on_disk()
+    match turn {
+      :change(choice, faults) => {
+        Fs.failing_changes = faults.map(gap => Int(gap))
+        screen = desk.change(choice)
+        Fs.failing_changes = []
+        is_foreign = before is not none and before != known
+        expect screen.contains(changed_outside) == is_foreign
+        if is_foreign { expect on_disk() == before } else { known = on_disk() }
+        if faults.is_empty() and not is_foreign { expect desk.is_saved() }
+      }
+      :reload => if desk.reload() { known = before }
+      :replace(choice) => Fs.write_file("returns.json", other_files()[choice % other_files().size])
+      :cut_off(size) => Fs.write_file("returns.json", (before else []).first_items(size))
+      :put_back => if known is some(bytes) { Fs.write_file("returns.json", bytes) }
+      :delete => io.remove("returns.json")
+    }
+  }
+}
+
+test "a file that can't be read isn't reloaded, and nor is a folder in its place" {
+  var desk = Desk.new(true)
+  Fs.denied = ["returns.json"]
+  expect not desk.reload()
+  Fs.denied = []
+  expect desk.change(0).contains("Added")
+
+  io.remove("returns.json")
+  io.make_folders("returns.json")
+  expect not desk.reload() and desk.change(0).contains(changed_outside)
+}
+
+test "the file that a reload has replaced is someone else's if it comes back" {
+  var desk = Desk.new(true)
+  io.rename("returns.json", "aside.json")
+  io.save("returns.json", json.encode(open_race()))
+  expect desk.reload()
+  io.rename("aside.json", "returns.json")
+  expect desk.change(0).contains(changed_outside)
+}
+
+test "however the disk fails, a reload is taken whole, or the file is still someone else's" {
+  var desk = Desk.new(true)
+  earlier = desk.election()
+  io.save("returns.json", json.encode(open_race()))
+  is_taken = simulate(() => desk.press("r")).contains("Reloaded the election.")
+  expect desk.election() == if is_taken { some(open_race()) } else { earlier }
+  expect desk.change(0).contains(changed_outside) != is_taken
 }

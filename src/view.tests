@@ -451,6 +451,7 @@ type Event =
   | reverse_parties
   | add_or_drop_party
   | dismiss
+  | reload(Row, Bool)
   | other(u8)
 
 const other_keys: List<Text> = [
@@ -486,8 +487,20 @@ fn Event.keys(self, current: Election, fresh: Str) -> List<Text> {
       with_parties(if parties.size == 2 { parties + [copy fresh] } else { copy parties[..2] }),
     ]
     :dismiss => ["d"]
+    :reload(_, _) => ["r"]
     :other(choice) => [other_keys[choice % other_keys.size]]
   }
+}
+
+// The election with one precinct's reports gone, and perhaps its parties' names in reverse.
+fn rewritten(current: Election, row: Size, is_reversed: Bool) -> Election {
+  var edited = copy current
+  for _ in current.precincts[row].reports { edited.withdraw(row) }
+  if not is_reversed { return edited }
+  parties = current.contest.parties
+  Election.from_saved(
+    json.encode(edited).replace(json.encode(parties), json.encode(parties.reversed()))
+  )
 }
 
 type Events = List<(Event, u8)> where it.size <= 30
@@ -501,6 +514,7 @@ test "the screen names just the parties that have had more certain seats since a
   // The last event takes back every seat, so even a short run has to announce some.
   for at, (event, luck) in events + [(:withdraw_all, 0)] {
     before = copy desk.state.standings.election
+    if event is :reload(row, is_reversed) { edit_outside(rewritten(before, row, is_reversed)) }
     Fs.free_bytes = if luck % 8 == 7 { 0 } else { 1_000_000 }
     for keys in event.keys(before, "P{at}x") {
       _ = desk.press(keys)
