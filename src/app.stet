@@ -121,6 +121,24 @@ pub Missing is Shown {
 // Takes the saved election in place of the desk's own. The desk stays open, so unlike opening it
 // again, this doesn't forget the seats that it has called.
 pub fn App.reload(edit self) {
+  claim never uses files except [files.read]
+
+  // It's refused just when opening wouldn't find an election, and then nothing changes, not even
+  // the bytes that may be saved over.
+  claim storage.load.calls.size == 1 and succeeds == (storage.load(@folder) returned some(_))
+  claim if fails { identical(self, old self) }
+
+  // The standings, and the bytes that the desk knows, come from the file alone.
+  claim if succeeds {
+    any storage.load(_, loaded) returned found {
+      found == some(@standings.election) and identical(loaded, @known)
+    }
+  }
+
+  claim if succeeds {
+    any Standings.new returned fresh { identical(fresh, @standings.value) }
+  }
+
   // The file's bytes mustn't become known unless they're taken, or they could be saved over.
   var known = storage.Known.new()
   saved = storage.load(@folder, edit known) else fail Missing {}

@@ -10,6 +10,7 @@ import extra/term_ui as ui
 import ./app
 import ./start
 import ./storage
+import ./view
 
 // Only storage's two saves write a file, and only after the folder has been locked.
 claim never uses files except [
@@ -23,9 +24,10 @@ claim never uses files except [
 claim before storage.save(_, _, _) { io.lock returned _ }
 claim before storage.save_bulletin(_, _, _, _, _) { io.lock returned _ }
 
-// Loading the file makes its bytes known, so only opening the desk, once, and a reload may do it.
+// Loading the file makes its bytes known, so only opening the desk, once, and `r` may do it.
 claim before start.open(_) { start.open never called }
 claim never uses storage.load except [start.open, app.App.reload]
+claim never uses app.App.reload except [view.reload_key]
 claim never uses storage.read_returns except [storage.load, storage.read_unchanged]
 
 // Tracks an election's returns and seats, and keeps them in FOLDER.

@@ -124,11 +124,14 @@ fn browse_keys(edit state: App) {
 
   if ui.is_pressed(:char('b'), help: "bulletin") { state.mode = :previewing }
   if ui.is_pressed(:char('d')) { state.dismiss() }
+  reload_key(edit state)
+  if ui.is_pressed(:char('q')) { ui.quit() }
+}
+
+fn reload_key(edit state: App) {
   if ui.is_pressed(:char('r')) {
     state.reload() catch e { state.warn(bulletin.one_line("Not reloaded. {e}")) }
   }
-
-  if ui.is_pressed(:char('q')) { ui.quit() }
 }
 
 fn digit_keys(edit state: App) {
