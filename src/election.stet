@@ -204,6 +204,8 @@ pub fn Election.set_contest(edit self, take contest: Contest) {
 
 // The row of the precinct that has this whole name, in any case.
 pub fn Election.find_precinct(self, name: Str) -> Size? {
+  // The spelling is seldom new, and working out every name's key is slow.
+  if @precincts.find_where(precinct => precinct.name == name) is some(row) { return row }
   wanted = unicode.name_key(name)
   @precincts.find_where(precinct => unicode.name_key(precinct.name) == wanted)
 }

@@ -79,6 +79,8 @@ fn national_election() {
     ("aPostal\r90000000\r", "others no longer is."),
     ("\x1b", "enter report"),
     ("db\r", "Saved bulletin-"),
+    ("r", "Reloaded the election."),
+    ("\x1b[C", "Postal has 90,000,000 voters"),
   ])
 
   // Most of the parties are near this threshold.
