@@ -23,7 +23,7 @@ pub type Standings {
 }
   claim @certain.size == @election.contest.parties.size
 
-pub fn Standings.new(election: Election) -> Standings {
+pub fn Standings.new(take election: Election) -> Standings {
   claim result.election == election
   claim result.votes == election.totals() and result.outstanding == election.outstanding()
   claim result.shares == allocation.allocate(
@@ -111,6 +111,7 @@ pub fn Standings.new(election: Election) -> Standings {
   }
 
   last_seat = margin.last_seat(votes, seats, shares, threshold)
+  flags = doubts.find_all(election)
   Standings {
     election,
     votes,
@@ -119,7 +120,7 @@ pub fn Standings.new(election: Election) -> Standings {
     certain,
     marks: List.filled_by(votes.size, party => chances.mark(threshold, votes, outstanding, party)),
     last_seat,
-    doubts: doubts.find_all(election),
+    doubts: flags,
   }
 }
 
