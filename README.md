@@ -3,7 +3,7 @@
 An election desk's table of returns, for the terminal. You type in each precinct's totals as they're phoned in. It flags the unlikely ones, allocates the seats by highest quotient (D'Hondt), with a legal threshold if there is one, and separates the seats that are certain from those still in play.
 
 ```
- Riverton council                                             c contest  q quit
+ Riverton council                                   r reload  c contest  q quit
 ╭ 4 of 7 precincts final, 1 partial, 1,445 voters outstanding ─────────────────╮
 │ Precinct        Voters  Report        Labor    Civic    Green  Farmers       │
 │ Old Town         2,400  final           742      431      268       97       │
@@ -33,9 +33,11 @@ enter report  / find  v verify  x withdraw  e edit  a add  b bulletin
     cp -r example tmp/night
     tmp/main tmp/night
 
-Name a new folder to set up an election of your own. Add every precinct before you trust a call, since only the voters in the table count as outstanding. Each change is saved at once to returns.json in that folder, and bulletins go beside it. For a long list of precincts, write that file like the one in example/, while the desk is closed.
+Name a new folder to set up an election of your own. Add every precinct before you trust a call, since only the voters in the table count as outstanding. Each change is saved at once to returns.json in that folder, and bulletins go beside it. For a long list of precincts, write that file like the one in example/, and press `r` if the desk is open.
 
-If returns.json is changed while the desk is open, the desk leaves it alone, and refuses every change and every bulletin until you quit and open it again. It looks just before each save, so an edit made in the very instant of a save, while the new file is being written, can still be lost.
+If returns.json is changed while the desk is open, the desk leaves it alone, and refuses every change and every bulletin until you press `r` in the table to reload it. It looks just before each save, so an edit made in the very instant of a save, while the new file is being written, can still be lost.
+
+A reload writes nothing, and takes the table and the seats from the file alone. If that takes back a certain seat, the desk warns you, as it does after a correction. If the file is missing, or would be refused on opening, the desk says why and keeps all that it had.
 
 | Key | What it does |
 |-|-|
@@ -47,6 +49,7 @@ If returns.json is changed while the desk is open, the desk leaves it alone, and
 | `a`, `e`, `c` | Add precincts, edit one, or edit the contest. Parties have `;` between them, and `\;` is a semicolon in a name |
 | `d` | Dismiss the warning that a certain seat was taken back, which otherwise stays until the seat is certain again |
 | `b` | Preview a bulletin, which Enter saves with the date and time |
+| `r` | Reload the saved election, and stay at the same precinct if it's still there |
 | Escape, `q` | Go back, quit |
 
 ## A legal threshold
@@ -77,18 +80,20 @@ These hold for every election that the desk accepts, with any threshold or none.
 - **Counting.** The totals and the outstanding voters come from each precinct's last report alone, so a correction is never counted twice. No precinct counts more votes than it has registered voters.
 - **Changes.** Filing, withdrawing or verifying a report, adding, editing or removing a precinct, and editing the contest each change that one thing, and leave every other report as it was. The exception is that changing a precinct's number of voters takes "verified" off every report there. The election refuses one only for a bad name, too few parties, too many votes or voters, or a change of columns after a report, and then nothing changes.
 - **Saving.** The one function through which the desk changes an election succeeds only after a durable save of that very election, to the file that's read when its folder is opened, and saves nothing over it. If it fails, the desk's election stays as it was. The desk opens with the election that was loaded, and offers a new one only if the file is missing, never if it can't be read. A bulletin has the text for the standings that it's given, and is only written by a call that refuses to replace a file. Nothing else is saved, and neither is saved before a lock is taken.
-- **Edits from outside.** Each save first reads returns.json, and only replaces it if it's missing or has bytes that the desk knows. A bulletin is only written after the same check. The file is loaded only once, which makes just its bytes known. A save makes no others known but the ones that it writes, or tries to.
-- **Retractions.** The desk remembers every seat that it has called certain, and forgets one only at a dismissal, or when parties are added, dropped or moved. The parties that it finds for the warning are just those with fewer certain seats than it remembers.
+- **Edits from outside.** Each save first reads returns.json, and only replaces it if it's missing or has bytes that the desk knows. A bulletin is only written after the same check. The file is loaded only when the desk opens and by the key for a reload, and loading makes just its bytes known. A save makes no others known but the ones that it writes, or tries to.
+- **Reloading.** A reload writes no file. It's refused just when loading the file, as opening does, fails or finds none, and then the desk stays as it was, including which bytes it may save over. Otherwise the election, its seats and the bytes that the desk knows come from that file alone.
+- **Retractions.** The desk remembers every seat that it has called certain, even across a reload, and forgets one only at a dismissal, or when parties are added, dropped or moved. The parties that it finds for the warning are just those with fewer certain seats than it remembers.
 
 ## What's only tested
 
 - That with no threshold, the seat which a challenger gains comes from a holder. This, the seats, the certain seats, the margin and the marks are also compared with a slow model that tries every ending and every tie-break of small elections.
 - The flags, which are rules of thumb that NOTES.md lists. Each limit there is tested from both sides. It's only proved that they're worked out from the current reports.
 - The keys, including which change each one makes, and what the screen and the bulletin say, including that the warning of a retraction is drawn, leaves the table and the margin in sight, and names no party that never had the seat.
+- Where a reload leaves the selection, and the reason that it gives for a refusal.
 - How a threshold is read from the form or the file, the shares, and the threshold's line, including that it stays in sight at 80 by 24 and hides nothing that matters.
 - That a saved election isn't refused when it's opened again, and that a bulletin gets its date and its name.
 - That a filed report survives a crash or a power cut, that the lock keeps a second desk out, and that a save which fails partway is undone on the disk, or else the desk is told that it may not be.
 - That a change isn't refused after the file is given a new date or deleted, or after a disk fault.
-- Speed. With 100,000 precincts, 40 parties and 1,000 seats, filing a report takes under a second, with a threshold or without, and the desk uses about 500 MB of memory. With 400 parties, working out the seats takes about 4 seconds, or about 20 if hundreds of them are near a threshold.
+- Speed. With 100,000 precincts, 40 parties and 1,000 seats, filing a report takes under a second, with a threshold or without, and the desk uses about 500 MB of memory. Opening that election takes about 0.4 seconds, and so does reloading it. With 400 parties, working out the seats takes about 4 seconds, or about 20 if hundreds of them are near a threshold.
 
 The proofs don't rule out a panic. Indexes and overflow are checked at run time where they aren't proved, and a saved file is checked when it's opened.
