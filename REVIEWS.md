@@ -1,0 +1,44 @@
+# Reviews
+
+## 8 January 2027, at 4dd2ffb (after "Reload without quitting")
+
+Two bugs, both in what the desk shows or says. No wrong seat, wrong total or panic was found.
+
+The cases below start from the ticket's election unless they say otherwise: 3 seats, Red and Blue, North (1,000 voters) final at 500 and 200, and South (2,000) waiting. The terminal is 80 by 24.
+
+### What was tried
+All of it was typed into the built program.
+- 250 random small elections, with ties and thresholds. Each was reloaded, given a report and saved as a bulletin. The seats, ties, certain seats, shares, marks and margin all matched a separate model that tries every ending.
+- About 40 hand-edited files through `r`: cut short, doubled, in other encodings, with misspelled or repeated keys, odd numbers and repeated names. Each was taken rightly or refused.
+- Reloading twice, into an empty table, with keys typed ahead, and from a stale copy or another election. A file or a folder that's deleted, replaced or reached through a link. A second desk.
+- The edges of the flags, pastes, odd names, Find, small screens, time zones, and three bulletins in a second.
+- 100,000 precincts, 1,000 seats, and up to 1,000 parties.
+
+### Bugs
+1. **A tab in a precinct's name hides its flag, and can show a wrong number of votes.** Two cells that are copied from a spreadsheet have a tab between them.
+   - Input: press `a`, paste `7<Tab>Harbor` as the name, give it 1,000 voters, and file it as final at 200 and 500. Then select North. (In returns.json, that name is `"7\tHarbor"`.)
+   - Right: its row reads `final ?`, as it does with the name `7 Harbor`. Its columns look swapped, and SPEC.md says that's flagged. Refusing the name would do too.
+   - Seen: the row is pushed right, and the `?` is gone. With `"7\t2\t1\tHarbor"`, Red's 200 votes read **2000**. The totals and the saved file are right.
+     ```
+     Precinct        Voters  Report         Red    Blue
+     7 Harbor         1,000  final ?        200     500
+     7       Harbor          1,000  final   200     500
+     7       2       1       Harbor         2000    500 ?
+     ```
+2. **If the folder is moved or deleted, the desk blames the disk, and says that a lost report may have been kept.**
+   - Input: with the desk open on `night`, run `mv night night.old`. File South as final at 900 and 700.
+   - Right: either it's saved, as NOTES.md says it is when the file is deleted, or the desk says that the folder is gone and nothing was saved. NOTES.md keeps "try again" for a disk that fails so that the file may have the change.
+   - Seen: "Not filed. The disk is failing, and may have kept this change. Try it again." The disk is sound, no file has the change, and trying again gives the same. Only `mkdir night` lets it be filed, and nothing points to that.
+
+### For the owner to decide
+These follow the ticket or NOTES.md, but could hurt.
+1. **A reload that adds, drops or moves a party takes back certain seats with no warning.** File South as final at 900 and 700, so that Red has 2 certain seats and Blue 1. In the file, add Green, and make North 500, 200, 300 and South 900, 300, 800. After `r`, Blue has no seat, and the desk says only "Reloaded the election." Swapping the names Red and Blue is as silent, and adding a party with no votes clears a warning that's showing. The form refuses these changes once a report is filed, so only the file can make them. Should calls follow a party by its name?
+2. **A reload drops filed reports without saying so.** Open returns.json in an editor, file South at the desk, and then save the editor's older copy with Postal added. The desk points to `r`, which puts South back to waiting. The desk had the only copy of that report. There's a warning only if a certain seat goes with it. Should a reload say which reports it drops?
+3. **Reloading a different election warns about parties that never had a seat.** With all 3 seats certain, copy in an election between Cats and Dogs in which none is. `r` says "A seat that was certain for Cats and Dogs no longer is", since new names count as renamings. This bears on the open question in NOTES.md.
+4. **An edit in the very instant of a save can be lost,** as README.md says. This one wasn't reproduced. A second desk could make that edit: if the folder is replaced by a copy while a desk is open, another desk can open it too. Each did refuse to save over the other's earlier changes.
+
+### Also noticed
+- The first reload of 100,000 precincts and 40 parties took 0.64 s, against 0.55 s to open them (medians of nine, on a noisy machine). NOTES.md says it takes no longer. Later reloads took 0.60 s.
+- 400 parties near a threshold, with 1,000 seats, took 36 s to open, where README.md says about 20.
+- A refused file is hard to mend from its reason. "has a precinct with more votes than registered voters" names no precinct, and a misspelled `"treshold"` gets `"contest.*": isn't known to this version of the program, so a newer one may have saved it`.
+- A named pipe in the place of returns.json leaves `r` waiting, and the desk with it.
