@@ -37,7 +37,7 @@ Name a new folder to set up an election of your own. Add every precinct before y
 
 If returns.json is changed while the desk is open, the desk leaves it alone, and refuses every change and every bulletin until you press `r` in the table to reload it. It looks just before each save, so an edit made in the very instant of a save, while the new file is being written, can still be lost.
 
-A reload writes nothing, and takes the table and the seats from the file alone. If that takes back a certain seat, the desk warns you, as it does after a correction. If the file is missing, or would be refused on opening, the desk says why and keeps all that it had.
+A reload writes nothing, and takes the table and the seats from the file alone, so a filed report that the file lacks is dropped. If that takes back a certain seat, the desk warns you, unless the file also adds, drops or moves a party. If the file is missing, or would be refused on opening, the desk says why and keeps all that it had.
 
 | Key | What it does |
 |-|-|
@@ -73,27 +73,29 @@ Below them is a line such as "Threshold 5%: 274 votes so far. In doubt: Green an
 
 These hold for every election that the desk accepts, with any threshold or none. The seat claims are about the spec's own rule, one seat at a time to the highest quotient among the parties that reach the threshold, with ties broken in any way.
 
-- **Certain seats.** A party keeps the seats that are called certain, however the outstanding voters split or stay home and however ties are broken, and some ending leaves it no more than those. The threshold applies to each ending's own totals. They're never more than its seats now, and equal them once nobody is outstanding. All of that supposes that the filed reports and the list of precincts are right.
+- **Certain seats.** A party keeps the seats that are called certain, however the outstanding voters split or stay home and however ties are broken, and some ending leaves it no more than those. The threshold applies to each ending's own totals. A party's certain seats are never more than its seats now, and equal them once nobody is outstanding. All of that supposes that the filed reports and the list of precincts are right.
 - **Seats now.** A party below the threshold has no seat and no share in a tie. Once any party reaches it, each gets the seats that it's given however ties are broken. It's marked as tied just when a tie-break could give it one more, or deny it that one. Every seat is either won outright or left to a tie that has more parties than seats.
 - **Who gets in.** A party that's in never ends below the threshold, and one that's out never reaches it. One that's over reaches it now and misses it in some ending, and one that's under is the reverse.
-- **The last seat.** Its holders are the parties with the lowest quotient that won a seat. With the margin's extra votes, each challenger, and no other rival, would gain a seat however ties are broken. No rival is sure to with fewer. A tie names just the tied parties, and the seats that are left for them.
+- **The last seat.** Its holders are the parties with the lowest quotient that won a seat. Each challenger would gain a seat with the margin's extra votes, however ties are broken. No other rival is sure to with that many, and none is with fewer. A tie names just the tied parties, and the seats that are left for them.
 - **Counting.** The totals and the outstanding voters come from each precinct's last report alone, so a correction is never counted twice. No precinct counts more votes than it has registered voters.
 - **Changes.** Filing, withdrawing or verifying a report, adding, editing or removing a precinct, and editing the contest each change that one thing, and leave every other report as it was. The exception is that changing a precinct's number of voters takes "verified" off every report there. The election refuses one only for a bad name, too few parties, too many votes or voters, or a change of columns after a report, and then nothing changes.
-- **Saving.** The one function through which the desk changes an election succeeds only after a durable save of that very election, to the file that's read when its folder is opened, and saves nothing over it. If it fails, the desk's election stays as it was. The desk opens with the election that was loaded, and offers a new one only if the file is missing, never if it can't be read. A bulletin has the text for the standings that it's given, and is only written by a call that refuses to replace a file. Nothing else is saved, and neither is saved before a lock is taken.
-- **Edits from outside.** Each save first reads returns.json, and only replaces it if it's missing or has bytes that the desk knows. A bulletin is only written after the same check. The file is loaded only when the desk opens and by the key for a reload, and loading makes just its bytes known. A save makes no others known but the ones that it writes, or tries to.
-- **Reloading.** A reload writes no file. It's refused just when loading the file, as opening does, fails or finds none, and then the desk stays as it was, including which bytes it may save over. Otherwise the election, its seats and the bytes that the desk knows come from that file alone.
-- **Retractions.** The desk remembers every seat that it has called certain, even across a reload, and forgets one only at a dismissal, or when parties are added, dropped or moved. The parties that it finds for the warning are just those with fewer certain seats than it remembers.
+- **Saving.** Saving a change succeeds only once the changed election is durably in returns.json. If it fails, the desk's election stays as it was. Filing a report is proved to use that save, and the other changes are tested to.
+- **Opening.** The desk opens with the election in returns.json. It offers a new one only if the file is missing, never if it can't be read.
+- **Other files.** Only returns.json and bulletins are saved, and neither before a lock is taken. A bulletin never replaces a file.
+- **Edits from outside.** Before each save and each bulletin, the desk reads returns.json. It goes on only if the file is missing, or is just as the desk opened it, reloaded it, saved it or tried to save it. Only a reload makes an open desk accept an edit. An edit that lands between the check and the save can still be lost.
+- **Reloading.** A reload writes no file. It's refused just when the file is missing or would be refused on opening. Then nothing changes at the desk, and a bad file still can't be saved over. Otherwise the election and its seats come from that file alone.
+- **Retractions.** While it's open, the desk remembers the seats that it has called certain, and finds just the parties that now have fewer. It forgets them only at a dismissal, or when parties are added, dropped or moved, even by a reload. Seats are remembered by column, so a party with a new name takes over those of the old one.
 
 ## What's only tested
 
 - That with no threshold, the seat which a challenger gains comes from a holder. This, the seats, the certain seats, the margin and the marks are also compared with a slow model that tries every ending and every tie-break of small elections.
 - The flags, which are rules of thumb that NOTES.md lists. Each limit there is tested from both sides. It's only proved that they're worked out from the current reports.
-- The keys, including which change each one makes, and what the screen and the bulletin say, including that the warning of a retraction is drawn, leaves the table and the margin in sight, and names no party that never had the seat.
+- The keys, including which change each one makes, and what the screen and the bulletin say, including that the warning of a retraction is drawn, leaves the table and the margin in sight, and names no party whose column never had the seat.
 - Where a reload leaves the selection, and the reason that it gives for a refusal.
 - How a threshold is read from the form or the file, the shares, and the threshold's line, including that it stays in sight at 80 by 24 and hides nothing that matters.
-- That a saved election isn't refused when it's opened again, and that a bulletin gets its date and its name.
+- That a saved election isn't refused when it's opened again, and that a bulletin gets the desk's current numbers, its date and its name.
 - That a filed report survives a crash or a power cut, that the lock keeps a second desk out, and that a save which fails partway is undone on the disk, or else the desk is told that it may not be.
-- That a change isn't refused after the file is given a new date or deleted, or after a disk fault.
+- That a change isn't refused after a reload or a disk fault, or after the file is given a new date or deleted.
 - Speed. With 100,000 precincts, 40 parties and 1,000 seats, filing a report takes under a second, with a threshold or without, and the desk uses about 500 MB of memory. Opening that election takes about 0.4 seconds, and so does reloading it. With 400 parties, working out the seats takes about 4 seconds, or about 20 if hundreds of them are near a threshold.
 
 The proofs don't rule out a panic. Indexes and overflow are checked at run time where they aren't proved, and a saved file is checked when it's opened.
