@@ -42,3 +42,39 @@ These follow the ticket or NOTES.md, but could hurt.
 - 400 parties near a threshold, with 1,000 seats, took 36 s to open, where README.md says about 20.
 - A refused file is hard to mend from its reason. "has a precinct with more votes than registered voters" names no precinct, and a misspelled `"treshold"` gets `"contest.*": isn't known to this version of the program, so a newer one may have saved it`.
 - A named pipe in the place of returns.json leaves `r` waiting, and the desk with it.
+
+## 8 January 2027, at ab5543d (a second look at the same code)
+
+One bug, which needs a Turkish name or an odd space. No panic was found, and no seat or total that's wrong for the reports in the table. The two bugs above are still open, and a tab in a party's name shifts the table's heading too.
+
+The cases start from the same election as above, at 80 by 24.
+
+### What was tried
+The last review was mostly of reloads and the arithmetic, so this one is of the keys, the forms and the ways of stopping. All of it was typed into the built program.
+- 100 random nights of 80 changes each, all typed ahead: adding, filing, correcting, going back, verifying, withdrawing, editing and reloading. The saved precincts and reports, and the bulletin's totals and outstanding voters, matched a separate model.
+- 120,000 random keys while the terminal was resized, from 1 by 1 to 200 by 60, and totals up to the largest that's allowed. Nothing panicked, and every election opened again.
+- 160 random screens with long party names, ties, thresholds, retractions and refused saves. The margin, the threshold's line, the row being typed and a refused save stayed in sight.
+- Ctrl-C just after `f`, Ctrl-Z, a closed terminal, and four signals. No filed report was lost, and the folder opened again. Also a save that the disk refuses, odd folder names, and piping the program into itself.
+- Names in Turkish, German and Japanese, and with line breaks, escapes and odd spaces.
+- 120 random elections of up to 60 parties and 1,000 seats. The slowest opened in 0.5 s.
+
+### Bugs
+1. **A repeated name is taken if it's in Turkish capitals, so one precinct is counted twice.** Find doesn't see the first one either, which leads the reporter to add it.
+   - Input: the precincts are `Kadıköy` (1,000 voters), final at 500 and 200, `İzmir` (2,000) and `Denizli` (500). A correction comes in. Find `KADIKÖY`, and when that fails, add it with 1,000 voters and file it as final at 510 and 200.
+   - Right: Find goes to Kadıköy, and adding it is refused, as `NORTH` is beside `North`. NOTES.md says that names can't be "repeated in any case", and that no vote is counted twice. The totals would be 510 and 200, with no seat certain.
+   - Seen: "No precinct has that in its name.", and then the name is taken. The totals are **1,010 and 400**, Red has a certain seat, and neither row is flagged. Find doesn't match `izmir` to İzmir either.
+   - The same happens if `Old Town` is pasted with a no-break space, as from a web page. The table then has two rows that both read `Old Town`, and counts both. Two spaces between the words are also a new name.
+
+### For the owner to decide
+1. **Discarding a report leaves the selection in its column, so typing it again starts at the wrong party.** Make North 500 and 400, and South partial at 400 and 300. In South, type `650`, Enter, `70`, and Escape. Start again with `650`, Enter, `600`, Enter, `f`. The 650 goes to Blue, the read-back opens and ignores the 600, and South is filed as **400 and 650**. Blue has 2 certain seats where Red should, and the only flag is on North. The screen shows all of this, but someone who's typing from a call may not look. Filing goes back to the first column. Should Escape?
+2. **A report that's flagged later is flagged out of sight.** With 30 wards, file Ward 1 as 200 and 500, and then Wards 28 to 30 as about 500 and 200. Ward 1 now looks swapped, but nothing on the screen says so until you scroll to it or preview a bulletin. It counts toward certain seats meanwhile. Should the desk show how many reports are flagged, or have a key for the next one?
+3. **The gap in the instant of a save is real,** which the last review didn't reproduce.
+   - With a desk open on `night`, run `mv night old; cp -r old night`, and open a second desk there. File a different precinct at each, with both `f` keys sent together. Both say "Filed", and the file has only one of the reports. That happened 20 times out of 20.
+   - With 100,000 precincts and 40 parties, the instant lasted 0.13 s. A precinct that was added from outside in that time was lost, with no warning.
+4. **If returns.json is deleted, `q` loses the whole election without asking.** The desk has the only copy, and even after `r` has said that the file is missing, it quits as usual. A bulletin is saved in that state too, and doesn't bring the file back. Only a change does. Should quitting save it, or warn?
+5. **Parties can change places unnoticed if both are also renamed.** In the contest's form, `Blue Party; Red Party` is taken for `Red; Blue`, and Red's 500 votes go to Blue Party. NOTES.md calls that a renaming. Should the form read back which old name each new one replaces?
+
+### Also noticed
+- One very long party name breaks every row of the read-back and of the bulletin's preview. With a name of 93 letters, the other parties' totals each fall on the line below their names.
+- If returns.json is a link to a file in another folder, the desk says "access is denied", and on opening also tells the reporter to edit package.stet.
+- Escape in Find leaves the selection on the last partial match, and not where it was.
