@@ -14,6 +14,7 @@ with Env = FakeEnv.new(), Fs, Disk, FileInfo, FileControl = FakeDisk.new()
 
 const down = "\x1b[B"
 const right = "\x1b[C"
+const left = "\x1b[D"
 const page_down = "\x1b[6~"
 const escape = "\x1b"
 const end = "\x1b[F"
@@ -93,6 +94,23 @@ test "a correction starts from the earlier numbers, and replaces them" {
   screen = desk.press(right + "175\r\r")
   expect screen.contains("Blue 175 replaces 170") and screen.contains("report that was final")
   expect desk.press("f").contains("Total 680 365 170")
+}
+
+test "a discarded report is typed again from the cell where it began" {
+  var desk = Desk.new(village(2000, [final([500, 400]), partial([400, 300])]))
+  screen = desk.press("{down}650\r70{escape}650\r600\rf")
+  expect screen.contains("South 2,000 final 650 600") and screen.contains("Total 1,150 1,000")
+  expect desk.state.standings.certain == [2, 1]
+
+  _ = desk.press("{right}7{left}{escape}")
+  expect desk.selection() == some(("South", 1))
+}
+
+test "Escape from the read-back goes back to typing, in the last cell" {
+  var desk = Desk.new(open_race())
+  expect desk.press("{down}650\r70\r{escape}600").contains("South 2,000 typing 650 600")
+  _ = desk.press(escape)
+  expect desk.selection() == some(("South", 0))
 }
 
 test "a likely swap is pointed out before filing, and one key mends it" {
