@@ -458,6 +458,26 @@ test "whatever is typed, the screen's election is the one on the disk" (
   }
 }
 
+// None of these files a report, though Enter may read one back.
+const drafting: List<Text> = ["7", "9999", "\r", "\r\r\r", "\t", "\x7f", left, right, down, "s"]
+
+type Draft { moves: List<Bool>, is_begun_by_enter: Bool, choices: List<u8> }
+
+test "whatever was typed, a discarded report leaves the desk as it found it" (drafts: List<Draft>) {
+  var desk = Desk.new(two_in())
+  for draft in drafts {
+    before = desk.press(draft.moves.map(is_down => if is_down { down } else { right }).join(""))
+    selected = desk.selection()
+    _ = desk.press(if draft.is_begun_by_enter { "\r" } else { "1" })
+    for choice in draft.choices {
+      _ = desk.press(drafting[choice % drafting.size])
+      if choice % 3 == 0 and desk.state.mode is :reviewing(_) { _ = desk.press(escape) }
+    }
+
+    expect desk.press(escape + escape) == before and desk.selection() == selected
+  }
+}
+
 type Row = Size where it < 4
 type Share = Size where it <= 3
 
