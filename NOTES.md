@@ -33,6 +33,7 @@
 - A seat that could end in a tie isn't certain. Equal quotients aren't a tie if there's a seat for each.
 - A report needs a total for every party, since a blank isn't 0. One with more votes than registered voters is refused, so edit the precinct first if its roll has grown.
 - In a total, a paste, a comma, a point, a sign or a space is ignored, so 1.250 is 1250.
+- Discarding a report returns the selection to the cell where it was begun. Escape from the read-back goes back to typing, in the last cell.
 - Find goes to the precinct with that very name, or else the first whose name contains it.
 - Two columns are flagged as swapped if:
   - one party leads the other by half again and by 20 votes, the other precincts together have the reverse, and swapping would at least halve the distance from their shares; or

@@ -35,6 +35,8 @@ pub type App {
   pub readonly called: List<Size>,
   pub row: Size = 0,
   pub column: Size = 0,
+  // The column in which the report that's being typed was begun.
+  starting_column: Size = 0,
   pub mode: Mode = :browsing,
   pub notice: Notice? = none,
 }
@@ -151,6 +153,7 @@ pub fn App.reload(edit self) {
 
 // A correction starts from the precinct's last report.
 pub fn App.start_typing(edit self) {
+  @starting_column = @column
   @mode = :typing(
     if @report() is some(report) {
       Entry.from_votes(report.votes)
@@ -158,6 +161,11 @@ pub fn App.start_typing(edit self) {
       Entry.blank(@standings.votes.size)
     }
   )
+}
+
+pub fn App.discard(edit self) {
+  @column = @starting_column
+  @mode = :browsing
 }
 
 pub fn App.type_digit(edit self, digit: Size) {

@@ -148,7 +148,7 @@ fn typing_keys(edit state: App, typed: Entry) {
   if ui.is_pressed(:left) { state.move(0, -1) }
   if ui.is_pressed(:right) { state.move(0, 1) }
   if ui.is_pressed(:backspace, help: "erase") { state.erase_digit() }
-  if ui.is_pressed(:escape, help: "discard") { state.mode = :browsing }
+  if ui.is_pressed(:escape, help: "discard") { state.discard() }
 }
 
 // Enter is refused while nothing matches, or the next report would go into the wrong row.
