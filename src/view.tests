@@ -768,3 +768,44 @@ test "a name's line breaks don't stretch a refused reload's reason over the tabl
   screen = desk.press("r")
   expect screen.contains("Not reloaded. The name N") and screen.contains("North 1,000 final 500")
 }
+
+// Kadıköy is final, and İzmir and Old Town are waiting.
+fn turkish_desk() -> Desk {
+  var start = Election.new(open_race().contest)
+  start.add_precinct("Kadıköy", 1000)
+  start.add_precinct("İzmir", 2000)
+  start.add_precinct("Old Town", 500)
+  start.file(0, final([500, 200]))
+  saved_desk(start)
+}
+
+test "Find takes any i for another, and any white space for a space" {
+  var desk = turkish_desk()
+  for (query, name) in [("izmir", "İzmir"), ("KADIKÖY", "Kadıköy"), ("old  town", "Old Town")] {
+    _ = desk.press("/{query}\r")
+    expect desk.selection() == some((name, 0)) and desk.state.mode is :browsing
+  }
+}
+
+// Keys that paste this text, so that a tab in it doesn't go to the next field.
+fn pasted(text: Str) -> Text { "\x1b[200~{text}\x1b[201~" }
+
+test "a precinct isn't taken again with another i, or other white space" {
+  var desk = turkish_desk()
+  before = copy desk.state.standings.election
+  expect desk.press("aKADIKÖY\r1000\r").contains("The name KADIKÖY is used twice.")
+  for name in ["Old\u{a0}Town", "Old\tTown", "Old  Town"] {
+    expect desk.press("{escape}a{pasted(name)}\r500\r").contains("Town is used twice.")
+  }
+
+  expect desk.press("{escape}{down}e\x15Kadiköy\r\r").contains("The name Kadiköy is used twice.")
+  expect desk.state.standings.election == before
+  expect desk.press("{escape}aKadıkoy\r1000\r").contains("Added Kadıkoy.")
+}
+
+test "a saved election that spells one name in two ways isn't reloaded" {
+  var desk = turkish_desk()
+  edited = json.encode(with_postal(desk.state.standings.election)).replace("Postal", "IZMIR")
+  Fs.write_file("returns.json", edited)
+  expect desk.press("r").contains("Not reloaded. The name IZMIR is used twice.")
+}
