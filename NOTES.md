@@ -18,6 +18,7 @@
 12. A reload writes nothing.
 13. After a reload, the table and the seats come from the saved election alone.
 14. A reload that's refused changes nothing at the desk, and what it refused still isn't saved over.
+15. No two precincts, or parties, have the same name.
 
 ## Other rules
 - A contest has at least two parties. Nobody has a seat until a vote is counted.
@@ -47,12 +48,13 @@
 - A renamed party is warned of by its new name. Adding, dropping or moving parties counts as a dismissal, in the form or in a file that's reloaded. A name that no party had, typed in another's place, is a renaming.
 - At 80 by 24, the warning hides neither the row being typed, the margin, nor a failed save. If it needs more than two rows, it becomes one name, cut to fit, and a count. The panel of seats lists fewer parties to make room.
 - A report can't be withdrawn if the one before it has more votes than the precinct now has voters.
-- Names can't be blank, or repeated in any case. Once a report is filed, parties can be renamed, but not added, dropped or moved.
+- Wherever names are compared or searched, case and white space at either end are ignored, I, ı, İ and i are one letter, and any run of white space is one space. Other accents tell names apart. A saved election with a repeated name is refused.
+- Names can't be blank. Once a report is filed, parties can be renamed, but not added, dropped or moved.
 - A change that can't be saved isn't made, and what was typed stays on the screen. If the disk fails so that the file may have the change and it can't be put back, the desk is told to try again. A report that's half typed is lost at Ctrl-C.
 - While returns.json has bytes other than those that the desk last opened, reloaded or saved, every change and every bulletin is refused: "returns.json was changed outside this desk. In the table, r reloads it." So is a new election, whose message ends "Quit and open it again." New spacing counts. A new date doesn't, and nor does a failed save of the desk's own.
 - If the file is deleted, or put back as it was, the desk saves as usual. A file that can't be read isn't saved over, and no bulletin is saved beside it.
 - While browsing the table, `r` reads returns.json again without asking, changed or not, and says "Reloaded the election." The title line lists it. In a form or in Find it's a letter, and anywhere else it does nothing.
-- A reload selects the first column of the precinct with the name that was selected, in any case, or else of the first precinct. Part of a name doesn't count.
+- A reload selects the first column of the precinct with the name that was selected, or else of the first precinct. Part of a name doesn't count.
 - A file that would be refused on opening gets "Not reloaded." and the same reason. A missing one gets "Not reloaded. The saved election is missing."
 - A reload takes no longer than opening the same election.
 - Only one desk can have a folder open at a time.

@@ -39,6 +39,8 @@ If returns.json is changed while the desk is open, the desk leaves it alone, and
 
 A reload writes nothing, and takes the table and the seats from the file alone, so a filed report that the file lacks is dropped. If that takes back a certain seat, the desk warns you, unless the file also adds, drops or moves a party. If the file is missing, or would be refused on opening, the desk says why and keeps all that it had.
 
+Names are the same if they differ only in case, in white space between words, or in I, ı, İ and i. So two real names that differ only by ı and i need telling apart in some other way, such as a number, and a saved election that has both is refused until one is changed.
+
 | Key | What it does |
 |-|-|
 | Arrows, Page Up, Page Down, Home, End | Move around the table |

@@ -6,6 +6,7 @@ import ./doubts { Doubt }
 import ./election { Election, Precinct, Report }
 import ./entry { Entry }
 import ./forms { ContestForm, PrecinctForm }
+import ./naming
 import ./standings { Standings }
 import ./storage
 
@@ -78,8 +79,8 @@ pub fn App.move(edit self, rows: Int, columns: Int) {
 // Selects the precinct with this name, or else the first that has it as part of its name. Returns
 // false if there's none.
 pub fn App.find(edit self, query: Str) -> Bool {
-  wanted = unicode.name_key(query)
-  names = @standings.election.precincts.map(precinct => unicode.name_key(precinct.name))
+  wanted = naming.key(query)
+  names = @standings.election.precincts.map(precinct => naming.key(precinct.name))
   found = names.find(wanted) else names.find_where(name => name.contains(wanted))
   @row = found else return false
   @column = 0

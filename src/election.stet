@@ -1,7 +1,7 @@
 // The contest, its precincts and the reports that have been filed for them.
 import json { Json }
-import unicode
 import ./allocation { Seats }
+import ./naming
 import ./threshold { Threshold }
 
 pub data Contest { title: Text, seats: Seats, parties: List<Text>, threshold: Threshold = 0 }
@@ -72,11 +72,11 @@ pub Refusal is Shown {
   }
 }
 
-// Says that no name is blank, and that none is repeated, even in another case.
+// Says that no name is blank, and that none is repeated, even in another spelling.
 spec fn are_good_names(names: [Text]) -> Bool {
   every at, name in names {
-    not unicode.name_key(name).is_empty()
-      and every earlier in 0..at { unicode.name_key(names[earlier]) != unicode.name_key(name) }
+    not naming.key(name).is_empty()
+      and every earlier in 0..at { naming.key(names[earlier]) != naming.key(name) }
   }
 }
 
@@ -95,10 +95,10 @@ fn check_names(names: [Text]) {
   var seen = Set<Text>()
   for at, name in names {
     invariant every known: Text {
-      seen.has(known) == any earlier in 0..at { unicode.name_key(names[earlier]) == known }
+      seen.has(known) == any earlier in 0..at { naming.key(names[earlier]) == known }
     }
 
-    key = unicode.name_key(name)
+    key = naming.key(name)
     if key.is_empty() { fail Refusal.blank_name }
     if not seen.add(key) { fail Refusal.repeated_name(name) }
   }
@@ -154,8 +154,8 @@ pub fn Election.from_saved(saved: [u8]) -> Election {
 // Says that there are as many columns as before, and that each has its old name or a new one.
 spec fn keeps_columns(before: [Text], after: [Text]) -> Bool {
   after.size == before.size and every column, name in after {
-    unicode.name_key(name) == unicode.name_key(before[column])
-      or every earlier in before { unicode.name_key(name) != unicode.name_key(earlier) }
+    naming.key(name) == naming.key(before[column])
+      or every earlier in before { naming.key(name) != naming.key(earlier) }
   }
 }
 
@@ -165,9 +165,9 @@ pub fn Contest.has_columns_of(self, before: Contest) -> Bool {
   claim if are_good_names(before.parties) and keeps_columns(before.parties, @parties) { result }
 
   if @parties.size != before.parties.size { return false }
-  keys = before.parties.map(name => unicode.name_key(name))
+  keys = before.parties.map(name => naming.key(name))
   for column, name in @parties {
-    if keys.find(unicode.name_key(name)) is some(was) and was != column { return false }
+    if keys.find(naming.key(name)) is some(was) and was != column { return false }
   }
 
   true
@@ -202,12 +202,12 @@ pub fn Election.set_contest(edit self, take contest: Contest) {
   @contest = contest
 }
 
-// The row of the precinct that has this whole name, in any case.
+// The row of the precinct that has this whole name, in any spelling.
 pub fn Election.find_precinct(self, name: Str) -> Size? {
   // The spelling is seldom new, and working out every name's key is slow.
   if @precincts.find_where(precinct => precinct.name == name) is some(row) { return row }
-  wanted = unicode.name_key(name)
-  @precincts.find_where(precinct => unicode.name_key(precinct.name) == wanted)
+  wanted = naming.key(name)
+  @precincts.find_where(precinct => naming.key(precinct.name) == wanted)
 }
 
 pub fn Election.add_precinct(edit self, name: Str, registered: Size) {

@@ -6,8 +6,10 @@ import io
 import screen_io { ScreenIo }
 import system
 import terminal
+import unicode
 import extra/term_ui as ui
 import ./app
+import ./naming
 import ./start
 import ./storage
 import ./view
@@ -29,6 +31,9 @@ claim before start.open(_) { start.open never called }
 claim never uses storage.load except [start.open, app.App.reload]
 claim never uses app.App.reload except [view.reload_key]
 claim never uses storage.read_returns except [storage.load, storage.read_unchanged]
+
+// Unicode's own key tells ı from I, and one space from two, so no name is compared by it alone.
+claim never uses unicode.name_key except [naming.key]
 
 // Tracks an election's returns and seats, and keeps them in FOLDER.
 data Options { folder: cli.File }

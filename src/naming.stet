@@ -1,0 +1,26 @@
+// How the names of precincts and parties are compared.
+import unicode
+
+const dot_above: Char = '\u{307}'
+
+// Two names are the same if their keys are. A key ignores case, and white space at either end. It
+// has one letter for I, ı, İ and i, and one space for any run of white space. Other accents count.
+pub fn key(name: Str) -> Text {
+  folded = unicode.words(unicode.name_key(name)).join(" ")
+  if folded.is_ascii() { folded } else { with_plain_i(folded) }
+}
+
+// İ folds to an i and a dot above, and an accent below may come between the two.
+fn with_plain_i(folded: Str) -> Text {
+  var plain = "", is_on_i = false
+  for char in unicode.nfd(folded).replace("ı", "i").chars {
+    if unicode.category(char) is not :nonspacing_mark { is_on_i = char == 'i' }
+    if not (is_on_i and char == dot_above) { plain.push_char(char) }
+  }
+
+  // Composed again, an ö doesn't contain an o.
+  unicode.nfc(plain)
+}
+
+expect key(each("Kadıköy", "KADIKÖY", "KADİKO\u{308}Y", " kadiköy\u{a0}")) == "kadiköy"
+expect key("Old \t\u{a0}Town") == "old town"
