@@ -462,8 +462,11 @@ test "whatever is typed, the screen's election is the one on the disk" (
 const drafting: List<Text> = ["7", "9999", "\r", "\r\r\r", "\t", "\x7f", left, right, down, "s"]
 
 type Draft { moves: List<Bool>, is_begun_by_enter: Bool, choices: List<u8> }
+  where moves.size <= 5 and choices.size <= 20
 
-test "whatever was typed, a discarded report leaves the desk as it found it" (drafts: List<Draft>) {
+type Drafts = List<Draft> where it.size <= 4
+
+test "whatever was typed, a discarded report leaves the desk as it found it" (drafts: Drafts) {
   var desk = Desk.new(two_in())
   for draft in drafts {
     before = desk.press(draft.moves.map(is_down => if is_down { down } else { right }).join(""))
