@@ -812,3 +812,47 @@ test "a saved election that spells one name in two ways isn't reloaded" {
   Fs.write_file("returns.json", edited)
   expect desk.press("r").contains("Not reloaded. The name IZMIR is used twice.")
 }
+
+fn question(names: Str) -> Text { "Reload, and drop a report for {names}?" }
+
+test "r asks before it drops a filed report, and none of its keys writes anything" {
+  older = village(20_000, [final([500, 200])])
+  var desk = saved_desk(older)
+  _ = desk.press("{down}900\r700\rp")
+  edit_outside(with_postal(older))
+  files = copy Fs.files
+
+  before = desk.press(right)
+  expect desk.press("r").contains(question("South"))
+  expect desk.press(each(escape, "n")) == before and desk.selection() == some(("South", 1))
+  expect before.contains("South 20,000 partial 900 700") and not before.contains("Postal")
+  expect desk.press("v").contains("Not changed. returns.json was changed outside this desk.")
+
+  screen = desk.press("ry")
+  expect screen.contains("South 20,000 waiting") and screen.contains("Postal 5,000 waiting")
+  expect screen.contains("25,000 voters outstanding") and screen.contains(reloaded)
+  expect Fs.files == files
+}
+
+// The village's contest, in precincts that each have so many reports, with these votes for Red.
+fn with_reports(precincts: [(Str, Size)], red: Size = 100) -> Election {
+  var election = with_precincts(precincts.map(((name, _)) => name))
+  for row, (_, reports) in precincts {
+    for _ in 0..reports { election.file(row, partial([red, 50])) }
+  }
+
+  election
+}
+
+test "r matches precincts by name, and a yes is only for the election that was asked about" {
+  var desk = saved_desk(with_reports([("North", 1), ("South", 1), ("East", 1)]))
+  edit_outside(with_reports([("North", 1), ("SOUTH", 1), ("East", 1)], red: 120))
+  expect desk.press("r").contains(reloaded)
+
+  edit_outside(with_reports([]))
+  expect desk.press("r").contains(question("North and 2 more"))
+  two_left = with_reports([("North", 1), ("SOUTH", 1)], red: 120)
+  edit_outside(two_left)
+  expect desk.press("y").contains(question("East"))
+  expect desk.press("y").contains(reloaded) and desk.state.standings.election == two_left
+}
