@@ -856,3 +856,93 @@ test "r matches precincts by name, and a yes is only for the election that was a
   expect desk.press("y").contains(question("East"))
   expect desk.press("y").contains(reloaded) and desk.state.standings.election == two_left
 }
+
+const wards: List<[Str; 2]> = [["Işık", "IŞIK"], ["Old Town", "old  town"], ["East", "EAST"]]
+
+type Ward = Size where it < 3
+type Reports = Size where it <= 2
+
+type Turn =
+  | file(Ward)
+  | rewrite(List<(Ward, Bool, Reports)>)
+  | respace
+  | spoil
+  | delete
+  | reload
+  | say_yes
+  | say_no
+
+type Turns = List<Turn> where it.size <= 30
+
+// The wards in the order that they're first listed, each in one of its spellings.
+fn with_wards(listed: [(Ward, Bool, Reports)]) -> Election {
+  var precincts = Map<Ward, (Str, Size)>()
+  for (ward, is_respelled, reports) in listed {
+    precincts[ward] = (wards[ward][if is_respelled { 1 } else { 0 }], reports)
+  }
+
+  with_reports(precincts.values())
+}
+
+// The names of the precincts that have more reports in `before` than in `after`.
+fn short_of_reports(before: Election, after: Election) -> List<Text> {
+  before.precincts.filter_map(had => {
+    spellings = wards.first_where(ward => ward.has(had.name)) else panic("it's one of the wards")
+    kept = after.precincts.filter(now => spellings.has(now.name)).sum(now => now.reports.size)
+    if kept < had.reports.size { had.name } else { none }
+  })
+}
+
+test "a reload drops a report only after a yes to that very file, and otherwise doesn't ask" (
+  turns: Turns,
+) {
+  var desk = saved_desk(with_wards([(0, false, 1), (1, false, 2), (2, false, 0)]))
+  var asked_about: List<u8>? = none
+  for turn in turns + [:reload, :say_yes] {
+    before = copy desk.state.standings.election
+    files = copy Fs.files
+    on_disk = files.get("returns.json") else []
+    match turn {
+      :file(row) => if asked_about is none {
+        _ = desk.press("{to_row(row)}9\r9\rp{escape}{escape}")
+      }
+      :rewrite(listed) => edit_outside(with_wards(listed))
+      :respace => Fs.write_file("returns.json", on_disk + [' '])
+      :spoil => Fs.write_file("returns.json", "theirs")
+      :delete => io.remove("returns.json")
+      :say_no => {
+        expect not desk.press(escape).contains("Reload, and")
+        expect desk.state.standings.election == before and Fs.files == files
+        asked_about = none
+      }
+      :reload | :say_yes => {
+        screen = desk.press(if turn is :reload { "r" } else { "y" })
+        after = desk.state.standings.election
+        expect Fs.files == files
+
+        // Only y answers the question, and only r begins a reload.
+        if (turn is :say_yes) != (asked_about is not none) {
+          expect after == before
+          continue
+        }
+
+        is_agreed = asked_about.take() == some(on_disk)
+        saved = Election.from_saved(on_disk) catch _ {
+          expect after == before and screen.contains("Not reloaded.")
+          expect not screen.contains("Reload, and")
+          continue
+        }
+
+        short = short_of_reports(before, saved)
+        if short.is_empty() or is_agreed {
+          expect after == saved and screen.contains(reloaded) and not screen.contains("Reload, and")
+        } else {
+          first = short[0].replace("  ", " ")
+          more = if short.size > 1 { " and {short.size - 1} more" } else { "" }
+          expect after == before and screen.contains(question(first + more))
+          asked_about = on_disk
+        }
+      }
+    }
+  }
+}
