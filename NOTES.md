@@ -19,6 +19,7 @@
 13. After a reload, the table and the seats come from the saved election alone.
 14. A reload that's refused changes nothing at the desk, and what it refused still isn't saved over.
 15. No two precincts, or parties, have the same name.
+16. A reload never leaves a precinct with fewer reports, unless the reporter said yes to that saved election.
 
 ## Other rules
 - A contest has at least two parties. Nobody has a seat until a vote is counted.
@@ -53,7 +54,8 @@
 - A change that can't be saved isn't made, and what was typed stays on the screen. If the disk fails so that the file may have the change and it can't be put back, the desk is told to try again. A report that's half typed is lost at Ctrl-C.
 - While returns.json has bytes other than those that the desk last opened, reloaded or saved, every change and every bulletin is refused: "returns.json was changed outside this desk. In the table, r reloads it." So is a new election, whose message ends "Quit and open it again." New spacing counts. A new date doesn't, and nor does a failed save of the desk's own.
 - If the file is deleted, or put back as it was, the desk saves as usual. A file that can't be read isn't saved over, and no bulletin is saved beside it.
-- While browsing the table, `r` reads returns.json again without asking, changed or not, and says "Reloaded the election." The title line lists it. In a form or in Find it's a letter, and anywhere else it does nothing.
+- While browsing the table, `r` reads returns.json again, changed or not, and says "Reloaded the election." The title line lists it. In a form or in Find it's a letter, and anywhere else it does nothing.
+- A reload asks only if it would leave a precinct with fewer reports: "Reload, and drop a report for South?" With several, it names the first in the desk's table, "and 2 more". Precincts are matched by name, and one that's gone has no reports. `y` goes ahead, and Escape or `n` changes nothing. If the file's bytes have changed since the question, even in their spacing, `y` acts as a fresh `r`.
 - A reload selects the first column of the precinct with the name that was selected, or else of the first precinct. Part of a name doesn't count.
 - A file that would be refused on opening gets "Not reloaded." and the same reason. A missing one gets "Not reloaded. The saved election is missing."
 - A reload takes no longer than opening the same election.

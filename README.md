@@ -37,7 +37,7 @@ Name a new folder to set up an election of your own. Add every precinct before y
 
 If returns.json is changed while the desk is open, the desk leaves it alone, and refuses every change and every bulletin until you press `r` in the table to reload it. It looks just before each save, so an edit made in the very instant of a save, while the new file is being written, can still be lost.
 
-A reload writes nothing, and takes the table and the seats from the file alone, so a filed report that the file lacks is dropped. If that takes back a certain seat, the desk warns you, unless the file also adds, drops or moves a party. If the file is missing, or would be refused on opening, the desk says why and keeps all that it had.
+A reload writes nothing, and takes the table and the seats from the file alone, so it asks first if that would leave a precinct with fewer reports. It only counts them, and doesn't ask about a report whose numbers were changed. If it takes back a certain seat, the desk warns you, unless the file also adds, drops or moves a party. If the file is missing, or would be refused on opening, the desk says why and keeps all that it had.
 
 Names are the same if they differ only in case, in white space between words, or in I, ı, İ and i. So two real names that differ only by ı and i need telling apart in some other way, such as a number, and a saved election that has both is refused until one is changed.
 
@@ -51,7 +51,7 @@ Names are the same if they differ only in case, in white space between words, or
 | `a`, `e`, `c` | Add precincts, edit one, or edit the contest. Parties have `;` between them, and `\;` is a semicolon in a name |
 | `d` | Dismiss the warning that a certain seat was taken back, which otherwise stays until the seat is certain again |
 | `b` | Preview a bulletin, which Enter saves with the date and time |
-| `r` | Reload the saved election, and stay at the same precinct if it's still there |
+| `r` | Reload the saved election, and stay at the same precinct if it's still there. If that would drop a report, `y` goes ahead |
 | Escape, `q` | Go back, quit |
 
 ## A legal threshold

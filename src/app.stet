@@ -13,11 +13,16 @@ import ./storage
 // A report that's read back before it's filed, and the doubts that there would be about it.
 pub data Review { votes: List<Size>, if_final: List<Doubt>, if_partial: List<Doubt> }
 
+// A reload that waits for a yes, since it would drop a report in `first`, and in `others` more
+// precincts. `file` has the bytes that the reporter is asked about.
+pub data Question { first: Text, others: Size, file: storage.Known }
+
 pub type Mode =
   | browsing
   | typing(Entry)
   | reviewing(Review)
   | removing
+  | confirming_reload(Question)
   | finding(Text)
   | previewing
   | contest_form(ContestForm)
@@ -122,8 +127,9 @@ pub Missing is Shown {
 }
 
 // Takes the saved election in place of the desk's own. The desk stays open, so unlike opening it
-// again, this doesn't forget the seats that it has called.
-pub fn App.reload(edit self) {
+// again, this doesn't forget the seats that it has called. If that would drop a report, it only
+// asks, unless the file is still the one that was `agreed` to.
+pub fn App.reload(edit self, agreed: storage.Known? = none) {
   claim never uses files except [files.read]
 
   // It's refused just when opening wouldn't find an election, and then nothing changes, not even
@@ -131,24 +137,48 @@ pub fn App.reload(edit self) {
   claim storage.load.calls.size == 1 and succeeds == (storage.load(@folder) returned some(_))
   claim if fails { identical(self, old self) }
 
-  // The standings, and the bytes that the desk knows, come from the file alone.
-  claim if succeeds {
+  // No precinct is left with fewer reports, unless the file that was taken is the agreed one.
+  claim (old @standings.election).loses_no_report(@standings.election) or agreed == some(@known)
+
+  // It asks only about a file that would drop one and isn't agreed to, and that changes nothing
+  // else.
+  claim if succeeds and @mode is :confirming_reload(asked) {
+    identical(self, App { ..old self, mode: @mode })
+      and any storage.load(_, loaded) returned found {
+        identical(loaded, asked.file)
+          and agreed != some(loaded)
+          and found is some(saved)
+          and not @standings.election.loses_no_report(saved)
+      }
+  }
+
+  // Otherwise the standings, and the bytes that the desk knows, come from the file alone.
+  claim if succeeds and @mode is not :confirming_reload(_) {
     any storage.load(_, loaded) returned found {
       found == some(@standings.election) and identical(loaded, @known)
     }
   }
 
-  claim if succeeds {
+  claim if succeeds and @mode is not :confirming_reload(_) {
     any Standings.new returned fresh { identical(fresh, @standings.value) }
   }
 
   // The file's bytes mustn't become known unless they're taken, or they could be saved over.
   var known = storage.Known.new()
   saved = storage.load(@folder, edit known) else fail Missing {}
+  if agreed != some(known) {
+    losing = @standings.election.losing_reports(saved)
+    if losing.first() is some(first) {
+      @mode = :confirming_reload(Question { first, others: losing.size - 1, file: known })
+      return
+    }
+  }
+
   @row = if @precinct() is some(selected) { saved.find_precinct(selected.name) else 0 } else { 0 }
   @column = 0
   @set_standings(Standings.new(saved))
   @known = known
+  @mode = :browsing
   @notice = Notice { text: "Reloaded the election." }
 }
 

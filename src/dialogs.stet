@@ -1,7 +1,7 @@
 // The dialogs that open over the desk.
 import unicode
 import extra/term_ui as ui
-import ./app { App, Notice, Review }
+import ./app { App, Notice, Question, Review }
 import ./bulletin
 import ./election { Precinct }
 import ./entry { Entry }
@@ -85,6 +85,24 @@ pub fn confirm_removal(edit state: App) {
 
     if ui.is_pressed(:escape, help: "no") or ui.is_pressed(:char('n')) { state.mode = :browsing }
     show_notice(state.notice)
+    ui.key_help()
+  })
+}
+
+// This is what r does, and what y does when it has asked about the file that's `agreed` to.
+pub fn reload(edit state: App, agreed: storage.Known? = none) {
+  state.reload(agreed) catch e {
+    state.mode = :browsing
+    state.warn(bulletin.one_line("Not reloaded. {e}"))
+  }
+}
+
+pub fn confirm_reload(edit state: App, asked: Question) {
+  more = if asked.others > 0 { " and {asked.others.with_commas()} more" } else { "" }
+  ui.dialog("reload", "The saved election", width: width, () => {
+    ui.text(bulletin.one_line("Reload, and drop a report for {asked.first}{more}?"))
+    if ui.is_pressed(:char('y'), help: "yes") { reload(edit state, agreed: asked.file) }
+    if ui.is_pressed(:escape, help: "no") or ui.is_pressed(:char('n')) { state.mode = :browsing }
     ui.key_help()
   })
 }

@@ -210,6 +210,35 @@ pub fn Election.find_precinct(self, name: Str) -> Size? {
   @precincts.find_where(precinct => naming.key(precinct.name) == wanted)
 }
 
+// Says that each precinct with any reports is in `later` under the same name, with at least as
+// many.
+pub spec fn Election.loses_no_report(self, later: Election) -> Bool {
+  every had in @precincts {
+    had.reports.is_empty() or any kept in later.precincts {
+      naming.key(kept.name) == naming.key(had.name) and kept.reports.size >= had.reports.size
+    }
+  }
+}
+
+// The names of the precincts that have fewer reports in `later`, or have some and aren't in it.
+pub fn Election.losing_reports(self, later: Election) -> List<Text> {
+  claim if result.is_empty() { @loses_no_report(later) }
+  claim if is_good_roll(later.precincts) and @loses_no_report(later) { result.is_empty() }
+
+  // Here too, the spelling settles most of them.
+  by_spelling = Map.of(later.precincts, precinct => (precinct.name, precinct.reports.size))
+  unsettled = @precincts.filter_map(precinct => {
+    had = precinct.reports.size
+    if (by_spelling.get(precinct.name) else 0) < had { (precinct.name, had) } else { none }
+  })
+
+  if unsettled.is_empty() { return [] }
+  by_key = Map.of(later.precincts, precinct => (naming.key(precinct.name), precinct.reports.size))
+  unsettled
+    .filter(((name, had)) => (by_key.get(naming.key(name)) else 0) < had)
+    .map(((name, _)) => name)
+}
+
 pub fn Election.add_precinct(edit self, name: Str, registered: Size) {
   spec wanted = old @precincts + [Precinct { name, registered }]
   claim succeeds == is_good_roll(wanted)

@@ -9,6 +9,7 @@ import terminal
 import unicode
 import extra/term_ui as ui
 import ./app
+import ./dialogs
 import ./naming
 import ./start
 import ./storage
@@ -26,10 +27,11 @@ claim never uses files except [
 claim before storage.save(_, _, _) { io.lock returned _ }
 claim before storage.save_bulletin(_, _, _, _, _) { io.lock returned _ }
 
-// Loading the file makes its bytes known, so only opening the desk, once, and `r` may do it.
+// Loading the file makes its bytes known, so only opening the desk, once, and `r` with its question
+// may do it.
 claim before start.open(_) { start.open never called }
 claim never uses storage.load except [start.open, app.App.reload]
-claim never uses app.App.reload except [view.reload_key]
+claim never uses app.App.reload except [view.reload_key, dialogs.confirm_reload]
 claim never uses storage.read_returns except [storage.load, storage.read_unchanged]
 
 // Unicode's own key tells ı from I, and one space from two, so no name is compared by it alone.

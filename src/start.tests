@@ -183,12 +183,14 @@ fn Desk.app(self) -> App {
   state
 }
 
-// Presses r, checks the outcome against opening the folder again, and returns true if it's taken.
+// Presses r, and y if that asks. Checks the outcome against opening the folder again, and returns
+// true if it's taken.
 fn Desk.reload(edit self) -> Bool {
   shown = @press("\x1b\x1b")
   before = @app()
   files = copy Fs.files
-  screen = @press("r")
+  var screen = @press("r")
+  if screen.contains("Reload, and drop a report") { screen = @press("y") }
   expect Fs.files == files
 
   refusal: Text = {

@@ -42,6 +42,7 @@ pub fn show(edit state: App) {
     :finding(query) => find_line(edit state, query)
     :reviewing(pending) => return dialogs.review(edit state, pending)
     :removing => return dialogs.confirm_removal(edit state)
+    :confirming_reload(asked) => return dialogs.confirm_reload(edit state, asked)
     :previewing => return dialogs.preview(edit state)
     :contest_form(form) => return dialogs.contest_form(edit state, form)
     :precinct_form(form) => return dialogs.precinct_form(edit state, form)
@@ -129,9 +130,7 @@ fn browse_keys(edit state: App) {
 }
 
 fn reload_key(edit state: App) {
-  if ui.is_pressed(:char('r')) {
-    state.reload() catch e { state.warn(bulletin.one_line("Not reloaded. {e}")) }
-  }
+  if ui.is_pressed(:char('r')) { dialogs.reload(edit state) }
 }
 
 fn digit_keys(edit state: App) {

@@ -714,7 +714,8 @@ test "r selects the first column of the precinct with the same name, or else of 
   ]
   for (names, selected) in steps {
     edit_outside(with_precincts(names))
-    expect desk.press(right + "r").contains(reloaded)
+    keys = if desk.state.standings.votes.sum() > 0 { "ry" } else { "r" }  // North's report goes.
+    expect desk.press(right + keys).contains(reloaded)
     expect desk.selection() == some((selected, 0))
   }
 
