@@ -947,3 +947,55 @@ test "a reload drops a report only after a yes to that very file, and otherwise 
     }
   }
 }
+
+// North is final with these parties' votes, and South's 50 voters are waiting.
+fn north_with(parties: [(Str, Size)]) -> Election {
+  names = parties.map(((name, _)) => copy name)
+  var election = Election.new(Contest { ..open_race().contest, parties: names })
+  election.add_precinct("North", 1000)
+  election.add_precinct("South", 50)
+  election.file(0, final(parties.map(((_, votes)) => votes)))
+  election
+}
+
+// Reloads the edited election, and returns the names in the warning, if there is one.
+fn Desk.warned_after(edit self, edited: Election) -> Text? {
+  edit_outside(edited)
+  screen = @press("r")
+  expect screen.contains(reloaded)
+  (try screen.cut_text("A seat that was certain for ").1).cut_text(" no longer is.").0
+}
+
+fn called_desk() -> Desk { saved_desk(north_with([("Red", 500), ("Blue", 200)])) }
+
+test "a reload that adds a party announces the seats that it takes back" {
+  var desk = called_desk()
+  warned = desk.warned_after(north_with([("Red", 500), ("Blue", 200), ("Green", 290)]))
+  expect warned == some("Red and Blue") and desk.state.standings.certain == [1, 0, 1]
+}
+
+test "a party's calls follow its name to another column" {
+  var desk = called_desk()
+  expect desk.warned_after(north_with([("Blue", 500), ("Red", 200)])) == some("Red")
+  expect desk.state.standings.certain == [2, 1]
+
+  desk = called_desk()
+  expect desk.warned_after(north_with([("Blue", 200), ("Red", 500)])) is none
+}
+
+test "adding a party doesn't dismiss a warning" {
+  var desk = called_desk()
+  two = north_with([("Red", 500), ("Blue", 200)])
+  three = north_with([("Red", 500), ("Blue", 200), ("Green", 0)])
+  expect desk.warned_after(with_postal(two)) == some("Red and Blue")
+  expect desk.warned_after(with_postal(three)) == some("Red and Blue")
+  expect not desk.press("d").contains("no longer is")
+}
+
+test "a party that's dropped is warned of until it's back with its seat" {
+  three = north_with([("Red", 500), ("Blue", 200), ("Green", 290)])
+  var desk = saved_desk(three)
+  expect desk.warned_after(north_with([("Red", 500), ("Blue", 200)])) == some("Green")
+  expect desk.state.standings.certain == [2, 1]
+  expect desk.warned_after(three) == some("Red and Blue")
+}
