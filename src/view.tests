@@ -154,15 +154,19 @@ test "a party that regains its seats drops out of the retraction" {
   expect desk.press(down).contains(retraction("Blue"))
 }
 
-test "a retraction follows a renamed party, and ends if parties are added, dropped or moved" {
+test "a retraction follows a renamed party, and stays if parties are added, dropped or moved" {
   var desk = corrected_desk()
   expect desk.press("c\r\r\x15Rose; Blue\r\r").contains(retraction("Rose"))
   expect desk.press("xyxy").contains(retraction("Rose and Blue"))
   expect desk.press("c\r\r\x15ROSE; Navy\r\r").contains(retraction("ROSE and Navy"))
 
-  parties = each("Rose; Navy; Green", "Navy; Rose", "Navy; Green")
+  (parties, warned) = each(
+    ("Rose; Navy; Green", "Rose and Navy"),
+    ("Navy; Rose", "Navy and Rose"),
+    ("Navy; Green", "Navy and ROSE"),
+  )
   screen = desk.press("c\r\r\x15{parties}\r\r")
-  expect screen.contains("Changed the contest.") and not screen.contains("no longer is")
+  expect screen.contains("Changed the contest.") and screen.contains(retraction(warned))
 }
 
 test "a name's line breaks don't stretch the retraction over the table" {
@@ -528,7 +532,7 @@ fn Event.keys(self, current: Election, fresh: Str) -> List<Text> {
       with_parties(if parties.size == 2 { parties + [copy fresh] } else { copy parties[..2] }),
     ]
     :dismiss => ["d"]
-    :reload(_, _) => ["r"]
+    :reload(_, _) => ["ry"]
     :other(choice) => [other_keys[choice % other_keys.size]]
   }
 }
@@ -544,35 +548,126 @@ fn rewritten(current: Election, row: Size, is_reversed: Bool) -> Election {
   )
 }
 
+// The most certain seats that each party has had, by its name.
+type History { most: Map<Text, Size> = Map() }
+
+fn History.record(edit self, now: Standings) {
+  for party, name in now.election.contest.parties {
+    @most[name] = max(@most.get(name) else 0, now.certain[party])
+  }
+}
+
+fn History.rename(edit self, from: Str, to: Str) {
+  if @most.swap_remove(from) is some(seats) { @most[to] = seats }
+}
+
+// Checks that the screen warns of just the parties that have fewer now. One that's gone has none.
+fn History.check(self, now: Standings, screen: Str) {
+  fallen = @most.keys().filter(name => {
+    certain = now.election.contest.parties.find(name).map(party => now.certain[party])
+    (certain else 0) < (@most.get(name) else 0)
+  })
+
+  warning = screen.cut_text("was certain for ").1.map(rest => rest.cut_text(" no longer").0)
+  warned = (warning else "").replace(" and ", " ").replace(",", "").words().map(name => copy name)
+  expect warned.sorted() == fallen.sorted()
+}
+
 type Events = List<(Event, u8)> where it.size <= 30
 
 test "the screen names just the parties that have had more certain seats since a dismissal" (
   events: Events,
 ) {
   var desk = Desk.new(town(List.filled(3, final([400, 300, 200]))))
-  var history: List<List<Size>> = [desk.state.standings.certain]
+  var history = History {}
+  history.record(desk.state.standings)
 
   // The last event takes back every seat, so even a short run has to announce some.
   for at, (event, luck) in events + [(:withdraw_all, 0)] {
     before = copy desk.state.standings.election
     if event is :reload(row, is_reversed) { edit_outside(rewritten(before, row, is_reversed)) }
     Fs.free_bytes = if luck % 8 == 7 { 0 } else { 1_000_000 }
+    if event is :dismiss { history = History {} }
     for keys in event.keys(before, "P{at}x") {
       _ = desk.press(keys)
-      history.push(desk.state.standings.certain)
+      now = desk.state.standings
+      if event is :rename_party {
+        history.rename(before.contest.parties[0], now.election.contest.parties[0])
+      }
+
+      history.record(now)
     }
 
-    now = desk.state.standings
-    parties = now.election.contest.parties
-    is_rearranged = event is not :rename_party and parties != before.contest.parties
-    if event is :dismiss or is_rearranged { history = [now.certain] }
-
     screen = desk.press(escape + escape)
-    warning = screen.cut_text("was certain for").1.map(rest => rest.cut_text("no longer").0)
-    fallen =
-      List.filled_by(parties.size, party => history.any(had => had[party] > now.certain[party]))
-    expect (warning is not none) == fallen.has(true)
-    for party, name in parties { expect (warning else "").contains(name) == fallen[party] }
+    history.check(desk.state.standings, screen)
+  }
+}
+
+type Votes = Size where it <= 200
+
+// What someone does to the list of parties in the file. A u8 picks a column.
+type PartyEdit =
+  | add(u8, Votes)
+  | drop(u8)
+  | bring_back(u8, Votes)
+  | swap(u8, u8)
+  | swap_names(u8, u8)
+  | rename(u8)
+  | rename_and_add(u8, Votes)
+  | respell_and_reverse
+  | recount(u8, Votes)
+  | dismiss
+
+type PartyEdits = List<PartyEdit> where it.size <= 12
+
+test "whatever a reload does to the parties, each is warned of while it has fewer certain seats" (
+  edits: PartyEdits,
+) {
+  var parties: List<(Text, Size)> = [("Red", 200), ("Blue", 190), ("Lime", 180)]
+  var dropped = List<Text>(), history = History {}
+  var desk = saved_desk(north_with(parties.map(((name, votes)) => (name[..], votes))))
+  history.record(desk.state.standings)
+  for at, change in edits {
+    count = parties.size
+    has_room = count < 5
+    match change {
+      :add(to, votes) => if has_room { parties.insert(to % (count + 1), ("A{at}i", votes)) }
+      :drop(column) => if count > 2 { dropped.push(parties.remove(column % count).0) }
+      :bring_back(to, votes) => if has_room and dropped.pop() is some(name) {
+        parties.insert(to % (count + 1), (name, votes))
+      }
+      :swap(a, b) => parties.swap(a % count, b % count)
+      :swap_names(a, b) => {
+        (first, second) = (copy parties[a % count].0, copy parties[b % count].0)
+        parties[a % count].0 = second
+        parties[b % count].0 = first
+      }
+      :rename(column) | :rename_and_add(column, _) => {
+        history.rename(parties[column % count].0, "R{at}i")
+        parties[column % count].0 = "R{at}i"
+        if change is :rename_and_add(_, votes) and has_room { parties.push(("A{at}i", votes)) }
+      }
+      :respell_and_reverse => {
+        parties.reverse()
+        for edit party in parties {
+          respelled = party.0.replace("i", "İ")
+          history.rename(party.0, respelled)
+          party.0 = respelled
+        }
+      }
+      :recount(column, votes) => parties[column % count].1 = votes
+      :dismiss => {
+        _ = desk.press("d")
+        history = History {}
+        history.record(desk.state.standings)
+      }
+    }
+
+    edit_outside(north_with(parties.map(((name, votes)) => (name[..], votes))))
+    screen = desk.press("r")
+    expect screen.contains(reloaded)
+    history.record(desk.state.standings)
+    history.check(desk.state.standings, screen)
   }
 }
 
