@@ -1,7 +1,7 @@
 # Notes
 
 ## Open questions
-- Should a reload clear the warning that a certain seat was taken back? It was asked to leave the desk as quitting and opening it would, which forgets every call. But the desk hasn't closed, so rule 8 holds: the warning stays, and a seat that the reloaded file takes back is announced too. `d` after `r` gives just what opening would.
+- Is a name new if its party was dropped earlier? If the warning still names that party, we say no: it gets its own calls back, and a party whose column it takes is warned of as gone, so that neither loss is hidden. Any other dropped name counts as new. And a renaming is one change, so a party that's added later in a dropped one's column doesn't take over its calls.
 
 ## Rules that must always hold
 1. With any threshold or none, a seat that we call certain is never lost, however the outstanding voters vote and however a tie is broken.
@@ -11,7 +11,7 @@
 5. No precinct counts more votes than it has registered voters.
 6. A report that the screen shows as filed is on the disk, and a saved bulletin is never overwritten.
 7. The desk never saves over a change that was already made to its file from outside.
-8. A certain seat that's taken back stays announced until it's dismissed, it's certain again, or the desk closes.
+8. A certain seat that's taken back stays announced until it's dismissed, it's certain again, or the desk closes, whatever happens to the list of parties.
 9. Editing a precinct's voters leaves no report there verified against the old number.
 10. A party below the threshold has no seat and no share in a tie.
 11. A party marked "in" never ends below the threshold, and one marked "out" never reaches it, however the outstanding voters vote.
@@ -46,7 +46,7 @@
 - Flags are worked out again after each change, so an early report can be flagged later. Verifying covers only that report, and not the precinct's next.
 - Changing a precinct's number of voters takes "verified" off all of its reports, in the same save. If the last one was verified, the message says that it no longer is. A new name alone, or the same number again, changes no mark. A file that's edited by hand keeps the marks that are written in it.
 - A warning under the title names each party that has fewer certain seats than the most that it has had since the last dismissal, or else since the desk was opened. Only `d`, while browsing the table, dismisses it. A reload doesn't, and other messages don't replace it, though a dialog may cover it.
-- A renamed party is warned of by its new name. Adding, dropping or moving parties counts as a dismissal, in the form or in a file that's reloaded. A name that no party had, typed in another's place, is a renaming.
+- A party's calls follow its name to any column, in the form or in a reload. A new name in the column of a name that's gone is a renaming, and that party is warned of by its new name. Any other party that's gone has no certain seats, and is warned of by its last name, after those that are still there.
 - At 80 by 24, the warning hides neither the row being typed, the margin, nor a failed save. If it needs more than two rows, it becomes one name, cut to fit, and a count. The panel of seats lists fewer parties to make room.
 - A report can't be withdrawn if the one before it has more votes than the precinct now has voters.
 - Wherever names are compared or searched, case and white space at either end are ignored, I, ı, İ and i are one letter, and any run of white space is one space. Other accents tell names apart. A saved election with a repeated name is refused.

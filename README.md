@@ -37,7 +37,9 @@ Name a new folder to set up an election of your own. Add every precinct before y
 
 If returns.json is changed while the desk is open, the desk leaves it alone, and refuses every change and every bulletin until you press `r` in the table to reload it. It looks just before each save, so an edit made in the very instant of a save, while the new file is being written, can still be lost.
 
-A reload writes nothing, and takes the table and the seats from the file alone, so it asks first if that would leave a precinct with fewer reports. It only counts them, and doesn't ask about a report whose numbers were changed. If it takes back a certain seat, the desk warns you, unless the file also adds, drops or moves a party. If the file is missing, or would be refused on opening, the desk says why and keeps all that it had.
+A reload writes nothing, and takes the table and the seats from the file alone, so it asks first if that would leave a precinct with fewer reports. It only counts them, and doesn't ask about a report whose numbers were changed. If it takes back a certain seat, the desk warns you. If the file is missing, or would be refused on opening, the desk says why and keeps all that it had.
+
+A party's calls follow its name when parties are added, dropped or moved, and a dropped party is warned of if it had a certain seat. But a new name in the column of a name that's gone is taken for a renaming, even if it's another party, and takes over the old one's calls.
 
 Names are the same if they differ only in case, in white space between words, or in I, ı, İ and i. So two real names that differ only by ı and i need telling apart in some other way, such as a number, and a saved election that has both is refused until one is changed.
 
@@ -86,13 +88,13 @@ These hold for every election that the desk accepts, with any threshold or none.
 - **Other files.** Only returns.json and bulletins are saved, and neither before a lock is taken. A bulletin never replaces a file.
 - **Edits from outside.** Before each save and each bulletin, the desk reads returns.json. It goes on only if the file is missing, or is just as the desk opened it, reloaded it, saved it or tried to save it. Only a reload makes an open desk accept an edit. An edit that lands between the check and the save can still be lost.
 - **Reloading.** A reload writes no file. It's refused just when the file is missing or would be refused on opening. Then nothing changes at the desk, and a bad file still can't be saved over. Otherwise the election and its seats come from that file alone.
-- **Retractions.** While it's open, the desk remembers the seats that it has called certain, and finds just the parties that now have fewer. It forgets them only at a dismissal, or when parties are added, dropped or moved, even by a reload. Seats are remembered by column, so a party with a new name takes over those of the old one.
+- **Retractions.** While it's open, the desk remembers the seats that it has called certain, and finds just the parties that now have fewer. It forgets them only at a dismissal, whatever happens to the list of parties. A call stays with its party's name, or passes to a new name in that column once the old one is gone, and a party that's dropped has no seats.
 
 ## What's only tested
 
 - That with no threshold, the seat which a challenger gains comes from a holder. This, the seats, the certain seats, the margin and the marks are also compared with a slow model that tries every ending and every tie-break of small elections.
 - The flags, which are rules of thumb that NOTES.md lists. Each limit there is tested from both sides. It's only proved that they're worked out from the current reports.
-- The keys, including which change each one makes, and what the screen and the bulletin say, including that the warning of a retraction is drawn, leaves the table and the margin in sight, and names no party whose column never had the seat.
+- The keys, including which change each one makes, and what the screen and the bulletin say, including that the warning of a retraction is drawn, leaves the table and the margin in sight, and names no party that never had the seat.
 - Where a reload leaves the selection, and the reason that it gives for a refusal.
 - How a threshold is read from the form or the file, the shares, and the threshold's line, including that it stays in sight at 80 by 24 and hides nothing that matters.
 - That a saved election isn't refused when it's opened again, and that a bulletin gets the desk's current numbers, its date and its name.

@@ -2,6 +2,7 @@
 import system
 import unicode
 import zone
+import ./calls { Calls }
 import ./doubts { Doubt }
 import ./election { Election, Precinct, Report }
 import ./entry { Entry }
@@ -36,9 +37,8 @@ pub type App {
   known: storage.Known,
   // This is frozen because the whole App is copied for each key.
   pub readonly standings: Frozen<Standings>,
-  // The most certain seats that each party has had since the last dismissal. A party that has fewer
-  // now is announced.
-  pub readonly called: List<Size>,
+  // What has been called since the last dismissal. A party that has fewer seats now is announced.
+  pub readonly calls: Calls,
   pub row: Size = 0,
   pub column: Size = 0,
   // The column in which the report that's being typed was begun.
@@ -46,19 +46,15 @@ pub type App {
   pub mode: Mode = :browsing,
   pub notice: Notice? = none,
 }
-  // Every certain seat has been called, and only a dismissal or a change of columns forgets a call.
-  claim covers(@called, @standings.certain)
+  // Every certain seat has been called, and only a dismissal forgets a call.
+  claim @calls.covers(@standings.election.contest.parties, @standings.certain)
   claim every method except [dismiss] {
-    covers(@called, old @called)
-      or not @standings.election.contest.has_columns_of(old @standings.election.contest)
+    @calls == old @calls or @calls.remembers(old @calls, @standings.election.contest.parties)
   }
 
-spec fn covers(called: [Size], seats: [Size]) -> Bool {
-  called.size == seats.size and every party, count in seats { count <= called[party] }
-}
-
 pub fn App.new(folder: Path, take known: storage.Known, take current: Standings) -> App {
-  App { folder, known, called: current.certain, standings: Frozen.of(current) }
+  calls = Calls.new(current.election.contest.parties, current.certain)
+  App { folder, known, calls, standings: Frozen.of(current) }
 }
 
 // The selected precinct, or none if the table is empty.
@@ -69,9 +65,10 @@ pub fn App.report(self) -> Report? { (try @precinct()).reports.last() }
 pub fn App.warn(edit self, text: Str) { @notice = Notice { text, is_warning: true } }
 
 pub fn App.dismiss(edit self) {
-  claim @called == @standings.certain
+  claim @calls.gone.is_empty()
+  claim every party, call in @calls.present { call.seats == @standings.certain[party] }
 
-  @called = @standings.certain
+  @calls = Calls.new(@standings.election.contest.parties, @standings.certain)
 }
 
 // Moves the selection, which stops at the table's edges.
@@ -111,12 +108,7 @@ fn App.commit(edit self, changed: Election, message: Str) {
 
 // The seats that were called are remembered, so that any which `after` takes back are announced.
 fn App.set_standings(edit self, take after: Standings) {
-  @called = if after.election.contest.has_columns_of(@standings.election.contest) {
-    List.filled_by(after.certain.size, party => max(@called[party], after.certain[party]))
-  } else {
-    after.certain
-  }
-
+  @calls.update(after.election.contest.parties, after.certain)
   @standings = Frozen.of(after)
 }
 

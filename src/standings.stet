@@ -2,6 +2,7 @@
 // both use for it.
 import unicode
 import ./allocation { Share, is_allocation }
+import ./calls { Calls }
 import ./certainty { can_fall_to, is_ending }
 import ./chances { Mark }
 import ./doubts { Doubt }
@@ -21,7 +22,7 @@ pub type Standings {
   pub readonly last_seat: LastSeat,
   pub readonly doubts: List<List<Doubt>>,
 }
-  claim @certain.size == @election.contest.parties.size
+  claim @certain.size == @election.contest.parties.size and @votes.size == @certain.size
 
 pub fn Standings.new(take election: Election) -> Standings {
   claim result.election == election
@@ -187,7 +188,6 @@ pub fn Standings.progress(self) -> Text {
   "{final.with_commas()} of {precincts} final, {(reports.size - final).with_commas()} partial, {voters} outstanding"
 }
 
-// Writes a list such as "Red, Blue and Green", or briefly "Red and 2 others".
 fn Standings.names(
   self,
   parties: [Size],
@@ -197,7 +197,14 @@ fn Standings.names(
 ) -> Text {
   require parties.size > 0
 
-  var names = parties.map(party => @election.contest.parties[party])
+  names = parties.map(party => @election.contest.parties[party])
+  listed(names, conjunction, is_brief, max_name_width)
+}
+
+// Writes a list such as "Red, Blue and Green", or briefly "Red and 2 others".
+fn listed(take names: List<Text>, conjunction: Str, is_brief: Bool, max_name_width: Int?) -> Text {
+  require names.size > 0
+
   if max_name_width is some(width) { names = names.map(name => unicode.truncate(name, width)) }
   if names.size == 1 { return names[0] }
   if is_brief {
@@ -242,20 +249,26 @@ pub fn Standings.last_seat_text(self, is_brief: Bool = false, max_name_width: In
   }
 }
 
-// The parties that have fewer certain seats than were `called` for them, in the order of `ranking`.
-pub fn Standings.retracted(self, called: [Size]) -> List<Size> {
-  require called.size == @certain.size
+// The parties that have fewer certain seats than were called for them, in the order of `ranking`,
+// and then those that are gone.
+pub fn Standings.retracted(self, calls: Calls) -> List<Text> {
+  require calls.present.size == @certain.size
 
-  claim every party in 0..@votes.size { result.has(party) == (@certain[party] < called[party]) }
+  claim every name: Text {
+    result.has(name)
+      == ((any party, call in calls.present { call.party == name and @certain[party] < call.seats })
+        or any call in calls.gone { call.party == name })
+  }
 
-  @ranking().filter(party => @certain[party] < called[party])
+  fallen = @ranking().filter(party => @certain[party] < calls.present[party].seats)
+  fallen.map(party => calls.present[party].party) + calls.gone.map(call => call.party)
 }
 
 // With `brief_width`, it has one name and a count, and that name ends within so many columns.
-pub fn Standings.retraction_text(self, called: [Size], brief_width: Int? = none) -> Text? {
-  parties = @retracted(called)
-  if parties.is_empty() { return none }
+pub fn Standings.retraction_text(self, calls: Calls, brief_width: Int? = none) -> Text? {
+  names = @retracted(calls)
+  if names.is_empty() { return none }
   opening = "A seat that was certain for "
   room = brief_width.map(width => max(width - opening.size, "Party".size))
-  "{opening}{@names(parties, "and", room is not none, room)} no longer is."
+  "{opening}{listed(names, "and", room is not none, room)} no longer is."
 }

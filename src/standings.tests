@@ -73,7 +73,8 @@ test "a warning names just the parties that have fewer certain seats than they h
   later: [[Third; 3]; 3],
 ) {
   (before, after) = (standings_of(earlier), standings_of(later))
-  warning = after.retraction_text(before.certain) else ""
+  warning =
+    after.retraction_text(Calls.new(before.election.contest.parties, before.certain)) else ""
   for party, name in before.election.contest.parties {
     expect warning.contains(name) == (after.certain[party] < before.certain[party])
   }

@@ -70,9 +70,9 @@ fn title_line(state: App) {
 
 // The warning that a certain seat was taken back. It's abridged if it needs more than two rows.
 fn retraction_warning(state: App, columns: Size) -> Text? {
-  full = with_key(try state.standings.retraction_text(state.called))
+  full = with_key(try state.standings.retraction_text(state.calls))
   if rows_for(full, columns) <= 2 { return full }
-  with_key(try state.standings.retraction_text(state.called, brief_width: columns))
+  with_key(try state.standings.retraction_text(state.calls, brief_width: columns))
 }
 
 fn with_key(warning: Str) -> Text { "{bulletin.one_line(warning)} Press d to dismiss." }
