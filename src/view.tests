@@ -1094,3 +1094,46 @@ test "a party that's dropped is warned of until it's back with its seat" {
   expect desk.state.standings.certain == [2, 1]
   expect desk.warned_after(three) == some("Red and Blue")
 }
+
+// North is final, and a precinct with this name has the reverse of its numbers.
+fn with_harbor(name: Str, party: Str = "Red") -> Desk {
+  var start = village(1000, [final([500, 200]), final([200, 500])])
+  start.change_precinct(1, name, 1000)
+  start.set_contest(Contest { ..start.contest, parties: [party, "Blue"] })
+  saved_desk(start)
+}
+
+test "a tab in a precinct's name is one space, and moves none of its row" {
+  var desk = with_harbor("7\tHarbor")
+  expect reopened() == some(desk.state.standings.election)
+  table = desk.frame().text()
+  expect table.contains("│ Precinct        Voters  Report         Red    Blue ")
+  expect table.contains("│ 7 Harbor         1,000  final ?        200     500 ")
+  expect desk.press("b").contains("- 7 Harbor: Red and Blue look swapped.")
+
+  desk = with_harbor("7\t2\t1\tHarbor")
+  expect desk.frame().text().contains("│ 7 2 1 Harbor     1,000  final ?        200     500 ")
+}
+
+test "a tab in a party's name is one space, and its heading stays over its votes" {
+  var desk = with_harbor("Harbor", party: "Red\tList")
+  table = desk.frame().text()
+  expect table.contains("│ Precinct        Voters  Report      Red List      Blue ")
+  expect table.contains("│ Harbor           1,000  final ?          200       500 ")
+  expect table.contains("│ Red List    700 ")
+}
+
+test "a tab is one space in a form and in Find, and a name that's left alone keeps it" {
+  var desk = with_harbor("7\tHarbor")
+  for (keys, expected) in [
+    ("/{pasted("7\tHar")}", "\n7 Har"),
+    ("\ra{pasted("8\tHarbor")}", "Name      8 Harbor"),
+    ("{escape}e", "Name      7 Harbor"),
+  ] {
+    _ = desk.press(keys)
+    expect desk.frame().text().contains(expected)
+  }
+
+  expect desk.press("\r0\r").contains("Changed 7 Harbor.")
+  expect desk.selection() == some(("7\tHarbor", 0))
+}
