@@ -9,6 +9,7 @@ import ./samples {
 }
 import ./standings { Standings }
 import ./storage
+import ./threshold { Threshold }
 
 with Env = FakeEnv.new(), Fs, Disk, FileInfo, FileControl = FakeDisk.new()
 
@@ -1136,4 +1137,99 @@ test "a tab is one space in a form and in Find, and a name that's left alone kee
 
   expect desk.press("\r0\r").contains("Changed 7 Harbor.")
   expect desk.selection() == some(("7\tHarbor", 0))
+}
+
+// Characters that a name may have, each with the plain text that it has to look like.
+const looks: List<(Text, Text)> = [
+  ("\t", " "),
+  ("\t\t\t", "   "),
+  ("\n", "�"),
+  ("\r", "�"),
+  ("\x08", "�"),
+  ("\x1b[2J", "�[2J"),
+  ("\u{85}", "�"),
+  ("\u{2028}", "�"),
+  ("\u{202e}", "�"),
+  ("\u{200f}", ""),
+  ("界", "界"),
+  ("e\u{301}", "e\u{301}"),
+  ("👩\u{200d}👧", "👩\u{200d}👧"),
+  ("Harbor", "Harbor"),
+]
+
+type Pieces = List<u8> where it.size <= 16
+
+// A name, and the one that it has to look like.
+fn odd_and_plain(pieces: Pieces) -> (Text, Text) {
+  chosen = pieces.map(piece => looks[piece % looks.size])
+  ("<{chosen.map(pair => pair.0).join("")}>", "<{chosen.map(pair => pair.1).join("")}>")
+}
+
+// Every screen that shows a name outside a field, and a saved bulletin, when the title, a precinct
+// and a party all have this one.
+fn tour(name: Str, has_threshold: Bool) -> List<Text> {
+  var start = village(50, [final([200, 500]), final([40, 10])])
+  start.change_precinct(0, name, 1000)
+  threshold: Threshold = if has_threshold { 30 } else { 0 }
+  start.set_contest(Contest { title: name, seats: 3, parties: [name, "Blue"], threshold })
+  start.add_precinct("East", 50)
+  var desk = saved_desk(start), screens = List<Text>()
+  for keys in [
+    "",
+    "x",
+    "n500\r",
+    "200\r",
+    "f",
+    "xy",
+    "xy",
+    "b",
+    "{escape}{end}40\r10\rf",
+    "\x1b[H40\r10\r",
+    "f",
+    end,
+  ] {
+    _ = desk.press(keys)
+    screens.push(desk.frame().text())
+  }
+
+  twice = json.encode(start).replace(`"South"`, json.encode(name))
+  for (edited, keys) in [
+    (twice, "r"),
+    (json.encode(village(50)), "r"),
+    (json.encode(village(50)), "y"),
+  ] {
+    Fs.write_file("returns.json", edited)
+    _ = desk.press(keys)
+    screens.push(desk.frame().text())
+  }
+
+  screens + [bulletin.text(Standings.new(start), "Tonight")]
+}
+
+test "on every screen, a name looks just like one with plain characters in place of its odd ones" (
+  pieces: Pieces,
+  has_threshold: Bool,
+) {
+  (odd, plain) = odd_and_plain(pieces)
+  expected = tour(plain, has_threshold)
+  for at, screen in tour(odd, has_threshold) { expect screen == expected[at] }
+}
+
+// The column of the screen at which this text ends.
+fn column_after(line: Str, text: Str) -> Size {
+  expect line.contains(text)
+  tui.display_width(line.cut_text(text).0 + text)
+}
+
+test "whatever the names, each cell of the table is whole and under its heading" (
+  precinct: Pieces,
+  party: Pieces,
+) {
+  var desk = with_harbor(odd_and_plain(precinct).0, odd_and_plain(party).0)
+  lines = desk.frame().text().lines().map(line => copy line)
+  (heading, harbor) = (lines[2], lines[4])
+  expect column_after(harbor, " 1,000") == column_after(heading, "Voters")
+  expect column_after(harbor, " final ? ") == column_after(heading, " Report  ")
+  expect column_after(harbor, " 200 ") == column_after(heading.replace("…", ">"), "> ")
+  expect column_after(harbor, " 500 ") == column_after(heading, " Blue ")
 }
