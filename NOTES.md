@@ -61,5 +61,5 @@
 - A reload takes no longer than opening the same election.
 - Only one desk can have a folder open at a time.
 - A bulletin is dated in local time, or in UTC if the time zone is unknown, and says which. If saving it fails, it may be in the folder anyway, and the desk is told to try again.
-- A control character in a name is saved in a bulletin as �, and a direction mark is left out.
+- On the screen and in a bulletin, each tab in a name is one space, any other control character is �, and a direction mark is left out. No character in a name moves or covers another cell. The saved name keeps them. A form's field shows a control character as ?, and typing in it makes its tabs spaces.
 - On the screen, a long list of flags is cut short, and a long list of parties for the last seat becomes one name and a count. The bulletin has them in full.

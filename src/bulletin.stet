@@ -1,13 +1,10 @@
 // The text of a bulletin. It says what the numbers rest on, since it's read away from the desk.
-import unicode
+import ./naming { one_line }
 import ./standings { Standings }
-
-// A name may hold control characters. This hides them just as the table of parties does.
-pub fn one_line(line: Str) -> Text { unicode.format_table([[line]], []).trim_end() }
 
 pub fn text(current: Standings, dateline: Str) -> Text {
   election = current.election
-  threshold_line = current.threshold_text().map(line => one_line(line) + "\n") else ""
+  threshold_line = current.threshold_text().map(line => line + "\n") else ""
   var page = """
     {one_line(election.contest.title)}
     {dateline}
@@ -16,7 +13,7 @@ pub fn text(current: Standings, dateline: Str) -> Text {
     {current.progress()}.
 
     {current.party_table()}
-    {threshold_line}{one_line(current.last_seat_text())}
+    {threshold_line}{current.last_seat_text()}
 
     A certain seat would survive every outstanding voter going against its
     party, if the reports filed so far are right.
@@ -29,7 +26,7 @@ pub fn text(current: Standings, dateline: Str) -> Text {
 
   for row, doubts in current.doubts {
     for doubt in doubts {
-      page.add(one_line("- {election.precincts[row].name}: {doubt.describe(election)}") + "\n")
+      page.add("- {one_line(election.precincts[row].name)}: {doubt.describe(election)}\n")
     }
   }
 

@@ -6,6 +6,7 @@ import ./bulletin
 import ./election { Precinct }
 import ./entry { Entry }
 import ./forms { ContestForm, PrecinctForm }
+import ./naming { one_line }
 import ./storage
 import ./styles
 
@@ -13,13 +14,16 @@ pub const width: ui.Length = :fixed(64)
 
 pub fn show_notice(notice: Notice?) {
   shown = notice else return
-  ui.text(shown.text, style: if shown.is_warning { styles.warning } else { styles.settled })
+  ui.text(
+    one_line(shown.text),
+    style: if shown.is_warning { styles.warning } else { styles.settled },
+  )
 }
 
 // Reads a report back, so that the reporter can check it with the caller.
 pub fn review(edit state: App, pending: Review) {
   precinct = state.precinct() else panic("a report is typed into a precinct's row")
-  ui.dialog("review", "Read back: {precinct.name}", width: width, () => {
+  ui.dialog("review", "Read back: {one_line(precinct.name)}", width: width, () => {
     review_keys(edit state, pending) catch e { state.warn("Not filed. {e}") }
     show_notice(state.notice)
     ui.key_help()
@@ -41,7 +45,7 @@ pub fn review(edit state: App, pending: Review) {
 fn read_back(parties: [Text], precinct: Precinct, votes: [Size]) -> Text {
   var rows = List<List<Text>>()
   for party, count in votes {
-    var row: List<Text> = [parties[party], count.with_commas()]
+    var row: List<Text> = [one_line(parties[party]), count.with_commas()]
     if precinct.reports.last() is some(earlier) {
       row.push("replaces {earlier.votes[party].with_commas()}")
     }
@@ -77,7 +81,7 @@ pub fn confirm_removal(edit state: App) {
     else => "Withdraw its last report? The one before will count again."
   }
 
-  ui.dialog("remove", precinct.name, width: width, () => {
+  ui.dialog("remove", one_line(precinct.name), width: width, () => {
     ui.text(question)
     if ui.is_pressed(:char('y'), help: "yes") {
       state.remove(precinct) catch e { state.warn("Not changed. {e}") }
@@ -93,14 +97,14 @@ pub fn confirm_removal(edit state: App) {
 pub fn reload(edit state: App, agreed: storage.Known? = none) {
   state.reload(agreed) catch e {
     state.mode = :browsing
-    state.warn(bulletin.one_line("Not reloaded. {e}"))
+    state.warn("Not reloaded. {e}")
   }
 }
 
 pub fn confirm_reload(edit state: App, asked: Question) {
   more = if asked.others > 0 { " and {asked.others.with_commas()} more" } else { "" }
   ui.dialog("reload", "The saved election", width: width, () => {
-    ui.text(bulletin.one_line("Reload, and drop a report for {asked.first}{more}?"))
+    ui.text("Reload, and drop a report for {one_line(asked.first)}{more}?")
     if ui.is_pressed(:char('y'), help: "yes") { reload(edit state, agreed: asked.file) }
     if ui.is_pressed(:escape, help: "no") or ui.is_pressed(:char('n')) { state.mode = :browsing }
     ui.key_help()

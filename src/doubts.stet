@@ -1,6 +1,7 @@
 // Looks for reports that are possible but unlikely. These are rules of thumb, so they only flag a
 // report, and never change what's counted.
 import ./election { Election, Report }
+import ./naming { one_line }
 
 pub type Doubt =
   | swapped(Size, Size)  // These two parties' columns look swapped.
@@ -180,11 +181,11 @@ fn turnout_doubt(report: Report, registered: Size, pattern: Pattern) -> Doubt? {
 pub fn Doubt.describe(self, election: Election) -> Text {
   parties = election.contest.parties
   match self {
-    :swapped(a, b) => "{parties[a]} and {parties[b]} look swapped."
+    :swapped(a, b) => "{one_line(parties[a])} and {one_line(parties[b])} look swapped."
     :fell(party, from, to) =>
-      "{parties[party]} fell from {from.with_commas()} to {to.with_commas()}."
+      "{one_line(parties[party])} fell from {from.with_commas()} to {to.with_commas()}."
     :changes_final => "This changes a report that was final."
-    :same_as(row) => "These are the same numbers as {election.precincts[row].name}'s."
+    :same_as(row) => "These are the same numbers as {one_line(election.precincts[row].name)}'s."
     :nearly_everyone(percent) => "Turnout is {percent}%."
     :odd_turnout(percent, elsewhere) => "Turnout is {percent}%, against {elsewhere}% elsewhere."
   }

@@ -62,7 +62,7 @@ pub Refusal is Shown {
   fn text(self) -> Text {
     match self {
       :blank_name => "A name can't be blank."
-      :repeated_name(name) => "The name {name} is used twice."
+      :repeated_name(name) => "The name {naming.one_line(name)} is used twice."
       :too_few_parties => "There have to be at least two parties."
       :columns_in_use => "Once a report is filed, parties can only be renamed."
       :too_many_voters => "That's more registered voters than can be added up."

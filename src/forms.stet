@@ -59,12 +59,22 @@ fn join_names(names: [Text]) -> Text {
 
 expect split_names(`Red;Peace\; Bread ; Blue`) == ["Red", "Peace; Bread", "Blue"]
 
+// An input that shows each tab as one space, and keeps the tabs until it's edited. Returns true at
+// Enter.
+pub fn input(name: Str, edit value: Text, hint: Str) -> Bool {
+  shown = value.replace("\t", " ")
+  var typed = copy shown
+  is_entered = ui.text_input(name, edit typed, placeholder: hint)
+  if typed != shown { value = typed }
+  is_entered
+}
+
 // Returns true at Enter.
 fn field(name: Str, edit value: Text, hint: Str) -> Bool {
   var is_entered = false
   ui.row(() => {
     ui.label(name, width: :fixed(10))
-    is_entered = ui.text_input(name, edit value, placeholder: hint)
+    is_entered = input(name, edit value, hint)
   })
 
   is_entered

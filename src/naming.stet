@@ -1,4 +1,4 @@
-// How the names of precincts and parties are compared.
+// How the names of precincts and parties are compared, and how they're shown.
 import unicode
 
 const dot_above: Char = '\u{307}'
@@ -24,3 +24,11 @@ fn with_plain_i(folded: Str) -> Text {
 
 expect key(each("Kadıköy", "KADIKÖY", "KADİKO\u{308}Y", " kadiköy\u{a0}")) == "kadiköy"
 expect key("Old \t\u{a0}Town") == "old town"
+
+// A name, or a sentence that has names in it, as one line whose width can be measured. A tab is a
+// space, a direction mark is left out, and any other control character is �, as in a table's cell.
+pub fn one_line(text: Str) -> Text {
+  unicode.format_table([[text.replace("\t", " ")]], []).trim_end()
+}
+
+expect one_line("7\t\tHar\nbor\u{200f}") == "7  Har�bor"

@@ -2,6 +2,7 @@
 import unicode
 import extra/tui { Frame, Style }
 import ./app { App }
+import ./naming { one_line }
 import ./styles
 
 const status_width = 11
@@ -32,7 +33,7 @@ fn Layout.new(state: App, lines: [Line], columns: Size) -> Layout {
   name_width = (columns / 5).clamp(8, 30)
   var voters_width = 6, party_width = 6
   for name in parties {
-    party_width = max(party_width, min(unicode.display_width(name), 12))
+    party_width = max(party_width, min(unicode.display_width(one_line(name)), 12))
   }
 
   for line in lines {
@@ -53,21 +54,29 @@ fn Layout.start_of(self, party: Size) -> Int {
     + (party - @first_party) * (@party_width + gap)
 }
 
-fn Layout.put(self, edit frame: Frame, y: Int, line: Line, selected: Size? = none) {
-  name = unicode.fit(line.name, @name_width)
-  frame.put(0, y, "{name} {line.voters.pad_start(@voters_width)}  {line.status}", line.style)
+// Each cell has a frame of its own, so that it can't move another even on a terminal that gives one
+// of its characters some other width.
+fn put_cell(edit frame: Frame, x: Size, y: Size, text: Str, style: Style) {
+  var cell = Frame.new((tui.display_width(text), 1))
+  cell.put(0, 0, text, style)
+  frame.put_frame(x, y, cell)
+}
+
+fn Layout.put(self, edit frame: Frame, y: Size, line: Line, selected: Size? = none) {
+  put_cell(edit frame, 0, y, unicode.fit(line.name, @name_width), line.style)
+  frame.put(@name_width, y, " {line.voters.pad_start(@voters_width)}  {line.status}", line.style)
   for party in @first_party..@end_party {
     cell = unicode.pad_start(unicode.truncate(line.cells[party], @party_width), @party_width)
     x = @start_of(party)
     style = if selected == some(party) { styles.selected } else { line.style }
-    frame.put(x, y, unicode.truncate(cell, frame.columns - x), style)
+    put_cell(edit frame, x, y, unicode.truncate(cell, frame.columns - x), style)
   }
 }
 
 fn precinct_line(state: App, row: Size) -> Line {
   precinct = state.standings.election.precincts[row]
   var line = Line {
-    name: precinct.name,
+    name: one_line(precinct.name),
     voters: precinct.registered.with_commas(),
     status: "waiting",
     cells: state.standings.votes.map(_ => "·"),
@@ -104,7 +113,7 @@ pub fn draw(edit frame: Frame, state: App) {
     name: "Precinct",
     voters: "Voters",
     status: "Report",
-    cells: election.contest.parties,
+    cells: election.contest.parties.map(name => one_line(name)),
     style: styles.strong,
   }
 

@@ -2,7 +2,6 @@
 import unicode
 import extra/term_ui as ui
 import extra/tui { Run }
-import ./bulletin
 import ./standings { Standings }
 import ./styles
 
@@ -61,13 +60,13 @@ fn footer_text(current: Standings, columns: Size, width: Size) -> Text {
   is_brief = unicode.display_width(current.last_seat_text()) > 2 * columns
   who_gets_in = threshold_line(current, width) else return current.last_seat_text(is_brief)
   last_seat = current.last_seat_text(is_brief, if is_brief { width / 2 } else { none })
-  "{who_gets_in}\n{bulletin.one_line(last_seat)}"
+  "{who_gets_in}\n{last_seat}"
 }
 
 fn threshold_line(current: Standings, width: Size) -> Text? {
-  full = bulletin.one_line(try current.threshold_text())
+  full = try current.threshold_text()
   if rows_for(full, width) <= 2 { return full }
-  bulletin.one_line(try current.threshold_text(brief_width: width))
+  current.threshold_text(brief_width: width)
 }
 
 fn marks(current: Standings, party: Size) -> List<Run> {

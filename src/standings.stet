@@ -8,6 +8,7 @@ import ./chances { Mark }
 import ./doubts { Doubt }
 import ./election { Election }
 import ./margin { LastSeat }
+import ./naming { one_line }
 import ./threshold { Percent, Threshold, qualifying, reaches }
 
 // `votes`, `shares`, `certain` and `marks` have an item for each party, and `doubts` one for each
@@ -157,7 +158,7 @@ pub fn Standings.party_table(self, max_width: Int? = none) -> Text {
 fn Standings.cells(self, party: Size) -> List<Text> {
   share = @shares[party]
   now = if share.is_tied { "{share.seats} + tie" } else { "{share.seats}" }
-  var cells: List<Text> = [@election.contest.parties[party], @votes[party].with_commas()]
+  var cells: List<Text> = [one_line(@election.contest.parties[party]), @votes[party].with_commas()]
   if @shows_chances() {
     percent = Percent(100).mul_div(@votes[party], @votes.sum(), :down) else panic("there's a vote")
     cells.append(["{percent}%", @marks[party].word])
@@ -202,9 +203,10 @@ fn Standings.names(
 }
 
 // Writes a list such as "Red, Blue and Green", or briefly "Red and 2 others".
-fn listed(take names: List<Text>, conjunction: Str, is_brief: Bool, max_name_width: Int?) -> Text {
-  require names.size > 0
+fn listed(parties: [Text], conjunction: Str, is_brief: Bool, max_name_width: Int?) -> Text {
+  require parties.size > 0
 
+  var names = parties.map(name => one_line(name))
   if max_name_width is some(width) { names = names.map(name => unicode.truncate(name, width)) }
   if names.size == 1 { return names[0] }
   if is_brief {

@@ -1,10 +1,10 @@
 // What the desk's screen shows, and what each key does.
 import extra/term_ui as ui
 import ./app { App }
-import ./bulletin
 import ./dialogs
 import ./entry { Entry }
 import ./forms { ContestForm, PrecinctForm }
+import ./naming { one_line }
 import ./returns_table
 import ./seats_panel { rows_for }
 import ./styles
@@ -63,7 +63,7 @@ fn title_line(state: App) {
   }
 
   ui.row(padding: (1, 0), () => {
-    ui.label(title, style: styles.strong, width: :fill)
+    ui.label(one_line(title), style: styles.strong, width: :fill)
     if state.mode is :browsing { ui.label("r reload  c contest  q quit", style: styles.muted) }
   })
 }
@@ -75,20 +75,21 @@ fn retraction_warning(state: App, columns: Size) -> Text? {
   with_key(try state.standings.retraction_text(state.calls, brief_width: columns))
 }
 
-fn with_key(warning: Str) -> Text { "{bulletin.one_line(warning)} Press d to dismiss." }
+fn with_key(warning: Str) -> Text { "{warning} Press d to dismiss." }
 
 // What there is to say about the selected precinct.
 fn remarks(state: App) {
   precinct = state.precinct() else return ui.label("There are no precincts yet.")
+  name = one_line(precinct.name)
   doubts = state.standings.doubts[state.row].map(doubt => doubt.describe(state.standings.election))
   if not doubts.is_empty() {
-    ui.text("? {precinct.name}: {doubts.join(" ")}", style: styles.unsettled)
+    ui.text("? {name}: {doubts.join(" ")}", style: styles.unsettled)
   } else if precinct.reports.get(precinct.reports.size - 2) is some(earlier) {
     numbers = earlier.votes.map(count => count.with_commas()).join(" / ")
-    ui.label("{precinct.name} earlier reported {numbers}.", style: styles.muted)
+    ui.label("{name} earlier reported {numbers}.", style: styles.muted)
   } else {
     voters = precinct.outstanding().with_noun("voter", "voters")
-    ui.label("{precinct.name} has {voters} outstanding.", style: styles.muted)
+    ui.label("{name} has {voters} outstanding.", style: styles.muted)
   }
 }
 
@@ -152,7 +153,7 @@ fn typing_keys(edit state: App, typed: Entry) {
 
 // Enter is refused while nothing matches, or the next report would go into the wrong row.
 fn find_line(edit state: App, take query: Text) {
-  is_entered = ui.text_input("find", edit query, placeholder: "part of a precinct's name")
+  is_entered = forms.input("find", edit query, hint: "part of a precinct's name")
   state.mode = :finding(query)
   if ui.has_changed("query", query) or is_entered {
     if not state.find(query) {

@@ -10,6 +10,7 @@ import ./samples {
 import ./standings { Standings }
 import ./storage
 import ./threshold { Threshold }
+import ./bulletin
 
 with Env = FakeEnv.new(), Fs, Disk, FileInfo, FileControl = FakeDisk.new()
 
