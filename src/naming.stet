@@ -7,13 +7,21 @@ const dot_above: Char = '\u{307}'
 // has one letter for I, ı, İ and i, and one space for any run of white space. Other accents count.
 pub fn key(name: Str) -> Text {
   folded = unicode.words(unicode.name_key(name)).join(" ")
-  if folded.is_ascii() { folded } else { with_plain_i(folded) }
+  if folded.is_ascii() { return folded }
+
+  // İ has been folded to an i and a dot above. That's all, unless an accent is left on its own.
+  plain = folded.replace("ı", "i").replace("i\u{307}", "i")
+  if plain.chars.any(char => char is '\u{300}'..='\u{36f}') {
+    with_accents_joined(plain)
+  } else {
+    plain
+  }
 }
 
-// İ folds to an i and a dot above, and an accent below may come between the two.
-fn with_plain_i(folded: Str) -> Text {
+// An accent may now join its i, and one that's below may have come between an i and its dot.
+fn with_accents_joined(folded: Str) -> Text {
   var plain = "", is_on_i = false
-  for char in unicode.nfd(folded).replace("ı", "i").chars {
+  for char in unicode.nfd(folded).chars {
     if unicode.category(char) is not :nonspacing_mark { is_on_i = char == 'i' }
     if not (is_on_i and char == dot_above) { plain.push_char(char) }
   }
