@@ -15,8 +15,9 @@ fn wait_for(terminal: net.Conn, edit screen: tui.Pane, text: Str) {
   }
 }
 
-// Opens ./night, types each step's keys and waits for its text, and then quits.
-fn play(steps: [(Str, Str)]) {
+// Opens ./night, types each step's keys and waits for its text, and then quits. If there's an
+// `edited` election, it's saved from outside after each step.
+fn play(steps: [(Str, Str)], edited: Str? = none) {
   program = settings.program("PROGRAM") else panic("PROGRAM isn't set")
   options = exec.Start {
     input: :terminal,
@@ -32,6 +33,7 @@ fn play(steps: [(Str, Str)]) {
   for (keys, expected) in steps {
     terminal.add(keys.bytes)
     wait_for(terminal, edit screen, expected)
+    if edited is some(text) { io.save("night/returns.json", text) }
   }
 
   terminal.add("q".bytes)
@@ -69,7 +71,8 @@ fn national_election() {
   })
 
   contest = "\{\"title\":\"Nation\",\"seats\":1000,\"parties\":[{parties}]}"
-  io.save("night/returns.json", "\{\"contest\":{contest},\"precincts\":[{precincts.join(",")}]}")
+  first_copy = "\{\"contest\":{contest},\"precincts\":[{precincts.join(",")}]}"
+  io.save("night/returns.json", first_copy)
 
   report_keys = "20\r".repeat(40) + "f"
   play([
@@ -91,6 +94,19 @@ fn national_election() {
     ("/Ward 10\r{report_keys}", "90,002 of 100,000"),
     ("b\r", "Saved bulletin-"),
   ])
+
+  // The first copy comes back, with every precinct respelled and two parties' names swapped.
+  respelled =
+    first_copy.replace("Ward ", `WARD\t`).replace(`"List 0","List 1"`, `"List 1","List 0"`)
+  play(
+    [
+      ("", "90,002 of 100,000"),
+      ("r", "Reload, and drop a report for Ward 0 and 1 more?"),
+      ("y", "WARD 0 has 2,500 voters"),
+      ("", "certain for List 0"),
+    ],
+    edited: respelled,
+  )
 }
 
 fn main() {
