@@ -83,11 +83,12 @@ These hold for every election that the desk accepts, with any threshold or none.
 - **The last seat.** Its holders are the parties with the lowest quotient that won a seat. Each challenger would gain a seat with the margin's extra votes, however ties are broken. No other rival is sure to with that many, and none is with fewer. A tie names just the tied parties, and the seats that are left for them.
 - **Counting.** The totals and the outstanding voters come from each precinct's last report alone, so a correction is never counted twice. No precinct counts more votes than it has registered voters.
 - **Changes.** Filing, withdrawing or verifying a report, adding, editing or removing a precinct, and editing the contest each change that one thing, and leave every other report as it was. The exception is that changing a precinct's number of voters takes "verified" off every report there. The election refuses one only for a bad name, too few parties, too many votes or voters, or a change of columns after a report, and then nothing changes.
+- **Names.** An election isn't made or opened, and no precinct or party is added or renamed, if two precincts or two parties would have the same name. Which spellings are the same name is only tested.
 - **Saving.** Saving a change succeeds only once the changed election is durably in returns.json. If it fails, the desk's election stays as it was. Filing a report is proved to use that save, and the other changes are tested to.
 - **Opening.** The desk opens with the election in returns.json. It offers a new one only if the file is missing, never if it can't be read.
 - **Other files.** Only returns.json and bulletins are saved, and neither before a lock is taken. A bulletin never replaces a file.
 - **Edits from outside.** Before each save and each bulletin, the desk reads returns.json. It goes on only if the file is missing, or is just as the desk opened it, reloaded it, saved it or tried to save it. Only a reload makes an open desk accept an edit. An edit that lands between the check and the save can still be lost.
-- **Reloading.** A reload writes no file. It's refused just when the file is missing or would be refused on opening. Then nothing changes at the desk, and a bad file still can't be saved over. Otherwise the election and its seats come from that file alone.
+- **Reloading.** A reload writes no file. It's refused just when the file is missing or would be refused on opening. Then nothing changes at the desk, and a bad file still can't be saved over. It never leaves a precinct with fewer reports, unless it's given a yes to those very bytes. It asks just when it would, and asking changes nothing else. Otherwise the election and its seats come from that file alone. That the yes comes from `y`, for the file that was asked about, is only tested.
 - **Retractions.** While it's open, the desk remembers the seats that it has called certain, and finds just the parties that now have fewer. It forgets them only at a dismissal, whatever happens to the list of parties. A call stays with its party's name, or passes to a new name in that column once the old one is gone, and a party that's dropped has no seats.
 
 ## What's only tested
@@ -95,7 +96,8 @@ These hold for every election that the desk accepts, with any threshold or none.
 - That with no threshold, the seat which a challenger gains comes from a holder. This, the seats, the certain seats, the margin and the marks are also compared with a slow model that tries every ending and every tie-break of small elections.
 - The flags, which are rules of thumb that NOTES.md lists. Each limit there is tested from both sides. It's only proved that they're worked out from the current reports.
 - The keys, including which change each one makes, and what the screen and the bulletin say, including that the warning of a retraction is drawn, leaves the table and the margin in sight, and names no party that never had the seat.
-- Where a reload leaves the selection, and the reason that it gives for a refusal.
+- Where a reload or a discarded report leaves the selection, the precincts that a reload's question names, and the reason that it gives for a refusal.
+- That no character in a name moves or covers another cell. A terminal that has its own widths for letters may still shift a party's line in the panel of seats, and one that reorders right-to-left text may reorder a row.
 - How a threshold is read from the form or the file, the shares, and the threshold's line, including that it stays in sight at 80 by 24 and hides nothing that matters.
 - That a saved election isn't refused when it's opened again, and that a bulletin gets the desk's current numbers, its date and its name.
 - That a filed report survives a crash or a power cut, that the lock keeps a second desk out, and that a save which fails partway is undone on the disk, or else the desk is told that it may not be.
