@@ -7,6 +7,7 @@ import server/scenarios {
 }
 import ./election { Election }
 import ./samples { county, final, open_race, town, verified_village, village, with_postal }
+import /test/keyboard { backspace, ctrl_c, down, escape, set_threshold, up }
 
 // The folder "night" starts with this election, written on one line.
 fn with_election(first: Election, scene: fn()) {
@@ -45,7 +46,7 @@ fn saved_totals() -> List<Size> { Election.from_saved(saved_text()).totals() }
 
 test "q quits, and Ctrl-C interrupts" with scenarios {
   with_town(() => {
-    for (key, code) in [("q", 0), ("\x03", 130)] {
+    for (key, code) in [("q", 0), (ctrl_c, 130)] {
       desk = open_desk()
       desk.type_text(key)
       expect desk.wait_for_exit(1s) == code
@@ -93,7 +94,7 @@ test "a crash while filing keeps the earlier reports, and this one if it was sho
   with_town(() => {
     desk = open_desk()
     press(desk, "3\r2\r1\rf", "Filed North.")
-    press(desk, "\x1b[B30\r20\r10\r", "Read back: South")
+    press(desk, "{down}30\r20\r10\r", "Read back: South")
     simulate(() => {
       desk.type_text("f")
       scenarios.wait(1s)
@@ -109,10 +110,10 @@ test "an election is set up from the keyboard, in a new folder" with scenarios {
   scenarios.run(main, autostart: false, () => {
     desk = start_command("night", has_terminal: true)
     press(desk, "Board\r3\rRed\r\r", "at least two parties")
-    press(desk, "\x1b[A; Blue\r\r", "Add precincts")
+    press(desk, "{up}; Blue\r\r", "Add precincts")
     press(desk, "North\r500\rSouth\r100\r", "Added South.")
-    press(desk, "\x1b", "enter report")
-    press(desk, "\x1b[A300\r150\rf", "3 of 3 seats certain")
+    press(desk, escape, "enter report")
+    press(desk, "{up}300\r150\rf", "3 of 3 seats certain")
     expect saved_totals() == [300, 150]
   })
 }
@@ -145,7 +146,7 @@ test "a precinct that's added to the file while the desk is open isn't erased" w
     expect screen(desk).contains("700  of 1,000 registered")
     expect saved_text() == json.encode(edited)
 
-    desk.type_text("\x1b\x1bq")
+    desk.type_text("{escape}{escape}q")
     expect desk.wait_for_exit(1s) == 0
     reopened = open_desk()
     press(reopened, "500\r200\rf", "5,100 voters outstanding")
@@ -167,7 +168,7 @@ test "a bulletin is refused after an edit from outside, until the desk is opened
       expect not disk.files.keys().any(name => name.contains("bulletin"))
     })
 
-    desk.type_text("\x1bq")
+    desk.type_text("{escape}q")
     expect desk.wait_for_exit(1s) == 0
     reopened = open_desk()
     press(reopened, "b", "Bulletin")
@@ -197,7 +198,7 @@ test "a file with a new date, or none, is saved, but not one that's cut off" wit
     press(desk, "500\r200\rf", "Filed North.")
 
     remove_file("night/returns.json")
-    press(desk, "\x1b[B40\r30\rf", "Filed South.")
+    press(desk, "{down}40\r30\rf", "Filed South.")
     expect saved_totals() == [540, 230]
 
     whole = saved_text()
@@ -227,7 +228,7 @@ test "an edit that lands during a save, and outlasts it, isn't taken for the des
     if operation == 1 { expect saved_text() == "theirs" }
     if operation == 30 { expect edited is none }  // So no operation was left out.
     if saved_text() == "theirs" {
-      press(desk, "\x1b\x1b", "enter report")
+      press(desk, escape + escape, "enter report")
       press(desk, "aPostal\r9\r", changed_outside)
       expect saved_text() == "theirs"
     } else {
@@ -239,17 +240,17 @@ test "an edit that lands during a save, and outlasts it, isn't taken for the des
 test "a verified report is flagged again once its precinct's voters are changed" with scenarios {
   with_election(verified_village(), () => {
     desk = open_desk()
-    press(desk, "\x1b[Beside\r\r", "Changed Southside.")
+    press(desk, "{down}eside\r\r", "Changed Southside.")
     expect screen(desk).contains("partial ✓") and not screen(desk).contains("no longer verified")
 
     flag = "Southside: Turnout is 97%."
-    press(desk, "e\r\x7f\r", flag)
+    press(desk, "e\r{backspace}\r", flag)
     expect screen(desk).contains("Changed Southside. Its report is no longer verified.")
     press(desk, "b", "Bulletin")
     expect save_bulletin(desk).contains(flag)
 
     scenarios.power_loss()
-    press(open_desk(), "\x1b[B", flag)
+    press(open_desk(), down, flag)
   })
 }
 
@@ -265,7 +266,7 @@ test "a threshold is changed after the count, takes back seats, and outlasts a r
     desk = open_desk()
     check_shown(desk, ["Red 480 10 10", "Blue 330 7 7", "Green 145 3 3", "Gold 45 1 1"])
 
-    press(desk, "c\r\r\r5\r", "A seat that was certain for Gold no longer is.")
+    press(desk, set_threshold("5"), "A seat that was certain for Gold no longer is.")
     check_shown(desk, [
       "Red 480 48.00% in 11 11",
       "Blue 330 33.00% in 7 7",
@@ -275,7 +276,7 @@ test "a threshold is changed after the count, takes back seats, and outlasts a r
       "Last seat: Red. Gold would gain a seat with 6 more votes.",
     ])
 
-    press(desk, "c\r\r\r\x154,5%\r", "A seat that was certain for Red no longer is.")
+    press(desk, set_threshold("4,5%"), "A seat that was certain for Red no longer is.")
     lines: List<Str> = [
       "Red 480 48.00% in 10 10",
       "Gold 45 4.50% in 1 1",
@@ -292,8 +293,8 @@ test "a new election can have a threshold" with scenarios {
   scenarios.run(main, autostart: false, () => {
     desk = start_command("night", has_terminal: true)
     press(desk, "Board\r3\rRed; Blue\r55\r", "The threshold has to be")
-    press(desk, "\x7f\r", "Add precincts")
-    press(desk, "\x1b", "Threshold 5%.")
+    press(desk, "{backspace}\r", "Add precincts")
+    press(desk, escape, "Threshold 5%.")
     expect Election.from_saved(saved_text()).contest.threshold == 5
   })
 }
@@ -316,7 +317,7 @@ test "a file that wouldn't open isn't reloaded, or saved over, until it's mended
     expect saved_text() == bad
 
     write_file("night/returns.json", good.replace("500", "600"))
-    press(desk, "\x1br", "Reloaded the election.")
+    press(desk, "{escape}r", "Reloaded the election.")
     check_shown(desk, ["North 1,000 final 600 200"])
     press(desk, "v", "Marked as verified.")
   })
@@ -331,7 +332,7 @@ test "a missing file isn't reloaded, and the next change saves all that the desk
     check_shown(desk, ["North 1,000 final 500 200", "South 2,000 waiting"])
     expect read_file("night/returns.json") is none
 
-    press(desk, "\x1b[B900\r700\rf", "Filed South.")
+    press(desk, "{down}900\r700\rf", "Filed South.")
     expect Election.from_saved(saved_text())
       == village(2000, [final([500, 200]), final([900, 700])])
   })
@@ -342,10 +343,10 @@ test "after an edit from outside, r has changes and bulletins taken again" with 
   with_election(open_race(), () => {
     desk = open_desk()
     write_file("night/returns.json", edited)
-    press(desk, "\x1b[B900\r700\rf", changed_outside)
+    press(desk, "{down}900\r700\rf", changed_outside)
     expect unwrapped(desk).contains("{changed_outside} In the table, r reloads it.")
 
-    press(desk, "\x1b\x1br", "Reloaded the election.")
+    press(desk, "{escape}{escape}r", "Reloaded the election.")
     check_shown(desk, ["1 of 3 precincts final", "7,000 voters outstanding", "South has 2,000"])
     expect saved_text() == edited
 

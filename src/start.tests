@@ -3,6 +3,7 @@ import json
 import system { FakeDisk }
 import tasks
 import ./samples { final, open_race, reopened, village, with_postal }
+import /test/keyboard { escape, left }
 
 with Fs, Disk, FileInfo, FileControl = FakeDisk.new()
 
@@ -54,9 +55,9 @@ fn Desk.change(edit self, choice: Size) -> Text {
   :desk(state) = @screen else return @press("\r")
   names = state.standings.election.precincts.map(precinct => precinct.name)
   var changes: List<Text> = ["a{names.last() else "Ward"}+\r9\r", "c!\r\r\r\r"]
-  if state.precinct() is not none { changes.append(["\x1b[D1\r2\rf", "e!\r\r", "xy"]) }
+  if state.precinct() is not none { changes.append(["{left}1\r2\rf", "e!\r\r", "xy"]) }
   if state.report() is not none { changes.push("v") }
-  @press("\x1b\x1b{changes[choice % changes.size]}")
+  @press("{escape}{escape}{changes[choice % changes.size]}")
 }
 
 fn Desk.election(self) -> Election? {
@@ -110,7 +111,7 @@ test "a change is refused just when someone else has changed the file, which is 
       }
       :bulletin => if desk.election() is not none {
         files = copy Fs.files
-        screen = desk.press("\x1b\x1bb\r")
+        screen = desk.press("{escape}{escape}b\r")
         if before is not none and before != left_by_desk {
           expect Fs.files == files and screen.contains(changed_outside)
         } else {
@@ -186,7 +187,7 @@ fn Desk.app(self) -> App {
 // Presses r, and y if that asks. Checks the outcome against opening the folder again, and returns
 // true if it's taken.
 fn Desk.reload(edit self) -> Bool {
-  shown = @press("\x1b\x1b")
+  shown = @press(escape + escape)
   before = @app()
   files = copy Fs.files
   var screen = @press("r")
@@ -206,7 +207,7 @@ fn Desk.reload(edit self) -> Bool {
   }
 
   expect @app().notice?.text == some("Not reloaded. {refusal}")
-  expect @press("\x1b") == shown and @app().standings == before.standings
+  expect @press(escape) == shown and @app().standings == before.standings
   false
 }
 

@@ -3,23 +3,20 @@ import io
 import json
 import system { FakeDisk, FakeEnv }
 import extra/tui { Frame }
+import ./bulletin
 import ./election { Contest, Election }
 import ./samples {
   county, final, open_race, partial, reopened, town, verified_village, village, with_postal,
 }
 import ./standings { Standings }
 import ./storage
+import /test/keyboard {
+  backspace, clear_field, down, end, escape, home, left, page_down, pasted, right, set_parties,
+  set_threshold, to_row,
+}
 import ./threshold { Threshold }
-import ./bulletin
 
 with Env = FakeEnv.new(), Fs, Disk, FileInfo, FileControl = FakeDisk.new()
-
-const down = "\x1b[B"
-const right = "\x1b[C"
-const left = "\x1b[D"
-const page_down = "\x1b[6~"
-const escape = "\x1b"
-const end = "\x1b[F"
 
 type Desk { state: App, session: ui.Session }
 
@@ -77,7 +74,7 @@ test "the table scrolls to the selection" {
 
 test "a report is typed, read back, and counted only once it's filed" {
   var desk = Desk.new(town())
-  expect desk.press("350\r1709\x7f").contains("North 1,000 typing 350 170 _")
+  expect desk.press("350\r1709{backspace}").contains("North 1,000 typing 350 170 _")
   expect desk.press("\r80\r").contains("Total 600 of 1,000 registered")
   expect desk.state.standings.votes == [0, 0, 0]
   expect desk.press("p").contains("North 1,000 partial 350 170 80")
@@ -158,16 +155,16 @@ test "a party that regains its seats drops out of the retraction" {
 
 test "a retraction follows a renamed party, and stays if parties are added, dropped or moved" {
   var desk = corrected_desk()
-  expect desk.press("c\r\r\x15Rose; Blue\r\r").contains(retraction("Rose"))
+  expect desk.press(set_parties("Rose; Blue")).contains(retraction("Rose"))
   expect desk.press("xyxy").contains(retraction("Rose and Blue"))
-  expect desk.press("c\r\r\x15ROSE; Navy\r\r").contains(retraction("ROSE and Navy"))
+  expect desk.press(set_parties("ROSE; Navy")).contains(retraction("ROSE and Navy"))
 
   (parties, warned) = each(
     ("Rose; Navy; Green", "Rose and Navy"),
     ("Navy; Rose", "Navy and Rose"),
     ("Navy; Green", "Navy and ROSE"),
   )
-  screen = desk.press("c\r\r\x15{parties}\r\r")
+  screen = desk.press(set_parties(parties))
   expect screen.contains("Changed the contest.") and screen.contains(retraction(warned))
 }
 
@@ -254,7 +251,7 @@ test "changing a precinct's voters unverifies its earlier reports too" {
   var start = verified_village()
   start.file(1, partial([151, 45]))
   var desk = Desk.new(start)
-  changed = desk.press(down + "e\r\x7f\r")
+  changed = desk.press(down + "e\r{backspace}\r")
   expect changed.contains("Changed South.") and not changed.contains("no longer verified")
   screen = desk.press("xy")
   expect screen.contains("South 200 partial ? 150 45") and screen.contains("Turnout is 97%.")
@@ -262,7 +259,7 @@ test "changing a precinct's voters unverifies its earlier reports too" {
 
 test "only a new number of voters that's saved unverifies a report, and only in that precinct" {
   var desk = Desk.new(verified_village())
-  same = desk.press("v{down}e\r\x152,000\r")
+  same = desk.press("v{down}e\r{clear_field}2,000\r")
   expect same.contains("partial ✓") and same.ends_with("Changed South.")
 
   room = Fs.free_bytes
@@ -286,7 +283,7 @@ test "x withdraws a report, and then its precinct, but only after y" {
 
 test "a precinct and the contest can be changed during the count" {
   var desk = Desk.new(two_in())
-  expect desk.press("e End\r\x7f\r").contains("600 votes from only 100 registered")
+  expect desk.press("e End\r{backspace}\r").contains("600 votes from only 100 registered")
   expect desk.press("9\r").contains("North End 1,009 final")
   expect desk.press("c\r0\r\r\r").contains("of 50 seats certain")
 }
@@ -321,14 +318,14 @@ test "a screen of any size can be drawn" (
   has_threshold: Bool,
 ) {
   var desk = if has_retraction { corrected_desk() } else { Desk.new(two_in()) }
-  if has_threshold { _ = desk.press(with_threshold("28")) }
+  if has_threshold { _ = desk.press(set_threshold("28")) }
   desk.session.resize((Int(columns), Int(rows)))
   _ = desk.frame()
 }
 
 test "dropping the selected party leaves the selection in the table" {
   var desk = Desk.new(town())
-  _ = desk.press(right + right + "c\r\r\x15Red; Blue\r\r")
+  _ = desk.press(right + right + set_parties("Red; Blue"))
   expect desk.press("7").contains("North 1,000 typing 7 _")
 }
 
@@ -428,8 +425,8 @@ const slips: List<Text> = [
   "40\r300\r9\r",
   "300\r150\r60\rf",
   "\t",
-  "\x7f",
-  "\x15",
+  backspace,
+  clear_field,
   escape,
   down,
   right,
@@ -447,7 +444,7 @@ const slips: List<Text> = [
   "d",
   "/",
   "aPostal\r0\r",
-  "c\r\r\x15A;B\r\r",
+  set_parties("A;B"),
   "c\r\r;D\r\r",
 ]
 
@@ -465,7 +462,7 @@ test "whatever is typed, the screen's election is the one on the disk" (
 }
 
 // None of these files a report, though Enter may read one back.
-const drafting: List<Text> = ["7", "9999", "\r", "\r\r\r", "\t", "\x7f", left, right, down, "s"]
+const drafting: List<Text> = ["7", "9999", "\r", "\r\r\r", "\t", backspace, left, right, down, "s"]
 
 type Draft { moves: List<Bool>, is_begun_by_enter: Bool, choices: List<u8> }
   where moves.size <= 5 and choices.size <= 20
@@ -508,13 +505,9 @@ const other_keys: List<Text> = [
   "ad",
   "bd\r",
   "v",
-  "e\r\x159000\r",
-  "c\r\x152\r\r\r",
+  "e\r{clear_field}9000\r",
+  "c\r{clear_field}2\r\r\r",
 ]
-
-fn to_row(row: Size) -> Text { "\x1b[H\x1b[D\x1b[D{down.repeat(row)}" }
-
-fn with_parties(names: [Text]) -> Text { "c\r\r\x15{names.join(";")}\r\r" }
 
 // The keys for each change that the event makes. `fresh` is a name that no party has had.
 fn Event.keys(self, current: Election, fresh: Str) -> List<Text> {
@@ -528,11 +521,12 @@ fn Event.keys(self, current: Election, fresh: Str) -> List<Text> {
     }
     :withdraw(row) => withdrawals[row].first_items(1)
     :withdraw_all => withdrawals.join([])
-    :rename_party => [with_parties([copy fresh] + parties[1..])]
-    :reverse_parties => [with_parties(parties.reversed())]
-    :add_or_drop_party => [
-      with_parties(if parties.size == 2 { parties + [copy fresh] } else { copy parties[..2] }),
-    ]
+    :rename_party => [set_parties(([copy fresh] + parties[1..]).join(";"))]
+    :reverse_parties => [set_parties(parties.reversed().join(";"))]
+    :add_or_drop_party => {
+      names = if parties.size == 2 { parties + [copy fresh] } else { copy parties[..2] }
+      [set_parties(names.join(";"))]
+    }
     :dismiss => ["d"]
     :reload(_, _) => ["ry"]
     :other(choice) => [other_keys[choice % other_keys.size]]
@@ -702,32 +696,30 @@ test "with any parties, a retraction hides neither the margin, what's typed nor 
   }
 }
 
-fn with_threshold(typed: Str) -> Text { "c\r\r\r\x15{typed}\r" }
-
 test "a threshold is set, kept if a bad one is typed, and blanked" {
   var desk = Desk.new(county(9, 0, [600, 300, 100]))
-  plain = desk.press(with_threshold("0"))
+  plain = desk.press(set_threshold("0"))
   expect plain.contains("Last 2 seats: a tie between Red, Blue and Green.")
-  expect not desk.press(with_threshold("15")).contains(" tie ")
+  expect not desk.press(set_threshold("15")).contains(" tie ")
   expect desk.state.standings.certain == [6, 3, 0]
 
   for typed in ["50.01", "5.125", "-1", "five"] {
-    screen = desk.press(with_threshold(typed))
+    screen = desk.press(set_threshold(typed))
     expect screen.contains("Not changed. The threshold has to be")
     expect screen.contains("Threshold {typed} ")
     expect reopened() == some(county(9, 15, [600, 300, 100]))
     expect desk.press(escape).contains("9 of 9 seats certain")
   }
 
-  expect desk.press(with_threshold("")).contains(retraction("Red and Blue"))
-  expect desk.press("d" + with_threshold("")) == plain
+  expect desk.press(set_threshold("")).contains(retraction("Red and Blue"))
+  expect desk.press("d" + set_threshold("")) == plain
   expect not plain.contains("%") and not plain.contains("Threshold")
 }
 
 test "the threshold's line names a party that the panel leaves out" {
   votes = level(6, 15_000) + [4_600, 4_700, 10]
   var desk = Desk.new(crowded("List", votes, votes))
-  screen = desk.press(with_threshold("5"))
+  screen = desk.press(set_threshold("5"))
   expect screen.contains("and 3 more, which the bulletin lists")
   expect screen.contains("Threshold 5%: 4,966 votes so far. In doubt: List 7 and List 6.")
 }
@@ -888,9 +880,6 @@ test "Find takes any i for another, and any white space for a space" {
   }
 }
 
-// Keys that paste this text, so that a tab in it doesn't go to the next field.
-fn pasted(text: Str) -> Text { "\x1b[200~{text}\x1b[201~" }
-
 test "a precinct isn't taken again with another i, or other white space" {
   var desk = turkish_desk()
   before = copy desk.state.standings.election
@@ -899,7 +888,8 @@ test "a precinct isn't taken again with another i, or other white space" {
     expect desk.press("{escape}a{pasted(name)}\r500\r").contains("Town is used twice.")
   }
 
-  expect desk.press("{escape}{down}e\x15Kadiköy\r\r").contains("The name Kadiköy is used twice.")
+  expect desk.press("{escape}{down}e{clear_field}Kadiköy\r\r")
+    .contains("The name Kadiköy is used twice.")
   expect desk.state.standings.election == before
   expect desk.press("{escape}aKadıkoy\r1000\r").contains("Added Kadıkoy.")
 }
@@ -1185,7 +1175,7 @@ fn tour(name: Str, has_threshold: Bool) -> List<Text> {
     "xy",
     "b",
     "{escape}{end}40\r10\rf",
-    "\x1b[H40\r10\r",
+    "{home}40\r10\r",
     "f",
     end,
   ] {

@@ -6,6 +6,7 @@ import net
 import settings
 import tasks
 import extra/tui
+import ./keyboard { end, escape, right }
 
 // Plays the program's output on `screen`, which is a terminal emulator, until that shows `text`.
 fn wait_for(terminal: net.Conn, edit screen: tui.Pane, text: Str) {
@@ -47,7 +48,7 @@ fn small_election() {
   play([
     ("", "A new election"),
     ("Board\r3\rRed; Blue\r\rNorth\r500\rSouth\r200\r", "Added South."),
-    ("\x1b", "enter report"),
+    (escape, "enter report"),
     ("/nor\r300\r150\rf", "1 of 3 seats certain"),
   ])
   play([("", "1 of 3 seats certain"), ("b\r", "Saved bulletin-")])
@@ -80,16 +81,16 @@ fn national_election() {
     (report_keys, "90,001 of 100,000"),
     ("ve\r0\r", "no longer verified"),
     ("aPostal\r90000000\r", "others no longer is."),
-    ("\x1b", "enter report"),
+    (escape, "enter report"),
     ("db\r", "Saved bulletin-"),
     ("r", "Reloaded the election."),
-    ("\x1b[C", "Postal has 90,000,000 voters"),
+    (right, "Postal has 90,000,000 voters"),
   ])
 
   // Most of the parties are near this threshold.
   play([
     ("", "90,001 of 100,001"),
-    ("\x1b[Fxy", "Removed Postal."),
+    ("{end}xy", "Removed Postal."),
     ("c\r\r\r1,6\r", "Threshold 1.6%:"),
     ("/Ward 10\r{report_keys}", "90,002 of 100,000"),
     ("b\r", "Saved bulletin-"),
