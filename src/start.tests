@@ -1,11 +1,12 @@
 import io
 import json
-import system { FakeDisk }
+import system { FakeDisk, FakeEnv }
 import tasks
-import ./samples { final, open_race, reopened, village, with_postal }
-import /test/keyboard { escape, left }
+import ./samples { open_race, village, with_postal }
+import ./tests/desk { Desk, on_disk }
+import /test/keyboard { escape }
 
-with Fs, Disk, FileInfo, FileControl = FakeDisk.new()
+with Env = FakeEnv.new(), Fs, Disk, FileInfo, FileControl = FakeDisk.new()
 
 fn filled_in() -> Setup {
   Setup { folder: ".", form: ContestForm { title: "Board", seats: "3", parties: "Red; Blue" } }
@@ -32,42 +33,6 @@ test "however the disk fails, a setup is saved, or isn't, or says that it may be
   expect (open(".") is :desk(_)) == (problem is none or is_in_doubt)
 }
 
-type Desk { screen: Screen, session: ui.Session }
-
-// Opens a file that has one report, or else an empty folder, where it fills in the form.
-fn Desk.new(has_file: Bool) -> Desk {
-  if has_file {
-    io.save("returns.json", json.encode(village(100, [final([5, 2])])))
-  }
-
-  var desk = Desk { screen: open("."), session: ui.Session.new((80, 24)) }
-  if not has_file { _ = desk.press("Board\r3\rRed; Blue\r") }
-  desk
-}
-
-fn Desk.press(edit self, keys: Str) -> Text {
-  @session.send_keys(keys, uses_alt: false)
-  @session.render((edit provider) => with ui.View = edit provider { show(edit @screen) }).text()
-}
-
-// Tries one of the changes that can be made now, and returns the screen.
-fn Desk.change(edit self, choice: Size) -> Text {
-  :desk(state) = @screen else return @press("\r")
-  names = state.standings.election.precincts.map(precinct => precinct.name)
-  var changes: List<Text> = ["a{names.last() else "Ward"}+\r9\r", "c!\r\r\r\r"]
-  if state.precinct() is not none { changes.append(["{left}1\r2\rf", "e!\r\r", "xy"]) }
-  if state.report() is not none { changes.push("v") }
-  @press("{escape}{escape}{changes[choice % changes.size]}")
-}
-
-fn Desk.election(self) -> Election? {
-  if @screen is :desk(state) { state.standings.election } else { none }
-}
-
-fn Desk.is_saved(self) -> Bool { @election() is not none and @election() == reopened() }
-
-fn on_disk() -> List<u8>? { Fs.files.get("returns.json") }
-
 const changed_outside = "was changed outside this desk."
 
 // Each number is how many of the disk's changes work before the next one fails.
@@ -88,7 +53,7 @@ test "a change is refused just when someone else has changed the file, which is 
   has_file: Bool,
   steps: List<Step>,
 ) {
-  var desk = Desk.new(has_file), left_by_desk = on_disk()
+  var desk = Desk.opened(has_file), left_by_desk = on_disk()
   for step in steps + [:bulletin, :change(0)] {
     before = on_disk()
     var edited = copy before else []
@@ -134,7 +99,7 @@ test "a change is refused just when someone else has changed the file, which is 
 }
 
 test "saves that fail, and can't be undone, aren't taken for someone else's" {
-  var desk = Desk.new(each(true, false))
+  var desk = Desk.opened(each(true, false))
   faults: List<Int> = [each(0..8), each(0..8)]
   for choice in 0..3 {
     Fs.failing_changes = faults
@@ -146,7 +111,7 @@ test "saves that fail, and can't be undone, aren't taken for someone else's" {
 }
 
 test "however the disk fails, someone else's file is kept" {
-  var desk = Desk.new(each(true, false))
+  var desk = Desk.opened(each(true, false))
   theirs = each("", json.encode(village(200))).into_bytes()
   io.save("returns.json", theirs)
   screen = simulate(() => desk.change(0))
@@ -154,7 +119,7 @@ test "however the disk fails, someone else's file is kept" {
 }
 
 test "a folder in the file's place is a change, and a file that can't be read isn't saved over" {
-  var desk = Desk.new(each(true, false))
+  var desk = Desk.opened(each(true, false))
   before = on_disk()
   Fs.denied = ["returns.json"]
   expect desk.change(0).contains("denied") and on_disk() == before
@@ -166,28 +131,24 @@ test "a folder in the file's place is a change, and a file that can't be read is
 }
 
 test "a bulletin isn't saved beside a file that can't be read" {
-  var desk = Desk.new(true)
+  var desk = Desk.opened(true)
   Fs.denied = ["returns.json"]
   expect desk.press("b\r").contains("denied") and Fs.files.size == 1
 }
 
 test "a file that's missing for a bulletin, and is then put back, is still the desk's own" {
-  var desk = Desk.new(true)
+  var desk = Desk.opened(true)
   io.rename("returns.json", "aside.json")
   expect desk.press("b\r").contains("Saved bulletin-")
   io.rename("aside.json", "returns.json")
   expect desk.change(0).contains("Added") and desk.is_saved()
 }
 
-fn Desk.app(self) -> App {
-  :desk(state) = @screen else panic("there's an election")
-  state
-}
-
 // Presses r, and y if that asks. Checks the outcome against opening the folder again, and returns
 // true if it's taken.
 fn Desk.reload(edit self) -> Bool {
-  shown = @press(escape + escape)
+  _ = @press(escape + escape)
+  shown = @frame().text()
   before = @app()
   files = copy Fs.files
   var screen = @press("r")
@@ -207,7 +168,8 @@ fn Desk.reload(edit self) -> Bool {
   }
 
   expect @app().notice?.text == some("Not reloaded. {refusal}")
-  expect @press(escape) == shown and @app().standings == before.standings
+  _ = @press(escape)
+  expect @frame().text() == shown and @app().standings == before.standings
   false
 }
 
@@ -226,7 +188,7 @@ fn other_files() -> List<Text> {
 test "a reload gives what opening would or changes nothing, and only what it takes is saved over" (
   turns: List<Turn>,
 ) {
-  var desk = Desk.new(true), known = on_disk()
+  var desk = Desk.opened(true), known = on_disk()
   for turn in turns + [:reload, :change(0, [])] {
     before = on_disk()
     match turn {
@@ -249,7 +211,7 @@ test "a reload gives what opening would or changes nothing, and only what it tak
 }
 
 test "a file that can't be read isn't reloaded, and nor is a folder in its place" {
-  var desk = Desk.new(true)
+  var desk = Desk.opened(true)
   Fs.denied = ["returns.json"]
   expect not desk.reload()
   Fs.denied = []
@@ -261,7 +223,7 @@ test "a file that can't be read isn't reloaded, and nor is a folder in its place
 }
 
 test "the file that a reload has replaced is someone else's if it comes back" {
-  var desk = Desk.new(true)
+  var desk = Desk.opened(true)
   io.rename("returns.json", "aside.json")
   io.save("returns.json", json.encode(open_race()))
   expect desk.reload()
@@ -270,7 +232,7 @@ test "the file that a reload has replaced is someone else's if it comes back" {
 }
 
 test "however the disk fails, a reload is taken whole, or the file is still someone else's" {
-  var desk = Desk.new(true)
+  var desk = Desk.opened(true)
   earlier = desk.election()
   io.save("returns.json", json.encode(open_race()))
   is_taken = simulate(() => desk.press("r")).contains("Reloaded the election.")

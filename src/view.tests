@@ -2,37 +2,21 @@
 import io
 import json
 import system { FakeDisk, FakeEnv }
-import extra/tui { Frame }
+import extra/tui
 import ./bulletin
 import ./election { Contest, Election }
 import ./samples {
   county, final, open_race, partial, reopened, town, verified_village, village, with_postal,
 }
 import ./standings { Standings }
-import ./storage
+import ./tests/desk { Desk, edit_outside, on_disk }
+import ./threshold { Threshold }
 import /test/keyboard {
   backspace, clear_field, down, end, escape, home, left, page_down, pasted, right, set_parties,
   set_threshold, to_row,
 }
-import ./threshold { Threshold }
 
 with Env = FakeEnv.new(), Fs, Disk, FileInfo, FileControl = FakeDisk.new()
-
-type Desk { state: App, session: ui.Session }
-
-fn Desk.new(start: Election, known: storage.Known = storage.Known.new()) -> Desk {
-  Desk { state: App.new(".", known, Standings.new(start)), session: ui.Session.new((80, 24)) }
-}
-
-fn Desk.frame(edit self) -> Frame {
-  @session.render((edit provider) => with ui.View = edit provider { show(edit @state) })
-}
-
-// Returns the screen after these keys, with each run of spaces as one.
-fn Desk.press(edit self, keys: Str) -> Text {
-  @session.send_keys(keys, uses_alt: false)
-  @frame().text().words().list().join(" ")
-}
 
 fn two_in() -> Election { town([final([350, 170, 80]), final([330, 190, 90])]) }
 
@@ -76,7 +60,7 @@ test "a report is typed, read back, and counted only once it's filed" {
   var desk = Desk.new(town())
   expect desk.press("350\r1709{backspace}").contains("North 1,000 typing 350 170 _")
   expect desk.press("\r80\r").contains("Total 600 of 1,000 registered")
-  expect desk.state.standings.votes == [0, 0, 0]
+  expect desk.app().standings.votes == [0, 0, 0]
   expect desk.press("p").contains("North 1,000 partial 350 170 80")
   expect reopened() == some(town([partial([350, 170, 80])]))
 }
@@ -99,7 +83,7 @@ test "a discarded report is typed again from the cell where it began" {
   var desk = Desk.new(village(2000, [final([500, 400]), partial([400, 300])]))
   screen = desk.press("{down}650\r70{escape}650\r600\rf")
   expect screen.contains("South 2,000 final 650 600") and screen.contains("Total 1,150 1,000")
-  expect desk.state.standings.certain == [2, 1]
+  expect desk.app().standings.certain == [2, 1]
 
   _ = desk.press("{right}7{left}{escape}")
   expect desk.selection() == some(("South", 1))
@@ -129,7 +113,7 @@ fn retraction(names: Str) -> Text { "A seat that was certain for {names} no long
 // Red had 2 certain seats and Blue 1, and a correction has just reversed that.
 fn corrected_desk() -> Desk {
   var desk = Desk.new(village(50, [final([500, 200])]))
-  expect desk.state.standings.certain == [2, 1]
+  expect desk.app().standings.certain == [2, 1]
   expect desk.press("200\r500\rf").contains(retraction("Red"))
   desk
 }
@@ -181,53 +165,46 @@ test "a report that can't be saved isn't counted, and can be filed again" {
   room = Fs.free_bytes
   Fs.free_bytes = 0
   expect desk.press("3\r2\r1\rf").contains("Not filed.")
-  expect desk.state.standings.votes == [0, 0, 0]
+  expect desk.app().standings.votes == [0, 0, 0]
   Fs.free_bytes = room
   expect desk.press("f").contains("Total 3 2 1")
 }
 
 const changes: List<Text> = ["3\r2\r1\rf", "xy", "v", "e\r0\r"]
 
-fn saved_desk(start: Election = two_in()) -> Desk {
-  io.remove("returns.json")
-  var known = storage.Known.new()
-  storage.save(".", start, edit known)
-  Desk.new(start, known)
-}
-
 test "a save that fails after it has replaced the file is undone" {
-  var desk = saved_desk()
+  var desk = Desk.saved(two_in())
   keys = each(changes)
   faults = "lost_request(Disk.sync_yielding, 2), errors(Disk.sync, 1, failed(full))"
   screen = simulate(replay: faults, () => desk.press(keys))
   expect screen.contains("Not ") and not screen.contains("may have kept")
-  expect desk.state.standings.election == two_in() and reopened() == some(two_in())
+  expect desk.app().standings.election == two_in() and reopened() == some(two_in())
 }
 
 test "the desk is told if a failed save can't be undone" {
-  var desk = saved_desk()
+  var desk = Desk.saved(two_in())
   faults = "errors(Disk.sync_yielding, 2, failed(full))"
   screen = simulate(replay: faults, () => desk.press("xy"))
   expect screen.contains("Not changed. The disk is failing, and may have kept")
-  expect desk.state.standings.election == two_in()
+  expect desk.app().standings.election == two_in()
 }
 
 test "however the disk fails, the screen has what's saved or says that it may not" {
   keys = each(changes)
-  var healthy = saved_desk()
+  var healthy = Desk.saved(two_in())
   _ = healthy.press(keys)
-  changed = healthy.state.standings.election
+  changed = healthy.app().standings.election
 
-  var desk = saved_desk()
+  var desk = Desk.saved(two_in())
   screen = simulate(() => desk.press(keys))
-  expect desk.state.standings.election == if screen.contains("Not ") { two_in() } else { changed }
+  expect desk.app().standings.election == if screen.contains("Not ") { two_in() } else { changed }
   if screen.contains("may have kept") {
     // Trying it again settles it.
     _ = desk.press(keys.last_bytes(1))
-    expect desk.state.standings.election == changed
+    expect desk.app().standings.election == changed
   }
 
-  expect reopened() == some(desk.state.standings.election)
+  expect desk.is_saved()
 }
 
 test "however the disk fails, a bulletin is saved, or the desk is told that it may not be" {
@@ -265,12 +242,12 @@ test "only a new number of voters that's saved unverifies a report, and only in 
   room = Fs.free_bytes
   Fs.free_bytes = 0
   expect desk.press("e\r0\r").contains("Not saved.")
-  expect desk.state.standings.election.precincts[1].is_verified()
+  expect desk.app().standings.election.precincts[1].is_verified()
 
   Fs.free_bytes = room
   screen = desk.press("\r")
   expect screen.contains("North 1,000 final ✓") and screen.contains("South 20,000 partial 150")
-  expect screen.contains("no longer verified") and reopened() == some(desk.state.standings.election)
+  expect screen.contains("no longer verified") and desk.is_saved()
 }
 
 test "x withdraws a report, and then its precinct, but only after y" {
@@ -294,7 +271,7 @@ test "changing the seats leaves a party with a semicolon in its name alone" {
   start.set_contest(contest)
   var desk = Desk.new(start)
   _ = desk.press("c\r0\r\r\r")
-  expect desk.state.standings.election.contest == Contest { ..contest, seats: 50 }
+  expect desk.app().standings.election.contest == Contest { ..contest, seats: 50 }
 }
 
 test "a precinct that was forgotten puts seats back in play" {
@@ -319,7 +296,7 @@ test "a screen of any size can be drawn" (
 ) {
   var desk = if has_retraction { corrected_desk() } else { Desk.new(two_in()) }
   if has_threshold { _ = desk.press(set_threshold("28")) }
-  desk.session.resize((Int(columns), Int(rows)))
+  desk.resize(columns, rows)
   _ = desk.frame()
 }
 
@@ -398,7 +375,7 @@ test "with any parties, the screen has the seats, the margin, what's typed and a
 ) {
   votes = level(1, Size(later) + lead) + level(parties - 1, later)
   var desk = Desk.new(crowded("N".repeat(stem), level(parties, earlier), votes))
-  current = desk.state.standings
+  current = desk.app().standings
   screen = desk.press("55").replace("│ ", "")
   expect screen.contains("typing 55") and screen.contains("North: {"N".repeat(stem)} 0")
 
@@ -453,11 +430,11 @@ test "whatever is typed, the screen's election is the one on the disk" (
   has_reports: Bool,
 ) {
   start = if has_reports { two_in() } else { town() }
-  var desk = saved_desk(start)
+  var desk = Desk.saved(start)
   for choice in choices {
     _ = desk.press(slips[choice % slips.size])
-    expect reopened() == some(desk.state.standings.election)
-    expect desk.state.column < desk.state.standings.votes.size
+    expect desk.is_saved()
+    expect desk.app().column < desk.app().standings.votes.size
   }
 }
 
@@ -477,7 +454,7 @@ test "whatever was typed, a discarded report leaves the desk as it found it" (dr
     _ = desk.press(if draft.is_begun_by_enter { "\r" } else { "1" })
     for choice in draft.choices {
       _ = desk.press(drafting[choice % drafting.size])
-      if choice % 3 == 0 and desk.state.mode is :reviewing(_) { _ = desk.press(escape) }
+      if choice % 3 == 0 and desk.app().mode is :reviewing(_) { _ = desk.press(escape) }
     }
 
     expect desk.press(escape + escape) == before and desk.selection() == selected
@@ -576,17 +553,17 @@ test "the screen names just the parties that have had more certain seats since a
 ) {
   var desk = Desk.new(town(List.filled(3, final([400, 300, 200]))))
   var history = History {}
-  history.record(desk.state.standings)
+  history.record(desk.app().standings)
 
   // The last event takes back every seat, so even a short run has to announce some.
   for at, (event, luck) in events + [(:withdraw_all, 0)] {
-    before = copy desk.state.standings.election
+    before = copy desk.app().standings.election
     if event is :reload(row, is_reversed) { edit_outside(rewritten(before, row, is_reversed)) }
     Fs.free_bytes = if luck % 8 == 7 { 0 } else { 1_000_000 }
     if event is :dismiss { history = History {} }
     for keys in event.keys(before, "P{at}x") {
       _ = desk.press(keys)
-      now = desk.state.standings
+      now = desk.app().standings
       if event is :rename_party {
         history.rename(before.contest.parties[0], now.election.contest.parties[0])
       }
@@ -595,7 +572,7 @@ test "the screen names just the parties that have had more certain seats since a
     }
 
     screen = desk.press(escape + escape)
-    history.check(desk.state.standings, screen)
+    history.check(desk.app().standings, screen)
   }
 }
 
@@ -621,8 +598,8 @@ test "whatever a reload does to the parties, each is warned of while it has fewe
 ) {
   var parties: List<(Text, Size)> = [("Red", 200), ("Blue", 190), ("Lime", 180)]
   var dropped = List<Text>(), history = History {}
-  var desk = saved_desk(north_with(parties.map(((name, votes)) => (name[..], votes))))
-  history.record(desk.state.standings)
+  var desk = Desk.saved(north_with(parties.map(((name, votes)) => (name[..], votes))))
+  history.record(desk.app().standings)
   for at, change in edits {
     count = parties.size
     has_room = count < 5
@@ -655,15 +632,15 @@ test "whatever a reload does to the parties, each is warned of while it has fewe
       :dismiss => {
         _ = desk.press("d")
         history = History {}
-        history.record(desk.state.standings)
+        history.record(desk.app().standings)
       }
     }
 
     edit_outside(north_with(parties.map(((name, votes)) => (name[..], votes))))
     screen = desk.press("r")
     expect screen.contains(reloaded)
-    history.record(desk.state.standings)
-    history.check(desk.state.standings, screen)
+    history.record(desk.app().standings)
+    history.check(desk.app().standings, screen)
   }
 }
 
@@ -677,7 +654,7 @@ test "with any parties, a retraction hides neither the margin, what's typed nor 
   start.set_contest(Contest { ..start.contest, seats: parties + 2 })
   start.file(0, final(level(parties, 600)))
   var desk = Desk.new(start)
-  desk.state.file(level(2, Size(later) + lead) + level(parties - 2, later), is_final: false)
+  desk.app().file(level(2, Size(later) + lead) + level(parties - 2, later), is_final: false)
 
   Fs.write_file("returns.json", "theirs")
   for (keys, expected) in [("v", "In the table, r reloads it."), ("55", "typing 55")] {
@@ -687,7 +664,7 @@ test "with any parties, a retraction hides neither the margin, what's typed nor 
     expect screen.contains("no longer is. Press d to dismiss.")
     expect screen.contains("N {parties - 1} no longer")
       or screen.contains("and {(parties - 1).with_noun("other", "others")} no longer")
-    match desk.state.standings.last_seat {
+    match desk.app().standings.last_seat {
       :held(margin) => expect screen.contains("with {margin.votes.with_commas()} more vote")
       :tied(_) => expect screen.contains("a tie between")
       :no_votes => expect screen.contains("No votes")
@@ -701,7 +678,7 @@ test "a threshold is set, kept if a bad one is typed, and blanked" {
   plain = desk.press(set_threshold("0"))
   expect plain.contains("Last 2 seats: a tie between Red, Blue and Green.")
   expect not desk.press(set_threshold("15")).contains(" tie ")
-  expect desk.state.standings.certain == [6, 3, 0]
+  expect desk.app().standings.certain == [6, 3, 0]
 
   for typed in ["50.01", "5.125", "-1", "five"] {
     screen = desk.press(set_threshold(typed))
@@ -733,7 +710,7 @@ test "the threshold's line hides neither what's typed, the margin, a retraction 
   var desk = Desk.new(start)
 
   // Every total falls, so the flags take up all of their rows too.
-  desk.state.file(level(2, each(10, 13)) + level(parties - 2, 10), is_final: false)
+  desk.app().file(level(2, each(10, 13)) + level(parties - 2, 10), is_final: false)
 
   Fs.write_file("returns.json", "theirs")
   for (keys, expected) in [("v", "In the table, r reloads it."), ("55", "typing 55")] {
@@ -745,7 +722,7 @@ test "the threshold's line hides neither what's typed, the margin, a retraction 
     in_doubt = (screen.cut_text("so far. In doubt: N").1 else "").cut_text(" Last ").0
     expect in_doubt.ends_with(" {parties - 1}.")
       or in_doubt.ends_with("and {(parties - 1).with_noun("other", "others")}.")
-    if desk.state.standings.last_seat is :held(margin) {
+    if desk.app().standings.last_seat is :held(margin) {
       expect screen.contains("would gain a seat with {margin.votes} more vote")
     } else {
       expect screen.contains("a tie between")
@@ -753,12 +730,10 @@ test "the threshold's line hides neither what's typed, the margin, a retraction 
   }
 }
 
-fn edit_outside(edited: Election) { Fs.write_file("returns.json", json.encode(edited)) }
-
 const reloaded = "Reloaded the election."
 
 test "r shows a report that was added to the file, and a second r counts it no more" {
-  var desk = saved_desk(open_race())
+  var desk = Desk.saved(open_race())
   edit_outside(village(2000, [final([500, 200]), final([1200, 790])]))
   screen = desk.press(down + "r")
   expect screen.contains(reloaded) and screen.contains("Total 1,700 990")
@@ -770,13 +745,13 @@ test "r shows a report that was added to the file, and a second r counts it no m
 }
 
 test "r takes a new contest, whose reports have another column" {
-  var desk = saved_desk(open_race())
+  var desk = Desk.saved(open_race())
   var edited = county(4, 5, [500, 200, 30], outstanding: 2000)
   edited.change_precinct(0, "North", 1000)
   edit_outside(edited)
   screen = desk.press("r")
   expect screen.contains("North 1,000 final 500 200 30") and screen.contains("0 of 4 seats certain")
-  expect desk.state.standings.shares.map(share => share.seats) == [3, 1, 0]
+  expect desk.app().standings.shares.map(share => share.seats) == [3, 1, 0]
   expect screen.contains("Threshold 5%: 37 votes so far. In doubt: Green.")
   expect desk.press(down + "900\r700\r").contains("South 2,000 typing 900 700 _")
   expect desk.press("50\rf").contains("Total 1,400 900 80")
@@ -789,10 +764,8 @@ fn with_precincts(names: [Str]) -> Election {
   election
 }
 
-fn Desk.selection(self) -> (Text, Size)? { ((try @state.precinct()).name, @state.column) }
-
 test "r selects the first column of the precinct with the same name, or else of the first" {
-  var desk = saved_desk(open_race())
+  var desk = Desk.saved(open_race())
   _ = desk.press(down + right)
   expect desk.selection() == some(("South", 1))
 
@@ -803,7 +776,7 @@ test "r selects the first column of the precinct with the same name, or else of 
   ]
   for (names, selected) in steps {
     edit_outside(with_precincts(names))
-    keys = if desk.state.standings.votes.sum() > 0 { "ry" } else { "r" }  // North's report goes.
+    keys = if desk.app().standings.votes.sum() > 0 { "ry" } else { "r" }  // North's report goes.
     expect desk.press(right + keys).contains(reloaded)
     expect desk.selection() == some((selected, 0))
   }
@@ -815,7 +788,7 @@ test "r selects the first column of the precinct with the same name, or else of 
 }
 
 test "r reloads only while browsing the table, where the title line lists it" {
-  var desk = saved_desk(open_race())
+  var desk = Desk.saved(open_race())
   edit_outside(with_postal(open_race()))
   expect desk.press(down).contains("Council r reload c contest q quit")
 
@@ -831,7 +804,7 @@ test "r reloads only while browsing the table, where the title line lists it" {
   ] {
     screen = desk.press(escape + escape + keys)
     expect screen.contains(expected) and not screen.contains("r reload")
-    expect desk.state.standings.election == open_race()
+    expect desk.app().standings.election == open_race()
   }
 }
 
@@ -844,7 +817,7 @@ test "a retraction outlasts a reload" {
 
 test "a certain seat that a reload takes back is announced until it's certain again" {
   called = village(50, [final([500, 200])])
-  var desk = saved_desk(called)
+  var desk = Desk.saved(called)
   edit_outside(with_postal(called))
   expect desk.press("r").contains(retraction("Red and Blue"))
   edit_outside(called)
@@ -852,7 +825,7 @@ test "a certain seat that a reload takes back is announced until it's certain ag
 }
 
 test "a name's line breaks don't stretch a refused reload's reason over the table" {
-  var desk = saved_desk(open_race())
+  var desk = Desk.saved(open_race())
   name = `N` + `\n`.repeat(20)
   Fs.write_file(
     "returns.json",
@@ -869,20 +842,20 @@ fn turkish_desk() -> Desk {
   start.add_precinct("İzmir", 2000)
   start.add_precinct("Old Town", 500)
   start.file(0, final([500, 200]))
-  saved_desk(start)
+  Desk.saved(start)
 }
 
 test "Find takes any i for another, and any white space for a space" {
   var desk = turkish_desk()
   for (query, name) in [("izmir", "İzmir"), ("KADIKÖY", "Kadıköy"), ("old  town", "Old Town")] {
     _ = desk.press("/{query}\r")
-    expect desk.selection() == some((name, 0)) and desk.state.mode is :browsing
+    expect desk.selection() == some((name, 0)) and desk.app().mode is :browsing
   }
 }
 
 test "a precinct isn't taken again with another i, or other white space" {
   var desk = turkish_desk()
-  before = copy desk.state.standings.election
+  before = copy desk.app().standings.election
   expect desk.press("aKADIKÖY\r1000\r").contains("The name KADIKÖY is used twice.")
   for name in ["Old\u{a0}Town", "Old\tTown", "Old  Town"] {
     expect desk.press("{escape}a{pasted(name)}\r500\r").contains("Town is used twice.")
@@ -890,13 +863,13 @@ test "a precinct isn't taken again with another i, or other white space" {
 
   expect desk.press("{escape}{down}e{clear_field}Kadiköy\r\r")
     .contains("The name Kadiköy is used twice.")
-  expect desk.state.standings.election == before
+  expect desk.app().standings.election == before
   expect desk.press("{escape}aKadıkoy\r1000\r").contains("Added Kadıkoy.")
 }
 
 test "a saved election that spells one name in two ways isn't reloaded" {
   var desk = turkish_desk()
-  edited = json.encode(with_postal(desk.state.standings.election)).replace("Postal", "IZMIR")
+  edited = json.encode(with_postal(desk.app().standings.election)).replace("Postal", "IZMIR")
   Fs.write_file("returns.json", edited)
   expect desk.press("r").contains("Not reloaded. The name IZMIR is used twice.")
 }
@@ -905,7 +878,7 @@ fn question(names: Str) -> Text { "Reload, and drop a report for {names}?" }
 
 test "r asks before it drops a filed report, and none of its keys writes anything" {
   older = village(20_000, [final([500, 200])])
-  var desk = saved_desk(older)
+  var desk = Desk.saved(older)
   _ = desk.press("{down}900\r700\rp")
   edit_outside(with_postal(older))
   files = copy Fs.files
@@ -933,7 +906,7 @@ fn with_reports(precincts: [(Str, Size)], red: Size = 100) -> Election {
 }
 
 test "r matches precincts by name, and a yes is only for the election that was asked about" {
-  var desk = saved_desk(with_reports([("North", 1), ("South", 1), ("East", 1)]))
+  var desk = Desk.saved(with_reports([("North", 1), ("South", 1), ("East", 1)]))
   edit_outside(with_reports([("North", 1), ("SOUTH", 1), ("East", 1)], red: 120))
   expect desk.press("r").contains(reloaded)
 
@@ -942,7 +915,7 @@ test "r matches precincts by name, and a yes is only for the election that was a
   two_left = with_reports([("North", 1), ("SOUTH", 1)], red: 120)
   edit_outside(two_left)
   expect desk.press("y").contains(question("East"))
-  expect desk.press("y").contains(reloaded) and desk.state.standings.election == two_left
+  expect desk.press("y").contains(reloaded) and desk.app().standings.election == two_left
 }
 
 const wards: List<[Str; 2]> = [["Işık", "IŞIK"], ["Old Town", "old  town"], ["East", "EAST"]]
@@ -984,28 +957,28 @@ fn short_of_reports(before: Election, after: Election) -> List<Text> {
 test "a reload drops a report only after a yes to that very file, and otherwise doesn't ask" (
   turns: Turns,
 ) {
-  var desk = saved_desk(with_wards([(0, false, 1), (1, false, 2), (2, false, 0)]))
+  var desk = Desk.saved(with_wards([(0, false, 1), (1, false, 2), (2, false, 0)]))
   var asked_about: List<u8>? = none
   for turn in turns + [:reload, :say_yes] {
-    before = copy desk.state.standings.election
+    before = copy desk.app().standings.election
     files = copy Fs.files
-    on_disk = files.get("returns.json") else []
+    bytes = on_disk() else []
     match turn {
       :file(row) => if asked_about is none {
         _ = desk.press("{to_row(row)}9\r9\rp{escape}{escape}")
       }
       :rewrite(listed) => edit_outside(with_wards(listed))
-      :respace => Fs.write_file("returns.json", on_disk + [' '])
+      :respace => Fs.write_file("returns.json", bytes + [' '])
       :spoil => Fs.write_file("returns.json", "theirs")
       :delete => io.remove("returns.json")
       :say_no => {
         expect not desk.press(escape).contains("Reload, and")
-        expect desk.state.standings.election == before and Fs.files == files
+        expect desk.app().standings.election == before and Fs.files == files
         asked_about = none
       }
       :reload | :say_yes => {
         screen = desk.press(if turn is :reload { "r" } else { "y" })
-        after = desk.state.standings.election
+        after = desk.app().standings.election
         expect Fs.files == files
 
         // Only y answers the question, and only r begins a reload.
@@ -1014,8 +987,8 @@ test "a reload drops a report only after a yes to that very file, and otherwise 
           continue
         }
 
-        is_agreed = asked_about.take() == some(on_disk)
-        saved = Election.from_saved(on_disk) catch _ {
+        is_agreed = asked_about.take() == some(bytes)
+        saved = Election.from_saved(bytes) catch _ {
           expect after == before and screen.contains("Not reloaded.")
           expect not screen.contains("Reload, and")
           continue
@@ -1028,7 +1001,7 @@ test "a reload drops a report only after a yes to that very file, and otherwise 
           first = short[0].replace("  ", " ")
           more = if short.size > 1 { " and {short.size - 1} more" } else { "" }
           expect after == before and screen.contains(question(first + more))
-          asked_about = on_disk
+          asked_about = bytes
         }
       }
     }
@@ -1053,18 +1026,18 @@ fn Desk.warned_after(edit self, edited: Election) -> Text? {
   (try screen.cut_text("A seat that was certain for ").1).cut_text(" no longer is.").0
 }
 
-fn called_desk() -> Desk { saved_desk(north_with([("Red", 500), ("Blue", 200)])) }
+fn called_desk() -> Desk { Desk.saved(north_with([("Red", 500), ("Blue", 200)])) }
 
 test "a reload that adds a party announces the seats that it takes back" {
   var desk = called_desk()
   warned = desk.warned_after(north_with([("Red", 500), ("Blue", 200), ("Green", 290)]))
-  expect warned == some("Red and Blue") and desk.state.standings.certain == [1, 0, 1]
+  expect warned == some("Red and Blue") and desk.app().standings.certain == [1, 0, 1]
 }
 
 test "a party's calls follow its name to another column" {
   var desk = called_desk()
   expect desk.warned_after(north_with([("Blue", 500), ("Red", 200)])) == some("Red")
-  expect desk.state.standings.certain == [2, 1]
+  expect desk.app().standings.certain == [2, 1]
 
   desk = called_desk()
   expect desk.warned_after(north_with([("Blue", 200), ("Red", 500)])) is none
@@ -1081,9 +1054,9 @@ test "adding a party doesn't dismiss a warning" {
 
 test "a party that's dropped is warned of until it's back with its seat" {
   three = north_with([("Red", 500), ("Blue", 200), ("Green", 290)])
-  var desk = saved_desk(three)
+  var desk = Desk.saved(three)
   expect desk.warned_after(north_with([("Red", 500), ("Blue", 200)])) == some("Green")
-  expect desk.state.standings.certain == [2, 1]
+  expect desk.app().standings.certain == [2, 1]
   expect desk.warned_after(three) == some("Red and Blue")
 }
 
@@ -1092,12 +1065,12 @@ fn with_harbor(name: Str, party: Str = "Red") -> Desk {
   var start = village(1000, [final([500, 200]), final([200, 500])])
   start.change_precinct(1, name, 1000)
   start.set_contest(Contest { ..start.contest, parties: [party, "Blue"] })
-  saved_desk(start)
+  Desk.saved(start)
 }
 
 test "a tab in a precinct's name is one space, and moves none of its row" {
   var desk = with_harbor("7\tHarbor")
-  expect reopened() == some(desk.state.standings.election)
+  expect desk.is_saved()
   table = desk.frame().text()
   expect table.contains("│ Precinct        Voters  Report         Red    Blue ")
   expect table.contains("│ 7 Harbor         1,000  final ?        200     500 ")
@@ -1164,7 +1137,7 @@ fn tour(name: Str, has_threshold: Bool) -> List<Text> {
   threshold: Threshold = if has_threshold { 30 } else { 0 }
   start.set_contest(Contest { title: name, seats: 3, parties: [name, "Blue"], threshold })
   start.add_precinct("East", 50)
-  var desk = saved_desk(start), screens = List<Text>()
+  var desk = Desk.saved(start), screens = List<Text>()
   for keys in [
     "",
     "x",
