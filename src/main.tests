@@ -137,8 +137,7 @@ test "b shows a bulletin, and Enter saves it" with scenarios {
 const changed_outside = "returns.json was changed outside this desk."
 
 test "a precinct that's added to the file while the desk is open isn't erased" with scenarios {
-  var edited = village(100)
-  edited.add_precinct("Postal", 5000)
+  edited = with_postal(village(100))
   with_election(village(100), () => {
     desk = open_desk()
     write_file("night/returns.json", json.encode(edited))
@@ -158,8 +157,7 @@ test "a bulletin is refused after an edit from outside, until the desk is opened
     with scenarios {
   var first = village(0, [final([500, 200])])
   first.remove_precinct(1)
-  var edited = copy first
-  edited.add_precinct("Postal", 5000)
+  edited = with_postal(first)
   with_election(first, () => {
     desk = open_desk()
     write_file("night/returns.json", json.encode(edited))

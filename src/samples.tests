@@ -20,9 +20,9 @@ pub fn town(reports: [Report] = []) -> Election {
   town
 }
 
-// Red and Blue contest 3 seats. North has 1,000 voters, and South has this many.
-pub fn village(south: Size, reports: [Report] = []) -> Election {
-  var village = Election.new(Contest { title: "Council", seats: 3, parties: ["Red", "Blue"] })
+// These parties contest 3 seats. North has 1,000 voters, and South has this many.
+pub fn village(south: Size, reports: [Report] = [], parties: [Text] = ["Red", "Blue"]) -> Election {
+  var village = Election.new(Contest { title: "Council", seats: 3, parties })
   village.add_precinct("North", 1000)
   village.add_precinct("South", south)
   for row, report in reports { village.file(row, report) }
@@ -65,3 +65,19 @@ pub fn county(
   county.file(0, final(votes))
   county
 }
+
+// North and South of the town are final.
+pub fn two_in() -> Election { town([final([350, 170, 80]), final([330, 190, 90])]) }
+
+// North has reported these votes, and then those. Each party's name is the stem and its number.
+pub fn crowded(stem: Str, earlier: [Size], later: [Size]) -> Election {
+  parties = List.filled_by(later.size, party => "{stem} {party}")
+  var large = Election.new(Contest { title: "Large", seats: 9, parties })
+  large.add_precinct("North", 100_000)
+  large.file(0, partial(earlier))
+  large.file(0, partial(later))
+  large
+}
+
+// The same votes for each of so many parties.
+pub fn level(parties: Size, votes: Size) -> List<Size> { List.filled(parties, votes) }

@@ -6,7 +6,8 @@ import extra/tui
 import ./bulletin
 import ./election { Contest, Election }
 import ./samples {
-  county, final, open_race, partial, reopened, town, verified_village, village, with_postal,
+  county, crowded, final, level, open_race, partial, reopened, town, two_in, verified_village,
+  village, with_postal,
 }
 import ./standings { Standings }
 import ./tests/desk { Desk, edit_outside, on_disk }
@@ -17,8 +18,6 @@ import /test/keyboard {
 }
 
 with Env = FakeEnv.new(), Fs, Disk, FileInfo, FileControl = FakeDisk.new()
-
-fn two_in() -> Election { town([final([350, 170, 80]), final([330, 190, 90])]) }
 
 test "the screen has the returns, the seats and the margin" {
   var desk = Desk.new(two_in())
@@ -153,9 +152,7 @@ test "a retraction follows a renamed party, and stays if parties are added, drop
 }
 
 test "a name's line breaks don't stretch the retraction over the table" {
-  var start = village(50, [final([500, 200])])
-  start.set_contest(Contest { ..start.contest, parties: ["R{"\n".repeat(20)}ed", "Blue"] })
-  var desk = Desk.new(start)
+  var desk = Desk.new(village(50, [final([500, 200])], ["R{"\n".repeat(20)}ed", "Blue"]))
   screen = desk.press("xy7")
   expect screen.contains("ed and Blue no longer is.") and screen.contains("typing 7")
 }
@@ -310,18 +307,6 @@ test "a huge number of seats is refused, and doesn't freeze the desk" {
   var desk = Desk.new(two_in())
   expect desk.press("c\r120300\r\r\r").contains("from 1 to 1,000.")
 }
-
-// North has reported these votes, and then those. Each party's name is the stem and its number.
-fn crowded(stem: Str, earlier: [Size], later: [Size]) -> Election {
-  parties = List.filled_by(later.size, party => "{stem} {party}")
-  var large = Election.new(Contest { title: "Large", seats: 9, parties })
-  large.add_precinct("North", 100_000)
-  large.file(0, partial(earlier))
-  large.file(0, partial(later))
-  large
-}
-
-fn level(parties: Size, votes: Size) -> List<Size> { List.filled(parties, votes) }
 
 test "a report's flags leave room to type its correction" {
   var desk = Desk.new(crowded("List", level(20, 200), level(20, 100)))
@@ -598,7 +583,7 @@ test "whatever a reload does to the parties, each is warned of while it has fewe
 ) {
   var parties: List<(Text, Size)> = [("Red", 200), ("Blue", 190), ("Lime", 180)]
   var dropped = List<Text>(), history = History {}
-  var desk = Desk.saved(north_with(parties.map(((name, votes)) => (name[..], votes))))
+  var desk = Desk.saved(north_with(parties))
   history.record(desk.app().standings)
   for at, change in edits {
     count = parties.size
@@ -636,7 +621,7 @@ test "whatever a reload does to the parties, each is warned of while it has fewe
       }
     }
 
-    edit_outside(north_with(parties.map(((name, votes)) => (name[..], votes))))
+    edit_outside(north_with(parties))
     screen = desk.press("r")
     expect screen.contains(reloaded)
     history.record(desk.app().standings)
@@ -1008,14 +993,9 @@ test "a reload drops a report only after a yes to that very file, and otherwise 
   }
 }
 
-// North is final with these parties' votes, and South's 50 voters are waiting.
-fn north_with(parties: [(Str, Size)]) -> Election {
-  names = parties.map(((name, _)) => copy name)
-  var election = Election.new(Contest { ..open_race().contest, parties: names })
-  election.add_precinct("North", 1000)
-  election.add_precinct("South", 50)
-  election.file(0, final(parties.map(((_, votes)) => votes)))
-  election
+// A village whose North is final with these parties' votes.
+fn north_with(parties: [(Text, Size)]) -> Election {
+  village(50, [final(parties.map(party => party.1))], parties.map(party => party.0))
 }
 
 // Reloads the edited election, and returns the names in the warning, if there is one.
@@ -1062,9 +1042,8 @@ test "a party that's dropped is warned of until it's back with its seat" {
 
 // North is final, and a precinct with this name has the reverse of its numbers.
 fn with_harbor(name: Str, party: Str = "Red") -> Desk {
-  var start = village(1000, [final([500, 200]), final([200, 500])])
+  var start = village(1000, [final([500, 200]), final([200, 500])], [party, "Blue"])
   start.change_precinct(1, name, 1000)
-  start.set_contest(Contest { ..start.contest, parties: [party, "Blue"] })
   Desk.saved(start)
 }
 
