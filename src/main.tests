@@ -7,6 +7,7 @@ import server/scenarios {
 }
 import ./election { Election }
 import ./samples { county, final, open_race, town, verified_village, village, with_postal }
+import ./tests/screens { changed_outside, missing, reloaded, retraction, squeezed, unwrapped }
 import /test/keyboard { backspace, ctrl_c, down, escape, set_threshold, up }
 
 // The folder "night" starts with this election, written on one line.
@@ -17,20 +18,19 @@ fn with_election(first: Election, scene: fn()) {
 
 fn with_town(scene: fn()) { with_election(town(), scene) }
 
-fn screen(desk: HostProcess) -> Text {
+fn terminal_text(desk: HostProcess) -> Text {
   var pane = tui.Pane.new(80, 24, 0)
   _ = pane.push(desk.terminal_output().bytes)
   pane.frame(0).text()
 }
 
-// The screen's words without the borders, so that a message reads on where it has wrapped.
-fn unwrapped(desk: HostProcess) -> Text { screen(desk).replace("│", "").words().list().join(" ") }
-
 // Types the keys, and waits for the screen to show the text.
 fn press(desk: HostProcess, keys: Str, expected: Str) {
   desk.type_text(keys)
-  expect becomes_true(1s, () => screen(desk).contains(expected))
+  expect becomes_true(1s, () => terminal_text(desk).contains(expected))
 }
+
+fn shown(desk: HostProcess) -> Text { squeezed(terminal_text(desk)) }
 
 fn open_desk() -> HostProcess {
   desk = start_command("night", has_terminal: true)
@@ -100,7 +100,7 @@ test "a crash while filing keeps the earlier reports, and this one if it was sho
       scenarios.wait(1s)
     })
 
-    was_shown = screen(desk).contains("Filed South.")
+    was_shown = shown(desk).contains("Filed South.")
     scenarios.power_loss()
     expect saved_totals() == [33, 22, 11] or (not was_shown and saved_totals() == [3, 2, 1])
   })
@@ -121,8 +121,8 @@ test "an election is set up from the keyboard, in a new folder" with scenarios {
 // Saves the bulletin that's being previewed, and returns its file's text.
 fn save_bulletin(desk: HostProcess) -> Text {
   press(desk, "\r", "Saved bulletin-")
-  shown = screen(desk)
-  name = shown.words().last() else panic("the screen isn't blank")
+  screen = shown(desk)
+  name = screen.words().last() else panic("the screen isn't blank")
   read_file("night/{name.trim_suffix(".")}") else panic("there's no such bulletin")
 }
 
@@ -134,22 +134,20 @@ test "b shows a bulletin, and Enter saves it" with scenarios {
   })
 }
 
-const changed_outside = "returns.json was changed outside this desk."
-
 test "a precinct that's added to the file while the desk is open isn't erased" with scenarios {
   edited = with_postal(village(100))
   with_election(village(100), () => {
     desk = open_desk()
     write_file("night/returns.json", json.encode(edited))
     press(desk, "500\r200\rf", changed_outside)
-    expect screen(desk).contains("700  of 1,000 registered")
+    expect shown(desk).contains("Total 700 of 1,000 registered")
     expect saved_text() == json.encode(edited)
 
     desk.type_text("{escape}{escape}q")
     expect desk.wait_for_exit(1s) == 0
     reopened = open_desk()
     press(reopened, "500\r200\rf", "5,100 voters outstanding")
-    expect screen(reopened).contains("0 of 3 seats certain")
+    expect shown(reopened).contains("0 of 3 seats certain")
   })
 }
 
@@ -182,8 +180,8 @@ test "a new election doesn't erase returns that were copied in meanwhile" with s
     press(desk, "", "A new election")
     write_file("night/returns.json", example)
     press(desk, "Board\r3\rRed; Blue\r\r", changed_outside)
-    expect screen(desk).contains("Board")
-    expect unwrapped(desk).contains("{changed_outside} Quit and open it again.")
+    expect shown(desk).contains("Board")
+    expect unwrapped(shown(desk)).contains("{changed_outside} Quit and open it again.")
     expect saved_text().bytes == example
   })
 }
@@ -203,7 +201,7 @@ test "a file with a new date, or none, is saved, but not one that's cut off" wit
     half = whole.first_bytes(whole.size / 2)
     write_file("night/returns.json", half)
     press(desk, "v", changed_outside)
-    expect unwrapped(desk).contains("{changed_outside} In the table, r reloads it.")
+    expect unwrapped(shown(desk)).contains("{changed_outside} In the table, r reloads it.")
     expect saved_text() == half
   })
 }
@@ -230,7 +228,7 @@ test "an edit that lands during a save, and outlasts it, isn't taken for the des
       press(desk, "aPostal\r9\r", changed_outside)
       expect saved_text() == "theirs"
     } else {
-      expect screen(desk).contains("Filed North.") and saved_totals() == [500, 200]
+      expect shown(desk).contains("Filed North.") and saved_totals() == [500, 200]
     }
   })
 }
@@ -239,11 +237,11 @@ test "a verified report is flagged again once its precinct's voters are changed"
   with_election(verified_village(), () => {
     desk = open_desk()
     press(desk, "{down}eside\r\r", "Changed Southside.")
-    expect screen(desk).contains("partial ✓") and not screen(desk).contains("no longer verified")
+    expect shown(desk).contains("partial ✓") and not shown(desk).contains("no longer verified")
 
     flag = "Southside: Turnout is 97%."
     press(desk, "e\r{backspace}\r", flag)
-    expect screen(desk).contains("Changed Southside. Its report is no longer verified.")
+    expect shown(desk).contains("Changed Southside. Its report is no longer verified.")
     press(desk, "b", "Bulletin")
     expect save_bulletin(desk).contains(flag)
 
@@ -252,38 +250,33 @@ test "a verified report is flagged again once its precinct's voters are changed"
   })
 }
 
-// Checks that the screen has each of these, with each run of spaces as one.
-fn check_shown(desk: HostProcess, lines: [Str]) {
-  shown = screen(desk).words().list().join(" ")
-  for line in lines { expect shown.contains(line) }
-}
-
 test "a threshold is changed after the count, takes back seats, and outlasts a restart"
     with scenarios {
   with_election(county(21, 0, [480, 330, 145, 45]), () => {
     desk = open_desk()
-    check_shown(desk, ["Red 480 10 10", "Blue 330 7 7", "Green 145 3 3", "Gold 45 1 1"])
+    expect missing(shown(desk), ["Red 480 10 10", "Blue 330 7 7", "Green 145 3 3", "Gold 45 1 1"])
+      == []
 
-    press(desk, set_threshold("5"), "A seat that was certain for Gold no longer is.")
-    check_shown(desk, [
+    press(desk, set_threshold("5"), retraction("Gold"))
+    expect missing(shown(desk), [
       "Red 480 48.00% in 11 11",
       "Blue 330 33.00% in 7 7",
       "Green 145 14.50% in 3 3",
       "Gold 45 4.50% out 0 0",
       "Threshold 5%: 50 votes so far. │",
       "Last seat: Red. Gold would gain a seat with 6 more votes.",
-    ])
+    ]) == []
 
-    press(desk, set_threshold("4,5%"), "A seat that was certain for Red no longer is.")
+    press(desk, set_threshold("4,5%"), retraction("Red"))
     lines: List<Str> = [
       "Red 480 48.00% in 10 10",
       "Gold 45 4.50% in 1 1",
       "Threshold 4.5%: 45 votes so far. │",
       "Last seat: Gold. Red would gain a seat with 1 more vote.",
     ]
-    check_shown(desk, lines)
+    expect missing(shown(desk), lines) == []
     scenarios.power_loss()
-    check_shown(open_desk(), lines)
+    expect missing(shown(open_desk()), lines) == []
   })
 }
 
@@ -309,14 +302,14 @@ test "a file that wouldn't open isn't reloaded, or saved over, until it's mended
     desk = open_desk()
     write_file("night/returns.json", bad)
     press(desk, "r", "Not reloaded.")
-    check_shown(desk, [reason, "North 1,000 final 500 200"])
+    expect missing(shown(desk), [reason, "North 1,000 final 500 200"]) == []
     press(desk, "v", "Not changed. {changed_outside}")
     press(desk, "b\r", "Not saved. {changed_outside}")
     expect saved_text() == bad
 
     write_file("night/returns.json", good.replace("500", "600"))
-    press(desk, "{escape}r", "Reloaded the election.")
-    check_shown(desk, ["North 1,000 final 600 200"])
+    press(desk, "{escape}r", reloaded)
+    expect shown(desk).contains("North 1,000 final 600 200")
     press(desk, "v", "Marked as verified.")
   })
 }
@@ -327,7 +320,7 @@ test "a missing file isn't reloaded, and the next change saves all that the desk
     desk = open_desk()
     remove_file("night/returns.json")
     press(desk, "r", "Not reloaded. The saved election is missing.")
-    check_shown(desk, ["North 1,000 final 500 200", "South 2,000 waiting"])
+    expect missing(shown(desk), ["North 1,000 final 500 200", "South 2,000 waiting"]) == []
     expect read_file("night/returns.json") is none
 
     press(desk, "{down}900\r700\rf", "Filed South.")
@@ -342,18 +335,22 @@ test "after an edit from outside, r has changes and bulletins taken again" with 
     desk = open_desk()
     write_file("night/returns.json", edited)
     press(desk, "{down}900\r700\rf", changed_outside)
-    expect unwrapped(desk).contains("{changed_outside} In the table, r reloads it.")
+    expect unwrapped(shown(desk)).contains("{changed_outside} In the table, r reloads it.")
 
-    press(desk, "{escape}{escape}r", "Reloaded the election.")
-    check_shown(desk, ["1 of 3 precincts final", "7,000 voters outstanding", "South has 2,000"])
+    press(desk, "{escape}{escape}r", reloaded)
+    expect missing(shown(desk), [
+      "1 of 3 precincts final",
+      "7,000 voters outstanding",
+      "South has 2,000",
+    ]) == []
     expect saved_text() == edited
 
     press(desk, "900\r700\rf", "Filed South.")
-    check_shown(desk, ["Total 1,400 900", "5,000 voters outstanding"])
+    expect missing(shown(desk), ["Total 1,400 900", "5,000 voters outstanding"]) == []
     press(desk, "b", "Bulletin")
     expect save_bulletin(desk).contains("5,000 voters outstanding")
 
     scenarios.power_loss()
-    check_shown(open_desk(), ["Postal 5,000 waiting", "Total 1,400 900"])
+    expect missing(shown(open_desk()), ["Postal 5,000 waiting", "Total 1,400 900"]) == []
   })
 }

@@ -4,6 +4,7 @@ import system { FakeDisk, FakeEnv }
 import tasks
 import ./samples { open_race, village, with_postal }
 import ./tests/desk { Desk, on_disk }
+import ./tests/screens { changed_outside, reloaded }
 import /test/keyboard { escape }
 
 with Env = FakeEnv.new(), Fs, Disk, FileInfo, FileControl = FakeDisk.new()
@@ -32,8 +33,6 @@ test "however the disk fails, a setup is saved, or isn't, or says that it may be
   if is_in_doubt { expect setup.submit() is none }
   expect (open(".") is :desk(_)) == (problem is none or is_in_doubt)
 }
-
-const changed_outside = "was changed outside this desk."
 
 // Each number is how many of the disk's changes work before the next one fails.
 type Gap = Int where 0 <= it <= 7
@@ -157,7 +156,7 @@ fn Desk.reload(edit self) -> Bool {
 
   refusal: Text = {
     if open(".") is :desk(opened) {
-      expect screen.contains("Reloaded the election.")
+      expect screen.contains(reloaded)
       expect @app().standings == opened.standings
       return true
     }
@@ -235,7 +234,7 @@ test "however the disk fails, a reload is taken whole, or the file is still some
   var desk = Desk.opened(true)
   earlier = desk.election()
   io.save("returns.json", json.encode(open_race()))
-  is_taken = simulate(() => desk.press("r")).contains("Reloaded the election.")
+  is_taken = simulate(() => desk.press("r")).contains(reloaded)
   expect desk.election() == if is_taken { some(open_race()) } else { earlier }
   expect desk.change(0).contains(changed_outside) != is_taken
 }

@@ -11,6 +11,7 @@ import ./samples {
 }
 import ./standings { Standings }
 import ./tests/desk { Desk, edit_outside, on_disk }
+import ./tests/screens { changed_outside, reloaded, retraction, unwrapped }
 import ./threshold { Threshold }
 import /test/keyboard {
   backspace, clear_field, down, end, escape, home, left, page_down, pasted, right, set_parties,
@@ -106,8 +107,6 @@ test "the desk is told when a correction takes back a call" {
   var desk = Desk.new(two_in())
   expect desk.press("3\r\r\rp").contains("A seat that was certain for Red no longer is.")
 }
-
-fn retraction(names: Str) -> Text { "A seat that was certain for {names} no longer is." }
 
 // Red had 2 certain seats and Blue 1, and a correction has just reversed that.
 fn corrected_desk() -> Desk {
@@ -361,7 +360,7 @@ test "with any parties, the screen has the seats, the margin, what's typed and a
   votes = level(1, Size(later) + lead) + level(parties - 1, later)
   var desk = Desk.new(crowded("N".repeat(stem), level(parties, earlier), votes))
   current = desk.app().standings
-  screen = desk.press("55").replace("│ ", "")
+  screen = unwrapped(desk.press("55"))
   expect screen.contains("typing 55") and screen.contains("North: {"N".repeat(stem)} 0")
 
   now = "{current.shares[0].seats}{if current.shares[0].is_tied { " + tie" } else { "" }}"
@@ -643,7 +642,7 @@ test "with any parties, a retraction hides neither the margin, what's typed nor 
 
   Fs.write_file("returns.json", "theirs")
   for (keys, expected) in [("v", "In the table, r reloads it."), ("55", "typing 55")] {
-    screen = desk.press(keys).replace("│ ", "")
+    screen = unwrapped(desk.press(keys))
     expect screen.contains(expected)
     expect screen.contains("was certain for N")
     expect screen.contains("no longer is. Press d to dismiss.")
@@ -699,7 +698,7 @@ test "the threshold's line hides neither what's typed, the margin, a retraction 
 
   Fs.write_file("returns.json", "theirs")
   for (keys, expected) in [("v", "In the table, r reloads it."), ("55", "typing 55")] {
-    screen = desk.press(keys).replace("│ ", "")
+    screen = unwrapped(desk.press(keys))
     expect screen.contains(expected)
     expect screen.contains("no longer is. Press d to dismiss.")
     expect screen.contains("Threshold 1.25%: ")
@@ -714,8 +713,6 @@ test "the threshold's line hides neither what's typed, the margin, a retraction 
     }
   }
 }
-
-const reloaded = "Reloaded the election."
 
 test "r shows a report that was added to the file, and a second r counts it no more" {
   var desk = Desk.saved(open_race())
@@ -872,7 +869,7 @@ test "r asks before it drops a filed report, and none of its keys writes anythin
   expect desk.press("r").contains(question("South"))
   expect desk.press(each(escape, "n")) == before and desk.selection() == some(("South", 1))
   expect before.contains("South 20,000 partial 900 700") and not before.contains("Postal")
-  expect desk.press("v").contains("Not changed. returns.json was changed outside this desk.")
+  expect desk.press("v").contains("Not changed. {changed_outside}")
 
   screen = desk.press("ry")
   expect screen.contains("South 20,000 waiting") and screen.contains("Postal 5,000 waiting")

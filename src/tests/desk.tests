@@ -10,6 +10,7 @@ import ../samples { final, reopened, village }
 import ../standings { Standings }
 import ../start { Screen }
 import ../storage
+import ./screens { squeezed }
 import /test/keyboard { escape, left }
 
 with Env = FakeEnv.new(), Fs, Disk, FileInfo, FileControl = FakeDisk.new()
@@ -46,10 +47,10 @@ pub fn Desk.frame(edit self) -> Frame {
   @session.render((edit provider) => with ui.View = edit provider { start.show(edit @screen) })
 }
 
-// Returns the screen after these keys, with each run of spaces as one.
+// Types the keys, and returns the squeezed screen.
 pub fn Desk.press(edit self, keys: Str) -> Text {
   @session.send_keys(keys, uses_alt: false)
-  @frame().text().words().list().join(" ")
+  squeezed(@frame().text())
 }
 
 // Tries one of the changes that can be made now, and returns the screen.
