@@ -1,13 +1,13 @@
 import io
 import json
-import system { FakeDisk, FakeEnv }
 import tasks
 import ./samples { open_race, village, with_postal }
-import ./tests/desk { Desk, on_disk }
+import ./storage { Faults, all_files, on_disk, set_faults, set_unreadable, write_outside }
+import ./tests/desk { Desk }
 import ./tests/screens { changed_outside, reloaded }
 import /test/keyboard { escape }
 
-with Env = FakeEnv.new(), Fs, Disk, FileInfo, FileControl = FakeDisk.new()
+with storage
 
 fn filled_in() -> Setup {
   Setup { folder: ".", form: ContestForm { title: "Board", seats: "3", parties: "Red; Blue" } }
@@ -34,10 +34,6 @@ test "however the disk fails, a setup is saved, or isn't, or says that it may be
   expect (open(".") is :desk(_)) == (problem is none or is_in_doubt)
 }
 
-// Each number is how many of the disk's changes work before the next one fails.
-type Gap = Int where 0 <= it <= 7
-type Faults = List<Gap> where it.size <= 2
-
 type Step =
   | change(u8)
   | change_on_bad_disk(u8, Faults)
@@ -58,13 +54,11 @@ test "a change is refused just when someone else has changed the file, which is 
     var edited = copy before else []
     match step {
       :change(choice) | :change_on_bad_disk(choice, _) => {
-        if step is :change_on_bad_disk(_, faults) {
-          Fs.failing_changes = faults.map(gap => Int(gap))
-        }
+        if step is :change_on_bad_disk(_, faults) { set_faults(faults) }
 
         earlier = desk.election()
         screen = desk.change(choice)
-        Fs.failing_changes = []
+        set_faults([])
         if before is not none and before != left_by_desk {
           expect on_disk() == before and screen.contains(changed_outside)
         } else {
@@ -74,20 +68,20 @@ test "a change is refused just when someone else has changed the file, which is 
         }
       }
       :bulletin => if desk.election() is not none {
-        files = copy Fs.files
+        files = all_files()
         screen = desk.press("{escape}{escape}b\r")
         if before is not none and before != left_by_desk {
-          expect Fs.files == files and screen.contains(changed_outside)
+          expect all_files() == files and screen.contains(changed_outside)
         } else {
-          expect Fs.files.size == files.size + 1 and screen.contains("Saved bulletin-")
+          expect all_files().size == files.size + 1 and screen.contains("Saved bulletin-")
         }
       }
       :swap_bytes(a, b) => {
         if not edited.is_empty() { edited.swap(a % edited.size, b % edited.size) }
-        Fs.write_file("returns.json", edited)
+        write_outside(edited)
       }
-      :cut_off(size) => Fs.write_file("returns.json", edited.first_items(size))
-      :append(byte) => Fs.write_file("returns.json", edited + [byte])
+      :cut_off(size) => write_outside(edited.first_items(size))
+      :append(byte) => write_outside(edited + [byte])
       :touch => if before is not none {
         _ = tasks.sleep(1m)
         io.save("returns.json", edited)
@@ -99,13 +93,13 @@ test "a change is refused just when someone else has changed the file, which is 
 
 test "saves that fail, and can't be undone, aren't taken for someone else's" {
   var desk = Desk.opened(each(true, false))
-  faults: List<Int> = [each(0..8), each(0..8)]
+  faults: Faults = [each(0..8), each(0..8)]
   for choice in 0..3 {
-    Fs.failing_changes = faults
+    set_faults(faults)
     expect not desk.change(choice).contains(changed_outside)
   }
 
-  Fs.failing_changes = []
+  set_faults([])
   expect not desk.change(1).contains("Not ") and desk.is_saved()
 }
 
@@ -120,10 +114,10 @@ test "however the disk fails, someone else's file is kept" {
 test "a folder in the file's place is a change, and a file that can't be read isn't saved over" {
   var desk = Desk.opened(each(true, false))
   before = on_disk()
-  Fs.denied = ["returns.json"]
+  set_unreadable(true)
   expect desk.change(0).contains("denied") and on_disk() == before
 
-  Fs.denied = []
+  set_unreadable(false)
   io.remove("returns.json")
   io.make_folders("returns.json")
   expect desk.change(0).contains(changed_outside)
@@ -131,8 +125,8 @@ test "a folder in the file's place is a change, and a file that can't be read is
 
 test "a bulletin isn't saved beside a file that can't be read" {
   var desk = Desk.opened(true)
-  Fs.denied = ["returns.json"]
-  expect desk.press("b\r").contains("denied") and Fs.files.size == 1
+  set_unreadable(true)
+  expect desk.press("b\r").contains("denied") and all_files().size == 1
 }
 
 test "a file that's missing for a bulletin, and is then put back, is still the desk's own" {
@@ -149,10 +143,10 @@ fn Desk.reload(edit self) -> Bool {
   _ = @press(escape + escape)
   shown = @frame().text()
   before = @app()
-  files = copy Fs.files
+  files = all_files()
   var screen = @press("r")
   if screen.contains("Reload, and drop a report") { screen = @press("y") }
-  expect Fs.files == files
+  expect all_files() == files
 
   refusal: Text = {
     if open(".") is :desk(opened) {
@@ -192,18 +186,18 @@ test "a reload gives what opening would or changes nothing, and only what it tak
     before = on_disk()
     match turn {
       :change(choice, faults) => {
-        Fs.failing_changes = faults.map(gap => Int(gap))
+        set_faults(faults)
         screen = desk.change(choice)
-        Fs.failing_changes = []
+        set_faults([])
         is_foreign = before is not none and before != known
         expect screen.contains(changed_outside) == is_foreign
         if is_foreign { expect on_disk() == before } else { known = on_disk() }
         if faults.is_empty() and not is_foreign { expect desk.is_saved() }
       }
       :reload => if desk.reload() { known = before }
-      :replace(choice) => Fs.write_file("returns.json", other_files()[choice % other_files().size])
-      :cut_off(size) => Fs.write_file("returns.json", (before else []).first_items(size))
-      :put_back => if known is some(bytes) { Fs.write_file("returns.json", bytes) }
+      :replace(choice) => write_outside(other_files()[choice % other_files().size])
+      :cut_off(size) => write_outside((before else []).first_items(size))
+      :put_back => if known is some(bytes) { write_outside(bytes) }
       :delete => io.remove("returns.json")
     }
   }
@@ -211,9 +205,9 @@ test "a reload gives what opening would or changes nothing, and only what it tak
 
 test "a file that can't be read isn't reloaded, and nor is a folder in its place" {
   var desk = Desk.opened(true)
-  Fs.denied = ["returns.json"]
+  set_unreadable(true)
   expect not desk.reload()
-  Fs.denied = []
+  set_unreadable(false)
   expect desk.change(0).contains("Added")
 
   io.remove("returns.json")

@@ -1,9 +1,8 @@
-import system { FakeDisk }
 import ./election { Refusal, Report }
 import ./samples { county, final, partial, reopened, town }
 import ./threshold { Threshold }
 
-with Fs, Disk, FileInfo, FileControl = FakeDisk.new()
+with storage
 
 test "an election is read back as it was saved" {
   expect reopened() is none

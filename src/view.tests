@@ -1,7 +1,6 @@
 // A Session runs the view with no terminal.
 import io
 import json
-import system { FakeDisk, FakeEnv }
 import extra/tui
 import ./bulletin
 import ./election { Contest, Election }
@@ -10,7 +9,8 @@ import ./samples {
   village, with_postal,
 }
 import ./standings { Standings }
-import ./tests/desk { Desk, edit_outside, on_disk }
+import ./storage { all_files, edit_outside, on_disk, set_full, write_outside }
+import ./tests/desk { Desk }
 import ./tests/screens { changed_outside, reloaded, retraction, unwrapped }
 import ./threshold { Threshold }
 import /test/keyboard {
@@ -18,7 +18,7 @@ import /test/keyboard {
   set_threshold, to_row,
 }
 
-with Env = FakeEnv.new(), Fs, Disk, FileInfo, FileControl = FakeDisk.new()
+with storage
 
 test "the screen has the returns, the seats and the margin" {
   var desk = Desk.new(two_in())
@@ -158,11 +158,10 @@ test "a name's line breaks don't stretch the retraction over the table" {
 
 test "a report that can't be saved isn't counted, and can be filed again" {
   var desk = Desk.new(town())
-  room = Fs.free_bytes
-  Fs.free_bytes = 0
+  set_full(true)
   expect desk.press("3\r2\r1\rf").contains("Not filed.")
   expect desk.app().standings.votes == [0, 0, 0]
-  Fs.free_bytes = room
+  set_full(false)
   expect desk.press("f").contains("Total 3 2 1")
 }
 
@@ -235,12 +234,11 @@ test "only a new number of voters that's saved unverifies a report, and only in 
   same = desk.press("v{down}e\r{clear_field}2,000\r")
   expect same.contains("partial ✓") and same.ends_with("Changed South.")
 
-  room = Fs.free_bytes
-  Fs.free_bytes = 0
+  set_full(true)
   expect desk.press("e\r0\r").contains("Not saved.")
   expect desk.app().standings.election.precincts[1].is_verified()
 
-  Fs.free_bytes = room
+  set_full(false)
   screen = desk.press("\r")
   expect screen.contains("North 1,000 final ✓") and screen.contains("South 20,000 partial 150")
   expect screen.contains("no longer verified") and desk.is_saved()
@@ -321,7 +319,7 @@ test "a crowd of challengers leaves room for the margin and the table" {
 test "a failed save is seen at the end of a long read-back" {
   var desk = Desk.new(crowded("List", level(40, 1), level(40, 1)))
   expect desk.press("\r".repeat(41) + page_down.repeat(3)).contains("Total 40 of 100,000")
-  Fs.free_bytes = 0
+  set_full(true)
   expect desk.press("p").contains("Not filed.")
 }
 
@@ -370,7 +368,7 @@ test "with any parties, the screen has the seats, the margin, what's typed and a
   }
 
   _ = desk.press("\r".repeat(parties) + page_down.repeat(if pages { 9 } else { 0 }))
-  Fs.free_bytes = 0
+  set_full(true)
   expect desk.press("p").contains("Not filed.")
 }
 
@@ -543,7 +541,7 @@ test "the screen names just the parties that have had more certain seats since a
   for at, (event, luck) in events + [(:withdraw_all, 0)] {
     before = copy desk.app().standings.election
     if event is :reload(row, is_reversed) { edit_outside(rewritten(before, row, is_reversed)) }
-    Fs.free_bytes = if luck % 8 == 7 { 0 } else { 1_000_000 }
+    set_full(luck % 8 == 7)
     if event is :dismiss { history = History {} }
     for keys in event.keys(before, "P{at}x") {
       _ = desk.press(keys)
@@ -640,7 +638,7 @@ test "with any parties, a retraction hides neither the margin, what's typed nor 
   var desk = Desk.new(start)
   desk.app().file(level(2, Size(later) + lead) + level(parties - 2, later), is_final: false)
 
-  Fs.write_file("returns.json", "theirs")
+  write_outside("theirs")
   for (keys, expected) in [("v", "In the table, r reloads it."), ("55", "typing 55")] {
     screen = unwrapped(desk.press(keys))
     expect screen.contains(expected)
@@ -696,7 +694,7 @@ test "the threshold's line hides neither what's typed, the margin, a retraction 
   // Every total falls, so the flags take up all of their rows too.
   desk.app().file(level(2, each(10, 13)) + level(parties - 2, 10), is_final: false)
 
-  Fs.write_file("returns.json", "theirs")
+  write_outside("theirs")
   for (keys, expected) in [("v", "In the table, r reloads it."), ("55", "typing 55")] {
     screen = unwrapped(desk.press(keys))
     expect screen.contains(expected)
@@ -809,10 +807,7 @@ test "a certain seat that a reload takes back is announced until it's certain ag
 test "a name's line breaks don't stretch a refused reload's reason over the table" {
   var desk = Desk.saved(open_race())
   name = `N` + `\n`.repeat(20)
-  Fs.write_file(
-    "returns.json",
-    json.encode(open_race()).replace("North", name).replace("South", name),
-  )
+  write_outside(json.encode(open_race()).replace("North", name).replace("South", name))
   screen = desk.press("r")
   expect screen.contains("Not reloaded. The name N") and screen.contains("North 1,000 final 500")
 }
@@ -852,7 +847,7 @@ test "a precinct isn't taken again with another i, or other white space" {
 test "a saved election that spells one name in two ways isn't reloaded" {
   var desk = turkish_desk()
   edited = json.encode(with_postal(desk.app().standings.election)).replace("Postal", "IZMIR")
-  Fs.write_file("returns.json", edited)
+  write_outside(edited)
   expect desk.press("r").contains("Not reloaded. The name IZMIR is used twice.")
 }
 
@@ -863,7 +858,7 @@ test "r asks before it drops a filed report, and none of its keys writes anythin
   var desk = Desk.saved(older)
   _ = desk.press("{down}900\r700\rp")
   edit_outside(with_postal(older))
-  files = copy Fs.files
+  files = all_files()
 
   before = desk.press(right)
   expect desk.press("r").contains(question("South"))
@@ -874,7 +869,7 @@ test "r asks before it drops a filed report, and none of its keys writes anythin
   screen = desk.press("ry")
   expect screen.contains("South 20,000 waiting") and screen.contains("Postal 5,000 waiting")
   expect screen.contains("25,000 voters outstanding") and screen.contains(reloaded)
-  expect Fs.files == files
+  expect all_files() == files
 }
 
 // The village's contest, in precincts that each have so many reports, with these votes for Red.
@@ -943,25 +938,25 @@ test "a reload drops a report only after a yes to that very file, and otherwise 
   var asked_about: List<u8>? = none
   for turn in turns + [:reload, :say_yes] {
     before = copy desk.app().standings.election
-    files = copy Fs.files
+    files = all_files()
     bytes = on_disk() else []
     match turn {
       :file(row) => if asked_about is none {
         _ = desk.press("{to_row(row)}9\r9\rp{escape}{escape}")
       }
       :rewrite(listed) => edit_outside(with_wards(listed))
-      :respace => Fs.write_file("returns.json", bytes + [' '])
-      :spoil => Fs.write_file("returns.json", "theirs")
+      :respace => write_outside(bytes + [' '])
+      :spoil => write_outside("theirs")
       :delete => io.remove("returns.json")
       :say_no => {
         expect not desk.press(escape).contains("Reload, and")
-        expect desk.app().standings.election == before and Fs.files == files
+        expect desk.app().standings.election == before and all_files() == files
         asked_about = none
       }
       :reload | :say_yes => {
         screen = desk.press(if turn is :reload { "r" } else { "y" })
         after = desk.app().standings.election
-        expect Fs.files == files
+        expect all_files() == files
 
         // Only y answers the question, and only r begins a reload.
         if (turn is :say_yes) != (asked_about is not none) {
@@ -1138,7 +1133,7 @@ fn tour(name: Str, has_threshold: Bool) -> List<Text> {
     (json.encode(village(50)), "r"),
     (json.encode(village(50)), "y"),
   ] {
-    Fs.write_file("returns.json", edited)
+    write_outside(edited)
     _ = desk.press(keys)
     screens.push(desk.frame().text())
   }

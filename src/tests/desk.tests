@@ -1,7 +1,6 @@
 // A desk for the tests to type into. It has no terminal, and its folder is on a fake disk.
 import io
 import json
-import system { FakeDisk, FakeEnv }
 import extra/term_ui as ui
 import extra/tui { Frame }
 import ../app { App }
@@ -12,8 +11,6 @@ import ../start { Screen }
 import ../storage
 import ./screens { squeezed }
 import /test/keyboard { escape, left }
-
-with Env = FakeEnv.new(), Fs, Disk, FileInfo, FileControl = FakeDisk.new()
 
 pub type Desk { screen: Screen, session: ui.Session = ui.Session.new((80, 24)) }
 
@@ -76,7 +73,3 @@ pub fn Desk.election(self) -> Election? {
 pub fn Desk.selection(self) -> (Text, Size)? { ((try @app().precinct()).name, @app().column) }
 
 pub fn Desk.is_saved(self) -> Bool { @election() is not none and @election() == reopened() }
-
-pub fn on_disk() -> List<u8>? { Fs.files.get("returns.json") }
-
-pub fn edit_outside(edited: Election) { Fs.write_file("returns.json", json.encode(edited)) }
