@@ -1,6 +1,6 @@
-// These tests run the real main on a simulated machine.
+// Starting and stopping. The helpers here run the real main on a simulated machine, for any test
+// that says `with scenarios`.
 import json
-import sim
 import extra/tui
 import server/scenarios {
   HostProcess, becomes_true, read_file, remove_file, run_command, start_command, write_file,
@@ -11,12 +11,21 @@ import ./tests/screens { changed_outside, missing, reloaded, retraction, squeeze
 import /test/keyboard { backspace, ctrl_c, down, escape, set_threshold, up }
 
 // The folder "night" starts with this election, written on one line.
-fn with_election(first: Election, scene: fn()) {
+pub fn with_election(first: Election, scene: fn()) {
   saved = json.encode(first)
   scenarios.run(main, autostart: false, files: [("night/returns.json", saved)], scene)
 }
 
-fn with_town(scene: fn()) { with_election(town(), scene) }
+pub fn with_town(scene: fn()) { with_election(town(), scene) }
+
+// The folder doesn't exist yet, so the desk that's started there asks for a new election.
+pub fn with_setup(scene: fn(HostProcess)) {
+  scenarios.run(main, autostart: false, () => {
+    desk = start_command("night", has_terminal: true)
+    press(desk, "", "A new election")
+    scene(desk)
+  })
+}
 
 fn terminal_text(desk: HostProcess) -> Text {
   var pane = tui.Pane.new(80, 24, 0)
@@ -25,24 +34,32 @@ fn terminal_text(desk: HostProcess) -> Text {
 }
 
 // Types the keys, and waits for the screen to show the text.
-fn press(desk: HostProcess, keys: Str, expected: Str) {
+pub fn press(desk: HostProcess, keys: Str, expected: Str) {
   desk.type_text(keys)
   expect becomes_true(1s, () => terminal_text(desk).contains(expected))
 }
 
-fn shown(desk: HostProcess) -> Text { squeezed(terminal_text(desk)) }
+pub fn shown(desk: HostProcess) -> Text { squeezed(terminal_text(desk)) }
 
-fn open_desk() -> HostProcess {
+pub fn open_desk() -> HostProcess {
   desk = start_command("night", has_terminal: true)
   press(desk, "", "Council")
   desk
 }
 
-fn saved_text() -> Text {
+pub fn saved_text() -> Text {
   read_file("night/returns.json") else panic("the file is gone")
 }
 
-fn saved_totals() -> List<Size> { Election.from_saved(saved_text()).totals() }
+pub fn saved_totals() -> List<Size> { Election.from_saved(saved_text()).totals() }
+
+// Saves the bulletin that's being previewed, and returns its file's text.
+pub fn save_bulletin(desk: HostProcess) -> Text {
+  press(desk, "\r", "Saved bulletin-")
+  screen = shown(desk)
+  name = screen.words().last() else panic("the screen isn't blank")
+  read_file("night/{name.trim_suffix(".")}") else panic("there's no such bulletin")
+}
 
 test "q quits, and Ctrl-C interrupts" with scenarios {
   with_town(() => {
@@ -107,8 +124,7 @@ test "a crash while filing keeps the earlier reports, and this one if it was sho
 }
 
 test "an election is set up from the keyboard, in a new folder" with scenarios {
-  scenarios.run(main, autostart: false, () => {
-    desk = start_command("night", has_terminal: true)
+  with_setup(desk => {
     press(desk, "Board\r3\rRed\r\r", "at least two parties")
     press(desk, "{up}; Blue\r\r", "Add precincts")
     press(desk, "North\r500\rSouth\r100\r", "Added South.")
@@ -118,118 +134,11 @@ test "an election is set up from the keyboard, in a new folder" with scenarios {
   })
 }
 
-// Saves the bulletin that's being previewed, and returns its file's text.
-fn save_bulletin(desk: HostProcess) -> Text {
-  press(desk, "\r", "Saved bulletin-")
-  screen = shown(desk)
-  name = screen.words().last() else panic("the screen isn't blank")
-  read_file("night/{name.trim_suffix(".")}") else panic("there's no such bulletin")
-}
-
 test "b shows a bulletin, and Enter saves it" with scenarios {
   with_town(() => {
     desk = open_desk()
     press(desk, "b", "It's dated when it's saved.")
     expect save_bulletin(desk).contains("Bulletin of")
-  })
-}
-
-test "a precinct that's added to the file while the desk is open isn't erased" with scenarios {
-  edited = with_postal(village(100))
-  with_election(village(100), () => {
-    desk = open_desk()
-    write_file("night/returns.json", json.encode(edited))
-    press(desk, "500\r200\rf", changed_outside)
-    expect shown(desk).contains("Total 700 of 1,000 registered")
-    expect saved_text() == json.encode(edited)
-
-    desk.type_text("{escape}{escape}q")
-    expect desk.wait_for_exit(1s) == 0
-    reopened = open_desk()
-    press(reopened, "500\r200\rf", "5,100 voters outstanding")
-    expect shown(reopened).contains("0 of 3 seats certain")
-  })
-}
-
-test "a bulletin is refused after an edit from outside, until the desk is opened again"
-    with scenarios {
-  var first = village(0, [final([500, 200])])
-  first.remove_precinct(1)
-  edited = with_postal(first)
-  with_election(first, () => {
-    desk = open_desk()
-    write_file("night/returns.json", json.encode(edited))
-    press(desk, "b\r", "Not saved. {changed_outside}")
-    scenarios.main_host().edit_disk(disk => {
-      expect not disk.files.keys().any(name => name.contains("bulletin"))
-    })
-
-    desk.type_text("{escape}q")
-    expect desk.wait_for_exit(1s) == 0
-    reopened = open_desk()
-    press(reopened, "b", "Bulletin")
-    expect save_bulletin(reopened).contains("0 of 3 seats certain")
-  })
-}
-
-const example: [u8] = embed "../example/returns.json"
-
-test "a new election doesn't erase returns that were copied in meanwhile" with scenarios {
-  scenarios.run(main, autostart: false, () => {
-    desk = start_command("night", has_terminal: true)
-    press(desk, "", "A new election")
-    write_file("night/returns.json", example)
-    press(desk, "Board\r3\rRed; Blue\r\r", changed_outside)
-    expect shown(desk).contains("Board")
-    expect unwrapped(shown(desk)).contains("{changed_outside} Quit and open it again.")
-    expect saved_text().bytes == example
-  })
-}
-
-test "a file with a new date, or none, is saved, but not one that's cut off" with scenarios {
-  with_election(village(100), () => {
-    desk = open_desk()
-    scenarios.wait(1m)
-    write_file("night/returns.json", saved_text())
-    press(desk, "500\r200\rf", "Filed North.")
-
-    remove_file("night/returns.json")
-    press(desk, "{down}40\r30\rf", "Filed South.")
-    expect saved_totals() == [540, 230]
-
-    whole = saved_text()
-    half = whole.first_bytes(whole.size / 2)
-    write_file("night/returns.json", half)
-    press(desk, "v", changed_outside)
-    expect unwrapped(shown(desk)).contains("{changed_outside} In the table, r reloads it.")
-    expect saved_text() == half
-  })
-}
-
-test "an edit that lands during a save, and outlasts it, isn't taken for the desk's"
-    with scenarios {
-  with_election(village(100), () => {
-    desk = open_desk()
-    operation = each(1..=30)
-    (_, edited) = sim.pause_at_file_operation(
-      operation,
-      1m,
-      () => {
-        desk.type_text("500\r200\rf")
-        scenarios.wait(1s)
-      },
-      _ => write_file("night/returns.json", "theirs"),
-    )
-
-    if operation == 1 { expect saved_text() == "theirs" }
-    if operation == 30 { expect edited is none }  // So no operation was left out.
-    if saved_text() == "theirs" {
-      press(desk, escape + escape, "enter report")
-      press(desk, "aPostal\r9\r", changed_outside)
-      expect saved_text() == "theirs"
-    } else {
-      expect shown(desk).contains("Filed North.") and saved_totals() == [500, 200]
-    }
   })
 }
 
@@ -281,8 +190,7 @@ test "a threshold is changed after the count, takes back seats, and outlasts a r
 }
 
 test "a new election can have a threshold" with scenarios {
-  scenarios.run(main, autostart: false, () => {
-    desk = start_command("night", has_terminal: true)
+  with_setup(desk => {
     press(desk, "Board\r3\rRed; Blue\r55\r", "The threshold has to be")
     press(desk, "{backspace}\r", "Add precincts")
     press(desk, escape, "Threshold 5%.")

@@ -1,7 +1,6 @@
 import io
 import json
-import tasks
-import ./samples { open_race, village, with_postal }
+import ./samples { open_race, with_postal }
 import ./storage { Faults, all_files, on_disk, set_faults, set_unreadable, write_outside }
 import ./tests/desk { Desk }
 import ./tests/screens { changed_outside, reloaded }
@@ -32,109 +31,6 @@ test "however the disk fails, a setup is saved, or isn't, or says that it may be
   is_in_doubt = problem is some(text) and text.contains("may have kept")
   if is_in_doubt { expect setup.submit() is none }
   expect (open(".") is :desk(_)) == (problem is none or is_in_doubt)
-}
-
-type Step =
-  | change(u8)
-  | change_on_bad_disk(u8, Faults)
-  | bulletin
-  | swap_bytes(u8, u8)
-  | cut_off(u8)
-  | append(u8)
-  | touch
-  | delete
-
-test "a change is refused just when someone else has changed the file, which is then kept" (
-  has_file: Bool,
-  steps: List<Step>,
-) {
-  var desk = Desk.opened(has_file), left_by_desk = on_disk()
-  for step in steps + [:bulletin, :change(0)] {
-    before = on_disk()
-    var edited = copy before else []
-    match step {
-      :change(choice) | :change_on_bad_disk(choice, _) => {
-        if step is :change_on_bad_disk(_, faults) { set_faults(faults) }
-
-        earlier = desk.election()
-        screen = desk.change(choice)
-        set_faults([])
-        if before is not none and before != left_by_desk {
-          expect on_disk() == before and screen.contains(changed_outside)
-        } else {
-          expect not screen.contains(changed_outside)
-          if step is :change(_) { expect desk.election() != earlier and desk.is_saved() }
-          left_by_desk = on_disk()
-        }
-      }
-      :bulletin => if desk.election() is not none {
-        files = all_files()
-        screen = desk.press("{escape}{escape}b\r")
-        if before is not none and before != left_by_desk {
-          expect all_files() == files and screen.contains(changed_outside)
-        } else {
-          expect all_files().size == files.size + 1 and screen.contains("Saved bulletin-")
-        }
-      }
-      :swap_bytes(a, b) => {
-        if not edited.is_empty() { edited.swap(a % edited.size, b % edited.size) }
-        write_outside(edited)
-      }
-      :cut_off(size) => write_outside(edited.first_items(size))
-      :append(byte) => write_outside(edited + [byte])
-      :touch => if before is not none {
-        _ = tasks.sleep(1m)
-        io.save("returns.json", edited)
-      }
-      :delete => io.remove("returns.json")
-    }
-  }
-}
-
-test "saves that fail, and can't be undone, aren't taken for someone else's" {
-  var desk = Desk.opened(each(true, false))
-  faults: Faults = [each(0..8), each(0..8)]
-  for choice in 0..3 {
-    set_faults(faults)
-    expect not desk.change(choice).contains(changed_outside)
-  }
-
-  set_faults([])
-  expect not desk.change(1).contains("Not ") and desk.is_saved()
-}
-
-test "however the disk fails, someone else's file is kept" {
-  var desk = Desk.opened(each(true, false))
-  theirs = each("", json.encode(village(200))).into_bytes()
-  io.save("returns.json", theirs)
-  screen = simulate(() => desk.change(0))
-  expect on_disk() == some(theirs) and not screen.contains("may have kept")
-}
-
-test "a folder in the file's place is a change, and a file that can't be read isn't saved over" {
-  var desk = Desk.opened(each(true, false))
-  before = on_disk()
-  set_unreadable(true)
-  expect desk.change(0).contains("denied") and on_disk() == before
-
-  set_unreadable(false)
-  io.remove("returns.json")
-  io.make_folders("returns.json")
-  expect desk.change(0).contains(changed_outside)
-}
-
-test "a bulletin isn't saved beside a file that can't be read" {
-  var desk = Desk.opened(true)
-  set_unreadable(true)
-  expect desk.press("b\r").contains("denied") and all_files().size == 1
-}
-
-test "a file that's missing for a bulletin, and is then put back, is still the desk's own" {
-  var desk = Desk.opened(true)
-  io.rename("returns.json", "aside.json")
-  expect desk.press("b\r").contains("Saved bulletin-")
-  io.rename("aside.json", "returns.json")
-  expect desk.change(0).contains("Added") and desk.is_saved()
 }
 
 // Presses r, and y if that asks. Checks the outcome against opening the folder again, and returns
