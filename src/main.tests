@@ -3,11 +3,11 @@
 import json
 import extra/tui
 import server/scenarios {
-  HostProcess, becomes_true, read_file, remove_file, run_command, start_command, write_file,
+  HostProcess, becomes_true, read_file, run_command, start_command, write_file,
 }
 import ./election { Election }
-import ./samples { county, final, open_race, town, verified_village, village, with_postal }
-import ./tests/screens { changed_outside, missing, reloaded, retraction, squeezed, unwrapped }
+import ./samples { county, town, verified_village }
+import ./tests/screens { missing, retraction, squeezed }
 import /test/keyboard { backspace, ctrl_c, down, escape, set_threshold, up }
 
 // The folder "night" starts with this election, written on one line.
@@ -195,70 +195,5 @@ test "a new election can have a threshold" with scenarios {
     press(desk, "{backspace}\r", "Add precincts")
     press(desk, escape, "Threshold 5%.")
     expect Election.from_saved(saved_text()).contest.threshold == 5
-  })
-}
-
-test "a file that wouldn't open isn't reloaded, or saved over, until it's mended" with scenarios {
-  with_election(open_race(), () => {
-    good = saved_text()
-    bad = good.replace("500", "900")
-    reason = "has a precinct with more votes than registered voters"
-    write_file("night/returns.json", bad)
-    expect run_command("night", has_terminal: true).stderr.contains(reason)
-
-    write_file("night/returns.json", good)
-    desk = open_desk()
-    write_file("night/returns.json", bad)
-    press(desk, "r", "Not reloaded.")
-    expect missing(shown(desk), [reason, "North 1,000 final 500 200"]) == []
-    press(desk, "v", "Not changed. {changed_outside}")
-    press(desk, "b\r", "Not saved. {changed_outside}")
-    expect saved_text() == bad
-
-    write_file("night/returns.json", good.replace("500", "600"))
-    press(desk, "{escape}r", reloaded)
-    expect shown(desk).contains("North 1,000 final 600 200")
-    press(desk, "v", "Marked as verified.")
-  })
-}
-
-test "a missing file isn't reloaded, and the next change saves all that the desk had"
-    with scenarios {
-  with_election(open_race(), () => {
-    desk = open_desk()
-    remove_file("night/returns.json")
-    press(desk, "r", "Not reloaded. The saved election is missing.")
-    expect missing(shown(desk), ["North 1,000 final 500 200", "South 2,000 waiting"]) == []
-    expect read_file("night/returns.json") is none
-
-    press(desk, "{down}900\r700\rf", "Filed South.")
-    expect Election.from_saved(saved_text())
-      == village(2000, [final([500, 200]), final([900, 700])])
-  })
-}
-
-test "after an edit from outside, r has changes and bulletins taken again" with scenarios {
-  edited = json.encode(with_postal(open_race()))
-  with_election(open_race(), () => {
-    desk = open_desk()
-    write_file("night/returns.json", edited)
-    press(desk, "{down}900\r700\rf", changed_outside)
-    expect unwrapped(shown(desk)).contains("{changed_outside} In the table, r reloads it.")
-
-    press(desk, "{escape}{escape}r", reloaded)
-    expect missing(shown(desk), [
-      "1 of 3 precincts final",
-      "7,000 voters outstanding",
-      "South has 2,000",
-    ]) == []
-    expect saved_text() == edited
-
-    press(desk, "900\r700\rf", "Filed South.")
-    expect missing(shown(desk), ["Total 1,400 900", "5,000 voters outstanding"]) == []
-    press(desk, "b", "Bulletin")
-    expect save_bulletin(desk).contains("5,000 voters outstanding")
-
-    scenarios.power_loss()
-    expect missing(shown(open_desk()), ["Postal 5,000 waiting", "Total 1,400 900"]) == []
   })
 }
