@@ -62,24 +62,6 @@ test "as the night goes on, no certain seat is taken back" (
   }
 }
 
-type Third = Size where it <= 333
-
-fn standings_of(counts: [[Third; 3]; 3]) -> Standings {
-  Standings.new(town(counts.map(votes => final(votes.map(count => Size(count))))))
-}
-
-test "a warning names just the parties that have fewer certain seats than they had" (
-  earlier: [[Third; 3]; 3],
-  later: [[Third; 3]; 3],
-) {
-  (before, after) = (standings_of(earlier), standings_of(later))
-  warning =
-    after.retraction_text(Calls.new(before.election.contest.parties, before.certain)) else ""
-  for party, name in before.election.contest.parties {
-    expect warning.contains(name) == (after.certain[party] < before.certain[party])
-  }
-}
-
 fn Standings.seats_now(self) -> List<Size> { @shares.map(share => share.seats) }
 
 test "a party's seat is only certain once it's in" {

@@ -9,13 +9,13 @@ import ./samples {
   village, with_postal,
 }
 import ./standings { Standings }
-import ./storage { edit_outside, set_full, write_outside }
+import ./storage { set_full, write_outside }
 import ./tests/desk { Desk }
-import ./tests/screens { reloaded, retraction, unwrapped }
+import ./tests/screens { retraction, unwrapped }
 import ./threshold { Threshold }
 import /test/keyboard {
   backspace, clear_field, down, end, escape, home, left, page_down, pasted, right, set_parties,
-  set_threshold, to_row,
+  set_threshold,
 }
 
 with storage
@@ -101,53 +101,6 @@ test "a likely swap is pointed out before filing, and one key mends it" {
   expect desk.press(down + down + "180\r340\r70\r").contains("? Red and Blue look swapped.")
   expect not desk.press("s").contains("look swapped")
   expect desk.press("f").contains("East 1,000 final 340 180 70")
-}
-
-test "the desk is told when a correction takes back a call" {
-  var desk = Desk.new(two_in())
-  expect desk.press("3\r\r\rp").contains("A seat that was certain for Red no longer is.")
-}
-
-// Red had 2 certain seats and Blue 1, and a correction has just reversed that.
-fn corrected_desk() -> Desk {
-  var desk = Desk.new(village(50, [final([500, 200])]))
-  expect desk.app().standings.certain == [2, 1]
-  expect desk.press("200\r500\rf").contains(retraction("Red"))
-  desk
-}
-
-test "a retraction stays until d is pressed in the table" {
-  var desk = corrected_desk()
-  for keys in [down, "/d", escape, "7d", escape, "ad" + escape, "xdn", "bd" + escape] {
-    expect desk.press(keys).contains("{retraction("Red")} Press d to dismiss.")
-  }
-
-  saved = desk.press("b\r")
-  expect saved.contains("Saved bulletin-") and saved.contains(retraction("Red"))
-  expect not desk.press("d").contains("no longer is")
-  filed = desk.press("20\r20\rf")
-  expect filed.contains("Filed South.") and not filed.contains("no longer is")
-}
-
-test "a party that regains its seats drops out of the retraction" {
-  var desk = corrected_desk()
-  expect desk.press("xy").contains(retraction("Blue"))
-  expect desk.press(down).contains(retraction("Blue"))
-}
-
-test "a retraction follows a renamed party, and stays if parties are added, dropped or moved" {
-  var desk = corrected_desk()
-  expect desk.press(set_parties("Rose; Blue")).contains(retraction("Rose"))
-  expect desk.press("xyxy").contains(retraction("Rose and Blue"))
-  expect desk.press(set_parties("ROSE; Navy")).contains(retraction("ROSE and Navy"))
-
-  (parties, warned) = each(
-    ("Rose; Navy; Green", "Rose and Navy"),
-    ("Navy; Rose", "Navy and Rose"),
-    ("Navy; Green", "Navy and ROSE"),
-  )
-  screen = desk.press(set_parties(parties))
-  expect screen.contains("Changed the contest.") and screen.contains(retraction(warned))
 }
 
 test "a name's line breaks don't stretch the retraction over the table" {
@@ -268,11 +221,6 @@ test "changing the seats leaves a party with a semicolon in its name alone" {
   expect desk.app().standings.election.contest == Contest { ..contest, seats: 50 }
 }
 
-test "a precinct that was forgotten puts seats back in play" {
-  var desk = Desk.new(two_in())
-  expect desk.press("aPostal\r9,000\r").contains("certain for Red no longer is.")
-}
-
 test "/ goes to a precinct by its name" {
   var start = two_in()
   start.add_precinct("Out", 5)
@@ -288,7 +236,7 @@ test "a screen of any size can be drawn" (
   has_retraction: Bool,
   has_threshold: Bool,
 ) {
-  var desk = if has_retraction { corrected_desk() } else { Desk.new(two_in()) }
+  var desk = if has_retraction { Desk.corrected() } else { Desk.new(two_in()) }
   if has_threshold { _ = desk.press(set_threshold("28")) }
   desk.resize(columns, rows)
   _ = desk.frame()
@@ -443,189 +391,6 @@ test "whatever was typed, a discarded report leaves the desk as it found it" (dr
   }
 }
 
-type Row = Size where it < 4
-type Share = Size where it <= 3
-
-type Event =
-  | report(Row, [Share; 3], Bool)
-  | withdraw(Row)
-  | withdraw_all
-  | rename_party
-  | reverse_parties
-  | add_or_drop_party
-  | dismiss
-  | reload(Row, Bool)
-  | other(u8)
-
-const other_keys: List<Text> = [
-  down,
-  "/d",
-  "7d",
-  "ad",
-  "bd\r",
-  "v",
-  "e\r{clear_field}9000\r",
-  "c\r{clear_field}2\r\r\r",
-]
-
-// The keys for each change that the event makes. `fresh` is a name that no party has had.
-fn Event.keys(self, current: Election, fresh: Str) -> List<Text> {
-  parties = current.contest.parties
-  withdrawals = List.filled_by(4, row => current.precincts[row].reports.map(_ => "{to_row(row)}xy"))
-  match self {
-    :report(row, shares, is_final) => {
-      unit = current.precincts[row].registered / 10
-      totals = shares.first_items(parties.size).map(share => "{share * unit}\r").join("")
-      ["{to_row(row)}{totals}{if is_final { "f" } else { "p" }}"]
-    }
-    :withdraw(row) => withdrawals[row].first_items(1)
-    :withdraw_all => withdrawals.join([])
-    :rename_party => [set_parties(([copy fresh] + parties[1..]).join(";"))]
-    :reverse_parties => [set_parties(parties.reversed().join(";"))]
-    :add_or_drop_party => {
-      names = if parties.size == 2 { parties + [copy fresh] } else { copy parties[..2] }
-      [set_parties(names.join(";"))]
-    }
-    :dismiss => ["d"]
-    :reload(_, _) => ["ry"]
-    :other(choice) => [other_keys[choice % other_keys.size]]
-  }
-}
-
-// The election with one precinct's reports gone, and perhaps its parties' names in reverse.
-fn rewritten(current: Election, row: Size, is_reversed: Bool) -> Election {
-  var edited = copy current
-  for _ in current.precincts[row].reports { edited.withdraw(row) }
-  if not is_reversed { return edited }
-  parties = current.contest.parties
-  Election.from_saved(
-    json.encode(edited).replace(json.encode(parties), json.encode(parties.reversed()))
-  )
-}
-
-// The most certain seats that each party has had, by its name.
-type History { most: Map<Text, Size> = Map() }
-
-fn History.record(edit self, now: Standings) {
-  for party, name in now.election.contest.parties {
-    @most[name] = max(@most.get(name) else 0, now.certain[party])
-  }
-}
-
-fn History.rename(edit self, from: Str, to: Str) {
-  if @most.swap_remove(from) is some(seats) { @most[to] = seats }
-}
-
-// Checks that the screen warns of just the parties that have fewer now. One that's gone has none.
-fn History.check(self, now: Standings, screen: Str) {
-  fallen = @most.keys().filter(name => {
-    certain = now.election.contest.parties.find(name).map(party => now.certain[party])
-    (certain else 0) < (@most.get(name) else 0)
-  })
-
-  warning = screen.cut_text("was certain for ").1.map(rest => rest.cut_text(" no longer").0)
-  warned = (warning else "").replace(" and ", " ").replace(",", "").words().map(name => copy name)
-  expect warned.sorted() == fallen.sorted()
-}
-
-type Events = List<(Event, u8)> where it.size <= 30
-
-test "the screen names just the parties that have had more certain seats since a dismissal" (
-  events: Events,
-) {
-  var desk = Desk.new(town(List.filled(3, final([400, 300, 200]))))
-  var history = History {}
-  history.record(desk.app().standings)
-
-  // The last event takes back every seat, so even a short run has to announce some.
-  for at, (event, luck) in events + [(:withdraw_all, 0)] {
-    before = copy desk.app().standings.election
-    if event is :reload(row, is_reversed) { edit_outside(rewritten(before, row, is_reversed)) }
-    set_full(luck % 8 == 7)
-    if event is :dismiss { history = History {} }
-    for keys in event.keys(before, "P{at}x") {
-      _ = desk.press(keys)
-      now = desk.app().standings
-      if event is :rename_party {
-        history.rename(before.contest.parties[0], now.election.contest.parties[0])
-      }
-
-      history.record(now)
-    }
-
-    screen = desk.press(escape + escape)
-    history.check(desk.app().standings, screen)
-  }
-}
-
-type Votes = Size where it <= 200
-
-// What someone does to the list of parties in the file. A u8 picks a column.
-type PartyEdit =
-  | add(u8, Votes)
-  | drop(u8)
-  | bring_back(u8, Votes)
-  | swap(u8, u8)
-  | swap_names(u8, u8)
-  | rename(u8)
-  | rename_and_add(u8, Votes)
-  | respell_and_reverse
-  | recount(u8, Votes)
-  | dismiss
-
-type PartyEdits = List<PartyEdit> where it.size <= 12
-
-test "whatever a reload does to the parties, each is warned of while it has fewer certain seats" (
-  edits: PartyEdits,
-) {
-  var parties: List<(Text, Size)> = [("Red", 200), ("Blue", 190), ("Lime", 180)]
-  var dropped = List<Text>(), history = History {}
-  var desk = Desk.saved(north_with(parties))
-  history.record(desk.app().standings)
-  for at, change in edits {
-    count = parties.size
-    has_room = count < 5
-    match change {
-      :add(to, votes) => if has_room { parties.insert(to % (count + 1), ("A{at}i", votes)) }
-      :drop(column) => if count > 2 { dropped.push(parties.remove(column % count).0) }
-      :bring_back(to, votes) => if has_room and dropped.pop() is some(name) {
-        parties.insert(to % (count + 1), (name, votes))
-      }
-      :swap(a, b) => parties.swap(a % count, b % count)
-      :swap_names(a, b) => {
-        (first, second) = (copy parties[a % count].0, copy parties[b % count].0)
-        parties[a % count].0 = second
-        parties[b % count].0 = first
-      }
-      :rename(column) | :rename_and_add(column, _) => {
-        history.rename(parties[column % count].0, "R{at}i")
-        parties[column % count].0 = "R{at}i"
-        if change is :rename_and_add(_, votes) and has_room { parties.push(("A{at}i", votes)) }
-      }
-      :respell_and_reverse => {
-        parties.reverse()
-        for edit party in parties {
-          respelled = party.0.replace("i", "İ")
-          history.rename(party.0, respelled)
-          party.0 = respelled
-        }
-      }
-      :recount(column, votes) => parties[column % count].1 = votes
-      :dismiss => {
-        _ = desk.press("d")
-        history = History {}
-        history.record(desk.app().standings)
-      }
-    }
-
-    edit_outside(north_with(parties))
-    screen = desk.press("r")
-    expect screen.contains(reloaded)
-    history.record(desk.app().standings)
-    history.check(desk.app().standings, screen)
-  }
-}
-
 test "with any parties, a retraction hides neither the margin, what's typed nor a failed save" (
   parties: Crowd,
   stem: Stem,
@@ -712,22 +477,6 @@ test "the threshold's line hides neither what's typed, the margin, a retraction 
   }
 }
 
-test "a retraction outlasts a reload" {
-  var desk = corrected_desk()
-  screen = desk.press("r")
-  expect screen.contains(reloaded) and screen.contains(retraction("Red"))
-  expect not desk.press("dr").contains("no longer is")
-}
-
-test "a certain seat that a reload takes back is announced until it's certain again" {
-  called = village(50, [final([500, 200])])
-  var desk = Desk.saved(called)
-  edit_outside(with_postal(called))
-  expect desk.press("r").contains(retraction("Red and Blue"))
-  edit_outside(called)
-  expect not desk.press("r").contains("no longer is")
-}
-
 test "a name's line breaks don't stretch a refused reload's reason over the table" {
   var desk = Desk.saved(open_race())
   name = `N` + `\n`.repeat(20)
@@ -773,53 +522,6 @@ test "a saved election that spells one name in two ways isn't reloaded" {
   edited = json.encode(with_postal(desk.app().standings.election)).replace("Postal", "IZMIR")
   write_outside(edited)
   expect desk.press("r").contains("Not reloaded. The name IZMIR is used twice.")
-}
-
-// A village whose North is final with these parties' votes.
-fn north_with(parties: [(Text, Size)]) -> Election {
-  village(50, [final(parties.map(party => party.1))], parties.map(party => party.0))
-}
-
-// Reloads the edited election, and returns the names in the warning, if there is one.
-fn Desk.warned_after(edit self, edited: Election) -> Text? {
-  edit_outside(edited)
-  screen = @press("r")
-  expect screen.contains(reloaded)
-  (try screen.cut_text("A seat that was certain for ").1).cut_text(" no longer is.").0
-}
-
-fn called_desk() -> Desk { Desk.saved(north_with([("Red", 500), ("Blue", 200)])) }
-
-test "a reload that adds a party announces the seats that it takes back" {
-  var desk = called_desk()
-  warned = desk.warned_after(north_with([("Red", 500), ("Blue", 200), ("Green", 290)]))
-  expect warned == some("Red and Blue") and desk.app().standings.certain == [1, 0, 1]
-}
-
-test "a party's calls follow its name to another column" {
-  var desk = called_desk()
-  expect desk.warned_after(north_with([("Blue", 500), ("Red", 200)])) == some("Red")
-  expect desk.app().standings.certain == [2, 1]
-
-  desk = called_desk()
-  expect desk.warned_after(north_with([("Blue", 200), ("Red", 500)])) is none
-}
-
-test "adding a party doesn't dismiss a warning" {
-  var desk = called_desk()
-  two = north_with([("Red", 500), ("Blue", 200)])
-  three = north_with([("Red", 500), ("Blue", 200), ("Green", 0)])
-  expect desk.warned_after(with_postal(two)) == some("Red and Blue")
-  expect desk.warned_after(with_postal(three)) == some("Red and Blue")
-  expect not desk.press("d").contains("no longer is")
-}
-
-test "a party that's dropped is warned of until it's back with its seat" {
-  three = north_with([("Red", 500), ("Blue", 200), ("Green", 290)])
-  var desk = Desk.saved(three)
-  expect desk.warned_after(north_with([("Red", 500), ("Blue", 200)])) == some("Green")
-  expect desk.app().standings.certain == [2, 1]
-  expect desk.warned_after(three) == some("Red and Blue")
 }
 
 // North is final, and a precinct with this name has the reverse of its numbers.

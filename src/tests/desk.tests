@@ -9,7 +9,7 @@ import ../samples { final, reopened, village }
 import ../standings { Standings }
 import ../start { Screen }
 import ../storage
-import ./screens { squeezed }
+import ./screens { retraction, squeezed }
 import /test/keyboard { escape, left }
 
 pub type Desk { screen: Screen, session: ui.Session = ui.Session.new((80, 24)) }
@@ -35,6 +35,14 @@ pub fn Desk.opened(has_file: Bool) -> Desk {
 
   var desk = Desk { screen: start.open(".") }
   if not has_file { _ = desk.press("Board\r3\rRed; Blue\r") }
+  desk
+}
+
+// Red had 2 certain seats and Blue 1, and a correction has just reversed that.
+pub fn Desk.corrected() -> Desk {
+  var desk = Desk.new(village(50, [final([500, 200])]))
+  expect desk.app().standings.certain == [2, 1]
+  expect desk.press("200\r500\rf").contains(retraction("Red"))
   desk
 }
 
