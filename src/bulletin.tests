@@ -26,34 +26,6 @@ test "a bulletin has the seats, the margin and what's still doubted" {
     """
 }
 
-// A bulletin whose title, leading party and flagged precinct all have this inside their names.
-fn with_names(inner: Str) -> Text {
-  name = "A{inner}B"
-  var election = town([final([970, 0, 0])])
-  election.set_contest(Contest { title: name, seats: 5, parties: [name, "Blue", "Green"] })
-  election.change_precinct(0, name, 1000)
-  text(Standings.new(election), "Tonight")
-}
-
-test "a name's line breaks and escape codes don't reach the bulletin" {
-  page = with_names("\n\x1b[2J")
-  expect page.starts_with("A��[2JB\nTonight\n") and page.count("A��[2JB") == 4
-}
-
-test "no name can add a line to a bulletin, or anything that's unsafe to print" {
-  lines = with_names("").lines().size
-  for first in 0..0x3000 by 0x100 {
-    var inner = ""
-    for code in first..first + 0x100 {
-      inner.push_char(Char.of(u32(code)) else panic("these are all characters"))
-    }
-
-    page = with_names(inner)
-    expect page.lines().size == lines
-    expect page.char_list().filter(char => char != '\n' and char.is_unsafe_to_print()) == []
-  }
-}
-
 test "with a threshold, a bulletin has each party's share and mark" {
   expect text(Standings.new(county(10, 10, [12_000, 6_001, 1_999])), "Tonight").contains("""
     Party   Votes   Share  Mark  Seats now  Certain

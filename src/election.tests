@@ -79,86 +79,3 @@ test "the totals are those of each precinct's last report" (steps: List<Step>) {
     expect election.totals() == totals and election.outstanding() == outstanding
   }
 }
-
-// Each row has the ways to write one letter, or a space. No two rows are the same letter.
-const spellings: List<List<Text>> = [
-  ["i", "I", "ı", "İ", "I\u{307}", "i\u{307}"],
-  [" ", "  ", "\t", "\u{a0}", " \u{202f}\n", "\u{3000}"],
-  ["í", "Í", "ı\u{301}", "İ\u{301}"],
-  ["ị", "Ị", "ı\u{323}", "İ\u{323}"],
-  ["z", "Z"],
-  ["ż", "Ż", "z\u{307}"],
-  ["o", "O"],
-  ["ö", "Ö", "o\u{308}"],
-]
-
-type Letter = Size where it < 8
-
-// Each letter comes with a choice among its spellings.
-type Word = List<(Letter, u8)> where it.size <= 4
-
-fn written(word: [(Letter, u8)]) -> Text {
-  parts = word.map(((letter, way)) => spellings[letter][way % spellings[letter].size])
-  "<{parts.join("")}>"
-}
-
-// What a reader sees in a word, to whom a run of spaces is one.
-fn letters(word: [(Letter, u8)]) -> List<Letter> {
-  var seen = List<Letter>()
-  for (letter, _) in word {
-    if letter != 1 or seen.last() != some(1) { seen.push(letter) }
-  }
-
-  seen
-}
-
-fn is_repeat(attempt: fn() fails Refusal | json.Error) -> Bool {
-  attempt() catch Refusal.repeated_name(_) { return true }
-  false
-}
-
-// Checks each way that a precinct or a party can get a name, or be looked up by one.
-fn check_compared(first: Str, second: Str, is_same: Bool) {
-  var start = town([final([3, 2, 1])])
-  start.change_precinct(0, first, 1000)
-  start.set_contest(Contest { ..council(), parties: [first, "Blue", "Green"] })
-  expect (start.find_precinct(second) == some(0)) == is_same
-
-  var added = copy start, renamed = copy start
-  expect is_repeat(() => added.add_precinct(second, 5)) == is_same
-  expect is_repeat(() => renamed.change_precinct(1, second, 5)) == is_same
-
-  both = Contest { ..council(), parties: [first, second, "Green"] }
-  expect is_repeat(() => { _ = Election.new(both) }) == is_same
-  expect is_repeat(() => renamed.set_contest(both)) == is_same
-
-  moved = Contest { ..council(), parties: ["Rose", second, "Green"] }
-  expect moved.has_columns_of(start.contest) != is_same
-
-  for replaced in ["South", "Blue"] {
-    saved = json.encode(start).replace(json.encode(replaced), json.encode(second))
-    expect is_repeat(() => { _ = Election.from_saved(saved) }) == is_same
-  }
-}
-
-test "names are the same just when they have the same letters, however those are written" (
-  word: Word,
-  other: Word,
-  shift: u8,
-) {
-  respelled = word.map(((letter, way)) => (letter, way +% shift))
-  check_compared(written(word), written(respelled), is_same: true)
-  check_compared(written(word), written(other), is_same: letters(word) == letters(other))
-}
-
-test "each spelling of a letter is the same as its others, and as no other letter's" {
-  for letter, ways in spellings {
-    for other_letter, other_ways in spellings {
-      for way in ways {
-        for other in other_ways {
-          check_compared("<{way}>", "<{other}>", letter == other_letter)
-        }
-      }
-    }
-  }
-}

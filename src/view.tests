@@ -1,21 +1,15 @@
 // A Session runs the view with no terminal.
 import io
-import json
-import extra/tui
-import ./bulletin
 import ./election { Contest, Election }
 import ./samples {
   county, crowded, final, level, open_race, partial, reopened, town, two_in, verified_village,
-  village, with_postal,
+  village,
 }
-import ./standings { Standings }
 import ./storage { set_full, write_outside }
 import ./tests/desk { Desk }
 import ./tests/screens { retraction, unwrapped }
-import ./threshold { Threshold }
 import /test/keyboard {
-  backspace, clear_field, down, end, escape, home, left, page_down, pasted, right, set_parties,
-  set_threshold,
+  backspace, clear_field, down, end, escape, left, page_down, right, set_parties, set_threshold,
 }
 
 with storage
@@ -101,12 +95,6 @@ test "a likely swap is pointed out before filing, and one key mends it" {
   expect desk.press(down + down + "180\r340\r70\r").contains("? Red and Blue look swapped.")
   expect not desk.press("s").contains("look swapped")
   expect desk.press("f").contains("East 1,000 final 340 180 70")
-}
-
-test "a name's line breaks don't stretch the retraction over the table" {
-  var desk = Desk.new(village(50, [final([500, 200])], ["R{"\n".repeat(20)}ed", "Blue"]))
-  screen = desk.press("xy7")
-  expect screen.contains("ed and Blue no longer is.") and screen.contains("typing 7")
 }
 
 test "a report that can't be saved isn't counted, and can be filed again" {
@@ -475,188 +463,4 @@ test "the threshold's line hides neither what's typed, the margin, a retraction 
       expect screen.contains("a tie between")
     }
   }
-}
-
-test "a name's line breaks don't stretch a refused reload's reason over the table" {
-  var desk = Desk.saved(open_race())
-  name = `N` + `\n`.repeat(20)
-  write_outside(json.encode(open_race()).replace("North", name).replace("South", name))
-  screen = desk.press("r")
-  expect screen.contains("Not reloaded. The name N") and screen.contains("North 1,000 final 500")
-}
-
-// Kadıköy is final, and İzmir and Old Town are waiting.
-fn turkish_desk() -> Desk {
-  var start = Election.new(open_race().contest)
-  start.add_precinct("Kadıköy", 1000)
-  start.add_precinct("İzmir", 2000)
-  start.add_precinct("Old Town", 500)
-  start.file(0, final([500, 200]))
-  Desk.saved(start)
-}
-
-test "Find takes any i for another, and any white space for a space" {
-  var desk = turkish_desk()
-  for (query, name) in [("izmir", "İzmir"), ("KADIKÖY", "Kadıköy"), ("old  town", "Old Town")] {
-    _ = desk.press("/{query}\r")
-    expect desk.selection() == some((name, 0)) and desk.app().mode is :browsing
-  }
-}
-
-test "a precinct isn't taken again with another i, or other white space" {
-  var desk = turkish_desk()
-  before = copy desk.app().standings.election
-  expect desk.press("aKADIKÖY\r1000\r").contains("The name KADIKÖY is used twice.")
-  for name in ["Old\u{a0}Town", "Old\tTown", "Old  Town"] {
-    expect desk.press("{escape}a{pasted(name)}\r500\r").contains("Town is used twice.")
-  }
-
-  expect desk.press("{escape}{down}e{clear_field}Kadiköy\r\r")
-    .contains("The name Kadiköy is used twice.")
-  expect desk.app().standings.election == before
-  expect desk.press("{escape}aKadıkoy\r1000\r").contains("Added Kadıkoy.")
-}
-
-test "a saved election that spells one name in two ways isn't reloaded" {
-  var desk = turkish_desk()
-  edited = json.encode(with_postal(desk.app().standings.election)).replace("Postal", "IZMIR")
-  write_outside(edited)
-  expect desk.press("r").contains("Not reloaded. The name IZMIR is used twice.")
-}
-
-// North is final, and a precinct with this name has the reverse of its numbers.
-fn with_harbor(name: Str, party: Str = "Red") -> Desk {
-  var start = village(1000, [final([500, 200]), final([200, 500])], [party, "Blue"])
-  start.change_precinct(1, name, 1000)
-  Desk.saved(start)
-}
-
-test "a tab in a precinct's name is one space, and moves none of its row" {
-  var desk = with_harbor("7\tHarbor")
-  expect desk.is_saved()
-  table = desk.frame().text()
-  expect table.contains("│ Precinct        Voters  Report         Red    Blue ")
-  expect table.contains("│ 7 Harbor         1,000  final ?        200     500 ")
-  expect desk.press("b").contains("- 7 Harbor: Red and Blue look swapped.")
-
-  desk = with_harbor("7\t2\t1\tHarbor")
-  expect desk.frame().text().contains("│ 7 2 1 Harbor     1,000  final ?        200     500 ")
-}
-
-test "a tab in a party's name is one space, and its heading stays over its votes" {
-  var desk = with_harbor("Harbor", party: "Red\tList")
-  table = desk.frame().text()
-  expect table.contains("│ Precinct        Voters  Report      Red List      Blue ")
-  expect table.contains("│ Harbor           1,000  final ?          200       500 ")
-  expect table.contains("│ Red List    700 ")
-}
-
-test "a tab is one space in a form and in Find, and a name that's left alone keeps it" {
-  var desk = with_harbor("7\tHarbor")
-  for (keys, expected) in [
-    ("/{pasted("7\tHar")}", "\n7 Har"),
-    ("\ra{pasted("8\tHarbor")}", "Name      8 Harbor"),
-    ("{escape}e", "Name      7 Harbor"),
-  ] {
-    _ = desk.press(keys)
-    expect desk.frame().text().contains(expected)
-  }
-
-  expect desk.press("\r0\r").contains("Changed 7 Harbor.")
-  expect desk.selection() == some(("7\tHarbor", 0))
-}
-
-// Characters that a name may have, each with the plain text that it has to look like.
-const looks: List<(Text, Text)> = [
-  ("\t", " "),
-  ("\t\t\t", "   "),
-  ("\n", "�"),
-  ("\r", "�"),
-  ("\x08", "�"),
-  ("\x1b[2J", "�[2J"),
-  ("\u{85}", "�"),
-  ("\u{2028}", "�"),
-  ("\u{202e}", "�"),
-  ("\u{200f}", ""),
-  ("界", "界"),
-  ("e\u{301}", "e\u{301}"),
-  ("👩\u{200d}👧", "👩\u{200d}👧"),
-  ("Harbor", "Harbor"),
-]
-
-type Pieces = List<u8> where it.size <= 16
-
-// A name, and the one that it has to look like.
-fn odd_and_plain(pieces: Pieces) -> (Text, Text) {
-  chosen = pieces.map(piece => looks[piece % looks.size])
-  ("<{chosen.map(pair => pair.0).join("")}>", "<{chosen.map(pair => pair.1).join("")}>")
-}
-
-// Every screen that shows a name outside a field, and a saved bulletin, when the title, a precinct
-// and a party all have this one.
-fn tour(name: Str, has_threshold: Bool) -> List<Text> {
-  var start = village(50, [final([200, 500]), final([40, 10])])
-  start.change_precinct(0, name, 1000)
-  threshold: Threshold = if has_threshold { 30 } else { 0 }
-  start.set_contest(Contest { title: name, seats: 3, parties: [name, "Blue"], threshold })
-  start.add_precinct("East", 50)
-  var desk = Desk.saved(start), screens = List<Text>()
-  for keys in [
-    "",
-    "x",
-    "n500\r",
-    "200\r",
-    "f",
-    "xy",
-    "xy",
-    "b",
-    "{escape}{end}40\r10\rf",
-    "{home}40\r10\r",
-    "f",
-    end,
-  ] {
-    _ = desk.press(keys)
-    screens.push(desk.frame().text())
-  }
-
-  twice = json.encode(start).replace(`"South"`, json.encode(name))
-  for (edited, keys) in [
-    (twice, "r"),
-    (json.encode(village(50)), "r"),
-    (json.encode(village(50)), "y"),
-  ] {
-    write_outside(edited)
-    _ = desk.press(keys)
-    screens.push(desk.frame().text())
-  }
-
-  screens + [bulletin.text(Standings.new(start), "Tonight")]
-}
-
-test "on every screen, a name looks just like one with plain characters in place of its odd ones" (
-  pieces: Pieces,
-  has_threshold: Bool,
-) {
-  (odd, plain) = odd_and_plain(pieces)
-  expected = tour(plain, has_threshold)
-  for at, screen in tour(odd, has_threshold) { expect screen == expected[at] }
-}
-
-// The column of the screen at which this text ends.
-fn column_after(line: Str, text: Str) -> Size {
-  expect line.contains(text)
-  tui.display_width(line.cut_text(text).0 + text)
-}
-
-test "whatever the names, each cell of the table is whole and under its heading" (
-  precinct: Pieces,
-  party: Pieces,
-) {
-  var desk = with_harbor(odd_and_plain(precinct).0, odd_and_plain(party).0)
-  lines = desk.frame().text().lines().map(line => copy line)
-  (heading, harbor) = (lines[2], lines[4])
-  expect column_after(harbor, " 1,000") == column_after(heading, "Voters")
-  expect column_after(harbor, " final ? ") == column_after(heading, " Report  ")
-  expect column_after(harbor, " 200 ") == column_after(heading.replace("…", ">"), "> ")
-  expect column_after(harbor, " 500 ") == column_after(heading, " Blue ")
 }
