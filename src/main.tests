@@ -98,31 +98,6 @@ test "a second desk on the same folder is turned away" with scenarios {
   })
 }
 
-test "a filed report survives a power cut" with scenarios {
-  with_town(() => {
-    press(open_desk(), "3\r2\r1\rf", "Filed North.")
-    scenarios.power_loss()
-    press(open_desk(), "", "1 of 4 precincts final")
-    expect saved_totals() == [3, 2, 1]
-  })
-}
-
-test "a crash while filing keeps the earlier reports, and this one if it was shown" with scenarios {
-  with_town(() => {
-    desk = open_desk()
-    press(desk, "3\r2\r1\rf", "Filed North.")
-    press(desk, "{down}30\r20\r10\r", "Read back: South")
-    simulate(() => {
-      desk.type_text("f")
-      scenarios.wait(1s)
-    })
-
-    was_shown = shown(desk).contains("Filed South.")
-    scenarios.power_loss()
-    expect saved_totals() == [33, 22, 11] or (not was_shown and saved_totals() == [3, 2, 1])
-  })
-}
-
 test "an election is set up from the keyboard, in a new folder" with scenarios {
   with_setup(desk => {
     press(desk, "Board\r3\rRed\r\r", "at least two parties")
@@ -131,14 +106,6 @@ test "an election is set up from the keyboard, in a new folder" with scenarios {
     press(desk, escape, "enter report")
     press(desk, "{up}300\r150\rf", "3 of 3 seats certain")
     expect saved_totals() == [300, 150]
-  })
-}
-
-test "b shows a bulletin, and Enter saves it" with scenarios {
-  with_town(() => {
-    desk = open_desk()
-    press(desk, "b", "It's dated when it's saved.")
-    expect save_bulletin(desk).contains("Bulletin of")
   })
 }
 

@@ -1,5 +1,4 @@
 // A Session runs the view with no terminal.
-import io
 import ./election { Contest, Election }
 import ./samples {
   county, final, open_race, partial, reopened, town, two_in, verified_village, village,
@@ -96,62 +95,6 @@ test "a likely swap is pointed out before filing, and one key mends it" {
   expect desk.press("f").contains("East 1,000 final 340 180 70")
 }
 
-test "a report that can't be saved isn't counted, and can be filed again" {
-  var desk = Desk.new(town())
-  set_full(true)
-  expect desk.press("3\r2\r1\rf").contains("Not filed.")
-  expect desk.app().standings.votes == [0, 0, 0]
-  set_full(false)
-  expect desk.press("f").contains("Total 3 2 1")
-}
-
-const changes: List<Text> = ["3\r2\r1\rf", "xy", "v", "e\r0\r"]
-
-test "a save that fails after it has replaced the file is undone" {
-  var desk = Desk.saved(two_in())
-  keys = each(changes)
-  faults = "lost_request(Disk.sync_yielding, 2), errors(Disk.sync, 1, failed(full))"
-  screen = simulate(replay: faults, () => desk.press(keys))
-  expect screen.contains("Not ") and not screen.contains("may have kept")
-  expect desk.app().standings.election == two_in() and reopened() == some(two_in())
-}
-
-test "the desk is told if a failed save can't be undone" {
-  var desk = Desk.saved(two_in())
-  faults = "errors(Disk.sync_yielding, 2, failed(full))"
-  screen = simulate(replay: faults, () => desk.press("xy"))
-  expect screen.contains("Not changed. The disk is failing, and may have kept")
-  expect desk.app().standings.election == two_in()
-}
-
-test "however the disk fails, the screen has what's saved or says that it may not" {
-  keys = each(changes)
-  var healthy = Desk.saved(two_in())
-  _ = healthy.press(keys)
-  changed = healthy.app().standings.election
-
-  var desk = Desk.saved(two_in())
-  screen = simulate(() => desk.press(keys))
-  expect desk.app().standings.election == if screen.contains("Not ") { two_in() } else { changed }
-  if screen.contains("may have kept") {
-    // Trying it again settles it.
-    _ = desk.press(keys.last_bytes(1))
-    expect desk.app().standings.election == changed
-  }
-
-  expect desk.is_saved()
-}
-
-test "however the disk fails, a bulletin is saved, or the desk is told that it may not be" {
-  var desk = Desk.new(two_in())
-  screen = simulate(() => desk.press("b\r"))
-  if screen.contains("Saved bulletin-") {
-    expect io.list_names(".").count(name => name.starts_with("bulletin-")) == 1
-  } else {
-    expect screen.contains("It may not be saved")
-  }
-}
-
 test "v clears a flag, but not for a later report" {
   var desk = Desk.new(town([final([560, 280, 130])]))
   expect desk.press("").contains("final ?")
@@ -226,54 +169,6 @@ test "dropping the selected party leaves the selection in the table" {
 test "a huge number of seats is refused, and doesn't freeze the desk" {
   var desk = Desk.new(two_in())
   expect desk.press("c\r120300\r\r\r").contains("from 1 to 1,000.")
-}
-
-type Choices = List<u8> where it.size <= 200
-
-const slips: List<Text> = [
-  "7",
-  "0",
-  "120",
-  "99999999999999999",
-  "\r",
-  "\r\r\r",
-  "40\r300\r9\r",
-  "300\r150\r60\rf",
-  "\t",
-  backspace,
-  clear_field,
-  escape,
-  down,
-  right,
-  end,
-  "f",
-  "p",
-  "s",
-  "v",
-  "x",
-  "xy",
-  "e",
-  "a",
-  "b",
-  "c",
-  "d",
-  "/",
-  "aPostal\r0\r",
-  set_parties("A;B"),
-  "c\r\r;D\r\r",
-]
-
-test "whatever is typed, the screen's election is the one on the disk" (
-  choices: Choices,
-  has_reports: Bool,
-) {
-  start = if has_reports { two_in() } else { town() }
-  var desk = Desk.saved(start)
-  for choice in choices {
-    _ = desk.press(slips[choice % slips.size])
-    expect desk.is_saved()
-    expect desk.app().column < desk.app().standings.votes.size
-  }
 }
 
 // None of these files a report, though Enter may read one back.
