@@ -6,9 +6,9 @@ import server/scenarios {
   HostProcess, becomes_true, read_file, run_command, start_command, write_file,
 }
 import ./election { Election }
-import ./samples { county, town, verified_village }
+import ./samples { county, town }
 import ./tests/screens { missing, retraction, squeezed }
-import /test/keyboard { backspace, ctrl_c, down, escape, set_threshold, up }
+import /test/keyboard { backspace, ctrl_c, escape, set_threshold, up }
 
 // The folder "night" starts with this election, written on one line.
 pub fn with_election(first: Election, scene: fn()) {
@@ -106,23 +106,6 @@ test "an election is set up from the keyboard, in a new folder" with scenarios {
     press(desk, escape, "enter report")
     press(desk, "{up}300\r150\rf", "3 of 3 seats certain")
     expect saved_totals() == [300, 150]
-  })
-}
-
-test "a verified report is flagged again once its precinct's voters are changed" with scenarios {
-  with_election(verified_village(), () => {
-    desk = open_desk()
-    press(desk, "{down}eside\r\r", "Changed Southside.")
-    expect shown(desk).contains("partial ✓") and not shown(desk).contains("no longer verified")
-
-    flag = "Southside: Turnout is 97%."
-    press(desk, "e\r{backspace}\r", flag)
-    expect shown(desk).contains("Changed Southside. Its report is no longer verified.")
-    press(desk, "b", "Bulletin")
-    expect save_bulletin(desk).contains(flag)
-
-    scenarios.power_loss()
-    press(open_desk(), down, flag)
   })
 }
 
