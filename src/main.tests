@@ -6,9 +6,9 @@ import server/scenarios {
   HostProcess, becomes_true, read_file, run_command, start_command, write_file,
 }
 import ./election { Election }
-import ./samples { county, town }
-import ./tests/screens { missing, retraction, squeezed }
-import /test/keyboard { backspace, ctrl_c, escape, set_threshold, up }
+import ./samples { town }
+import ./tests/screens { squeezed }
+import /test/keyboard { ctrl_c }
 
 // The folder "night" starts with this election, written on one line.
 pub fn with_election(first: Election, scene: fn()) {
@@ -95,55 +95,5 @@ test "a second desk on the same folder is turned away" with scenarios {
     press(first, "3\r2\r1\rf", "Filed North.")
     expect second.wait_for_exit(1s) == 1
     expect saved_totals() == [3, 2, 1]
-  })
-}
-
-test "an election is set up from the keyboard, in a new folder" with scenarios {
-  with_setup(desk => {
-    press(desk, "Board\r3\rRed\r\r", "at least two parties")
-    press(desk, "{up}; Blue\r\r", "Add precincts")
-    press(desk, "North\r500\rSouth\r100\r", "Added South.")
-    press(desk, escape, "enter report")
-    press(desk, "{up}300\r150\rf", "3 of 3 seats certain")
-    expect saved_totals() == [300, 150]
-  })
-}
-
-test "a threshold is changed after the count, takes back seats, and outlasts a restart"
-    with scenarios {
-  with_election(county(21, 0, [480, 330, 145, 45]), () => {
-    desk = open_desk()
-    expect missing(shown(desk), ["Red 480 10 10", "Blue 330 7 7", "Green 145 3 3", "Gold 45 1 1"])
-      == []
-
-    press(desk, set_threshold("5"), retraction("Gold"))
-    expect missing(shown(desk), [
-      "Red 480 48.00% in 11 11",
-      "Blue 330 33.00% in 7 7",
-      "Green 145 14.50% in 3 3",
-      "Gold 45 4.50% out 0 0",
-      "Threshold 5%: 50 votes so far. │",
-      "Last seat: Red. Gold would gain a seat with 6 more votes.",
-    ]) == []
-
-    press(desk, set_threshold("4,5%"), retraction("Red"))
-    lines: List<Str> = [
-      "Red 480 48.00% in 10 10",
-      "Gold 45 4.50% in 1 1",
-      "Threshold 4.5%: 45 votes so far. │",
-      "Last seat: Gold. Red would gain a seat with 1 more vote.",
-    ]
-    expect missing(shown(desk), lines) == []
-    scenarios.power_loss()
-    expect missing(shown(open_desk()), lines) == []
-  })
-}
-
-test "a new election can have a threshold" with scenarios {
-  with_setup(desk => {
-    press(desk, "Board\r3\rRed; Blue\r55\r", "The threshold has to be")
-    press(desk, "{backspace}\r", "Add precincts")
-    press(desk, escape, "Threshold 5%.")
-    expect Election.from_saved(saved_text()).contest.threshold == 5
   })
 }

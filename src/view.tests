@@ -1,10 +1,9 @@
-// A Session runs the view with no terminal.
+// What the table shows, and moving around it. The tests of other subjects are in tests/.
 import ./election { Contest, Election }
-import ./samples { county, final, partial, reopened, town, two_in }
+import ./samples { final, partial, town, two_in }
 import ./storage
 import ./tests/desk { Desk }
-import ./tests/screens { retraction }
-import /test/keyboard { backspace, down, end, escape, right, set_parties, set_threshold }
+import /test/keyboard { down, end, escape, right }
 
 with storage
 
@@ -44,22 +43,6 @@ test "the table scrolls to the selection" {
   expect ui.highlighted_text(desk.frame()).trim() == "19"
 }
 
-test "a precinct and the contest can be changed during the count" {
-  var desk = Desk.new(two_in())
-  expect desk.press("e End\r{backspace}\r").contains("600 votes from only 100 registered")
-  expect desk.press("9\r").contains("North End 1,009 final")
-  expect desk.press("c\r0\r\r\r").contains("of 50 seats certain")
-}
-
-test "changing the seats leaves a party with a semicolon in its name alone" {
-  var start = each(town(), two_in())
-  contest = Contest { ..start.contest, parties: ["Peace; Bread", "Blue", "Green"] }
-  start.set_contest(contest)
-  var desk = Desk.new(start)
-  _ = desk.press("c\r0\r\r\r")
-  expect desk.app().standings.election.contest == Contest { ..contest, seats: 50 }
-}
-
 test "/ goes to a precinct by its name" {
   var start = two_in()
   start.add_precinct("Out", 5)
@@ -67,35 +50,4 @@ test "/ goes to a precinct by its name" {
   expect desk.press("/eas\r12").contains("East 1,000 typing 12")
   expect desk.press(escape + "/out\r").contains("Out has 5 voters")
   expect desk.press("/westx\r12").contains("No precinct has that")
-}
-
-test "dropping the selected party leaves the selection in the table" {
-  var desk = Desk.new(town())
-  _ = desk.press(right + right + set_parties("Red; Blue"))
-  expect desk.press("7").contains("North 1,000 typing 7 _")
-}
-
-test "a huge number of seats is refused, and doesn't freeze the desk" {
-  var desk = Desk.new(two_in())
-  expect desk.press("c\r120300\r\r\r").contains("from 1 to 1,000.")
-}
-
-test "a threshold is set, kept if a bad one is typed, and blanked" {
-  var desk = Desk.new(county(9, 0, [600, 300, 100]))
-  plain = desk.press(set_threshold("0"))
-  expect plain.contains("Last 2 seats: a tie between Red, Blue and Green.")
-  expect not desk.press(set_threshold("15")).contains(" tie ")
-  expect desk.app().standings.certain == [6, 3, 0]
-
-  for typed in ["50.01", "5.125", "-1", "five"] {
-    screen = desk.press(set_threshold(typed))
-    expect screen.contains("Not changed. The threshold has to be")
-    expect screen.contains("Threshold {typed} ")
-    expect reopened() == some(county(9, 15, [600, 300, 100]))
-    expect desk.press(escape).contains("9 of 9 seats certain")
-  }
-
-  expect desk.press(set_threshold("")).contains(retraction("Red and Blue"))
-  expect desk.press("d" + set_threshold("")) == plain
-  expect not plain.contains("%") and not plain.contains("Threshold")
 }
