@@ -47,3 +47,14 @@ test "a new election can have a threshold" with scenarios {
     expect Election.from_saved(saved_text()).contest.threshold == 5
   })
 }
+
+test "Escape quits a setup, and leaves the folder empty" with scenarios {
+  with_setup(desk => {
+    press(desk, "Board", "Board")
+    desk.type_text(escape)
+    expect desk.wait_for_exit(1s) == 0
+    scenarios.main_host().edit_disk(disk => {
+      expect not disk.files.keys().any(name => name.contains("night/"))
+    })
+  })
+}

@@ -1,9 +1,9 @@
 // What the table shows, and moving around it. The tests of other subjects are in tests/.
 import ./election { Contest, Election }
-import ./samples { final, partial, town, two_in }
+import ./samples { final, open_race, partial, town, two_in }
 import ./storage
 import ./tests/desk { Desk }
-import /test/keyboard { down, end, escape, right }
+import /test/keyboard { down, end, escape, page_down, page_up, right }
 
 with storage
 
@@ -50,4 +50,15 @@ test "/ goes to a precinct by its name" {
   expect desk.press("/eas\r12").contains("East 1,000 typing 12")
   expect desk.press(escape + "/out\r").contains("Out has 5 voters")
   expect desk.press("/westx\r12").contains("No precinct has that")
+}
+
+test "Page Down and Page Up move ten rows, and stop at the table's edges" {
+  var wards = Election.new(open_race().contest)
+  for number in 1..=25 { wards.add_precinct("Ward {number}", 100) }
+  var desk = Desk.new(wards)
+  for (key, stops) in [(page_down, [11, 21, 25]), (page_up, [15, 5, 1])] {
+    for number in stops {
+      expect desk.press(key).contains("Ward {number} has 100 voters outstanding.")
+    }
+  }
 }

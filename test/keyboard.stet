@@ -6,6 +6,7 @@ pub const right = "\x1b[C"
 pub const left = "\x1b[D"
 pub const home = "\x1b[H"
 pub const end = "\x1b[F"
+pub const page_up = "\x1b[5~"
 pub const page_down = "\x1b[6~"
 pub const escape = "\x1b"
 pub const backspace = "\x7f"

@@ -1,10 +1,11 @@
 // What stays in sight when there are many parties or long names, or the screen is small.
-import ../election { Contest }
-import ../samples { crowded, final, level, town, two_in }
+import ../bulletin
+import ../election { Contest, Election }
+import ../samples { crowded, final, level, town, two_in, village }
 import ../storage { set_full, write_outside }
 import ./desk { Desk }
-import ./screens { unwrapped }
-import /test/keyboard { down, page_down, set_threshold }
+import ./screens { missing, retraction, unwrapped }
+import /test/keyboard { down, escape, page_down, set_threshold }
 
 with storage
 
@@ -151,4 +152,37 @@ test "the threshold's line hides neither what's typed, the margin, a retraction 
       expect screen.contains("a tie between")
     }
   }
+}
+
+fn district(number: Int) -> Text { "The United Democratic People's Party of District {number}" }
+
+// Five parties with long names. North is final with these votes, and South has 500 voters.
+fn districts(votes: [Size]) -> Election {
+  village(500, [final(votes)], List.filled_by(5, party => district(party + 1)))
+}
+
+test "a long list for the last seat is shortened, and its name is cut only with a threshold" {
+  var desk = Desk.new(districts([400, 50, 50, 50, 50]))
+  whole = "{district(2)}, {district(3)}, {district(4)} or {district(5)}"
+  expect unwrapped(desk.press("")).contains(
+    "Last seat: {district(1)}. {district(2)} or 3 others would take it with 84 more votes."
+  )
+  expect bulletin.text(desk.app().standings, "Tonight").contains(whole)
+
+  cut = "The United Democratic People's Party …"
+  expect missing(unwrapped(desk.press(set_threshold("5"))), [
+    "Threshold 5%: 30 votes so far. In doubt: {district(2)} and 3 others.",
+    "Last seat: {cut}. {cut} or 3 others would gain a seat with 84 more votes.",
+  ]) == []
+  expect bulletin.text(desk.app().standings, "Tonight").contains(whole)
+}
+
+test "a long warning is shortened, and takes its rows from the list of parties" {
+  var start = districts([200, 190, 180, 170, 160])
+  start.remove_precinct(1)
+  start.set_contest(Contest { ..start.contest, seats: 5 })
+  var desk = Desk.new(start)
+  screen = desk.press("aPostal\r5000\r{escape}")
+  expect screen.contains("{retraction("{district(1)} and 4 others")} Press d to dismiss.")
+  expect screen.contains("and 1 more, which the bulletin lists")
 }

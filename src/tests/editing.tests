@@ -2,17 +2,35 @@
 import server/scenarios
 import ../election { Contest }
 import ../main { open_desk, press, shown, with_election }
-import ../samples { county, reopened, town, two_in }
-import ../storage
+import ../samples { county, open_race, reopened, town, two_in }
+import ../storage { all_files }
 import ./desk { Desk }
 import ./screens { missing, retraction }
-import /test/keyboard { backspace, escape, right, set_parties, set_threshold }
+import /test/keyboard { backspace, clear_field, escape, right, set_parties, set_threshold }
 
 test "a precinct and the contest can be changed during the count" with storage {
   var desk = Desk.new(two_in())
   expect desk.press("e End\r{backspace}\r").contains("600 votes from only 100 registered")
   expect desk.press("9\r").contains("North End 1,009 final")
   expect desk.press("c\r0\r\r\r").contains("of 50 seats certain")
+}
+
+test "a refused precinct stays in the form, and one that's added leaves it blank" with storage {
+  var desk = Desk.saved(open_race())
+  files = all_files()
+  expect missing(desk.press("aEast\r12,5\r"), [
+    "Not saved. The voters have to be a whole number, from 0 up.",
+    "Name East ",
+    "Voters 12,5 ",
+  ]) == []
+  expect all_files() == files
+
+  expect missing(desk.press("{clear_field}1,250\r"), [
+    "Added East.",
+    "3,250 voters outstanding",
+    "Name the precinct's name",
+    "Voters how many are registered there",
+  ]) == []
 }
 
 test "changing the seats leaves a party with a semicolon in its name alone" with storage {

@@ -4,7 +4,8 @@ import ../main { open_desk, press, save_bulletin, shown, with_election }
 import ../samples { final, open_race, partial, reopened, town, two_in, verified_village, village }
 import ../storage { set_full }
 import ./desk { Desk }
-import /test/keyboard { backspace, clear_field, down, end, escape, left, right }
+import ./screens { missing, unwrapped }
+import /test/keyboard { backspace, clear_field, down, end, escape, left, pasted, right }
 
 test "a report is typed, read back, and counted only once it's filed" with storage {
   var desk = Desk.new(town())
@@ -20,6 +21,20 @@ test "a blank isn't taken for 0, and too many votes are refused" with storage {
   expect desk.press("350\r\r80\r").contains("Blue needs a total")
   expect desk.press("571\r\r").contains("1001 votes from only 1000 registered voters")
   expect desk.press("f" + escape).contains("North 1,000 waiting")
+}
+
+test "a total takes only typed digits, and no more than it can hold" with storage {
+  var desk = Desk.new(open_race())
+  screen = desk.press(down + "9".repeat(20))
+  expect screen.contains("typing 9,999,999,999,999,999 ")
+  expect screen.contains("That number is too large.")
+
+  _ = desk.press("{escape}1.250\r{pasted("77")}-3 0,0\r")
+  expect missing(desk.frame().text(), [
+    "Red    1,250 ",
+    "Blue     300 ",
+    "Total  1,550  of 2,000 registered",
+  ]) == []
 }
 
 test "a correction starts from the earlier numbers, and replaces them" with storage {
@@ -84,6 +99,15 @@ test "v clears a flag, but not for a later report" with storage {
   expect desk.press("561\r\r\rf").contains("final ?")
 }
 
+test "a low turnout is flagged only if it's final, and a second v undoes the first" with storage {
+  var desk = Desk.new(open_race())
+  screen = desk.press("{down}60\r30\r")
+  expect screen.contains("? If it's final: Turnout is 4%, against 70% elsewhere.")
+  expect desk.press("p").contains("South 2,000 partial 60 30")
+  expect missing(desk.press("v"), ["Marked as verified.", "partial ✓ 60 30"]) == []
+  expect missing(desk.press("v"), ["No longer marked as verified.", "partial 60 30"]) == []
+}
+
 test "changing a precinct's voters unverifies its earlier reports too" with storage {
   var start = verified_village()
   start.file(1, partial([151, 45]))
@@ -133,4 +157,21 @@ test "x withdraws a report, and then its precinct, but only after y" with storag
   expect desk.press("xy").contains("Total 330 190 90")
   expect desk.press("xy").contains("1 of 3 precincts final")
   expect desk.press(end + "xyxyxyxy").contains("There are no precincts yet.")
+}
+
+test "x says what each removal will do" with storage {
+  var start = village(2000, [final([500, 200]), partial([1250, 300])])
+  start.file(1, partial([1300, 400]))
+  var desk = Desk.new(start)
+  expect desk.press(down).contains("South earlier reported 1,250 / 300.")
+
+  withdrew = "Withdrew the last report for South."
+  for (question, outcome) in [
+    ("Withdraw its last report? The one before will count again.", withdrew),
+    ("Withdraw its report? Its voters will be outstanding again.", withdrew),
+    ("Remove this precinct? Its voters will no longer be outstanding.", "Removed South."),
+  ] {
+    expect unwrapped(desk.press("x")).contains(question)
+    expect desk.press("y").ends_with(outcome)
+  }
 }
