@@ -1,19 +1,20 @@
 // The text of a bulletin. It says what the numbers rest on, since it's read away from the desk.
 import ./naming { one_line }
 import ./standings { Standings }
+import ./wording
 
 pub fn text(current: Standings, dateline: Str) -> Text {
   election = current.election
-  threshold_line = current.threshold_text().map(line => line + "\n") else ""
+  threshold_line = wording.threshold_text(current).map(line => line + "\n") else ""
   var page = """
     {one_line(election.contest.title)}
     {dateline}
 
-    {current.headline()}.
-    {current.progress()}.
+    {wording.headline(current)}.
+    {wording.progress(current)}.
 
-    {current.party_table()}
-    {threshold_line}{current.last_seat_text()}
+    {wording.party_table(current)}
+    {threshold_line}{wording.last_seat_text(current)}
 
     A certain seat would survive every outstanding voter going against its
     party, if the reports filed so far are right.

@@ -4,6 +4,7 @@ import extra/term_ui as ui
 import extra/tui { Run }
 import ./standings { Standings }
 import ./styles
+import ./wording
 
 // The screen has room for this many rows of sentences below a full list of parties.
 const footer_rows = 3
@@ -24,14 +25,14 @@ pub fn show(current: Standings, columns: Size, max_parties: Size) {
 
   ranking = current.ranking()
   shown = ranking.first_items(max(max_parties - overflow, 0))
-  table = current.party_table(max_width: width)
+  table = wording.party_table(current, max_width: width)
   lines = table.lines()
 
   // The marks are left out unless there's room for one for each seat, inside the border.
   room = columns - unicode.display_width(lines[0]) - 6
   has_marks = current.shares.all(share => share.seats < room)
 
-  ui.panel(current.headline(), padding: (1, 0), () => {
+  ui.panel(wording.headline(current), padding: (1, 0), () => {
     legend = if has_marks { "  ■ certain  □ in play  ◇ tied" } else { "" }
     ui.styled_text(
       [Run { text: lines[0], style: styles.strong }, Run { text: legend, style: styles.muted }],
@@ -57,16 +58,16 @@ pub fn show(current: Standings, columns: Size, max_parties: Size) {
 // The threshold's line, if there is one, and the last seat's. A long list of names would take the
 // table's room, so it's abridged. `width` is the room inside the panel's border.
 fn footer_text(current: Standings, columns: Size, width: Size) -> Text {
-  is_brief = unicode.display_width(current.last_seat_text()) > 2 * columns
-  who_gets_in = threshold_line(current, width) else return current.last_seat_text(is_brief)
-  last_seat = current.last_seat_text(is_brief, if is_brief { width / 2 } else { none })
+  is_brief = unicode.display_width(wording.last_seat_text(current)) > 2 * columns
+  who_gets_in = threshold_line(current, width) else return wording.last_seat_text(current, is_brief)
+  last_seat = wording.last_seat_text(current, is_brief, if is_brief { width / 2 } else { none })
   "{who_gets_in}\n{last_seat}"
 }
 
 fn threshold_line(current: Standings, width: Size) -> Text? {
-  full = try current.threshold_text()
+  full = try wording.threshold_text(current)
   if rows_for(full, width) <= 2 { return full }
-  current.threshold_text(brief_width: width)
+  wording.threshold_text(current, brief_width: width)
 }
 
 fn marks(current: Standings, party: Size) -> List<Run> {

@@ -1,11 +1,13 @@
 import ./election { Contest }
 import ./samples { county, final, partial, town }
+import ./wording
 
 test "nothing is called before the first report" {
   standings = Standings.new(town())
-  expect standings.headline() == "0 of 5 seats certain, 5 still in play"
-  expect standings.progress() == "0 of 4 precincts final, 0 partial, 3,200 voters outstanding"
-  expect standings.last_seat_text() == "No votes have been counted."
+  expect wording.headline(standings) == "0 of 5 seats certain, 5 still in play"
+  expect wording.progress(standings)
+    == "0 of 4 precincts final, 0 partial, 3,200 voters outstanding"
+  expect wording.last_seat_text(standings) == "No votes have been counted."
 }
 
 test "a partial report leaves more seats in play than a final one" {
@@ -16,21 +18,22 @@ test "a partial report leaves more seats in play than a final one" {
   election.file(3, final([60, 40, 10]))
   standings = Standings.new(election)
   expect standings.certain == [3, 2, 0]
-  expect standings.cells(0) == ["Red", "1,040", "3", "3"]
-  expect standings.last_seat_text() == "Last seat: Blue. Green would take it with 51 more votes."
+  expect wording.party_row(standings, 0) == ["Red", "1,040", "3", "3"]
+  expect wording.last_seat_text(standings)
+    == "Last seat: Blue. Green would take it with 51 more votes."
 }
 
 test "a count that ends in a tie says so" {
   nothing = final([0, 0, 0])
   standings = Standings.new(town([final([100, 300, 200]), nothing, nothing, nothing]))
-  expect standings.headline() == "3 of 5 seats certain, 2 tied"
+  expect wording.headline(standings) == "3 of 5 seats certain, 2 tied"
   expect standings.ranking() == [1, 2, 0]
-  expect standings.cells(1) == ["Blue", "300", "2 + tie", "2"]
-  expect standings.last_seat_text() == "Last 2 seats: a tie between Red, Blue and Green."
+  expect wording.party_row(standings, 1) == ["Blue", "300", "2 + tie", "2"]
+  expect wording.last_seat_text(standings) == "Last 2 seats: a tie between Red, Blue and Green."
 }
 
 test "two parties can hold the last seats level" {
-  expect Standings.new(town([final([300, 200, 10])])).last_seat_text()
+  expect wording.last_seat_text(Standings.new(town([final([300, 200, 10])])))
     == "Last seat: Red and Blue, level with one each. Green would take one with 91 more votes."
 }
 
@@ -72,7 +75,7 @@ test "a party's seat is only certain once it's in" {
   expect unsure.seats_now() == [6, 3, 1]
     and unsure.certain == [5, 3, 0]
     and unsure.marks[2] == :over
-  expect unsure.threshold_text() == some("Threshold 10%: 100 votes so far. In doubt: Green.")
+  expect wording.threshold_text(unsure) == some("Threshold 10%: 100 votes so far. In doubt: Green.")
 }
 
 test "a party that could still get in keeps another's seat in play" {
@@ -83,7 +86,7 @@ test "a party that could still get in keeps another's seat in play" {
   expect open.certain == [6, 3, 0] and open.marks[2] == :under
   for standings in [closed, open] {
     expect standings.seats_now() == [6, 4, 0]
-    expect standings.last_seat_text()
+    expect wording.last_seat_text(standings)
       == "Last seat: Blue. Green would gain a seat with 6 more votes."
   }
 }
@@ -92,7 +95,7 @@ test "parties that are exactly at the threshold have seats, but no certain ones"
   standings = Standings.new(county(10, 10, [800, 100, 100], 1))
   expect standings.seats_now() == [8, 1, 1] and standings.certain == [8, 0, 0]
   expect standings.marks == [:surely_in, :over, :over]
-  expect standings.last_seat_text()
+  expect wording.last_seat_text(standings)
     == "Last seat: Red, Blue and Green, level with one each. Red would gain a seat with 1 more vote."
 }
 
@@ -106,9 +109,10 @@ test "no seat is given if no party reaches the threshold" {
   standings = Standings.new(county(10, 40, [340, 330, 330], 100))
   expect standings.shares == List.filled(3, Share { seats: 0 }) and standings.certain == [0, 0, 0]
   expect standings.marks == [:under, :surely_out, :surely_out]
-  expect standings.threshold_text() == some("Threshold 40%: 400 votes so far. In doubt: Red.")
-  expect standings.last_seat_text() == "No party has reached the threshold."
-  expect standings.headline() == "0 of 10 seats certain, 10 still in play"
-  expect Standings.new(county(10, 40, [340, 330, 330])).headline()
+  expect wording.threshold_text(standings)
+    == some("Threshold 40%: 400 votes so far. In doubt: Red.")
+  expect wording.last_seat_text(standings) == "No party has reached the threshold."
+  expect wording.headline(standings) == "0 of 10 seats certain, 10 still in play"
+  expect wording.headline(Standings.new(county(10, 40, [340, 330, 330])))
     == "0 of 10 seats certain, 10 unfilled"
 }

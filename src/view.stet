@@ -8,6 +8,7 @@ import ./naming { one_line }
 import ./returns_table
 import ./seats_panel { rows_for }
 import ./styles
+import ./wording
 
 const page_rows = 10
 
@@ -28,7 +29,7 @@ pub fn show(edit state: App) {
       max_parties = max(max_parties - rows_for(warning, columns), 0)
     }
 
-    ui.panel(state.standings.progress(), height: :fill, padding: (1, 0), () => {
+    ui.panel(wording.progress(state.standings), height: :fill, padding: (1, 0), () => {
       ui.canvas((edit frame) => returns_table.draw(edit frame, state))
       ui.column(height: :at_most(max(rows / 7, 1)), () => remarks(state))
     })
@@ -70,9 +71,9 @@ fn title_line(state: App) {
 
 // The warning that a certain seat was taken back. It's abridged if it needs more than two rows.
 fn retraction_warning(state: App, columns: Size) -> Text? {
-  full = with_key(try state.standings.retraction_text(state.calls))
+  full = with_key(try wording.retraction_text(state.standings, state.calls))
   if rows_for(full, columns) <= 2 { return full }
-  with_key(try state.standings.retraction_text(state.calls, brief_width: columns))
+  with_key(try wording.retraction_text(state.standings, state.calls, brief_width: columns))
 }
 
 fn with_key(warning: Str) -> Text { "{warning} Press d to dismiss." }

@@ -5,6 +5,7 @@ import ../election { Election }
 import ../samples { final, town, two_in, village, with_postal }
 import ../standings { Standings }
 import ../storage { edit_outside, set_full }
+import ../wording
 import ./desk { Desk }
 import ./screens { reloaded, retraction }
 import /test/keyboard { clear_field, down, escape, set_parties, to_row }
@@ -149,8 +150,10 @@ test "a warning names just the parties that have fewer certain seats than they h
   later: [[Third; 3]; 3],
 ) {
   (before, after) = (standings_of(earlier), standings_of(later))
-  warning =
-    after.retraction_text(Calls.new(before.election.contest.parties, before.certain)) else ""
+  warning = wording.retraction_text(
+    after,
+    Calls.new(before.election.contest.parties, before.certain),
+  ) else ""
   for party, name in before.election.contest.parties {
     expect warning.contains(name) == (after.certain[party] < before.certain[party])
   }
