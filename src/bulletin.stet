@@ -13,7 +13,7 @@ pub fn text(current: Standings, dateline: Str) -> Text {
     {wording.headline(current)}.
     {wording.progress(current)}.
 
-    {wording.party_table(current)}
+    {wording.party_table(wording.party_rows(current))}
     {threshold_line}{wording.last_seat_text(current)}
 
     A certain seat would survive every outstanding voter going against its

@@ -2,14 +2,13 @@
 import unicode
 import extra/term_ui as ui
 import extra/tui { Run }
+import ./fitting
 import ./standings { Standings }
 import ./styles
 import ./wording
 
 // The screen has room for this many rows of sentences below a full list of parties.
 const footer_rows = 3
-
-pub fn rows_for(text: Str, columns: Size) -> Size { tui.wrap([Run { text }], columns).size }
 
 // The parties with the most votes come first, and there's a row for at most `max_parties`.
 pub fn show(current: Standings, columns: Size, max_parties: Size) {
@@ -18,14 +17,14 @@ pub fn show(current: Standings, columns: Size, max_parties: Size) {
 
   // A long list of parties gives up rows to the threshold's line, so that the table keeps its own.
   overflow = if current.threshold().is_set() {
-    max(rows_for(footer, width) - footer_rows, 0)
+    max(fitting.rows_for(footer, width) - footer_rows, 0)
   } else {
     0
   }
 
   ranking = current.ranking()
   shown = ranking.first_items(max(max_parties - overflow, 0))
-  table = wording.party_table(current, max_width: width)
+  table = fitting.party_table(current, width)
   lines = table.lines()
 
   // The marks are left out unless there's room for one for each seat, inside the border.
@@ -55,19 +54,12 @@ pub fn show(current: Standings, columns: Size, max_parties: Size) {
   })
 }
 
-// The threshold's line, if there is one, and the last seat's. A long list of names would take the
-// table's room, so it's abridged. `width` is the room inside the panel's border.
+// The threshold's line, if there is one, and the last seat's. `width` is the room inside the
+// panel's border.
 fn footer_text(current: Standings, columns: Size, width: Size) -> Text {
-  is_brief = unicode.display_width(wording.last_seat_text(current)) > 2 * columns
-  who_gets_in = threshold_line(current, width) else return wording.last_seat_text(current, is_brief)
-  last_seat = wording.last_seat_text(current, is_brief, if is_brief { width / 2 } else { none })
+  last_seat = fitting.last_seat_line(current, columns, width)
+  who_gets_in = fitting.threshold_line(current, width) else return last_seat
   "{who_gets_in}\n{last_seat}"
-}
-
-fn threshold_line(current: Standings, width: Size) -> Text? {
-  full = try wording.threshold_text(current)
-  if rows_for(full, width) <= 2 { return full }
-  wording.threshold_text(current, brief_width: width)
 }
 
 fn marks(current: Standings, party: Size) -> List<Run> {

@@ -130,6 +130,11 @@ pub fn Standings.ranking(self) -> List<Size> {
   List.filled_by(@votes.size, party => Size(party)).sorted_by(party => -@votes[party])
 }
 
+// The parties that could end on either side of the threshold, in the order of `ranking`.
+pub fn Standings.in_doubt(self) -> List<Size> {
+  @ranking().filter(party => @marks[party] is :over | :under)
+}
+
 // The parties that have fewer certain seats than were called for them, in the order of `ranking`,
 // and then those that are gone.
 pub fn Standings.retracted(self, calls: Calls) -> List<Text> {

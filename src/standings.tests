@@ -18,7 +18,7 @@ test "a partial report leaves more seats in play than a final one" {
   election.file(3, final([60, 40, 10]))
   standings = Standings.new(election)
   expect standings.certain == [3, 2, 0]
-  expect wording.party_row(standings, 0) == ["Red", "1,040", "3", "3"]
+  expect wording.party_rows(standings)[1] == ["Red", "1,040", "3", "3"]
   expect wording.last_seat_text(standings)
     == "Last seat: Blue. Green would take it with 51 more votes."
 }
@@ -28,7 +28,7 @@ test "a count that ends in a tie says so" {
   standings = Standings.new(town([final([100, 300, 200]), nothing, nothing, nothing]))
   expect wording.headline(standings) == "3 of 5 seats certain, 2 tied"
   expect standings.ranking() == [1, 2, 0]
-  expect wording.party_row(standings, 1) == ["Blue", "300", "2 + tie", "2"]
+  expect wording.party_rows(standings)[1] == ["Blue", "300", "2 + tie", "2"]
   expect wording.last_seat_text(standings) == "Last 2 seats: a tie between Red, Blue and Green."
 }
 

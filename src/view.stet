@@ -3,10 +3,11 @@ import extra/term_ui as ui
 import ./app { App }
 import ./dialogs
 import ./entry { Entry }
+import ./fitting
 import ./forms { ContestForm, PrecinctForm }
 import ./naming { one_line }
 import ./returns_table
-import ./seats_panel { rows_for }
+import ./seats_panel
 import ./styles
 import ./wording
 
@@ -22,11 +23,11 @@ pub fn show(edit state: App) {
   ui.with_size((columns, rows) => {
     title_line(state)
     var max_parties = rows * 3 / 10
-    if retraction_warning(state, columns) is some(warning) {
+    if fitting.retraction_warning(state.standings, state.calls, columns) is some(warning) {
       ui.text(warning, style: styles.warning)
 
       // A long list of parties gives up these rows, so that the table keeps its own.
-      max_parties = max(max_parties - rows_for(warning, columns), 0)
+      max_parties = max(max_parties - fitting.rows_for(warning, columns), 0)
     }
 
     ui.panel(wording.progress(state.standings), height: :fill, padding: (1, 0), () => {
@@ -68,15 +69,6 @@ fn title_line(state: App) {
     if state.mode is :browsing { ui.label("r reload  c contest  q quit", style: styles.muted) }
   })
 }
-
-// The warning that a certain seat was taken back. It's abridged if it needs more than two rows.
-fn retraction_warning(state: App, columns: Size) -> Text? {
-  full = with_key(try wording.retraction_text(state.standings, state.calls))
-  if rows_for(full, columns) <= 2 { return full }
-  with_key(try wording.retraction_text(state.standings, state.calls, brief_width: columns))
-}
-
-fn with_key(warning: Str) -> Text { "{warning} Press d to dismiss." }
 
 // What there is to say about the selected precinct.
 fn remarks(state: App) {

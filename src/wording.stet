@@ -5,29 +5,24 @@ import ./naming { one_line }
 import ./standings { Standings }
 import ./threshold { Percent }
 
-// A line of headings, and then a line for each party in the order of `ranking`. Names are cut short
-// if the numbers wouldn't otherwise fit in `max_width`.
-pub fn party_table(current: Standings, max_width: Int? = none) -> Text {
-  var rows = current.ranking().map(party => party_row(current, party))
-  rows.insert(
-    0,
-    if shows_chances(current) {
-      ["Party", "Votes", "Share", "Mark", "Seats now", "Certain"]
-    } else {
-      ["Party", "Votes", "Seats now", "Certain"]
-    },
-  )
-  right = List.filled(rows[0].size - 1, unicode.Align.right)
-  if max_width is some(width) {
-    numbers = unicode.format_table(rows.map(row => copy row[1..]), right)
-    room = width - unicode.display_width("  {numbers.lines()[0]}")
-    for edit row in rows { row[0] = unicode.truncate(row[0], max(room, "Party".size)) }
+// A row of headings, and then a row for each party in the order of `ranking`.
+pub fn party_rows(current: Standings) -> List<List<Text>> {
+  headings: List<Text> = if shows_chances(current) {
+    ["Party", "Votes", "Share", "Mark", "Seats now", "Certain"]
+  } else {
+    ["Party", "Votes", "Seats now", "Certain"]
   }
 
+  [headings] + current.ranking().map(party => party_row(current, party))
+}
+
+// Lines up the rows, with the names on the left and the numbers on the right.
+pub fn party_table(rows: [List<Text>]) -> Text {
+  right = List.filled(rows[0].size - 1, unicode.Align.right)
   unicode.format_table(rows, [unicode.Align.left] + right)
 }
 
-pub fn party_row(current: Standings, party: Size) -> List<Text> {
+fn party_row(current: Standings, party: Size) -> List<Text> {
   share = current.shares[party]
   now = if share.is_tied { "{share.seats} + tie" } else { "{share.seats}" }
   var cells: List<Text> = [
@@ -67,82 +62,65 @@ pub fn progress(current: Standings) -> Text {
   "{final.with_commas()} of {precincts} final, {(reports.size - final).with_commas()} partial, {voters} outstanding"
 }
 
-fn party_names(
-  current: Standings,
-  parties: [Size],
-  conjunction: Str,
-  is_brief: Bool = false,
-  max_name_width: Int? = none,
-) -> Text {
-  require parties.size > 0
+// How a sentence lists names.
+pub type ListForm =
+  | whole                     // "Red, Blue and Green"
+  | brief(name_width: Size?)  // "Red and 2 others", with the name cut to the width, if there is one
 
-  listed(
-    parties.map(party => current.election.contest.parties[party]),
-    conjunction,
-    is_brief,
-    max_name_width,
-  )
-}
+fn listed(names: [Text], conjunction: Str, form: ListForm) -> Text {
+  require names.size > 0
 
-// Writes a list such as "Red, Blue and Green", or briefly "Red and 2 others".
-fn listed(parties: [Text], conjunction: Str, is_brief: Bool, max_name_width: Int?) -> Text {
-  require parties.size > 0
-
-  var names = parties.map(name => one_line(name))
-  if max_name_width is some(width) { names = names.map(name => unicode.truncate(name, width)) }
-  if names.size == 1 { return names[0] }
-  if is_brief {
-    return "{names[0]} {conjunction} {(names.size - 1).with_noun("other", "others")}"
+  var shown = names.map(name => one_line(name))
+  if form is :brief(some(width)) { shown[0] = unicode.truncate(shown[0], width) }
+  last = shown.size - 1
+  if last == 0 { return shown[0] }
+  match form {
+    :whole => "{shown[..last].join(", ")} {conjunction} {shown[last]}"
+    :brief(_) => "{shown[0]} {conjunction} {last.with_noun("other", "others")}"
   }
-
-  "{names[..names.size - 1].join(", ")} {conjunction} {names[names.size - 1]}"
 }
 
-// The line that says who gets in, or none if there's no threshold. With `brief_width`, its list is
-// one name and a count, which together fit in so many columns.
-pub fn threshold_text(current: Standings, brief_width: Int? = none) -> Text? {
-  if not current.threshold().is_set() { return none }
-  label = "Threshold {current.threshold().percentage()}%"
+fn party_names(current: Standings, parties: [Size], conjunction: Str, form: ListForm) -> Text {
+  listed(parties.map(party => current.election.contest.parties[party]), conjunction, form)
+}
+
+// The line that says who gets in, or none if there's no threshold.
+pub fn threshold_text(current: Standings, form: ListForm = :whole) -> Text? {
+  threshold = current.threshold()
+  if not threshold.is_set() { return none }
+  label = "Threshold {threshold.percentage()}%"
   if not shows_chances(current) { return "{label}." }
 
-  opening =
-    "{label}: {current.threshold().bar(current.votes.sum()).with_noun("vote", "votes")} so far."
-  in_doubt = current.ranking().filter(party => current.marks[party] is :over | :under)
+  opening = "{label}: {threshold.bar(current.votes.sum()).with_noun("vote", "votes")} so far."
+  in_doubt = current.in_doubt()
   if in_doubt.is_empty() { return opening }
-  room = brief_width.map(
-    width => max(width - " and {in_doubt.size.with_commas()} others.".size, "Party".size)
-  )
-  "{opening} In doubt: {party_names(current, in_doubt, "and", room is not none, room)}."
+  "{opening} In doubt: {party_names(current, in_doubt, "and", form)}."
 }
 
-pub fn last_seat_text(
-  current: Standings,
-  is_brief: Bool = false,
-  max_name_width: Int? = none,
-) -> Text {
+pub fn last_seat_text(current: Standings, form: ListForm = :whole) -> Text {
   match current.last_seat {
     :no_votes => "No votes have been counted."
     :all_below_threshold => "No party has reached the threshold."
     :tied(tie) => {
       seats = if tie.seats == 1 { "seat" } else { "{tie.seats} seats" }
-      "Last {seats}: a tie between {party_names(current, tie.parties, "and", is_brief, max_name_width)}."
+      "Last {seats}: a tie between {party_names(current, tie.parties, "and", form)}."
     }
     :held(lead) => {
       level = if lead.holders.size > 1 { ", level with one each" } else { "" }
       prize = if lead.holders.size > 1 { "one" } else { "it" }
       gain = if current.threshold().is_set() { "gain a seat" } else { "take {prize}" }
       votes = lead.votes.with_noun("more vote", "more votes")
-      "Last seat: {party_names(current, lead.holders, "and", is_brief, max_name_width)}{level}. "
-        + "{party_names(current, lead.challengers, "or", is_brief, max_name_width)} would {gain} with {votes}."
+      "Last seat: {party_names(current, lead.holders, "and", form)}{level}. "
+        + "{party_names(current, lead.challengers, "or", form)} would {gain} with {votes}."
     }
   }
 }
 
-// With `brief_width`, it has one name and a count, and that name ends within so many columns.
-pub fn retraction_text(current: Standings, calls: Calls, brief_width: Int? = none) -> Text? {
+pub const retraction_opening = "A seat that was certain for "
+
+// The sentence for the certain seats that were taken back, or none if there aren't any.
+pub fn retraction_text(current: Standings, calls: Calls, form: ListForm = :whole) -> Text? {
   names = current.retracted(calls)
   if names.is_empty() { return none }
-  opening = "A seat that was certain for "
-  room = brief_width.map(width => max(width - opening.size, "Party".size))
-  "{opening}{listed(names, "and", room is not none, room)} no longer is."
+  "{retraction_opening}{listed(names, "and", form)} no longer is."
 }
