@@ -3,16 +3,16 @@ import system
 import unicode
 import zone
 import ./calls { Calls }
-import ./doubts { Doubt }
 import ./election { Election, Precinct, Report }
 import ./entry { Entry }
+import ./flags { Flag }
 import ./forms { ContestForm, PrecinctForm }
 import ./naming
 import ./standings { Standings }
 import ./storage
 
-// A report that's read back before it's filed, and the doubts that there would be about it.
-pub data Review { votes: List<Size>, if_final: List<Doubt>, if_partial: List<Doubt> }
+// A report that's read back before it's filed, and the flags that it would get.
+pub data ReadBack { votes: List<Size>, if_final: List<Flag>, if_partial: List<Flag> }
 
 // A reload that waits for a yes, since it would drop a report in `first`, and in `others` more
 // precincts. `file` has the bytes that the reporter is asked about.
@@ -21,7 +21,7 @@ pub data Question { first: Text, others: Size, file: storage.Known }
 pub type Mode =
   | browsing
   | typing(Entry)
-  | reviewing(Review)
+  | reading_back(ReadBack)
   | removing
   | confirming_reload(Question)
   | finding(Text)
@@ -202,7 +202,7 @@ pub fn App.erase_digit(edit self) {
   if edit @mode is :typing(typed) { typed.erase_digit(@column) }
 }
 
-// Goes on to the next party, or to the review after the last one.
+// Goes on to the next party, or to the read-back after the last one.
 pub fn App.next_cell(edit self, typed: Entry) {
   if @column + 1 < typed.cells.size { return @move(0, 1) }
   if typed.cells.find(none) is some(blank) {
@@ -210,7 +210,7 @@ pub fn App.next_cell(edit self, typed: Entry) {
     return @warn("{@standings.election.contest.parties[blank]} needs a total, even if it's 0.")
   }
 
-  @review(typed.cells.filter_map(cell => cell))
+  @read_back(typed.cells.filter_map(cell => cell))
 }
 
 fn App.with_report(self, votes: [Size], is_final: Bool) -> Election {
@@ -219,15 +219,15 @@ fn App.with_report(self, votes: [Size], is_final: Bool) -> Election {
   changed
 }
 
-fn App.review(edit self, votes: [Size]) {
-  if_final = doubts.find_all(@with_report(votes, true))[@row]
-  if_partial = doubts.find_all(@with_report(votes, false))[@row]
-  @mode = :reviewing(Review { votes, if_final, if_partial })
+fn App.read_back(edit self, votes: [Size]) {
+  if_final = flags.find_all(@with_report(votes, true))[@row]
+  if_partial = flags.find_all(@with_report(votes, false))[@row]
+  @mode = :reading_back(ReadBack { votes, if_final, if_partial })
 }
 
 pub fn App.swap_columns(edit self, take votes: List<Size>, a: Size, b: Size) {
   votes.swap(a, b)
-  @review(votes)
+  @read_back(votes)
 }
 
 pub fn App.file(edit self, votes: [Size], is_final: Bool) {

@@ -21,13 +21,13 @@ pub fn text(current: Standings, dateline: Str) -> Text {
 
     """
 
-  if current.doubts.any(doubts => not doubts.is_empty()) {
+  if current.flags.any(flags => not flags.is_empty()) {
     page.add("\nCounted, but flagged and not verified:\n")
   }
 
-  for row, doubts in current.doubts {
-    for doubt in doubts {
-      page.add("- {one_line(election.precincts[row].name)}: {doubt.describe(election)}\n")
+  for row, flags in current.flags {
+    for flag in flags {
+      page.add("- {one_line(election.precincts[row].name)}: {flag.describe(election)}\n")
     }
   }
 

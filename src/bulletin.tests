@@ -1,7 +1,7 @@
 import ./election { Contest }
 import ./samples { county, final, partial, town }
 
-test "a bulletin has the seats, the margin and what's still doubted" {
+test "a bulletin has the seats, the margin and what's still flagged" {
   election = town([final([350, 170, 80]), final([330, 190, 90]), partial([90, 170, 35])])
   expect text(Standings.new(election), "Tonight") == """
     Council

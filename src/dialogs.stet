@@ -1,7 +1,7 @@
 // The dialogs that open over the desk.
 import unicode
 import extra/term_ui as ui
-import ./app { App, Notice, Question, Review }
+import ./app { App, Notice, Question, ReadBack }
 import ./bulletin
 import ./election { Precinct }
 import ./entry { Entry }
@@ -21,10 +21,10 @@ pub fn show_notice(notice: Notice?) {
 }
 
 // Reads a report back, so that the reporter can check it with the caller.
-pub fn review(edit state: App, pending: Review) {
+pub fn read_back(edit state: App, pending: ReadBack) {
   precinct = state.precinct() else panic("a report is typed into a precinct's row")
-  ui.dialog("review", "Read back: {one_line(precinct.name)}", width: width, () => {
-    review_keys(edit state, pending) catch e { state.warn("Not filed. {e}") }
+  ui.dialog("read back", "Read back: {one_line(precinct.name)}", width: width, () => {
+    read_back_keys(edit state, pending) catch e { state.warn("Not filed. {e}") }
     show_notice(state.notice)
     ui.key_help()
     ui.separator()
@@ -32,17 +32,17 @@ pub fn review(edit state: App, pending: Review) {
     // Only this part scrolls, and the numbers come last, so that a long list of parties can't push
     // a warning out of sight.
     ui.scroll("report {pending.votes}", height: :fit, () => {
-      for doubt in pending.if_final {
-        condition = if pending.if_partial.has(doubt) { "" } else { "If it's final: " }
-        ui.text("? {condition}{doubt.describe(state.standings.election)}", style: styles.unsettled)
+      for flag in pending.if_final {
+        condition = if pending.if_partial.has(flag) { "" } else { "If it's final: " }
+        ui.text("? {condition}{flag.describe(state.standings.election)}", style: styles.unsettled)
       }
 
-      ui.text(read_back(state.standings.election.contest.parties, precinct, pending.votes))
+      ui.text(totals_table(state.standings.election.contest.parties, precinct, pending.votes))
     })
   })
 }
 
-fn read_back(parties: [Text], precinct: Precinct, votes: [Size]) -> Text {
+fn totals_table(parties: [Text], precinct: Precinct, votes: [Size]) -> Text {
   var rows = List<List<Text>>()
   for party, count in votes {
     var row: List<Text> = [one_line(parties[party]), count.with_commas()]
@@ -61,10 +61,10 @@ fn read_back(parties: [Text], precinct: Precinct, votes: [Size]) -> Text {
   unicode.format_table(rows, [:left, :right]).trim_end()
 }
 
-fn review_keys(edit state: App, pending: Review) {
+fn read_back_keys(edit state: App, pending: ReadBack) {
   if ui.is_pressed(:char('f'), help: "file as final") { state.file(pending.votes, is_final: true) }
   if ui.is_pressed(:char('p'), help: "as partial") { state.file(pending.votes, is_final: false) }
-  if pending.if_final.first_where(doubt => doubt is :swapped(_, _)) is some(:swapped(a, b)) {
+  if pending.if_final.first_where(flag => flag is :swapped(_, _)) is some(:swapped(a, b)) {
     if ui.is_pressed(:char('s'), help: "swap them") { state.swap_columns(pending.votes, a, b) }
   }
 

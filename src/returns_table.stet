@@ -84,7 +84,7 @@ fn precinct_line(state: App, row: Size) -> Line {
   }
 
   if precinct.reports.last() is some(report) {
-    is_flagged = not state.standings.doubts[row].is_empty()
+    is_flagged = not state.standings.flags[row].is_empty()
     mark = if is_flagged { " ?" } else if report.is_verified { " ✓" } else { "" }
     line.status = "{if report.is_final { "final" } else { "partial" }}{mark}"
     line.cells = report.votes.map(count => count.with_commas())

@@ -3,12 +3,12 @@ import ./allocation { Share, is_allocation }
 import ./calls { Calls }
 import ./certainty { can_fall_to, is_ending }
 import ./chances { Mark }
-import ./doubts { Doubt }
 import ./election { Election }
+import ./flags { Flag }
 import ./margin { LastSeat }
 import ./threshold { Threshold, qualifying, reaches }
 
-// `votes`, `shares`, `certain` and `marks` have an item for each party, and `doubts` one for each
+// `votes`, `shares`, `certain` and `marks` have an item for each party, and `flags` one for each
 // precinct.
 pub type Standings {
   pub readonly election: Election,
@@ -18,7 +18,7 @@ pub type Standings {
   pub readonly certain: List<Size>,
   pub readonly marks: List<Mark>,
   pub readonly last_seat: LastSeat,
-  pub readonly doubts: List<List<Doubt>>,
+  pub readonly flags: List<List<Flag>>,
 }
   claim @certain.size == @election.contest.parties.size and @votes.size == @certain.size
 
@@ -33,7 +33,7 @@ pub fn Standings.new(take election: Election) -> Standings {
   claim result.last_seat == margin.last_seat(
     result.votes, election.contest.seats, result.shares, election.contest.threshold,
   )
-  claim result.doubts == doubts.find_all(election)
+  claim result.flags == flags.find_all(election)
 
   // A seat that's called certain is never lost.
   claim every ending: List<Size> {
@@ -110,7 +110,7 @@ pub fn Standings.new(take election: Election) -> Standings {
   }
 
   last_seat = margin.last_seat(votes, seats, shares, threshold)
-  flags = doubts.find_all(election)
+  found = flags.find_all(election)
   Standings {
     election,
     votes,
@@ -119,7 +119,7 @@ pub fn Standings.new(take election: Election) -> Standings {
     certain,
     marks: List.filled_by(votes.size, party => chances.mark(threshold, votes, outstanding, party)),
     last_seat,
-    doubts: flags,
+    flags: found,
   }
 }
 

@@ -23,9 +23,9 @@ test "the desk is told if a failed setup has left its file" with storage {
 test "however the disk fails, a setup is saved, or isn't, or says that it may be" with storage {
   var setup = filled_in()
   problem = simulate(() => setup.submit())
-  is_in_doubt = problem is some(text) and text.contains("may have kept")
-  if is_in_doubt { expect setup.submit() is none }
-  expect (open(".") is :desk(_)) == (problem is none or is_in_doubt)
+  may_be_saved = problem is some(text) and text.contains("may have kept")
+  if may_be_saved { expect setup.submit() is none }
+  expect (open(".") is :desk(_)) == (problem is none or may_be_saved)
 }
 
 test "an election is set up from the keyboard, in a new folder" with scenarios {

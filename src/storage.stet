@@ -14,13 +14,13 @@ pub type Known {
   // What the file had when it was last read or saved, or none if it was missing.
   seen: Frozen<List<u8>>?,
   // The saves that have failed since then. Any of them may have reached the file.
-  in_doubt: List<Frozen<List<u8>>> = [],
+  failed_saves: List<Frozen<List<u8>>> = [],
 }
 
 pub fn Known.new() -> Known { Known { seen: none } }
 
 fn Known.has(self, found: [u8]) -> Bool {
-  (@seen is some(seen) and seen.value == found) or @in_doubt.any(tried => tried.value == found)
+  (@seen is some(seen) and seen.value == found) or @failed_saves.any(tried => tried.value == found)
 }
 
 fn Known.election(self) -> Election? { Election.from_saved((try @seen).value) }
@@ -105,15 +105,15 @@ pub fn save(folder: Path, current: Election, edit known: Known) {
   // Encoding is slow, so it comes first, or an edit made meanwhile would be lost.
   saved = Frozen.of((json.pretty(json.encode(current)) + "\n").into_bytes())
   check_unchanged(folder, edit known)
-  known.in_doubt.push(saved)
+  known.failed_saves.push(saved)
   io.save(returns_file(folder), saved.value)
   known = Known { seen: saved }
 }
 
 // A save failed, but the file may have its change anyway.
-pub type InDoubt {}
+pub type MaybeSaved {}
 
-pub InDoubt is Shown {
+pub MaybeSaved is Shown {
   fn text(self) -> Text {
     "The disk is failing, and may have kept this change. Try it again."
   }
@@ -124,9 +124,9 @@ pub fn save_first(folder: Path, created: Election, edit known: Known) {
   claim if succeeds { save(folder, created) returned _ and save.calls.size == 1 }
 
   save(folder, created, edit known) catch io.Error(failure) {
-    if known.in_doubt.is_empty() { fail failure }  // It failed before anything was written.
-    check_unchanged(folder, edit known) catch io.Error(_) { fail InDoubt {} }
-    if known.seen is not none { fail InDoubt {} }
+    if known.failed_saves.is_empty() { fail failure }  // It failed before anything was written.
+    check_unchanged(folder, edit known) catch io.Error(_) { fail MaybeSaved {} }
+    if known.seen is not none { fail MaybeSaved {} }
     fail failure
   }
 }
@@ -138,13 +138,13 @@ pub fn save_change(folder: Path, earlier: Election, changed: Election, edit know
   claim if succeeds { save.calls.size == 1 }
 
   save(folder, changed, edit known) catch io.Error(failure) {
-    if known.in_doubt.is_empty() { fail failure }  // It failed before anything was written.
+    if known.failed_saves.is_empty() { fail failure }  // It failed before anything was written.
     {
       check_unchanged(folder, edit known)
       if known.election() != some(earlier) { save(folder, earlier, edit known) }
     } catch e {
       if e is ChangedOutside(_) { fail ChangedOutside {} }
-      fail InDoubt {}
+      fail MaybeSaved {}
     }
 
     fail failure

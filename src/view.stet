@@ -42,7 +42,7 @@ pub fn show(edit state: App) {
     :browsing => browse_keys(edit state)
     :typing(typed) => typing_keys(edit state, typed) catch e { state.warn("{e}") }
     :finding(query) => find_line(edit state, query)
-    :reviewing(pending) => return dialogs.review(edit state, pending)
+    :reading_back(pending) => return dialogs.read_back(edit state, pending)
     :removing => return dialogs.confirm_removal(edit state)
     :confirming_reload(asked) => return dialogs.confirm_reload(edit state, asked)
     :previewing => return dialogs.preview(edit state)
@@ -74,9 +74,9 @@ fn title_line(state: App) {
 fn remarks(state: App) {
   precinct = state.precinct() else return ui.label("There are no precincts yet.")
   name = one_line(precinct.name)
-  doubts = state.standings.doubts[state.row].map(doubt => doubt.describe(state.standings.election))
-  if not doubts.is_empty() {
-    ui.text("? {name}: {doubts.join(" ")}", style: styles.unsettled)
+  flags = state.standings.flags[state.row].map(flag => flag.describe(state.standings.election))
+  if not flags.is_empty() {
+    ui.text("? {name}: {flags.join(" ")}", style: styles.unsettled)
   } else if precinct.reports.get(precinct.reports.size - 2) is some(earlier) {
     numbers = earlier.votes.map(count => count.with_commas()).join(" / ")
     ui.label("{name} earlier reported {numbers}.", style: styles.muted)

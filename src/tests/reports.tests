@@ -85,7 +85,7 @@ test "whatever was typed, a discarded report leaves the desk as it found it" (dr
     _ = desk.press(if draft.is_begun_by_enter { "\r" } else { "1" })
     for choice in draft.choices {
       _ = desk.press(drafting[choice % drafting.size])
-      if choice % 3 == 0 and desk.app().mode is :reviewing(_) { _ = desk.press(escape) }
+      if choice % 3 == 0 and desk.app().mode is :reading_back(_) { _ = desk.press(escape) }
     }
 
     expect desk.press(escape + escape) == before and desk.selection() == selected

@@ -3,7 +3,7 @@
 import ./election { Election, Report }
 import ./naming { one_line }
 
-pub type Doubt =
+pub type Flag =
   | swapped(Size, Size)  // These two parties' columns look swapped.
   | fell(party: Size, from: Size, to: Size)
   | changes_final
@@ -38,32 +38,32 @@ fn Pattern.new(election: Election) -> Pattern {
   pattern
 }
 
-// Returns the doubts about each precinct's last report. They're all worked out again after each
+// Returns the flags for each precinct's last report. They're all worked out again after each
 // change, since the first report of the night can only look odd once others are in.
-pub fn find_all(election: Election) -> List<List<Doubt>> {
+pub fn find_all(election: Election) -> List<List<Flag>> {
   pattern = Pattern.new(election)
-  List.filled_by(election.precincts.size, row => doubts_about(election, row, pattern))
+  List.filled_by(election.precincts.size, row => flags_for(election, row, pattern))
 }
 
-fn doubts_about(election: Election, row: Size, pattern: Pattern) -> List<Doubt> {
+fn flags_for(election: Election, row: Size, pattern: Pattern) -> List<Flag> {
   precinct = election.precincts[row]
   report = precinct.reports.last() else return []
   if report.is_verified { return [] }
 
-  var doubts = List<Doubt>()
+  var flags = List<Flag>()
   elsewhere =
     List.filled_by(report.votes.size, party => Size(pattern.totals[party] - report.votes[party]))
-  if swap_against(elsewhere, report.votes) is some(doubt) { doubts.push(doubt) }
-  if swap_in_last(precinct.reports, elsewhere) is some(doubt) { _ = doubts.push_unique(doubt) }
-  doubts.append(changes_in_last(precinct.reports))
+  if swap_against(elsewhere, report.votes) is some(flag) { flags.push(flag) }
+  if swap_in_last(precinct.reports, elsewhere) is some(flag) { _ = flags.push_unique(flag) }
+  flags.append(changes_in_last(precinct.reports))
 
   if report.votes.sum() >= min_sample {
     twins = pattern.rows_by_votes.get(report.votes) else panic("every last report is indexed")
-    if twins.first_where(twin => twin != row) is some(twin) { doubts.push(:same_as(twin)) }
+    if twins.first_where(twin => twin != row) is some(twin) { flags.push(:same_as(twin)) }
   }
 
-  if turnout_doubt(report, precinct.registered, pattern) is some(doubt) { doubts.push(doubt) }
-  doubts
+  if turnout_flag(report, precinct.registered, pattern) is some(flag) { flags.push(flag) }
+  flags
 }
 
 fn is_well_ahead(leader: Size, other: Size) -> Bool {
@@ -72,7 +72,7 @@ fn is_well_ahead(leader: Size, other: Size) -> Bool {
 
 // Looks for two parties whose order is clearly the reverse of the usual one, and whose shares would
 // be at least twice as close to the usual ones if they were swapped. It returns the best such pair.
-fn swap_against(usual: [Size], votes: [Size]) -> Doubt? {
+fn swap_against(usual: [Size], votes: [Size]) -> Flag? {
   usual_total = usual.sum()
   total = votes.sum(count => i128(count))  // The roll doesn't limit a report that was replaced.
   if usual_total < min_sample or total < min_sample { return none }
@@ -80,7 +80,7 @@ fn swap_against(usual: [Size], votes: [Size]) -> Doubt? {
   // These are shares over a common denominator, so nothing is rounded.
   expected = usual.map(count => i128(count) * total)
   shares = votes.map(count => i128(count) * usual_total)
-  var best: Doubt? = none, best_gain: i128 = 0
+  var best: Flag? = none, best_gain: i128 = 0
   for a in 0..votes.size {
     for b in 0..votes.size {
       if not (is_well_ahead(usual[a], usual[b]) and is_well_ahead(votes[b], votes[a])) { continue }
@@ -97,7 +97,7 @@ fn swap_against(usual: [Size], votes: [Size]) -> Doubt? {
 }
 
 // Looks for a total that fell, where none would have if two columns were swapped.
-fn swap_since(earlier: [Size], votes: [Size]) -> Doubt? {
+fn swap_since(earlier: [Size], votes: [Size]) -> Flag? {
   parties = List.filled_by(votes.size, party => Size(party))
   [fallen] = parties.filter(party => votes[party] < earlier[party]) else return none
   partners =
@@ -108,8 +108,8 @@ fn swap_since(earlier: [Size], votes: [Size]) -> Doubt? {
 
 // Checks the last of a precinct's reports against the latest that didn't look swapped itself, so
 // that a correction isn't told to put the mistake back.
-fn swap_in_last(reports: [Report], elsewhere: [Size]) -> Doubt? {
-  var trusted = 0, found: Doubt? = none
+fn swap_in_last(reports: [Report], elsewhere: [Size]) -> Flag? {
+  var trusted = 0, found: Flag? = none
   for at in 1..reports.size {
     earlier = reports[trusted]
     found = swap_since(earlier.votes, reports[at].votes)
@@ -127,7 +127,7 @@ fn swap_in_last(reports: [Report], elsewhere: [Size]) -> Doubt? {
 
 // A partial count should only grow, and a final one shouldn't change at all. A verified report
 // answers for those before it.
-fn changes_in_last(reports: [Report]) -> List<Doubt> {
+fn changes_in_last(reports: [Report]) -> List<Flag> {
   require reports.size > 0
 
   last = reports.size - 1
@@ -141,21 +141,21 @@ fn changes_in_last(reports: [Report]) -> List<Doubt> {
     }
   }
 
-  var doubts = List<Doubt>()
+  var flags = List<Flag>()
   for party, count in votes {
     var highest = count
     for earlier in reports[first..last] { highest = max(highest, earlier.votes[party]) }
-    if count < highest { doubts.push(:fell(party, highest, count)) }
+    if count < highest { flags.push(:fell(party, highest, count)) }
   }
 
-  doubts
+  flags
 }
 
 // This rounds down, so it's only for showing a turnout, and not for comparing one.
 fn percent(part: Size, whole: Size) -> Int { Int(i128(part) * 100 / whole) }
 
 // A digit that's dropped or doubled shows in the turnout.
-fn turnout_doubt(report: Report, registered: Size, pattern: Pattern) -> Doubt? {
+fn turnout_flag(report: Report, registered: Size, pattern: Pattern) -> Flag? {
   if registered < min_sample { return none }
   votes: Size = report.votes.sum()
   if i128(votes) * 100 > i128(registered) * max_likely_turnout {
@@ -178,7 +178,7 @@ fn turnout_doubt(report: Report, registered: Size, pattern: Pattern) -> Doubt? {
   none
 }
 
-pub fn Doubt.describe(self, election: Election) -> Text {
+pub fn Flag.describe(self, election: Election) -> Text {
   parties = election.contest.parties
   match self {
     :swapped(a, b) => "{one_line(parties[a])} and {one_line(parties[b])} look swapped."
