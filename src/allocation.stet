@@ -1,4 +1,4 @@
-// Shares out seats by highest quotient (D'Hondt's method). A party is known by its position in the
+// Gives out seats by highest quotient (D'Hondt's method). A party is known by its position in the
 // list of votes. Quotients are compared by cross-multiplying, so nothing is ever rounded.
 part proofs/allocation
 
@@ -119,9 +119,9 @@ fn is_level(votes: [Size], won: [Size], holder: Size, rival: Size) -> Bool {
 }
 
 // The seats that a party wins outright, and whether it's in a tie for one more.
-pub data Share { seats: Size, is_tied: Bool = false }
+pub data Award { seats: Size, is_tied: Bool = false }
 
-fn share_of(votes: [Size], won: [Size], party: Size) -> Share {
+fn award_of(votes: [Size], won: [Size], party: Size) -> Award {
   require won.size == votes.size, party < votes.size
 
   spec could_lose = any other in 0..votes.size { is_level(votes, won, party, other) }
@@ -130,47 +130,47 @@ fn share_of(votes: [Size], won: [Size], party: Size) -> Share {
   claim result.is_tied == (could_lose or could_gain)
 
   for other in 0..votes.size {
-    if is_level(votes, won, party, other) { return Share { seats: won[party] - 1, is_tied: true } }
+    if is_level(votes, won, party, other) { return Award { seats: won[party] - 1, is_tied: true } }
   }
 
   for other in 0..votes.size {
-    if is_level(votes, won, other, party) { return Share { seats: won[party], is_tied: true } }
+    if is_level(votes, won, other, party) { return Award { seats: won[party], is_tied: true } }
   }
 
-  Share { seats: won[party] }
+  Award { seats: won[party] }
 }
 
 // Says that the seats which nobody wins outright are left for a tie, with more parties than seats.
-pub spec fn accounts_for(shares: [Share], seats: Int) -> Bool {
-  left = seats - shares.sum(share => share.seats)
-  tied = shares.count(share => share.is_tied)
+pub spec fn accounts_for(awards: [Award], seats: Int) -> Bool {
+  left = seats - awards.sum(award => award.seats)
+  tied = awards.count(award => award.is_tied)
   if tied == 0 { left == 0 } else { 0 < left < tied }
 }
 
-// Returns each party's share. Nobody has a seat until there's a vote.
-pub fn allocate(votes: [Size], seats: Seats) -> List<Share> {
+// Returns each party's award. Nobody has a seat until there's a vote.
+pub fn allocate(votes: [Size], seats: Seats) -> List<Award> {
   claim result.size == votes.size
 
   // However ties are broken, a party gets the seats that it's shown with.
   claim every drawn: List<Size> {
     if is_allocation(votes, seats, drawn) {
-      every party, share in result { drawn[party] >= share.seats }
+      every party, award in result { drawn[party] >= award.seats }
     }
   }
 
   // It gets no more than those, unless it's shown as tied.
   claim every drawn: List<Size> {
     if is_allocation(votes, seats, drawn) and votes.any(count => count > 0) {
-      every party, share in result { share.is_tied or drawn[party] == share.seats }
+      every party, award in result { award.is_tied or drawn[party] == award.seats }
     }
   }
 
   // A tie is for one seat, and is real: it can be broken for the party, and against it.
   claim if votes.any(count => count > 0) {
-    every party, share in result {
+    every party, award in result {
       every count: Size {
         can_get(votes, seats, party, count)
-          == (count == share.seats or (share.is_tied and count == share.seats + 1))
+          == (count == award.seats or (award.is_tied and count == award.seats + 1))
       }
     }
   }
@@ -179,35 +179,35 @@ pub fn allocate(votes: [Size], seats: Seats) -> List<Share> {
   claim if votes.any(count => count > 0) {
     accounts_for(result, seats)
   } else {
-    every share in result { share.seats == 0 and not share.is_tied }
+    every award in result { award.seats == 0 and not award.is_tied }
   }
 
-  // A party with no votes has no seat, and no share in a tie.
-  claim every party, share in result {
-    votes[party] > 0 or (share.seats == 0 and not share.is_tied)
+  // A party with no votes has no seat, and no part in a tie.
+  claim every party, award in result {
+    votes[party] > 0 or (award.seats == 0 and not award.is_tied)
   }
 
-  if votes.all(count => count == 0) { return List.filled(votes.size, Share { seats: 0 }) }
+  if votes.all(count => count == 0) { return List.filled(votes.size, Award { seats: 0 }) }
   won = deal(votes, seats)
-  shares = List.filled_by(votes.size, party => share_of(votes, won, party))
+  awards = List.filled_by(votes.size, party => award_of(votes, won, party))
   prove every drawn: List<Size> {
-    every party, share in shares {
+    every party, award in awards {
       if is_allocation(votes, seats, drawn) {
-        drawn[party] == share.seats or (share.is_tied and drawn[party] == share.seats + 1)
+        drawn[party] == award.seats or (award.is_tied and drawn[party] == award.seats + 1)
       }
     }
   } by {
     only_ties_differ(votes, seats, won, drawn, party)
   }
 
-  prove every party, share in shares {
-    can_get(votes, seats, party, share.seats)
-      and (not share.is_tied or can_get(votes, seats, party, share.seats + 1))
+  prove every party, award in awards {
+    can_get(votes, seats, party, award.seats)
+      and (not award.is_tied or can_get(votes, seats, party, award.seats + 1))
   } by {
     ties_go_either_way(votes, seats, won, party)
   }
 
-  proof ties_take_the_rest(votes, seats, won, shares)
+  proof ties_take_the_rest(votes, seats, won, awards)
 
-  shares
+  awards
 }

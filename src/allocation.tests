@@ -1,7 +1,7 @@
 import ./model
 
 fn seats_of(votes: [Size], seats: Seats) -> List<Size> {
-  allocate(votes, seats).map(share => share.seats)
+  allocate(votes, seats).map(award => award.seats)
 }
 
 test "seats go to the highest quotients" {
@@ -10,28 +10,28 @@ test "seats go to the highest quotients" {
 }
 
 test "nobody has a seat before there are votes" {
-  expect allocate([0, 0], 3) == [Share { seats: 0 }, Share { seats: 0 }]
+  expect allocate([0, 0], 3) == [Award { seats: 0 }, Award { seats: 0 }]
 }
 
 test "a tied seat goes to nobody" {
   expect allocate([200, 100, 99], 2)
-    == [Share { seats: 1, is_tied: true }, Share { seats: 0, is_tied: true }, Share { seats: 0 }]
+    == [Award { seats: 1, is_tied: true }, Award { seats: 0, is_tied: true }, Award { seats: 0 }]
 }
 
 test "equal quotients aren't a tie if there's a seat for each" {
-  expect allocate([200, 100], 3) == [Share { seats: 2 }, Share { seats: 1 }]
+  expect allocate([200, 100], 3) == [Award { seats: 2 }, Award { seats: 1 }]
 }
 
 test "one vote decides, even where a float couldn't tell" {
-  expect allocate([1 << 54, (1 << 54) + 1], 1) == [Share { seats: 0 }, Share { seats: 1 }]
+  expect allocate([1 << 54, (1 << 54) + 1], 1) == [Award { seats: 0 }, Award { seats: 1 }]
 }
 
 fn check_against_model(votes: [Size], seats: Seats) {
   outcomes = model.outcomes(votes, seats)
-  for party, share in allocate(votes, seats) {
+  for party, award in allocate(votes, seats) {
     possible = outcomes.map(won => won[party])
-    expect possible.min() == some(share.seats)
-    expect possible.max() == some(share.seats + if share.is_tied { 1 } else { 0 })
+    expect possible.min() == some(award.seats)
+    expect possible.max() == some(award.seats + if award.is_tied { 1 } else { 0 })
   }
 }
 

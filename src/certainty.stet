@@ -140,11 +140,14 @@ fn prices(target: Quotient, rival: Size, missing: Size) -> List<i128> {
 fn cheapest_split(first: [i128], second: [i128], count: Size) -> i128 {
   require count < first.size, count < second.size
 
-  claim every share in 0..count + 1 { result <= first[count - share] + second[share] }
-  claim any share in 0..count + 1 { result == first[count - share] + second[share] }
+  claim every portion in 0..count + 1 { result <= first[count - portion] + second[portion] }
+  claim any portion in 0..count + 1 { result == first[count - portion] + second[portion] }
 
   var lowest = first[count] + second[0]
-  for share in 1..count + 1 { lowest = min(lowest, first[count - share] + second[share]) }
+  for portion in 1..count + 1 {
+    lowest = min(lowest, first[count - portion] + second[portion])
+  }
+
   lowest
 }
 
@@ -171,20 +174,20 @@ fn with_rival(target: Quotient, rivals: [Size], at: Size, lowest: [i128]) -> Lis
         }
       }
     } by {
-      // An attack is this rival's share of the quotients, and an attack by the earlier rivals.
-      share = min(max(won[at] - target.matched_by(rivals[at]), 0), count)
-      prove own[share] <= ending[at] - rivals[at]
-      prove costs_at_least(target, rivals, at, count - share, lowest[count - share])
+      // An attack is this rival's portion of the quotients, and an attack by the earlier rivals.
+      portion = min(max(won[at] - target.matched_by(rivals[at]), 0), count)
+      prove own[portion] <= ending[at] - rivals[at]
+      prove costs_at_least(target, rivals, at, count - portion, lowest[count - portion])
     }
   }
 
   prove every count, price in joined { costs_at_most(target, rivals, at + 1, count, price) } by {
-    prove every share in 0..count + 1 {
-      if price == lowest[count - share] + own[share] {
+    prove every portion in 0..count + 1 {
+      if price == lowest[count - portion] + own[portion] {
         costs_at_most(target, rivals, at + 1, count, price)
       }
     } by {
-      rival_joins(target, rivals, at, count, price, share, own[share])
+      rival_joins(target, rivals, at, count, price, portion, own[portion])
     }
   }
 

@@ -114,7 +114,7 @@ fn check_roll(precincts: [Precinct]) {
   }
 }
 
-pub fn check_turnout(votes: [Size], registered: Size) {
+pub fn check_within_roll(votes: [Size], registered: Size) {
   claim fails == (votes.sum() > registered)
 
   total = votes.sum(count => i128(count))
@@ -276,7 +276,7 @@ pub fn Election.change_precinct(edit self, row: Size, name: Str, registered: Siz
   claim @differs_only_at(old self, row)
   claim if succeeds { @precincts[row] == wanted }
 
-  if @precincts[row].reports.last() is some(report) { check_turnout(report.votes, registered) }
+  if @precincts[row].reports.last() is some(report) { check_within_roll(report.votes, registered) }
   var precincts = copy @precincts
   precincts[row] = Precinct { name, registered, reports: @precincts[row].reports }
   if registered != @precincts[row].registered {
@@ -364,7 +364,7 @@ pub fn Election.file(edit self, row: Size, report: Report) {
     }
   }
 
-  check_turnout(report.votes, @precincts[row].registered)
+  check_within_roll(report.votes, @precincts[row].registered)
   @precincts[row].reports.push(report)
 }
 
@@ -381,7 +381,10 @@ pub fn Election.withdraw(edit self, row: Size) {
 
   var precinct = copy @precincts[row]
   _ = precinct.reports.pop()
-  if precinct.reports.last() is some(earlier) { check_turnout(earlier.votes, precinct.registered) }
+  if precinct.reports.last() is some(earlier) {
+    check_within_roll(earlier.votes, precinct.registered)
+  }
+
   @precincts[row] = precinct
 }
 

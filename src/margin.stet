@@ -1,7 +1,7 @@
 // How close the race for the last seat is.
 part proofs/margin
 
-import ./allocation { Seats, Share, is_allocation }
+import ./allocation { Seats, Award, is_allocation }
 import ./certainty
 import ./threshold { Threshold, qualifying }
 
@@ -15,11 +15,11 @@ pub data Tie { seats: Size, parties: List<Size> }
 pub data Margin { holders: List<Size>, challengers: List<Size>, votes: Int }
 
 // Says that the party has a seat, and that no seat was won with a lower quotient than its last.
-spec fn holds_last_seat(votes: [Size], shares: [Share], party: Int) -> Bool {
-  require shares.size == votes.size
+spec fn holds_last_seat(votes: [Size], awards: [Award], party: Int) -> Bool {
+  require awards.size == votes.size
 
-  0 <= party < votes.size and shares[party].seats > 0 and every other, share in shares {
-    votes[party] * share.seats <= votes[other] * shares[party].seats
+  0 <= party < votes.size and awards[party].seats > 0 and every other, award in awards {
+    votes[party] * award.seats <= votes[other] * awards[party].seats
   }
 }
 
@@ -28,16 +28,16 @@ spec fn holds_last_seat(votes: [Size], shares: [Share], party: Int) -> Bool {
 spec fn gains_with(
   votes: [Size],
   seats: Int,
-  shares: [Share],
+  awards: [Award],
   party: Size,
   total: Size,
   threshold: Threshold,
 ) -> Bool {
-  require shares.size == votes.size, party < votes.size
+  require awards.size == votes.size, party < votes.size
 
   every drawn: List<Size> {
     if is_allocation(qualifying(threshold, votes.with_item_at(party, total)), seats, drawn) {
-      drawn[party] > shares[party].seats
+      drawn[party] > awards[party].seats
     }
   }
 }
@@ -46,16 +46,16 @@ spec fn gains_with(
 spec fn is_need(
   votes: [Size],
   seats: Int,
-  shares: [Share],
+  awards: [Award],
   party: Size,
   threshold: Threshold,
   need: Int,
 ) -> Bool {
-  require shares.size == votes.size, party < votes.size
+  require awards.size == votes.size, party < votes.size
 
   need > 0 and every total: Size {
     if total >= votes[party] {
-      gains_with(votes, seats, shares, party, total, threshold) == (total >= votes[party] + need)
+      gains_with(votes, seats, awards, party, total, threshold) == (total >= votes[party] + need)
     }
   }
 }
@@ -63,29 +63,29 @@ spec fn is_need(
 pub fn last_seat(
   votes: [Size],
   seats: Seats,
-  shares: [Share],
+  awards: [Award],
   threshold: Threshold = 0,
 ) -> LastSeat {
-  require shares.size == votes.size
-  proved require shares == allocation.allocate(qualifying(threshold, votes), seats)
+  require awards.size == votes.size
+  proved require awards == allocation.allocate(qualifying(threshold, votes), seats)
 
   claim (result is :no_votes) == votes.all(count => count == 0)
   claim (result is :no_votes | :all_below_threshold)
     == qualifying(threshold, votes).all(count => count == 0)
-  claim (result is :tied(_)) == shares.any(share => share.is_tied)
+  claim (result is :tied(_)) == awards.any(award => award.is_tied)
 
   // A tie names just the parties that are in it, and has all the seats that nobody won outright.
   claim if result is :tied(tie) {
-    tie.seats + shares.sum(share => share.seats) == seats
+    tie.seats + awards.sum(award => award.seats) == seats
       and 0 < tie.seats < tie.parties.size
       and every party: Size {
-        tie.parties.has(party) == (party < shares.size and shares[party].is_tied)
+        tie.parties.has(party) == (party < awards.size and awards[party].is_tied)
       }
   }
 
   claim if result is :held(lead) {
     not lead.holders.is_empty() and every party: Size {
-      lead.holders.has(party) == holds_last_seat(votes, shares, party)
+      lead.holders.has(party) == holds_last_seat(votes, awards, party)
     }
   }
 
@@ -101,32 +101,32 @@ pub fn last_seat(
     every party, count in votes {
       every total: Size {
         if lead.holders != [party] and count <= total <= count + lead.votes {
-          gains_with(votes, seats, shares, party, total, threshold)
+          gains_with(votes, seats, awards, party, total, threshold)
             == (total == count + lead.votes and lead.challengers.has(party))
         }
       }
     }
   }
 
-  tied = tied_parties(shares)
+  tied = tied_parties(awards)
   if not tied.is_empty() {
-    return :tied(Tie { seats: seats - shares.sum(share => share.seats), parties: tied })
+    return :tied(Tie { seats: seats - awards.sum(award => award.seats), parties: tied })
   }
 
   if votes.all(count => count == 0) { return :no_votes }
-  proof without_ties(votes, seats, shares, threshold)
-  holders = find_holders(votes, shares)
+  proof without_ties(votes, seats, awards, threshold)
+  holders = find_holders(votes, awards)
   if holders.is_empty() { return :all_below_threshold }
   needs = List.filled_by(votes.size, party => {
     holder = try other_holder(holders, party)
-    some(votes_to_gain(votes, seats, shares, holder, party, threshold))
+    some(votes_to_gain(votes, seats, awards, holder, party, threshold))
   })
 
   lead = find_margin(holders, needs)
   prove every party in 0..votes.size {
     if holders != [party] {
       needs[party] is some(need)
-        and is_need(votes, seats, shares, party, threshold, need)
+        and is_need(votes, seats, awards, party, threshold, need)
         and lead.votes <= need
         and lead.challengers.has(party) == (lead.votes == need)
     }
@@ -146,33 +146,33 @@ fn other_holder(holders: [Size], party: Size) -> Size? {
   holders.get(if holders[0] == party { 1 } else { 0 })
 }
 
-fn tied_parties(shares: [Share]) -> List<Size> {
-  claim result.size == shares.count(share => share.is_tied)
+fn tied_parties(awards: [Award]) -> List<Size> {
+  claim result.size == awards.count(award => award.is_tied)
   claim every party: Size {
-    result.has(party) == (party < shares.size and shares[party].is_tied)
+    result.has(party) == (party < awards.size and awards[party].is_tied)
   }
 
   var tied = List<Size>()
-  for at, share in shares {
-    if share.is_tied { tied.push(at) }
+  for at, award in awards {
+    if award.is_tied { tied.push(at) }
   }
 
   tied
 }
 
-fn find_holders(votes: [Size], shares: [Share]) -> List<Size> {
-  require shares.size == votes.size
+fn find_holders(votes: [Size], awards: [Award]) -> List<Size> {
+  require awards.size == votes.size
 
-  claim every party: Size { result.has(party) == holds_last_seat(votes, shares, party) }
+  claim every party: Size { result.has(party) == holds_last_seat(votes, awards, party) }
   claim every at in 1..result.size { result[at - 1] < result[at] }
 
   var holders = List<Size>()
-  for at, share in shares {
+  for at, award in awards {
     is_lowest = every other, count in votes {
-      i128(votes[at]) * shares[other].seats <= i128(count) * share.seats
+      i128(votes[at]) * awards[other].seats <= i128(count) * award.seats
     }
 
-    if share.seats > 0 and is_lowest { holders.push(at) }
+    if award.seats > 0 and is_lowest { holders.push(at) }
   }
 
   holders
@@ -182,37 +182,37 @@ fn find_holders(votes: [Size], shares: [Share]) -> List<Size> {
 fn votes_to_gain(
   votes: [Size],
   seats: Seats,
-  shares: [Share],
+  awards: [Award],
   holder: Size,
   party: Size,
   threshold: Threshold,
 ) -> Int {
-  require shares.size == votes.size, party < votes.size
-  proved require is_settled(votes, seats, shares, threshold)
-  proved require holds_last_seat(votes, shares, holder) and holder != party
+  require awards.size == votes.size, party < votes.size
+  proved require is_settled(votes, seats, awards, threshold)
+  proved require holds_last_seat(votes, awards, holder) and holder != party
 
-  claim is_need(votes, seats, shares, party, threshold, result)
+  claim is_need(votes, seats, awards, party, threshold, result)
 
   // The party's next quotient has to pass the holder's last one.
   if not threshold.is_set() {
-    proof to_pass_is_exact(votes, seats, shares, holder, party)
-    level = i128(votes[holder]) * (shares[party].seats + 1) / shares[holder].seats
+    proof to_pass_is_exact(votes, seats, awards, holder, party)
+    level = i128(votes[holder]) * (awards[party].seats + 1) / awards[holder].seats
     return Int(level) + 1 - votes[party]
   }
 
   // With a threshold, the party may first have to reach it, or may gain sooner by raising it past
   // others. More votes never cost it a seat, so this searches for the fewest.
   var too_few = votes[party], enough = Size(votes.sum() + 1)
-  proof gain_is_between(votes, seats, shares, holder, party, threshold, enough)
+  proof gain_is_between(votes, seats, awards, holder, party, threshold, enough)
   while too_few + 1 < enough {
     // The fewest that gain a seat are more than `too_few`.
-    invariant not gains_with(votes, seats, shares, party, too_few, threshold)
+    invariant not gains_with(votes, seats, awards, party, too_few, threshold)
 
     // They're no more than `enough`.
-    invariant gains_with(votes, seats, shares, party, enough, threshold)
+    invariant gains_with(votes, seats, awards, party, enough, threshold)
 
     total = (too_few + enough) / 2
-    if would_gain(votes, seats, shares, party, total, threshold) {
+    if would_gain(votes, seats, awards, party, total, threshold) {
       enough = total
     } else {
       too_few = total
@@ -220,10 +220,10 @@ fn votes_to_gain(
   }
 
   prove every total: Size {
-    gains_with(votes, seats, shares, party, total, threshold) == (total >= enough)
+    gains_with(votes, seats, awards, party, total, threshold) == (total >= enough)
   } by {
-    more_votes_keep_a_gain(votes, seats, shares, party, threshold, enough, total)
-    more_votes_keep_a_gain(votes, seats, shares, party, threshold, total, too_few)
+    more_votes_keep_a_gain(votes, seats, awards, party, threshold, enough, total)
+    more_votes_keep_a_gain(votes, seats, awards, party, threshold, total, too_few)
   }
 
   enough - votes[party]
@@ -234,19 +234,19 @@ fn votes_to_gain(
 fn would_gain(
   votes: [Size],
   seats: Seats,
-  shares: [Share],
+  awards: [Award],
   party: Size,
   total: Size,
   threshold: Threshold,
 ) -> Bool {
-  require shares.size == votes.size, party < votes.size
+  require awards.size == votes.size, party < votes.size
 
-  claim result == gains_with(votes, seats, shares, party, total, threshold)
+  claim result == gains_with(votes, seats, awards, party, total, threshold)
 
   var raised = copy votes
   raised[party] = total
   proof certainty.may_end_now(raised, 0)
-  certainty.certain_seats(raised, seats, 0, party, threshold) > shares[party].seats
+  certainty.certain_seats(raised, seats, 0, party, threshold) > awards[party].seats
 }
 
 // `needs` has the extra votes that would gain each party a seat, or none for a sole holder. The

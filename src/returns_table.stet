@@ -85,8 +85,8 @@ fn precinct_line(state: App, row: Size) -> Line {
 
   if precinct.reports.last() is some(report) {
     is_flagged = not state.standings.flags[row].is_empty()
-    mark = if is_flagged { " ?" } else if report.is_verified { " ✓" } else { "" }
-    line.status = "{if report.is_final { "final" } else { "partial" }}{mark}"
+    sign = if is_flagged { " ?" } else if report.is_verified { " ✓" } else { "" }
+    line.status = "{if report.is_final { "final" } else { "partial" }}{sign}"
     line.cells = report.votes.map(count => count.with_commas())
     line.style = if is_flagged { styles.unsettled } else { styles.plain }
   }

@@ -27,19 +27,19 @@ pub fn show(current: Standings, columns: Size, max_parties: Size) {
   table = fitting.party_table(current, width)
   lines = table.lines()
 
-  // The marks are left out unless there's room for one for each seat, inside the border.
+  // The symbols are left out unless there's room for one for each seat, inside the border.
   room = columns - unicode.display_width(lines[0]) - 6
-  has_marks = current.shares.all(share => share.seats < room)
+  has_symbols = current.awards.all(award => award.seats < room)
 
   ui.panel(wording.headline(current), padding: (1, 0), () => {
-    legend = if has_marks { "  ■ certain  □ in play  ◇ tied" } else { "" }
+    legend = if has_symbols { "  ■ certain  □ in play  ◇ tied" } else { "" }
     ui.styled_text(
       [Run { text: lines[0], style: styles.strong }, Run { text: legend, style: styles.muted }],
       wraps: false,
     )
     for at, party in shown {
       var runs: List<Run> = [Run { text: "{lines[at + 1]}  " }]
-      if has_marks { runs.append(marks(current, party)) }
+      if has_symbols { runs.append(seat_symbols(current, party)) }
       ui.styled_text(runs, wraps: false)
     }
 
@@ -62,12 +62,12 @@ fn footer_text(current: Standings, columns: Size, width: Size) -> Text {
   "{who_gets_in}\n{last_seat}"
 }
 
-fn marks(current: Standings, party: Size) -> List<Run> {
-  share = current.shares[party]
+fn seat_symbols(current: Standings, party: Size) -> List<Run> {
+  award = current.awards[party]
   certain = current.certain[party]
-  tie = if share.is_tied { "◇" } else { "" }
+  tie = if award.is_tied { "◇" } else { "" }
   [
     Run { text: "■".repeat(certain), style: styles.settled },
-    Run { text: "□".repeat(share.seats - certain) + tie, style: styles.unsettled },
+    Run { text: "□".repeat(award.seats - certain) + tie, style: styles.unsettled },
   ]
 }

@@ -1,5 +1,5 @@
 // Everything that's worked out from the reports.
-import ./allocation { Share, is_allocation }
+import ./allocation { Award, is_allocation }
 import ./calls { Calls }
 import ./certainty { can_fall_to, is_ending }
 import ./chances { Mark }
@@ -8,13 +8,13 @@ import ./flags { Flag }
 import ./margin { LastSeat }
 import ./threshold { Threshold, qualifying, reaches }
 
-// `votes`, `shares`, `certain` and `marks` have an item for each party, and `flags` one for each
+// `votes`, `awards`, `certain` and `marks` have an item for each party, and `flags` one for each
 // precinct.
 pub type Standings {
   pub readonly election: Election,
   pub readonly votes: List<Size>,
   pub readonly outstanding: Size,
-  pub readonly shares: List<Share>,
+  pub readonly awards: List<Award>,
   pub readonly certain: List<Size>,
   pub readonly marks: List<Mark>,
   pub readonly last_seat: LastSeat,
@@ -25,13 +25,13 @@ pub type Standings {
 pub fn Standings.new(take election: Election) -> Standings {
   claim result.election == election
   claim result.votes == election.totals() and result.outstanding == election.outstanding()
-  claim result.shares == allocation.allocate(
+  claim result.awards == allocation.allocate(
     qualifying(election.contest.threshold, result.votes),
     election.contest.seats,
   )
   claim result.certain.size == result.votes.size and result.marks.size == result.votes.size
   claim result.last_seat == margin.last_seat(
-    result.votes, election.contest.seats, result.shares, election.contest.threshold,
+    result.votes, election.contest.seats, result.awards, election.contest.threshold,
   )
   claim result.flags == flags.find_all(election)
 
@@ -59,10 +59,10 @@ pub fn Standings.new(take election: Election) -> Standings {
     }
   }
 
-  // A party below the threshold has no seat, and no share in a tie.
-  claim every party, share in result.shares {
+  // A party below the threshold has no seat, and no part in a tie.
+  claim every party, award in result.awards {
     reaches(election.contest.threshold, result.votes[party], result.votes.sum())
-      or (share.seats == 0 and not share.is_tied)
+      or (award.seats == 0 and not award.is_tied)
   }
 
   // A party that's in never ends below the threshold, and one that's out never reaches it.
@@ -85,9 +85,9 @@ pub fn Standings.new(take election: Election) -> Standings {
 
   // A party's certain seats are among those that it has now, and are all of them once the count
   // ends.
-  claim every party, count in result.certain { count <= result.shares[party].seats }
+  claim every party, count in result.certain { count <= result.awards[party].seats }
   claim if result.outstanding == 0 {
-    every party, count in result.certain { count == result.shares[party].seats }
+    every party, count in result.certain { count == result.awards[party].seats }
   }
 
   // The desk never calls more seats than there are.
@@ -97,25 +97,25 @@ pub fn Standings.new(take election: Election) -> Standings {
   threshold = election.contest.threshold
   votes = election.totals()
   outstanding = election.outstanding()
-  shares = allocation.allocate(threshold.apply(votes), seats)
+  awards = allocation.allocate(threshold.apply(votes), seats)
   certain = List.filled_by(
     votes.size,
     party => certainty.certain_seats(votes, seats, outstanding, party, threshold),
   )
   proof certainty.may_end_now(votes, outstanding)
-  prove every party, share in shares {
+  prove every party, award in awards {
     if qualifying(threshold, votes).any(count => count > 0) {
-      allocation.can_get(qualifying(threshold, votes), seats, party, share.seats)
+      allocation.can_get(qualifying(threshold, votes), seats, party, award.seats)
     }
   }
 
-  last_seat = margin.last_seat(votes, seats, shares, threshold)
+  last_seat = margin.last_seat(votes, seats, awards, threshold)
   found = flags.find_all(election)
   Standings {
     election,
     votes,
     outstanding,
-    shares,
+    awards,
     certain,
     marks: List.filled_by(votes.size, party => chances.mark(threshold, votes, outstanding, party)),
     last_seat,

@@ -55,7 +55,7 @@ test "as the night goes on, no certain seat is taken back" (
 
     after = Standings.new(election)
     for party in 0..3 {
-      expect before.certain[party] <= after.certain[party] <= after.shares[party].seats
+      expect before.certain[party] <= after.certain[party] <= after.awards[party].seats
       if before.marks[party] is :surely_in | :surely_out {
         expect after.marks[party] == before.marks[party]
       }
@@ -65,7 +65,7 @@ test "as the night goes on, no certain seat is taken back" (
   }
 }
 
-fn Standings.seats_now(self) -> List<Size> { @shares.map(share => share.seats) }
+fn Standings.seats_now(self) -> List<Size> { @awards.map(award => award.seats) }
 
 test "a party's seat is only certain once it's in" {
   safe = Standings.new(county(10, 10, [550, 348, 102], 20))
@@ -99,15 +99,15 @@ test "parties that are exactly at the threshold have seats, but no certain ones"
     == "Last seat: Red, Blue and Green, level with one each. Red would gain a seat with 1 more vote."
 }
 
-test "a party below the threshold has no share in a tie" {
+test "a party below the threshold has no part in a tie" {
   standings = Standings.new(county(9, 15, [600, 300, 100]))
-  expect standings.shares == [Share { seats: 6 }, Share { seats: 3 }, Share { seats: 0 }]
+  expect standings.awards == [Award { seats: 6 }, Award { seats: 3 }, Award { seats: 0 }]
   expect standings.certain == [6, 3, 0]
 }
 
 test "no seat is given if no party reaches the threshold" {
   standings = Standings.new(county(10, 40, [340, 330, 330], 100))
-  expect standings.shares == List.filled(3, Share { seats: 0 }) and standings.certain == [0, 0, 0]
+  expect standings.awards == List.filled(3, Award { seats: 0 }) and standings.certain == [0, 0, 0]
   expect standings.marks == [:under, :surely_out, :surely_out]
   expect wording.threshold_text(standings)
     == some("Threshold 40%: 400 votes so far. In doubt: Red.")

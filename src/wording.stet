@@ -23,8 +23,8 @@ pub fn party_table(rows: [List<Text>]) -> Text {
 }
 
 fn party_row(current: Standings, party: Size) -> List<Text> {
-  share = current.shares[party]
-  now = if share.is_tied { "{share.seats} + tie" } else { "{share.seats}" }
+  award = current.awards[party]
+  now = if award.is_tied { "{award.seats} + tie" } else { "{award.seats}" }
   var cells: List<Text> = [
     one_line(current.election.contest.parties[party]),
     current.votes[party].with_commas(),

@@ -78,52 +78,52 @@ proof fn ties_go_either_way(votes: [Size], seats: Seats, won: List<Size>, party:
   }
 }
 
-// Says that each party has its share, and perhaps the seat that it's tied for.
-spec fn is_within(shares: [Share], won: [Size]) -> Bool {
-  won.size == shares.size and every party, share in shares {
-    won[party] == share.seats or (share.is_tied and won[party] == share.seats + 1)
+// Says that each party has its award, and perhaps the seat that it's tied for.
+spec fn is_within(awards: [Award], won: [Size]) -> Bool {
+  won.size == awards.size and every party, award in awards {
+    won[party] == award.seats or (award.is_tied and won[party] == award.seats + 1)
   }
 }
 
-proof fn adds_up(shares: [Share], won: [Size]) {
-  require is_within(shares, won)
+proof fn adds_up(awards: [Award], won: [Size]) {
+  require is_within(awards, won)
 
-  spec left = won.sum() - shares.sum(share => share.seats)
-  spec tied = shares.count(share => share.is_tied)
+  spec left = won.sum() - awards.sum(award => award.seats)
+  spec tied = awards.count(award => award.is_tied)
   claim 0 <= left <= tied
-  claim every party, share in shares {
-    if share.is_tied {
-      if won[party] == share.seats { left < tied } else { left > 0 }
+  claim every party, award in awards {
+    if award.is_tied {
+      if won[party] == award.seats { left < tied } else { left > 0 }
     }
   }
 
-  if won.size > 0 { adds_up(shares[..won.size - 1], won[..won.size - 1]) }
+  if won.size > 0 { adds_up(awards[..won.size - 1], won[..won.size - 1]) }
 }
 
 // A tied party can win, so a seat is left. It can also lose, so there isn't one for each.
-proof fn ties_take_the_rest(votes: [Size], seats: Seats, won: [Size], shares: [Share]) {
-  require won.sum() == seats, is_within(shares, won)
+proof fn ties_take_the_rest(votes: [Size], seats: Seats, won: [Size], awards: [Award]) {
+  require won.sum() == seats, is_within(awards, won)
   require every drawn: List<Size> {
-    if is_allocation(votes, seats, drawn) { is_within(shares, drawn) }
+    if is_allocation(votes, seats, drawn) { is_within(awards, drawn) }
   }
 
-  require every party, share in shares {
-    if share.is_tied {
-      can_get(votes, seats, party, share.seats) and can_get(votes, seats, party, share.seats + 1)
+  require every party, award in awards {
+    if award.is_tied {
+      can_get(votes, seats, party, award.seats) and can_get(votes, seats, party, award.seats + 1)
     }
   }
 
-  claim accounts_for(shares, seats)
+  claim accounts_for(awards, seats)
 
-  if shares.find_where(share => share.is_tied) is some(party) {
-    left = seats - shares.sum(share => share.seats)
-    tied = shares.count(share => share.is_tied)
+  if awards.find_where(award => award.is_tied) is some(party) {
+    left = seats - awards.sum(award => award.seats)
+    tied = awards.count(award => award.is_tied)
     prove every drawn: List<Size> {
       if is_allocation(votes, seats, drawn) {
-        if drawn[party] == shares[party].seats { left < tied } else { left > 0 }
+        if drawn[party] == awards[party].seats { left < tied } else { left > 0 }
       }
     } by {
-      adds_up(shares, drawn)
+      adds_up(awards, drawn)
     }
   }
 }

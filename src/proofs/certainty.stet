@@ -160,23 +160,24 @@ spec fn last_extra(target: Quotient, rivals: [Size], end: Int, count: Int, price
   }) else 0
 }
 
-// This rival gains `share` of the quotients with `extra` votes, and the earlier ones gain the rest.
+// This rival gains `portion` of the quotients with `extra` votes, and the earlier ones gain the
+// rest.
 proof fn rival_joins(
   target: Quotient,
   rivals: [Size],
   at: Int,
   count: Int,
   price: Int,
-  share: Int,
+  portion: Int,
   extra: Int,
 ) {
-  require 0 <= at < rivals.size, extra >= 0, gained(target, rivals[at], extra) >= share
-  require costs_at_most(target, rivals, at, count - share, price - extra)
+  require 0 <= at < rivals.size, extra >= 0, gained(target, rivals[at], extra) >= portion
+  require costs_at_most(target, rivals, at, count - portion, price - extra)
 
   claim costs_at_most(target, rivals, at + 1, count, price)
 
   rest = count - gained(target, rivals[at], extra)
-  easier_is_possible(target, rivals, at, count - share, price - extra, rest, price - extra)
+  easier_is_possible(target, rivals, at, count - portion, price - extra, rest, price - extra)
 }
 
 // Each rival gains one quotient, apart from the first, which gains all the rest.

@@ -1,37 +1,37 @@
 // The lemmas behind the claims in margin.stet.
 part of margin
 
-spec fn outright(shares: [Share]) -> [Size] { shares.map(share => share.seats) }
+spec fn outright(awards: [Award]) -> [Size] { awards.map(award => award.seats) }
 
 // The extra votes that lift the party's next quotient above the holder's last one.
-spec fn to_pass(votes: [Size], shares: [Share], holder: Size, party: Size) -> Int {
-  require shares.size == votes.size, party < votes.size, holds_last_seat(votes, shares, holder)
+spec fn to_pass(votes: [Size], awards: [Award], holder: Size, party: Size) -> Int {
+  require awards.size == votes.size, party < votes.size, holds_last_seat(votes, awards, holder)
 
-  votes[holder] * (shares[party].seats + 1) / shares[holder].seats + 1 - votes[party]
+  votes[holder] * (awards[party].seats + 1) / awards[holder].seats + 1 - votes[party]
 }
 
 // Says that some party reaches the threshold, and that every seat is won outright by one that does.
-spec fn is_settled(votes: [Size], seats: Int, shares: [Share], threshold: Threshold) -> Bool {
+spec fn is_settled(votes: [Size], seats: Int, awards: [Award], threshold: Threshold) -> Bool {
   counted = qualifying(threshold, votes)
-  shares.size == votes.size
-    and is_allocation(counted, seats, outright(shares))
-    and every party, share in shares { share.seats == 0 or counted[party] > 0 }
+  awards.size == votes.size
+    and is_allocation(counted, seats, outright(awards))
+    and every party, award in awards { award.seats == 0 or counted[party] > 0 }
 }
 
-proof fn without_ties(votes: [Size], seats: Seats, shares: [Share], threshold: Threshold) {
-  require votes.size <= 1 << 48, shares == allocation.allocate(qualifying(threshold, votes), seats)
-  require every share in shares { not share.is_tied }
+proof fn without_ties(votes: [Size], seats: Seats, awards: [Award], threshold: Threshold) {
+  require votes.size <= 1 << 48, awards == allocation.allocate(qualifying(threshold, votes), seats)
+  require every award in awards { not award.is_tied }
 
   spec counted = qualifying(threshold, votes)
   claim if counted.any(count => count > 0) {
-    is_settled(votes, seats, shares, threshold)
-      and any party in 0..votes.size { holds_last_seat(votes, shares, party) }
+    is_settled(votes, seats, awards, threshold)
+      and any party in 0..votes.size { holds_last_seat(votes, awards, party) }
   }
 
   if counted.any(count => count > 0) {
-    prove allocation.some_allocation(counted, seats) == outright(shares)
-    prove allocation.lowest_seated(votes, outright(shares), votes.size) is some(party)
-      and holds_last_seat(votes, shares, party)
+    prove allocation.some_allocation(counted, seats) == outright(awards)
+    prove allocation.lowest_seated(votes, outright(awards), votes.size) is some(party)
+      and holds_last_seat(votes, awards, party)
   }
 }
 
@@ -40,19 +40,19 @@ proof fn without_ties(votes: [Size], seats: Seats, shares: [Share], threshold: T
 proof fn passing_gains_a_seat(
   votes: [Size],
   seats: Seats,
-  shares: [Share],
+  awards: [Award],
   holder: Size,
   party: Size,
   total: Size,
 ) {
-  require shares.size == votes.size, party < votes.size <= 1 << 48, total >= votes[party]
-  require is_allocation(votes, seats, outright(shares))
-  require holds_last_seat(votes, shares, holder), holder != party
+  require awards.size == votes.size, party < votes.size <= 1 << 48, total >= votes[party]
+  require is_allocation(votes, seats, outright(awards))
+  require holds_last_seat(votes, awards, holder), holder != party
 
-  spec passes = total * shares[holder].seats > votes[holder] * (shares[party].seats + 1)
-  claim gains_with(votes, seats, shares, party, total, 0) == passes
+  spec passes = total * awards[holder].seats > votes[holder] * (awards[party].seats + 1)
+  claim gains_with(votes, seats, awards, party, total, 0) == passes
 
-  won = outright(shares)
+  won = outright(awards)
   raised = votes.with_item_at(party, total)
   if passes {
     prove every drawn: List<Size> {
@@ -68,19 +68,19 @@ proof fn passing_gains_a_seat(
   }
 }
 
-proof fn to_pass_is_exact(votes: [Size], seats: Seats, shares: [Share], holder: Size, party: Size) {
-  require shares.size == votes.size, party < votes.size <= 1 << 48, holder != party
-  require is_settled(votes, seats, shares, 0), holds_last_seat(votes, shares, holder)
+proof fn to_pass_is_exact(votes: [Size], seats: Seats, awards: [Award], holder: Size, party: Size) {
+  require awards.size == votes.size, party < votes.size <= 1 << 48, holder != party
+  require is_settled(votes, seats, awards, 0), holds_last_seat(votes, awards, holder)
 
-  spec need = to_pass(votes, shares, holder, party)
-  claim is_need(votes, seats, shares, party, 0, need)
+  spec need = to_pass(votes, awards, holder, party)
+  claim is_need(votes, seats, awards, party, 0, need)
 
   prove every total: Size {
     if total >= votes[party] {
-      gains_with(votes, seats, shares, party, total, 0) == (total >= votes[party] + need)
+      gains_with(votes, seats, awards, party, total, 0) == (total >= votes[party] + need)
     }
   } by {
-    passing_gains_a_seat(votes, seats, shares, holder, party, total)
+    passing_gains_a_seat(votes, seats, awards, holder, party, total)
   }
 }
 
@@ -89,20 +89,20 @@ proof fn to_pass_is_exact(votes: [Size], seats: Seats, shares: [Share], holder: 
 proof fn gain_is_between(
   votes: [Size],
   seats: Seats,
-  shares: [Share],
+  awards: [Award],
   holder: Size,
   party: Size,
   threshold: Threshold,
   total: Size,
 ) {
-  require shares.size == votes.size, party < votes.size <= 1 << 48, total > votes.sum()
-  require is_settled(votes, seats, shares, threshold)
-  require holds_last_seat(votes, shares, holder), holder != party
+  require awards.size == votes.size, party < votes.size <= 1 << 48, total > votes.sum()
+  require is_settled(votes, seats, awards, threshold)
+  require holds_last_seat(votes, awards, holder), holder != party
 
-  claim not gains_with(votes, seats, shares, party, votes[party], threshold)
-  claim total > votes[party] and gains_with(votes, seats, shares, party, total, threshold)
+  claim not gains_with(votes, seats, awards, party, votes[party], threshold)
+  claim total > votes[party] and gains_with(votes, seats, awards, party, total, threshold)
 
-  won = outright(shares)
+  won = outright(awards)
   before = qualifying(threshold, votes)
   after = qualifying(threshold, votes.with_item_at(party, total))
   rivals_only_drop_out(votes, party, threshold, votes[party], total)
@@ -146,16 +146,16 @@ proof fn rivals_only_drop_out(
 proof fn more_votes_keep_a_gain(
   votes: [Size],
   seats: Seats,
-  shares: [Share],
+  awards: [Award],
   party: Size,
   threshold: Threshold,
   low: Size,
   high: Size,
 ) {
-  require shares.size == votes.size, party < votes.size, 2 <= votes.size <= 1 << 48
+  require awards.size == votes.size, party < votes.size, 2 <= votes.size <= 1 << 48
 
-  spec has_gained = low < high and gains_with(votes, seats, shares, party, low, threshold)
-  claim if has_gained { gains_with(votes, seats, shares, party, high, threshold) }
+  spec has_gained = low < high and gains_with(votes, seats, awards, party, low, threshold)
+  claim if has_gained { gains_with(votes, seats, awards, party, high, threshold) }
 
   if has_gained {
     before = qualifying(threshold, votes.with_item_at(party, low))

@@ -85,7 +85,7 @@ test "with any parties, the screen has the seats, the margin, what's typed and a
   screen = unwrapped(desk.press("55"))
   expect screen.contains("typing 55") and screen.contains("North: {"N".repeat(stem)} 0")
 
-  now = "{current.shares[0].seats}{if current.shares[0].is_tied { " + tie" } else { "" }}"
+  now = "{current.awards[0].seats}{if current.awards[0].is_tied { " + tie" } else { "" }}"
   expect screen.contains(" {votes[0]} {now} {current.certain[0]} ")
   if current.last_seat is :held(margin) {
     expect screen.contains("with {margin.votes.with_commas()} more vote")

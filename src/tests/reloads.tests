@@ -32,7 +32,7 @@ test "r takes a new contest, whose reports have another column" with storage {
   edit_outside(edited)
   screen = desk.press("r")
   expect screen.contains("North 1,000 final 500 200 30") and screen.contains("0 of 4 seats certain")
-  expect desk.app().standings.shares.map(share => share.seats) == [3, 1, 0]
+  expect desk.app().standings.awards.map(award => award.seats) == [3, 1, 0]
   expect screen.contains("Threshold 5%: 37 votes so far. In doubt: Green.")
   expect desk.press(down + "900\r700\r").contains("South 2,000 typing 900 700 _")
   expect desk.press("50\rf").contains("Total 1,400 900 80")
