@@ -376,7 +376,7 @@ pub fn certain_seats(
   seats: Seats,
   outstanding: Size,
   party: Size,
-  threshold: Threshold = 0,
+  threshold: Threshold,
 ) -> Size {
   require votes.size >= 2, party < votes.size
 

@@ -2,21 +2,23 @@ import random
 import ./model
 
 test "a seat that could end in a tie isn't certain" {
-  expect certain_seats([100, 60], 1, 39, 0) == 1
-  expect certain_seats([100, 60], 1, 40, 0) == 0
+  expect certain_seats([100, 60], 1, 39, 0, threshold: 0) == 1
+  expect certain_seats([100, 60], 1, 40, 0, threshold: 0) == 0
 }
 
-test "a party with no votes is sure of nothing" { expect certain_seats([0, 0], 3, 0, 0) == 0 }
+test "a party with no votes is sure of nothing" {
+  expect certain_seats([0, 0], 3, 0, 0, threshold: 0) == 0
+}
 
 test "two rivals can take a seat that neither could take alone" {
   expect model.fewest_seats([100, 110, 90], 2, 0) == 1
-  expect certain_seats([100, 90, 90], 2, 20, 0) == 0
-  expect certain_seats([100, 90, 90], 2, 19, 0) == 1
+  expect certain_seats([100, 90, 90], 2, 20, 0, threshold: 0) == 0
+  expect certain_seats([100, 90, 90], 2, 19, 0, threshold: 0) == 1
 }
 
 test "huge totals are compared exactly" {
-  expect certain_seats([1 << 54, 1 << 53], 998, 0, 0) == 665
-  expect certain_seats([(1 << 54) + 1, 1 << 53], 998, 0, 0) == 666
+  expect certain_seats([1 << 54, 1 << 53], 998, 0, 0, threshold: 0) == 665
+  expect certain_seats([(1 << 54) + 1, 1 << 53], 998, 0, 0, threshold: 0) == 666
 }
 
 test "every small election agrees with trying every ending" {
@@ -25,7 +27,7 @@ test "every small election agrees with trying every ending" {
     votes: List<Size> = [code % 7 * 2, code / 7 % 7, code / 49]
     for seats in 1..=5 {
       for outstanding in 0..=4 {
-        expect certain_seats(votes, seats, outstanding, 0)
+        expect certain_seats(votes, seats, outstanding, 0, threshold: 0)
           == model.worst_case(votes, seats, outstanding, 0)
       }
     }
@@ -44,7 +46,7 @@ test "four parties agree with trying every ending" (
   party: Party,
 ) {
   votes = counts.map(count => Size(count))
-  expect certain_seats(votes, seats, outstanding, party)
+  expect certain_seats(votes, seats, outstanding, party, threshold: 0)
     == model.worst_case(votes, seats, outstanding, party)
 }
 
@@ -62,7 +64,8 @@ test "the shortcuts agree with trying every split" (
     worst = min(worst, allocation.allocate(ending, seats)[0].seats)
   }
 
-  expect certain_seats(counts.map(count => Size(count)), seats, Size(outstanding), 0) == worst
+  expect certain_seats(counts.map(count => Size(count)), seats, Size(outstanding), 0, threshold: 0)
+    == worst
 }
 
 fn all_certain(votes: [Size], seats: Seats, outstanding: Size, threshold: Threshold) -> List<Size> {

@@ -114,7 +114,7 @@ fn check_roll(precincts: [Precinct]) {
   }
 }
 
-pub fn check_within_roll(votes: [Size], registered: Size) {
+fn check_within_roll(votes: [Size], registered: Size) {
   claim fails == (votes.sum() > registered)
 
   total = votes.sum(count => i128(count))
@@ -160,7 +160,7 @@ spec fn keeps_columns(before: [Text], after: [Text]) -> Bool {
 }
 
 // Returns false if a party has been added, dropped or moved. One that's renamed keeps its column.
-pub fn Contest.has_columns_of(self, before: Contest) -> Bool {
+fn Contest.has_columns_of(self, before: Contest) -> Bool {
   claim if result { keeps_columns(before.parties, @parties) }
   claim if are_good_names(before.parties) and keeps_columns(before.parties, @parties) { result }
 

@@ -60,12 +60,7 @@ spec fn is_need(
   }
 }
 
-pub fn last_seat(
-  votes: [Size],
-  seats: Seats,
-  awards: [Award],
-  threshold: Threshold = 0,
-) -> LastSeat {
+pub fn last_seat(votes: [Size], seats: Seats, awards: [Award], threshold: Threshold) -> LastSeat {
   require awards.size == votes.size
   proved require awards == allocation.allocate(qualifying(threshold, votes), seats)
 
