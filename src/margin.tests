@@ -18,33 +18,47 @@ test "parties that are level are all named" {
 
 test "there's no margin without votes" { expect last_of([0, 0], 2) == :no_votes }
 
-fn check_against_model(votes: [Size], seats: Seats) {
-  :held(margin) = last_of(votes, seats) else {
-    expect model.outcomes(votes, seats).size > 1
-    return
+// Checks who holds the last seat, and that the margin gains a seat for just the challengers, and
+// one vote fewer for nobody. Returns none if there's no margin. `units` is the model's threshold.
+fn check_margin(votes: [Size], seats: Seats, units: Int) -> Margin? {
+  outcomes = model.outcomes(votes, seats, units)
+  :held(margin) = last_of(votes, seats, Threshold.units(units)) else {
+    expect outcomes.size > 1 or outcomes[0].sum() == 0
+    return none
   }
 
-  now = List.filled_by(votes.size, party => model.fewest_seats(votes, seats, party))
-  for party in 0..votes.size {
-    expect margin.holders.has(party) == (model.fewest_seats(votes, seats - 1, party) < now[party])
+  expect outcomes.size == 1
+  for party, now in outcomes[0] {
+    expect margin.holders.has(party) == (model.fewest_seats(votes, seats - 1, party, units) < now)
     if margin.holders == [party] { continue }
 
-    var more = copy votes
-    more[party] += margin.votes - 1
-    expect model.fewest_seats(more, seats, party) == now[party]
-    more[party] += 1
-    expect margin.challengers.has(party) == (model.fewest_seats(more, seats, party) > now[party])
-    if margin.challengers.has(party) {
-      expect model.outcomes(more, seats)
-        .all(won => margin.holders.any(holder => won[holder] < now[holder]))
-    }
+    expect model.fewest_seats(raised(votes, party, margin.votes - 1), seats, party, units) == now
+    expect margin.challengers.has(party)
+      == (model.fewest_seats(raised(votes, party, margin.votes), seats, party, units) > now)
+  }
+
+  margin
+}
+
+fn raised(take votes: List<Size>, party: Size, extra: Int) -> List<Size> {
+  votes[party] += extra
+  votes
+}
+
+// Also checks that a challenger's seat comes from a holder, which is true only with no threshold.
+fn check_without_threshold(votes: [Size], seats: Seats) {
+  margin = check_margin(votes, seats, 0) else return
+  now = model.outcomes(votes, seats)[0]
+  for party in margin.challengers {
+    expect model.outcomes(raised(votes, party, margin.votes), seats)
+      .all(won => margin.holders.any(holder => won[holder] < now[holder]))
   }
 }
 
 test "the margin is the fewest votes that win another seat in the model" {
   for code in 1..512 {
     for seats in 1..=5 {
-      check_against_model([code % 8, code / 8 % 8, code / 64], seats)
+      check_without_threshold([code % 8, code / 8 % 8, code / 64], seats)
     }
   }
 }
@@ -52,7 +66,7 @@ test "the margin is the fewest votes that win another seat in the model" {
 type FewSeats = Seats where it <= 15
 
 test "so it is with six parties and larger counts" (counts: [u16; 6], seats: FewSeats) {
-  check_against_model(counts.map(count => Size(count) + 1), seats)
+  check_without_threshold(counts.map(count => Size(count) + 1), seats)
 }
 
 test "a margin between huge totals is exact" {
@@ -83,23 +97,14 @@ test "a margin under a threshold is exact for the largest roll" {
     == :held(Margin { holders: [0], challengers: [1], votes: most + 1 })
 }
 
-// This tries every smaller number of votes, so it doesn't suppose that more of them never hurt.
+// Also tries every smaller number of votes, so it doesn't suppose that more of them never hurt.
+// That's too slow for large counts.
 fn check_with_threshold(votes: [Size], seats: Seats, units: Int) {
-  outcomes = model.outcomes(votes, seats, units)
-  :held(margin) = last_of(votes, seats, Threshold.units(units)) else {
-    expect outcomes.size > 1 or outcomes[0].sum() == 0
-    return
-  }
-
-  for party, now in outcomes[0] {
-    expect margin.holders.has(party) == (model.fewest_seats(votes, seats - 1, party, units) < now)
+  margin = check_margin(votes, seats, units) else return
+  for party, now in model.outcomes(votes, seats, units)[0] {
     if margin.holders == [party] { continue }
-
-    var more = copy votes
-    for extra in 1..=margin.votes {
-      more[party] += 1
-      expect (model.fewest_seats(more, seats, party, units) > now)
-        == (extra == margin.votes and margin.challengers.has(party))
+    for extra in 1..margin.votes {
+      expect model.fewest_seats(raised(votes, party, extra), seats, party, units) <= now
     }
   }
 }
