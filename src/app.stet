@@ -16,7 +16,7 @@ pub data ReadBack { votes: List<Size>, if_final: List<Flag>, if_partial: List<Fl
 
 // A reload that waits for a yes, since it would drop a report in `first`, and in `others` more
 // precincts. `file` has the bytes that the reporter is asked about.
-pub data Question { first: Text, others: Size, file: storage.Known }
+pub data Question { first: Text, others: Size, file: storage.KnownBytes }
 
 pub type Mode =
   | browsing
@@ -34,7 +34,7 @@ pub data Notice { text: Text, is_warning: Bool = false }
 
 pub type App {
   pub readonly folder: Path,
-  known: storage.Known,
+  known: storage.KnownBytes,
   // This is frozen because the whole App is copied for each key.
   pub readonly standings: Frozen<Standings>,
   // What has been called since the last dismissal. A party that has fewer seats now is announced.
@@ -52,7 +52,7 @@ pub type App {
     @calls == old @calls or @calls.remembers(old @calls, @standings.election.contest.parties)
   }
 
-pub fn App.new(folder: Path, take known: storage.Known, take current: Standings) -> App {
+pub fn App.new(folder: Path, take known: storage.KnownBytes, take current: Standings) -> App {
   calls = Calls.new(current.election.contest.parties, current.certain)
   App { folder, known, calls, standings: Frozen.of(current) }
 }
@@ -99,7 +99,7 @@ fn App.commit(edit self, changed: Election, message: Str) {
   }
 
   after = Standings.new(changed)
-  storage.save_change(@folder, @standings.election, changed, edit @known)
+  storage.save_or_undo(@folder, @standings.election, changed, edit @known)
 
   @notice = Notice { text: message }
   @set_standings(after)
@@ -121,7 +121,7 @@ pub Missing is Shown {
 // Takes the saved election in place of the desk's own. The desk stays open, so unlike opening it
 // again, this doesn't forget the seats that it has called. If that would drop a report, it only
 // asks, unless the file is still the one that was `agreed` to.
-pub fn App.reload(edit self, agreed: storage.Known? = none) {
+pub fn App.reload(edit self, agreed: storage.KnownBytes? = none) {
   claim never uses files except [files.read]
 
   // It's refused just when opening wouldn't find an election, and then nothing changes, not even
@@ -156,7 +156,7 @@ pub fn App.reload(edit self, agreed: storage.Known? = none) {
   }
 
   // The file's bytes mustn't become known unless they're taken, or they could be saved over.
-  var known = storage.Known.new()
+  var known = storage.KnownBytes.new()
   saved = storage.load(@folder, edit known) else fail Missing {}
   if agreed != some(known) {
     losing = @standings.election.losing_reports(saved)

@@ -94,7 +94,7 @@ pub fn confirm_removal(edit state: App) {
 }
 
 // This is what r does, and what y does when it has asked about the file that's `agreed` to.
-pub fn reload(edit state: App, agreed: storage.Known? = none) {
+pub fn reload(edit state: App, agreed: storage.KnownBytes? = none) {
   state.reload(agreed) catch e {
     state.mode = :browsing
     state.warn("Not reloaded. {e}")

@@ -32,7 +32,7 @@ claim before storage.save_bulletin(_, _, _, _, _) { io.lock returned _ }
 claim before start.open(_) { start.open never called }
 claim never uses storage.load except [start.open, app.App.reload]
 claim never uses app.App.reload except [view.reload_key, dialogs.confirm_reload]
-claim never uses storage.read_returns except [storage.load, storage.read_unchanged]
+claim never uses storage.read_returns except [storage.load, storage.read_if_known]
 
 // Unicode's own key tells ı from I, and one space from two, so no name is compared by it alone.
 claim never uses unicode.name_key except [naming.key]

@@ -31,7 +31,7 @@ pub fn village(south: Size, reports: [Report] = [], parties: [Text] = ["Red", "B
 
 // The election that a desk would find if it opened the working folder now.
 pub fn reopened() -> Election? {
-  var known = storage.Known.new()
+  var known = storage.KnownBytes.new()
   storage.load(".", edit known)
 }
 

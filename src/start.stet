@@ -11,7 +11,7 @@ import ./view
 
 pub data Setup {
   folder: Path,
-  known: storage.Known = storage.Known.new(),
+  known: storage.KnownBytes = storage.KnownBytes.new(),
   form: ContestForm = ContestForm {},
   problem: Text = "",
 }
@@ -29,7 +29,7 @@ pub fn open(folder: Path) -> Screen {
     }
   }
 
-  var known = storage.Known.new()
+  var known = storage.KnownBytes.new()
   saved = storage.load(folder, edit known) else return :setup(Setup { folder })
   :desk(App.new(folder, known, Standings.new(saved)))
 }
@@ -71,7 +71,7 @@ fn Setup.finish(edit self) -> App {
   }
 
   created = Election.new(@form.contest())
-  storage.save_first(@folder, created, edit @known)
+  storage.save_or_undo(@folder, none, created, edit @known)
   var desk = App.new(@folder, @known, Standings.new(created))
   desk.mode = :precinct_form(PrecinctForm {})
   desk

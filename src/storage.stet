@@ -8,29 +8,29 @@ import ./standings { Standings }
 
 fn returns_file(folder: Path) -> Path { "{folder}/returns.json" }
 
-// What the desk knows of the returns file. Any other bytes there came from outside. They're frozen
-// because the screen's whole state is copied for each key.
-pub type Known {
+// The bytes that returns.json may have, as far as the desk knows. Any others came from outside.
+// They're frozen because the screen's whole state is copied for each key.
+pub type KnownBytes {
   // What the file had when it was last read or saved, or none if it was missing.
   seen: Frozen<List<u8>>?,
   // The saves that have failed since then. Any of them may have reached the file.
   failed_saves: List<Frozen<List<u8>>> = [],
 }
 
-pub fn Known.new() -> Known { Known { seen: none } }
+pub fn KnownBytes.new() -> KnownBytes { KnownBytes { seen: none } }
 
-fn Known.has(self, found: [u8]) -> Bool {
+fn KnownBytes.has(self, found: [u8]) -> Bool {
   (@seen is some(seen) and seen.value == found) or @failed_saves.any(tried => tried.value == found)
 }
 
-fn Known.election(self) -> Election? { Election.from_saved((try @seen).value) }
+fn KnownBytes.election(self) -> Election? { Election.from_saved((try @seen).value) }
 
 fn read_returns(folder: Path) -> Frozen<List<u8>>? {
   Frozen.of(io.read(returns_file(folder)) catch io.Error { reason: :missing, .. } { return none })
 }
 
 // Returns none if no election has been set up there.
-pub fn load(folder: Path, edit known: Known) -> Election? {
+pub fn load(folder: Path, edit known: KnownBytes) -> Election? {
   claim if succeeds and result is some(found) {
     any io.read(file, _) returned saved {
       file == returns_file(folder) and json.means_as_saved(json.unmarked(saved), found)
@@ -47,7 +47,7 @@ pub fn load(folder: Path, edit known: Known) -> Election? {
     }
   }
 
-  known = Known { seen: read_returns(folder) }
+  known = KnownBytes { seen: read_returns(folder) }
   known.election()
 }
 
@@ -62,7 +62,7 @@ pub ChangedOutside is Shown {
 }
 
 // Reads the file again, and fails if it was changed from outside.
-fn read_unchanged(folder: Path, known: Known) -> Frozen<List<u8>>? {
+fn read_if_known(folder: Path, known: KnownBytes) -> Frozen<List<u8>>? {
   seen = read_returns(folder) catch io.Error { reason: :changed | :is_folder | :not_file, .. } {
     fail ChangedOutside {}
   }
@@ -71,16 +71,17 @@ fn read_unchanged(folder: Path, known: Known) -> Frozen<List<u8>>? {
   seen
 }
 
-// This also settles whether a failed save has reached the file.
-fn check_unchanged(folder: Path, edit known: Known) {
+// Narrows `known` to what the file has now, which settles whether a failed save has reached it.
+// It fails as `read_if_known` does, and never makes other bytes known.
+fn refresh_known(folder: Path, edit known: KnownBytes) {
   claim every bytes: List<u8> {
     if known.has(bytes) { (old known).has(bytes) }
   }
 
-  known = Known { seen: read_unchanged(folder, known) }
+  known = KnownBytes { seen: read_if_known(folder, known) }
 }
 
-pub fn save(folder: Path, current: Election, edit known: Known) {
+pub fn save(folder: Path, current: Election, edit known: KnownBytes) {
   // This election is written durably, to the file that `load` reads, and nothing else is written.
   claim succeeds == (io.save returned _)
   claim before io.save(file, _, durable) { file == returns_file(folder) and durable }
@@ -104,10 +105,10 @@ pub fn save(folder: Path, current: Election, edit known: Known) {
 
   // Encoding is slow, so it comes first, or an edit made meanwhile would be lost.
   saved = Frozen.of((json.pretty(json.encode(current)) + "\n").into_bytes())
-  check_unchanged(folder, edit known)
+  refresh_known(folder, edit known)
   known.failed_saves.push(saved)
   io.save(returns_file(folder), saved.value)
-  known = Known { seen: saved }
+  known = KnownBytes { seen: saved }
 }
 
 // A save failed, but the file may have its change anyway.
@@ -119,30 +120,20 @@ pub MaybeSaved is Shown {
   }
 }
 
-// There's no earlier election to put back if this fails after it has made the file.
-pub fn save_first(folder: Path, created: Election, edit known: Known) {
-  claim if succeeds { save(folder, created) returned _ and save.calls.size == 1 }
-
-  save(folder, created, edit known) catch io.Error(failure) {
-    if known.failed_saves.is_empty() { fail failure }  // It failed before anything was written.
-    check_unchanged(folder, edit known) catch io.Error(_) { fail MaybeSaved {} }
-    if known.seen is not none { fail MaybeSaved {} }
-    fail failure
-  }
-}
-
-// A save can fail after it has replaced the file. The earlier election is then put back, or a
-// change that the desk was refused would count after a restart.
-pub fn save_change(folder: Path, earlier: Election, changed: Election, edit known: Known) {
+// A save can fail after it has replaced the file. The `earlier` election is then put back, or a
+// change that the desk was refused would count after a restart. A new election has no earlier one.
+pub fn save_or_undo(
+  folder: Path,
+  earlier: read Election?,
+  changed: Election,
+  edit known: KnownBytes,
+) {
   claim if succeeds { last save(folder, changed) returned _ }
   claim if succeeds { save.calls.size == 1 }
 
   save(folder, changed, edit known) catch io.Error(failure) {
     if known.failed_saves.is_empty() { fail failure }  // It failed before anything was written.
-    {
-      check_unchanged(folder, edit known)
-      if known.election() != some(earlier) { save(folder, earlier, edit known) }
-    } catch e {
+    undo(folder, earlier, edit known) catch e {
       if e is ChangedOutside(_) { fail ChangedOutside {} }
       fail MaybeSaved {}
     }
@@ -151,10 +142,18 @@ pub fn save_change(folder: Path, earlier: Election, changed: Election, edit know
   }
 }
 
+// Leaves the file with the `earlier` election, or fails.
+fn undo(folder: Path, earlier: read Election?, edit known: KnownBytes) {
+  refresh_known(folder, edit known)
+  if known.election() == earlier { return }
+  restored = earlier else fail MaybeSaved {}
+  save(folder, restored, edit known)
+}
+
 // Saves a bulletin under its date and time, and returns the file's name.
 pub fn save_bulletin(
   folder: Path,
-  known: Known,
+  known: KnownBytes,
   current: Standings,
   local: Zone,
   now: Moment,
@@ -174,7 +173,7 @@ pub fn save_bulletin(
     any bulletin.text(about, _) returned page { identical(about, current) and saved == page.bytes }
   }
 
-  _ = read_unchanged(folder, known)
+  _ = read_if_known(folder, known)
   text = bulletin.text(current, local.format("Bulletin of %-d %B %Y, %H:%M:%S %Z", now))
   stem = local.format("bulletin-%Y-%m-%d-%H%M%S", now)
   var number = 1

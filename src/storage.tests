@@ -9,7 +9,7 @@ test "an election is read back as it was saved" {
   var saved = town([partial([3, 2, 1])])
   saved.file(0, final([30, 20, 10]))
   saved.toggle_verified(0)
-  var known = Known.new()
+  var known = KnownBytes.new()
   save(".", saved, edit known)
   expect reopened() == some(saved)
 }
@@ -29,7 +29,7 @@ test "any election that the desk can make opens again" (changes: List<Change>) {
     } catch Refusal(_) {}
   }
 
-  var known = Known.new()
+  var known = KnownBytes.new()
   save(".", saved, edit known)
   expect reopened() == some(saved)
 }
@@ -69,8 +69,8 @@ test "a threshold can be written by hand or left out, and a bad one is refused" 
 test "a bulletin is dated in local time, and another in the same second doesn't replace it" {
   local = zone.parse_posix("CET-1") else panic("that's a zone")
   now = Moment.epoch() + 23h + 30m
-  first = save_bulletin(".", Known.new(), Standings.new(town()), local, now)
-  second = save_bulletin(".", Known.new(), Standings.new(town([final([3, 2, 1])])), local, now)
+  first = save_bulletin(".", KnownBytes.new(), Standings.new(town()), local, now)
+  second = save_bulletin(".", KnownBytes.new(), Standings.new(town([final([3, 2, 1])])), local, now)
   expect first == "bulletin-1970-01-02-003000.txt" and second == "bulletin-1970-01-02-003000-2.txt"
   expect io.read_text("./{first}").contains("Bulletin of 2 January 1970, 00:30:00 CET")
   expect io.read_text("./{first}").contains("0 of 4 precincts")

@@ -16,13 +16,13 @@ pub type Desk { screen: Screen, session: ui.Session = ui.Session.new((80, 24)) }
 
 // A desk that has this election, though its folder has no file.
 pub fn Desk.new(first: Election) -> Desk {
-  Desk { screen: :desk(App.new(".", storage.Known.new(), Standings.new(first))) }
+  Desk { screen: :desk(App.new(".", storage.KnownBytes.new(), Standings.new(first))) }
 }
 
 // A desk that has just saved this election.
 pub fn Desk.saved(first: Election) -> Desk {
   io.remove("returns.json")
-  var known = storage.Known.new()
+  var known = storage.KnownBytes.new()
   storage.save(".", first, edit known)
   Desk { screen: :desk(App.new(".", known, Standings.new(first))) }
 }
