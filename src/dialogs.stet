@@ -20,11 +20,25 @@ pub fn show_notice(notice: Notice?) {
   )
 }
 
+fn with_advice(refusal: storage.ChangedOutside) -> Text { "{refusal} In the table, r reloads it." }
+
+// Makes a change that has to be saved. If that fails, it warns with `outcome` and the reason.
+pub fn attempt<E: Shown>(
+  edit state: App,
+  outcome: Str,
+  change: fn(edit App) fails storage.ChangedOutside | E,
+) {
+  change(edit state) catch e {
+    reason = if e is storage.ChangedOutside(refusal) { with_advice(refusal) } else { "{e}" }
+    state.warn("{outcome} {reason}")
+  }
+}
+
 // Reads a report back, so that the reporter can check it with the caller.
 pub fn read_back(edit state: App, pending: ReadBack) {
   precinct = state.precinct() else panic("a report is typed into a precinct's row")
   ui.dialog("read back", "Read back: {one_line(precinct.name)}", width: width, () => {
-    read_back_keys(edit state, pending) catch e { state.warn("Not filed. {e}") }
+    attempt(edit state, "Not filed.", (edit draft) => read_back_keys(edit draft, pending))
     show_notice(state.notice)
     ui.key_help()
     ui.separator()
@@ -84,7 +98,7 @@ pub fn confirm_removal(edit state: App) {
   ui.dialog("remove", one_line(precinct.name), width: width, () => {
     ui.text(question)
     if ui.is_pressed(:char('y'), help: "yes") {
-      state.remove(precinct) catch e { state.warn("Not changed. {e}") }
+      attempt(edit state, "Not changed.", (edit draft) => draft.remove(precinct))
     }
 
     if ui.is_pressed(:escape, help: "no") or ui.is_pressed(:char('n')) { state.mode = :browsing }
@@ -116,10 +130,10 @@ pub fn preview(edit state: App) {
     ui.scroll("text", () => ui.text(bulletin.text(state.standings, "It's dated when it's saved.")))
     if ui.is_pressed(:enter, help: "save") {
       state.save_bulletin() catch e {
-        is_refused = e is storage.ChangedOutside(_)
-        state.warn(
-          if is_refused { "Not saved. {e}" } else { "It may not be saved, so try again. {e}" }
-        )
+        state.warn(match e {
+          storage.ChangedOutside(refusal) => "Not saved. {with_advice(refusal)}"
+          else => "It may not be saved, so try again. {e}"
+        })
       }
     }
 
@@ -134,7 +148,7 @@ pub fn contest_form(edit state: App, take form: ContestForm) {
     is_submitted = form.show()
     state.mode = :contest_form(form)
     if is_submitted {
-      state.submit_contest(form) catch e { state.warn("Not changed. {e}") }
+      attempt(edit state, "Not changed.", (edit draft) => draft.submit_contest(form))
     }
 
     footer(edit state)
@@ -147,7 +161,7 @@ pub fn precinct_form(edit state: App, take form: PrecinctForm) {
     is_submitted = form.show()
     state.mode = :precinct_form(form)
     if is_submitted {
-      state.submit_precinct(form) catch e { state.warn("Not saved. {e}") }
+      attempt(edit state, "Not saved.", (edit draft) => draft.submit_precinct(form))
     }
 
     footer(edit state)

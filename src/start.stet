@@ -49,7 +49,7 @@ fn Setup.show(edit self) -> App? {
       opened = some(@finish()) catch e {
         // There's no table to reload in yet.
         @problem = match e {
-          storage.ChangedOutside(refusal) => refusal.with_advice("Quit and open it again.")
+          storage.ChangedOutside(refusal) => "{refusal} Quit and open it again."
           else => "{e}"
         }
 

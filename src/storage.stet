@@ -53,12 +53,8 @@ pub fn load(folder: Path, edit known: KnownBytes) -> Election? {
 
 pub type ChangedOutside {}
 
-pub fn ChangedOutside.with_advice(self, advice: Str) -> Text {
-  "returns.json was changed outside this desk. {advice}"
-}
-
 pub ChangedOutside is Shown {
-  fn text(self) -> Text { @with_advice("In the table, r reloads it.") }
+  fn text(self) -> Text { "returns.json was changed outside this desk." }
 }
 
 // Reads the file again, and fails if it was changed from outside.

@@ -102,7 +102,7 @@ fn browse_keys(edit state: App) {
     if ui.is_pressed(:enter, help: "report") { state.start_typing() }
     if ui.is_pressed(:char('/'), help: "find") { state.mode = :finding("") }
     if state.report() is some(report) and ui.is_pressed(:char('v'), help: "verify") {
-      state.toggle_verified(report) catch e { state.warn("Not changed. {e}") }
+      dialogs.attempt(edit state, "Not changed.", (edit draft) => draft.toggle_verified(report))
     }
 
     removal = if state.report() is none { "remove" } else { "withdraw" }
