@@ -16,14 +16,14 @@ pub data ReadBack { votes: List<Size>, if_final: List<Flag>, if_partial: List<Fl
 
 // A reload that waits for a yes, since it would drop a report in `first`, and in `others` more
 // precincts. `file` has the bytes that the reporter is asked about.
-pub data Question { first: Text, others: Size, file: storage.KnownBytes }
+pub data ReloadQuestion { first: Text, others: Size, file: storage.KnownBytes }
 
 pub type Mode =
   | browsing
   | typing(Entry)
   | reading_back(ReadBack)
   | removing
-  | confirming_reload(Question)
+  | confirming_reload(ReloadQuestion)
   | finding(Text)
   | previewing
   | contest_form(ContestForm)
@@ -161,7 +161,7 @@ pub fn App.reload(edit self, agreed: storage.KnownBytes? = none) {
   if agreed != some(known) {
     losing = @standings.election.losing_reports(saved)
     if losing.first() is some(first) {
-      @mode = :confirming_reload(Question { first, others: losing.size - 1, file: known })
+      @mode = :confirming_reload(ReloadQuestion { first, others: losing.size - 1, file: known })
       return
     }
   }

@@ -1,7 +1,7 @@
 // The dialogs that open over the desk.
 import unicode
 import extra/term_ui as ui
-import ./app { App, Notice, Question, ReadBack }
+import ./app { App, Notice, ReadBack }
 import ./bulletin
 import ./election { Precinct }
 import ./entry { Entry }
@@ -87,6 +87,20 @@ fn read_back_keys(edit state: App, pending: ReadBack) {
   }
 }
 
+// Asks a question, and returns true at a yes. A no goes back to the table.
+pub fn confirm(edit state: App, title: Str, question: Str) -> Bool {
+  var is_yes = false
+  ui.dialog("confirm", title, width: width, () => {
+    ui.text(question)
+    is_yes = ui.is_pressed(:char('y'), help: "yes")
+    if ui.is_pressed(:escape, help: "no") or ui.is_pressed(:char('n')) { state.mode = :browsing }
+    show_notice(state.notice)
+    ui.key_help()
+  })
+
+  is_yes
+}
+
 pub fn confirm_removal(edit state: App) {
   precinct = state.precinct() else panic("a precinct is selected")
   question = match precinct.reports.size {
@@ -95,34 +109,9 @@ pub fn confirm_removal(edit state: App) {
     else => "Withdraw its last report? The one before will count again."
   }
 
-  ui.dialog("remove", one_line(precinct.name), width: width, () => {
-    ui.text(question)
-    if ui.is_pressed(:char('y'), help: "yes") {
-      attempt(edit state, "Not changed.", (edit draft) => draft.remove(precinct))
-    }
-
-    if ui.is_pressed(:escape, help: "no") or ui.is_pressed(:char('n')) { state.mode = :browsing }
-    show_notice(state.notice)
-    ui.key_help()
-  })
-}
-
-// This is what r does, and what y does when it has asked about the file that's `agreed` to.
-pub fn reload(edit state: App, agreed: storage.KnownBytes? = none) {
-  state.reload(agreed) catch e {
-    state.mode = :browsing
-    state.warn("Not reloaded. {e}")
+  if confirm(edit state, one_line(precinct.name), question) {
+    attempt(edit state, "Not changed.", (edit draft) => draft.remove(precinct))
   }
-}
-
-pub fn confirm_reload(edit state: App, asked: Question) {
-  more = if asked.others > 0 { " and {asked.others.with_commas()} more" } else { "" }
-  ui.dialog("reload", "The saved election", width: width, () => {
-    ui.text("Reload, and drop a report for {one_line(asked.first)}{more}?")
-    if ui.is_pressed(:char('y'), help: "yes") { reload(edit state, agreed: asked.file) }
-    if ui.is_pressed(:escape, help: "no") or ui.is_pressed(:char('n')) { state.mode = :browsing }
-    ui.key_help()
-  })
 }
 
 pub fn preview(edit state: App) {

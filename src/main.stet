@@ -9,11 +9,10 @@ import terminal
 import unicode
 import extra/term_ui as ui
 import ./app
-import ./dialogs
 import ./naming
+import ./reload_keys
 import ./start
 import ./storage
-import ./view
 
 // Only storage's two saves write a file, and only after the folder has been locked.
 claim never uses files except [
@@ -31,7 +30,7 @@ claim before storage.save_bulletin(_, _, _, _, _) { io.lock returned _ }
 // may do it.
 claim before start.open(_) { start.open never called }
 claim never uses storage.load except [start.open, app.App.reload]
-claim never uses app.App.reload except [view.reload_key, dialogs.confirm_reload]
+claim never uses app.App.reload except [reload_keys.in_table, reload_keys.in_question]
 claim never uses storage.read_returns except [storage.load, storage.read_if_known]
 
 // Unicode's own key tells ı from I, and one space from two, so no name is compared by it alone.

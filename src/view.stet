@@ -6,6 +6,7 @@ import ./entry { Entry }
 import ./fitting
 import ./forms { ContestForm, PrecinctForm }
 import ./naming { one_line }
+import ./reload_keys
 import ./returns_table
 import ./seats_panel
 import ./styles
@@ -44,7 +45,7 @@ pub fn show(edit state: App) {
     :finding(query) => find_line(edit state, query)
     :reading_back(pending) => return dialogs.read_back(edit state, pending)
     :removing => return dialogs.confirm_removal(edit state)
-    :confirming_reload(asked) => return dialogs.confirm_reload(edit state, asked)
+    :confirming_reload(asked) => return reload_keys.in_question(edit state, asked)
     :previewing => return dialogs.preview(edit state)
     :contest_form(form) => return dialogs.contest_form(edit state, form)
     :precinct_form(form) => return dialogs.precinct_form(edit state, form)
@@ -119,12 +120,8 @@ fn browse_keys(edit state: App) {
 
   if ui.is_pressed(:char('b'), help: "bulletin") { state.mode = :previewing }
   if ui.is_pressed(:char('d')) { state.dismiss() }
-  reload_key(edit state)
+  reload_keys.in_table(edit state)
   if ui.is_pressed(:char('q')) { ui.quit() }
-}
-
-fn reload_key(edit state: App) {
-  if ui.is_pressed(:char('r')) { dialogs.reload(edit state) }
 }
 
 fn digit_keys(edit state: App) {
