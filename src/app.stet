@@ -112,16 +112,15 @@ fn App.set_standings(edit self, take after: Standings) {
   @standings = Frozen.of(after)
 }
 
-pub type Missing {}
+pub type NothingToReload {}
 
-pub Missing is Shown {
+pub NothingToReload is Shown {
   fn text(self) -> Text { "The saved election is missing." }
 }
 
-// Takes the saved election in place of the desk's own. The desk stays open, so unlike opening it
-// again, this doesn't forget the seats that it has called. If that would drop a report, it only
-// asks, unless the file is still the one that was `agreed` to.
-pub fn App.reload(edit self, agreed: storage.KnownBytes? = none) {
+// Reads the saved election, and takes it in place of the desk's own. If that would drop a report,
+// it leaves a question instead, unless the file is still the one that was `agreed` to.
+pub fn App.reload(edit self, agreed: storage.KnownBytes?) {
   claim never uses files except [files.read]
 
   // It's refused just when opening wouldn't find an election, and then nothing changes, not even
@@ -146,30 +145,35 @@ pub fn App.reload(edit self, agreed: storage.KnownBytes? = none) {
 
   // Otherwise the standings, and the bytes that the desk knows, come from the file alone.
   claim if succeeds and @mode is not :confirming_reload(_) {
-    any storage.load(_, loaded) returned found {
+    (any storage.load(_, loaded) returned found {
       found == some(@standings.election) and identical(loaded, @known)
-    }
-  }
-
-  claim if succeeds and @mode is not :confirming_reload(_) {
-    any Standings.new returned fresh { identical(fresh, @standings.value) }
+    }) and any Standings.new returned fresh { identical(fresh, @standings.value) }
   }
 
   // The file's bytes mustn't become known unless they're taken, or they could be saved over.
-  var known = storage.KnownBytes.new()
-  saved = storage.load(@folder, edit known) else fail Missing {}
-  if agreed != some(known) {
-    losing = @standings.election.losing_reports(saved)
-    if losing.first() is some(first) {
-      @mode = :confirming_reload(ReloadQuestion { first, others: losing.size - 1, file: known })
-      return
-    }
+  var file = storage.KnownBytes.new()
+  saved = storage.load(@folder, edit file) else fail NothingToReload {}
+  if agreed != some(file) and @question_about(saved, file) is some(question) {
+    @mode = :confirming_reload(question)
+  } else {
+    @take_reloaded(saved, file)
   }
+}
 
+// What to ask before `saved` is reloaded, or none if that would drop no report.
+fn App.question_about(self, saved: Election, file: storage.KnownBytes) -> ReloadQuestion? {
+  losing = @standings.election.losing_reports(saved)
+  first = try losing.first()
+  ReloadQuestion { first, others: losing.size - 1, file }
+}
+
+// The desk stays open, so unlike opening it again, this doesn't forget the seats that it has
+// called.
+fn App.take_reloaded(edit self, take saved: Election, take file: storage.KnownBytes) {
   @row = if @precinct() is some(selected) { saved.find_precinct(selected.name) else 0 } else { 0 }
   @column = 0
   @set_standings(Standings.new(saved))
-  @known = known
+  @known = file
   @mode = :browsing
   @notice = Notice { text: "Reloaded the election." }
 }
