@@ -202,14 +202,6 @@ pub fn Election.set_contest(edit self, take contest: Contest) {
   @contest = contest
 }
 
-// The row of the precinct that has this whole name, in any spelling.
-pub fn Election.find_precinct(self, name: Str) -> Size? {
-  // The spelling is seldom new, and working out every name's key is slow.
-  if @precincts.find_where(precinct => precinct.name == name) is some(row) { return row }
-  wanted = naming.key(name)
-  @precincts.find_where(precinct => naming.key(precinct.name) == wanted)
-}
-
 // Says that each precinct with any reports is in `later` under the same name, with at least as
 // many.
 pub spec fn Election.loses_no_report(self, later: Election) -> Bool {
@@ -220,12 +212,24 @@ pub spec fn Election.loses_no_report(self, later: Election) -> Bool {
   }
 }
 
+// A reload matches precincts by name, with the next two functions. Working out every name's key is
+// slow, and a spelling is seldom new, so they use keys only for what the exact spelling leaves
+// open. They're separate because one name can stop at its first match, while all of them need an
+// index.
+
+// The row of the precinct that has this whole name, in any spelling.
+pub fn Election.find_precinct(self, name: Str) -> Size? {
+  if @precincts.find_where(precinct => precinct.name == name) is some(row) { return row }
+  wanted = naming.key(name)
+  @precincts.find_where(precinct => naming.key(precinct.name) == wanted)
+}
+
 // The names of the precincts that have fewer reports in `later`, or have some and aren't in it.
 pub fn Election.losing_reports(self, later: Election) -> List<Text> {
   claim if result.is_empty() { @loses_no_report(later) }
   claim if is_good_roll(later.precincts) and @loses_no_report(later) { result.is_empty() }
 
-  // Here too, the spelling settles most of them.
+  // A precinct is settled if `later` spells it the same way, with at least as many reports.
   by_spelling = Map.of(later.precincts, precinct => (precinct.name, precinct.reports.size))
   unsettled = @precincts.filter_map(precinct => {
     had = precinct.reports.size
