@@ -18,7 +18,7 @@
 ## Other rules
 
 ### The contest and its seats
-- A contest has at least two parties, and any number more. It has at most 1,000 seats. Once a report is filed, the form can rename parties, but not add, drop or move them.
+- A contest has at least two parties. Once a report is filed, the form can rename parties, but not add, drop or move them.
 - The outstanding voters are all those registered in a precinct with no report, and those not yet counted in one with a partial report.
 - Nobody has a seat until a vote is counted. Equal quotients aren't a tie if there's a seat for each.
 - The margin for the last seat is the fewest extra votes with which a party, other than a sole holder of that seat, would gain a seat outright if no other total changed. With a threshold, its sentence says "would gain a seat with".

@@ -81,3 +81,6 @@ pub fn crowded(stem: Str, earlier: [Size], later: [Size]) -> Election {
 
 // The same votes for each of so many parties.
 pub fn level(parties: Size, votes: Size) -> List<Size> { List.filled(parties, votes) }
+
+// The file of the example election.
+pub const example: [u8] = embed "../example/returns.json"

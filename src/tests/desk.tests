@@ -27,13 +27,16 @@ pub fn Desk.saved(first: Election) -> Desk {
   Desk { screen: :desk(App.new(".", known, Standings.new(first))) }
 }
 
+// Opens the folder as it is.
+pub fn Desk.open() -> Desk { Desk { screen: start.open(".") } }
+
 // Opens a file that has one report, or else an empty folder, where it fills in the form.
-pub fn Desk.opened(has_file: Bool) -> Desk {
+pub fn Desk.ready_to_save(has_file: Bool) -> Desk {
   if has_file {
     io.save("returns.json", json.encode(village(100, [final([5, 2])])))
   }
 
-  var desk = Desk { screen: start.open(".") }
+  var desk = Desk.open()
   if not has_file { _ = desk.press("Board\r3\rRed; Blue\r") }
   desk
 }

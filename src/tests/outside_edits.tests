@@ -7,7 +7,7 @@ import server/scenarios { remove_file, write_file }
 import ../main {
   open_desk, press, save_bulletin, saved_text, saved_totals, shown, with_election, with_setup,
 }
-import ../samples { final, village, with_postal }
+import ../samples { example, final, village, with_postal }
 import ../storage { Faults, all_files, on_disk, set_faults, set_unreadable, write_outside }
 import ./desk { Desk }
 import ./screens { changed_outside, unwrapped }
@@ -50,8 +50,6 @@ test "a bulletin is refused after an edit from outside, until the desk is opened
     expect save_bulletin(reopened).contains("0 of 3 seats certain")
   })
 }
-
-const example: [u8] = embed "../../example/returns.json"
 
 test "a new election doesn't erase returns that were copied in meanwhile" with scenarios {
   with_setup(desk => {
@@ -124,7 +122,7 @@ test "a change is refused just when someone else has changed the file, which is 
   has_file: Bool,
   steps: List<Step>,
 ) with storage {
-  var desk = Desk.opened(has_file), left_by_desk = on_disk()
+  var desk = Desk.ready_to_save(has_file), left_by_desk = on_disk()
   for step in steps + [:bulletin, :change(0)] {
     before = on_disk()
     var edited = copy before else []
@@ -168,7 +166,7 @@ test "a change is refused just when someone else has changed the file, which is 
 }
 
 test "saves that fail, and can't be undone, aren't taken for someone else's" with storage {
-  var desk = Desk.opened(each(true, false))
+  var desk = Desk.ready_to_save(each(true, false))
   faults: Faults = [each(0..8), each(0..8)]
   for choice in 0..3 {
     set_faults(faults)
@@ -180,7 +178,7 @@ test "saves that fail, and can't be undone, aren't taken for someone else's" wit
 }
 
 test "however the disk fails, someone else's file is kept" with storage {
-  var desk = Desk.opened(each(true, false))
+  var desk = Desk.ready_to_save(each(true, false))
   theirs = each("", json.encode(village(200))).into_bytes()
   io.save("returns.json", theirs)
   screen = simulate(() => desk.change(0))
@@ -189,7 +187,7 @@ test "however the disk fails, someone else's file is kept" with storage {
 
 test "a folder in the file's place is a change, and a file that can't be read isn't saved over"
     with storage {
-  var desk = Desk.opened(each(true, false))
+  var desk = Desk.ready_to_save(each(true, false))
   before = on_disk()
   set_unreadable(true)
   expect desk.change(0).contains("denied") and on_disk() == before
@@ -201,14 +199,14 @@ test "a folder in the file's place is a change, and a file that can't be read is
 }
 
 test "a bulletin isn't saved beside a file that can't be read" with storage {
-  var desk = Desk.opened(true)
+  var desk = Desk.ready_to_save(true)
   set_unreadable(true)
   expect desk.press("b\r").contains("denied") and all_files().size == 1
 }
 
 test "a file that's missing for a bulletin, and is then put back, is still the desk's own"
     with storage {
-  var desk = Desk.opened(true)
+  var desk = Desk.ready_to_save(true)
   io.rename("returns.json", "aside.json")
   expect desk.press("b\r").contains("Saved bulletin-")
   io.rename("aside.json", "returns.json")

@@ -199,7 +199,7 @@ fn other_files() -> List<Text> {
 test "a reload gives what opening would or changes nothing, and only what it takes is saved over" (
   turns: List<Turn>,
 ) with storage {
-  var desk = Desk.opened(true), known = on_disk()
+  var desk = Desk.ready_to_save(true), known = on_disk()
   for turn in turns + [:reload, :change(0, [])] {
     before = on_disk()
     match turn {
@@ -222,7 +222,7 @@ test "a reload gives what opening would or changes nothing, and only what it tak
 }
 
 test "a file that can't be read isn't reloaded, and nor is a folder in its place" with storage {
-  var desk = Desk.opened(true)
+  var desk = Desk.ready_to_save(true)
   set_unreadable(true)
   expect not check_reload(edit desk)
   set_unreadable(false)
@@ -234,7 +234,7 @@ test "a file that can't be read isn't reloaded, and nor is a folder in its place
 }
 
 test "the file that a reload has replaced is someone else's if it comes back" with storage {
-  var desk = Desk.opened(true)
+  var desk = Desk.ready_to_save(true)
   io.rename("returns.json", "aside.json")
   io.save("returns.json", json.encode(open_race()))
   expect check_reload(edit desk)
@@ -244,7 +244,7 @@ test "the file that a reload has replaced is someone else's if it comes back" wi
 
 test "however the disk fails, a reload is taken whole, or the file is still someone else's"
     with storage {
-  var desk = Desk.opened(true)
+  var desk = Desk.ready_to_save(true)
   earlier = desk.election()
   io.save("returns.json", json.encode(open_race()))
   is_taken = simulate(() => desk.press("r")).contains(reloaded)
