@@ -147,7 +147,7 @@ These hold for every election that the desk accepts, with any threshold or none.
 - **Saving.** Saving a change succeeds only once the changed election is durably in returns.json. If it fails, the desk's election stays as it was. Filing a report is proved to use that save, and the other changes are tested to.
 - **Opening.** The desk opens with the election in returns.json. It offers a new one only if the file is missing, never if it can't be read.
 - **Other files.** Only returns.json and bulletins are saved, and neither before a lock is taken. A bulletin never replaces a file.
-- **Edits from outside.** Before each save and each bulletin, the desk reads returns.json. It goes on only if the file is missing, or is just as the desk opened it, reloaded it, saved it or tried to save it. Only a reload makes an open desk accept an edit. The check comes just before the save, so see the limits above.
+- **Edits from outside.** Before each save and each bulletin, the desk reads returns.json. It goes on only if the file is missing, or is just as the desk opened it, reloaded it, saved it or tried to save it. Only a reload makes an open desk accept an edit. An edit that lands between the check and the save can still be lost.
 - **Reloading.** A reload writes no file. It's refused just when the file is missing or would be refused on opening. Then nothing changes at the desk, and a bad file still can't be saved over. It never leaves a precinct with fewer reports, unless it's given a yes to those very bytes. It asks just when it would, and asking changes nothing else. Otherwise the election and its seats come from that file alone. That the yes comes from `y`, for the file that was asked about, is only tested.
 - **Seats that are taken back.** While it's open, the desk remembers the seats that it has called certain, and finds just the parties that now have fewer. It forgets them only at a dismissal, whatever happens to the list of parties. A call stays with its party's name, or passes to a new name in that column once the old one is gone, and a party that's dropped has no seats.
 
