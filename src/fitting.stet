@@ -45,17 +45,15 @@ pub fn last_seat_line(current: Standings, columns: Size, width: Size) -> Text {
 
   // The threshold's line takes rows from the same panel, so only then are the names cut too. There
   // can be two of them, and each gets half a row.
-  wording.last_seat_text(
-    current,
-    :brief(if current.threshold().is_set() { width / 2 } else { none }),
-  )
+  cut_to: Size? = if current.threshold().is_set() { width / 2 } else { none }
+  wording.last_seat_text(current, :brief(cut_to))
 }
 
 // The table of parties, with names cut short if the numbers wouldn't otherwise fit.
 pub fn party_table(current: Standings, width: Size) -> Text {
   var rows = wording.party_rows(current)
-  numbers = wording.party_table(rows.map(row => [copy ""] + row[1..]))
-  room = name_width(width, beside: numbers.lines()[0])
+  without_names = wording.party_table(rows.map(row => [copy ""] + row[1..]))
+  room = name_width(width, beside: without_names.lines()[0])
   for edit row in rows { row[0] = unicode.truncate(row[0], room) }
   wording.party_table(rows)
 }
