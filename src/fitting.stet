@@ -52,8 +52,11 @@ pub fn last_seat_line(current: Standings, columns: Size, width: Size) -> Text {
 // The table of parties, with names cut short if the numbers wouldn't otherwise fit.
 pub fn party_table(current: Standings, width: Size) -> Text {
   var rows = wording.party_rows(current)
-  without_names = wording.party_table(rows.map(row => [copy ""] + row[1..]))
-  room = name_width(width, beside: without_names.lines()[0])
+  numbers = unicode.format_table(
+    rows.map(row => copy row[1..]),
+    List.filled(rows[0].size - 1, unicode.Align.right),
+  )
+  room = name_width(width, beside: "  {numbers.lines()[0]}")
   for edit row in rows { row[0] = unicode.truncate(row[0], room) }
   wording.party_table(rows)
 }

@@ -13,7 +13,9 @@ pub fn party_rows(current: Standings) -> List<List<Text>> {
     ["Party", "Votes", "Seats now", "Certain"]
   }
 
-  [headings] + current.ranking().map(party => party_row(current, party))
+  var rows = current.ranking().map(party => party_row(current, party))
+  rows.insert(0, headings)
+  rows
 }
 
 // Lines up the rows, with the names on the left and the numbers on the right.
